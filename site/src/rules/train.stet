@@ -1,0 +1,74 @@
+import ./clock { Minute, day }
+
+// A train's times at a station. It has these too where it runs through without stopping, since it
+// still takes up the track there.
+pub data Call { station: Text, arrives: Minute, departs: Minute, stops: Bool = true }
+  where arrives <= departs
+
+// An old train and the new one that it's paired with have the same id, whatever their numbers.
+pub data Train { key id: Text, number: Text, line: Text, is_outbound: Bool, calls: List<Call> }
+  where calls.size >= 2 and are_in_order(calls)
+
+pub fn are_in_order(calls: [Call]) -> Bool {
+  claim result == every later in 0..calls.size {
+    every earlier in 0..later { calls[earlier].departs <= calls[later].arrives }
+  }
+
+  for at in 1..calls.size {
+    if calls[at - 1].departs > calls[at].arrives { return false }
+  }
+
+  true
+}
+
+pub fn Train.origin(self) -> read Call { @calls[0] }
+pub fn Train.terminus(self) -> read Call { @calls[@calls.size - 1] }
+pub fn Train.starts(self) -> Minute { @origin().arrives }
+pub fn Train.ends(self) -> Minute { @terminus().departs }
+
+pub fn Train.stops(self) -> List<Call> { @calls.filter(call => call.stops) }
+
+pub fn Train.stop_at(self, station: Str) -> read Call? {
+  @calls.first_where(call => call.stops and call.station == station)
+}
+
+// When passengers can get off at a station. Nobody does where the train starts.
+pub fn Train.arrival_at(self, station: Str) -> Minute? {
+  @calls[1..].first_where(call => call.stops and call.station == station)?.arrives
+}
+
+// When passengers can leave a station. Nobody does where the train ends.
+pub fn Train.departure_from(self, station: Str) -> Minute? {
+  @calls[..@calls.size - 1].first_where(call => call.stops and call.station == station)?.departs
+}
+
+pub fn Train.runs_like(self, other: Train) -> Bool {
+  @line == other.line and @is_outbound == other.is_outbound
+}
+
+// The same train, so many minutes later. It's none if that would take it off its service day.
+pub fn Train.shifted(self, minutes: Int, day_starts: Minute) -> Train? {
+  claim (result is none) == (@starts() + minutes < day_starts or @ends() + minutes >= 2 * day)
+  claim if result is some(moved) {
+    moved.id == @id and moved.calls.size == @calls.size and every at, call in moved.calls {
+      call.station == @calls[at].station
+        and call.stops == @calls[at].stops
+        and call.arrives == @calls[at].arrives + minutes
+        and call.departs == @calls[at].departs + minutes
+    }
+  }
+
+  if minutes < day_starts - @starts() or minutes >= 2 * day - @ends() { return none }
+  calls = @calls.map(call => Call {
+    ..call,
+    arrives: call.arrives + minutes,
+    departs: call.departs + minutes,
+  })
+
+  Train { ..self, calls }
+}
+
+// How people speak of a train, as in "07:12 Saltby to Westhaven".
+pub fn Train.title(self) -> Text {
+  "{clock.marked(@origin().departs)} {@origin().station} to {@terminus().station}"
+}
