@@ -1,0 +1,113 @@
+// Works out which new train takes the place of which old one, without looking at their numbers.
+import ./train { Train }
+
+// Trains that are further apart than this on average, in minutes, are different trains.
+pub const pairing_window = 20
+
+// A stop that only one of the two trains makes weighs as much as this many minutes.
+const minutes_per_stop = 3
+
+// `before` and `after` are positions in the old and the new timetable.
+pub data Pair { before: Int, after: Int, difference: Int }
+
+pub fn Pair.overlaps(self, other: Pair) -> Bool { @before == other.before or @after == other.after }
+
+// How unlike two trains are, in seconds. It's none if one can't stand for the other.
+pub fn difference(before: Train, after: Train) -> Int? {
+  claim if result is not none { before.runs_like(after) }
+
+  if not before.runs_like(after) { return none }
+  var shared = 0, drift = 0
+  for stop in before.calls {
+    if not stop.stops { continue }
+    other = after.stop_at(stop.station) else continue
+    shared += 1
+    drift += 30 * ((other.arrives - stop.arrives).abs() + (other.departs - stop.departs).abs())
+  }
+
+  if shared < 2 or drift > 60 * pairing_window * shared { return none }
+  unshared = before.stops().size + after.stops().size - 2 * shared
+  drift / shared + 60 * minutes_per_stop * unshared
+}
+
+// Pairs the closest trains first, so that one that hasn't changed keeps its own partner.
+pub fn pairs(before: [Train], after: [Train]) -> List<Pair> {
+  claim every pair in result { is_possible(before, after, pair) }
+
+  // No train has two partners.
+  claim every i, one in result {
+    every j, other in result { i == j or not one.overlaps(other) }
+  }
+
+  // Two trains that could be a pair are only kept apart if one of them has as close a partner.
+  claim every pair: Pair {
+    if is_possible(before, after, pair) {
+      any chosen in result {
+        chosen.overlaps(pair) and chosen.difference <= pair.difference
+      }
+    }
+  }
+
+  closest_first(possible_pairs(before, after))
+}
+
+spec fn is_possible(before: [Train], after: [Train], pair: Pair) -> Bool {
+  0 <= pair.before < before.size
+    and 0 <= pair.after < after.size
+    and difference(before[pair.before], after[pair.after]) == pair.difference
+}
+
+fn possible_pairs(before: [Train], after: [Train]) -> List<Pair> {
+  claim every pair: Pair { result.has(pair) == is_possible(before, after, pair) }
+
+  var found = List<Pair>()
+  for i, one in before {
+    invariant every pair: Pair {
+      found.has(pair) == (is_possible(before, after, pair) and pair.before < i)
+    }
+
+    for j, other in after {
+      invariant every pair: Pair {
+        found.has(pair)
+          == (is_possible(before, after, pair)
+            and (pair.before < i or (pair.before == i and pair.after < j)))
+      }
+
+      if difference(one, other) is some(seconds) {
+        found.push(Pair { before: i, after: j, difference: seconds })
+      }
+    }
+  }
+
+  found
+}
+
+fn closest_first(possible: [Pair]) -> List<Pair> {
+  claim every pair in result { possible.has(pair) }
+  claim every i, one in result {
+    every j, other in result { i == j or not one.overlaps(other) }
+  }
+
+  claim every pair in possible {
+    any chosen in result {
+      chosen.overlaps(pair) and chosen.difference <= pair.difference
+    }
+  }
+
+  var chosen = List<Pair>()
+  sorted = possible.sorted_by(it => it.difference)
+  for at, pair in sorted {
+    invariant every other in chosen { sorted[..at].has(other) }
+    invariant every other in chosen {
+      every later in at..sorted.size { other.difference <= sorted[later].difference }
+    }
+
+    invariant every done in sorted[..at] {
+      any other in chosen { other.overlaps(done) and other.difference <= done.difference }
+    }
+
+    if not chosen.any(other => other.overlaps(pair)) { chosen.push(pair) }
+  }
+
+  chosen
+}

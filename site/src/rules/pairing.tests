@@ -1,0 +1,46 @@
+import ./helpers { running }
+
+fn paired_numbers(before: [Train], after: [Train]) -> List<Text> {
+  pairs(before, after).map(it => "{before[it.before].number}={after[it.after].number}").sorted()
+}
+
+test "numbers play no part, even when they're used again for other trains" {
+  before = [running("X1", "A 07:00, B 07:10"), running("X2", "A 07:15, B 07:25")]
+  after = [running("X1", "A 07:17, B 07:27"), running("X2", "A 07:01, B 07:11")]
+  expect paired_numbers(before, after) == ["X1=X2", "X2=X1"]
+}
+
+test "a fast train pairs with the fast train, though a slow one is nearer in time" {
+  before = [running("X1", "A 07:00, (B) 07:04, (C) 07:08, D 07:12")]
+  after = [
+    running("X7", "A 06:58, B 07:03, C 07:08, D 07:13"),
+    running("X8", "A 07:04, (B) 07:08, (C) 07:12, D 07:16"),
+  ]
+
+  expect paired_numbers(before, after) == ["X1=X8"]
+}
+
+test "an unchanged train keeps its partner when its neighbor is withdrawn" {
+  before = [running("X1", "A 07:00, B 07:10"), running("X2", "A 07:10, B 07:20")]
+  expect paired_numbers(before, [running("X9", "A 07:10, B 07:20")]) == ["X2=X9"]
+}
+
+test "a train pairs across midnight, but not with the next morning" {
+  before = [running("X1", "A 23:58, B 24:08"), running("X2", "A 26:55, B 27:05")]
+  after = [running("X8", "A 03:00, B 03:10"), running("X9", "A 24:03, B 24:13")]
+  expect paired_numbers(before, after) == ["X1=X9"]
+}
+
+test "trains pair up to twenty minutes apart, on the same line and the same way" {
+  train = running("X1", "A 07:00, B 07:10")
+  expect difference(train, running("X9", "A 07:20, B 07:30")) == 1200
+  expect difference(train, running("X9", "A 07:21, B 07:31")) is none
+  expect difference(train, running("Y9", "A 07:00, B 07:10")) is none
+  expect difference(train, running("X9", "B 07:00, A 07:10", is_outbound: false)) is none
+}
+
+test "a train that's cut short still pairs, but one that only meets it doesn't" {
+  train = running("X1", "A 07:00, B 07:10, C 07:20")
+  expect difference(train, running("X9", "A 07:00, B 07:10")) == 180
+  expect difference(train, running("X9", "C 07:20, D 07:30")) is none
+}
