@@ -1,5 +1,8 @@
 // Short ways to write a railway in a test.
 import ./clock { Minute }
+import ./network { Interchange, Network }
+import ./plan { Plan }
+import ./service { Choice }
 import ./train { Call, Train }
 
 pub fn at(text: Str) -> Minute { clock.read_time(text) else panic("that isn't a time") }
@@ -20,4 +23,21 @@ fn written_call(text: Str) -> Call {
     departs: at(departs else arrives),
     stops: not name.starts_with("("),
   }
+}
+
+// Changing trains takes four minutes at Hub, and the walk between East and West takes six.
+pub const railway = Network {
+  lines: [],
+  interchanges: [
+    Interchange { from: "Hub", to: "Hub", minutes: 4 },
+    Interchange { from: "East", to: "West", minutes: 6 },
+  ],
+}
+
+pub fn plan_of(before: [Train], after: [Train]) -> Plan {
+  Plan(railway, 180, before, after.map(train => Train { ..train, id: "new {train.number}" }))
+}
+
+pub fn choosing(plan: Plan, id: Str, choice: Choice) -> Plan {
+  plan.with_choices(Map.of([id], it => (Text(it), choice)))
 }

@@ -28,6 +28,8 @@ pub fn Train.ends(self) -> Minute { @terminus().departs }
 
 pub fn Train.stops(self) -> List<Call> { @calls.filter(call => call.stops) }
 
+pub fn Train.stop_names(self) -> List<Text> { @stops().map(call => copy call.station) }
+
 pub fn Train.stop_at(self, station: Str) -> read Call? {
   @calls.first_where(call => call.stops and call.station == station)
 }

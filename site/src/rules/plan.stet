@@ -1,0 +1,80 @@
+// Both timetables side by side, with the planner's choices.
+import ./clock { Minute }
+import ./network { Network }
+import ./pairing
+import ./service { Choice, Service }
+import ./train { Train }
+
+// The services are in order of departure.
+pub data Plan { network: Network, day_starts: Minute, services: List<Service> }
+
+pub fn Plan.new(network: Network, day_starts: Minute, before: [Train], after: [Train]) -> Plan {
+  pairs = pairing.pairs(before, after)
+  var numbers = Set.of(after.map(train => copy train.number))
+  var services = List<Service>()
+  for at, train in before {
+    if pairs.first_where(pair => pair.before == at) is some(pair) {
+      partner = Train { ..after[pair.after], id: train.id }
+      services.push(Service { id: train.id, number: partner.number, before: train, after: partner })
+    } else {
+      number = take_free_number(train.number, edit numbers)
+      services.push(Service { id: train.id, number, before: train, after: none })
+    }
+  }
+
+  for at, train in after {
+    if pairs.any(pair => pair.after == at) { continue }
+    services.push(Service { id: train.id, number: train.number, before: none, after: train })
+  }
+
+  services.sort_by(service => service.latest().starts())
+  Plan { network, day_starts, services }
+}
+
+// A withdrawn train may be restored, but its number may have gone to another train by then.
+fn take_free_number(wanted: Str, edit taken: Set<Text>) -> Text {
+  claim not (old taken).has(result) and taken.has(result)
+
+  var number = Text(wanted)
+  while taken.has(number) { number.add("R") }
+  taken.add(number)
+  number
+}
+
+pub fn Plan.service(self, id: Str) -> read Service? { @services.first_where(it => it.id == id) }
+
+pub fn Plan.old_trains(self) -> List<Train> { @services.filter_map(it => copy it.before) }
+
+// The trains that run if the plan is exported as it stands.
+pub fn Plan.trains(self) -> List<Train> {
+  claim every train in result { train.starts() >= @day_starts }
+
+  @services.filter_map(it => it.train_for(it.standing_choice(), @day_starts))
+}
+
+// A choice that isn't allowed leaves its service undecided.
+pub fn Plan.with_choices(self, choices: Map<Text, Choice>) -> Plan {
+  var plan = copy self
+  for edit service in plan.services {
+    service.choice = none
+    choice = choices.get(service.id) else continue
+    if service.allows(choice, @day_starts) { service.choice = choice }
+  }
+
+  plan
+}
+
+// The choices that still mean the same in a plan made from other files. One that was made about
+// different times has to be made again.
+pub fn Plan.choices_for(self, next: Plan) -> Map<Text, Choice> {
+  var kept = Map<Text, Choice>()
+  for service in @services {
+    choice = service.choice else continue
+    other = next.service(service.id) else continue
+    is_same =
+      service.before?.calls == other.before?.calls and service.after?.calls == other.after?.calls
+    if is_same and other.allows(choice, next.day_starts) { kept[service.id] = choice }
+  }
+
+  kept
+}

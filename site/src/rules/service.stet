@@ -1,0 +1,89 @@
+// An old train and its new partner, and what the planner has chosen to run.
+import json { Json }
+import ./clock { Minute }
+import ./train { Train }
+
+pub const longest_nudge = 30
+
+pub type Nudge = Int where -longest_nudge <= it <= longest_nudge
+
+// Whose times to run: the old timetable's, or the new one's.
+pub type Version = before | after
+
+pub data Choice { version: Version, nudge: Nudge = 0 }
+pub Choice is Json
+
+pub const accepted = Choice { version: :after }
+pub const restored = Choice { version: :before }
+
+pub table Change | label: Str {
+  unchanged      | "Unchanged"
+  retimed        | "Retimed"
+  stops_changed  | "Stops changed"
+  added          | "Added"
+  withdrawn      | "Withdrawn"
+}
+
+pub table Status | label: Str {
+  to_review      | "To review"
+  settled        | "No change"
+  accepted       | "Accepted"
+  restored       | "Restored"
+  nudged         | "Nudged"
+}
+
+// `number` is what the train runs as in the plan, whichever times it keeps.
+pub data Service {
+  key id: Text,
+  number: Text,
+  before: Train?,
+  after: Train?,
+  choice: Choice? = none,
+} where before is not none or after is not none
+
+pub fn Service.version(self, version: Version) -> read Train? {
+  if version == :before { @before } else { @after }
+}
+
+// The train to name the service by, which is the new one unless it's withdrawn.
+pub fn Service.latest(self) -> read Train {
+  if @after is some(train) { return train }
+  @before else panic("a service has a train in one of the timetables")
+}
+
+// Until the planner decides, the new timetable stands.
+pub fn Service.standing_choice(self) -> Choice { @choice else accepted }
+
+// The train that would run with this choice. It's none for one that isn't in the chosen timetable,
+// and for a nudge that would take it off its service day.
+pub fn Service.train_for(self, choice: Choice, day_starts: Minute) -> Train? {
+  claim if result is some(train) { train.id == @id and train.starts() >= day_starts }
+
+  moved = try (try @version(choice.version)).shifted(choice.nudge, day_starts)
+  Train { ..moved, id: @id, number: @number }
+}
+
+// A nudge never makes a train disappear.
+pub fn Service.allows(self, choice: Choice, day_starts: Minute) -> Bool {
+  choice.nudge == 0 or @train_for(choice, day_starts) is not none
+}
+
+// The choice that moves the train from where it is now.
+pub fn Service.nudged_by(self, minutes: Int) -> Choice? {
+  standing = @standing_choice()
+  Choice { ..standing, nudge: try Nudge.of(standing.nudge + minutes) }
+}
+
+pub fn Service.change(self) -> Change {
+  before = @before else return :added
+  after = @after else return :withdrawn
+  if before.stop_names() != after.stop_names() { return :stops_changed }
+  if before.stops() == after.stops() { :unchanged } else { :retimed }
+}
+
+pub fn Service.status(self) -> Status {
+  choice = @choice else return if @change() == :unchanged { :settled } else { :to_review }
+  if choice.nudge != 0 { return :nudged }
+  if @change() == :unchanged { return :settled }
+  if choice.version == :before { :restored } else { :accepted }
+}
