@@ -1,0 +1,75 @@
+import ./helpers { at, choosing, plan_of, railway, running }
+import ./service { restored }
+
+fn pairs_offered(trains: [Train]) -> List<Text> {
+  offered(trains, railway).map(link => "{link.feeder}>{link.onward}")
+}
+
+fn fates(plan: Plan) -> List<Text> {
+  compare(plan, []).map(it => "{it.link.feeder}>{it.link.onward} {it.fate.name}")
+}
+
+test "a train connects with the first that can be caught in each direction" {
+  trains = [
+    running("X1", "A 07:00, Hub 07:10"),
+    running("Y1", "Hub 07:13, B 07:30"),
+    running("Y3", "Hub 07:20, B 07:37"),
+    running("Y2", "Hub 07:14, B 07:31"),
+    running("Y4", "Hub 07:29, C 07:40", is_outbound: false),
+    running("Z1", "Hub 07:30, D 07:40"),
+  ]
+
+  expect pairs_offered(trains) == ["X1>Y2", "X1>Y4"]
+}
+
+test "a walk can be made either way" {
+  trains = [
+    running("X1", "A 07:00, East 07:10/07:20, B 07:30"),
+    running("Y1", "C 07:00, West 07:12/07:16, D 07:30"),
+  ]
+
+  expect pairs_offered(trains) == ["X1>Y1", "Y1>X1"]
+}
+
+test "on one line, only a train to other stops is a connection" {
+  trains = [
+    running("X1", "A 07:00, Hub 07:10, (B) 07:14, C 07:18"),
+    running("X2", "Hub 07:14, (B) 07:18, C 07:22"),
+    running("X3", "Hub 07:17, B 07:22, C 07:27"),
+    running("X4", "Hub 07:15, A 07:25", is_outbound: false),
+  ]
+
+  expect pairs_offered(trains) == ["X1>X3"]
+}
+
+fn retimed(feeder: Str, onward: Str) -> Plan {
+  later = running("Y2", "Hub 07:45, B 08:00")
+  plan_of(
+    [running("X1", "A 07:00, Hub 07:10"), running("Y1", "Hub 07:15, B 07:30"), later],
+    [running("X8", feeder), running("Y8", onward), later],
+  )
+}
+
+test "a connection is kept, stretched or broken" {
+  expect fates(retimed("A 07:01, Hub 07:11", "Hub 07:15, B 07:30")) == ["X1>Y1 kept"]
+  expect fates(retimed("A 06:55, Hub 07:05", "Hub 07:25, B 07:40")) == ["X1>Y1 stretched"]
+  expect fates(retimed("A 07:02, Hub 07:12", "Hub 07:15, B 07:30")) == ["X1>Y1 broken"]
+}
+
+test "a train that's much later loses one connection and gains the next" {
+  expect fates(retimed("A 07:18, Hub 07:28", "Hub 07:15, B 07:30"))
+    == ["X1>Y1 broken", "X1>Y2 gained"]
+}
+
+test "a broken connection says how short it is, and which train is next" {
+  plan = retimed("A 07:03, Hub 07:13", "Hub 07:15, B 07:30")
+  broken = compare(plan, [])[0]
+  expect (broken.before?.spare(), broken.now?.spare(), broken.fallback) == (1, -2, at("07:45"))
+  expect fates(choosing(plan, "X1", restored)) == ["X1>Y1 kept"]
+}
+
+test "there's nothing to fall back on after the last train, or its withdrawal" {
+  (feeder, morning) = (running("X1", "A 24:00, Hub 24:10"), running("Y0", "Hub 05:30, B 05:45"))
+  plan = plan_of([feeder, morning, running("Y1", "Hub 24:15, B 24:30")], [feeder, morning])
+  expect compare(plan, []).map(it => (it.fate, it.now, it.fallback)) == [(:broken, none, none)]
+}

@@ -1,0 +1,67 @@
+// Whether a change of trains can be made.
+import json { Json }
+import ./clock { Minute }
+import ./network { Network, WalkingTime }
+import ./train { Train }
+
+// Passengers leave the feeder at `alight`, and join the onward train at `board`. The trains are
+// named by id, so a link means the same in the old timetable and in the plan.
+pub data Link { feeder: Text, alight: Text, onward: Text, board: Text }
+pub Link is Json
+
+pub data Timing { arrives: Minute, walk: WalkingTime, departs: Minute }
+
+// The minutes that are left after the walk, which are negative if the train has gone.
+pub fn Timing.spare(self) -> Int { @departs - @arrives - @walk }
+
+pub fn Timing.holds(self) -> Bool { @spare() >= 0 }
+
+// It's none if either train doesn't stop there, or there's no way between the platforms.
+pub fn Link.timing(self, feeder: Train, onward: Train, network: Network) -> Timing? {
+  Timing {
+    arrives: try feeder.arrival_at(@alight),
+    walk: try network.transfer_time(@alight, @board),
+    departs: try onward.departure_from(@board),
+  }
+}
+
+pub fn Link.timing_in(self, trains: [Train], network: Network) -> Timing? {
+  feeder = try trains.first_where(train => train.id == @feeder)
+  onward = try trains.first_where(train => train.id == @onward)
+  @timing(feeder, onward, network)
+}
+
+pub fn Link.holds_in(self, trains: [Train], network: Network) -> Bool {
+  // Nobody is promised a train that has gone before they could have walked to it.
+  claim if result {
+    any feeder in trains {
+      feeder.id == @feeder and any onward in trains {
+        onward.id == @onward and can_walk_between(feeder, onward, self, network)
+      }
+    }
+  }
+
+  @timing_in(trains, network)?.holds() else false
+}
+
+spec fn can_walk_between(feeder: Train, onward: Train, link: Link, network: Network) -> Bool {
+  any arrival in feeder.calls[1..] {
+    arrival.stops
+      and arrival.station == link.alight
+      and any departure in onward.calls[..onward.calls.size - 1] {
+        departure.stops
+          and departure.station == link.board
+          and any interchange in network.interchanges {
+            interchange.joins(link.alight, link.board)
+              and arrival.arrives + interchange.minutes <= departure.departs
+          }
+      }
+  }
+}
+
+pub fn Link.involves(self, id: Str) -> Bool { @feeder == id or @onward == id }
+
+// Where the change is made, as in "Kingsport" or "Harbour Road to Ferry Quay".
+pub fn Link.place(self) -> Text {
+  if @alight == @board { @alight } else { "{@alight} to {@board}" }
+}
