@@ -1,0 +1,108 @@
+// What has to be pointed out before a plan is exported.
+import json { Json }
+import ./network { Network }
+import ./spacing { Clash, Spacing, keep_apart }
+import ./train { Train }
+import ./transfer { Link }
+
+// What the planner has asked the plan to keep.
+pub data Limits { spacing: Spacing = 3, protected: List<Link> = [] }
+pub Limits is Json
+
+pub type Flag = broken(Link) | too_close(Clash)
+
+pub fn Flag.involves(self, id: Str) -> Bool {
+  match self {
+    :broken(link) => link.involves(id)
+    :too_close(clash) => clash.involves(id)
+  }
+}
+
+// The ids of the two trains.
+pub fn Flag.trains(self) -> List<Text> {
+  match self {
+    :broken(link) => [link.feeder, link.onward]
+    :too_close(clash) => [clash.one, clash.other]
+  }
+}
+
+// Whether two flags are about the same thing, though it may have got better or worse.
+pub fn Flag.is_like(self, other: Flag) -> Bool {
+  match (self, other) {
+    (:too_close(mine), :too_close(theirs)) =>
+      mine.involves(theirs.one) and mine.involves(theirs.other)
+    else => self == other
+  }
+}
+
+pub fn raised(trains: [Train], network: Network, limits: Limits) -> List<Flag> {
+  // A connection is flagged just when it's protected and doesn't hold.
+  claim every link: Link {
+    result.has(:broken(link)) == (limits.protected.has(link) and not link.holds_in(trains, network))
+  }
+
+  // Any two trains that are too close have a flag, and no others do.
+  claim every j, other in trains {
+    every one in trains[..j] {
+      if spacing.clash(one, other, limits.spacing) is some(it) { result.has(:too_close(it)) }
+    }
+  }
+
+  claim every flag in result {
+    if flag is :too_close(it) { is_among(it, trains, limits.spacing) }
+  }
+
+  broken = limits.protected.filter(link => not link.holds_in(trains, network))
+  broken.map(link => Flag.broken(link))
+    + clashes(trains, limits.spacing).map(it => Flag.too_close(it))
+}
+
+spec fn is_among(clash: Clash, trains: [Train], minimum: Spacing) -> Bool {
+  any j, other in trains {
+    any one in trains[..j] { spacing.clash(one, other, minimum) == clash }
+  }
+}
+
+fn clashes(trains: [Train], minimum: Spacing) -> List<Clash> {
+  claim every j, other in trains {
+    every one in trains[..j] {
+      if spacing.clash(one, other, minimum) is some(it) { result.has(it) }
+    }
+  }
+
+  claim every it in result { is_among(it, trains, minimum) }
+
+  var found = List<Clash>()
+  for j, other in trains {
+    invariant every done in 0..j {
+      every one in trains[..done] {
+        if spacing.clash(one, trains[done], minimum) is some(it) { found.has(it) }
+      }
+    }
+
+    found.append(clashes_with(trains[..j], other, minimum))
+  }
+
+  found
+}
+
+pub fn clashes_with(trains: [Train], other: Train, minimum: Spacing) -> List<Clash> {
+  claim every one in trains {
+    if spacing.clash(one, other, minimum) is some(it) { result.has(it) }
+  }
+
+  claim every it in result {
+    any one in trains { spacing.clash(one, other, minimum) == it }
+  }
+
+  trains.filter_map(one => spacing.clash(one, other, minimum))
+}
+
+// The harm that the flags are there to prevent can't happen without one.
+pub proof fn no_flags_means_safe(trains: [Train], network: Network, limits: Limits) {
+  require raised(trains, network, limits).is_empty()
+  claim every link in limits.protected { link.holds_in(trains, network) }
+  claim every j, other in trains {
+    every one in trains[..j] { keep_apart(one, other, limits.spacing) }
+  }
+}

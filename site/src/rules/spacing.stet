@@ -1,0 +1,73 @@
+// The minimum spacing between trains. Two trains share a track where they run from one station to
+// the same next one, even if they're on different lines.
+import ./clock { Minute }
+import ./train { Train }
+
+pub type Spacing = Int where 1 <= it <= 30, "The spacing is from 1 to 30 minutes."
+
+// Where two trains come closest. The gap is negative if one would pass the other between stations.
+pub data Clash { one: Text, other: Text, from: Text, to: Text, time: Minute, gap: Int }
+
+// The rule itself. Whichever train is ahead on a stretch of track, the other sets off at least
+// `spacing` after it, and arrives at least `spacing` after it.
+pub spec fn keep_apart(one: Train, other: Train, spacing: Int) -> Bool {
+  every i in 1..one.calls.size {
+    every j in 1..other.calls.size { keep_apart_on(one, i, other, j, spacing) }
+  }
+}
+
+spec fn keep_apart_on(one: Train, i: Int, other: Train, j: Int, spacing: Int) -> Bool {
+  require 1 <= i < one.calls.size and 1 <= j < other.calls.size
+
+  (a_from, a_to) = (one.calls[i - 1], one.calls[i])
+  (b_from, b_to) = (other.calls[j - 1], other.calls[j])
+  a_from.station != b_from.station
+    or a_to.station != b_to.station
+    or (a_from.departs + spacing <= b_from.departs and a_to.arrives + spacing <= b_to.arrives)
+    or (b_from.departs + spacing <= a_from.departs and b_to.arrives + spacing <= a_to.arrives)
+}
+
+pub fn clash(one: Train, other: Train, spacing: Spacing) -> Clash? {
+  claim (result is none) == keep_apart(one, other, spacing)
+  claim if result is some(it) {
+    it.one == one.id and it.other == other.id and it.gap < spacing
+  }
+
+  if one.ends() + spacing <= other.starts() or other.ends() + spacing <= one.starts() {
+    return none
+  }
+
+  var closest: Clash? = none
+  for i in 1..one.calls.size {
+    for j in 1..other.calls.size {
+      here = gap_on(one, i, other, j) else continue
+      if here.gap < (closest?.gap else spacing) { closest = here }
+    }
+  }
+
+  closest
+}
+
+// It's none unless the stretches that end at these two calls are the same.
+fn gap_on(one: Train, i: Int, other: Train, j: Int) -> Clash? {
+  require 1 <= i < one.calls.size and 1 <= j < other.calls.size
+
+  (from, to) = (one.calls[i - 1], one.calls[i])
+  if from.station != other.calls[j - 1].station or to.station != other.calls[j].station {
+    return none
+  }
+
+  at_start = other.calls[j - 1].departs - from.departs
+  at_end = other.calls[j].arrives - to.arrives
+  gap = max(min(at_start, at_end), min(-at_start, -at_end))
+  Clash {
+    one: one.id,
+    other: other.id,
+    from: from.station,
+    to: to.station,
+    time: from.departs,
+    gap,
+  }
+}
+
+pub fn Clash.involves(self, id: Str) -> Bool { @one == id or @other == id }
