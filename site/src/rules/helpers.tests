@@ -41,3 +41,56 @@ pub fn plan_of(before: [Train], after: [Train]) -> Plan {
 pub fn choosing(plan: Plan, id: Str, choice: Choice) -> Plan {
   plan.with_choices(Map.of([id], it => (Text(it), choice)))
 }
+
+pub const stations: List<Text> = ["A", "B", "Hub", "East", "West"]
+
+// A train for a generated test. The times are close together, and on both sides of midnight.
+pub data Run { from: u8, via: u8, to: u8, start: u8, pace: u8, stops_between: Bool }
+
+pub fn generated(runs: [Run]) -> List<Train> {
+  List.filled_by(min(runs.size, 8), number => {
+    run = runs[number]
+    var calls = List<Call>()
+    for at, place in [run.from, run.via, run.to] {
+      time = 1425 + Int(run.start) % 40 + at * (2 + Int(run.pace) % 5)
+      stops = at != 1 or run.stops_between
+      calls.push(Call { station: stations[place % 5], arrives: time, departs: time + 1, stops })
+    }
+
+    Train { id: "T{number}", number: "T{number}", line: "T", is_outbound: true, calls }
+  })
+}
+
+// A slow model of the earliest arrival on `railway`, which tries every trip.
+pub fn plain_arrival(
+  trains: [Train],
+  from: Str,
+  to: Str,
+  time: Int,
+  has_ridden: Bool = false,
+) -> Int? {
+  var arrivals = List<Int>()
+  if from == to { arrivals.push(time) }
+  if plain_walk(from, to) is some(minutes) { arrivals.push(time + minutes) }
+  for train in trains {
+    for on, call in train.calls {
+      is_here = call.station == from and not has_ridden
+      minutes = if is_here { 0 } else { plain_walk(from, call.station) else continue }
+      if not call.stops or time + minutes > call.departs { continue }
+      for off in train.calls[on + 1..].filter(it => it.stops) {
+        arrivals.push(
+          plain_arrival(trains, off.station, to, off.arrives, has_ridden: true) else continue
+        )
+      }
+    }
+  }
+
+  arrivals.min()
+}
+
+table plain_walk(from: Str, to: Str) -> Int? {
+  "Hub"  | "Hub"  => 4
+  "East" | "West" => 6
+  "West" | "East" => 6
+  _      | _      => none
+}
