@@ -79,3 +79,23 @@ pub spec fn gets_to(
 ) -> Bool {
   is_trip(trains, network, start, rides) and can_finish(network, start, rides, station, time)
 }
+
+// Only a trip's first ride depends on when the passenger sets off.
+pub proof fn can_set_off_otherwise(
+  trains: [Train],
+  network: Network,
+  start: Start,
+  other: Start,
+  rides: [Ride],
+) {
+  claim if rides.size > 0 and is_trip(trains, network, start, rides) {
+    is_ride(trains, rides[0])
+      and can_board(network, start, [], rides[0].from.station, rides[0].from.departs)
+      and is_trip(trains, network, other, rides)
+        == can_board(network, other, [], rides[0].from.station, rides[0].from.departs)
+  }
+
+  if rides.size > 1 {
+    can_set_off_otherwise(trains, network, start, other, rides[..rides.size - 1])
+  }
+}
