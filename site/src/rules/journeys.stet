@@ -1,7 +1,7 @@
 // Compares what passengers can do under the old timetable and under the plan.
 import json { Json }
 import ./clock { Minute }
-import ./last_trains { last_ways }
+import ./last_trains { LastWay, last_ways }
 import ./plan { Plan }
 import ./search { Way, earliest_arrivals }
 import ./train { Train }
@@ -73,9 +73,14 @@ pub fn last_trains_from(plan: Plan, from: Str) -> List<Comparison> {
     .filter(to => to != from and plan.network.transfer_time(from, to) is none)
     .map(to => Comparison {
       journey: Journey { from, to, time: plan.day_starts },
-      before: before.get(to).map(last => itinerary(old_trains, last.leaves, last.way)),
-      now: now.get(to).map(last => itinerary(trains, last.leaves, last.way)),
+      before: last_itinerary(old_trains, before, to),
+      now: last_itinerary(trains, now, to),
     })
+}
+
+fn last_itinerary(trains: [Train], ways: Map<Text, LastWay>, to: Str) -> Itinerary? {
+  last = try ways.get(to)
+  itinerary(trains, last.leaves, last.way)
 }
 
 fn itinerary(trains: [Train], leaves: Int, way: Way) -> Itinerary {

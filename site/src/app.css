@@ -1,0 +1,28 @@
+.masthead {
+  display: flex;
+  align-items: center;
+  gap: 12px;
+  padding: 8px 20px;
+  background: #14213d;
+  color: white;
+  border-bottom: 3px solid #fcbf49;
+}
+
+.logo {
+  display: grid;
+  place-items: center;
+  flex: none;
+  width: 36px;
+  height: 36px;
+  border-radius: 9px;
+  background: #fcbf49;
+  color: #14213d;
+  font-size: 20px;
+}
+
+hgroup { min-width: 0; margin-inline-end: auto }
+h1 { margin: 0; font-size: 1.05rem; line-height: 1.25 }
+hgroup p { margin: 0; font-size: 0.8rem; color: #c3cce2 }
+h1, hgroup p { overflow: hidden; text-overflow: ellipsis; white-space: nowrap }
+
+main { display: grid; gap: 14px; max-width: 1800px; margin-inline: auto; padding: 14px 20px 40px }

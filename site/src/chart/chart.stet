@@ -1,0 +1,62 @@
+// The time and distance chart.
+import icons { Icon }
+import ../desk
+import ../rules/clock
+import ./plot { Plot }
+import ./span
+import ./viewport
+
+pub view Chart() {
+  <section class="chart" aria-label="Time and distance chart">
+    <Toolbar/>
+    <div class="drawing">
+      <Stations/>
+      <Plot/>
+    </div>
+  </section>
+}
+
+view Toolbar() {
+  live from = clock.marked(span.whole_minutes(viewport.shown.from))
+  live to = clock.marked(span.whole_minutes(viewport.shown.to()))
+
+  <div class="toolbar">
+    <h2 class="hours">"{@from} to {@to}"</h2>
+    <ul class="legend">
+      <li><i class="key changed"></i>"Changed"</li>
+      <li><i class="key"></i>"Unchanged"</li>
+      <li><i class="key former"></i>"Not running"</li>
+    </ul>
+    <div class="moves">
+      <Move label="Earlier" icon={icons.chevron_left} on.click={viewport.pan(-0.5)}/>
+      <Move label="Later" icon={icons.chevron_right} on.click={viewport.pan(0.5)}/>
+      <Move label="Zoom out" icon={icons.zoom_out} on.click={viewport.zoom(0.5)}/>
+      <Move label="Zoom in" icon={icons.zoom_in} on.click={viewport.zoom(2.0)}/>
+    </div>
+  </div>
+}
+
+view Move(label: Str, icon: icons.Drawing, on.click) {
+  <button class="ghost icon small" aria-label={label} data-tip={label} on.click={on.click()}>
+    <Icon name={icon}/>
+  </button>
+}
+
+view Stations() {
+  <svg class="stations" height={viewport.layout.height} aria-hidden="true">
+    for band in viewport.layout.bands {
+      <g class="line-{desk.hue(band.line)}">
+        <text class="line-name" x="100%" dx="-4" y={band.top - 13}>{band.line}</text>
+        <svg x="100%" overflow="visible">
+          <line class="route" x1="-10" x2="-10" y1={band.top} y2={band.bottom}/>
+          for level in band.levels {
+            <g class.interchange={level.is_interchange}>
+              <circle cx="-10" cy={level.y} r={if level.is_interchange { 4.5 } else { 3.0 }}/>
+              if level.is_named { <text x="-20" y={level.y + 4}>{level.station}</text> }
+            </g>
+          }
+        </svg>
+      </g>
+    }
+  </svg>
+}

@@ -1,0 +1,66 @@
+// Where things go on the chart. Across is minutes of the service day, and down is pixels. Each line
+// has a band of its own, in which stations are spaced by distance.
+import ../rules/network { Line, Network }
+import ../rules/train { Train }
+
+const axis_height = 22
+const heading_height = 34
+const margin = 12
+const label_height = 13
+
+// A station's name is left out if it would run into the one above.
+pub data Level { key station: Text, y: Int, is_named: Bool, is_interchange: Bool }
+
+pub data Band { key line: Text, top: Int, bottom: Int, levels: List<Level> }
+
+pub data Layout { bands: List<Band>, height: Int }
+
+pub fn Layout.new(network: Network) -> Layout {
+  var bands = List<Band>(), height = axis_height
+  for line in network.lines {
+    next = band(line, network, height + heading_height)
+    height = next.bottom
+    bands.push(next)
+  }
+
+  Layout { bands, height: height + margin }
+}
+
+fn band(line: Line, network: Network, top: Int) -> Band {
+  height = (26 * (line.places.size - 1)).clamp(60, 520)
+  start = line.places[0].distance
+  length = line.places[line.places.size - 1].distance - start
+  var levels = List<Level>()
+  for place in line.places {
+    y = top + (place.distance - start) * height / length
+    levels.push(Level {
+      station: place.station,
+      y,
+      is_named: levels.all(above => not above.is_named or above.y + label_height <= y),
+      is_interchange: network.interchanges.any(
+        it => place.station == it.from or place.station == it.to
+      ),
+    })
+  }
+
+  Band { line: line.name, top, bottom: top + height, levels }
+}
+
+pub fn Layout.y(self, line: Str, station: Str) -> Int {
+  band = @bands.first_where(it => it.line == line) else panic("a train's line is in the network")
+  level = band.levels.first_where(it => it.station == station)
+    else panic("a train's stations are on its line")
+  level.y
+}
+
+// A train's path, for an SVG polyline. It's flat while the train waits at a station.
+pub fn Layout.points(self, train: Train) -> Text {
+  var points = List<Text>()
+  for stop in train.stops() {
+    y = @y(train.line, stop.station)
+    points.push("{stop.arrives},{y}")
+    if stop.departs != stop.arrives { points.push("{stop.departs},{y}") }
+  }
+
+  points.join(" ")
+}

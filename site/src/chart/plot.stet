@@ -1,0 +1,106 @@
+// The part of the chart that has the trains. They're drawn in minutes, inside an <svg> that's
+// stretched to fit. Text and dots mustn't be stretched, so those are placed by percentages.
+import extra/gestures
+import ../desk
+import ../rules/clock
+import ../rules/service { Service }
+import ../rules/train { Train }
+import ./viewport
+
+pub view Plot() {
+  var pointers = gestures.Pointers.new()
+
+  <svg
+    class="plot"
+    height={viewport.layout.height}
+    role="img"
+    aria-label="Trains by time and distance. The Trains table has the same in words."
+    on.pointerdown={@pointers.press(event)}
+    on.pointermove={
+      if @pointers.move(event) is some(motion) { viewport.follow(motion, event.width) }
+    }
+    on.pointerup={@pointers.lift(event)}
+    on.pointercancel={@pointers.cancel(event)}
+    on.wheel={turn_wheel(event)}
+  >
+    <Grid/>
+    <svg
+      viewBox="{viewport.shown.from} 0 {viewport.shown.minutes} {viewport.layout.height}"
+      preserveAspectRatio="none"
+    >
+      for service in desk.plan.services if is_in_sight(service) { <Paths service={service}/> }
+    </svg>
+  </svg>
+}
+
+// A plain turn of the wheel is left to scroll the page.
+fn turn_wheel(event: PointerEvent) {
+  motion = gestures.wheel(event)
+  if motion.scale == 1.0 and motion.dx.abs() <= motion.dy.abs() { return }
+  event.prevent_default()
+  viewport.follow(motion, event.width)
+}
+
+fn is_in_sight(service: Service) -> Bool {
+  reach = (service.standing_choice().nudge).abs()
+  [service.before, service.after].any(version => {
+    version is some(train) and viewport.shown.overlaps(train.starts() - reach, train.ends() + reach)
+  })
+}
+
+view Grid() {
+  live midnight = max(viewport.shown.percent(clock.day), 0.0)
+
+  if @midnight < 100.0 {
+    <rect class="night" x="{@midnight}%" y="22" width="100%" height="100%"/>
+    <text class="night-label" x="{@midnight}%" dx="8" y="38">
+      "After midnight, same service day"
+    </text>
+  }
+
+  for band in viewport.layout.bands {
+    for level in band.levels {
+      <line
+        class="level"
+        class.interchange={level.is_interchange}
+        x2="100%"
+        y1={level.y}
+        y2={level.y}
+      />
+    }
+  }
+
+  for time in viewport.shown.ticks(if viewport.is_narrow { 5 } else { 14 }) {
+    x = viewport.shown.percent(time)
+    <line class="tick" class.hour={time % 60 == 0} x1="{x}%" x2="{x}%" y1="22" y2="100%"/>
+    if 2.0 < x < 98.0 {
+      <text class="time" class.hour={time % 60 == 0} x="{x}%" y="14">{clock.face(time)}</text>
+    }
+  }
+}
+
+// The train that runs, over a ghost of each version that doesn't.
+view Paths(service: Service) {
+  live running = service.train_for(service.standing_choice(), desk.loaded.day_starts)
+
+  <g class="service line-{desk.hue(service.latest().line)}" data-train={service.number}>
+    for points in ghosts(service, @running) { <polyline class="former" points={points}/> }
+    if @running is some(train) {
+      <polyline
+        class="running"
+        class.changed={service.status() != :settled}
+        points={viewport.layout.points(train)}
+      />
+    }
+  </g>
+}
+
+fn ghosts(service: Service, running: Train?) -> List<Text> {
+  var paths = List<Text>()
+  for version in [service.before, service.after] {
+    train = version else continue
+    if train.stops() != running?.stops() { paths.push_unique(viewport.layout.points(train)) }
+  }
+
+  paths
+}

@@ -1,0 +1,36 @@
+// Which part of the day is on the chart, and the ways to move it.
+import extra/gestures { Motion }
+import ../desk
+import ./layout { Layout }
+import ./span { Span }
+
+// A phone has room for fewer minutes, and for fewer labels.
+pub var is_narrow = Window.size().0 < 700
+
+var wanted = Span { from: 410.0, minutes: if Window.size().0 < 700 { 70.0 } else { 140.0 } }
+
+pub live layout = Layout(desk.loaded.network)
+pub live day = span.whole_day(desk.loaded)
+pub live shown = @wanted.within(@day)
+
+task follow_window {
+  loop {
+    await Window.wait_for(["resize"])
+    @is_narrow = Window.size().0 < 700
+  }
+}
+
+pub fn center_on(time: F64) { @wanted = @shown.centered_on(time) }
+
+// Moves by a share of what's shown.
+pub fn pan(share: F64) {
+  @wanted = Span { ..@shown, from: @shown.from + share * @shown.minutes }
+}
+
+pub fn zoom(scale: F64, share: F64 = 0.5) { @wanted = @shown.zoomed(scale, share, @day) }
+
+// Follows a drag, a pinch or the wheel on a chart that's `width` pixels wide.
+pub fn follow(motion: Motion, width: F64) {
+  pan(-motion.dx / width)
+  zoom(motion.scale, share: motion.x / width)
+}

@@ -1,0 +1,76 @@
+// What the page tests share.
+import json
+import test_tabs { BrowserTab, css, open_blank_tab }
+import ./rules/flags { Limits }
+import ./rules/journeys { Journey }
+import ./rules/sources { Sources }
+import ./rules/transfer { Link }
+import ./rules/work { Work }
+
+// A railway that's small enough to work out by hand. Changing at Hub takes four minutes.
+//
+//   R1 is now 101, and three minutes later, which loses the connection to B1.
+//   R2 is now 102, and is unchanged, as are R3 (103) and B1 (201).
+//   B2 is withdrawn, and 204 is a new fast train.
+//   B3, after midnight, is now 203, and two minutes earlier. That loses the protected connection.
+pub const small = Work {
+  title: "Weekdays",
+  sources: Sources {
+    lines: "line,station,km\nRed,Ash,0\nRed,Hub,10\nBlue,Hub,0\nBlue,Mill,5\nBlue,Bay,10",
+    interchanges: "from,to,minutes\nHub,Hub,4",
+    before: """
+      train,line,station,arrives,departs
+      R1,Red,Ash,,07:00
+      R1,Red,Hub,07:10,
+      R2,Red,Ash,,07:30
+      R2,Red,Hub,07:40,
+      R3,Red,Ash,,23:55
+      R3,Red,Hub,00:05,
+      B1,Blue,Hub,,07:15
+      B1,Blue,Mill,07:20,07:21
+      B1,Blue,Bay,07:26,
+      B2,Blue,Hub,,08:30
+      B2,Blue,Mill,08:35,08:36
+      B2,Blue,Bay,08:41,
+      B3,Blue,Hub,,00:10
+      B3,Blue,Mill,00:15,00:16
+      B3,Blue,Bay,00:21,
+      """,
+    after: """
+      train,line,station,arrives,departs
+      101,Red,Ash,,07:03
+      101,Red,Hub,07:13,
+      102,Red,Ash,,07:30
+      102,Red,Hub,07:40,
+      103,Red,Ash,,23:55
+      103,Red,Hub,00:05,
+      201,Blue,Hub,,07:15
+      201,Blue,Mill,07:20,07:21
+      201,Blue,Bay,07:26,
+      204,Blue,Hub,,07:45
+      204,Blue,Bay,07:53,
+      203,Blue,Hub,,00:08
+      203,Blue,Mill,00:13,00:14
+      203,Blue,Bay,00:19,
+      """,
+  },
+  limits: Limits {
+    protected: [Link { feeder: "old R3", alight: "Hub", onward: "old B3", board: "Hub" }],
+  },
+  journeys: [
+    Journey { from: "Ash", to: "Bay", time: 415 },
+    Journey { from: "Hub", to: "Mill", time: 9 },
+  ],
+}
+
+pub fn open_with(work: Work) -> BrowserTab {
+  tab = open_blank_tab()
+  tab.store(:local, "work", json.encode(work))
+  tab.visit("/")
+  tab
+}
+
+// A train's path on the chart, as minutes of the day and pixels down.
+pub fn path(tab: BrowserTab, number: Str, kind: Str = "running") -> Text? {
+  tab.attribute(css("[data-train='{number}'] .{kind}"), "points")
+}
