@@ -16,3 +16,15 @@ html, body { background: var(--sidebar) }
 .line-4 { --line: light-dark(#0a7c86, #4fd0d9) }
 .line-5 { --line: light-dark(#b0308c, #f58fd6) }
 .line-6 { --line: light-dark(#55607a, #aab4cc) }
+
+aside h3 {
+  margin: 6px 0 -4px;
+  font-size: 0.75rem;
+  font-weight: 700;
+  letter-spacing: 0.05em;
+  text-transform: uppercase;
+  color: var(--muted-foreground);
+}
+
+table { font-variant-numeric: tabular-nums }
+.compact :is(td, th) { height: auto; padding-block: 4px }

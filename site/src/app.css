@@ -25,4 +25,23 @@ h1 { margin: 0; font-size: 1.05rem; line-height: 1.25 }
 hgroup p { margin: 0; font-size: 0.8rem; color: #c3cce2 }
 h1, hgroup p { overflow: hidden; text-overflow: ellipsis; white-space: nowrap }
 
-main { display: grid; gap: 14px; max-width: 1800px; margin-inline: auto; padding: 14px 20px 40px }
+main {
+  display: grid;
+  grid-template-columns: minmax(0, 1fr) 370px;
+  align-items: start;
+  gap: 14px;
+  max-width: 1900px;
+  margin-inline: auto;
+  padding: 14px 20px 40px;
+}
+
+aside {
+  position: sticky;
+  top: 14px;
+  max-height: calc(100dvh - 28px);
+  overflow-y: auto;
+  padding: 14px 16px;
+  background: var(--card);
+  border: 1px solid var(--border);
+  border-radius: 12px;
+}

@@ -2,12 +2,18 @@ import icons { Icon }
 import widgets/tooltips
 import ./chart/chart { Chart }
 import ./desk
+import ./parts { IconButton }
+import ./selection
+import ./side/inspector { Inspector }
 
 view Page() {
   <div class="app">
     <Masthead/>
     <main>
       <Chart/>
+      <aside>
+        if selection.service is some(service) { <Inspector service={service}/> }
+      </aside>
     </main>
     <tooltips.Tooltips/>
   </div>
@@ -20,5 +26,17 @@ view Masthead() {
       <h1>"Connection Check"</h1>
       <p>{desk.work.title}</p>
     </hgroup>
+    <IconButton
+      label="Undo"
+      icon={icons.undo_2}
+      disabled={not desk.history.can_undo()}
+      on.click={desk.undo_step()}
+    />
+    <IconButton
+      label="Redo"
+      icon={icons.redo_2}
+      disabled={not desk.history.can_redo()}
+      on.click={desk.redo_step()}
+    />
   </header>
 }

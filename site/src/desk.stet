@@ -1,11 +1,16 @@
 // The planner's work, and all that's worked out from it.
 import storage
+import extra/undo
 import ./rules/network { Network }
 import ./rules/plan { Plan }
 import ./rules/sources { Sources }
+import ./rules/service { Choice }
+import ./rules/work { Work }
 import ./sample/sample
 
-live saved = storage.slot("work", sample.example())
+// Undo would erase what another tab has done, so that ends the history.
+live saved = storage.slot("work", sample.example(), on.outside_change: @history.clear())
+pub var history = undo.History<Work>.new(max_steps: 200)
 
 pub live work = @saved.value
 
@@ -26,4 +31,31 @@ fn read_plan(files: Sources) -> Plan {
 // Which of the six colors a line is drawn in.
 pub fn hue(line: Str) -> Int {
   (@loaded.network.lines.find_where(it => it.name == line) else 0) % 6 + 1
+}
+
+// Changes the newest saved work, as one step for Undo.
+pub fn change(make_change: pure fn(edit Work)) {
+  before = @saved.change(it => {
+    was = copy it
+    make_change(edit it)
+    was
+  })
+
+  if before != @work { @history.record(before) }
+}
+
+pub fn undo_step() {
+  var earlier = copy @work
+  if @history.undo(edit earlier) { @saved.set(earlier) }
+}
+
+pub fn redo_step() {
+  var later = copy @work
+  if @history.redo(edit later) { @saved.set(later) }
+}
+
+pub fn choose(id: Str, choice: Choice) {
+  service = @loaded.service(id) else return
+  if not service.allows(choice, @loaded.day_starts) { return }
+  change(it => it.choices[id] = choice)
 }

@@ -74,3 +74,13 @@ pub fn open_with(work: Work) -> BrowserTab {
 pub fn path(tab: BrowserTab, number: Str, kind: Str = "running") -> Text? {
   tab.attribute(css("[data-train='{number}'] .{kind}"), "points")
 }
+
+// Clicks a train on the chart.
+pub fn pick(tab: BrowserTab, number: Str) { tab.click(css("[data-train='{number}']")) }
+
+// The rows of a table, with a bar between their cells.
+pub fn rows(tab: BrowserTab, label: Str) -> List<Text> {
+  table = "table[aria-label='{label}']"
+  columns = tab.count(css("{table} thead th"))
+  tab.texts(css("{table} tbody td")).chunks(columns).map(cells => cells.join(" | "))
+}

@@ -1,6 +1,7 @@
 // The time and distance chart.
-import icons { Icon }
+import icons
 import ../desk
+import ../parts { IconButton }
 import ../rules/clock
 import ./plot { Plot }
 import ./span
@@ -28,18 +29,12 @@ view Toolbar() {
       <li><i class="key former"></i>"Not running"</li>
     </ul>
     <div class="moves">
-      <Move label="Earlier" icon={icons.chevron_left} on.click={viewport.pan(-0.5)}/>
-      <Move label="Later" icon={icons.chevron_right} on.click={viewport.pan(0.5)}/>
-      <Move label="Zoom out" icon={icons.zoom_out} on.click={viewport.zoom(0.5)}/>
-      <Move label="Zoom in" icon={icons.zoom_in} on.click={viewport.zoom(2.0)}/>
+      <IconButton label="Earlier" icon={icons.chevron_left} on.click={viewport.pan(-0.5)}/>
+      <IconButton label="Later" icon={icons.chevron_right} on.click={viewport.pan(0.5)}/>
+      <IconButton label="Zoom out" icon={icons.zoom_out} on.click={viewport.zoom(0.5)}/>
+      <IconButton label="Zoom in" icon={icons.zoom_in} on.click={viewport.zoom(2.0)}/>
     </div>
   </div>
-}
-
-view Move(label: Str, icon: icons.Drawing, on.click) {
-  <button class="ghost icon small" aria-label={label} data-tip={label} on.click={on.click()}>
-    <Icon name={icon}/>
-  </button>
 }
 
 view Stations() {

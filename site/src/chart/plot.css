@@ -20,3 +20,21 @@ polyline {
 .running { stroke-width: 1.3; opacity: 0.5 }
 .running.changed { stroke-width: 2.8; opacity: 1 }
 .former { stroke-width: 1.4; stroke-dasharray: 3 4; opacity: 0.9 }
+
+.service { cursor: pointer }
+.grip { stroke-width: 13; stroke-opacity: 0; pointer-events: stroke }
+.service:hover .grip { stroke-opacity: 0.14 }
+.service.selected .grip { stroke-opacity: 0.22 }
+.selected .running { stroke-width: 3.4; opacity: 1 }
+
+.stop-times { pointer-events: none }
+.stop-times circle { fill: var(--card); stroke: var(--line); stroke-width: 2 }
+
+.stop-times text {
+  fill: var(--foreground);
+  font-weight: 700;
+  stroke: var(--card);
+  stroke-width: 3.5;
+  stroke-linejoin: round;
+  paint-order: stroke;
+}

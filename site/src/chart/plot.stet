@@ -5,10 +5,17 @@ import ../desk
 import ../rules/clock
 import ../rules/service { Service }
 import ../rules/train { Train }
+import ../selection
 import ./viewport
 
 pub view Plot() {
   var pointers = gestures.Pointers.new()
+  var pressed: Text? = none
+
+  fn lift(event: PointerEvent) {
+    train = @pressed.take()
+    if @pointers.lift(event) { selection.set(train) }
+  }
 
   <svg
     class="plot"
@@ -19,8 +26,11 @@ pub view Plot() {
     on.pointermove={
       if @pointers.move(event) is some(motion) { viewport.follow(motion, event.width) }
     }
-    on.pointerup={@pointers.lift(event)}
-    on.pointercancel={@pointers.cancel(event)}
+    on.pointerup={lift(event)}
+    on.pointercancel={
+      @pointers.cancel(event)
+      @pressed = none
+    }
     on.wheel={turn_wheel(event)}
   >
     <Grid/>
@@ -28,8 +38,11 @@ pub view Plot() {
       viewBox="{viewport.shown.from} 0 {viewport.shown.minutes} {viewport.layout.height}"
       preserveAspectRatio="none"
     >
-      for service in desk.plan.services if is_in_sight(service) { <Paths service={service}/> }
+      for service in desk.plan.services if is_in_sight(service) {
+        <Paths service={service} on.press={@pressed = service.id}/>
+      }
     </svg>
+    if selection.running is some(train) { <StopTimes train={train}/> }
   </svg>
 }
 
@@ -80,10 +93,17 @@ view Grid() {
 }
 
 // The train that runs, over a ghost of each version that doesn't.
-view Paths(service: Service) {
+view Paths(service: Service, on.press) {
   live running = service.train_for(service.standing_choice(), desk.loaded.day_starts)
 
-  <g class="service line-{desk.hue(service.latest().line)}" data-train={service.number}>
+  <g
+    class="service line-{desk.hue(service.latest().line)}"
+    class.selected={selection.id == service.id}
+    data-train={service.number}
+    on.pointerdown={on.press()}
+  >
+    <title>"{service.number} · {(@running else service.latest()).title()}"</title>
+    <polyline class="grip" points={viewport.layout.points(@running else service.latest())}/>
     for points in ghosts(service, @running) { <polyline class="former" points={points}/> }
     if @running is some(train) {
       <polyline
@@ -91,6 +111,20 @@ view Paths(service: Service) {
         class.changed={service.status() != :settled}
         points={viewport.layout.points(train)}
       />
+    }
+  </g>
+}
+
+// Dots and times at the stops of the selected train.
+view StopTimes(train: Train) {
+  <g class="stop-times line-{desk.hue(train.line)}">
+    for stop in train.stops() key stop.station {
+      x = viewport.shown.percent(stop.departs)
+      y = viewport.layout.y(train.line, stop.station)
+      <circle cx="{x}%" cy={y} r="3.5"/>
+      <text x="{x}%" dx="9" y={y + if train.is_outbound { -4 } else { 12 }}>
+        {clock.face(stop.departs)}
+      </text>
     }
   </g>
 }

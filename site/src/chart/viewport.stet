@@ -1,6 +1,7 @@
 // Which part of the day is on the chart, and the ways to move it.
 import extra/gestures { Motion }
 import ../desk
+import ../rules/train { Train }
 import ./layout { Layout }
 import ./span { Span }
 
@@ -21,6 +22,12 @@ task follow_window {
 }
 
 pub fn center_on(time: F64) { @wanted = @shown.centered_on(time) }
+
+// Leaves the chart where it is if the whole train is in sight already.
+pub fn bring_into_sight(train: Train) {
+  if @shown.from <= F64(train.starts()) and F64(train.ends()) <= @shown.to() { return }
+  center_on(F64(train.starts() + train.ends()) / 2.0)
+}
 
 // Moves by a share of what's shown.
 pub fn pan(share: F64) {

@@ -1,0 +1,12 @@
+.line-tag { color: var(--line); font-weight: 600; white-space: nowrap }
+
+.line-tag::before {
+  content: "";
+  display: inline-block;
+  width: 10px;
+  height: 4px;
+  margin-inline-end: 6px;
+  border-radius: 2px;
+  background: var(--line);
+  vertical-align: middle;
+}

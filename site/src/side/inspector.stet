@@ -1,0 +1,80 @@
+// The selected train, with the buttons that accept, restore and nudge it.
+import icons { Icon }
+import ../desk
+import ../parts { IconButton, LineName, StatusBadge }
+import ../rules/service { Service, accepted, restored }
+import ../rules/wording
+import ../selection
+import ./stop_table { StopTable }
+
+pub view Inspector(service: Service) {
+  live train = selection.running else service.latest()
+
+  <section class="inspector" aria-label="Selected train">
+    <header>
+      <LineName line={@train.line}/>
+      <span class="muted numbers">{wording.numbers(service)}</span>
+      <StatusBadge status={service.status()}/>
+      <IconButton label="Close" icon={icons.x} class="end" on.click={selection.set(none)}/>
+    </header>
+    <h2>{@train.title()}</h2>
+    <p class="proposal">
+      <span class="muted">"New timetable: "</span>
+      {wording.difference(service.before, service.after)}
+    </p>
+    if service.change() != :unchanged { <Decision service={service}/> }
+    if selection.running is not none { <Nudge service={service}/> }
+    <h3>"Times"</h3>
+    <StopTable before={service.before} now={selection.running}/>
+    if desk.plan.services.any(it => it.status() == :to_review and it.id != service.id) {
+      <button class="next" on.click={selection.show_next_to_review()}>
+        "Next to review"
+        <Icon name={icons.arrow_right}/>
+      </button>
+    }
+  </section>
+}
+
+view Decision(service: Service) {
+  <div class="decision">
+    <button aria-pressed={service.choice == accepted} on.click={selection.choose(accepted)}>
+      <Icon name={icons.check}/>
+      if service.after is none { "Accept withdrawal" } else { "Accept new" }
+    </button>
+    <button aria-pressed={service.choice == restored} on.click={selection.choose(restored)}>
+      <Icon name={icons.history}/>
+      if service.before is none { "Leave it out" } else { "Restore old" }
+    </button>
+  </div>
+}
+
+view Nudge(service: Service) {
+  live choice = service.standing_choice()
+  live times = if @choice.version == :before { "old" } else { "new" }
+
+  <div class="nudge">
+    <button
+      class="icon"
+      aria-label="A minute earlier"
+      disabled={selection.nudged(-1) is none}
+      on.click={selection.nudge(-1)}
+    >
+      <Icon name={icons.minus}/>
+    </button>
+    <output>
+      if @choice.nudge == 0 {
+        "At its {@times} times"
+      } else {
+        "{wording.moved(@choice.nudge)} than its {@times} times"
+      }
+    </output>
+    <button
+      class="icon"
+      aria-label="A minute later"
+      disabled={selection.nudged(1) is none}
+      on.click={selection.nudge(1)}
+    >
+      <Icon name={icons.plus}/>
+    </button>
+  </div>
+}
