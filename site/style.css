@@ -5,6 +5,7 @@
 :root {
   --font-size: 14px;
   --spacing: 3.75px;
+  --alarm: light-dark(#d62839, #f0505f);
 }
 
 html, body { background: var(--sidebar) }

@@ -1,10 +1,12 @@
 import icons { Icon }
+import widgets/toasts
 import widgets/tooltips
 import ./chart/chart { Chart }
 import ./desk
 import ./parts { IconButton }
 import ./selection
 import ./side/inspector { Inspector }
+import ./side/overview { Overview }
 
 view Page() {
   <div class="app">
@@ -12,9 +14,14 @@ view Page() {
     <main>
       <Chart/>
       <aside>
-        if selection.service is some(service) { <Inspector service={service}/> }
+        if selection.service is some(service) {
+          <Inspector service={service}/>
+        } else {
+          <Overview/>
+        }
       </aside>
     </main>
+    <toasts.ToastList/>
     <tooltips.Tooltips/>
   </div>
 }

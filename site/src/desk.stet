@@ -1,6 +1,11 @@
 // The planner's work, and all that's worked out from it.
 import storage
 import extra/undo
+import widgets/toasts
+import ./rules/connections
+import ./rules/flags
+import ./rules/transfer { Link }
+import ./rules/wording
 import ./rules/network { Network }
 import ./rules/plan { Plan }
 import ./rules/sources { Sources }
@@ -20,6 +25,8 @@ pub live loaded = read_plan(@files)
 
 pub live plan = @loaded.with_choices(@work.choices)
 pub live trains = @plan.trains()
+pub live raised = flags.raised(@trains, @plan.network, @work.limits)
+pub live transfers = connections.compare(@plan, @work.limits.protected)
 
 // Files are checked before they're saved, so they only fail here if something else wrote them.
 fn read_plan(files: Sources) -> Plan {
@@ -57,5 +64,21 @@ pub fn redo_step() {
 pub fn choose(id: Str, choice: Choice) {
   service = @loaded.service(id) else return
   if not service.allows(choice, @loaded.day_starts) { return }
+  before = @raised
   change(it => it.choices[id] = choice)
+  if @raised.first_where(flag => not before.any(it => it.is_like(flag))) is some(flag) {
+    toasts.show("Flagged. {wording.headline(flag)}", kind: :warning)
+  }
+}
+
+pub fn is_protected(link: Link) -> Bool { @work.limits.protected.has(link) }
+
+pub fn set_protected(link: Link, is_on: Bool) {
+  change(it => {
+    if is_on {
+      it.limits.protected.push_unique(link)
+    } else {
+      it.limits.protected.retain(other => other != link)
+    }
+  })
 }

@@ -10,3 +10,6 @@
   background: var(--line);
   vertical-align: middle;
 }
+
+.protect { color: var(--muted-foreground); flex: none }
+.protect[aria-pressed="true"] { background: var(--primary); color: var(--primary-foreground) }

@@ -1,6 +1,9 @@
 // Small views that several parts of the page use.
 import icons { Icon }
 import ./desk
+import ./rules/connections { Fate }
+import ./rules/transfer { Link }
+import ./rules/wording
 import ./rules/service { Status }
 
 pub view IconButton(label: Str, icon: icons.Drawing, ...button) {
@@ -21,4 +24,29 @@ pub view StatusBadge(status: Status) {
   >
     {status.label}
   </span>
+}
+
+pub view FateBadge(fate: Fate) {
+  <span
+    class="badge"
+    class.danger={fate == :broken}
+    class.warning={fate == :stretched}
+    class.success={fate == :gained}
+  >
+    {fate.label}
+  </span>
+}
+
+pub view ProtectButton(link: Link) {
+  live is_on = desk.is_protected(link)
+
+  <button
+    class="ghost icon small protect"
+    aria-label="Protect {wording.both_trains(desk.plan, link)}"
+    aria-pressed={@is_on}
+    data-tip={if @is_on { "Protected. Press to stop" } else { "Protect this connection" }}
+    on.click={desk.set_protected(link, not @is_on)}
+  >
+    <Icon name={if @is_on { icons.shield_check } else { icons.shield }}/>
+  </button>
 }

@@ -24,6 +24,17 @@
 .key { width: 18px; border-top: 1.5px solid var(--muted-foreground) }
 .key.changed { border-top: 3px solid var(--foreground) }
 .key.former { border-top-style: dashed }
+.key.holds { border-top: 2px solid var(--success-mark) }
+.key.breaks { border-top: 2px dotted var(--alarm) }
+
+.dot {
+  width: 14px;
+  border-radius: 50%;
+  background: var(--alarm);
+  color: white;
+  font: 700 10px/14px var(--font-sans);
+  text-align: center;
+}
 
 .drawing { display: grid; grid-template-columns: 112px minmax(0, 1fr) }
 

@@ -27,6 +27,9 @@ view Toolbar() {
       <li><i class="key changed"></i>"Changed"</li>
       <li><i class="key"></i>"Unchanged"</li>
       <li><i class="key former"></i>"Not running"</li>
+      <li><i class="key holds"></i>"Transfer holds"</li>
+      <li><i class="key breaks"></i>"Breaks"</li>
+      <li><i class="dot">"!"</i>"Flag"</li>
     </ul>
     <div class="moves">
       <IconButton label="Earlier" icon={icons.chevron_left} on.click={viewport.pan(-0.5)}/>

@@ -6,6 +6,7 @@ import ../rules/clock
 import ../rules/service { Service }
 import ../rules/train { Train }
 import ../selection
+import ./marks { Marks }
 import ./viewport
 
 pub view Plot() {
@@ -42,6 +43,7 @@ pub view Plot() {
         <Paths service={service} on.press={@pressed = service.id}/>
       }
     </svg>
+    <Marks/>
     if selection.running is some(train) { <StopTimes train={train}/> }
   </svg>
 }

@@ -15,8 +15,10 @@ pub table Fate | label: Str {
   kept         | "Kept"
 }
 
-// If it's broken, `fallback` is when the next such train leaves, for passengers who still arrive.
-pub data Connection { link: Link, before: Timing?, now: Timing?, fate: Fate, fallback: Minute? }
+// What's left for passengers who miss a connection. None is needed if the feeder doesn't come.
+pub type Fallback = unneeded | train(Minute) | stranded
+
+pub data Connection { link: Link, before: Timing?, now: Timing?, fate: Fate, fallback: Fallback }
 
 // They're in order of time. `also` has links to report on even if neither timetable offers them.
 pub fn compare(plan: Plan, also: [Link]) -> List<Connection> {
@@ -28,7 +30,7 @@ pub fn compare(plan: Plan, also: [Link]) -> List<Connection> {
     before = timing(link, old_by_id, plan.network)
     now = timing(link, by_id, plan.network)
     fate = fate_of(before, now)
-    fallback = if fate == :broken { next_departure(link, plan, trains) } else { none }
+    fallback = if fate == :broken { fallback_for(link, plan, trains) } else { :unneeded }
     found.push(Connection { link, before, now, fate, fallback })
   }
 
@@ -99,16 +101,15 @@ fn leads_elsewhere(feeder: Train, onward: Train, board: Str) -> Bool {
     and onward.calls[here + 1..].any(call => call.stops and feeder.stop_at(call.station) is none)
 }
 
-fn next_departure(link: Link, plan: Plan, trains: [Train]) -> Minute? {
-  feeder = try trains.first_where(train => train.id == link.feeder)
-  missed = (try plan.service(link.onward)).latest()
-  ready =
-    (try feeder.arrival_at(link.alight)) + (try plan.network.transfer_time(link.alight, link.board))
-  trains
-    .filter_map(train => {
-      is_of_use = train.runs_like(missed) and leads_elsewhere(feeder, train, link.board)
-      if is_of_use { train.departure_from(link.board) } else { none }
-    })
-    .filter(departs => departs >= ready)
-    .min()
+fn fallback_for(link: Link, plan: Plan, trains: [Train]) -> Fallback {
+  feeder = trains.first_where(train => train.id == link.feeder) else return :unneeded
+  arrives = feeder.arrival_at(link.alight) else return :unneeded
+  walk = plan.network.transfer_time(link.alight, link.board) else return :unneeded
+  missed = plan.service(link.onward) else return :unneeded
+  times = trains.filter_map(train => {
+    is_of_use = train.runs_like(missed.latest()) and leads_elsewhere(feeder, train, link.board)
+    if is_of_use { train.departure_from(link.board) } else { none }
+  })
+
+  :train(times.filter(departs => departs >= arrives + walk).min() else return :stranded)
 }

@@ -64,12 +64,13 @@ test "a train that's much later loses one connection and gains the next" {
 test "a broken connection says how short it is, and which train is next" {
   plan = retimed("A 07:03, Hub 07:13", "Hub 07:15, B 07:30")
   broken = compare(plan, [])[0]
-  expect (broken.before?.spare(), broken.now?.spare(), broken.fallback) == (1, -2, at("07:45"))
+  expect (broken.before?.spare(), broken.now?.spare(), broken.fallback)
+    == (1, -2, :train(at("07:45")))
   expect fates(choosing(plan, "X1", restored)) == ["X1>Y1 kept"]
 }
 
 test "there's nothing to fall back on after the last train, or its withdrawal" {
   (feeder, morning) = (running("X1", "A 24:00, Hub 24:10"), running("Y0", "Hub 05:30, B 05:45"))
   plan = plan_of([feeder, morning, running("Y1", "Hub 24:15, B 24:30")], [feeder, morning])
-  expect compare(plan, []).map(it => (it.fate, it.now, it.fallback)) == [(:broken, none, none)]
+  expect compare(plan, []).map(it => (it.fate, it.now, it.fallback)) == [(:broken, none, :stranded)]
 }

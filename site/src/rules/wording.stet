@@ -1,6 +1,11 @@
 // How the page puts things into words for the planner.
+import ./clock
+import ./connections { Connection }
+import ./flags { Flag }
+import ./plan { Plan }
 import ./service { Service }
 import ./train { Train }
+import ./transfer { Link }
 
 // How a train differs from the old one, as in "3 min later".
 pub fn difference(before: Train?, now: Train?) -> Text {
@@ -43,3 +48,78 @@ pub fn listed(names: [Text]) -> Text {
 pub fn numbers(service: Service) -> Text {
   [service.before, service.after].filter_map(train => train?.number).join(" → ")
 }
+
+// A link's feeder, as in "07:48 from Highmoor".
+pub fn arrival(plan: Plan, link: Link) -> Text {
+  for train in versions(plan, link.feeder) {
+    time = train.arrival_at(link.alight) else continue
+    return "{clock.marked(time)} from {train.origin().station}"
+  }
+
+  "Unknown train ({link.feeder})"
+}
+
+// A link's onward train, as in "07:50 to Westhaven".
+pub fn departure(plan: Plan, link: Link) -> Text {
+  for train in versions(plan, link.onward) {
+    time = train.departure_from(link.board) else continue
+    return "{clock.marked(time)} to {train.terminus().station}"
+  }
+
+  "Unknown train ({link.onward})"
+}
+
+// The train as it runs, and then as it would have, for naming one that doesn't.
+fn versions(plan: Plan, id: Str) -> List<Train> {
+  service = plan.service(id) else return []
+  running = service.train_for(service.standing_choice(), plan.day_starts)
+  [running, service.before, service.after].filter_map(train => copy train)
+}
+
+pub fn both_trains(plan: Plan, link: Link) -> Text {
+  "{arrival(plan, link)} → {departure(plan, link)}"
+}
+
+pub fn spare_time(spare: Int) -> Text {
+  if spare < 0 { "{-spare} min short" } else { "{spare} min to spare" }
+}
+
+// What a connection comes to for its passengers.
+pub fn outcome(connection: Connection) -> Text {
+  state = connection.now.map(timing => spare_time(timing.spare())) else "No longer runs"
+  if connection.fate != :broken { return state }
+  match connection.fallback {
+    :train(time) => "{state}. Next train {clock.marked(time)}"
+    :stranded => "{state}. No later train"
+    :unneeded => state
+  }
+}
+
+pub fn headline(flag: Flag) -> Text {
+  match flag {
+    :broken(link) => "Protected connection broken: {link.place()}"
+    :too_close(clash) => "Too close: {clash.from} to {clash.to}"
+  }
+}
+
+pub fn explanation(flag: Flag, plan: Plan, spacing: Int) -> Text {
+  match flag {
+    :broken(link) => {
+      trains = both_trains(plan, link)
+      timing = link.timing_in(plan.trains(), plan.network) else return "{trains} no longer runs."
+      "{trains} is {-timing.spare()} min short of the {timing.walk} min transfer."
+    }
+    :too_close(clash) => {
+      trains = "Trains {number(plan, clash.one)} and {number(plan, clash.other)}"
+      state = if clash.gap < 0 {
+        "pass each other on one track"
+      } else {
+        "are {clash.gap} min apart"
+      }
+
+      "{trains} {state} at {clock.marked(clash.time)}. They need {spacing} min."
+    }
+  }
+}
+
+pub fn number(plan: Plan, id: Str) -> Text { plan.service(id)?.number else id }

@@ -15,3 +15,22 @@ h2 { margin: 0; font-size: 1.15rem }
 
 .nudge { display: flex; align-items: center; justify-content: space-between; gap: 8px }
 .nudge output { font-weight: 600 }
+
+.connections { display: grid; gap: 6px; margin: 0; padding: 0; list-style: none }
+
+.connections li {
+  --tone: var(--success);
+  display: flex;
+  align-items: center;
+  justify-content: space-between;
+  gap: 6px;
+  margin: 0;
+  padding-inline-start: 9px;
+  border-inline-start: 3px solid var(--tone);
+  font-size: 0.92rem;
+}
+
+.connections .fate-broken { --tone: var(--destructive) }
+.connections .fate-stretched { --tone: var(--warning) }
+.connections small { display: block; color: var(--muted-foreground) }
+.connections b { color: var(--tone); font-weight: 600 }

@@ -1,10 +1,11 @@
 // The selected train, with the buttons that accept, restore and nudge it.
 import icons { Icon }
 import ../desk
-import ../parts { IconButton, LineName, StatusBadge }
+import ../parts { IconButton, LineName, ProtectButton, StatusBadge }
 import ../rules/service { Service, accepted, restored }
 import ../rules/wording
 import ../selection
+import ./flag_list { FlagList }
 import ./stop_table { StopTable }
 
 pub view Inspector(service: Service) {
@@ -24,6 +25,8 @@ pub view Inspector(service: Service) {
     </p>
     if service.change() != :unchanged { <Decision service={service}/> }
     if selection.running is not none { <Nudge service={service}/> }
+    <FlagList flags={desk.raised.filter(flag => flag.involves(service.id))}/>
+    <Connections id={service.id}/>
     <h3>"Times"</h3>
     <StopTable before={service.before} now={selection.running}/>
     if desk.plan.services.any(it => it.status() == :to_review and it.id != service.id) {
@@ -77,4 +80,23 @@ view Nudge(service: Service) {
       <Icon name={icons.plus}/>
     </button>
   </div>
+}
+
+view Connections(id: Str) {
+  live own = desk.transfers.filter(it => it.link.involves(id))
+
+  if not @own.is_empty() {
+    <h3>"Connections"</h3>
+    <ul class="connections">
+      for connection in @own key connection.link {
+        <li class="fate-{connection.fate.name}">
+          <div>
+            <span>{wording.both_trains(desk.plan, connection.link)}</span>
+            <small>"{connection.link.place()} · " <b>{wording.outcome(connection)}</b></small>
+          </div>
+          <ProtectButton link={connection.link}/>
+        </li>
+      }
+    </ul>
+  }
 }

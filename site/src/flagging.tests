@@ -1,0 +1,73 @@
+import test_tabs { css }
+import ./pages { open_with, pick, small }
+import ./rules/flags { Limits }
+import ./rules/transfer { Link }
+import ./rules/work { Work }
+
+with test_tabs
+
+test "a broken protected connection is flagged until it's mended" {
+  tab = open_with(small)
+  expect tab.texts(css(".flags strong")) == ["Protected connection broken: Hub"]
+  expect tab.texts(css(".flags p"))
+    == ["00:05⁺¹ from Ash → 00:08⁺¹ to Bay is 1 min short of the 4 min transfer."]
+  tab.click("Show 203")
+  expect tab.texts(css(".connections b")) == ["1 min short. No later train"]
+  expect tab.count(css(".marks .alarm")) == 1
+  tab.click("A minute later")
+  expect tab.texts(css(".connections b")) == ["0 min to spare"]
+  expect tab.count(css(".marks .alarm")) == 0 and tab.count(css(".marks .shield")) == 1
+  tab.click("Close")
+  expect tab.is_visible("Nothing is flagged")
+}
+
+test "a connection that isn't protected is shown as broken, and is flagged once it's protected" {
+  tab = open_with(small)
+  pick(tab, "101")
+  expect tab.texts(css(".connections b")) == ["2 min short. Next train 07:45"]
+  expect tab.count(css(".flags li")) == 0
+  tab.click("Protect 07:13 from Ash → 07:15 to Bay")
+  expect tab.count(css(".flags li")) == 1
+  tab.click("Protect 07:13 from Ash → 07:15 to Bay")
+  expect tab.count(css(".flags li")) == 0
+}
+
+test "a transfer is drawn from the arrival to the departure" {
+  tab = open_with(small)
+  tab.click("Zoom in")
+  tab.click("Earlier")
+  expect tab.texts(css(".hours")) == ["06:50 to 08:00"]
+  ends = ["x1", "y1", "x2", "y2"].map(name => tab.attribute(css(".broken line"), name) else "")
+  expect ends == ["{2300.0 / 70.0}%", "116", "{2500.0 / 70.0}%", "150"]
+}
+
+test "a choice that breaks a protected connection is flagged as it's made" {
+  tab = open_with(small)
+  pick(tab, "102")
+  tab.click("Protect 07:40 from Ash → 07:45 to Bay")
+  tab.click("A minute later")
+  expect tab.count(css(".toast")) == 0
+  tab.click("A minute later")
+  expect tab.has_text(css(".toast"), "Flagged. Protected connection broken: Hub")
+  tab.click("A minute later")
+  expect tab.count(css(".toast")) == 1
+}
+
+test "a nudge into the train ahead is flagged, by the spacing that's set" {
+  tab = open_with(small)
+  tab.type("Minimum spacing between trains", "27 min")
+  expect tab.texts(css(".flags strong")) == ["Protected connection broken: Hub"]
+  pick(tab, "102")
+  tab.click("A minute earlier")
+  expect tab.texts(css(".flags strong")) == ["Too close: Ash to Hub"]
+  expect tab.texts(css(".flags p"))
+    == ["Trains 101 and 102 are 26 min apart at 07:03. They need 27 min."]
+}
+
+test "a protected connection whose train is in neither timetable is flagged until it's let go" {
+  link = Link { feeder: "old R1", alight: "Hub", onward: "old B9", board: "Hub" }
+  tab = open_with(Work { ..small, limits: Limits { protected: [link] } })
+  expect tab.texts(css(".flags p")) == ["07:13 from Ash → Unknown train (old B9) no longer runs."]
+  tab.click("Protect 07:13 from Ash → Unknown train (old B9)")
+  expect tab.is_visible("Nothing is flagged")
+}

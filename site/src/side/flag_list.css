@@ -1,0 +1,17 @@
+.flags { display: grid; gap: 8px; margin: 0; padding: 0; list-style: none }
+
+li {
+  display: grid;
+  grid-template-columns: auto minmax(0, 1fr);
+  gap: 8px;
+  margin: 0;
+  padding: 9px 10px 7px;
+  border-radius: 9px;
+  background: var(--destructive-soft);
+  font-size: 0.92rem;
+}
+
+.sign { margin-top: 2px; color: var(--destructive) }
+strong { color: var(--destructive) }
+p { margin: 1px 0 5px }
+.buttons { display: flex; flex-wrap: wrap; align-items: center; gap: 4px 2px }
