@@ -2,6 +2,7 @@ import icons { Icon }
 import widgets/toasts
 import widgets/tooltips
 import ./chart/chart { Chart }
+import ./commands
 import ./desk
 import ./parts { IconButton }
 import ./selection
@@ -9,7 +10,7 @@ import ./side/inspector { Inspector }
 import ./side/overview { Overview }
 
 view Page() {
-  <div class="app">
+  <div class="app" on.keydown={commands.press(event)}>
     <Masthead/>
     <main>
       <Chart/>
@@ -21,6 +22,7 @@ view Page() {
         }
       </aside>
     </main>
+    <commands.Help/>
     <toasts.ToastList/>
     <tooltips.Tooltips/>
   </div>
@@ -45,5 +47,6 @@ view Masthead() {
       disabled={not desk.history.can_redo()}
       on.click={desk.redo_step()}
     />
+    <IconButton label="Help" icon={icons.circle_question_mark} on.click={commands.show_help()}/>
   </header>
 }

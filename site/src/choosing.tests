@@ -1,5 +1,6 @@
 import test_tabs { css, open_tab }
 import ./pages { open_with, path, pick, rows, small }
+import ./rules/service { Choice }
 
 with test_tabs
 
@@ -53,9 +54,11 @@ test "the next train to review is brought onto the chart, and the first follows 
 }
 
 test "a train can be nudged by half an hour at most" {
-  tab = open_with(small)
+  var work = small
+  work.choices["old R2"] = Choice { version: :after, nudge: 29 }
+  tab = open_with(work)
   pick(tab, "102")
-  for _ in 0..30 { tab.click("A minute later") }
+  tab.click("A minute later")
   expect tab.is_disabled("A minute later") and path(tab, "102") == "480,56 490,116"
 }
 

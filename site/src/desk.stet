@@ -23,7 +23,10 @@ pub live work = @saved.value
 live files = @work.sources
 pub live loaded = read_plan(@files)
 
-pub live plan = @loaded.with_choices(@work.choices)
+// A choice for a train that's still being dragged. It shows everywhere, but isn't saved.
+pub var trial: (Text, Choice)? = none
+
+pub live plan = @loaded.with_choices(with_trial(@work.choices, @trial))
 pub live trains = @plan.trains()
 pub live raised = flags.raised(@trains, @plan.network, @work.limits)
 pub live transfers = connections.compare(@plan, @work.limits.protected)
@@ -34,6 +37,13 @@ fn read_plan(files: Sources) -> Plan {
     Plan { network: Network { lines: [], interchanges: [] }, day_starts: 0, services: [] }
   }
 }
+
+fn with_trial(take choices: Map<Text, Choice>, trial: (Text, Choice)?) -> Map<Text, Choice> {
+  if trial is some((id, choice)) { choices[id] = choice }
+  choices
+}
+
+pub fn try_out(next: (Text, Choice)?) { @trial = next }
 
 // Which of the six colors a line is drawn in.
 pub fn hue(line: Str) -> Int {

@@ -65,9 +65,13 @@ pub const small = Work {
 
 pub fn open_with(work: Work) -> BrowserTab {
   tab = open_blank_tab()
+  load(tab, work)
+  tab
+}
+
+pub fn load(tab: BrowserTab, work: Work) {
   tab.store(:local, "work", json.encode(work))
   tab.visit("/")
-  tab
 }
 
 // A train's path on the chart, as minutes of the day and pixels down.

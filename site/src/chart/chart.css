@@ -37,6 +37,7 @@
 }
 
 .drawing { display: grid; grid-template-columns: 112px minmax(0, 1fr) }
+.whole-day { padding: 5px 10px; font-size: 11.5px; text-align: end; color: var(--muted-foreground) }
 
 .stations { width: 100%; font-size: 11.5px; text-anchor: end }
 .stations text { fill: var(--muted-foreground) }

@@ -3,6 +3,7 @@ import icons
 import ../desk
 import ../parts { IconButton }
 import ../rules/clock
+import ./day_strip { DayStrip }
 import ./plot { Plot }
 import ./span
 import ./viewport
@@ -13,6 +14,8 @@ pub view Chart() {
     <div class="drawing">
       <Stations/>
       <Plot/>
+      <span class="whole-day">"Whole day"</span>
+      <DayStrip/>
     </div>
   </section>
 }

@@ -22,6 +22,7 @@ polyline {
 .former { stroke-width: 1.4; stroke-dasharray: 3 4; opacity: 0.9 }
 
 .service { cursor: pointer }
+.plot.dragging, .service.selected { cursor: ew-resize }
 .grip { stroke-width: 13; stroke-opacity: 0; pointer-events: stroke }
 .service:hover .grip { stroke-opacity: 0.14 }
 .service.selected .grip { stroke-opacity: 0.22 }

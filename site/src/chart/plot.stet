@@ -6,6 +6,7 @@ import ../rules/clock
 import ../rules/service { Service }
 import ../rules/train { Train }
 import ../selection
+import ./drag
 import ./marks { Marks }
 import ./viewport
 
@@ -13,25 +14,46 @@ pub view Plot() {
   var pointers = gestures.Pointers.new()
   var pressed: Text? = none
 
+  fn press(event: PointerEvent) {
+    @pointers.press(event)
+    if @pointers.count() != 1 { return drag.cancel() }
+
+    // A finger is too broad to miss every train, so it only drags the one that's selected.
+    id = @pressed else return
+    if not event.touch or selection.id == id { drag.pick_up(id, event.x) }
+  }
+
+  fn move(event: PointerEvent) {
+    motion = @pointers.move(event) else return
+    if drag.is_holding {
+      drag.move_to(event.x, event.width)
+    } else {
+      viewport.follow(motion, event.width)
+    }
+  }
+
   fn lift(event: PointerEvent) {
     train = @pressed.take()
+    drag.put_down()
     if @pointers.lift(event) { selection.set(train) }
+  }
+
+  fn cancel(event: PointerEvent) {
+    @pointers.cancel(event)
+    @pressed = none
+    drag.cancel()
   }
 
   <svg
     class="plot"
+    class.dragging={drag.is_holding}
     height={viewport.layout.height}
     role="img"
     aria-label="Trains by time and distance. The Trains table has the same in words."
-    on.pointerdown={@pointers.press(event)}
-    on.pointermove={
-      if @pointers.move(event) is some(motion) { viewport.follow(motion, event.width) }
-    }
+    on.pointerdown={press(event)}
+    on.pointermove={move(event)}
     on.pointerup={lift(event)}
-    on.pointercancel={
-      @pointers.cancel(event)
-      @pressed = none
-    }
+    on.pointercancel={cancel(event)}
     on.wheel={turn_wheel(event)}
   >
     <Grid/>
@@ -102,7 +124,7 @@ view Paths(service: Service, on.press) {
     class="service line-{desk.hue(service.latest().line)}"
     class.selected={selection.id == service.id}
     data-train={service.number}
-    on.pointerdown={on.press()}
+    on.pointerdown={if event.button == 0 { on.press() }}
   >
     <title>"{service.number} · {(@running else service.latest()).title()}"</title>
     <polyline class="grip" points={viewport.layout.points(@running else service.latest())}/>

@@ -55,6 +55,12 @@ test "a nudge into the day before is ignored" {
   expect choosing(example(), "new X4", Choice { version: :after, nudge: -2 }) == example()
 }
 
+test "a drag stops at the start of the day, or at the longest nudge" {
+  early = example().services[0]
+  expect [-50, -1, 7, 50].map(it => early.furthest_nudge(accepted, it, 180).nudge)
+    == [-1, -1, 7, 30]
+}
+
 test "a choice outlasts new files only if its trains have the same times" {
   before = [running("X1", "A 07:00, B 07:10"), running("X2", "A 08:00, B 08:10")]
   first = plan_of(before, [running("X5", "A 07:02, B 07:12"), running("X6", "A 08:02, B 08:12")])

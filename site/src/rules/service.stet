@@ -74,6 +74,13 @@ pub fn Service.nudged_by(self, minutes: Int) -> Choice? {
   Choice { ..standing, nudge: try Nudge.of(standing.nudge + minutes) }
 }
 
+// Goes as far toward a nudge as the longest nudge and the service day allow.
+pub fn Service.furthest_nudge(self, from: Choice, minutes: Int, day_starts: Minute) -> Choice {
+  var choice = Choice { ..from, nudge: (from.nudge + minutes).clamp(-longest_nudge, longest_nudge) }
+  while not @allows(choice, day_starts) { choice.nudge -= choice.nudge.clamp(-1, 1) }
+  choice
+}
+
 pub fn Service.change(self) -> Change {
   before = @before else return :added
   after = @after else return :withdrawn
