@@ -71,3 +71,22 @@ test "a protected connection whose train is in neither timetable is flagged unti
   tab.click("Protect 07:13 from Ash → Unknown train (old B9)")
   expect tab.is_visible("Nothing is flagged")
 }
+
+test "a flag's remedy clears it" {
+  tab = open_with(small)
+  tab.click("Move 203 by +1 min")
+  expect tab.texts(css(".inspector h2")) == ["00:09⁺¹ Hub to Bay"]
+    and tab.count(css(".flags li")) == 0
+}
+
+test "the row of minutes says what each nudge would do, and makes it" {
+  tab = open_with(small)
+  pick(tab, "101")
+  expect tab.count(css(".minutes .lossy")) == 12 and tab.count(css(".minutes .flagged")) == 0
+  expect tab.is_visible("−1 min: loses 1 connection")
+  tab.click("Protect 07:13 from Ash → 07:15 to Bay")
+  expect tab.count(css(".minutes .flagged")) == 12
+  tab.click("−2 min: clear")
+  expect tab.texts(css(".inspector h2")) == ["07:01 Ash to Hub"]
+    and tab.count(css(".flags li")) == 0
+}

@@ -1,4 +1,5 @@
 // How the page puts things into words for the planner.
+import ./advice { Remedy }
 import ./clock
 import ./connections { Connection }
 import ./flags { Flag }
@@ -123,3 +124,14 @@ pub fn explanation(flag: Flag, plan: Plan, spacing: Int) -> Text {
 }
 
 pub fn number(plan: Plan, id: Str) -> Text { plan.service(id)?.number else id }
+
+// What a remedy would do, as in "Move 4075 by +2 min".
+pub fn remedy(plan: Plan, found: Remedy) -> Text {
+  service = plan.service(found.id) else panic("a remedy is for a train in the plan")
+  standing = service.standing_choice()
+  if found.choice.version == standing.version {
+    return "Move {service.number} by {clock.signed(found.choice.nudge - standing.nudge)}"
+  }
+
+  "{if found.choice.version == :before { "Restore" } else { "Accept" }} {service.number}"
+}

@@ -5,7 +5,7 @@ li {
   grid-template-columns: auto minmax(0, 1fr);
   gap: 8px;
   margin: 0;
-  padding: 9px 10px 7px;
+  padding: 9px 10px 9px;
   border-radius: 9px;
   background: var(--destructive-soft);
   font-size: 0.92rem;
@@ -13,5 +13,7 @@ li {
 
 .sign { margin-top: 2px; color: var(--destructive) }
 strong { color: var(--destructive) }
-p { margin: 1px 0 5px }
-.buttons { display: flex; flex-wrap: wrap; align-items: center; gap: 4px 2px }
+p { margin: 1px 0 6px; text-wrap: wrap }
+.buttons { display: flex; flex-wrap: wrap; align-items: center; gap: 4px 10px }
+.link { font-size: 0.82rem }
+.remedy { background: var(--card); box-shadow: 0 0 0 1px var(--border) }

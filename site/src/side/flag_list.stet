@@ -1,15 +1,24 @@
 import icons { Icon }
 import ../desk
 import ../parts { ProtectButton }
+import ../rules/advice { Remedy }
 import ../rules/flags { Flag }
 import ../rules/wording
 import ../selection
 
+// Finding a remedy takes a while, and a long list is no help.
+const most_shown = 8
+
 pub view FlagList(flags: [Flag]) {
   if not flags.is_empty() {
     <ul class="flags" aria-label="Flags">
-      for at, flag in flags key at { <FlagCard flag={flag}/> }
+      for at, flag in flags.first_items(most_shown) key at { <FlagCard flag={flag}/> }
     </ul>
+    if flags.size > most_shown {
+      <p class="muted">
+        "The other {flags.size - most_shown} move up as these are cleared. Export lists them all."
+      </p>
+    }
   }
 }
 
@@ -22,8 +31,15 @@ view FlagCard(flag: Flag) {
       <strong>{wording.headline(flag)}</strong>
       <p>{wording.explanation(flag, desk.plan, desk.work.limits.spacing)}</p>
       <div class="buttons">
+        if advice.remedy(desk.plan, desk.work.limits, flag) is some(remedy) {
+          <button class="small remedy" on.click={apply(remedy)}>
+            <Icon name={icons.wrench}/>
+            {wording.remedy(desk.plan, remedy)}
+          </button>
+        }
+
         for id in @trains if id != selection.id {
-          <button class="ghost small" on.click={selection.show(id)}>
+          <button class="link" on.click={selection.show(id)}>
             "Show {wording.number(desk.plan, id)}"
           </button>
         }
@@ -33,4 +49,10 @@ view FlagCard(flag: Flag) {
       </div>
     </div>
   </li>
+}
+
+// The train is shown too, so that the planner sees what was done.
+fn apply(remedy: Remedy) {
+  desk.choose(remedy.id, remedy.choice)
+  selection.show(remedy.id)
 }

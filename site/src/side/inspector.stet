@@ -6,6 +6,7 @@ import ../rules/service { Service, accepted, restored }
 import ../rules/wording
 import ../selection
 import ./flag_list { FlagList }
+import ./outlook { Outlook }
 import ./stop_table { StopTable }
 
 pub view Inspector(service: Service) {
@@ -24,7 +25,11 @@ pub view Inspector(service: Service) {
       {wording.difference(service.before, service.after)}
     </p>
     if service.change() != :unchanged { <Decision service={service}/> }
-    if selection.running is not none { <Nudge service={service}/> }
+    if selection.running is not none {
+      <Nudge service={service}/>
+      <Outlook service={service}/>
+    }
+
     <FlagList flags={desk.raised.filter(flag => flag.involves(service.id))}/>
     <Connections id={service.id}/>
     <h3>"Times"</h3>

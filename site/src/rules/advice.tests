@@ -1,0 +1,60 @@
+import ./helpers { Run, choosing, generated, plan_of, railway, running }
+
+const link = Link { feeder: "X1", alight: "Hub", onward: "Y1", board: "Hub" }
+const limits = Limits { spacing: 3, protected: [link] }
+
+// Y1 now leaves two minutes too soon for X1's passengers.
+fn example(also: [Train]) -> Plan {
+  unchanged = also.list() + [running("X1", "A 07:00, Hub 07:10")]
+  plan_of(
+    unchanged + [running("Y1", "Hub 07:15, B 07:30")],
+    unchanged + [running("Y9", "Hub 07:12, B 07:27")],
+  )
+}
+
+test "the outlook shows the gap between a broken connection and the train behind" {
+  plan = example([running("Y2", "Hub 07:20, B 07:35")])
+  service = plan.service("Y1") else panic("it's in the plan")
+  safe = outlook(plan, limits, service).filter(it => it.flags.is_empty())
+  expect safe.map(it => it.choice.nudge) == [2, 3, 4, 5]
+}
+
+test "a remedy moves the changed train as little as it can" {
+  expect remedy(example([]), limits, :broken(link))
+    == Remedy { id: "Y1", choice: Choice { version: :after, nudge: 2 } }
+}
+
+test "a remedy moves the other train if the first has no room" {
+  crowded = [15, 18, 21, 24].map(it => running("Y{it}", "Hub 07:{it}, B 07:{it + 15}"))
+  plan = plan_of(
+    [running("X1", "A 07:00, Hub 07:10"), running("Y1", "Hub 07:12, B 07:27")] + crowded,
+    [running("X1", "A 07:00, Hub 07:10"), running("Y1", "Hub 07:12, B 07:27")] + crowded,
+  )
+  expect remedy(plan, limits, :broken(link))?.id == "X1"
+}
+
+test "a withdrawn train is restored" {
+  feeder = running("X1", "A 07:00, Hub 07:10")
+  plan = plan_of([feeder, running("Y1", "Hub 07:15, B 07:30")], [feeder])
+  expect remedy(plan, limits, :broken(link)) == Remedy { id: "Y1", choice: restored }
+}
+
+fn flags_of(plan: Plan, kept: Limits) -> List<Flag> { flags.raised(plan.trains(), railway, kept) }
+
+test "advice agrees with making the choice" (before: List<Run>, after: List<Run>) {
+  plan = plan_of(generated(before.first_items(4)), generated(after.first_items(4)))
+  kept = Limits { protected: connections.offered(plan.old_trains(), railway) }
+  raised = flags_of(plan, kept)
+  for flag in raised.first_items(2) {
+    found = remedy(plan, kept, flag) else continue
+    for left in flags_of(choosing(plan, found.id, found.choice), kept) {
+      expect not left.is_like(flag) and raised.any(it => it.is_like(left))
+    }
+  }
+
+  service = plan.services.first() else return
+  for outcome in outlook(plan, kept, service) {
+    real = flags_of(choosing(plan, service.id, outcome.choice), kept)
+    expect outcome.flags.size == real.count(it => it.involves(service.id))
+  }
+}
