@@ -26,8 +26,10 @@ hgroup p { margin: 0; font-size: 0.8rem; color: #c3cce2 }
 h1, hgroup p { overflow: hidden; text-overflow: ellipsis; white-space: nowrap }
 
 main {
+  --background: var(--card);
   display: grid;
   grid-template-columns: minmax(0, 1fr) 370px;
+  grid-template-rows: auto 1fr;
   align-items: start;
   gap: 14px;
   max-width: 1900px;
@@ -36,6 +38,7 @@ main {
 }
 
 aside {
+  grid-area: 1 / 2 / span 2;
   position: sticky;
   top: 14px;
   max-height: calc(100dvh - 28px);

@@ -8,6 +8,7 @@ import ./parts { IconButton }
 import ./selection
 import ./side/inspector { Inspector }
 import ./side/overview { Overview }
+import ./tables/tables { Tables }
 
 view Page() {
   <div class="app" on.keydown={commands.press(event)}>
@@ -21,6 +22,7 @@ view Page() {
           <Overview/>
         }
       </aside>
+      <Tables/>
     </main>
     <commands.Help/>
     <toasts.ToastList/>

@@ -9,7 +9,7 @@ import ./rules/wording
 import ./rules/network { Network }
 import ./rules/plan { Plan }
 import ./rules/sources { Sources }
-import ./rules/service { Choice }
+import ./rules/service { Choice, accepted }
 import ./rules/work { Work }
 import ./sample/sample
 
@@ -28,6 +28,7 @@ pub var trial: (Text, Choice)? = none
 
 pub live plan = @loaded.with_choices(with_trial(@work.choices, @trial))
 pub live trains = @plan.trains()
+pub live to_review = @plan.services.count(it => it.status() == :to_review)
 pub live raised = flags.raised(@trains, @plan.network, @work.limits)
 pub live transfers = connections.compare(@plan, @work.limits.protected)
 
@@ -79,6 +80,13 @@ pub fn choose(id: Str, choice: Choice) {
   if @raised.first_where(flag => not before.any(it => it.is_like(flag))) is some(flag) {
     toasts.show("Flagged. {wording.headline(flag)}", kind: :warning)
   }
+}
+
+pub fn accept_the_rest() {
+  waiting = @plan.services.filter(it => it.status() == :to_review).map(it => copy it.id)
+  change(it => {
+    for id in waiting { it.choices[id] = accepted }
+  })
 }
 
 pub fn is_protected(link: Link) -> Bool { @work.limits.protected.has(link) }

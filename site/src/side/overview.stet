@@ -6,8 +6,6 @@ import ../selection
 import ./flag_list { FlagList }
 
 pub view Overview() {
-  live to_review = desk.plan.services.count(it => it.status() == :to_review)
-
   <section class="overview" aria-label="Flags and limits">
     if desk.raised.is_empty() {
       <h2 class="success"><Icon name={icons.circle_check}/>"Nothing is flagged"</h2>
@@ -17,9 +15,9 @@ pub view Overview() {
       <FlagList flags={desk.raised}/>
     }
 
-    if @to_review > 0 {
+    if desk.to_review > 0 {
       <button on.click={selection.show_next_to_review()}>
-        "Review {@to_review.with_noun("changed train", "changed trains")}"
+        "Review {desk.to_review.with_noun("changed train", "changed trains")}"
         <Icon name={icons.arrow_right}/>
       </button>
     }

@@ -1,0 +1,54 @@
+import test_tabs { css }
+import ./pages { open_with, rows, small }
+import ./rules/sources { Sources }
+import ./rules/work { Work }
+
+with test_tabs
+
+test "the trains that have changed are listed with their partners" {
+  tab = open_with(small)
+  expect rows(tab, "Trains") == [
+    "07:03 Ash to Hub | Red | R1 | 101 | 3 min later | To review",
+    "07:45 Hub to Bay | Blue | — | 204 | Added | To review",
+    "08:30 Hub to Bay | Blue | B2 | — | Withdrawn | To review",
+    "00:08⁺¹ Hub to Bay | Blue | B3 | 203 | 2 min earlier | To review",
+  ]
+
+  tab.click("Show unchanged trains")
+  expect rows(tab, "Trains")[1]
+    == "07:15 Hub to Bay | Blue | B1 | 201 | Same stops and times | No change"
+}
+
+test "accepting the rest leaves earlier decisions, and flags, as they are" {
+  tab = open_with(small)
+  tab.click("07:03 Ash to Hub")
+  tab.click("Restore old")
+  tab.click("Accept the rest")
+  expect tab.texts(css("td .badge")) == ["Restored", "Accepted", "Accepted", "Accepted"]
+  expect tab.is_disabled("Accept the rest")
+  tab.click("Close")
+  expect tab.is_visible("1 flag to look at")
+}
+
+test "transfers that break or are gained are listed" {
+  tab = open_with(small)
+  tab.click("Transfers 2 broken")
+  expect rows(tab, "Transfers") == [
+    "Hub | 07:13 from Ash | 07:15 to Bay | 4 min | 1 min to spare | 2 min short. Next train 07:45 | Broken | ",
+    "Hub | 07:40 from Ash | 07:45 to Bay | 4 min | — | 1 min to spare | New | ",
+    "Hub | 00:05⁺¹ from Ash | 00:08⁺¹ to Bay | 4 min | 1 min to spare | 1 min short. No later train | Broken | ",
+  ]
+
+  tab.click("07:13 from Ash")
+  tab.click("Restore old")
+  expect tab.is_visible("Transfers 1 broken") and rows(tab, "Transfers").size == 2
+  tab.click("Show all that are kept")
+  expect rows(tab, "Transfers")[0].ends_with("1 min to spare | 1 min to spare | Kept | ")
+}
+
+test "a timetable that only renumbers its trains has nothing to review" {
+  renumbered = small.sources.before.replace("\nR", "\n1").replace("\nB", "\n2")
+  tab = open_with(Work { ..small, sources: Sources { ..small.sources, after: renumbered } })
+  expect tab.is_visible("No train has changed, apart from its number.")
+  expect tab.is_visible("Nothing is flagged")
+}

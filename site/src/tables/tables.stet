@@ -1,0 +1,48 @@
+// The tabs under the chart.
+import widgets/tabs
+import ../desk
+import ./trains { TrainTable }
+import ./transfers { TransferTable }
+
+table Tab   | label: Str  | trouble: Str {
+  trains    | "Trains"    | "to review"
+  transfers | "Transfers" | "broken"
+}
+
+pub view Tables() {
+  var selected = Tab.trains
+
+  <section class="tables" aria-label="Comparisons">
+    <tabs.Tabs
+      id="tables"
+      aria-label="Comparisons"
+      items={Tab.all}
+      selected={@selected}
+      on.select={@selected = value}
+    >
+      view label(tab) {
+        {tab.label}
+        count = troubles(tab)
+        if count > 0 {
+          " "
+          <span class="badge" class.warning={tab == :trains} class.danger={tab != :trains}>
+            "{count} {tab.trouble}"
+          </span>
+        }
+      }
+    </tabs.Tabs>
+    <tabs.Panel id="tables">
+      match @selected {
+        :trains => <TrainTable/>
+        :transfers => <TransferTable/>
+      }
+    </tabs.Panel>
+  </section>
+}
+
+fn troubles(tab: Tab) -> Int {
+  match tab {
+    :trains => desk.to_review
+    :transfers => desk.transfers.count(it => it.fate == :broken)
+  }
+}
