@@ -27,5 +27,9 @@ aside h3 {
   color: var(--muted-foreground);
 }
 
-table { font-variant-numeric: tabular-nums }
+table { --row-background: var(--card); font-variant-numeric: tabular-nums }
 .compact :is(td, th) { height: auto; padding-block: 4px }
+
+/* A label that sits beside its field. */
+label.beside { display: flex; align-items: center; gap: 10px; font-weight: 400 }
+label.beside select { width: auto }

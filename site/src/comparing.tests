@@ -52,3 +52,51 @@ test "a timetable that only renumbers its trains has nothing to review" {
   expect tab.is_visible("No train has changed, apart from its number.")
   expect tab.is_visible("Nothing is flagged")
 }
+
+test "earliest arrivals are compared, and follow the planner's choices" {
+  tab = open_with(small)
+  tab.click("Journeys 2 worse")
+  expect rows(tab, "Journeys") == [
+    "Ash to Bay | 06:55 | 07:26 | 07:53 | 27 min later | 07:03 Ash 07:45 Hub | ",
+    "Hub to Mill | 00:09⁺¹ | 00:15⁺¹ | None | No longer possible | — | ",
+  ]
+
+  tab.click("07:03 Ash")
+  tab.click("Restore old")
+  expect rows(tab, "Journeys")[0]
+    == "Ash to Bay | 06:55 | 07:26 | 07:26 | Same | 07:00 Ash 07:15 Hub | "
+}
+
+test "a journey is added once it makes sense, and only once" {
+  tab = open_with(Work { ..small, journeys: [] })
+  tab.click("Journeys")
+  tab.type("From", "Ash")
+  tab.click("Add journey")
+  expect tab.is_visible("Choose two different stations.")
+  tab.type("To", "Bay")
+  tab.type("Ready at", "7.20")
+  tab.click("Add journey")
+  expect tab.is_visible("Write the time as 07:30.")
+  tab.type("Ready at", "7:20")
+  tab.double_click("Add journey")
+  expect rows(tab, "Journeys")
+    == ["Ash to Bay | 07:20 | 08:41 | 07:53 | 48 min earlier | 07:30 Ash 07:45 Hub | "]
+  tab.click("Remove Ash to Bay at 07:20")
+  expect tab.is_visible("Add a journey to compare its earliest arrivals.")
+}
+
+test "the last trains home are compared from any station" {
+  tab = open_with(small)
+  tab.click("Last trains 2 worse")
+  expect rows(tab, "Last trains") == [
+    "Ash | None | None | No way in either | — | None",
+    "Mill | 00:10⁺¹ | 00:08⁺¹ | 2 min earlier | 00:08⁺¹ Hub | 00:13⁺¹",
+    "Bay | 00:10⁺¹ | 00:08⁺¹ | 2 min earlier | 00:08⁺¹ Hub | 00:19⁺¹",
+  ]
+
+  tab.type("Last trains home from", "Ash")
+  expect rows(tab, "Last trains")[..2] == [
+    "Hub | 23:55 | 23:55 | Same | 23:55 Ash | 00:05⁺¹",
+    "Mill | 23:55 | 07:30 | 16 h 25 min earlier | 07:30 Ash 00:08⁺¹ Hub | 00:13⁺¹",
+  ]
+}

@@ -34,6 +34,9 @@ pub fn Network.stations(self) -> List<Text> {
   names
 }
 
+// The station to start from until the planner chooses another.
+pub fn Network.hub(self) -> Text { @interchanges.first()?.from else @stations().first() else "" }
+
 // The time that it takes to change from a train at one station to a train at another, or at the
 // same one. It's none where there's no interchange.
 pub fn Network.transfer_time(self, from: Str, to: Str) -> WalkingTime? {

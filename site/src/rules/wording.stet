@@ -3,6 +3,7 @@ import ./advice { Remedy }
 import ./clock
 import ./connections { Connection }
 import ./flags { Flag }
+import ./journeys { Comparison }
 import ./plan { Plan }
 import ./service { Service }
 import ./train { Train }
@@ -37,7 +38,16 @@ fn retiming(before: Train, now: Train) -> Text? {
 }
 
 pub fn moved(minutes: Int) -> Text {
-  "{minutes.abs()} min {if minutes < 0 { "earlier" } else { "later" }}"
+  (hours, rest) = (minutes.abs() / 60, minutes.abs() % 60)
+  length = if hours == 0 {
+    "{rest} min"
+  } else if rest == 0 {
+    "{hours} h"
+  } else {
+    "{hours} h {rest} min"
+  }
+
+  "{length} {if minutes < 0 { "earlier" } else { "later" }}"
 }
 
 pub fn listed(names: [Text]) -> Text {
@@ -134,4 +144,16 @@ pub fn remedy(plan: Plan, found: Remedy) -> Text {
   }
 
   "{if found.choice.version == :before { "Restore" } else { "Accept" }} {service.number}"
+}
+
+pub fn time_or_none(time: Int?) -> Text { time.map(clock.marked) else "None" }
+
+pub fn arrival_change(it: Comparison) -> Text { time_change(it.before?.arrives, it.now?.arrives) }
+
+pub fn departure_change(it: Comparison) -> Text { time_change(it.before?.leaves, it.now?.leaves) }
+
+fn time_change(before: Int?, now: Int?) -> Text {
+  was = before else return if now is none { "No way in either" } else { "Now possible" }
+  time = now else return "No longer possible"
+  if time == was { "Same" } else { moved(time - was) }
 }

@@ -1,18 +1,14 @@
 .flags { display: grid; gap: 8px; margin: 0; padding: 0; list-style: none }
 
 li {
-  display: grid;
-  grid-template-columns: auto minmax(0, 1fr);
-  gap: 8px;
   margin: 0;
-  padding: 9px 10px 9px;
+  padding: 9px 10px;
   border-radius: 9px;
   background: var(--destructive-soft);
   font-size: 0.92rem;
 }
 
-.sign { margin-top: 2px; color: var(--destructive) }
-strong { color: var(--destructive) }
+strong { display: flex; align-items: center; gap: 6px; color: var(--destructive) }
 p { margin: 1px 0 6px; text-wrap: wrap }
 .buttons { display: flex; flex-wrap: wrap; align-items: center; gap: 4px 10px }
 .link { font-size: 0.82rem }

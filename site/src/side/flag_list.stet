@@ -26,27 +26,24 @@ view FlagCard(flag: Flag) {
   live trains = flag.trains().filter(id => desk.plan.service(id) is not none)
 
   <li>
-    <Icon name={icons.circle_alert} class="sign"/>
-    <div>
-      <strong>{wording.headline(flag)}</strong>
-      <p>{wording.explanation(flag, desk.plan, desk.work.limits.spacing)}</p>
-      <div class="buttons">
-        if advice.remedy(desk.plan, desk.work.limits, flag) is some(remedy) {
-          <button class="small remedy" on.click={apply(remedy)}>
-            <Icon name={icons.wrench}/>
-            {wording.remedy(desk.plan, remedy)}
-          </button>
-        }
+    <strong><Icon name={icons.circle_alert}/>{wording.headline(flag)}</strong>
+    <p>{wording.explanation(flag, desk.plan, desk.work.limits.spacing)}</p>
+    <div class="buttons">
+      if advice.remedy(desk.plan, desk.work.limits, flag) is some(remedy) {
+        <button class="small remedy" on.click={apply(remedy)}>
+          <Icon name={icons.wrench}/>
+          {wording.remedy(desk.plan, remedy)}
+        </button>
+      }
 
-        for id in @trains if id != selection.id {
-          <button class="link" on.click={selection.show(id)}>
-            "Show {wording.number(desk.plan, id)}"
-          </button>
-        }
+      for id in @trains if id != selection.id {
+        <button class="link" on.click={selection.show(id)}>
+          "Show {wording.number(desk.plan, id)}"
+        </button>
+      }
 
-        // With a train that's in neither timetable, the only way to clear the flag is to let it go.
-        if flag is :broken(link) and @trains.size < 2 { <ProtectButton link={link}/> }
-      </div>
+      // With a train that's in neither timetable, the only way to clear the flag is to let it go.
+      if flag is :broken(link) and @trains.size < 2 { <ProtectButton link={link}/> }
     </div>
   </li>
 }

@@ -1,5 +1,4 @@
 .overview { display: grid; grid-template-columns: minmax(0, 1fr); gap: 10px }
 h2 { display: flex; align-items: center; gap: 8px; margin: 0; font-size: 1rem }
 p { margin: 0 }
-.spacing { display: flex; align-items: center; justify-content: space-between; font-weight: 400 }
-.spacing select { width: auto }
+label { justify-content: space-between }

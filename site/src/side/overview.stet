@@ -27,7 +27,7 @@ pub view Overview() {
 }
 
 view SpacingField() {
-  <label class="spacing">
+  <label class="beside">
     "Minimum spacing between trains"
     <select value={desk.work.limits.spacing} on.change={set_spacing(value)}>
       for minutes in 1..=30 { <option value={minutes}>"{minutes} min"</option> }

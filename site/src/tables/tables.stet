@@ -1,12 +1,16 @@
 // The tabs under the chart.
 import widgets/tabs
 import ../desk
-import ./trains { TrainTable }
-import ./transfers { TransferTable }
+import ./journey_table { JourneyTable }
+import ./last_train_table { LastTrainTable }
+import ./train_table { TrainTable }
+import ./transfer_table { TransferTable }
 
-table Tab   | label: Str  | trouble: Str {
-  trains    | "Trains"    | "to review"
-  transfers | "Transfers" | "broken"
+table Tab     | label: Str    | trouble: Str {
+  trains      | "Trains"      | "to review"
+  transfers   | "Transfers"   | "broken"
+  journeys    | "Journeys"    | "worse"
+  last_trains | "Last trains" | "worse"
 }
 
 pub view Tables() {
@@ -35,6 +39,8 @@ pub view Tables() {
       match @selected {
         :trains => <TrainTable/>
         :transfers => <TransferTable/>
+        :journeys => <JourneyTable/>
+        :last_trains => <LastTrainTable/>
       }
     </tabs.Panel>
   </section>
@@ -44,5 +50,7 @@ fn troubles(tab: Tab) -> Int {
   match tab {
     :trains => desk.to_review
     :transfers => desk.transfers.count(it => it.fate == :broken)
+    :journeys => journey_table.compared.count(it => it.by_arrival().is_worse())
+    :last_trains => last_train_table.compared.count(it => it.by_departure().is_worse())
   }
 }
