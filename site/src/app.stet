@@ -1,9 +1,11 @@
 import icons { Icon }
+import widgets/dialog
 import widgets/toasts
 import widgets/tooltips
 import ./chart/chart { Chart }
 import ./commands
 import ./desk
+import ./dialogs/loading { LoadingDialog }
 import ./parts { IconButton }
 import ./selection
 import ./side/inspector { Inspector }
@@ -25,12 +27,15 @@ view Page() {
       <Tables/>
     </main>
     <commands.Help/>
+    <dialog.ConfirmDialog/>
     <toasts.ToastList/>
     <tooltips.Tooltips/>
   </div>
 }
 
 view Masthead() {
+  var is_loading = false
+
   <header class="masthead dark">
     <span class="logo"><Icon name={icons.train_front}/></span>
     <hgroup>
@@ -50,5 +55,7 @@ view Masthead() {
       on.click={desk.redo_step()}
     />
     <IconButton label="Help" icon={icons.circle_question_mark} on.click={commands.show_help()}/>
+    <button on.click={@is_loading = true}><Icon name={icons.folder_open}/><span class="label">"Load timetables"</span></button>
   </header>
+  if @is_loading { <LoadingDialog on.close={@is_loading = false}/> }
 }

@@ -30,15 +30,6 @@ pub Sources is Json
 
 pub data Unreadable { source: Source, mistake: Mistake }
 
-pub fn Sources.text(self, source: Source) -> edit Text {
-  match source {
-    :before => @before
-    :after => @after
-    :lines => @lines
-    :interchanges => @interchanges
-  }
-}
-
 pub fn Sources.plan(self) -> Plan fails Unreadable {
   day_starts = @starting_hour * 60
   lines = network_file.read_lines(@lines) catch mistake {

@@ -11,14 +11,11 @@ test "the starting hour says which end of the day a night train is at" {
 }
 
 test "a mistake says which file it's in" {
-  for source in Source.all {
-    var sources = small
-    sources.text(source) = "nonsense"
-    _ = sources.plan() catch e {
-      expect e.source == source
-      continue
-    }
-
-    panic("the file was read")
+  expect Sources { ..small, before: "?" }.plan() fails Unreadable { source: :before, .. }
+  expect Sources { ..small, after: "?" }.plan() fails Unreadable { source: :after, .. }
+  expect Sources { ..small, lines: "?" }.plan() fails Unreadable { source: :lines, .. }
+  expect Sources { ..small, interchanges: "?" }.plan() fails Unreadable {
+    source: :interchanges,
+    ..,
   }
 }

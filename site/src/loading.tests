@@ -1,0 +1,70 @@
+import test_tabs { BrowserTab, css, open_tab, role }
+import ./pages { open_with, path, rows, small }
+
+with test_tabs
+
+fn open_file(tab: BrowserTab, source: Str, text: Str) {
+  tab.click(role(:tab, source))
+  tab.add_file("{source}.csv", "text/csv", text.bytes)
+  tab.drop_files(css(".source"), ["{source}.csv"])
+}
+
+test "a planner loads her own railway in place of the example" {
+  set_time_limit(120s)
+  tab = open_tab("/")
+  tab.click("Load timetables")
+  open_file(tab, "Lines", small.sources.lines)
+  expect tab.is_visible("Interchanges, line 2: “Kingsport” isn't on any line.")
+    and tab.is_disabled("Load")
+  open_file(tab, "Interchanges", small.sources.interchanges)
+  open_file(tab, "Old timetable", small.sources.before)
+  open_file(tab, "New timetable", small.sources.after)
+  expect tab.is_visible("6 old and 6 new trains, making 5 pairs.")
+  tab.click("Remove what doesn't fit these files: 4 protected connections and 7 journeys")
+  tab.type("Heading for notices", "Saturdays")
+  tab.click("Load")
+  expect tab.is_visible("Saturdays") and tab.is_visible("Nothing is flagged")
+  expect path(tab, "101") == "423,56 433,116"
+  tab.click("Undo")
+  expect tab.is_visible("3 flags to look at")
+}
+
+test "a revised timetable keeps the decisions about trains that it leaves alone" {
+  tab = open_with(small)
+  tab.click("Accept the rest")
+  tab.click("Load timetables")
+  tab.type("New timetable as CSV", small.sources.after.replace("07:03", "07:02"))
+  expect tab.has_text(css("dialog"), "1 decision will have to be made again.")
+  tab.click("Load")
+  expect tab.texts(css("td .badge")) == ["To review", "Accepted", "Accepted", "Accepted"]
+  expect tab.is_visible("1 flag to look at")
+}
+
+test "a shorter walk mends the connection" {
+  tab = open_with(small)
+  tab.click("Load timetables")
+  open_file(tab, "Interchanges", "from,to,minutes\nHub,Hub,3")
+  tab.click("Load")
+  expect tab.is_visible("Nothing is flagged") and tab.is_visible("Transfers 1 broken")
+}
+
+test "files that can't be used are explained, and aren't discarded without asking" {
+  tab = open_with(small)
+  tab.click("Load timetables")
+  tab.add_file("latin.csv", "text/csv", [0x41, 0xe9, 0x42])
+  tab.drop_files(css(".source"), ["latin.csv"])
+  expect tab.has_text(css("dialog"), "That file isn't UTF-8 text.")
+  tab.type("New timetable as CSV", small.sources.after.replace("07:13", "7.13"))
+  expect tab.is_visible("New timetable, line 3: “7.13” isn't a time, such as 07:05 or 24:25.")
+  tab.click("Cancel")
+  tab.click("Discard them")
+  expect tab.count(css("dialog")) == 0 and tab.is_disabled("Undo") and rows(tab, "Trains").size == 4
+}
+
+test "the example can be brought back" {
+  tab = open_with(small)
+  tab.click("Load timetables")
+  tab.click("Back to the example")
+  tab.click("Replace it")
+  expect tab.is_visible("3 flags to look at")
+}
