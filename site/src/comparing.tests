@@ -100,3 +100,22 @@ test "the last trains home are compared from any station" {
     "Mill | 23:55 | 07:30 | 16 h 25 min earlier | 07:30 Ash 00:08⁺¹ Hub | 00:13⁺¹",
   ]
 }
+
+test "a station's notice follows the plan, and is a draft while there's a flag" {
+  tab = open_with(small)
+  tab.click("Notices")
+  tab.type("Notice for", "Mill")
+  expect tab.is_visible("Draft")
+  expect tab.texts(css(".poster li")) == [
+    "The 00:16⁺¹ to Bay now leaves at 00:14⁺¹.",
+    "For Bay, leave by 00:14⁺¹ instead of 00:16⁺¹.",
+    "The 08:36 to Bay is withdrawn.",
+  ]
+
+  tab.click("Show 203")
+  tab.click("Restore old")
+  expect tab.texts(css(".poster li")) == ["The 08:36 to Bay is withdrawn."]
+    and not tab.is_visible("Draft")
+  tab.type("Notice for", "Bay")
+  expect tab.is_visible("No departures change at this station.")
+}

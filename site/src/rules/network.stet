@@ -34,8 +34,11 @@ pub fn Network.stations(self) -> List<Text> {
   names
 }
 
-// The station to start from until the planner chooses another.
-pub fn Network.hub(self) -> Text { @interchanges.first()?.from else @stations().first() else "" }
+// The first interchange stands in for a station that hasn't been chosen, or that has gone.
+pub fn Network.station_or_hub(self, station: Str) -> Text {
+  if @stations().has(station) { return station }
+  @interchanges.first()?.from else @stations().first() else ""
+}
 
 // The time that it takes to change from a train at one station to a train at another, or at the
 // same one. It's none where there's no interchange.

@@ -8,11 +8,7 @@ import ./route { Change, Route, StationOptions }
 
 var chosen = ""
 
-live from = if desk.loaded.network.stations().has(@chosen) {
-  @chosen
-} else {
-  desk.loaded.network.hub()
-}
+live from = desk.loaded.network.station_or_hub(@chosen)
 
 pub live compared = journeys.last_trains_from(desk.plan, @from)
 

@@ -3,6 +3,7 @@ import widgets/tabs
 import ../desk
 import ./journey_table { JourneyTable }
 import ./last_train_table { LastTrainTable }
+import ./poster { Poster }
 import ./train_table { TrainTable }
 import ./transfer_table { TransferTable }
 
@@ -11,6 +12,7 @@ table Tab     | label: Str    | trouble: Str {
   transfers   | "Transfers"   | "broken"
   journeys    | "Journeys"    | "worse"
   last_trains | "Last trains" | "worse"
+  notices | "Notices" | ""
 }
 
 pub view Tables() {
@@ -41,6 +43,7 @@ pub view Tables() {
         :transfers => <TransferTable/>
         :journeys => <JourneyTable/>
         :last_trains => <LastTrainTable/>
+        :notices => <Poster/>
       }
     </tabs.Panel>
   </section>
@@ -52,5 +55,6 @@ fn troubles(tab: Tab) -> Int {
     :transfers => desk.transfers.count(it => it.fate == :broken)
     :journeys => journey_table.compared.count(it => it.by_arrival().is_worse())
     :last_trains => last_train_table.compared.count(it => it.by_departure().is_worse())
+    :notices => 0
   }
 }

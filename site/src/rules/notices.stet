@@ -1,0 +1,165 @@
+// What passengers at a station need to be told. They don't know trains by number, so a notice
+// names them by time and destination.
+import ./clock { marked }
+import ./connections { Connection }
+import ./journeys
+import ./plan { Plan }
+import ./train { Train }
+import ./wording { listed }
+
+// They're in the order that a notice has them, with those that could leave someone behind first.
+pub table Topic | heading: Str {
+  earlier       | "Trains that leave earlier"
+  last_trains   | "Last trains home"
+  withdrawn     | "Trains that no longer leave from here"
+  later         | "Trains that leave later"
+  altered       | "Changes further along the line"
+  added         | "New trains"
+  connections   | "Connections that no longer work"
+}
+
+pub data Section { key topic: Topic, sentences: List<Text> }
+
+pub data Notice { key station: Text, sections: List<Section> }
+
+pub const footnote = "⁺¹ After midnight, in the night that follows the day's service."
+
+data Item { topic: Topic, sentence: Text }
+
+pub fn for_station(plan: Plan, transfers: [Connection], station: Str) -> Notice {
+  items = departures(plan, station)
+    + lost_connections(plan, transfers, station)
+    + last_trains(plan, station)
+  sections = Topic.all.map(topic => Section {
+    topic,
+    sentences: items.filter(it => it.topic == topic).map(it => copy it.sentence),
+  })
+
+  Notice { station, sections: sections.filter(it => not it.sentences.is_empty()) }
+}
+
+// A station where nothing changes has none.
+pub fn for_every_station(plan: Plan) -> List<Notice> {
+  transfers = connections.compare(plan, [])
+  notices = plan.network.stations().map(station => for_station(plan, transfers, station))
+  notices.filter(it => not it.sections.is_empty())
+}
+
+pub fn Notice.needs_footnote(self) -> Bool {
+  @sections.any(section => section.sentences.any(it => it.contains("⁺¹")))
+}
+
+// A train as it's seen from one platform. `calls` are the stops that it has still to make.
+data Departure { time: Int, calls: List<Text>, to: Text, arrives: Int }
+
+fn departure(train: Train, station: Str) -> Departure? {
+  time = try train.departure_from(station)
+  names = train.stop_names()
+  calls = names[(try names.find(station)) + 1..]
+  Departure { time, calls, to: train.terminus().station, arrives: train.terminus().arrives }
+}
+
+fn Departure.name(self) -> Text { "{marked(@time)} to {@to}" }
+
+fn departures(plan: Plan, station: Str) -> List<Item> {
+  var found = List<(Int, Item)>()
+  for service in plan.services {
+    running = service.train_for(service.standing_choice(), plan.day_starts)
+    was = if service.before is some(train) { departure(train, station) } else { none }
+    now = if running is some(train) { departure(train, station) } else { none }
+    item = changed_departure(was, now, is_running: running is not none) else continue
+    found.push((was?.time else now?.time else 0, item))
+  }
+
+  found.sorted_by(it => it.0).map(it => copy it.1)
+}
+
+fn changed_departure(before: Departure?, after: Departure?, is_running: Bool) -> Item? {
+  was = before else {
+    new = try after
+    return Item { topic: :added, sentence: "{new.name()}, calling at {listed(new.calls)}." }
+  }
+
+  now = after else {
+    fate = if is_running { "no longer picks up here" } else { "is withdrawn" }
+    return Item { topic: :withdrawn, sentence: "The {was.name()} {fate}." }
+  }
+
+  changes = changes_on_the_way(was, now)
+  if changes.is_empty() and now.time == was.time { return none }
+  moved: List<Text> = if now.time == was.time { [] } else { ["now leaves at {marked(now.time)}"] }
+  topic: Topic = if now.time < was.time {
+    :earlier
+  } else if now.time > was.time {
+    :later
+  } else {
+    :altered
+  }
+
+  Item { topic, sentence: "The {was.name()} {listed(moved + changes)}." }
+}
+
+fn changes_on_the_way(was: Departure, now: Departure) -> List<Text> {
+  dropped = was.calls.filter(station => not now.calls.has(station))
+  added = now.calls.filter(station => not was.calls.has(station))
+  var changes = List<Text>()
+  if not dropped.is_empty() { changes.push("no longer calls at {listed(dropped)}") }
+  if not added.is_empty() { changes.push("also calls at {listed(added)}") }
+  if now.to == was.to and now.arrives - now.time != was.arrives - was.time {
+    changes.push("gets to {now.to} at {marked(now.arrives)}")
+  }
+
+  changes
+}
+
+// These are posted where passengers board the first train, while they can still take an earlier
+// one, and at the interchange itself.
+fn lost_connections(plan: Plan, transfers: [Connection], station: Str) -> List<Item> {
+  trains = plan.trains()
+  transfers.filter_map(connection => {
+    advice = match connection.fallback {
+      :train(time) => "The next train that way is at {marked(time)}."
+      :stranded => "There is no later train that way."
+      :unneeded => return none
+    }
+
+    if not (try connection.before).holds() { return none }
+    link = connection.link
+    feeder = try trains.first_where(train => train.id == link.feeder)
+    first = if station == link.alight {
+      wording.arrival(plan, link)
+    } else {
+      try boarded(feeder, station, link.alight)
+    }
+
+    onward = wording.departure(plan, link)
+    Item {
+      topic: :connections,
+      sentence: "The {first} doesn't connect with the {onward} at {link.board}. {advice}",
+    }
+  })
+}
+
+// The train's name at a station, if it goes on from there to the interchange.
+fn boarded(train: Train, station: Str, interchange: Str) -> Text? {
+  leaving = try departure(train, station)
+  if leaving.calls.has(interchange) { leaving.name() } else { none }
+}
+
+fn last_trains(plan: Plan, station: Str) -> List<Item> {
+  changed =
+    journeys.last_trains_from(plan, station).filter(it => it.before?.leaves != it.now?.leaves)
+  var items = List<Item>()
+  for (before, now), homes in changed.group_by(it => (it.before?.leaves, it.now?.leaves)) {
+    places = listed(homes.map(it => copy it.journey.to))
+    sentence = match (before, now) {
+      (some(was), some(time)) => "For {places}, leave by {marked(time)} instead of {marked(was)}."
+      (none, some(time)) => "You can now get to {places}. Leave by {marked(time)}."
+      else => "You can no longer get to {places} by train."
+    }
+
+    items.push(Item { topic: :last_trains, sentence })
+  }
+
+  items
+}
