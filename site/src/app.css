@@ -48,3 +48,9 @@ aside {
   border: 1px solid var(--border);
   border-radius: 12px;
 }
+
+.load { background: #ffffff1f }
+.load:hover { background: #ffffff33 }
+.export { background: #fcbf49; color: #14213d; font-weight: 600 }
+.export:hover { background: #ffd277 }
+.count { padding: 0 7px; border-radius: 9px; background: #b3202f; color: white; font-size: 0.78rem }

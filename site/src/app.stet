@@ -5,12 +5,18 @@ import widgets/tooltips
 import ./chart/chart { Chart }
 import ./commands
 import ./desk
+import ./dialogs/exporting { ExportDialog }
 import ./dialogs/loading { LoadingDialog }
 import ./parts { IconButton }
+import ./rules/export
 import ./selection
 import ./side/inspector { Inspector }
 import ./side/overview { Overview }
 import ./tables/tables { Tables }
+
+// Every download is a document that got past the check of the flags.
+claim never uses Files.download except [exporting.save]
+claim before exporting.save(saved) { export.document returned some(saved) }
 
 view Page() {
   <div class="app" on.keydown={commands.press(event)}>
@@ -35,6 +41,7 @@ view Page() {
 
 view Masthead() {
   var is_loading = false
+  var is_exporting = false
 
   <header class="masthead dark">
     <span class="logo"><Icon name={icons.train_front}/></span>
@@ -55,7 +62,13 @@ view Masthead() {
       on.click={desk.redo_step()}
     />
     <IconButton label="Help" icon={icons.circle_question_mark} on.click={commands.show_help()}/>
-    <button on.click={@is_loading = true}><Icon name={icons.folder_open}/><span class="label">"Load timetables"</span></button>
+    <button class="load" aria-label="Load timetables" on.click={@is_loading = true}><Icon name={icons.folder_open}/><span class="label">"Load timetables"</span></button>
+    <button class="export" aria-label="Export" on.click={@is_exporting = true}>
+      <Icon name={icons.download}/>
+      <span class="label">"Export"</span>
+      if not desk.raised.is_empty() { <span class="count">{desk.raised.size.with_noun("flag", "flags")}</span> }
+    </button>
   </header>
+  if @is_exporting { <ExportDialog on.close={@is_exporting = false}/> }
   if @is_loading { <LoadingDialog on.close={@is_loading = false}/> }
 }

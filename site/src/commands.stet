@@ -8,7 +8,7 @@ import ./selection
 
 type Action = next | accept | restore | earlier | later | close | undo | redo | help
 
-const commands: List<Command<Action>> = [
+live commands: List<Command<Action>> = [
   Command { id: :next, label: "Next train to review", keys: "n" },
   Command { id: :accept, label: "Accept the new times", keys: "a" },
   Command { id: :restore, label: "Restore the old times", keys: "r" },
@@ -24,7 +24,7 @@ var listener = shortcuts.Listener()
 var is_helping = false
 
 pub fn press(key: KeyEvent) {
-  action = @listener.press(key, commands) else return
+  action = @listener.press(key, @commands) else return
 
   // Any other change would pull the train out from under the pointer.
   if drag.is_holding {
@@ -59,7 +59,7 @@ pub view Help() {
         "Click a train to accept or restore it, or drag it sideways to nudge it. The new timetable "
         "stands wherever you haven't decided. A time marked ⁺¹ is after midnight, on the same service day."
       </p>
-      <shortcuts.Sheet commands={commands}/>
+      <shortcuts.Sheet commands={@commands}/>
       <footer><button on.click={@is_helping = false}>"Done"</button></footer>
     </dialog.Dialog>
   }

@@ -118,7 +118,7 @@ view Grid() {
 
 // The train that runs, over a ghost of each version that doesn't.
 view Paths(service: Service, on.press) {
-  live running = service.train_for(service.standing_choice(), desk.loaded.day_starts)
+  live running = desk.loaded.running(service)
 
   <g
     class="service line-{desk.hue(service.latest().line)}"

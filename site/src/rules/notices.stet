@@ -64,7 +64,7 @@ fn Departure.name(self) -> Text { "{marked(@time)} to {@to}" }
 fn departures(plan: Plan, station: Str) -> List<Item> {
   var found = List<(Int, Item)>()
   for service in plan.services {
-    running = service.train_for(service.standing_choice(), plan.day_starts)
+    running = plan.running(service)
     was = if service.before is some(train) { departure(train, station) } else { none }
     now = if running is some(train) { departure(train, station) } else { none }
     item = changed_departure(was, now, is_running: running is not none) else continue

@@ -45,11 +45,15 @@ pub fn Plan.service(self, id: Str) -> read Service? { @services.first_where(it =
 
 pub fn Plan.old_trains(self) -> List<Train> { @services.filter_map(it => copy it.before) }
 
+pub fn Plan.running(self, service: Service) -> Train? {
+  service.train_for(service.standing_choice(), @day_starts)
+}
+
 // The trains that run if the plan is exported as it stands.
 pub fn Plan.trains(self) -> List<Train> {
   claim every train in result { train.starts() >= @day_starts }
 
-  @services.filter_map(it => it.train_for(it.standing_choice(), @day_starts))
+  @services.filter_map(it => @running(it))
 }
 
 // A choice that isn't allowed leaves its service undecided.

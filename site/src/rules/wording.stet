@@ -83,7 +83,7 @@ pub fn departure(plan: Plan, link: Link) -> Text {
 // The train as it runs, and then as it would have, for naming one that doesn't.
 fn versions(plan: Plan, id: Str) -> List<Train> {
   service = plan.service(id) else return []
-  running = service.train_for(service.standing_choice(), plan.day_starts)
+  running = plan.running(service)
   [running, service.before, service.after].filter_map(train => copy train)
 }
 

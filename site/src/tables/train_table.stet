@@ -68,7 +68,7 @@ pub view TrainTable() {
 }
 
 fn row_for(service: Service) -> Row {
-  running = service.train_for(service.standing_choice(), desk.loaded.day_starts)
+  running = desk.loaded.running(service)
   Row {
     id: service.id,
     train: (running else service.latest()).title(),

@@ -1,0 +1,76 @@
+import json
+import test_tabs { css, open_tab }
+import ./pages { open_with, small }
+import ./rules/export { Kind }
+import ./rules/flags { Limits }
+import ./rules/work { Work }
+
+with test_tabs
+
+const agreement = "I've seen the flags. Export this as a draft"
+
+test "a flagged plan is only exported as a draft, once its flags have been seen" {
+  tab = open_with(small)
+  tab.click("Export")
+  expect tab.has_text(
+    css("dialog li"),
+    "Protected connection broken: Hub. 00:05⁺¹ from Ash → 00:08⁺¹ to Bay",
+  )
+  expect Kind.all.all(kind => tab.is_disabled(kind.label))
+  tab.click(agreement)
+  tab.click("Notices as text")
+  expect tab.downloads().map(it => copy it.name) == ["draft-notices.txt"]
+  expect tab.downloads()[0].text().starts_with("Draft timetable change\nWeekdays\n\nAsh\n")
+  tab.click("Back to the plan")
+  tab.click("Export")
+  expect tab.is_disabled("Timetable")
+}
+
+test "a flag that another tab raises has to be seen too" {
+  tab = open_with(small)
+  tab.click("Export")
+  tab.click(agreement)
+  tab.store(:local, "work", json.encode(Work {
+    ..small,
+    limits: Limits { ..small.limits, spacing: 28 },
+  }))
+
+  expect tab.is_visible("This plan has 3 flags") and not tab.is_checked(agreement)
+  expect tab.is_disabled("Timetable")
+}
+
+test "the exported timetable has the planner's choices, with the night's trains at the end" {
+  tab = open_with(small)
+  tab.click("Move 203 by +1 min")
+  for key in ["n", "r", "n", "r", "n", "r"] { tab.press(key) }
+  tab.click("Export")
+  tab.click("Timetable")
+  expect tab.downloads()[0].name == "timetable.csv"
+  departures = tab.downloads()[0]
+    .text()
+    .replace("\"", "")
+    .lines()
+    .filter(it => it.contains("Ash") or it.contains("Blue,Hub"))
+  expect departures == [
+    "101,Red,Ash,07:00,07:00",
+    "201,Blue,Hub,07:15,07:15",
+    "102,Red,Ash,07:30,07:30",
+    "B2,Blue,Hub,08:30,08:30",
+    "103,Red,Ash,23:55,23:55",
+    "203,Blue,Hub,24:09,24:09",
+  ]
+}
+
+test "the example's remedies clear all its flags" {
+  set_time_limit(120s)
+  tab = open_tab("/")
+  for _ in 0..3 {
+    tab.click(css(".flags li:first-child .remedy"))
+    tab.click("Close")
+  }
+
+  tab.click("Export")
+  tab.click("Station posters")
+  expect tab.downloads()[0].name == "notices.html"
+    and tab.downloads()[0].text().contains("<h1>Kingsport</h1>")
+}

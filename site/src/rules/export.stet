@@ -1,0 +1,104 @@
+// The files that leave the page. None is written until the planner has seen every flag.
+import csv
+import markup
+import ./flags { Flag, Limits }
+import ./notices { Notice }
+import ./plan { Plan }
+import ./timetable_file
+import ./wording
+
+pub table Kind | label: Str        | about: Str                                | file_name: Str {
+  posters      | "Station posters" | "A page for each station, ready to print" | "notices.html"
+  text         | "Notices as text" | "The same, for a website or an email"     | "notices.txt"
+  timetable    | "Timetable"       | "Every train as planned, in the CSV that this page reads" | "timetable.csv"
+  pairs        | "Train pairs"     | "Old and new numbers, with each change and decision" | "pairs.csv"
+}
+
+pub data Document { name: Text, contents: Text }
+
+const poster_style: Html = embed "poster_style.html"
+
+// `seen` has the flags that the planner has been shown, and has chosen to go ahead with. They're
+// worked out afresh here, so an answer that she gave about an earlier plan won't do.
+pub fn document(kind: Kind, plan: Plan, limits: Limits, title: Str, seen: [Flag]) -> Document? {
+  spec flagged = flags.raised(plan.trains(), plan.network, limits)
+  claim (result is not none) == every flag in flagged { seen.has(flag) }
+  claim if result is some(it) and not flagged.is_empty() { it.name == "draft-{kind.file_name}" }
+
+  raised = flags.raised(plan.trains(), plan.network, limits)
+  if not raised.all(flag => seen.has(flag)) { return none }
+  if raised.is_empty() {
+    Document { name: kind.file_name, contents: contents(kind, plan, "Timetable change", title) }
+  } else {
+    Document {
+      name: "draft-{kind.file_name}",
+      contents: contents(kind, plan, "Draft timetable change", title),
+    }
+  }
+}
+
+fn contents(kind: Kind, plan: Plan, heading: Str, title: Str) -> Text {
+  match kind {
+    :posters => posters(notices.for_every_station(plan), heading, title).text()
+    :text => plain_notices(notices.for_every_station(plan), heading, title)
+    :timetable => for_spreadsheet(timetable_file.write(plan.trains().sorted_by(it => it.starts())))
+    :pairs => for_spreadsheet(pairs(plan))
+  }
+}
+
+// Without this mark, Excel garbles accents.
+fn for_spreadsheet(text: Str) -> Text { "\u{feff}{text}" }
+
+const no_changes = "No departures change at any station."
+
+fn plain_notices(all: [Notice], heading: Str, title: Str) -> Text {
+  var text = "{heading}\n{title}\n"
+  if all.is_empty() { text.add("\n{no_changes}\n") }
+  for notice in all {
+    text.add("\n{notice.station}\n{"=".repeat(notice.station.char_count())}\n")
+    for section in notice.sections {
+      text.add("\n{section.topic.heading}\n")
+      for sentence in section.sentences { text.add("- {sentence}\n") }
+    }
+  }
+
+  if all.any(it => it.needs_footnote()) { text.add("\n{notices.footnote}\n") }
+  text
+}
+
+fn posters(all: [Notice], heading: Str, title: Str) -> Html {
+  var pages = List<Html>()
+  for notice in all { pages.push(poster(notice, heading, title)) }
+  if all.is_empty() { pages.push("<p>{no_changes}</p>") }
+  "<!doctype html><html lang='en'><meta charset='utf-8'><title>{heading}</title>{poster_style}{pages}</html>"
+}
+
+fn poster(notice: Notice, heading: Str, title: Str) -> Html {
+  var parts = List<Html>()
+  for section in notice.sections {
+    var items = List<Html>()
+    for sentence in section.sentences { items.push("<li>{sentence}</li>") }
+    parts.push("<h2>{section.topic.heading}</h2><ul>{items}</ul>")
+  }
+
+  if notice.needs_footnote() { parts.push("<footer>{notices.footnote}</footer>") }
+  "<article><header><p>{heading}</p><h1>{notice.station}</h1><p>{title}</p></header>{parts}</article>"
+}
+
+fn pairs(plan: Plan) -> Text {
+  var out = csv.Writer.for_people(',', line_ending: :lf)
+  out.write_row(["old number", "new number", "line", "train", "change", "decision"])
+  for service in plan.services {
+    running = plan.running(service)
+    out.write_row([
+      service.before?.number else "",
+      running?.number else service.after?.number else "",
+      service.latest().line,
+      (running else service.latest()).title(),
+      wording.difference(service.before, running),
+      service.status().label,
+    ])
+  }
+
+  out.take_text()
+}
