@@ -54,3 +54,27 @@ aside {
 .export { background: #fcbf49; color: #14213d; font-weight: 600 }
 .export:hover { background: #ffd277 }
 .count { padding: 0 7px; border-radius: 9px; background: #b3202f; color: white; font-size: 0.78rem }
+
+@media (width < 1000px) {
+  main { grid-template-columns: minmax(0, 1fr); grid-template-rows: none; padding: 10px 8px 30px; gap: 10px }
+  aside { grid-area: auto; position: static; max-height: none }
+
+  /* The selected train stays at hand, whether it was picked on the chart or far down a table. */
+  aside.has-train {
+    position: fixed;
+    inset: auto 0 0;
+    z-index: 5;
+    max-height: 38dvh;
+    border-radius: 14px 14px 0 0;
+    box-shadow: 0 -6px 24px #0003;
+  }
+
+  main:has(.has-train) { padding-bottom: 40dvh }
+}
+
+@media (width < 700px) {
+  .masthead { gap: 4px; padding-inline: 10px }
+  .logo, .label { display: none }
+  h1 { font-size: 0.95rem }
+  .load, .export { padding-inline: 8px }
+}

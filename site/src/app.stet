@@ -23,7 +23,7 @@ view Page() {
     <Masthead/>
     <main>
       <Chart/>
-      <aside>
+      <aside class.has-train={selection.service is not none}>
         if selection.service is some(service) {
           <Inspector service={service}/>
         } else {
@@ -62,11 +62,15 @@ view Masthead() {
       on.click={desk.redo_step()}
     />
     <IconButton label="Help" icon={icons.circle_question_mark} on.click={commands.show_help()}/>
-    <button class="load" aria-label="Load timetables" on.click={@is_loading = true}><Icon name={icons.folder_open}/><span class="label">"Load timetables"</span></button>
+    <button class="load" aria-label="Load timetables" on.click={@is_loading = true}>
+      <Icon name={icons.folder_open}/><span class="label">"Load timetables"</span>
+    </button>
     <button class="export" aria-label="Export" on.click={@is_exporting = true}>
       <Icon name={icons.download}/>
       <span class="label">"Export"</span>
-      if not desk.raised.is_empty() { <span class="count">{desk.raised.size.with_noun("flag", "flags")}</span> }
+      if not desk.raised.is_empty() {
+        <span class="count">{desk.raised.size.with_noun("flag", "flags")}</span>
+      }
     </button>
   </header>
   if @is_exporting { <ExportDialog on.close={@is_exporting = false}/> }

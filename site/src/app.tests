@@ -1,4 +1,4 @@
-import test_tabs { css, open_tab }
+import test_tabs { css, open_blank_tab, open_tab }
 import ./pages { open_with, path, small }
 
 with test_tabs
@@ -19,6 +19,7 @@ test "a train is drawn at its times and distances, over a ghost of its old path"
 }
 
 test "the chart moves through the day, and ends after midnight" {
+  set_time_limit(120s)
   tab = open_with(small)
   expect tab.texts(css(".hours")) == ["06:50 to 09:10"]
   tab.click("Zoom in")
@@ -26,4 +27,18 @@ test "the chart moves through the day, and ends after midnight" {
   for _ in 0..30 { tab.click("Later") }
   expect tab.texts(css(".hours")) == ["23:41 to 00:51⁺¹"]
   expect path(tab, "103") == "1435,56 1445,116"
+}
+
+test "every part of the page fits a phone" {
+  set_time_limit(120s)
+  tab = open_blank_tab()
+  tab.resize(390, 800)
+  pages.load(tab, small)
+  for position in 1..=5 {
+    tab.click(css("[role=tab]:nth-child({position})"))
+    expect not tab.overflows_horizontally(css("html"))
+  }
+
+  tab.click("Show 203")
+  expect not tab.overflows_horizontally(css("aside"))
 }

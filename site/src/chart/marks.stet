@@ -8,8 +8,12 @@ import ./viewport
 data Point { time: Int, y: Int }
 
 pub view Marks() {
+  // Protected connections come last, so that no other line crosses their signs.
+  live drawn =
+    desk.transfers.filter(it => is_worth_drawing(it)).sorted_by(it => desk.is_protected(it.link))
+
   <g class="marks">
-    for connection in desk.transfers if is_worth_drawing(connection) key connection.link {
+    for connection in @drawn key connection.link {
       <Transfer connection={connection}/>
     }
 

@@ -25,13 +25,20 @@ pub view LoadingDialog(on.close) {
     skip if running
 
     is_untouched = @files == desk.work.sources and @title == desk.work.title
-    if is_untouched or await dialog.confirm("Close without loading these files?", accept: "Discard them") { await on.close() }
+    if is_untouched
+        or await dialog.confirm("Close without loading these files?", accept: "Discard them") {
+      await on.close()
+    }
   }
 
   action start_over() {
     skip if running
 
-    if await dialog.confirm("Replace your work with the example?", accept: "Replace it", is_destructive: true) {
+    if await dialog.confirm(
+      "Replace your work with the example?",
+      accept: "Replace it",
+      is_destructive: true,
+    ) {
       example = sample.example()
       desk.change(it => it = copy example)
       selection.set(none)
@@ -58,7 +65,13 @@ pub view LoadingDialog(on.close) {
         </select>
       </label>
     </div>
-    <tabs.Tabs id="sources" aria-label="Files" items={Source.all} selected={@source} on.select={@source = value}>
+    <tabs.Tabs
+      id="sources"
+      aria-label="Files"
+      items={Source.all}
+      selected={@source}
+      on.select={@source = value}
+    >
       view label(tab) { {tab.label} }
     </tabs.Tabs>
     <tabs.Panel id="sources">
@@ -67,23 +80,33 @@ pub view LoadingDialog(on.close) {
         :before => <SourceField source={:before} text={edit @files.before} bad_line={line}/>
         :after => <SourceField source={:after} text={edit @files.after} bad_line={line}/>
         :lines => <SourceField source={:lines} text={edit @files.lines} bad_line={line}/>
-        :interchanges => <SourceField source={:interchanges} text={edit @files.interchanges} bad_line={line}/>
+        :interchanges => <SourceField
+          source={:interchanges}
+          text={edit @files.interchanges}
+          bad_line={line}
+        />
       }
     </tabs.Panel>
     match @reading {
       :ready(plan) => <Summary files={@files} plan={plan} drops_leftovers={edit @drops_leftovers}/>
-      :unreadable(it) => <p class="alert danger" role="alert">"{it.source.label}, line {it.mistake.line}: {it.mistake.message}"</p>
+      :unreadable(it) => <p class="alert danger" role="alert">
+        "{it.source.label}, line {it.mistake.line}: {it.mistake.message}"
+      </p>
     }
 
     <footer>
-      <button class="ghost example" on.click={start_over()}><Icon name={icons.rotate_ccw}/>"Back to the example"</button>
+      <button class="ghost example" on.click={start_over()}>
+        <Icon name={icons.rotate_ccw}/>"Back to the example"
+      </button>
       <button on.click={leave()}>"Cancel"</button>
       <button class="primary" disabled={@reading is not :ready(_)} on.click={load()}>"Load"</button>
     </footer>
   </dialog.AlertDialog>
 }
 
-fn read(files: Sources) -> Reading { Reading.ready(files.plan()) catch problem { :unreadable(problem) } }
+fn read(files: Sources) -> Reading {
+  Reading.ready(files.plan()) catch problem { :unreadable(problem) }
+}
 
 fn bad_line(reading: Reading, source: Source) -> Int? {
   if reading is :unreadable(it) and it.source == source { it.mistake.line } else { none }
@@ -109,7 +132,9 @@ view Summary(files: Sources, plan: Plan, edit drops_leftovers: Bool) {
 
   <p class="alert success" role="status">
     "{before} old and {after} new trains, making {(before + after - plan.services.size).with_noun("pair", "pairs")}."
-    if @undecided > 0 { " {@undecided.with_noun("decision", "decisions")} will have to be made again." }
+    if @undecided > 0 {
+      " {@undecided.with_noun("decision", "decisions")} will have to be made again."
+    }
   </p>
   if @links + @journeys > 0 {
     <label>

@@ -1,7 +1,7 @@
 // One of the four files, which can be opened, dropped, pasted or edited.
-import extra/code_view { CodeField, Mark }
 import icons { Icon }
 import uploads
+import extra/code_view { CodeField, Mark }
 import ../rules/sources { Source }
 
 // The browser keeps about 5 MB for a page, and there are two timetables.
@@ -39,7 +39,11 @@ pub view SourceField(source: Source, edit text: Text, bad_line: Int?) {
       </uploads.FileButton>
     </div>
     if not @problem.is_empty() { <p class="danger" role="alert">{@problem}</p> }
-    <CodeField aria-label="{source.label} as CSV" value={edit @text} marks={marks(@text, bad_line)}/>
+    <CodeField
+      aria-label="{source.label} as CSV"
+      value={edit @text}
+      marks={marks(@text, bad_line)}
+    />
   </uploads.DropZone>
 }
 

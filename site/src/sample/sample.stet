@@ -35,7 +35,7 @@ const interchanges = """
 
 pub fn example() -> Work {
   Work {
-    title: "Monday to Friday, from 14 June",
+    title: "Example railway, Monday to Friday from 14 June",
     sources: Sources {
       lines,
       interchanges,

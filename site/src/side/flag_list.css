@@ -11,5 +11,6 @@ li {
 strong { display: flex; align-items: center; gap: 6px; color: var(--destructive) }
 p { margin: 1px 0 6px; text-wrap: wrap }
 .buttons { display: flex; flex-wrap: wrap; align-items: center; gap: 4px 10px }
+.shows { display: flex; gap: 10px }
 .link { font-size: 0.82rem }
-.remedy { background: var(--card); box-shadow: 0 0 0 1px var(--border) }
+.remedy { background: var(--card); box-shadow: 0 0 0 1px var(--border); font-weight: 600 }

@@ -31,16 +31,17 @@ view FlagCard(flag: Flag) {
     <div class="buttons">
       if advice.remedy(desk.plan, desk.work.limits, flag) is some(remedy) {
         <button class="small remedy" on.click={apply(remedy)}>
-          <Icon name={icons.wrench}/>
           {wording.remedy(desk.plan, remedy)}
         </button>
       }
 
-      for id in @trains if id != selection.id {
-        <button class="link" on.click={selection.show(id)}>
-          "Show {wording.number(desk.plan, id)}"
-        </button>
-      }
+      <span class="shows">
+        for id in @trains if id != selection.id {
+          <button class="link" on.click={selection.show(id)}>
+            "Show {wording.number(desk.plan, id)}"
+          </button>
+        }
+      </span>
 
       // With a train that's in neither timetable, the only way to clear the flag is to let it go.
       if flag is :broken(link) and @trains.size < 2 { <ProtectButton link={link}/> }

@@ -1,6 +1,6 @@
 .inspector { display: grid; grid-template-columns: minmax(0, 1fr); gap: 10px }
-header { display: flex; align-items: center; gap: 8px; margin-bottom: -8px }
-header .end { margin-inline-start: auto }
+.steps { display: flex; justify-content: space-between; margin: -6px -8px -2px }
+header { display: flex; flex-wrap: wrap; align-items: center; gap: 8px; margin-bottom: -8px }
 .numbers { font-size: 0.85rem }
 h2 { margin: 0; font-size: 1.15rem }
 .proposal { margin: -6px 0 0 }

@@ -1,7 +1,7 @@
 // The selected train, with the buttons that accept, restore and nudge it.
 import icons { Icon }
 import ../desk
-import ../parts { IconButton, LineName, ProtectButton, StatusBadge }
+import ../parts { LineName, ProtectButton, StatusBadge }
 import ../rules/service { Service, accepted, restored }
 import ../rules/wording
 import ../selection
@@ -13,11 +13,11 @@ pub view Inspector(service: Service) {
   live train = selection.running else service.latest()
 
   <section class="inspector" aria-label="Selected train">
+    <Steps service={service}/>
     <header>
       <LineName line={@train.line}/>
       <span class="muted numbers">{wording.numbers(service)}</span>
       <StatusBadge status={service.status()}/>
-      <IconButton label="Close" icon={icons.x} class="end" on.click={selection.set(none)}/>
     </header>
     <h2>{@train.title()}</h2>
     <p class="proposal">
@@ -34,13 +34,21 @@ pub view Inspector(service: Service) {
     <Connections id={service.id}/>
     <h3>"Times"</h3>
     <StopTable before={service.before} now={selection.running}/>
-    if desk.plan.services.any(it => it.status() == :to_review and it.id != service.id) {
-      <button class="next" on.click={selection.show_next_to_review()}>
-        "Next to review"
-        <Icon name={icons.arrow_right}/>
-      </button>
-    }
   </section>
+}
+
+view Steps(service: Service) {
+  live is_last = desk.plan.services.all(it => it.status() != :to_review or it.id == service.id)
+
+  <div class="steps">
+    <button class="ghost small" on.click={selection.set(none)}>
+      <Icon name={icons.x}/>"Close"
+    </button>
+    <button class="ghost small" disabled={@is_last} on.click={selection.show_next_to_review()}>
+      "Next to review"
+      <Icon name={icons.arrow_right}/>
+    </button>
+  </div>
 }
 
 view Decision(service: Service) {

@@ -23,6 +23,10 @@ pub view Overview() {
     }
 
     <SpacingField/>
+    <p class="hint">
+      <Icon name={icons.mouse_pointer_click}/>
+      "Click a train on the chart to accept or restore it. Drag it sideways to nudge it, and watch its connections."
+    </p>
   </section>
 }
 

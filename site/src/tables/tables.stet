@@ -12,7 +12,7 @@ table Tab     | label: Str    | trouble: Str {
   transfers   | "Transfers"   | "broken"
   journeys    | "Journeys"    | "worse"
   last_trains | "Last trains" | "worse"
-  notices | "Notices" | ""
+  notices     | "Notices"     | ""
 }
 
 pub view Tables() {
