@@ -23,19 +23,20 @@ pub data Connection { link: Link, before: Timing?, now: Timing?, fate: Fate, fal
 // They're in order of time. `also` has links to report on even if neither timetable offers them.
 pub fn compare(plan: Plan, also: [Link]) -> List<Connection> {
   (old_trains, trains) = (plan.old_trains(), plan.trains())
-  links = Set.of(offered(old_trains, plan.network) + offered(trains, plan.network) + also.list())
-  (old_by_id, by_id) = (indexed(old_trains), indexed(trains))
+  (was, is_now) = (Index(old_trains, plan.network), Index(trains, plan.network))
   var found = List<Connection>()
-  for link in links {
-    before = timing(link, old_by_id, plan.network)
-    now = timing(link, by_id, plan.network)
+  for link in Set.of(was.offered() + is_now.offered() + also.list()) {
+    (before, now) = (was.timing(link), is_now.timing(link))
     fate = fate_of(before, now)
-    fallback = if fate == :broken { fallback_for(link, plan, trains) } else { :unneeded }
+    fallback: Fallback = if fate == :broken { is_now.fallback(link, plan) } else { :unneeded }
     found.push(Connection { link, before, now, fate, fallback })
   }
 
   found.sorted_by(it => it.time())
 }
+
+// The first train that can be caught in each direction, from each train at each interchange.
+pub fn offered(trains: [Train], network: Network) -> List<Link> { Index(trains, network).offered() }
 
 pub fn Connection.time(self) -> Int { @now?.arrives else @before?.arrives else 0 }
 
@@ -50,32 +51,63 @@ fn fate_of(before: Timing?, now: Timing?) -> Fate {
   if old_spare <= longest_wait < spare { :stretched } else { :kept }
 }
 
-fn indexed(trains: [Train]) -> Map<Text, Train> { Map.of(trains, it => (copy it.id, copy it)) }
+// `train` is a position among the trains.
+data Departure { time: Minute, train: Int }
 
-fn timing(link: Link, trains: Map<Text, Train>, network: Network) -> Timing? {
-  link.timing(try trains.get(link.feeder), try trains.get(link.onward), network)
+// A timetable, arranged for finding a train by its id, and the next trains from an interchange.
+type Index {
+  trains: [Train],
+  network: read Network,
+  positions: Map<Text, Int>,
+  boards: Map<Text, List<Departure>>,
 }
 
-// The first train that can be caught in each direction, from each train at each interchange.
-pub fn offered(trains: [Train], network: Network) -> List<Link> {
-  network.interchanges.flat_map(it => {
-    back = if it.from == it.to { [] } else { offered_at(trains, it.to, it.from, it.minutes) }
-    offered_at(trains, it.from, it.to, it.minutes) + back
+fn Index.new(trains: [Train], network: Network) -> Index {
+  var positions = Map<Text, Int>()
+  for at, train in trains { positions[train.id] = at }
+  stations = network.interchanges.flat_map(it => [copy it.from, copy it.to])
+  boards = Map.of(stations, station => (copy station, departures(trains, station)))
+  Index { trains, network, positions, boards }
+}
+
+fn departures(trains: [Train], station: Str) -> List<Departure> {
+  var found = List<Departure>()
+  for at, train in trains {
+    if train.departure_from(station) is some(time) { found.push(Departure { time, train: at }) }
+  }
+
+  found.sorted_by(it => it.time)
+}
+
+fn Index.train(self, id: Str) -> read Train? { @trains.get(try @positions.get(id)) }
+
+fn Index.timing(self, link: Link) -> Timing? {
+  link.timing(try @train(link.feeder), try @train(link.onward), @network)
+}
+
+fn Index.leaving(self, station: Str, ready: Int) -> [Departure] {
+  board = @boards.get(station) else panic("every interchange has a board")
+  board[board.partition_point(it => it.time < ready)..]
+}
+
+fn Index.offered(self) -> List<Link> {
+  @network.interchanges.flat_map(it => {
+    back = if it.from == it.to { [] } else { @offered_at(it.to, it.from, it.minutes) }
+    @offered_at(it.from, it.to, it.minutes) + back
   })
 }
 
-fn offered_at(trains: [Train], alight: Str, board: Str, walk: Int) -> List<Link> {
-  leaving = departures(trains, board)
+fn Index.offered_at(self, alight: Str, board: Str, walk: Int) -> List<Link> {
   var links = List<Link>()
-  for feeder in trains {
+  for feeder in @trains {
     ready = (feeder.arrival_at(alight) else continue) + walk
-    var ways = List<(Text, Bool)>()
-    for (departs, at) in leaving[leaving.partition_point(it => it.0 < ready)..] {
-      if departs > ready + longest_wait { break }
-      onward = trains[at]
-      way = (copy onward.line, onward.is_outbound)
-      if ways.has(way) or not leads_elsewhere(feeder, onward, board) { continue }
-      ways.push(way)
+    var taken = List<Int>()
+    for departure in @leaving(board, ready) {
+      if departure.time > ready + longest_wait { break }
+      onward = @trains[departure.train]
+      if taken.any(at => @trains[at].runs_like(onward)) { continue }
+      if not leads_elsewhere(feeder, onward, board) { continue }
+      taken.push(departure.train)
       links.push(Link { feeder: feeder.id, alight, onward: onward.id, board })
     }
   }
@@ -83,14 +115,19 @@ fn offered_at(trains: [Train], alight: Str, board: Str, walk: Int) -> List<Link>
   links
 }
 
-// The times at which trains leave a station, in order, each with its train's position.
-fn departures(trains: [Train], station: Str) -> List<(Int, Int)> {
-  var found = List<(Int, Int)>()
-  for at, train in trains {
-    if train.departure_from(station) is some(departs) { found.push((departs, at)) }
+fn Index.fallback(self, link: Link, plan: Plan) -> Fallback {
+  feeder = @train(link.feeder) else return :unneeded
+  arrives = feeder.arrival_at(link.alight) else return :unneeded
+  walk = @network.transfer_time(link.alight, link.board) else return :unneeded
+  missed = @train(link.onward) else (plan.service(link.onward) else return :unneeded).latest()
+  for departure in @leaving(link.board, arrives + walk) {
+    next = @trains[departure.train]
+    if next.runs_like(missed) and leads_elsewhere(feeder, next, link.board) {
+      return :train(departure.time)
+    }
   }
 
-  found.sorted()
+  :stranded
 }
 
 // On one line, a change is only of use if it goes on to a stop that the feeder doesn't make.
@@ -99,17 +136,4 @@ fn leads_elsewhere(feeder: Train, onward: Train, board: Str) -> Bool {
   here = onward.calls.find_where(call => call.station == board) else return false
   feeder.runs_like(onward)
     and onward.calls[here + 1..].any(call => call.stops and feeder.stop_at(call.station) is none)
-}
-
-fn fallback_for(link: Link, plan: Plan, trains: [Train]) -> Fallback {
-  feeder = trains.first_where(train => train.id == link.feeder) else return :unneeded
-  arrives = feeder.arrival_at(link.alight) else return :unneeded
-  walk = plan.network.transfer_time(link.alight, link.board) else return :unneeded
-  missed = plan.service(link.onward) else return :unneeded
-  times = trains.filter_map(train => {
-    is_of_use = train.runs_like(missed.latest()) and leads_elsewhere(feeder, train, link.board)
-    if is_of_use { train.departure_from(link.board) } else { none }
-  })
-
-  :train(times.filter(departs => departs >= arrives + walk).min() else return :stranded)
 }

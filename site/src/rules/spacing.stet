@@ -39,7 +39,11 @@ pub fn clash(one: Train, other: Train, spacing: Spacing) -> Clash? {
 
   var closest: Clash? = none
   for i in 1..one.calls.size {
+    (from, to) = (one.calls[i - 1].departs - spacing, one.calls[i].arrives + spacing)
     for j in 1..other.calls.size {
+      // Comparing times is much quicker than comparing names, and rules out nearly every stretch.
+      if other.calls[j].arrives <= from { continue }
+      if other.calls[j - 1].departs >= to { break }
       here = gap_on(one, i, other, j) else continue
       if here.gap < (closest?.gap else spacing) { closest = here }
     }

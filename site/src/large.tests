@@ -1,0 +1,64 @@
+// A railway far larger than the example, in which every train has changed.
+import test_tabs { css }
+import ./pages { open_with }
+import ./rules/clock
+import ./rules/journeys { Journey }
+import ./rules/sources { Sources }
+import ./rules/work { Work }
+
+const line_count = 5
+const stop_count = 15
+
+// Every line crosses the others at its middle station.
+fn station(line: Int, at: Int) -> Text {
+  if at == stop_count / 2 { "Central" } else { "Stop {line}.{at}" }
+}
+
+fn lines() -> Text {
+  var text = "line,station,km\n"
+  for line in 0..line_count {
+    for at in 0..stop_count { text.add("Line {line},{station(line, at)},{at * 3}\n") }
+  }
+
+  text
+}
+
+// A hundred trains each way on each line, twelve minutes apart.
+fn timetable(prefix: Str, delay: fn(Int) -> Int) -> Text {
+  var text = "train,line,station,arrives,departs\n"
+  for number in 0..line_count * 200 {
+    (line, is_outbound) = (number / 200, number % 2 == 0)
+    starts = 300 + number % 200 / 2 * 12 + line * 2 + delay(line)
+    for step in 0..stop_count {
+      name = station(line, if is_outbound { step } else { stop_count - 1 - step })
+      text.add("{prefix}{number},Line {line},{name},,{clock.face(starts + step * 3)}\n")
+    }
+  }
+
+  text
+}
+
+fn large() -> Work {
+  Work {
+    title: "Large",
+    sources: Sources {
+      lines: lines(),
+      interchanges: "from,to,minutes\nCentral,Central,4",
+      before: timetable("A", _ => 0),
+      after: timetable("B", line => 1 + line % 3),
+    },
+    journeys: [Journey { from: "Stop 0.0", to: "Stop 1.14", time: 420 }],
+  }
+}
+
+test "a thousand changed trains can be reviewed and exported" with test_tabs {
+  set_time_limit(5m)
+  tab = open_with(large())
+  tab.click("Review 1,000 changed trains")
+  for _ in 0..10 { tab.click("A minute later") }
+  expect tab.texts(css(".inspector .flags strong")) == ["Too close: Stop 0.0 to Stop 0.1"]
+  tab.click("Export")
+  tab.click("I've seen the flags. Export this as a draft")
+  tab.click("Notices as text")
+  expect tab.downloads()[0].text().contains("The 05:00 to Stop 0.14 now leaves at 05:11.")
+}
