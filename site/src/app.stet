@@ -21,6 +21,12 @@ claim before exporting.save(saved) { export.document returned some(saved) }
 view Page() {
   <div class="app" on.keydown={commands.press(event)}>
     <Masthead/>
+    if desk.loaded.services.is_empty() {
+      <p class="alert danger" role="alert">
+        "The saved timetables can't be read. Choose Load timetables to see why."
+      </p>
+    }
+
     <main>
       <Chart/>
       <aside class.has-train={selection.service is not none}>

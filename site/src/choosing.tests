@@ -35,6 +35,7 @@ test "a withdrawn train can be brought back, and an added one left out" {
   tab = open_with(small)
   pick(tab, "204")
   tab.click("Leave it out")
+  expect tab.texts(css(".inspector .badge")) == ["Left out"]
   expect tab.count(css("[data-train='204'] .running")) == 0
     and tab.is_visible("This train doesn't run.")
   tab.click("Next to review")

@@ -67,7 +67,8 @@ test "a nudge into the train ahead is flagged, by the spacing that's set" {
 test "a protected connection whose train is in neither timetable is flagged until it's let go" {
   link = Link { feeder: "old R1", alight: "Hub", onward: "old B9", board: "Hub" }
   tab = open_with(Work { ..small, limits: Limits { protected: [link] } })
-  expect tab.texts(css(".flags p")) == ["07:13 from Ash → Unknown train (old B9) no longer runs."]
+  expect tab.texts(css(".flags p"))
+    == ["07:13 from Ash → Unknown train (old B9) can no longer be made."]
   tab.click("Protect 07:13 from Ash → Unknown train (old B9)")
   expect tab.is_visible("Nothing is flagged")
 }

@@ -20,7 +20,7 @@ pub view StatusBadge(status: Status) {
   <span
     class="badge"
     class.warning={status == :to_review}
-    class.success={status is :accepted | :restored | :nudged}
+    class.success={status is not :to_review | :settled}
   >
     {status.label}
   </span>

@@ -29,6 +29,7 @@ pub table Status | label: Str {
   settled        | "No change"
   accepted       | "Accepted"
   restored       | "Restored"
+  left_out       | "Left out"
   nudged         | "Nudged"
 }
 
@@ -58,6 +59,16 @@ pub fn Service.standing_choice(self) -> Choice { @choice else accepted }
 // and for a nudge that would take it off its service day.
 pub fn Service.train_for(self, choice: Choice, day_starts: Minute) -> Train? {
   claim if result is some(train) { train.id == @id and train.starts() >= day_starts }
+
+  // Its times are the chosen ones plus the nudge, so none wraps round to the morning.
+  claim if result is some(train) {
+    @version(choice.version) is some(chosen)
+      and train.calls.size == chosen.calls.size
+      and every at, call in train.calls {
+        call.arrives == chosen.calls[at].arrives + choice.nudge
+          and call.departs == chosen.calls[at].departs + choice.nudge
+      }
+  }
 
   moved = try (try @version(choice.version)).shifted(choice.nudge, day_starts)
   Train { ..moved, id: @id, number: @number }
@@ -92,5 +103,6 @@ pub fn Service.status(self) -> Status {
   choice = @choice else return if @change() == :unchanged { :settled } else { :to_review }
   if choice.nudge != 0 { return :nudged }
   if @change() == :unchanged { return :settled }
-  if choice.version == :before { :restored } else { :accepted }
+  if choice.version == :after { return :accepted }
+  if @before is none { :left_out } else { :restored }
 }

@@ -36,11 +36,16 @@ pub fn Train.stop_at(self, station: Str) -> read Call? {
 
 // When passengers can get off at a station. Nobody does where the train starts.
 pub fn Train.arrival_at(self, station: Str) -> Minute? {
+  claim (result is none) == not any call in @calls[1..] { call.stops and call.station == station }
+
   @calls[1..].first_where(call => call.stops and call.station == station)?.arrives
 }
 
 // When passengers can leave a station. Nobody does where the train ends.
 pub fn Train.departure_from(self, station: Str) -> Minute? {
+  claim (result is none)
+    == not any call in @calls[..@calls.size - 1] { call.stops and call.station == station }
+
   @calls[..@calls.size - 1].first_where(call => call.stops and call.station == station)?.departs
 }
 

@@ -32,6 +32,8 @@ pub fn Link.timing_in(self, trains: [Train], network: Network) -> Timing? {
 }
 
 pub fn Link.holds_in(self, trains: [Train], network: Network) -> Bool {
+  claim result == (@timing_in(trains, network) is some(it) and it.arrives + it.walk <= it.departs)
+
   // Nobody is promised a train that has gone before they could have walked to it.
   claim if result {
     any feeder in trains {

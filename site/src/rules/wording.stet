@@ -117,7 +117,8 @@ pub fn explanation(flag: Flag, plan: Plan, spacing: Int) -> Text {
   match flag {
     :broken(link) => {
       trains = both_trains(plan, link)
-      timing = link.timing_in(plan.trains(), plan.network) else return "{trains} no longer runs."
+      timing =
+        link.timing_in(plan.trains(), plan.network) else return "{trains} can no longer be made."
       "{trains} is {-timing.spare()} min short of the {timing.walk} min transfer."
     }
     :too_close(clash) => {
