@@ -73,15 +73,7 @@ fn clashes(trains: [Train], minimum: Spacing) -> List<Clash> {
   claim every it in result { is_among(it, trains, minimum) }
 
   var found = List<Clash>()
-  for j, other in trains {
-    invariant every done in 0..j {
-      every one in trains[..done] {
-        if spacing.clash(one, trains[done], minimum) is some(it) { found.has(it) }
-      }
-    }
-
-    found.append(clashes_with(trains[..j], other, minimum))
-  }
+  for j, other in trains { found.append(clashes_with(trains[..j], other, minimum)) }
 
   found
 }

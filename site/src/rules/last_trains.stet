@@ -20,7 +20,10 @@ pub fn last_ways(trains: [Train], network: Network, from: Str) -> Map<Text, Last
   var found = Map<Text, LastWay>()
   proof nothing_leaves_after_the_day(trains, network, from, found)
   for leaves in reverse 0..2 * day {
+    // Going back from the end of the day, the first way that's found to a station is its last.
     invariant are_real(trains, network, from, leaves, found)
+
+    // No later time has been missed.
     invariant finds_all_from(trains, network, from, leaves, found)
 
     if not times.has(leaves) {
@@ -66,9 +69,7 @@ fn leaving_times(trains: [Train], network: Network, from: Str) -> Set<Int> {
   claim every train in trains { has_times_for(train.calls, network, from, result) }
 
   var times = Set<Int>()
-  for at, train in trains {
-    invariant every done in trains[..at] { has_times_for(done.calls, network, from, times) }
-
+  for train in trains {
     spec earlier = times
     for count, call in train.calls {
       invariant every time in earlier { times.has(time) }
@@ -146,8 +147,6 @@ proof fn nothing_leaves_after_the_day(
 
   prove every start: Start, rides: List<Ride> {
     if rides.size > 0 and is_trip(trains, network, start, rides) { start.time < 2 * day }
-  } by {
-    trip.can_set_off_otherwise(trains, network, start, start, rides)
   }
 }
 

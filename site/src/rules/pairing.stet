@@ -62,10 +62,6 @@ fn possible_pairs(before: [Train], after: [Train]) -> List<Pair> {
 
   var found = List<Pair>()
   for i, one in before {
-    invariant every pair: Pair {
-      found.has(pair) == (is_possible(before, after, pair) and pair.before < i)
-    }
-
     for j, other in after {
       invariant every pair: Pair {
         found.has(pair)
@@ -98,9 +94,6 @@ fn closest_first(possible: [Pair]) -> List<Pair> {
   sorted = possible.sorted_by(it => it.difference)
   for at, pair in sorted {
     invariant every other in chosen { sorted[..at].has(other) }
-    invariant every other in chosen {
-      every later in at..sorted.size { other.difference <= sorted[later].difference }
-    }
 
     invariant every done in sorted[..at] {
       any other in chosen { other.overlaps(done) and other.difference <= done.difference }

@@ -30,8 +30,9 @@ pub fn earliest_arrivals(trains: [Train], network: Network, start: Start) -> Way
   var ready = copy arrived
   _ = walk_on(trains, network, start, arrived, edit ready)
   loop {
+    // Whatever has been recorded can be traveled, though it may not yet be the quickest.
     invariant are_arrivals(trains, network, start, arrived)
-    invariant are_ready(trains, network, start, ready)
+      and are_ready(trains, network, start, ready)
     invariant has_by(arrived, start.station, start.time)
       and has_by(ready, start.station, start.time)
 
@@ -70,12 +71,7 @@ fn ride_on(trains: [Train], network: Network, start: Start, ready: Ways, edit ar
   claim are_arrivals(trains, network, start, arrived) and is_no_worse(arrived, old arrived)
   claim every train in trains { covers_rides(train, train.calls.size, ready, arrived) }
 
-  for at in 0..trains.size {
-    invariant are_arrivals(trains, network, start, arrived) and is_no_worse(arrived, old arrived)
-    invariant every train in trains[..at] { covers_rides(train, train.calls.size, ready, arrived) }
-
-    ride_train(trains, at, network, start, ready, edit arrived)
-  }
+  for at in 0..trains.size { ride_train(trains, at, network, start, ready, edit arrived) }
 }
 
 // Boards a train at the first stop where that's possible, and tries getting off at each later one.
@@ -129,7 +125,6 @@ fn walk_on(
   for at, it in network.interchanges {
     invariant adds_walks(trains, network, start, old onto, onto) and is_no_worse(onto, old onto)
     invariant every done in network.interchanges[..at] { covers_walks(done, arrived, onto) }
-    invariant is_quicker or identical(onto, old onto)
 
     if walk(arrived, it.from, it.to, it.minutes, edit onto) { is_quicker = true }
     if walk(arrived, it.to, it.from, it.minutes, edit onto) { is_quicker = true }
