@@ -4,12 +4,12 @@ import extra/undo
 import widgets/toasts
 import ./rules/connections
 import ./rules/flags
-import ./rules/transfer { Link }
-import ./rules/wording
 import ./rules/network { Network }
 import ./rules/plan { Plan }
-import ./rules/sources { Sources }
 import ./rules/service { Choice, accepted }
+import ./rules/sources { Sources }
+import ./rules/transfer { Link }
+import ./rules/wording
 import ./rules/work { Work }
 import ./sample/sample
 

@@ -2,9 +2,9 @@
 import icons { Icon }
 import ./desk
 import ./rules/connections { Fate }
+import ./rules/service { Status }
 import ./rules/transfer { Link }
 import ./rules/wording
-import ./rules/service { Status }
 
 pub view IconButton(label: Str, icon: icons.Drawing, ...button) {
   <button type="button" class="ghost icon small" aria-label={label} data-tip={label} ...>

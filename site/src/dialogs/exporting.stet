@@ -33,7 +33,8 @@ pub view ExportDialog(on.close) {
 
     if desk.to_review > 0 {
       <p class="muted">
-        "Not yet reviewed: {desk.to_review.with_noun("changed train", "changed trains")}. The new timetable stands for those."
+        "Not yet reviewed: {desk.to_review.with_noun("changed train", "changed trains")}. "
+        "The new timetable stands for those."
       </p>
     }
 

@@ -129,9 +129,10 @@ view Summary(files: Sources, plan: Plan, edit drops_leftovers: Bool) {
 
   before = plan.services.count(it => it.before is not none)
   after = plan.services.count(it => it.after is not none)
+  pairs = before + after - plan.services.size
 
   <p class="alert success" role="status">
-    "{before} old and {after} new trains, making {(before + after - plan.services.size).with_noun("pair", "pairs")}."
+    "{before} old and {after} new trains, making {pairs.with_noun("pair", "pairs")}."
     if @undecided > 0 {
       " {@undecided.with_noun("decision", "decisions")} will have to be made again."
     }
@@ -139,7 +140,9 @@ view Summary(files: Sources, plan: Plan, edit drops_leftovers: Bool) {
   if @links + @journeys > 0 {
     <label>
       <input type="checkbox" checked={edit @drops_leftovers}/>
-      "Remove what doesn't fit these files: {@links.with_noun("protected connection", "protected connections")} and {@journeys.with_noun("journey", "journeys")}"
+      "Remove what doesn't fit these files: "
+      "{@links.with_noun("protected connection", "protected connections")} and "
+      "{@journeys.with_noun("journey", "journeys")}"
     </label>
   }
 }

@@ -1,5 +1,5 @@
-import ../rules/flags
 import ../rules/connections
+import ../rules/flags
 import ../rules/service { Change }
 
 test "the example's trains pair up as they were changed" {

@@ -2,7 +2,12 @@
 .lossy { --fill: light-dark(#f8d57e, #b98a22) }
 .flagged { --fill: var(--alarm) }
 
-.minutes { display: grid; grid-template-columns: repeat(21, minmax(0, 1fr)); gap: 2px; padding-bottom: 20px }
+.minutes {
+  display: grid;
+  grid-template-columns: repeat(21, minmax(0, 1fr));
+  gap: 2px;
+  padding-bottom: 20px;
+}
 
 .minutes button {
   position: relative;
@@ -20,7 +25,12 @@
 }
 
 .minutes button:hover { filter: brightness(0.9) }
-.minutes [aria-pressed="true"] { outline: 2px solid var(--foreground); outline-offset: 1px; z-index: 1 }
+
+.minutes [aria-pressed="true"] {
+  outline: 2px solid var(--foreground);
+  outline-offset: 1px;
+  z-index: 1;
+}
 
 .minutes span {
   position: absolute;
@@ -31,5 +41,20 @@
   color: var(--muted-foreground);
 }
 
-p { display: flex; justify-content: center; gap: 14px; margin: 0; font-size: 0.75rem; color: var(--muted-foreground) }
-i { display: inline-block; width: 9px; height: 9px; margin-inline-end: 5px; border-radius: 2px; background: var(--fill) }
+p {
+  display: flex;
+  justify-content: center;
+  gap: 14px;
+  margin: 0;
+  font-size: 0.75rem;
+  color: var(--muted-foreground);
+}
+
+i {
+  display: inline-block;
+  width: 9px;
+  height: 9px;
+  margin-inline-end: 5px;
+  border-radius: 2px;
+  background: var(--fill);
+}

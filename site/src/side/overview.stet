@@ -25,7 +25,8 @@ pub view Overview() {
     <SpacingField/>
     <p class="hint">
       <Icon name={icons.mouse_pointer_click}/>
-      "Click a train on the chart to accept or restore it. Drag it sideways to nudge it, and watch its connections."
+      "Click a train on the chart to accept or restore it. "
+      "Drag it sideways to nudge it, and watch its connections."
     </p>
   </section>
 }

@@ -1,9 +1,9 @@
 // A train's old times beside those in the plan.
 import fields
 import extra/data_table
+import ../desk
 import ../rules/clock
 import ../rules/train { Call, Train }
-import ../desk
 
 data Row { station: Text, before: Text, now: Text }
 Row is fields.Fields

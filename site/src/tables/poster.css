@@ -6,9 +6,23 @@
   box-shadow: 0 0 0 1px #14213d22, 0 6px 18px #14213d1a;
 }
 
-header { position: relative; padding: 18px 24px; background: #14213d; color: white; border-bottom: 5px solid #fcbf49 }
+header {
+  position: relative;
+  padding: 18px 24px;
+  background: #14213d;
+  color: white;
+  border-bottom: 5px solid #fcbf49;
+}
+
 header p { margin: 0 }
-header p:first-child { color: #fcbf49; font-weight: 700; letter-spacing: 0.08em; text-transform: uppercase }
+
+header p:first-child {
+  color: #fcbf49;
+  font-weight: 700;
+  letter-spacing: 0.08em;
+  text-transform: uppercase;
+}
+
 h2 { margin: 0; font-size: 2rem; line-height: 1.2 }
 
 .draft {

@@ -9,4 +9,10 @@
 .tables :global(td) { white-space: normal }
 .tables :global(td .link:hover) { text-decoration: underline }
 .tables :global(tr:has([aria-current="true"])) { --row-background: var(--selected) }
-.tables :global([role="tabpanel"]) { display: grid; grid-template-columns: minmax(0, 1fr); gap: 8px; padding-top: 12px }
+
+.tables :global([role="tabpanel"]) {
+  display: grid;
+  grid-template-columns: minmax(0, 1fr);
+  gap: 8px;
+  padding-top: 12px;
+}
