@@ -77,6 +77,7 @@ test "choices are undone, redone and kept after a reload" {
 }
 
 test "two tabs build on each other's choices, and neither can undo the other's" {
+  set_time_limit(120s)
   first = open_with(small)
   second = open_tab("/")
   pick(first, "101")

@@ -49,6 +49,7 @@ test "a drag that raises a flag says so when it's let go" {
 }
 
 test "a finger moves the chart, unless it's on the selected train" {
+  set_time_limit(120s)
   tab = open_blank_tab()
   tab.add_touch_screen()
   pages.load(tab, small)

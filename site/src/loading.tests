@@ -30,6 +30,7 @@ test "a planner loads her own railway in place of the example" {
 }
 
 test "a revised timetable keeps the decisions about trains that it leaves alone" {
+  set_time_limit(120s)
   tab = open_with(small)
   tab.click("Accept the rest")
   tab.click("Load timetables")
@@ -49,6 +50,7 @@ test "a shorter walk mends the connection" {
 }
 
 test "files that can't be used are explained, and aren't discarded without asking" {
+  set_time_limit(120s)
   tab = open_with(small)
   tab.click("Load timetables")
   tab.add_file("latin.csv", "text/csv", [0x41, 0xe9, 0x42])

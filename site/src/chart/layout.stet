@@ -27,9 +27,9 @@ pub fn Layout.new(network: Network) -> Layout {
 }
 
 fn band(line: Line, network: Network, top: Int) -> Band {
-  height = (26 * (line.places.size - 1)).clamp(60, 520)
   start = line.places[0].distance
   length = line.places[line.places.size - 1].distance - start
+  height = band_height(line, length)
   var levels = List<Level>()
   for place in line.places {
     y = top + (place.distance - start) * height / length
@@ -44,6 +44,18 @@ fn band(line: Line, network: Network, top: Int) -> Band {
   }
 
   Band { line: line.name, top, bottom: top + height, levels }
+}
+
+// A band grows, up to a point, to make room for the names of stations that are close together.
+fn band_height(line: Line, length: Int) -> Int {
+  usual = max(26 * (line.places.size - 1), 60)
+  var height = usual
+  for at in 1..line.places.size {
+    gap = line.places[at].distance - line.places[at - 1].distance
+    height = max(height, (label_height * length).ceil_div(gap))
+  }
+
+  min(min(height, 2 * usual), 520)
 }
 
 pub fn Layout.y(self, line: Str, station: Str) -> Int {
