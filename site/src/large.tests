@@ -54,6 +54,7 @@ fn large() -> Work {
 test "a thousand changed trains can be reviewed and exported" with test_tabs {
   set_time_limit(5m)
   tab = open_with(large())
+  expect tab.count(css(".time", text: "08:00")) == line_count
   tab.click("Review 1,000 changed trains")
   for _ in 0..10 { tab.click("A minute later") }
   expect tab.texts(css(".inspector .flags strong")) == ["Too close: Stop 0.0 to Stop 0.1"]

@@ -29,7 +29,7 @@ pub fn Layout.new(network: Network) -> Layout {
 fn band(line: Line, network: Network, top: Int) -> Band {
   start = line.places[0].distance
   length = line.places[line.places.size - 1].distance - start
-  height = band_height(line, length)
+  height = band_height(line, length, room_per_station(network))
   var levels = List<Level>()
   for place in line.places {
     y = top + (place.distance - start) * height / length
@@ -46,9 +46,14 @@ fn band(line: Line, network: Network, top: Int) -> Band {
   Band { line: line.name, top, bottom: top + height, levels }
 }
 
+// A large network is drawn more tightly, so that more of it is on the screen.
+fn room_per_station(network: Network) -> Int {
+  (520 / network.lines.sum(line => line.places.size)).clamp(label_height + 1, 26)
+}
+
 // A band grows, up to a point, to make room for the names of stations that are close together.
-fn band_height(line: Line, length: Int) -> Int {
-  usual = max(26 * (line.places.size - 1), 60)
+fn band_height(line: Line, length: Int, room: Int) -> Int {
+  usual = max(room * (line.places.size - 1), 60)
   var height = usual
   for at in 1..line.places.size {
     gap = line.places[at].distance - line.places[at - 1].distance
@@ -56,6 +61,12 @@ fn band_height(line: Line, length: Int) -> Int {
   }
 
   min(min(height, 2 * usual), 520)
+}
+
+// Where the times are written. A chart that's too tall for a screen has them over every line.
+pub fn Layout.axes(self) -> List<Int> {
+  repeats = if @height > 700 { @bands[1..].map(band => band.top - 12) } else { [] }
+  [axis_height - 8] + repeats
 }
 
 pub fn Layout.y(self, line: Str, station: Str) -> Int {

@@ -111,7 +111,9 @@ view Grid() {
     x = viewport.shown.percent(time)
     <line class="tick" class.hour={time % 60 == 0} x1="{x}%" x2="{x}%" y1="22" y2="100%"/>
     if 2.0 < x < 98.0 {
-      <text class="time" class.hour={time % 60 == 0} x="{x}%" y="14">{clock.face(time)}</text>
+      for y in viewport.layout.axes() {
+        <text class="time" class.hour={time % 60 == 0} x="{x}%" y={y}>{clock.face(time)}</text>
+      }
     }
   }
 }
