@@ -43,3 +43,11 @@ test "the whole day shows each change, and the flag after midnight at its far en
   // The strip has the 1,101 minutes from 06:30, and the flag is at five past midnight.
   expect tab.attribute(css(".day circle"), "cx") == "{105_500.0 / 1101.0}%"
 }
+
+test "a long name isn't cut off at the chart's edge" {
+  var work = small
+  work.sources.lines = "{small.sources.lines}\nBlue,Bay International Ferry Terminal,20"
+  tab = open_with(work)
+  name = css(".stations text", text: "Bay International Ferry T…")
+  expect tab.bounding_box(name).x >= tab.bounding_box(css(".stations")).x
+}

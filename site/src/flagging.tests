@@ -18,7 +18,7 @@ test "a broken protected connection is flagged until it's mended" {
   expect tab.texts(css(".connections b")) == ["0 min to spare"]
   expect tab.count(css(".marks .alarm")) == 0 and tab.count(css(".marks .shield")) == 1
   tab.click("Close")
-  expect tab.is_visible("Nothing is flagged")
+  expect tab.is_visible("Every protected connection holds, and no two trains are too close.")
 }
 
 test "a connection that isn't protected is shown as broken, and is flagged once it's protected" {
@@ -70,7 +70,7 @@ test "a protected connection whose train is in neither timetable is flagged unti
   expect tab.texts(css(".flags p"))
     == ["07:13 from Ash → Unknown train (old B9) can no longer be made."]
   tab.click("Protect 07:13 from Ash → Unknown train (old B9)")
-  expect tab.is_visible("Nothing is flagged")
+  expect tab.is_visible("No connection is protected yet, and no two trains are too close.")
 }
 
 test "a flag's remedy clears it" {

@@ -36,7 +36,7 @@
   text-align: center;
 }
 
-.drawing { display: grid; grid-template-columns: 112px minmax(0, 1fr) }
+.drawing { display: grid }
 .whole-day { padding: 5px 10px; font-size: 11.5px; text-align: end; color: var(--muted-foreground) }
 
 .stations { width: 100%; font-size: 11.5px; text-anchor: end }
@@ -49,7 +49,6 @@
 
 @media (width < 700px) {
   .chart { padding-inline: 8px }
-  .drawing { grid-template-columns: 96px minmax(0, 1fr) }
   .stations { font-size: 10.5px }
   .legend { order: 1; width: 100% }
 }

@@ -16,9 +16,7 @@ pub view ExportDialog(on.close) {
   <dialog.Dialog aria-label="Export" class="exporting" on.close={on.close()}>
     <h2>"Export"</h2>
     if desk.raised.is_empty() {
-      <p class="alert success">
-        "Every protected connection holds, and no two trains are too close."
-      </p>
+      <p class="alert success">{wording.all_clear(desk.work.limits)}</p>
     } else {
       <Flags/>
       <label>

@@ -2,7 +2,7 @@
 import ./advice { Remedy }
 import ./clock
 import ./connections { Connection }
-import ./flags { Flag }
+import ./flags { Flag, Limits }
 import ./journeys { Comparison }
 import ./plan { Plan }
 import ./service { Service }
@@ -104,6 +104,17 @@ pub fn outcome(connection: Connection) -> Text {
     :stranded => "{state}. No later train"
     :unneeded => state
   }
+}
+
+// What it means that nothing is flagged, which is little if nothing is protected.
+pub fn all_clear(limits: Limits) -> Text {
+  connections = if limits.protected.is_empty() {
+    "No connection is protected yet"
+  } else {
+    "Every protected connection holds"
+  }
+
+  "{connections}, and no two trains are too close."
 }
 
 pub fn headline(flag: Flag) -> Text {

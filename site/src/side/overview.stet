@@ -2,6 +2,7 @@
 import icons { Icon }
 import ../desk
 import ../rules/spacing { Spacing }
+import ../rules/wording
 import ../selection
 import ./flag_list { FlagList }
 
@@ -9,7 +10,7 @@ pub view Overview() {
   <section class="overview" aria-label="Flags and limits">
     if desk.raised.is_empty() {
       <h2 class="success"><Icon name={icons.circle_check}/>"Nothing is flagged"</h2>
-      <p class="muted">"Every protected connection holds, and no two trains are too close."</p>
+      <p class="muted">{wording.all_clear(desk.work.limits)}</p>
     } else {
       <h2>"{desk.raised.size.with_noun("flag", "flags")} to look at"</h2>
       <FlagList flags={desk.raised}/>
