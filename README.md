@@ -28,7 +28,7 @@ It opens with an example railway that has three things wrong with it.
 2. **Click a train** to accept its new times or restore its old ones, or **drag it** to nudge it. A
    row of colored minutes shows what each nudge would do. Press `?` for the keys.
 3. **Protect** the connections that matter, with the shield beside each. A flag offers a remedy if
-   a choice for either of its trains clears it without raising another.
+   restoring either train, or nudging it by up to ten minutes, clears it without raising another.
 4. **Journeys** and **Last trains** compare the old timetable with the plan as it stands.
 5. **Export** gives posters, the notices as text, the timetable, and the list of pairs.
 
