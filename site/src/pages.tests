@@ -1,7 +1,9 @@
 // What the page tests share.
 import json
 import test_tabs { BrowserTab, css, open_blank_tab }
+import ./rules/clock
 import ./rules/flags { Limits }
+import ./rules/helpers { at }
 import ./rules/journeys { Journey }
 import ./rules/sources { Sources }
 import ./rules/transfer { Link }
@@ -87,4 +89,33 @@ pub fn rows(tab: BrowserTab, label: Str) -> List<Text> {
   table = "table[aria-label='{label}']"
   columns = tab.count(css("{table} thead th"))
   tab.texts(css("{table} tbody td")).chunks(columns).map(cells => cells.join(" | "))
+}
+
+// A timetable for the small railway, from departures such as "R1 07:00, 201 07:15, 205 07:27 Mill".
+// A number that begins with R or 1 is on Red. A train on Blue runs to Bay, unless it says Mill.
+pub fn timetable(departures: Str) -> Text {
+  var text = "train,line,station,arrives,departs\n"
+  for departure in departures.split(',') {
+    words = departure.words().list().map(it => it.utf8_lossy())
+    (number, start) = (words[0], at(words[1]))
+    stops: List<(Text, Int)> = if number[0] is 'R' | '1' {
+      [("Red,Ash", 0), ("Red,Hub", 10)]
+    } else {
+      [("Blue,Hub", 0), ("Blue,Mill", 5), ("Blue,Bay", 10)]
+    }
+
+    for (place, minutes) in stops.first_items(if words.has("Mill") { 2 } else { 3 }) {
+      text.add("{number},{place},,{clock.face(start + minutes)}\n")
+    }
+  }
+
+  text
+}
+
+// The small railway with these departures, and with nothing protected.
+pub fn running_only(before: Str, after: Str) -> Work {
+  Work {
+    title: small.title,
+    sources: Sources { ..small.sources, before: timetable(before), after: timetable(after) },
+  }
 }

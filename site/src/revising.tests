@@ -1,0 +1,73 @@
+// What a revised timetable does to a protected connection.
+import test_tabs { BrowserTab, css, role }
+import ./pages { open_with, rows, running_only, timetable }
+
+with test_tabs
+
+const old_trains = "R1 07:00, B1 06:57, B2 07:27"
+const new_trains = "101 07:00, 201 06:57, 205 07:27"
+
+fn protecting(connection: Str, before: Str, after: Str) -> BrowserTab {
+  tab = open_with(running_only(before, after))
+  tab.click(css("[role=tab]", text: "Transfers"))
+  tab.click("Show all that are kept")
+  tab.click("Protect {connection}")
+  tab
+}
+
+fn revise(tab: BrowserTab, after: Str, before: Str = "") {
+  tab.click("Load timetables")
+  tab.type("New timetable as CSV", timetable(after))
+  if not before.is_empty() {
+    tab.click(role(:tab, "Old timetable"))
+    tab.type("Old timetable as CSV", timetable(before))
+  }
+
+  tab.click("Load")
+}
+
+// The trains of each connection that has a shield in the table of transfers.
+fn shielded(tab: BrowserTab) -> List<Text> {
+  tab.texts(css("tr:has(.protect[aria-pressed=true]) .link")).chunks(2).map(it => it.join(" → "))
+}
+
+test "a protected train that's dropped is flagged, even if another is given its number" {
+  set_time_limit(120s)
+  tab = protecting("07:10 from Ash → 07:15 to Bay", old_trains, "{new_trains}, 203 07:15")
+  revise(tab, each(new_trains, "101 07:00, 201 06:57, 203 07:27"))
+  expect shielded(tab) == ["07:10 from Ash → Unknown train (formerly 203)"]
+  expect tab.is_visible("1 flag to look at")
+  tab.click("Export")
+  tab.click("I've seen the flags. Export this as a draft")
+  tab.click("Timetable")
+  expect tab.downloads()[0].name == "draft-timetable.csv"
+}
+
+test "a protected train that's moved and renumbered keeps its protection" {
+  set_time_limit(120s)
+  tab = protecting("07:10 from Ash → 07:15 to Bay", old_trains, "{new_trains}, 203 07:15")
+  revise(tab, "{new_trains}, 207 07:17")
+  expect shielded(tab) == ["07:10 from Ash → 07:17 to Bay"]
+  expect rows(tab, "Transfers").any(it => it.contains("07:17 to Bay | 4 min | — | 3 min to spare"))
+  expect tab.is_visible("Nothing is flagged")
+}
+
+test "a protected feeder that's dropped is flagged" {
+  set_time_limit(120s)
+  tab = protecting("07:18 from Ash → 07:27 to Bay", old_trains, "{new_trains}, 103 07:08")
+  revise(tab, new_trains)
+  expect shielded(tab) == ["Unknown train (formerly 103) → 07:27 to Bay"]
+  expect tab.is_visible("1 flag to look at")
+}
+
+test "a protected train that goes from both timetables is flagged" {
+  set_time_limit(120s)
+  tab = protecting(
+    "07:10 from Ash → 07:15 to Bay",
+    "{old_trains}, B3 07:15",
+    "{new_trains}, 203 07:15",
+  )
+  revise(tab, new_trains, before: old_trains)
+  expect shielded(tab) == ["07:10 from Ash → Unknown train (formerly B3)"]
+  expect tab.is_visible("1 flag to look at")
+}
