@@ -1,17 +1,20 @@
+import ./clock
 import ./flags { Limits }
-import ./helpers { plan_of, running }
+import ./helpers { plan_of, railway, running }
 import ./sources { Sources }
 import ./train { Train }
 
-fn protected_after_loading(next: [Train]) -> Text {
-  feeder = [running("X1", "A 07:00, Hub 07:10")]
-  link = Link { feeder: "X1", alight: "Hub", onward: "new Y1", board: "Hub" }
-  var work = Work {
+fn protecting(feeder: Str, onward: Str) -> Work {
+  Work {
     title: "",
     sources: Sources { before: "", after: "", lines: "", interchanges: "" },
-    limits: Limits { protected: [link] },
+    limits: Limits { protected: [Link { feeder, alight: "Hub", onward, board: "Hub" }] },
   }
+}
 
+fn protected_after_loading(next: [Train]) -> Text {
+  feeder = [running("X1", "A 07:00, Hub 07:10")]
+  var work = protecting("X1", "new Y1")
   first = plan_of(feeder, feeder + [running("Y1", "Hub 07:15, B 07:30")])
   carry_over(edit work, first, plan_of(feeder, feeder.list() + next.list()))
   work.limits.protected.map(it => "{it.feeder} > {it.onward}").join(", ")
@@ -24,4 +27,69 @@ test "a protected connection follows its train to a new number" {
 
 test "it doesn't pass to another train that has the same number" {
   expect protected_after_loading([running("Y1", "Hub 09:00, B 09:15")]) == "X1 > formerly Y1"
+}
+
+// A drawn railway has three slots on each of two lines. They're nine minutes apart, so any train
+// could be mistaken for its neighbors, and a test knows each train by its slot.
+type Slot = Int where 0 <= it < 3
+type Delay = Int where 0 <= it <= 4
+
+// How late each slot's train runs, if it has one. `numbering` shifts all the numbers.
+data Draft { x: (Delay?, Delay?, Delay?), y: (Delay?, Delay?, Delay?), numbering: Slot }
+
+fn Draft.delay(self, line: Str, slot: Slot) -> Delay? {
+  delays = if line == "X" { @x } else { @y }
+  [delays.0, delays.1, delays.2][slot]
+}
+
+fn Draft.train(self, line: Str, slot: Slot) -> Train? {
+  start = (if line == "X" { 420 } else { 460 }) + 9 * slot + try @delay(line, slot)
+  (from, to) = if line == "X" { ("A", "Hub") } else { ("Hub", "B") }
+  running(
+    "{line}{(slot + @numbering) % 3}",
+    "{from} {clock.running(start)}, {to} {clock.running(start + 10)}",
+  )
+}
+
+fn Draft.trains(self) -> List<Train> {
+  ["X", "Y"].flat_map(line => [0, 1, 2].filter_map(slot => @train(line, slot)))
+}
+
+// A draft with a train in every slot.
+data Full { x: (Delay, Delay, Delay), y: (Delay, Delay, Delay), numbering: Slot }
+
+fn Full.draft(self) -> Draft {
+  Draft { x: (@x.0, @x.1, @x.2), y: (@y.0, @y.1, @y.2), numbering: @numbering }
+}
+
+fn id_running(plan: Plan, train: Train) -> Text? {
+  plan.trains().first_where(it => it.calls == train.calls)?.id
+}
+
+// The revision either drops trains or adds them, since a train that's dropped as another is added
+// can't be told from one that has moved. The old timetable may change in any way at all.
+test "a protection stays with its own trains, or is flagged" (
+  olds: (Draft, Draft),
+  full: Full,
+  part: Draft,
+  drops_trains: Bool,
+) {
+  (first, second) = if drops_trains { (full.draft(), part) } else { (part, full.draft()) }
+  (from, to) = (plan_of(olds.0.trains(), first.trains()), plan_of(olds.1.trains(), second.trains()))
+  for x in 0..3 {
+    for y in 0..3 {
+      feeder = id_running(from, first.train("X", x) else continue) else panic("it runs")
+      onward = id_running(from, first.train("Y", y) else continue) else panic("it runs")
+      var work = protecting(feeder, onward)
+      carry_over(edit work, from, to)
+      expect work.limits.protected.size == 1
+      link = work.limits.protected[0]
+      trains = to.with_choices(work.choices).trains()
+      own = (second.train("X", x)?.calls, second.train("Y", y)?.calls)
+      expect trains.first_where(it => it.id == link.feeder)?.calls == own.0
+      expect trains.first_where(it => it.id == link.onward)?.calls == own.1
+      expect flags.raised(trains, railway, work.limits).has(:broken(link))
+        == (own.0 is none or own.1 is none)
+    }
+  }
 }
