@@ -69,6 +69,18 @@ and exported as 24:25.
   could pair are kept apart only if one of them has a partner that's as close.
 - Only tested: the measure of closeness, and that numbers play no part in it.
 
+**After a load, a protection stays with its own two trains, or is flagged.** A train in the revised
+files stands for one train of the earlier files at most: the closest by stops and times, as when old
+and new trains are paired. A protected train that nothing stands for has gone, and its connection is
+flagged until she stops protecting it, even if a later draft brings the train back.
+
+The files can't always tell a moved train from a replaced one. If a train is dropped and another is
+added within 20 minutes of it, that counts as a move, and the protection goes with it. A train that
+moves further than that counts as gone, and one that moves closer to a neighbor's earlier times than
+the neighbor now is counts as that neighbor.
+
+- Only tested: all of this.
+
 The chart, the remedies, the notices, Undo and saving are only tested. The proofs are about calls
 that return, and don't show that a search ends.
 
@@ -90,7 +102,10 @@ that return, and don't show that a search ends.
   the distance, to the nearest minute.
 - Flags don't forbid an export. They make it a draft.
 - After other files are loaded, a decision is kept only if its train's times are the same in both.
-  A protected connection follows its trains, and is flagged if one has gone.
+- Each timetable is matched with its own earlier version. A protection follows whichever of its old
+  and new train was running, or else the other, but never to a new train that stands for another.
+  If only the old train is left, it shows as withdrawn, and is flagged until it's restored.
+- If the saved files can't be read, there are no trains to match, so protections go by number.
 - A file may be up to 1 MB. With 1,000 trains, a nudge took about a quarter of a second.
 
 ## The code

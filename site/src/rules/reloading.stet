@@ -8,30 +8,61 @@ import ./work { Work }
 
 // Moves the choices and the protected connections from one plan to the next.
 pub fn carry_over(edit work: Work, from: Plan, to: Plan) {
-  work.choices = from.with_choices(work.choices).choices_for(to)
-  var protected = List<Link>()
-  for link in work.limits.protected {
-    protected.push_unique(Link {
+  decided = from.with_choices(work.choices)
+  work.choices = decided.choices_for(to)
+
+  // Saved files that can't be read have no trains to go by, so mending them changes no protection.
+  if from.services.is_empty() or work.limits.protected.is_empty() { return }
+  work.limits.protected = followed(work.limits.protected, decided, to)
+}
+
+// The ids of an earlier train, and of the revised train that stands for it.
+data Successor { earlier: Text, revised: Text }
+
+// Revised files may give a train's number to another, so their trains are paired with the earlier
+// ones just as old and new trains are.
+fn successors(from: Plan, to: Plan, version: Version) -> List<Successor> {
+  earlier = from.services.filter_map(it => copy it.version(version))
+  revised = to.services.filter_map(it => copy it.version(version))
+  pairing.pairs(earlier, revised)
+    .map(pair => Successor { earlier: earlier[pair.before].id, revised: revised[pair.after].id })
+}
+
+fn followed(links: [Link], from: Plan, to: Plan) -> List<Link> {
+  new_trains = successors(from, to, :after)
+
+  // An old train may have been paired afresh, with a new train that stands for another.
+  old_trains = successors(from, to, :before)
+    .filter(it => new_trains.all(new => new.revised != it.revised or new.earlier == it.earlier))
+  var found = List<Link>()
+  for link in links {
+    found.push_unique(Link {
       ..link,
-      feeder: follow(link.feeder, from, to),
-      onward: follow(link.onward, from, to),
+      feeder: follow(link.feeder, from, to, old_trains, new_trains),
+      onward: follow(link.onward, from, to, old_trains, new_trains),
     })
   }
 
-  work.limits.protected = protected
+  found
 }
 
-// The next files may give a train's number to another, so it's found by its stops and times. If it
-// isn't there, it gets an id that no train has, and its connection is flagged.
-fn follow(id: Str, from: Plan, to: Plan) -> Text {
-  service = from.service(id) else return id
-  version: Version = if service.before is none { :after } else { :before }
-  train = service.version(version) else panic("a service has a train in one of the timetables")
-  alike = to.services.filter_map(other => {
-    (try pairing.difference(train, try other.version(version)), other.id != id, copy other.id)
-  })
+// If a service's old and new trains have parted, this follows the one that was running. If nothing
+// stands for either, it gives an id that no train has, so that the connection is flagged.
+fn follow(id: Str, from: Plan, to: Plan, old_trains: [Successor], new_trains: [Successor]) -> Text {
+  service = from.service(id) else return unused_id(id, to)
+  by_old = old_trains.first_where(it => it.earlier == id)
+  by_new = new_trains.first_where(it => it.earlier == id)
+  is_restored = service.standing_choice().version == :before
+  found = if is_restored { by_old else by_new } else { by_new else by_old }
+  found?.revised else unused_id("formerly {service.before?.number else service.number}", to)
+}
 
-  alike.min()?.2 else "formerly {train.number}"
+fn unused_id(wanted: Str, plan: Plan) -> Text {
+  claim plan.service(result) is none
+
+  var id = Text(wanted)
+  while plan.service(id) is not none { id = "formerly {id}" }
+  id
 }
 
 fn link_fits(link: Link, plan: Plan) -> Bool {

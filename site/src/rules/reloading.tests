@@ -1,6 +1,7 @@
 import ./clock
 import ./flags { Limits }
-import ./helpers { plan_of, railway, running }
+import ./helpers { at, plan_of, railway, running }
+import ./service { restored }
 import ./sources { Sources }
 import ./train { Train }
 
@@ -27,6 +28,48 @@ test "a protected connection follows its train to a new number" {
 
 test "it doesn't pass to another train that has the same number" {
   expect protected_after_loading([running("Y1", "Hub 09:00, B 09:15")]) == "X1 > formerly Y1"
+}
+
+// Trains from Hub to B, from departures such as "Y1 07:15, Y2 07:27".
+fn leaving(departures: Str) -> List<Train> {
+  departures.split(',').list().map(departure => {
+    (number, some(time)) = departure.trim().cut(' ') else panic("it has a number and a time")
+    running(number, "Hub {time}, B {clock.running(at(time) + 10)}")
+  })
+}
+
+// The id that a protection of Y1 has after the new timetable is revised.
+fn revised_id(before: Str, after: Str, revised: Str, is_restored: Bool = false) -> Text {
+  var work = protecting("X1", "Y1")
+  if is_restored { work.choices["Y1"] = restored }
+  old_trains = leaving(before)
+  carry_over(edit work, plan_of(old_trains, leaving(after)), plan_of(old_trains, leaving(revised)))
+  work.limits.protected[0].onward
+}
+
+test "it doesn't pass to a neighbor that its old train is now paired with" {
+  expect revised_id("Y1 07:15", "Y7 07:15, Y8 07:27", "Y8 07:27") == "formerly Y1"
+}
+
+test "it stays with an old train that's now withdrawn, and so can be restored" {
+  expect revised_id("Y1 07:15, Y2 07:27", "Y7 07:15, Y8 07:27", "Y8 07:27") == "Y1"
+}
+
+test "when its old and new trains part, it stays with the one that was running" {
+  expect revised_id("Y1 07:15", "Y7 07:20", "Y6 07:15, Y7 07:20") == "new Y7"
+  expect revised_id("Y1 07:15", "Y7 07:20", "Y6 07:15, Y7 07:20", is_restored: true) == "Y1"
+}
+
+test "a train between two earlier ones stands for the closer, or in a tie for the first" {
+  expect revised_id("Y1 07:10", "Y7 07:10, Y8 07:20", "Y9 07:15") == "Y1"
+  expect revised_id("Y1 07:10", "Y7 07:10, Y8 07:20", "Y9 07:16") == "formerly Y1"
+}
+
+test "a train that had gone isn't found again by its number" {
+  expect revised_id("Y2 07:27", "Y8 07:27", "Y8 07:27") == "Y1"
+  var work = protecting("X1", "Y1")
+  carry_over(edit work, plan_of(leaving("Y2 07:27"), []), plan_of(leaving("Y1 07:27"), []))
+  expect work.limits.protected[0].onward == "formerly Y1"
 }
 
 // A drawn railway has three slots on each of two lines. They're nine minutes apart, so any train
