@@ -72,7 +72,7 @@ and exported as 24:25.
 **After a load, a protection stays with its own two trains, or is flagged.** A train in the revised
 files stands for one train of the earlier files at most: the closest by stops and times, as when old
 and new trains are paired. A protected train that nothing stands for has gone, and its connection is
-flagged until she stops protecting it, even if a later draft brings the train back.
+flagged until she presses **Stop protecting**, even if a later draft brings the train back.
 
 The files can't always tell a moved train from a replaced one. If a train is dropped and another is
 added within 20 minutes of it, that counts as a move, and the protection goes with it. A train that

@@ -11,6 +11,7 @@ test "a broken protected connection is flagged until it's mended" {
   expect tab.texts(css(".flags strong")) == ["Protected connection broken: Hub"]
   expect tab.texts(css(".flags p"))
     == ["00:05⁺¹ from Ash → 00:08⁺¹ to Bay is 1 min short of the 4 min transfer."]
+  expect not tab.is_visible("Stop protecting")
   tab.click("Show 203")
   expect tab.texts(css(".connections b")) == ["1 min short. No later train"]
   expect tab.count(css(".marks .alarm")) == 1
@@ -69,7 +70,7 @@ test "a protected connection whose train is in neither timetable is flagged unti
   tab = open_with(Work { ..small, limits: Limits { protected: [link] } })
   expect tab.texts(css(".flags p"))
     == ["07:13 from Ash → Unknown train (old B9) can no longer be made."]
-  tab.click("Protect 07:13 from Ash → Unknown train (old B9)")
+  tab.click("Stop protecting")
   expect tab.is_visible("No connection is protected yet, and no two trains are too close.")
 }
 

@@ -41,6 +41,9 @@ test "a protected train that's dropped is flagged, even if another is given its 
   tab.click("I've seen the flags. Export this as a draft")
   tab.click("Timetable")
   expect tab.downloads()[0].name == "draft-timetable.csv"
+  tab.click("Back to the plan")
+  tab.click("Stop protecting")
+  expect tab.is_visible("Nothing is flagged") and shielded(tab) == []
 }
 
 test "a protected train that's moved and renumbered keeps its protection" {

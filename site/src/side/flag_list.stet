@@ -1,6 +1,5 @@
 import icons { Icon }
 import ../desk
-import ../parts { ProtectButton }
 import ../rules/advice { Remedy }
 import ../rules/flags { Flag }
 import ../rules/wording
@@ -44,7 +43,11 @@ view FlagCard(flag: Flag) {
       </span>
 
       // With a train that's in neither timetable, the only way to clear the flag is to let it go.
-      if flag is :broken(link) and @trains.size < 2 { <ProtectButton link={link}/> }
+      if flag is :broken(link) and @trains.size < 2 {
+        <button class="small remedy" on.click={desk.set_protected(link, false)}>
+          "Stop protecting"
+        </button>
+      }
     </div>
   </li>
 }
