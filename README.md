@@ -79,7 +79,10 @@ added within 20 minutes of it, that counts as a move, and the protection goes wi
 moves further than that counts as gone, and one that moves closer to a neighbor's earlier times than
 the neighbor now is counts as that neighbor.
 
-- Only tested: all of this.
+- Proved: carrying protections over loses none and makes none up. Each one ends up naming a train
+  that was paired with its own, or no train at all, and in that case it's flagged.
+- Only tested: that the right timetables are paired, that a train which is still there isn't called
+  gone, and that Load saves the result.
 
 The chart, the remedies, the notices, Undo and saving are only tested. The proofs are about calls
 that return, and don't show that a search ends.

@@ -1,4 +1,5 @@
 // What becomes of the planner's work when she loads other files.
+import ./flags { Limits }
 import ./journeys { Journey }
 import ./pairing
 import ./plan { Plan }
@@ -29,21 +30,43 @@ fn successors(from: Plan, to: Plan, version: Version) -> List<Successor> {
 }
 
 fn followed(links: [Link], from: Plan, to: Plan) -> List<Link> {
+  // No protection is lost or made up, and none is handed to a train that stands for another.
+  claim every was in links {
+    any link in result { is_kept_as(was, link, from, to) }
+  }
+
+  claim every link in result {
+    any was in links { is_kept_as(was, link, from, to) }
+  }
+
   new_trains = successors(from, to, :after)
 
   // An old train may have been paired afresh, with a new train that stands for another.
   old_trains = successors(from, to, :before)
     .filter(it => new_trains.all(new => new.revised != it.revised or new.earlier == it.earlier))
-  var found = List<Link>()
-  for link in links {
-    found.push_unique(Link {
-      ..link,
-      feeder: follow(link.feeder, from, to, old_trains, new_trains),
-      onward: follow(link.onward, from, to, old_trains, new_trains),
-    })
-  }
+  moved = links.map(link => Link {
+    ..link,
+    feeder: follow(link.feeder, from, to, old_trains, new_trains),
+    onward: follow(link.onward, from, to, old_trains, new_trains),
+  })
 
-  found
+  Set.of(moved).keys()
+}
+
+spec fn is_kept_as(was: Link, link: Link, from: Plan, to: Plan) -> Bool {
+  link.alight == was.alight
+    and link.board == was.board
+    and is_own_or_gone(was.feeder, link.feeder, from, to)
+    and is_own_or_gone(was.onward, link.onward, from, to)
+}
+
+spec fn is_own_or_gone(earlier: Text, revised: Text, from: Plan, to: Plan) -> Bool {
+  new_trains = successors(from, to, :after)
+  own = Successor { earlier, revised }
+  to.service(revised) is none
+    or new_trains.has(own)
+    or (successors(from, to, :before).has(own)
+      and every it in new_trains { it.revised != revised or it == own })
 }
 
 // If a service's old and new trains have parted, this follows the one that was running. If nothing
@@ -63,6 +86,12 @@ fn unused_id(wanted: Str, plan: Plan) -> Text {
   var id = Text(wanted)
   while plan.service(id) is not none { id = "formerly {id}" }
   id
+}
+
+// Whatever the planner chooses, a protected connection whose train has gone has a flag.
+pub proof fn gone_is_flagged(plan: Plan, limits: Limits, link: Link) {
+  require limits.protected.has(link) and not link_fits(link, plan)
+  claim flags.raised(plan.trains(), plan.network, limits).has(:broken(link))
 }
 
 fn link_fits(link: Link, plan: Plan) -> Bool {
