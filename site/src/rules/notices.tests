@@ -1,4 +1,5 @@
-import ./helpers { choosing, plan_of, running }
+import ./clock
+import ./helpers { at, choosing, plan_of, running }
 import ./network { Line, Place }
 import ./service { Choice, restored }
 
@@ -54,4 +55,69 @@ test "a lost last connection is told to those who would be stranded" {
 
   expect told(plan, "Hub")[2].starts_with("connections: The 00:10⁺¹ from A doesn't connect")
   expect for_every_station(plan).map(it => copy it.station) == ["A", "Hub", "B"]
+}
+
+// The stops that a drawn train on Y makes. It runs through any that are between them.
+table Pattern  | stops: Str {
+  all_stations | "Hub B C D"
+  to_b         | "Hub B"
+  to_c         | "Hub B C"
+  not_c        | "Hub B D"
+  fast         | "Hub D"
+  not_hub      | "B C D"
+}
+
+type Wait = Int where 0 <= it <= 60
+
+// A train that's at Hub so many minutes after 23:16.
+data Later { pattern: Pattern, wait: Wait }
+
+fn Later.time(self) -> Int { at("23:16") + @wait }
+
+fn on_y(number: Str, pattern: Pattern, time: Int) -> Train {
+  var calls = List<Text>()
+  for step, station in ["Hub", "B", "C", "D"] {
+    name = if pattern.stops.contains(station) { Text(station) } else { "({station})" }
+    calls.push("{name} {clock.running(time + 5 * step)}")
+  }
+
+  calls.truncate((calls.find_last_where(it => not it.starts_with("(")) else 0) + 1)
+  running(number, calls.join(", "))
+}
+
+// A plain model of the advice to someone who is ready to leave Hub at 23:17.
+fn plain_advice(trains: [Later], destination: Str) -> Text {
+  caught = trains.filter(it => it.pattern.stops.contains("Hub") and it.time() >= at("23:17"))
+  next = caught.map(it => it.time()).min() else return "There is no later train that way."
+  useful = caught.filter(it => it.pattern.stops.contains(destination)).map(it => it.time()).min()
+  if useful == next { return "The next train that way is at {marked(next)}." }
+  then = useful.map(it => "The next that does is at {marked(it)}.") else "No later one does."
+  "The next train that way is at {marked(next)}, but it doesn't call at {destination}. {then}"
+}
+
+// The 23:15 may change its stops or be withdrawn, so its destination is read from the sentence.
+test "the advice is true of the destination that the sentence gives" (
+  was: Pattern,
+  now: Pattern?,
+  drawn: List<Later>,
+) {
+  later = Map.of(drawn, it => (it.time(), it)).values()
+  same = later.map(it => on_y("Y{it.time()}", it.pattern, it.time())) + [
+    running("Y2", "Hub 23:18, B 23:20, C 23:22, D 23:24", is_outbound: false),
+    running("Z1", "Hub 23:48, B 23:50, C 23:52, D 23:54"),
+  ]
+
+  plan = plan_of(
+    same + [running("X1", "A 23:00, Hub 23:10"), on_y("Y1", was, at("23:15"))],
+    same
+      + [running("X1", "A 23:03, Hub 23:13")]
+      + [now].filter_map(it => on_y("Y1", try it, at("23:15"))),
+  )
+
+  sentences = told(plan, "A").filter(it => it.starts_with("connections"))
+  expect was == :not_hub or sentences.size == 1
+  for sentence in sentences {
+    (first, some(advice)) = sentence.cut_text(" at Hub. ") else panic("it has two parts")
+    expect advice == plain_advice(later, first[first.size - 1..])
+  }
 }
