@@ -84,6 +84,13 @@ the neighbor now is counts as that neighbor.
 - Only tested: that the right timetables are paired, that a train which is still there isn't called
   gone, and that Load saves the result.
 
+**A notice says so if the next train doesn't call at the missed train's destination,** and then
+names the next that does, or says that no later one does. Only trains on the same line and in the
+same direction count, and only if they leave the full transfer time. The Transfers table and the
+selected train's connections say "Next train 23:45, not to Bay".
+
+- Only tested: all of this, against a plain model.
+
 The chart, the remedies, the notices, Undo and saving are only tested. The proofs are about calls
 that return, and don't show that a search ends.
 

@@ -16,7 +16,13 @@ pub table Fate | label: Str {
 }
 
 // What's left for passengers who miss a connection. None is needed if the feeder doesn't come.
-pub type Fallback = unneeded | train(Minute) | stranded
+// The next train goes `elsewhere` if it doesn't call at the missed train's destination, and then
+// `later` is the first that does.
+pub type Fallback =
+  | unneeded
+  | train(Minute)
+  | elsewhere(time: Minute, destination: Text, later: Minute?)
+  | stranded
 
 pub data Connection { link: Link, before: Timing?, now: Timing?, fate: Fate, fallback: Fallback }
 
@@ -120,14 +126,21 @@ fn Index.fallback(self, link: Link, plan: Plan) -> Fallback {
   arrives = feeder.arrival_at(link.alight) else return :unneeded
   walk = @network.transfer_time(link.alight, link.board) else return :unneeded
   missed = @train(link.onward) else (plan.service(link.onward) else return :unneeded).latest()
-  for departure in @leaving(link.board, arrives + walk) {
-    next = @trains[departure.train]
-    if next.runs_like(missed) and leads_elsewhere(feeder, next, link.board) {
-      return :train(departure.time)
-    }
-  }
+  next = @first_leaving(link.board, arrives + walk, train => {
+    train.runs_like(missed) and leads_elsewhere(feeder, train, link.board)
+  }) else return :stranded
 
-  :stranded
+  (_, destination) = plan.billed_departure(link.onward, link.board) else return :train(next.time)
+  if @trains[next.train].arrival_at(destination) is not none { return :train(next.time) }
+  later = @first_leaving(link.board, next.time, train => {
+    train.runs_like(missed) and train.arrival_at(destination) is not none
+  })
+
+  :elsewhere(next.time, destination, later?.time)
+}
+
+fn Index.first_leaving(self, station: Str, ready: Int, suits: fn(Train) -> Bool) -> Departure? {
+  @leaving(station, ready).first_where(it => suits(@trains[it.train]))
 }
 
 // On one line, a change is only of use if it goes on to a stop that the feeder doesn't make.

@@ -74,3 +74,18 @@ test "there's nothing to fall back on after the last train, or its withdrawal" {
   plan = plan_of([feeder, morning, running("Y1", "Hub 24:15, B 24:30")], [feeder, morning])
   expect compare(plan, []).map(it => (it.fate, it.now, it.fallback)) == [(:broken, none, :stranded)]
 }
+
+test "on one line, a later train to the destination counts though the feeder goes there too" {
+  same = [
+    running("X3", "Hub 07:30, B 07:35"),
+    running("X4", "Hub 07:45, (B) 07:49, C 07:53"),
+    running("X2", "Hub 07:15, B 07:20, C 07:25"),
+  ]
+
+  plan = plan_of(
+    same + [running("X1", "A 07:00, Hub 07:10, (B) 07:14, C 07:18")],
+    same + [running("X9", "A 07:03, Hub 07:13, (B) 07:17, C 07:21")],
+  )
+
+  expect compare(plan, [])[0].fallback == :elsewhere(at("07:30"), "C", at("07:45"))
+}

@@ -49,6 +49,23 @@ pub fn Plan.running(self, service: Service) -> Train? {
   service.train_for(service.standing_choice(), @day_starts)
 }
 
+// The train as it runs, and then as it would have, for naming one that doesn't.
+pub fn Plan.versions(self, id: Str) -> List<Train> {
+  service = @service(id) else return []
+  running = @running(service)
+  [running, service.before, service.after].filter_map(train => copy train)
+}
+
+// When and where to a train is said to leave from a station, even if it no longer does.
+pub fn Plan.billed_departure(self, id: Str, station: Str) -> (Minute, Text)? {
+  for train in @versions(id) {
+    time = train.departure_from(station) else continue
+    return (time, train.terminus().station)
+  }
+
+  none
+}
+
 // The trains that run if the plan is exported as it stands.
 pub fn Plan.trains(self) -> List<Train> {
   claim every train in result { train.starts() >= @day_starts }

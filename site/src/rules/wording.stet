@@ -62,7 +62,7 @@ pub fn numbers(service: Service) -> Text {
 
 // A link's feeder, as in "07:48 from Highmoor".
 pub fn arrival(plan: Plan, link: Link) -> Text {
-  for train in versions(plan, link.feeder) {
+  for train in plan.versions(link.feeder) {
     time = train.arrival_at(link.alight) else continue
     return "{clock.marked(time)} from {train.origin().station}"
   }
@@ -72,19 +72,9 @@ pub fn arrival(plan: Plan, link: Link) -> Text {
 
 // A link's onward train, as in "07:50 to Westhaven".
 pub fn departure(plan: Plan, link: Link) -> Text {
-  for train in versions(plan, link.onward) {
-    time = train.departure_from(link.board) else continue
-    return "{clock.marked(time)} to {train.terminus().station}"
-  }
-
-  "Unknown train ({link.onward})"
-}
-
-// The train as it runs, and then as it would have, for naming one that doesn't.
-fn versions(plan: Plan, id: Str) -> List<Train> {
-  service = plan.service(id) else return []
-  running = plan.running(service)
-  [running, service.before, service.after].filter_map(train => copy train)
+  (time, destination) =
+    plan.billed_departure(link.onward, link.board) else return "Unknown train ({link.onward})"
+  "{clock.marked(time)} to {destination}"
 }
 
 pub fn both_trains(plan: Plan, link: Link) -> Text {
@@ -101,6 +91,8 @@ pub fn outcome(connection: Connection) -> Text {
   if connection.fate != :broken { return state }
   match connection.fallback {
     :train(time) => "{state}. Next train {clock.marked(time)}"
+    :elsewhere(time, destination, _) =>
+      "{state}. Next train {clock.marked(time)}, not to {destination}"
     :stranded => "{state}. No later train"
     :unneeded => state
   }
