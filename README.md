@@ -89,7 +89,9 @@ names the next that does, or says that no later one does. Only trains on the sam
 same direction count, and only if they leave the full transfer time. The Transfers table and the
 selected train's connections say "Next train 23:45, not to Bay".
 
-- Only tested: all of this, against a plain model.
+- Proved: when a next train is chosen with no such warning, a train does leave at that time and call
+  at the missed train's destination.
+- Only tested: that it's the first that can be caught, which later train is named, and the words.
 
 The chart, the remedies, the notices, Undo and saving are only tested. The proofs are about calls
 that return, and don't show that a search ends.

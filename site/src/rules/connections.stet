@@ -67,6 +67,9 @@ type Index {
   positions: Map<Text, Int>,
   boards: Map<Text, List<Departure>>,
 }
+  claim every station, board in @boards {
+    every it in board { @trains.get(it.train)?.departure_from(station) == it.time }
+  }
 
 fn Index.new(trains: [Train], network: Network) -> Index {
   var positions = Map<Text, Int>()
@@ -77,6 +80,8 @@ fn Index.new(trains: [Train], network: Network) -> Index {
 }
 
 fn departures(trains: [Train], station: Str) -> List<Departure> {
+  claim every it in result { trains.get(it.train)?.departure_from(station) == it.time }
+
   var found = List<Departure>()
   for at, train in trains {
     if train.departure_from(station) is some(time) { found.push(Departure { time, train: at }) }
@@ -122,6 +127,14 @@ fn Index.offered_at(self, alight: Str, board: Str, walk: Int) -> List<Link> {
 }
 
 fn Index.fallback(self, link: Link, plan: Plan) -> Fallback {
+  // A train is only offered with no warning if it calls at the missed train's destination.
+  claim if result is :train(time)
+      and plan.billed_departure(link.onward, link.board) is some((_, to)) {
+    any train in @trains {
+      train.departure_from(link.board) == time and train.arrival_at(to) is not none
+    }
+  }
+
   feeder = @train(link.feeder) else return :unneeded
   arrives = feeder.arrival_at(link.alight) else return :unneeded
   walk = @network.transfer_time(link.alight, link.board) else return :unneeded
