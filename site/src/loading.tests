@@ -1,5 +1,6 @@
 import test_tabs { BrowserTab, css, open_tab, role }
-import ./pages { open_with, path, rows, small }
+import ./pages { open_with, path, rows, small, timetable }
+import ./rules/export { Kind }
 
 with test_tabs
 
@@ -27,6 +28,30 @@ test "a planner loads her own railway in place of the example" {
   expect path(tab, "101") == "423,56 433,116"
   tab.click("Undo")
   expect tab.is_visible("3 flags to look at")
+}
+
+test "another railway starts with nothing of the example's" {
+  set_time_limit(120s)
+  tab = open_tab("/")
+  tab.click("Load timetables")
+  open_file(tab, "Lines", small.sources.lines)
+  open_file(tab, "Interchanges", small.sources.interchanges)
+  open_file(tab, "Old timetable", timetable("R1 07:00, B1 06:57, B2 07:27"))
+  open_file(tab, "New timetable", timetable("101 07:00, 201 06:57, 205 07:27"))
+  tab.click("Load")
+  expect tab.is_visible("No connection is protected yet, and no two trains are too close.")
+  tab.click("Journeys")
+  expect tab.is_visible("Add a journey to compare its earliest arrivals.")
+  tab.click("Notices")
+  expect not tab.screen().contains("Example railway")
+  tab.click("Export")
+  for kind in Kind.all { tab.click(kind.label) }
+  expect tab.downloads().map(it => copy it.name) == Kind.all.map(it => Text(it.file_name))
+  expect not tab.downloads().any(it => it.text().contains("Example railway"))
+  tab.click("Back to the plan")
+  tab.click("Undo")
+  expect tab.is_visible("3 flags to look at") and tab.screen().contains("Example railway")
+  expect tab.is_disabled("Undo")
 }
 
 test "a revised timetable keeps the decisions about trains that it leaves alone" {
