@@ -9,6 +9,16 @@ import ./work { Work }
 
 // Moves the choices and the protected connections from one plan to the next.
 pub fn carry_over(edit work: Work, from: Plan, to: Plan) {
+  spec stations = from.network.stations()
+  spec is_shared = any station in stations { to.network.stations().has(station) }
+
+  // Nothing about one railway turns up on another, and no journey is lost on the same one.
+  claim if is_shared or stations.is_empty() {
+    work.journeys == old work.journeys
+  } else {
+    work.limits.protected.is_empty() and work.journeys.is_empty() and work.choices.is_empty()
+  }
+
   decided = from.with_choices(work.choices)
   work.choices = decided.choices_for(to)
 
