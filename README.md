@@ -84,6 +84,14 @@ the neighbor now is counts as that neighbor.
 - Only tested: that the right timetables are paired, that a train which is still there isn't called
   gone, and that Load saves the result.
 
+**Lines that share no station with those on the page are another railway.** No protected
+connection, journey or decision carries over, and the dialog says so before Load is pressed. The
+example's heading is cleared, but one that she wrote stays. One Undo brings everything back.
+
+- Proved: carrying work over to such lines leaves no protection, journey or decision, and carrying
+  it over to any others keeps every journey.
+- Only tested: the dialog, the heading and Undo.
+
 **A notice says so if the next train doesn't call at the missed train's destination,** and then
 names the next that does, or says that no later one does. Only trains on the same line and in the
 same direction count, and only if they leave the full transfer time. The Transfers table and the
@@ -117,7 +125,9 @@ that return, and don't show that a search ends.
 - Each timetable is matched with its own earlier version. A protection follows whichever of its old
   and new train was running, or else the other, but never to a new train that stands for another.
   If only the old train is left, it shows as withdrawn, and is flagged until it's restored.
-- If the saved files can't be read, there are no trains to match, so protections go by number.
+- If the saved files can't be read, there are no stations or trains to compare. The next files then
+  count as the same railway, and protections go by number.
+- The minimum spacing stays as it's set, even for another railway.
 - A file may be up to 1 MB. With 1,000 trains, a nudge took about a quarter of a second.
 
 ## The code

@@ -1,13 +1,22 @@
 import test_tabs { BrowserTab, css, open_tab, role }
 import ./pages { open_with, path, rows, small, timetable }
 import ./rules/export { Kind }
+import ./rules/work { Work }
+import ./sample/sample
 
 with test_tabs
+
+const another_railway = "These lines share no station with those on the page, so this is another railway. No protected connection, journey or decision carries over."
 
 fn open_file(tab: BrowserTab, source: Str, text: Str) {
   tab.click(role(:tab, source))
   tab.add_file("{source}.csv", "text/csv", text.bytes)
   tab.drop_files(css(".source"), ["{source}.csv"])
+}
+
+// Only Hub keeps its name.
+fn renamed(file: Str) -> Text {
+  file.replace("Ash", "Elm").replace("Mill", "Forge").replace("Bay", "Cove")
 }
 
 test "a planner loads her own railway in place of the example" {
@@ -20,9 +29,11 @@ test "a planner loads her own railway in place of the example" {
   open_file(tab, "Interchanges", small.sources.interchanges)
   open_file(tab, "Old timetable", small.sources.before)
   open_file(tab, "New timetable", small.sources.after)
-  expect tab.is_visible("6 old and 6 new trains, making 5 pairs.")
-  tab.click("Remove what doesn't fit these files: 4 protected connections and 7 journeys")
+  summary = "6 old and 6 new trains, making 5 pairs. {another_railway}"
+  expect tab.is_visible("{summary} The example's heading will be cleared.")
+  expect tab.count(css("dialog [type=checkbox]")) == 0
   tab.type("Heading for notices", "Saturdays")
+  expect tab.is_visible(summary)
   tab.click("Load")
   expect tab.is_visible("Saturdays") and tab.is_visible("Nothing is flagged")
   expect path(tab, "101") == "423,56 433,116"
@@ -52,6 +63,26 @@ test "another railway starts with nothing of the example's" {
   tab.click("Undo")
   expect tab.is_visible("3 flags to look at") and tab.screen().contains("Example railway")
   expect tab.is_disabled("Undo")
+}
+
+test "with one station shared, what doesn't fit stays unless she removes it" {
+  set_time_limit(120s)
+  tab = open_with(Work { ..small, title: sample.title })
+  tab.click("Load timetables")
+  open_file(tab, "Lines", renamed(small.sources.lines))
+  open_file(tab, "Old timetable", renamed(small.sources.before))
+  open_file(tab, "New timetable", renamed(small.sources.after))
+  expect tab.is_visible("6 old and 6 new trains, making 5 pairs.")
+  removes = each(false, true)
+  if removes {
+    tab.click("Remove what doesn't fit these files: 1 protected connection and 2 journeys")
+  }
+
+  tab.click("Load")
+  expect tab.is_visible(sample.title)
+  expect tab.is_visible(if removes { "Nothing is flagged" } else { "1 flag to look at" })
+  tab.click(css("[role=tab]", text: "Journeys"))
+  expect tab.is_visible("Add a journey to compare its earliest arrivals.") == removes
 }
 
 test "a revised timetable keeps the decisions about trains that it leaves alone" {

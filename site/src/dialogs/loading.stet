@@ -88,7 +88,7 @@ pub view LoadingDialog(on.close) {
       }
     </tabs.Panel>
     match @reading {
-      :ready(plan) => <Summary files={@files} plan={plan} drops_leftovers={edit @drops_leftovers}/>
+      :ready(plan) => <Summary title={@title} files={@files} plan={plan} drops_leftovers={edit @drops_leftovers}/>
       :unreadable(it) => <p class="alert danger" role="alert">
         "{it.source.label}, line {it.mistake.line}: {it.mistake.message}"
       </p>
@@ -114,13 +114,18 @@ fn bad_line(reading: Reading, source: Source) -> Int? {
 
 fn loaded_work(title: Str, files: Sources, plan: Plan, drops_leftovers: Bool) -> Work {
   var work = Work { ..desk.work, title: title.trim(), sources: files }
+  if drops_heading(title, plan) { work.title = "" }
   reloading.carry_over(edit work, desk.loaded, plan)
   if drops_leftovers { reloading.drop_leftovers(edit work, plan) }
   work
 }
 
+fn drops_heading(title: Str, plan: Plan) -> Bool {
+  title.trim() == sample.title and reloading.is_another_railway(desk.loaded, plan)
+}
+
 // Says what loading would do, before it's done.
-view Summary(files: Sources, plan: Plan, edit drops_leftovers: Bool) {
+view Summary(title: Str, files: Sources, plan: Plan, edit drops_leftovers: Bool) {
   live kept = loaded_work("", files, plan, false)
   live tidied = loaded_work("", files, plan, true)
   live undecided = desk.work.choices.size - @kept.choices.size
@@ -133,7 +138,11 @@ view Summary(files: Sources, plan: Plan, edit drops_leftovers: Bool) {
 
   <p class="alert success" role="status">
     "{before} old and {after} new trains, making {pairs.with_noun("pair", "pairs")}."
-    if @undecided > 0 {
+    if reloading.is_another_railway(desk.loaded, plan) {
+      " These lines share no station with those on the page, so this is another railway."
+      " No protected connection, journey or decision carries over."
+      if drops_heading(title, plan) { " The example's heading will be cleared." }
+    } else if @undecided > 0 {
       " {@undecided.with_noun("decision", "decisions")} will have to be made again."
     }
   </p>

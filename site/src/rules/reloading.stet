@@ -7,7 +7,15 @@ import ./service { Version }
 import ./transfer { Link }
 import ./work { Work }
 
-// Moves the choices and the protected connections from one plan to the next.
+// Saved files that can't be read give a plan with no stations, and mending them isn't a change of
+// railway.
+pub fn is_another_railway(from: Plan, to: Plan) -> Bool {
+  (earlier, loaded) = (from.network.stations(), to.network.stations())
+  not earlier.is_empty() and not earlier.any(station => loaded.has(station))
+}
+
+// Moves the choices and the protected connections from one plan to the next, unless that's another
+// railway's.
 pub fn carry_over(edit work: Work, from: Plan, to: Plan) {
   spec stations = from.network.stations()
   spec is_shared = any station in stations { to.network.stations().has(station) }
@@ -17,6 +25,13 @@ pub fn carry_over(edit work: Work, from: Plan, to: Plan) {
     work.journeys == old work.journeys
   } else {
     work.limits.protected.is_empty() and work.journeys.is_empty() and work.choices.is_empty()
+  }
+
+  if is_another_railway(from, to) {
+    work.choices.clear()
+    work.limits.protected.clear()
+    work.journeys.clear()
+    return
   }
 
   decided = from.with_choices(work.choices)

@@ -8,6 +8,8 @@ import ../rules/transfer { Link }
 import ../rules/work { Work }
 import ./patterns
 
+pub const title = "Example railway, Monday to Friday from 14 June"
+
 const lines = """
   line,station,km
   Valley line,Highmoor,0
@@ -35,7 +37,7 @@ const interchanges = """
 
 pub fn example() -> Work {
   Work {
-    title: "Example railway, Monday to Friday from 14 June",
+    title,
     sources: Sources {
       lines,
       interchanges,
