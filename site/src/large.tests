@@ -2,8 +2,10 @@
 import test_tabs { css }
 import ./pages { open_with }
 import ./rules/clock
+import ./rules/flags { Limits }
 import ./rules/journeys { Journey }
 import ./rules/sources { Sources }
+import ./rules/transfer { Link }
 import ./rules/work { Work }
 
 const line_count = 5
@@ -62,4 +64,15 @@ test "a thousand changed trains can be reviewed and exported" with test_tabs {
   tab.click("I've seen the flags. Export this as a draft")
   tab.click("Notices as text")
   expect tab.downloads()[0].text().contains("The 05:00 to Stop 0.14 now leaves at 05:11.")
+}
+
+test "a protection is followed among a thousand revised trains" with test_tabs {
+  set_time_limit(5m)
+  link = Link { feeder: "old A0", alight: "Central", onward: "old A402", board: "Central" }
+  tab = open_with(Work { ..large(), limits: Limits { protected: [link] } })
+  tab.click("Load timetables")
+  tab.add_file("revised.csv", "text/csv", timetable("C", _ => 2).bytes)
+  tab.drop_files(css(".source"), ["revised.csv"])
+  tab.click("Load")
+  expect tab.is_visible("Every protected connection holds, and no two trains are too close.")
 }

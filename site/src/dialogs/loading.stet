@@ -88,7 +88,12 @@ pub view LoadingDialog(on.close) {
       }
     </tabs.Panel>
     match @reading {
-      :ready(plan) => <Summary title={@title} files={@files} plan={plan} drops_leftovers={edit @drops_leftovers}/>
+      :ready(plan) => <Summary
+        title={@title}
+        files={@files}
+        plan={plan}
+        drops_leftovers={edit @drops_leftovers}
+      />
       :unreadable(it) => <p class="alert danger" role="alert">
         "{it.source.label}, line {it.mistake.line}: {it.mistake.message}"
       </p>
