@@ -48,7 +48,8 @@ pub view LoadingDialog(on.close) {
 
   fn load() {
     :ready(plan) = @reading else return
-    next = loaded_work(@title, @files, plan, @drops_leftovers)
+    kept = loaded_work(@title, @files, plan)
+    next = if @drops_leftovers { reloading.without_leftovers(kept, plan) } else { kept }
     desk.change(it => it = copy next)
     selection.set(none)
     on.close()
@@ -117,11 +118,10 @@ fn bad_line(reading: Reading, source: Source) -> Int? {
   if reading is :unreadable(it) and it.source == source { it.mistake.line } else { none }
 }
 
-fn loaded_work(title: Str, files: Sources, plan: Plan, drops_leftovers: Bool) -> Work {
+fn loaded_work(title: Str, files: Sources, plan: Plan) -> Work {
   var work = Work { ..desk.work, title: title.trim(), sources: files }
   if drops_heading(title, plan) { work.title = "" }
   reloading.carry_over(edit work, desk.loaded, plan)
-  if drops_leftovers { reloading.drop_leftovers(edit work, plan) }
   work
 }
 
@@ -131,8 +131,8 @@ fn drops_heading(title: Str, plan: Plan) -> Bool {
 
 // Says what loading would do, before it's done.
 view Summary(title: Str, files: Sources, plan: Plan, edit drops_leftovers: Bool) {
-  live kept = loaded_work("", files, plan, false)
-  live tidied = loaded_work("", files, plan, true)
+  live kept = loaded_work("", files, plan)
+  live tidied = reloading.without_leftovers(@kept, plan)
   live undecided = desk.work.choices.size - @kept.choices.size
   live links = @kept.limits.protected.size - @tidied.limits.protected.size
   live journeys = @kept.journeys.size - @tidied.journeys.size

@@ -129,7 +129,8 @@ fn journey_fits(journey: Journey, plan: Plan) -> Bool {
 }
 
 // Removes the protected connections and the journeys whose trains or stations aren't in the plan.
-pub fn drop_leftovers(edit work: Work, plan: Plan) {
+pub fn without_leftovers(take work: Work, plan: Plan) -> Work {
   work.limits.protected.retain(link => link_fits(link, plan))
   work.journeys.retain(journey => journey_fits(journey, plan))
+  work
 }
