@@ -76,13 +76,14 @@ flagged until she presses **Stop protecting**, even if a later draft brings the 
 
 The files can't always tell a moved train from a replaced one. If a train is dropped and another is
 added within 20 minutes of it, that counts as a move, and the protection goes with it. A train that
-moves further than that counts as gone, and one that moves closer to a neighbor's earlier times than
-the neighbor now is counts as that neighbor.
+moves further counts as gone, unless it's still the partner of the same old train. One that moves
+into a neighbor's place may be taken for that neighbor.
 
-- Proved: carrying protections over loses none and makes none up. Each one ends up naming a train
-  that was paired with its own, or no train at all, and in that case it's flagged.
-- Only tested: that the right timetables are paired, that a train which is still there isn't called
-  gone, and that Load saves the result.
+- Proved: following the protections to revised files loses none and makes none up. Each ends up
+  naming trains that were paired with its own, and no new train that was paired with another. Or
+  else it names a train that isn't there, and then it's flagged.
+- Only tested: that Load follows them and saves the result, that the right timetables are paired,
+  and that a train which is still there isn't called gone.
 
 **Lines that share no station with those on the page are another railway.** No protected
 connection, journey or decision carries over, and the dialog says so before Load is pressed. The
@@ -90,7 +91,7 @@ example's heading is cleared, but one that she wrote stays. One Undo brings ever
 
 - Proved: carrying work over to such lines leaves no protection, journey or decision, and carrying
   it over to any others keeps every journey.
-- Only tested: the dialog, the heading and Undo.
+- Only tested: the dialog, with its box that removes what doesn't fit, and the heading and Undo.
 
 **A notice says so if the next train doesn't call at the missed train's destination,** and then
 names the next that does, or says that no later one does. Only trains on the same line and in the
@@ -101,8 +102,8 @@ selected train's connections say "Next train 23:45, not to Bay".
   at the missed train's destination.
 - Only tested: that it's the first that can be caught, which later train is named, and the words.
 
-The chart, the remedies, the notices, Undo and saving are only tested. The proofs are about calls
-that return, and don't show that a search ends.
+The chart, the remedies, the rest of the notices, Undo and saving are only tested. The proofs are
+about calls that return, and don't show that a search ends.
 
 ## Where the brief was silent
 

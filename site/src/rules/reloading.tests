@@ -67,7 +67,7 @@ test "a train between two earlier ones stands for the closer, or in a tie for th
 
 test "a train that had gone isn't found again by its number" {
   expect revised_id("Y2 07:27", "Y8 07:27", "Y8 07:27") == "Y1"
-  var work = protecting("X1", "Y1")
+  var work = protecting("X1", each("Y1", "formerly Y1"))
   carry_over(edit work, plan_of(leaving("Y2 07:27"), []), plan_of(leaving("Y1 07:27"), []))
   expect work.limits.protected[0].onward == "formerly Y1"
 }
