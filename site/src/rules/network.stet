@@ -19,6 +19,8 @@ pub fn Line.position(self, station: Str) -> Int? {
 }
 
 pub fn Interchange.joins(self, one: Str, other: Str) -> Bool {
+  claim result == ([@from, @to] == [one, other] or [@to, @from] == [one, other])
+
   (@from == one and @to == other) or (@from == other and @to == one)
 }
 

@@ -37,6 +37,11 @@ pub fn Train.stop_at(self, station: Str) -> read Call? {
 // When passengers can get off at a station. Nobody does where the train starts.
 pub fn Train.arrival_at(self, station: Str) -> Minute? {
   claim (result is none) == not any call in @calls[1..] { call.stops and call.station == station }
+  claim if result is some(time) {
+    any call in @calls[1..] {
+      call.stops and call.station == station and call.arrives == time
+    }
+  }
 
   @calls[1..].first_where(call => call.stops and call.station == station)?.arrives
 }
@@ -45,6 +50,11 @@ pub fn Train.arrival_at(self, station: Str) -> Minute? {
 pub fn Train.departure_from(self, station: Str) -> Minute? {
   claim (result is none)
     == not any call in @calls[..@calls.size - 1] { call.stops and call.station == station }
+  claim if result is some(time) {
+    any call in @calls[..@calls.size - 1] {
+      call.stops and call.station == station and call.departs == time
+    }
+  }
 
   @calls[..@calls.size - 1].first_where(call => call.stops and call.station == station)?.departs
 }

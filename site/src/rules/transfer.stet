@@ -12,12 +12,26 @@ pub Link is Json
 pub data Timing { arrives: Minute, walk: WalkingTime, departs: Minute }
 
 // The minutes that are left after the walk, which are negative if the train has gone.
-pub fn Timing.spare(self) -> Int { @departs - @arrives - @walk }
+pub fn Timing.spare(self) -> Int {
+  claim @arrives + @walk + result == @departs
+
+  @departs - @arrives - @walk
+}
 
 pub fn Timing.holds(self) -> Bool { @spare() >= 0 }
 
 // It's none if either train doesn't stop there, or there's no way between the platforms.
 pub fn Link.timing(self, feeder: Train, onward: Train, network: Network) -> Timing? {
+  claim (result is none)
+    == (feeder.arrival_at(@alight) is none
+      or network.transfer_time(@alight, @board) is none
+      or onward.departure_from(@board) is none)
+  claim if result is some(it) {
+    it.arrives == feeder.arrival_at(@alight)
+      and it.walk == network.transfer_time(@alight, @board)
+      and it.departs == onward.departure_from(@board)
+  }
+
   Timing {
     arrives: try feeder.arrival_at(@alight),
     walk: try network.transfer_time(@alight, @board),
@@ -43,7 +57,41 @@ pub fn Link.holds_in(self, trains: [Train], network: Network) -> Bool {
     }
   }
 
+  // A connection that can be made isn't said to fail.
+  claim if surely_connects(self, trains, network) { result }
+
   @timing_in(trains, network)?.holds() else false
+}
+
+// Both trains run, and there's time to change between them.
+spec fn surely_connects(link: Link, trains: [Train], network: Network) -> Bool {
+  trains.any(it => it.id == link.feeder)
+    and trains.any(it => it.id == link.onward)
+    and every feeder in trains {
+      every onward in trains {
+        if feeder.id == link.feeder and onward.id == link.onward {
+          can_walk_between(feeder, onward, link, network)
+            and not can_miss(feeder, onward, link, network)
+        }
+      }
+    }
+}
+
+// The files give a train one stop at a station, and an interchange one time. With those, this is
+// never true of a change that can be made.
+spec fn can_miss(feeder: Train, onward: Train, link: Link, network: Network) -> Bool {
+  any arrival in feeder.calls[1..] {
+    arrival.stops
+      and arrival.station == link.alight
+      and any departure in onward.calls[..onward.calls.size - 1] {
+        departure.stops
+          and departure.station == link.board
+          and any interchange in network.interchanges {
+            interchange.joins(link.alight, link.board)
+              and arrival.arrives + interchange.minutes > departure.departs
+          }
+      }
+  }
 }
 
 spec fn can_walk_between(feeder: Train, onward: Train, link: Link, network: Network) -> Bool {
