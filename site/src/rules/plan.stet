@@ -2,7 +2,7 @@
 import ./clock { Minute }
 import ./network { Network }
 import ./pairing
-import ./service { Choice, Service }
+import ./service { Choice, Service, can_run, is_run_as }
 import ./train { Train }
 
 // The services are in order of departure.
@@ -43,7 +43,11 @@ fn take_free_number(wanted: Str, edit taken: Set<Text>) -> Text {
 
 pub fn Plan.service(self, id: Str) -> read Service? { @services.first_where(it => it.id == id) }
 
-pub fn Plan.old_trains(self) -> List<Train> { @services.filter_map(it => copy it.before) }
+pub fn Plan.old_trains(self) -> List<Train> {
+  claim every train: Train { result.has(train) == @services.any(it => it.before == train) }
+
+  @services.filter_map(it => copy it.before)
+}
 
 pub fn Plan.running(self, service: Service) -> Train? {
   service.train_for(service.standing_choice(), @day_starts)
@@ -70,11 +74,33 @@ pub fn Plan.billed_departure(self, id: Str, station: Str) -> (Minute, Text)? {
 pub fn Plan.trains(self) -> List<Train> {
   claim every train in result { train.starts() >= @day_starts }
 
+  // No train that the planner has chosen is left out, and there's no other, nor any twice.
+  claim every service in @services {
+    if can_run(service, service.standing_choice(), @day_starts) {
+      any train in result { is_run_as(train, service, service.standing_choice()) }
+    }
+  }
+
+  claim every train in result {
+    any service in @services { is_run_as(train, service, service.standing_choice()) }
+  }
+
+  claim result.size == @services.count(it => can_run(it, it.standing_choice(), @day_starts))
+
   @services.filter_map(it => @running(it))
 }
 
 // A choice that isn't allowed leaves its service undecided.
 pub fn Plan.with_choices(self, choices: Map<Text, Choice>) -> Plan {
+  claim result.network == @network and result.day_starts == @day_starts
+  claim result.services.size == @services.size
+
+  // Each service gets its own choice, and nothing else about it changes.
+  claim every at, service in @services {
+    result.services[at]
+      == Service { ..service, choice: allowed_choice(service, choices, @day_starts) }
+  }
+
   var plan = copy self
   for edit service in plan.services {
     service.choice = none
@@ -85,9 +111,28 @@ pub fn Plan.with_choices(self, choices: Map<Text, Choice>) -> Plan {
   plan
 }
 
+pub spec fn allowed_choice(
+  service: Service,
+  choices: Map<Text, Choice>,
+  day_starts: Int,
+) -> Choice? {
+  choice = try choices.get(service.id)
+  if choice.nudge == 0 or can_run(service, choice, day_starts) { choice } else { none }
+}
+
 // The choices that still mean the same in a plan made from other files. One that was made about
 // different times has to be made again.
 pub fn Plan.choices_for(self, next: Plan) -> Map<Text, Choice> {
+  claim every id, choice in result {
+    any service in @services {
+      service.id == id and service.choice == choice and still_stands(service, next)
+    }
+  }
+
+  claim every service in @services {
+    if still_stands(service, next) { result.has(service.id) }
+  }
+
   var kept = Map<Text, Choice>()
   for service in @services {
     choice = service.choice else continue
@@ -98,4 +143,14 @@ pub fn Plan.choices_for(self, next: Plan) -> Map<Text, Choice> {
   }
 
   kept
+}
+
+// The service has a choice that the next plan allows, and both its trains have the same calls
+// there.
+pub spec fn still_stands(service: Service, next: Plan) -> Bool {
+  choice = service.choice else return false
+  other = next.service(service.id) else return false
+  service.before?.calls == other.before?.calls
+    and service.after?.calls == other.after?.calls
+    and (choice.nudge == 0 or can_run(other, choice, next.day_starts))
 }

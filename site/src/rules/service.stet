@@ -1,7 +1,7 @@
 // An old train and its new partner, and what the planner has chosen to run.
 import json { Json }
-import ./clock { Minute }
-import ./train { Train }
+import ./clock { Minute, day }
+import ./train { Train, is_moved }
 
 pub const longest_nudge = 30
 
@@ -53,29 +53,50 @@ pub fn Service.latest(self) -> read Train {
 }
 
 // Until the planner decides, the new timetable stands.
-pub fn Service.standing_choice(self) -> Choice { @choice else accepted }
+pub fn Service.standing_choice(self) -> Choice {
+  claim result == (@choice else Choice { version: :after, nudge: 0 })
+
+  @choice else accepted
+}
 
 // The train that would run with this choice. It's none for one that isn't in the chosen timetable,
 // and for a nudge that would take it off its service day.
 pub fn Service.train_for(self, choice: Choice, day_starts: Minute) -> Train? {
-  claim if result is some(train) { train.id == @id and train.starts() >= day_starts }
-
-  // Its times are the chosen ones plus the nudge, so none wraps round to the morning.
+  claim (result is not none) == can_run(self, choice, day_starts)
   claim if result is some(train) {
-    @version(choice.version) is some(chosen)
-      and train.calls.size == chosen.calls.size
-      and every at, call in train.calls {
-        call.arrives == chosen.calls[at].arrives + choice.nudge
-          and call.departs == chosen.calls[at].departs + choice.nudge
-      }
+    is_run_as(train, self, choice) and train.starts() >= day_starts
   }
 
   moved = try (try @version(choice.version)).shifted(choice.nudge, day_starts)
   Train { ..moved, id: @id, number: @number }
 }
 
+// The chosen timetable has the train, and the nudge leaves it within its service day.
+pub spec fn can_run(service: Service, choice: Choice, day_starts: Int) -> Bool {
+  chosen = chosen_train(service, choice) else return false
+  chosen.starts() + choice.nudge >= day_starts and chosen.ends() + choice.nudge < 2 * day
+}
+
+// It makes the chosen train's stops, at those times plus the nudge, so none wraps round to the
+// morning.
+pub spec fn is_run_as(train: Train, service: Service, choice: Choice) -> Bool {
+  chosen = chosen_train(service, choice) else return false
+  train.id == service.id
+    and train.number == service.number
+    and is_moved(train, chosen, choice.nudge)
+}
+
+pub spec fn chosen_train(service: Service, choice: Choice) -> Train? {
+  match choice.version {
+    :before => service.before
+    :after => service.after
+  }
+}
+
 // A nudge never makes a train disappear.
 pub fn Service.allows(self, choice: Choice, day_starts: Minute) -> Bool {
+  claim result == (choice.nudge == 0 or can_run(self, choice, day_starts))
+
   choice.nudge == 0 or @train_for(choice, day_starts) is not none
 }
 

@@ -60,6 +60,8 @@ pub fn Train.departure_from(self, station: Str) -> Minute? {
 }
 
 pub fn Train.runs_like(self, other: Train) -> Bool {
+  claim result == ((@line, @is_outbound) == (other.line, other.is_outbound))
+
   @line == other.line and @is_outbound == other.is_outbound
 }
 
@@ -67,12 +69,7 @@ pub fn Train.runs_like(self, other: Train) -> Bool {
 pub fn Train.shifted(self, minutes: Int, day_starts: Minute) -> Train? {
   claim (result is none) == (@starts() + minutes < day_starts or @ends() + minutes >= 2 * day)
   claim if result is some(moved) {
-    moved.id == @id and moved.calls.size == @calls.size and every at, call in moved.calls {
-      call.station == @calls[at].station
-        and call.stops == @calls[at].stops
-        and call.arrives == @calls[at].arrives + minutes
-        and call.departs == @calls[at].departs + minutes
-    }
+    moved.id == @id and moved.number == @number and is_moved(moved, self, minutes)
   }
 
   if minutes < day_starts - @starts() or minutes >= 2 * day - @ends() { return none }
@@ -83,6 +80,19 @@ pub fn Train.shifted(self, minutes: Int, day_starts: Minute) -> Train? {
   })
 
   Train { ..self, calls }
+}
+
+// It has the same line, direction and stops, and each of its times is so many minutes later.
+pub spec fn is_moved(moved: Train, from: Train, minutes: Int) -> Bool {
+  moved.line == from.line
+    and moved.is_outbound == from.is_outbound
+    and moved.calls.size == from.calls.size
+    and every at, call in moved.calls {
+      call.station == from.calls[at].station
+        and call.stops == from.calls[at].stops
+        and call.arrives == from.calls[at].arrives + minutes
+        and call.departs == from.calls[at].departs + minutes
+    }
 }
 
 // How people speak of a train, as in "07:12 Saltby to Westhaven".
