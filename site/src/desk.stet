@@ -34,9 +34,7 @@ pub live transfers = connections.compare(@plan, @work.limits.protected)
 
 // Files are checked before they're saved, so they only fail here if something else wrote them.
 fn read_plan(files: Sources) -> Plan {
-  files.plan() catch _ {
-    Plan { network: Network { lines: [], interchanges: [] }, day_starts: 0, services: [] }
-  }
+  files.plan() catch _ { Plan(Network { lines: [], interchanges: [] }, 0, [], []) }
 }
 
 fn with_trial(take choices: Map<Text, Choice>, trial: (Text, Choice)?) -> Map<Text, Choice> {

@@ -1,18 +1,78 @@
 // Both timetables side by side, with the planner's choices.
 import ./clock { Minute }
 import ./network { Network }
-import ./pairing
-import ./service { Choice, Service, can_run, is_run_as }
-import ./train { Train }
+import ./pairing { Pair }
+import ./service { Choice, Service, can_run, chosen_train, is_run_as }
+import ./train { Train, is_timetable }
 
 // The services are in order of departure.
-pub data Plan { network: Network, day_starts: Minute, services: List<Service> }
+pub type Plan {
+  pub network: Network,
+  pub readonly day_starts: Minute,
+  pub readonly services: List<Service>,
+}
+  // A choice or a protection names one train by its id, and the exported file one by its number.
+  claim @services.all_distinct(it => it.id) and @services.all_distinct(it => it.number)
+  claim every service in @services { is_sound(service, @day_starts) }
+
+// Its trains go by its id and are within the service day, and its nudge doesn't take one out of it.
+pub spec fn is_sound(service: Service, day_starts: Int) -> Bool {
+  (if service.before is some(train) { train.id == service.id and train.starts() >= day_starts })
+    and (if service.after is some(train) {
+      train.id == service.id and train.starts() >= day_starts
+    })
+    and (if service.choice is some(it) { it.nudge == 0 or can_run(service, it, day_starts) })
+}
 
 pub fn Plan.new(network: Network, day_starts: Minute, before: [Train], after: [Train]) -> Plan {
+  proved require is_timetable(before, day_starts) and is_timetable(after, day_starts)
+  proved require every one in before {
+    every other in after { one.id != other.id }
+  }
+
+  spec paired = pairing.pairs(before, after)
+  claim result.network == network and result.day_starts == day_starts
+
+  // Each pair is a service, and so is each train that has no partner.
+  claim every pair in paired {
+    result.services.has(joined(before[pair.before], after[pair.after]))
+  }
+
+  claim every at, train in before {
+    paired.any(it => it.before == at) or result.services.any(it => is_withdrawn(it, train))
+  }
+
+  claim every at, train in after {
+    paired.any(it => it.after == at) or result.services.has(added(train))
+  }
+
+  // There are no other services.
+  claim every service in result.services { comes_from(service, before, after, paired) }
+
   pairs = pairing.pairs(before, after)
+  var services = old_services(before, after, pairs)
+  services.append(added_services(after, pairs))
+  services.sort_by(service => service.latest().starts())
+  Plan { network, day_starts, services }
+}
+
+// A service for each old train, with its partner if it has one.
+fn old_services(before: [Train], after: [Train], pairs: [Pair]) -> List<Service> {
+  proved require after.all_distinct(it => it.number) and is_one_to_one(pairs, before, after)
+  claim result.size == before.size and result.all_distinct(it => it.number)
+  claim every at, service in result { is_old_service(service, at, before, after, pairs) }
+
   var numbers = Set.of(after.map(train => copy train.number))
   var services = List<Service>()
   for at, train in before {
+    invariant services.size == at and services.all_distinct(it => it.number)
+    invariant every done, service in services {
+      is_old_service(service, done, before, after, pairs)
+    }
+
+    invariant every it in after { numbers.has(it.number) }
+    invariant every it in services { numbers.has(it.number) }
+
     if pairs.first_where(pair => pair.before == at) is some(pair) {
       partner = Train { ..after[pair.after], id: train.id }
       services.push(Service { id: train.id, number: partner.number, before: train, after: partner })
@@ -22,18 +82,88 @@ pub fn Plan.new(network: Network, day_starts: Minute, before: [Train], after: [T
     }
   }
 
+  services
+}
+
+// A service for each new train that has no partner.
+fn added_services(after: [Train], pairs: [Pair]) -> List<Service> {
+  proved require after.all_distinct(it => it.id) and after.all_distinct(it => it.number)
+  claim result.all_distinct(it => it.id) and result.all_distinct(it => it.number)
+  claim every at, train in after { pairs.any(it => it.after == at) or result.has(added(train)) }
+  claim every service in result { is_added_service(service, after, pairs) }
+
+  var services = List<Service>()
   for at, train in after {
+    invariant services.all_distinct(it => it.id) and services.all_distinct(it => it.number)
+    invariant every done in 0..at {
+      pairs.any(it => it.after == done) or services.has(added(after[done]))
+    }
+
+    invariant every service in services { is_added_service(service, after[..at], pairs) }
+
     if pairs.any(pair => pair.after == at) { continue }
     services.push(Service { id: train.id, number: train.number, before: none, after: train })
   }
 
-  services.sort_by(service => service.latest().starts())
-  Plan { network, day_starts, services }
+  services
+}
+
+spec fn is_one_to_one(pairs: [Pair], before: [Train], after: [Train]) -> Bool {
+  (every pair in pairs {
+    0 <= pair.before < before.size and 0 <= pair.after < after.size
+  })
+    and pairs.all_distinct(it => it.before)
+    and pairs.all_distinct(it => it.after)
+}
+
+spec fn is_old_service(
+  service: Service,
+  at: Int,
+  before: [Train],
+  after: [Train],
+  pairs: [Pair],
+) -> Bool {
+  match pairs.first_where(it => it.before == at) {
+    some(pair) => service == joined(before[at], after[pair.after])
+    none => is_withdrawn(service, before[at]) and after.all(it => it.number != service.number)
+  }
+}
+
+spec fn is_added_service(service: Service, after: [Train], pairs: [Pair]) -> Bool {
+  any at, train in after {
+    service == added(train) and not pairs.any(it => it.after == at)
+  }
+}
+
+pub spec fn joined(before: Train, after: Train) -> Service {
+  Service { id: before.id, number: after.number, before, after: Train { ..after, id: before.id } }
+}
+
+pub spec fn added(train: Train) -> Service {
+  Service { id: train.id, number: train.number, before: none, after: train }
+}
+
+pub spec fn is_withdrawn(service: Service, train: Train) -> Bool {
+  service.id == train.id
+    and service.before == train
+    and service.after is none
+    and service.choice is none
+}
+
+pub spec fn comes_from(service: Service, before: [Train], after: [Train], pairs: [Pair]) -> Bool {
+  (any pair in pairs { service == joined(before[pair.before], after[pair.after]) })
+    or (any at, train in before {
+      is_withdrawn(service, train) and not pairs.any(it => it.before == at)
+    })
+    or (any at, train in after {
+      service == added(train) and not pairs.any(it => it.after == at)
+    })
 }
 
 // A withdrawn train may be restored, but its number may have gone to another train by then.
 fn take_free_number(wanted: Str, edit taken: Set<Text>) -> Text {
   claim not (old taken).has(result) and taken.has(result)
+  claim every number in old taken { taken.has(number) }
 
   var number = Text(wanted)
   while taken.has(number) { number.add("R") }
@@ -45,6 +175,7 @@ pub fn Plan.service(self, id: Str) -> read Service? { @services.first_where(it =
 
 pub fn Plan.old_trains(self) -> List<Train> {
   claim every train: Train { result.has(train) == @services.any(it => it.before == train) }
+  claim result.all_distinct(it => it.id)
 
   @services.filter_map(it => copy it.before)
 }
@@ -76,7 +207,7 @@ pub fn Plan.trains(self) -> List<Train> {
 
   // No train that the planner has chosen is left out, and there's no other, nor any twice.
   claim every service in @services {
-    if can_run(service, service.standing_choice(), @day_starts) {
+    if chosen_train(service, service.standing_choice()) is not none {
       any train in result { is_run_as(train, service, service.standing_choice()) }
     }
   }
@@ -85,7 +216,7 @@ pub fn Plan.trains(self) -> List<Train> {
     any service in @services { is_run_as(train, service, service.standing_choice()) }
   }
 
-  claim result.size == @services.count(it => can_run(it, it.standing_choice(), @day_starts))
+  claim result.all_distinct(it => it.id) and result.all_distinct(it => it.number)
 
   @services.filter_map(it => @running(it))
 }

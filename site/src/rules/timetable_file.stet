@@ -3,7 +3,7 @@ import csv
 import ./clock { Minute, day }
 import ./network { Line, Network }
 import ./sheet { Mistake, Row }
-import ./train { Call, Train }
+import ./train { Call, Train, is_timetable }
 
 const columns: [Str] = ["train", "line", "station", "arrives", "departs"]
 
@@ -14,6 +14,10 @@ data Stop { position: Int, call: Call }
 pub fn read(text: Str, version: Str, network: Network, day_starts: Minute) -> List<Train>
     fails Mistake {
   require day_starts <= day
+  claim if succeeds { is_timetable(result, day_starts) }
+  claim if succeeds {
+    every train in result { train.id == "{version} {train.number}" }
+  }
 
   rows = sheet.rows(text, columns)
   if rows.is_empty() {
@@ -45,6 +49,10 @@ pub fn read(text: Str, version: Str, network: Network, day_starts: Minute) -> Li
 
 fn read_stops(rows: [Row], line: Line, day_starts: Minute) -> List<Stop> fails Mistake {
   require day_starts <= day
+  claim if succeeds { result.size == rows.size }
+  claim if succeeds {
+    every stop in result { stop.call.arrives >= day_starts }
+  }
 
   var stops = List<Stop>()
   for at, row in rows {
@@ -105,6 +113,8 @@ fn after(previous: Minute, written: Minute, row: Row) -> Minute fails Mistake {
 
 // Adds the stations that a train runs through, timed as if it kept a steady speed between stops.
 fn with_passes(stops: [Stop], line: Line) -> List<Call> {
+  claim result.first() == stops[0].call
+
   var calls: List<Call> = [stops[0].call]
   for at in 1..stops.size {
     (from, to) = (stops[at - 1], stops[at])

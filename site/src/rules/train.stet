@@ -99,3 +99,10 @@ pub spec fn is_moved(moved: Train, from: Train, minutes: Int) -> Bool {
 pub fn Train.title(self) -> Text {
   "{clock.marked(@origin().departs)} {@origin().station} to {@terminus().station}"
 }
+
+// No two trains share an id or a number, and none starts before the service day does.
+pub spec fn is_timetable(trains: [Train], day_starts: Int) -> Bool {
+  trains.all_distinct(it => it.id)
+    and trains.all_distinct(it => it.number)
+    and trains.all(it => it.starts() >= day_starts)
+}
