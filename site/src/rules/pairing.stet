@@ -1,5 +1,5 @@
 // Works out which new train takes the place of which old one, without looking at their numbers.
-import ./train { Train }
+import ./train { Call, Train }
 
 // Trains that are further apart than this on average, in minutes, are different trains.
 pub const pairing_window = 20
@@ -14,11 +14,22 @@ pub fn Pair.overlaps(self, other: Pair) -> Bool { @before == other.before or @af
 
 // How unlike two trains are, in seconds. It's none if one can't stand for the other.
 pub fn difference(before: Train, after: Train) -> Int? {
-  claim if result is not none { before.runs_like(after) }
+  claim (result is not none) == can_pair(before, after)
+
+  // It's how far apart they are on average, and three minutes for each stop that only one makes.
+  spec both = shared_stops(before, after)
+  claim if result is some(seconds) {
+    seconds
+      == 30 * minutes_apart(before, after) / both
+        + 180 * (before.calls.count(it => it.stops) + after.calls.count(it => it.stops) - 2 * both)
+  }
 
   if not before.runs_like(after) { return none }
   var shared = 0, drift = 0
-  for stop in before.calls {
+  for at, stop in before.calls {
+    invariant shared == before.calls[..at].count(it => is_shared(it, after))
+    invariant drift == 30 * before.calls[..at].sum(it => apart_at(it, after))
+
     if not stop.stops { continue }
     other = after.stop_at(stop.station) else continue
     shared += 1
@@ -30,9 +41,53 @@ pub fn difference(before: Train, after: Train) -> Int? {
   drift / shared + 60 * minutes_per_stop * unshared
 }
 
+// The rule itself, with its own numbers. Each shared stop has two times, an arrival and a
+// departure.
+pub spec fn can_pair(one: Train, other: Train) -> Bool {
+  one.line == other.line
+    and one.is_outbound == other.is_outbound
+    and shared_stops(one, other) >= 2
+    and minutes_apart(one, other) <= 20 * 2 * shared_stops(one, other)
+}
+
+pub spec fn shared_stops(one: Train, other: Train) -> Int {
+  one.calls.count(it => is_shared(it, other))
+}
+
+pub spec fn minutes_apart(one: Train, other: Train) -> Int {
+  one.calls.sum(it => apart_at(it, other))
+}
+
+spec fn is_shared(call: Call, other: Train) -> Bool {
+  call.stops and other.calls.any(it => it.stops and it.station == call.station)
+}
+
+spec fn apart_at(call: Call, other: Train) -> Int {
+  theirs = other.calls.first_where(it => it.stops and it.station == call.station) else return 0
+  if call.stops {
+    (theirs.arrives - call.arrives).abs() + (theirs.departs - call.departs).abs()
+  } else {
+    0
+  }
+}
+
+// Renumbering either train, or both, makes them no more and no less alike.
+pub proof fn numbers_play_no_part(
+  before: Train,
+  after: Train,
+  numbers: (Text, Text),
+  ids: (Text, Text),
+) {
+  claim difference(before, after) == difference(
+    Train { ..before, id: ids.0, number: numbers.0 },
+    Train { ..after, id: ids.1, number: numbers.1 },
+  )
+}
+
 // Pairs the closest trains first, so that one that hasn't changed keeps its own partner.
 pub fn pairs(before: [Train], after: [Train]) -> List<Pair> {
   claim every pair in result { is_possible(before, after, pair) }
+  claim every pair in result { can_pair(before[pair.before], after[pair.after]) }
 
   // No train has two partners.
   claim every i, one in result {

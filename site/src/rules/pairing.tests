@@ -1,4 +1,4 @@
-import ./helpers { running }
+import ./helpers { Run, generated, running }
 
 fn paired_numbers(before: [Train], after: [Train]) -> List<Text> {
   pairs(before, after).map(it => "{before[it.before].number}={after[it.after].number}").sorted()
@@ -43,4 +43,27 @@ test "a train that's cut short still pairs, but one that only meets it doesn't" 
   train = running("X1", "A 07:00, B 07:10, C 07:20")
   expect difference(train, running("X9", "A 07:00, B 07:10")) == 180
   expect difference(train, running("X9", "C 07:20, D 07:30")) is none
+}
+
+// Ties are common here, and are where a number could tip the balance.
+test "renumbering both timetables changes no pair" (
+  before: List<Run>,
+  after: List<Run>,
+  shift: u8,
+) {
+  expect pairs(renumbered(generated(before), shift), renumbered(generated(after), shift / 8))
+    == pairs(generated(before), generated(after))
+}
+
+fn renumbered(trains: [Train], shift: Int) -> List<Train> {
+  List.filled_by(trains.size, at => {
+    number = "T{(shift + 8 - at) % 8}"
+    Train { ..trains[at], id: number, number }
+  })
+}
+
+test "of two that are as close, the first in the file is the partner, whatever its number" {
+  (first, second) = each(("X1", "X2"), ("X2", "X1"))
+  after = [running(first, "A 07:05, B 07:15"), running(second, "A 06:55, B 07:05")]
+  expect paired_numbers([running("X1", "A 07:00, B 07:10")], after) == ["X1={first}"]
 }
