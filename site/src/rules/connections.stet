@@ -1,5 +1,6 @@
 // Finds the connections that either timetable offers, and what the plan does to each.
 import ./clock { Minute }
+import ./fallback { Fallback, is_fallback, leads_elsewhere, named_times }
 import ./network { Network }
 import ./plan { Plan }
 import ./train { Train }
@@ -15,19 +16,13 @@ pub table Fate | label: Str {
   kept         | "Kept"
 }
 
-// What's left for passengers who miss a connection. None is needed if the feeder doesn't come.
-// The next train goes `elsewhere` if it doesn't call at the missed train's destination, and then
-// `later` is the first that does.
-pub type Fallback =
-  | unneeded
-  | train(Minute)
-  | elsewhere(time: Minute, destination: Text, later: Minute?)
-  | stranded
-
 pub data Connection { link: Link, before: Timing?, now: Timing?, fate: Fate, fallback: Fallback }
 
 // They're in order of time. `also` has links to report on even if neither timetable offers them.
 pub fn compare(plan: Plan, also: [Link]) -> List<Connection> {
+  claim every it in result { is_true_of(it, plan) }
+  claim every link in also { result.any(it => it.link == link) }
+
   (old_trains, trains) = (plan.old_trains(), plan.trains())
   (was, is_now) = (Index(old_trains, plan.network), Index(trains, plan.network))
   var found = List<Connection>()
@@ -41,8 +36,24 @@ pub fn compare(plan: Plan, also: [Link]) -> List<Connection> {
   found.sorted_by(it => it.time())
 }
 
+// Its times are those of the old timetable and the plan, so the tables and the flags agree.
+pub spec fn is_true_of(it: Connection, plan: Plan) -> Bool {
+  it.before == it.link.timing_in(plan.old_trains(), plan.network)
+    and it.now == it.link.timing_in(plan.trains(), plan.network)
+    and (it.fate == :broken) == (not it.link.holds_in(plan.trains(), plan.network))
+    and if it.fate == :broken {
+      is_fallback(it.fallback, it.link, plan.trains(), plan)
+    } else {
+      it.fallback == :unneeded
+    }
+}
+
 // The first train that can be caught in each direction, from each train at each interchange.
-pub fn offered(trains: [Train], network: Network) -> List<Link> { Index(trains, network).offered() }
+pub fn offered(trains: [Train], network: Network) -> List<Link> {
+  proved require trains.all_distinct(it => it.id)
+
+  Index(trains, network).offered()
+}
 
 pub fn Connection.time(self) -> Int { @now?.arrives else @before?.arrives else 0 }
 
@@ -67,11 +78,25 @@ type Index {
   positions: Map<Text, Int>,
   boards: Map<Text, List<Departure>>,
 }
-  claim every station, board in @boards {
-    every it in board { @trains.get(it.train)?.departure_from(station) == it.time }
-  }
+  claim every station, board in @boards { is_board(board, @trains, station) }
+  claim every id, at in @positions { 0 <= at < @trains.size and @trains[at].id == id }
+  claim @trains.all_distinct(it => it.id) and @trains.all(it => @positions.has(it.id))
+
+// It has every train that leaves the station, in order of time.
+spec fn is_board(board: [Departure], trains: [Train], station: Str) -> Bool {
+  (every it in board { trains.get(it.train)?.departure_from(station) == it.time })
+    and (every at, train in trains {
+      if train.departure_from(station) is some(time) { board.has(Departure { time, train: at }) }
+    })
+    and every later in 0..board.size {
+      every earlier in 0..later { board[earlier].time <= board[later].time }
+    }
+}
 
 fn Index.new(trains: [Train], network: Network) -> Index {
+  proved require trains.all_distinct(it => it.id)
+  claim result.trains == trains and result.network == network
+
   var positions = Map<Text, Int>()
   for at, train in trains { positions[train.id] = at }
   stations = network.interchanges.flat_map(it => [copy it.from, copy it.to])
@@ -80,23 +105,49 @@ fn Index.new(trains: [Train], network: Network) -> Index {
 }
 
 fn departures(trains: [Train], station: Str) -> List<Departure> {
-  claim every it in result { trains.get(it.train)?.departure_from(station) == it.time }
+  claim is_board(result, trains, station)
 
   var found = List<Departure>()
   for at, train in trains {
+    invariant every done in 0..at {
+      if trains[done].departure_from(station) is some(time) {
+        found.has(Departure { time, train: done })
+      }
+    }
+
     if train.departure_from(station) is some(time) { found.push(Departure { time, train: at }) }
   }
 
   found.sorted_by(it => it.time)
 }
 
-fn Index.train(self, id: Str) -> read Train? { @trains.get(try @positions.get(id)) }
+fn Index.train(self, id: Str) -> read Train? {
+  claim result == @trains.first_where(it => it.id == id)
+
+  @trains.get(try @positions.get(id))
+}
 
 fn Index.timing(self, link: Link) -> Timing? {
+  claim result == link.timing_in(@trains, @network)
+
   link.timing(try @train(link.feeder), try @train(link.onward), @network)
 }
 
 fn Index.leaving(self, station: Str, ready: Int) -> [Departure] {
+  claim every it in result {
+    it.time >= ready and @trains.get(it.train)?.departure_from(station) == it.time
+  }
+
+  claim every at, train in @trains {
+    if train.departure_from(station) is some(time) and time >= ready {
+      result.has(Departure { time, train: at })
+    }
+  }
+
+  claim every later in 0..result.size {
+    every earlier in 0..later { result[earlier].time <= result[later].time }
+  }
+
   board = @boards.get(station) else panic("every interchange has a board")
   board[board.partition_point(it => it.time < ready)..]
 }
@@ -127,6 +178,17 @@ fn Index.offered_at(self, alight: Str, board: Str, walk: Int) -> List<Link> {
 }
 
 fn Index.fallback(self, link: Link, plan: Plan) -> Fallback {
+  proved require @network == plan.network
+  claim is_fallback(result, link, @trains, plan)
+
+  // Nobody is sent for a train that has gone before they could have walked to it.
+  claim every time in named_times(result) {
+    any train in @trains {
+      train.departure_from(link.board) == time
+        and Link { ..link, onward: train.id }.holds_in(@trains, @network)
+    }
+  }
+
   // A train is only offered with no warning if it calls at the missed train's destination.
   claim if result is :train(time)
       and plan.billed_departure(link.onward, link.board) is some((_, to)) {
@@ -153,13 +215,18 @@ fn Index.fallback(self, link: Link, plan: Plan) -> Fallback {
 }
 
 fn Index.first_leaving(self, station: Str, ready: Int, suits: fn(Train) -> Bool) -> Departure? {
-  @leaving(station, ready).first_where(it => suits(@trains[it.train]))
-}
+  claim if result is some(it) {
+    it.time >= ready
+      and @trains.get(it.train) is some(train)
+      and train.departure_from(station) == it.time
+      and suits(train)
+  }
 
-// On one line, a change is only of use if it goes on to a stop that the feeder doesn't make.
-fn leads_elsewhere(feeder: Train, onward: Train, board: Str) -> Bool {
-  if feeder.line != onward.line { return true }
-  here = onward.calls.find_where(call => call.station == board) else return false
-  feeder.runs_like(onward)
-    and onward.calls[here + 1..].any(call => call.stops and feeder.stop_at(call.station) is none)
+  claim every train in @trains {
+    if train.departure_from(station) is some(time) and time >= ready and suits(train) {
+      result is some(it) and it.time <= time
+    }
+  }
+
+  @leaving(station, ready).first_where(it => suits(@trains[it.train]))
 }

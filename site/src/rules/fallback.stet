@@ -1,0 +1,112 @@
+// What passengers who miss a connection should be told. The search for it is proved against this.
+import ./clock { Minute }
+import ./plan { Plan }
+import ./train { Train }
+import ./transfer { Link }
+
+// What's left for passengers who miss a connection. None is needed if the feeder doesn't come.
+// The next train goes `elsewhere` if it doesn't call at the missed train's destination, and then
+// `later` is the first that does.
+pub type Fallback =
+  | unneeded
+  | train(Minute)
+  | elsewhere(time: Minute, destination: Text, later: Minute?)
+  | stranded
+
+// On one line, a change is only of use if it goes on to a stop that the feeder doesn't make.
+pub fn leads_elsewhere(feeder: Train, onward: Train, board: Str) -> Bool {
+  claim result or feeder.line == onward.line
+
+  if feeder.line != onward.line { return true }
+  here = onward.calls.find_where(call => call.station == board) else return false
+  feeder.runs_like(onward)
+    and onward.calls[here + 1..].any(call => call.stops and feeder.stop_at(call.station) is none)
+}
+
+pub spec fn named_times(fallback: Fallback) -> [Minute] {
+  match fallback {
+    :train(time) | :elsewhere(time, _, none) => [time]
+    :elsewhere(time, _, some(later)) => [time, later]
+    :unneeded | :stranded => []
+  }
+}
+
+// What passengers who miss a link should be told, among these trains.
+pub spec fn is_fallback(fallback: Fallback, link: Link, trains: [Train], plan: Plan) -> Bool {
+  feeder = trains.first_where(it => it.id == link.feeder) else return fallback == :unneeded
+  arrives = feeder.arrival_at(link.alight) else return fallback == :unneeded
+  walk = plan.network.transfer_time(link.alight, link.board) else return fallback == :unneeded
+  missed = missed_train(link, trains, plan) else return fallback == :unneeded
+  billed = plan.billed_departure(link.onward, link.board)
+  match fallback {
+    :unneeded => false
+    :stranded => every train in trains {
+      next_time(train, feeder, missed, link.board, arrives + walk) is none
+    }
+    :train(time) => any train in trains {
+      is_next(train, time, trains, feeder, missed, link.board, arrives + walk)
+        and if billed is some((_, to)) { train.arrival_at(to) is not none }
+    }
+    :elsewhere(time, to, later) => billed?.1 == to
+      and (any train in trains {
+        is_next(train, time, trains, feeder, missed, link.board, arrives + walk)
+          and train.arrival_at(to) is none
+      })
+      and is_first_to(to, later, trains, missed, link.board, time)
+  }
+}
+
+// One that doesn't run still says which way its passengers were going.
+spec fn missed_train(link: Link, trains: [Train], plan: Plan) -> Train? {
+  if trains.first_where(it => it.id == link.onward) is some(train) { return train }
+  service = try plan.service(link.onward)
+  service.latest()
+}
+
+// When a train leaves, if it's of use to the feeder's passengers and they're in time for it.
+spec fn next_time(train: Train, feeder: Train, missed: Train, board: Str, ready: Int) -> Minute? {
+  time = try train.departure_from(board)
+  if time >= ready and train.runs_like(missed) and leads_elsewhere(feeder, train, board) {
+    time
+  } else {
+    none
+  }
+}
+
+spec fn is_next(
+  train: Train,
+  time: Minute,
+  trains: [Train],
+  feeder: Train,
+  missed: Train,
+  board: Str,
+  ready: Int,
+) -> Bool {
+  next_time(train, feeder, missed, board, ready) == time and every other in trains {
+    (next_time(other, feeder, missed, board, ready) else time) >= time
+  }
+}
+
+// When a train leaves, if that's no sooner than `from` and it goes the missed train's way to `to`.
+spec fn time_to(to: Str, train: Train, missed: Train, board: Str, from: Minute) -> Minute? {
+  time = try train.departure_from(board)
+  if time >= from and train.runs_like(missed) and train.arrival_at(to) is not none {
+    time
+  } else {
+    none
+  }
+}
+
+spec fn is_first_to(
+  to: Str,
+  first: Minute?,
+  trains: [Train],
+  missed: Train,
+  board: Str,
+  from: Minute,
+) -> Bool {
+  (first is none or any train in trains { time_to(to, train, missed, board, from) == first })
+    and every train in trains {
+      if time_to(to, train, missed, board, from) is some(time) { first is some(it) and it <= time }
+    }
+}
