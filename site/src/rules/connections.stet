@@ -2,6 +2,7 @@
 import ./clock { Minute }
 import ./fallback { Fallback, is_fallback, leads_elsewhere, named_times }
 import ./network { Network }
+import ./offers { are_offers, covers, is_offer, meets }
 import ./plan { Plan }
 import ./train { Train }
 import ./transfer { Link, Timing }
@@ -21,7 +22,14 @@ pub data Connection { link: Link, before: Timing?, now: Timing?, fate: Fate, fal
 // They're in order of time. `also` has links to report on even if neither timetable offers them.
 pub fn compare(plan: Plan, also: [Link]) -> List<Connection> {
   claim every it in result { is_true_of(it, plan) }
-  claim every link in also { result.any(it => it.link == link) }
+
+  // It lists what either timetable offers and what was asked for, and nothing else.
+  claim every link: Link {
+    result.any(it => it.link == link)
+      == (also.has(link)
+        or offered(plan.old_trains(), plan.network).has(link)
+        or offered(plan.trains(), plan.network).has(link))
+  }
 
   (old_trains, trains) = (plan.old_trains(), plan.trains())
   (was, is_now) = (Index(old_trains, plan.network), Index(trains, plan.network))
@@ -51,6 +59,7 @@ pub spec fn is_true_of(it: Connection, plan: Plan) -> Bool {
 // The first train that can be caught in each direction, from each train at each interchange.
 pub fn offered(trains: [Train], network: Network) -> List<Link> {
   proved require trains.all_distinct(it => it.id)
+  claim are_offers(result, trains, network)
 
   Index(trains, network).offered()
 }
@@ -153,6 +162,8 @@ fn Index.leaving(self, station: Str, ready: Int) -> [Departure] {
 }
 
 fn Index.offered(self) -> List<Link> {
+  claim are_offers(result, @trains, @network)
+
   @network.interchanges.flat_map(it => {
     back = if it.from == it.to { [] } else { @offered_at(it.to, it.from, it.minutes) }
     @offered_at(it.from, it.to, it.minutes) + back
@@ -160,21 +171,53 @@ fn Index.offered(self) -> List<Link> {
 }
 
 fn Index.offered_at(self, alight: Str, board: Str, walk: Int) -> List<Link> {
-  var links = List<Link>()
-  for feeder in @trains {
-    ready = (feeder.arrival_at(alight) else continue) + walk
-    var taken = List<Int>()
-    for departure in @leaving(board, ready) {
-      if departure.time > ready + longest_wait { break }
-      onward = @trains[departure.train]
-      if taken.any(at => @trains[at].runs_like(onward)) { continue }
-      if not leads_elsewhere(feeder, onward, board) { continue }
-      taken.push(departure.train)
-      links.push(Link { feeder: feeder.id, alight, onward: onward.id, board })
+  claim covers(result, @trains, alight, board, walk)
+  claim every link in result {
+    link.alight == alight and link.board == board and is_offer(link, @trains, walk)
+  }
+
+  @trains.flat_map(feeder => @onward_trains(feeder, alight, board, walk)
+    .map(it => Link { feeder: feeder.id, alight, onward: @trains[it.train].id, board }))
+}
+
+fn Index.onward_trains(self, feeder: Train, alight: Str, board: Str, walk: Int) -> List<Departure> {
+  claim every it in result {
+    @trains.get(it.train) is some(onward) and meets(feeder, onward, alight, board, walk) == it.time
+  }
+
+  claim every onward in @trains {
+    if meets(feeder, onward, alight, board, walk) is some(departs) {
+      any it in result { @trains[it.train].runs_like(onward) and it.time <= departs }
     }
   }
 
-  links
+  // There's one in each direction.
+  claim result.all_distinct(it => (@trains[it.train].line, @trains[it.train].is_outbound))
+
+  ready = (feeder.arrival_at(alight) else return []) + walk
+  leaving = @leaving(board, ready)
+  var taken = List<Departure>()
+  for at, departure in leaving {
+    invariant every it in taken {
+      leaving[..at].has(it) and meets(feeder, @trains[it.train], alight, board, walk) == it.time
+    }
+
+    invariant taken.all_distinct(it => (@trains[it.train].line, @trains[it.train].is_outbound))
+    invariant every done in leaving[..at] {
+      if leads_elsewhere(feeder, @trains[done.train], board) {
+        any it in taken {
+          @trains[it.train].runs_like(@trains[done.train]) and it.time <= done.time
+        }
+      }
+    }
+
+    if departure.time > ready + longest_wait { break }
+    onward = @trains[departure.train]
+    if taken.any(it => @trains[it.train].runs_like(onward)) { continue }
+    if leads_elsewhere(feeder, onward, board) { taken.push(departure) }
+  }
+
+  taken
 }
 
 fn Index.fallback(self, link: Link, plan: Plan) -> Fallback {
