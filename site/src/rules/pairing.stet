@@ -103,6 +103,12 @@ pub fn pairs(before: [Train], after: [Train]) -> List<Pair> {
     }
   }
 
+  claim every i, one in before {
+    every j, other in after {
+      if can_pair(one, other) { result.any(it => it.before == i or it.after == j) }
+    }
+  }
+
   closest_first(possible_pairs(before, after))
 }
 
@@ -114,6 +120,11 @@ spec fn is_possible(before: [Train], after: [Train], pair: Pair) -> Bool {
 
 fn possible_pairs(before: [Train], after: [Train]) -> List<Pair> {
   claim every pair: Pair { result.has(pair) == is_possible(before, after, pair) }
+  claim every i, one in before {
+    every j, other in after {
+      if can_pair(one, other) { result.any(it => it.before == i and it.after == j) }
+    }
+  }
 
   var found = List<Pair>()
   for i, one in before {
@@ -122,6 +133,14 @@ fn possible_pairs(before: [Train], after: [Train]) -> List<Pair> {
         found.has(pair)
           == (is_possible(before, after, pair)
             and (pair.before < i or (pair.before == i and pair.after < j)))
+      }
+
+      invariant every a, x in before {
+        every b, y in after {
+          if (a < i or (a == i and b < j)) and can_pair(x, y) {
+            found.any(it => it.before == a and it.after == b)
+          }
+        }
       }
 
       if difference(one, other) is some(seconds) {

@@ -2,7 +2,7 @@
 import ./clock { Minute }
 import ./network { Network }
 import ./pairing { Pair }
-import ./service { Choice, Service, can_run, chosen_train, is_run_as }
+import ./service { Choice, Service, Version, can_run, chosen_train, is_run_as }
 import ./train { Train, is_timetable }
 
 // The services are in order of departure.
@@ -177,7 +177,18 @@ pub fn Plan.old_trains(self) -> List<Train> {
   claim every train: Train { result.has(train) == @services.any(it => it.before == train) }
   claim result.all_distinct(it => it.id)
 
-  @services.filter_map(it => copy it.before)
+  @timetable(:before)
+}
+
+// One of the two timetables, as it was loaded.
+pub fn Plan.timetable(self, version: Version) -> List<Train> {
+  claim every train: Train {
+    result.has(train) == @services.any(it => chosen_train(it, Choice { version }) == train)
+  }
+
+  claim result.all_distinct(it => it.id)
+
+  @services.filter_map(it => copy it.version(version))
 }
 
 pub fn Plan.running(self, service: Service) -> Train? {

@@ -27,6 +27,20 @@ pub fn carry_over(edit work: Work, from: Plan, to: Plan) {
     work.limits.protected.is_empty() and work.journeys.is_empty() and work.choices.is_empty()
   }
 
+  // On the same railway, the protections are followed, and the decisions that still stand are kept.
+  spec chosen = from.with_choices(old work.choices)
+  claim if is_shared or stations.is_empty() {
+    work.choices == chosen.choices_for(to)
+      and if from.services.is_empty() {
+        work.limits.protected == old work.limits.protected
+      } else {
+        are_followed(old work.limits.protected, work.limits.protected, chosen, to)
+      }
+  }
+
+  claim work.limits.spacing == old work.limits.spacing
+  claim work.sources == old work.sources and work.title == old work.title
+
   if is_another_railway(from, to) {
     work.choices.clear()
     work.limits.protected.clear()
@@ -48,21 +62,32 @@ data Successor { earlier: Text, revised: Text }
 // Revised files may give a train's number to another, so their trains are paired with the earlier
 // ones just as old and new trains are.
 fn successors(from: Plan, to: Plan, version: Version) -> List<Successor> {
-  earlier = from.services.filter_map(it => copy it.version(version))
-  revised = to.services.filter_map(it => copy it.version(version))
+  // Each names a train of that timetable in both plans, and the two are alike.
+  claim every it in result { are_alike(it, from, to, version) }
+  claim result.all_distinct(it => it.earlier) and result.all_distinct(it => it.revised)
+
+  // Two trains that are alike aren't both left over.
+  claim every pair: Successor {
+    if are_alike(pair, from, to, version) {
+      result.any(it => it.earlier == pair.earlier or it.revised == pair.revised)
+    }
+  }
+
+  (earlier, revised) = (from.timetable(version), to.timetable(version))
   pairing.pairs(earlier, revised)
     .map(pair => Successor { earlier: earlier[pair.before].id, revised: revised[pair.after].id })
 }
 
-fn followed(links: [Link], from: Plan, to: Plan) -> List<Link> {
-  // No protection is lost or made up, and none is handed to a train that stands for another.
-  claim every was in links {
-    any link in result { is_kept_as(was, link, from, to) }
+spec fn are_alike(it: Successor, from: Plan, to: Plan, version: Version) -> Bool {
+  any one in from.timetable(version) {
+    one.id == it.earlier and any other in to.timetable(version) {
+      other.id == it.revised and pairing.can_pair(one, other)
+    }
   }
+}
 
-  claim every link in result {
-    any was in links { is_kept_as(was, link, from, to) }
-  }
+fn followed(links: [Link], from: Plan, to: Plan) -> List<Link> {
+  claim are_followed(links, result, from, to)
 
   new_trains = successors(from, to, :after)
 
@@ -75,7 +100,18 @@ fn followed(links: [Link], from: Plan, to: Plan) -> List<Link> {
     onward: follow(link.onward, from, to, old_trains, new_trains),
   })
 
+  prove every at, was in links { is_kept_as(was, moved[at], from, to) }
   Set.of(moved).keys()
+}
+
+// No protection is lost or made up, and none is handed to a train that stands for another.
+spec fn are_followed(links: [Link], kept: [Link], from: Plan, to: Plan) -> Bool {
+  (every was in links {
+    any link in kept { is_kept_as(was, link, from, to) }
+  })
+    and every link in kept {
+      any was in links { is_kept_as(was, link, from, to) }
+    }
 }
 
 spec fn is_kept_as(was: Link, link: Link, from: Plan, to: Plan) -> Bool {
@@ -85,18 +121,37 @@ spec fn is_kept_as(was: Link, link: Link, from: Plan, to: Plan) -> Bool {
     and is_own_or_gone(was.onward, link.onward, from, to)
 }
 
+// A train is only said to have gone if nothing stands for it. If its old and new trains have
+// parted, it's the one that was running.
 spec fn is_own_or_gone(earlier: Text, revised: Text, from: Plan, to: Plan) -> Bool {
-  new_trains = successors(from, to, :after)
-  own = Successor { earlier, revised }
-  to.service(revised) is none
-    or new_trains.has(own)
-    or (successors(from, to, :before).has(own)
-      and every it in new_trains { it.revised != revised or it == own })
+  opaque
+
+  was = from.service(earlier) else return to.service(revised) is none
+  (by_old, by_new) = (by_old_train(earlier, from, to), by_new_train(earlier, from, to))
+  if by_old is none and by_new is none { return to.service(revised) is none }
+  is_by_old = by_new is none or (by_old is not none and was.choice?.version == :before)
+  to.service(revised) is not none and revised == if is_by_old { by_old } else { by_new }
+}
+
+spec fn by_new_train(earlier: Text, from: Plan, to: Plan) -> Text? {
+  successors(from, to, :after).first_where(it => it.earlier == earlier)?.revised
+}
+
+// It's none if the old train is now paired with a new train that stands for another.
+spec fn by_old_train(earlier: Text, from: Plan, to: Plan) -> Text? {
+  own = try successors(from, to, :before).first_where(it => it.earlier == earlier)
+  is_taken = successors(from, to, :after).any(it => it.revised == own.revised and it != own)
+  if is_taken { none } else { own.revised }
 }
 
 // If a service's old and new trains have parted, this follows the one that was running. If nothing
 // stands for either, it gives an id that no train has, so that the connection is flagged.
 fn follow(id: Str, from: Plan, to: Plan, old_trains: [Successor], new_trains: [Successor]) -> Text {
+  proved require new_trains == successors(from, to, :after)
+  proved require old_trains.first_where(it => it.earlier == id)?.revised
+    == by_old_train(id, from, to)
+  claim is_own_or_gone(id, result, from, to)
+
   service = from.service(id) else return unused_id(id, to)
   by_old = old_trains.first_where(it => it.earlier == id)
   by_new = new_trains.first_where(it => it.earlier == id)
@@ -130,6 +185,15 @@ fn journey_fits(journey: Journey, plan: Plan) -> Bool {
 
 // Removes the protected connections and the journeys whose trains or stations aren't in the plan.
 pub fn without_leftovers(take work: Work, plan: Plan) -> Work {
+  claim every link: Link {
+    result.limits.protected.has(link)
+      == ((old work).limits.protected.has(link)
+        and plan.services.any(it => it.id == link.feeder)
+        and plan.services.any(it => it.id == link.onward))
+  }
+
+  claim result.choices == (old work).choices and result.limits.spacing == (old work).limits.spacing
+
   work.limits.protected.retain(link => link_fits(link, plan))
   work.journeys.retain(journey => journey_fits(journey, plan))
   work

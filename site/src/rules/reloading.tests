@@ -1,7 +1,7 @@
 import ./clock
 import ./flags { Limits }
 import ./helpers { at, plan_of, railway, running }
-import ./service { restored }
+import ./service { Choice, restored }
 import ./sources { Sources }
 import ./train { Train }
 
@@ -135,4 +135,24 @@ test "a protection stays with its own trains, or is flagged" (
         == (own.0 is none or own.1 is none)
     }
   }
+}
+
+test "loading the same trains again disturbs no protection or decision" (
+  drafts: (Draft, Draft),
+  drawn: List<Choice>,
+) {
+  plan = plan_of(drafts.0.trains(), drafts.1.trains())
+  var work = protecting("", "")
+  work.limits.protected = plan.services.flat_map(feeder => {
+    plan.services.map(it => Link { feeder: feeder.id, alight: "Hub", onward: it.id, board: "Hub" })
+  })
+
+  for at, choice in drawn.first_items(plan.services.size) {
+    service = plan.services[at]
+    if service.allows(choice, plan.day_starts) { work.choices[service.id] = choice }
+  }
+
+  var reloaded = copy work
+  carry_over(edit reloaded, plan, plan)
+  expect reloaded == work
 }
