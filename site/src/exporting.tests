@@ -1,8 +1,9 @@
 import json
 import test_tabs { css, open_tab }
-import ./pages { open_with, small }
+import ./pages { open_with, running_only, small }
 import ./rules/export { Kind }
 import ./rules/flags { Limits }
+import ./rules/transfer { Link }
 import ./rules/work { Work }
 
 with test_tabs
@@ -73,4 +74,21 @@ test "the example's remedies clear all its flags" {
   tab.click("Station posters")
   expect tab.downloads()[0].name == "notices.html"
     and tab.downloads()[0].text().contains("<h1>Kingsport</h1>")
+}
+
+// The old wait was too long for a connection, so only its protection gets this one listed.
+test "an exported notice says all that the one on the page does" {
+  link = Link { feeder: "old R1", alight: "Hub", onward: "old B1", board: "Hub" }
+  work = running_only("R1 07:00, B1 07:30", "101 07:00, 201 07:13")
+  tab = open_with(Work { ..work, limits: Limits { protected: [link] } })
+  tab.click("Notices")
+  shown = tab.texts(css(".poster li"))
+  expect shown.has(
+    "The 07:10 from Ash doesn't connect with the 07:13 to Bay at Hub. There is no later train that way."
+  )
+
+  tab.click("Export")
+  tab.click(agreement)
+  tab.click("Notices as text")
+  expect shown.filter(it => not tab.downloads()[0].text().contains("- {it}\n")) == []
 }

@@ -28,19 +28,22 @@ pub fn document(kind: Kind, plan: Plan, limits: Limits, title: Str, seen: [Flag]
   raised = flags.raised(plan.trains(), plan.network, limits)
   if not raised.all(flag => seen.has(flag)) { return none }
   if raised.is_empty() {
-    Document { name: kind.file_name, contents: contents(kind, plan, "Timetable change", title) }
+    Document {
+      name: kind.file_name,
+      contents: contents(kind, plan, limits, "Timetable change", title),
+    }
   } else {
     Document {
       name: "draft-{kind.file_name}",
-      contents: contents(kind, plan, "Draft timetable change", title),
+      contents: contents(kind, plan, limits, "Draft timetable change", title),
     }
   }
 }
 
-fn contents(kind: Kind, plan: Plan, heading: Str, title: Str) -> Text {
+fn contents(kind: Kind, plan: Plan, limits: Limits, heading: Str, title: Str) -> Text {
   match kind {
-    :posters => posters(notices.for_every_station(plan), heading, title).text()
-    :text => plain_notices(notices.for_every_station(plan), heading, title)
+    :posters => posters(notices.for_every_station(plan, limits.protected), heading, title).text()
+    :text => plain_notices(notices.for_every_station(plan, limits.protected), heading, title)
     :timetable => for_spreadsheet(timetable_file.write(plan.trains().sorted_by(it => it.starts())))
     :pairs => for_spreadsheet(pairs(plan))
   }

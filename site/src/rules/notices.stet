@@ -5,6 +5,7 @@ import ./connections { Connection }
 import ./journeys
 import ./plan { Plan }
 import ./train { Train }
+import ./transfer { Link }
 import ./wording { listed }
 
 // They're in the order that a notice has them, with those that could leave someone behind first.
@@ -38,9 +39,9 @@ pub fn for_station(plan: Plan, transfers: [Connection], station: Str) -> Notice 
   Notice { station, sections: sections.filter(it => not it.sentences.is_empty()) }
 }
 
-// A station where nothing changes has none.
-pub fn for_every_station(plan: Plan) -> List<Notice> {
-  transfers = connections.compare(plan, [])
+// A station where nothing changes has none. A protected connection is told of as any listed one is.
+pub fn for_every_station(plan: Plan, protected: [Link]) -> List<Notice> {
+  transfers = connections.compare(plan, protected)
   notices = plan.network.stations().map(station => for_station(plan, transfers, station))
   notices.filter(it => not it.sections.is_empty())
 }

@@ -54,7 +54,7 @@ test "a lost last connection is told to those who would be stranded" {
   ]
 
   expect told(plan, "Hub")[2].starts_with("connections: The 00:10⁺¹ from A doesn't connect")
-  expect for_every_station(plan).map(it => copy it.station) == ["A", "Hub", "B"]
+  expect for_every_station(plan, []).map(it => copy it.station) == ["A", "Hub", "B"]
 }
 
 // The stops that a drawn train on Y makes. It runs through any that are between them.
