@@ -48,6 +48,9 @@ pub fn face(time: Int) -> Text { running(time.floor_mod(day)) }
 // The time as a timetable file has it, where 24:25 is twenty-five past midnight.
 pub fn running(time: Int) -> Text { "{(time / 60).zero_pad(2)}:{(time % 60).zero_pad(2)}" }
 
+// So 24:25 is never written as 00:25, which would be the morning before.
+pub proof fn reads_back(time: Minute) { claim read_time(running(time)) == time }
+
 // The clock's time, with a mark if it's after midnight.
 pub fn marked(time: Int) -> Text {
   if time >= day { "{face(time)}⁺¹" } else { face(time) }

@@ -4,7 +4,9 @@ import markup
 import ./flags { Flag, Limits }
 import ./notices { Notice }
 import ./plan { Plan }
+import ./sheet
 import ./timetable_file
+import ./train { Train }
 import ./wording
 
 pub table Kind | label: Str        | about: Str                                | file_name: Str {
@@ -23,7 +25,17 @@ const poster_style: Html = embed "poster_style.html"
 pub fn document(kind: Kind, plan: Plan, limits: Limits, title: Str, seen: [Flag]) -> Document? {
   spec flagged = flags.raised(plan.trains(), plan.network, limits)
   claim (result is not none) == every flag in flagged { seen.has(flag) }
-  claim if result is some(it) and not flagged.is_empty() { it.name == "draft-{kind.file_name}" }
+
+  // It's a draft just when there's a flag, and is written from the plan that was checked.
+  claim if result is some(it) {
+    if flagged.is_empty() {
+      it.name == kind.file_name
+        and it.contents == contents(kind, plan, limits, "Timetable change", title)
+    } else {
+      it.name == "draft-{kind.file_name}"
+        and it.contents == contents(kind, plan, limits, "Draft timetable change", title)
+    }
+  }
 
   raised = flags.raised(plan.trains(), plan.network, limits)
   if not raised.all(flag => seen.has(flag)) { return none }
@@ -41,12 +53,25 @@ pub fn document(kind: Kind, plan: Plan, limits: Limits, title: Str, seen: [Flag]
 }
 
 fn contents(kind: Kind, plan: Plan, limits: Limits, heading: Str, title: Str) -> Text {
+  claim if kind == :timetable {
+    result
+      == "\u{feff}{sheet.text(timetable_file.columns, timetable_file.rows_for(by_departure(plan)))}"
+  }
+
+  claim if kind == :text { result.starts_with(heading) }
+
   match kind {
     :posters => posters(notices.for_every_station(plan, limits.protected), heading, title).text()
     :text => plain_notices(notices.for_every_station(plan, limits.protected), heading, title)
-    :timetable => for_spreadsheet(timetable_file.write(plan.trains().sorted_by(it => it.starts())))
+    :timetable => for_spreadsheet(timetable_file.write(by_departure(plan)))
     :pairs => for_spreadsheet(pairs(plan))
   }
+}
+
+fn by_departure(plan: Plan) -> List<Train> {
+  claim is_permutation(result, plan.trains())
+
+  plan.trains().sorted_by(it => it.starts())
 }
 
 // Without this mark, Excel garbles accents.
@@ -55,6 +80,8 @@ fn for_spreadsheet(text: Str) -> Text { "\u{feff}{text}" }
 const no_changes = "No departures change at any station."
 
 fn plain_notices(all: [Notice], heading: Str, title: Str) -> Text {
+  claim result.starts_with(heading)
+
   var text = "{heading}\n{title}\n"
   if all.is_empty() { text.add("\n{no_changes}\n") }
   for notice in all {

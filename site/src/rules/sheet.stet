@@ -42,3 +42,11 @@ fn read_rows(text: Str, columns: [Str]) -> List<Row> {
 }
 
 fn cleaned(cell: Str) -> Text { csv.unescape_formula(unicode.trim(cell)) }
+
+// The rows under their columns' names, with no cell that a spreadsheet would run as a formula.
+pub fn text(columns: [Str], rows: [List<Text>]) -> Text {
+  var out = csv.Writer.for_people(',', line_ending: :lf)
+  out.write_row(columns.map(name => Text(name)))
+  for row in rows { out.write_row(row) }
+  out.take_text()
+}

@@ -1,11 +1,10 @@
 // Reads and writes a timetable, which has a row for each stop of each train.
-import csv
 import ./clock { Minute, day }
 import ./network { Line, Network }
 import ./sheet { Mistake, Row }
 import ./train { Call, Train, is_timetable }
 
-const columns: [Str] = ["train", "line", "station", "arrives", "departs"]
+pub const columns: [Str] = ["train", "line", "station", "arrives", "departs"]
 
 // A call, with its station's position on the line.
 data Stop { position: Int, call: Call }
@@ -135,15 +134,37 @@ fn with_passes(stops: [Stop], line: Line) -> List<Call> {
 }
 
 // Times after midnight are written as 24:25, which no program can put on the wrong day.
-pub fn write(trains: [Train]) -> Text {
-  var out = csv.Writer.for_people(',', line_ending: :lf)
-  out.write_row(columns.map(name => Text(name)))
-  for train in trains {
-    for stop in train.stops() {
-      (arrives, departs) = (clock.running(stop.arrives), clock.running(stop.departs))
-      out.write_row([train.number, train.line, stop.station, arrives, departs])
+pub fn write(trains: [Train]) -> Text { sheet.text(columns, rows_for(trains)) }
+
+pub fn rows_for(trains: [Train]) -> List<List<Text>> {
+  // Each stop of each train has a row, and there are no others.
+  claim result.size == trains.sum(train => train.calls.count(it => it.stops))
+  claim every train in trains {
+    every call in train.calls {
+      if call.stops { result.any(row => is_row_for(row, train, call)) }
     }
   }
 
-  out.take_text()
+  claim every row in result {
+    any train in trains {
+      any call in train.calls { call.stops and is_row_for(row, train, call) }
+    }
+  }
+
+  trains.flat_map(train => train.stops().map(stop => row_for(train, stop)))
+}
+
+fn row_for(train: Train, stop: Call) -> List<Text> {
+  claim is_row_for(result, train, stop)
+
+  [train.number, train.line, stop.station, clock.running(stop.arrives), clock.running(stop.departs)]
+}
+
+spec fn is_row_for(row: [Text], train: Train, stop: Call) -> Bool {
+  row.size == 5
+    and row[0] == train.number
+    and row[1] == train.line
+    and row[2] == stop.station
+    and row[3] == clock.running(stop.arrives)
+    and row[4] == clock.running(stop.departs)
 }
