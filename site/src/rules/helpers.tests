@@ -88,7 +88,7 @@ pub fn plain_arrival(
   arrivals.min()
 }
 
-table plain_walk(from: Str, to: Str) -> Int? {
+pub table plain_walk(from: Str, to: Str) -> Int? {
   "Hub"  | "Hub"  => 4
   "East" | "West" => 6
   "West" | "East" => 6
