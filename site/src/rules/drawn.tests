@@ -124,7 +124,9 @@ pub fn exported(kind: Kind, plan: Plan) -> Text {
 // Takes "23:50", "24:05" or "00:05⁺¹".
 pub fn minutes(time: Str) -> Int? {
   (hours, some(rest)) = time.cut(':') else return none
-  (try hours.to_int()) * 60 + (try rest.first_bytes(2).to_int()) + if rest.ends_with("⁺¹") { 1440 } else { 0 }
+  (try hours.to_int()) * 60
+    + (try rest.first_bytes(2).to_int())
+    + if rest.ends_with("⁺¹") { 1440 } else { 0 }
 }
 
 pub fn exported_stops(plan: Plan) -> List<Stop> {

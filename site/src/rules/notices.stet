@@ -28,19 +28,82 @@ pub const footnote = "⁺¹ After midnight, in the night that follows the day's 
 data Item { topic: Topic, sentence: Text }
 
 pub fn for_station(plan: Plan, transfers: [Connection], station: Str) -> Notice {
+  claim result.station == station
+
+  // A train that leaves from here at another time, or no longer does, or newly does, is told of.
+  claim every service in plan.services {
+    if news_of(service.before, plan.running(service), station) is some(news) {
+      has_news(result, news)
+    }
+  }
+
   items = departures(plan, station)
     + lost_connections(plan, transfers, station)
     + last_trains(plan, station)
-  sections = Topic.all.map(topic => Section {
-    topic,
-    sentences: items.filter(it => it.topic == topic).map(it => copy it.sentence),
-  })
+  Notice { station, sections: by_topic(items) }
+}
 
-  Notice { station, sections: sections.filter(it => not it.sentences.is_empty()) }
+fn by_topic(items: [Item]) -> List<Section> {
+  claim every item in items {
+    result.any(it => it.topic == item.topic and it.sentences.has(item.sentence))
+  }
+
+  sections = Topic.all.map(topic => Section { topic, sentences: sentences_on(topic, items) })
+  prove every item in items {
+    sections[Int(item.topic)].topic == item.topic
+      and sections[Int(item.topic)].sentences.has(item.sentence)
+  }
+
+  sections.filter(it => not it.sentences.is_empty())
+}
+
+fn sentences_on(topic: Topic, items: [Item]) -> List<Text> {
+  claim every item in items { item.topic != topic or result.has(item.sentence) }
+
+  items.filter(it => it.topic == topic).map(it => copy it.sentence)
+}
+
+spec data News { topic: Topic, opening: Text }
+
+// The heading that a change to a departure belongs under, and how its sentence begins.
+spec fn news_of(before: Train?, now: Train?, station: Str) -> News? {
+  (was, is_now) = (before?.departure_from(station), now?.departure_from(station))
+  (was_to, to) = (before?.terminus().station else "", now?.terminus().station else "")
+  match (was, is_now) {
+    (none, none) => none
+    (none, some(time)) => News { topic: :added, opening: "{marked(time)} to {to}, calling at " }
+    (some(time), none) => News { topic: :withdrawn, opening: "The {marked(time)} to {was_to} " }
+    (some(from), some(time)) => if from == time {
+      none
+    } else {
+      News {
+        topic: if time < from { :earlier } else { :later },
+        opening: "The {marked(from)} to {was_to} now leaves at {marked(time)}",
+      }
+    }
+  }
+}
+
+spec fn has_news(notice: Notice, news: News) -> Bool {
+  any section in notice.sections {
+    section.topic == news.topic and section.sentences.any(it => it.starts_with(news.opening))
+  }
+}
+
+spec fn tells(item: Item, news: News) -> Bool {
+  item.topic == news.topic and item.sentence.starts_with(news.opening)
 }
 
 // A station where nothing changes has none. A protected connection is told of as any listed one is.
 pub fn for_every_station(plan: Plan, protected: [Link]) -> List<Notice> {
+  claim every station in plan.network.stations() {
+    every service in plan.services {
+      if news_of(service.before, plan.running(service), station) is some(news) {
+        result.any(it => it.station == station and has_news(it, news))
+      }
+    }
+  }
+
   transfers = connections.compare(plan, protected)
   notices = plan.network.stations().map(station => for_station(plan, transfers, station))
   notices.filter(it => not it.sections.is_empty())
@@ -54,6 +117,9 @@ pub fn Notice.needs_footnote(self) -> Bool {
 data Departure { time: Int, calls: List<Text>, to: Text, arrives: Int }
 
 fn departure(train: Train, station: Str) -> Departure? {
+  claim result?.time == train.departure_from(station).map(it => Int(it))
+  claim if result is some(it) { it.to == train.terminus().station }
+
   time = try train.departure_from(station)
   names = train.stop_names()
   calls = names[(try names.find(station)) + 1..]
@@ -63,16 +129,26 @@ fn departure(train: Train, station: Str) -> Departure? {
 fn Departure.name(self) -> Text { "{marked(@time)} to {@to}" }
 
 fn departures(plan: Plan, station: Str) -> List<Item> {
-  var found = List<(Int, Item)>()
-  for service in plan.services {
-    running = plan.running(service)
-    was = if service.before is some(train) { departure(train, station) } else { none }
-    now = if running is some(train) { departure(train, station) } else { none }
-    item = changed_departure(was, now, is_running: running is not none) else continue
-    found.push((was?.time else now?.time else 0, item))
+  claim every service in plan.services {
+    if news_of(service.before, plan.running(service), station) is some(news) {
+      result.any(it => tells(it, news))
+    }
   }
 
+  found = plan.services.filter_map(it => timed_item(it.before, plan.running(it), station))
   found.sorted_by(it => it.0).map(it => copy it.1)
+}
+
+// What there is to tell of one train, with the time to list it by.
+fn timed_item(before: Train?, running: Train?, station: Str) -> (Int, Item)? {
+  claim if news_of(before, running, station) is some(news) {
+    result is some((_, item)) and tells(item, news)
+  }
+
+  was = if before is some(train) { departure(train, station) } else { none }
+  now = if running is some(train) { departure(train, station) } else { none }
+  item = try changed_departure(was, now, is_running: running is not none)
+  (was?.time else now?.time else 0, item)
 }
 
 fn changed_departure(before: Departure?, after: Departure?, is_running: Bool) -> Item? {

@@ -51,8 +51,18 @@ pub fn moved(minutes: Int) -> Text {
 }
 
 pub fn listed(names: [Text]) -> Text {
+  claim if names.first() is some(first) { result.starts_with(first) }
+
   if names.size < 2 { return names.join("") }
+  proof join_starts_with_first(names[..names.size - 1])
   "{names[..names.size - 1].join(", ")} and {names[names.size - 1]}"
+}
+
+proof fn join_starts_with_first(names: [Text]) {
+  require names.size > 0
+  claim names.join(", ").starts_with(names[0])
+
+  if names.size > 1 { join_starts_with_first(names[..names.size - 1]) }
 }
 
 // The old number and the new, as in "1V05 → 4010".
