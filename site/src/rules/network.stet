@@ -28,6 +28,10 @@ pub fn Network.line(self, name: Str) -> read Line? { @lines.first_where(line => 
 
 // Every station once, in the order of the lines.
 pub fn Network.stations(self) -> List<Text> {
+  claim every name: Text {
+    result.has(name) == @lines.any(line => line.places.any(it => it.station == name))
+  }
+
   var names = List<Text>()
   for line in @lines {
     for place in line.places { names.push_unique(place.station) }

@@ -43,6 +43,13 @@ fn read_kilometers(text: Str) -> Meters? {
 }
 
 pub fn read_interchanges(text: Str, stations: [Text]) -> List<Interchange> fails Mistake {
+  // A walk has one time, so the flags and the searches can't go by different ones.
+  claim if succeeds {
+    every later, it in result {
+      every other in result[..later] { not other.joins(it.from, it.to) }
+    }
+  }
+
   var found = List<Interchange>()
   for row in sheet.rows(text, ["from", "to", "minutes"]) {
     interchange = read_interchange(row, stations)

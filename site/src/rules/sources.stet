@@ -31,6 +31,8 @@ pub Sources is Json
 pub data Unreadable { source: Source, mistake: Mistake }
 
 pub fn Sources.plan(self) -> Plan fails Unreadable {
+  claim if succeeds { result.day_starts == @starting_hour * 60 }
+
   day_starts = @starting_hour * 60
   lines = network_file.read_lines(@lines) catch mistake {
     fail Unreadable { source: :lines, mistake }
