@@ -89,3 +89,30 @@ test "on one line, a later train to the destination counts though the feeder goe
 
   expect compare(plan, [])[0].fallback == :elsewhere(at("07:30"), "C", at("07:45"))
 }
+
+test "a train back along the same line is no connection, even to a stop that the feeder missed" {
+  trains = [
+    running("X1", "A 07:00, (B) 07:05, Hub 07:10"),
+    running("X2", "Hub 07:15, B 07:20, A 07:25", is_outbound: false),
+  ]
+
+  expect pairs_offered(trains) == []
+}
+
+fn fate_with(old_spare: Int, spare: Int) -> Fate {
+  fate_of(
+    Timing { arrives: 400, walk: 4, departs: 404 + old_spare },
+    Timing { arrives: 400, walk: 4, departs: 404 + spare },
+  )
+}
+
+test fate_with {
+  0, 0   => :kept
+  0, -1  => :broken
+  -1, 0  => :gained
+  0, 15  => :kept
+  15, 0  => :kept
+  15, 16 => :stretched
+  16, 15 => :gained
+  16, 16 => :kept
+}

@@ -121,3 +121,12 @@ test "the advice is true of the destination that the sentence gives" (
     expect advice == plain_advice(later, first[first.size - 1..])
   }
 }
+
+test "a protected connection that never held isn't said to be lost" {
+  trains = [running("X1", "A 07:00, Hub 07:10"), running("Y1", "Hub 07:12, B 07:27")]
+  plan = plan_of(trains, trains)
+  link = Link { feeder: "X1", alight: "Hub", onward: "Y1", board: "Hub" }
+  transfers = connections.compare(plan, [link])
+  expect transfers.map(it => it.fate) == [:broken]
+  expect for_station(plan, transfers, each("A", "Hub")).sections == []
+}

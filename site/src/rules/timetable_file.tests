@@ -65,3 +65,14 @@ test "any rows are either read or explained" (rows: List<(Bool, Station, Minute,
   expect trains.all(train => train.starts() >= 180)
   expect read_text(write(trains)) == trains
 }
+
+test "a passing time is rounded to the nearest minute" {
+  passes =
+    ["07:04", "07:06"].map(time => read_rows("1,X,A,,07:00\n1,X,C,{time},")[0].calls[1].departs)
+  expect passes == [421, 422]
+}
+
+test "standing at either end doesn't count, so it can't move a train to the day before" {
+  trains = read_rows("1,X,A,02:55,03:05\n1,X,B,03:10,03:30")
+  expect trains[0].calls == running("X1", "A 03:05, B 03:10").calls
+}
