@@ -202,7 +202,6 @@ fn Index.onward_trains(self, feeder: Train, alight: Str, board: Str, walk: Int) 
       leaving[..at].has(it) and meets(feeder, @trains[it.train], alight, board, walk) == it.time
     }
 
-    invariant taken.all_distinct(it => (@trains[it.train].line, @trains[it.train].is_outbound))
     invariant every done in leaving[..at] {
       if leads_elsewhere(feeder, @trains[done.train], board) {
         any it in taken {

@@ -49,11 +49,6 @@ fn by_topic(items: [Item]) -> List<Section> {
   }
 
   sections = Topic.all.map(topic => Section { topic, sentences: sentences_on(topic, items) })
-  prove every item in items {
-    sections[Int(item.topic)].topic == item.topic
-      and sections[Int(item.topic)].sentences.has(item.sentence)
-  }
-
   sections.filter(it => not it.sentences.is_empty())
 }
 

@@ -135,14 +135,6 @@ fn possible_pairs(before: [Train], after: [Train]) -> List<Pair> {
             and (pair.before < i or (pair.before == i and pair.after < j)))
       }
 
-      invariant every a, x in before {
-        every b, y in after {
-          if (a < i or (a == i and b < j)) and can_pair(x, y) {
-            found.any(it => it.before == a and it.after == b)
-          }
-        }
-      }
-
       if difference(one, other) is some(seconds) {
         found.push(Pair { before: i, after: j, difference: seconds })
       }

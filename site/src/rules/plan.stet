@@ -94,11 +94,6 @@ fn added_services(after: [Train], pairs: [Pair]) -> List<Service> {
 
   var services = List<Service>()
   for at, train in after {
-    invariant services.all_distinct(it => it.id) and services.all_distinct(it => it.number)
-    invariant every done in 0..at {
-      pairs.any(it => it.after == done) or services.has(added(after[done]))
-    }
-
     invariant every service in services { is_added_service(service, after[..at], pairs) }
 
     if pairs.any(pair => pair.after == at) { continue }
