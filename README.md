@@ -36,38 +36,61 @@ It opens with an example railway that has three things wrong with it.
 
 **A connection counts only when the full transfer time is available.** Exactly that time is enough.
 
-- Proved: a protected connection holds only if both trains stop, and the second leaves at least an
-  interchange's walking time after the first arrives.
-- Proved: the search for earliest arrivals finds only trips that allow the whole walking time at
-  each change, and no such trip arrives sooner. The same goes for last trains, where no such trip
-  leaves later.
-- Only tested: which connections are listed, and the times that the tables show for them and for
-  journeys.
+- Proved: a connection holds only if both trains stop, and the second leaves at least an
+  interchange's walking time after the first arrives. It does hold then, given that a train stops
+  just once at a station. An interchange that's read has one walking time.
+- Proved: the list of connections has the protected ones, those that the old timetable or the plan
+  offers, and no others. Each one that's offered leaves 0 to 15 minutes after the walk, and the first
+  such train in each direction is never left out. Its times are its own trains', and it's called
+  broken just when it doesn't hold in the plan.
+- Proved: each earliest arrival that's compared, old or planned, is that of a trip which allows the
+  whole walking time at each change, and no such trip arrives sooner. The same goes for last trains,
+  where no such trip leaves later. No way is given only if there's none.
+- Only tested: that a train which doubles back is refused, which changes within one line count, and
+  that only the first train is listed. So are the labels Kept, New and Longer wait, a journey's legs,
+  whether it's called better or worse, and what the tables draw.
 
 **Trains after midnight stay with their service day.** The day starts at 03:00 unless that's
 changed. A train that sets off before then belongs to the evening before, and is shown as 00:25⁺¹
 and exported as 24:25.
 
 - Proved: a first time in the small hours is placed at the end of the day, and a later time is
-  placed after the one before it. A nudge moves every time by the same amount, and no train in a
-  plan starts before its day does.
-- Only tested: that files are read and written by those rules.
+  placed after the one before it. No train that's read, or that's in a plan, starts before its day
+  does. A nudge moves every time by the same amount. An exported time reads back as the same minute.
+- Only tested: that a file's cells become the right stops and times, and the ⁺¹.
+
+**The trains that are checked and exported are those that the planner chose.**
+
+- Proved: a plan has every train of both timetables and no other, each with its partner or alone.
+  No two of its trains run with the same number.
+- Proved: applying her choices gives each train its own, and changes nothing else. The only choice
+  that's ignored is a nudge of a train that doesn't run, or one that would take it off its day.
+- Proved: each chosen train runs once, with the chosen timetable's line, direction and stops, at
+  those times plus the nudge. No other train runs.
+- Only tested: that each file is read as the right timetable, that a click, key or drag saves the
+  right choice, and that the page applies the saved choices before it checks or exports.
 
 **A choice that breaks a protected connection or the minimum spacing is flagged before export.**
 
 - Proved: a connection is flagged just when it's protected and doesn't hold, and two trains just
   when they're too close at either end of a shared stretch, or swap order along it.
 - Proved: the page downloads nothing but documents that got past one check, which passes just when
-  every flag of the plan it's given is marked as seen. With any flag, the file's name begins with
-  `draft-`.
-- Only tested: that the plan has the planner's choices in it, that the dialog shows the flags and
-  waits for her tick, and what the files contain.
+  every flag of the plan it's given is marked as seen. The file's name begins with `draft-` just
+  when there's a flag, and the notices as text then begin by saying so.
+- Proved: the contents are made from the plan that was checked. The timetable has a row for each
+  stop of each train that was checked, with its number, line and times, and no other row.
+- Only tested: that the dialog shows the flags, waits for her tick and hands over the page's plan.
+  So are the order of the rows, turning them into CSV, and the rest of what the other three files say.
+  Tests draw railways and choices, and read all four files back.
 
 **Trains are paired by stops and times, and never by number.**
 
-- Proved: no train has two partners, and partners share a line and a direction. Two trains that
-  could pair are kept apart only if one of them has a partner that's as close.
-- Only tested: the measure of closeness, and that numbers play no part in it.
+- Proved: two trains can pair just when they share a line, a direction and at least two stops, and
+  are at most 20 minutes apart at those on average. Their closeness is that average, plus three
+  minutes for each stop that only one makes, and renumbering them doesn't change it.
+- Proved: no train has two partners. Two trains that could pair are kept apart only if one of them
+  has a partner that's as close.
+- Only tested: that a tie goes to the first in the file, whatever its number.
 
 **After a load, a protection stays with its own two trains, or is flagged.** A train in the revised
 files stands for one train of the earlier files at most: the closest by stops and times, as when old
@@ -79,31 +102,47 @@ added within 20 minutes of it, that counts as a move, and the protection goes wi
 moves further counts as gone, unless it's still the partner of the same old train. One that moves
 into a neighbor's place may be taken for that neighbor.
 
-- Proved: following the protections to revised files loses none and makes none up. Each ends up
-  naming trains that were paired with its own, and no new train that was paired with another. Or
-  else it names a train that isn't there, and then it's flagged.
-- Only tested: that Load follows them and saves the result, that the right timetables are paired,
-  and that a train which is still there isn't called gone.
+- Proved: each timetable is matched with its own earlier version, one to one. Only trains that could
+  pair are matched, and no two that could are both left over.
+- Proved: carrying work over on the same railway loses no protection and makes none up. Each ends up
+  naming the trains that stand for its own, and no new train that stands for another. It names a
+  train that isn't there only if nothing stands for its own, and then it's flagged.
+- Proved: a decision is kept just when its old and new trains have the same stops and times under
+  the same id, and its nudge still fits the day. The minimum spacing is left alone.
+- Only tested: that Load carries the work over and saves it, that the match is the closest, and that
+  loading the same trains again disturbs nothing.
 
 **Lines that share no station with those on the page are another railway.** No protected
 connection, journey or decision carries over, and the dialog says so before Load is pressed. The
 example's heading is cleared, but one that she wrote stays. One Undo brings everything back.
 
 - Proved: carrying work over to such lines leaves no protection, journey or decision, and carrying
-  it over to any others keeps every journey.
-- Only tested: the dialog, with its box that removes what doesn't fit, and the heading and Undo.
+  it over to any others keeps every journey. Removing what doesn't fit takes just those protections
+  that name a train which isn't there.
+- Only tested: the dialog and its box, which journeys that removes, and the heading and Undo.
+
+**A station's notice tells of every departure that has changed there,** and of no other.
+
+- Proved: each train that leaves at another time has a sentence under Earlier or Later, which begins
+  with its old time, its destination and its new time. Each that no longer leaves from there, or
+  newly does, has one under its own heading, with its time and destination.
+- Only tested: the rest of each sentence, changes further along the line, last trains, which lost
+  connections are told where, and that nothing untrue is said. Tests draw railways and choices, and
+  check that the exported sentences turn each station's old departures into the exported ones.
 
 **A notice says so if the next train doesn't call at the missed train's destination,** and then
 names the next that does, or says that no later one does. Only trains on the same line and in the
 same direction count, and only if they leave the full transfer time. The Transfers table and the
 selected train's connections say "Next train 23:45, not to Bay".
 
-- Proved: when a next train is chosen with no such warning, a train does leave at that time and call
-  at the missed train's destination.
-- Only tested: that it's the first that can be caught, which later train is named, and the words.
+- Proved: every train that's offered can be caught with the full transfer time. The next train is
+  the first that counts, and there's said to be none only if none does. It has a warning just when it
+  doesn't call at the destination, and the later train that's named is the first that does.
+- Only tested: which destination a missed train is known by, and the words.
 
-The chart, the remedies, the rest of the notices, Undo and saving are only tested. The proofs are
-about calls that return, and don't show that a search ends.
+The chart, the remedies, Undo and saving are only tested. That a train's times are in order is
+checked at run time, wherever it isn't proved. The proofs are about calls that return, and don't show
+that a search ends.
 
 ## Where the brief was silent
 
@@ -118,6 +157,9 @@ about calls that return, and don't show that a search ends.
 - Passengers change trains only at listed interchanges. A journey may begin or end with one walk.
 - A connection is listed if it's the first train that can be caught in its direction, and leaves
   within 15 minutes of the end of the walk.
+- On the feeder's own line, a train only counts as a connection, or as the next train, if it goes on
+  the same way to a stop that the feeder doesn't make.
+- A notice tells of a broken connection if it held in the old timetable, and is listed or protected.
 - Each direction has one track, which lines share where they have the same two neighboring
   stations. Trains may pass at any station. Where a train doesn't stop, its time is estimated from
   the distance, to the nearest minute.
@@ -133,8 +175,10 @@ about calls that return, and don't show that a search ends.
 
 ## The code
 
-site/src/rules has the rules, with no vars or views. desk.stet and selection.stet have the state,
-and chart/, side/, tables/ and dialogs/ have the views. The page tests are in site/src.
+site/src/rules has the rules, with no vars or views. There trip.stet, offers.stet and fallback.stet
+say what the searches are proved against, and drawn.tests draws railways for the tests. desk.stet and
+selection.stet have the state, and chart/, side/, tables/ and dialogs/ have the views. The page
+tests are in site/src.
 
 It uses Stet's look, data_table, code_view, gestures, undo, uploads, icons, dialog, tabs, toasts,
 tooltips and shortcuts. It leaves out these:
