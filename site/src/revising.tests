@@ -1,6 +1,7 @@
 // What a revised timetable does to a protected connection.
 import test_tabs { BrowserTab, css, role }
 import ./pages { open_with, rows, running_only, timetable }
+import ./rules/transfer { Link }
 
 with test_tabs
 
@@ -72,5 +73,25 @@ test "a protected train that goes from both timetables is flagged" {
   )
   revise(tab, new_trains, before: old_trains)
   expect shielded(tab) == ["07:10 from Ash → Unknown train (formerly B3)"]
+  expect tab.is_visible("1 flag to look at")
+}
+
+test "a protection doesn't pass to a train the other way when its line is listed backward" {
+  set_time_limit(120s)
+  red = "line,station,km\nRed,Ash,0\nRed,Hub,10"
+  to_elm = "B2,Blue,Bay,,07:12\nB2,Blue,Hub,,07:22\nB2,Blue,Elm,,07:27\n"
+  var work = running_only("R1 07:00, B1 07:15", "101 07:00, 201 07:15")
+  work.sources.lines = "{red}\nBlue,Elm,0\nBlue,Hub,5\nBlue,Mill,10\nBlue,Bay,15"
+  work.sources.before.add(to_elm)
+  work.sources.after.add(to_elm)
+  work.limits.protected = [Link { feeder: "old R1", alight: "Hub", onward: "old B1", board: "Hub" }]
+  tab = open_with(work)
+  tab.click("Load timetables")
+  tab.type("New timetable as CSV", timetable("101 07:03, 201 07:15") + to_elm)
+  tab.click(role(:tab, "Lines"))
+  tab.type("Lines as CSV", "{red}\nBlue,Bay,0\nBlue,Mill,5\nBlue,Hub,10\nBlue,Elm,15")
+  tab.click("Load")
+  tab.click("Transfers 1 broken")
+  expect shielded(tab) == ["07:13 from Ash → 07:15 to Bay"]
   expect tab.is_visible("1 flag to look at")
 }
