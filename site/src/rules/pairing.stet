@@ -16,6 +16,9 @@ pub fn Pair.overlaps(self, other: Pair) -> Bool { @before == other.before or @af
 pub fn difference(before: Train, after: Train) -> Int? {
   claim (result is not none) == can_pair(before, after)
 
+  // A train never stands for one that goes the other way, whichever Lines file each was read with.
+  claim if result is not none { share_a_ride(before, after) }
+
   // It's how far apart they are on average, and three minutes for each stop that only one makes.
   spec both = shared_stops(before, after)
   claim if result is some(seconds) {
@@ -48,6 +51,21 @@ pub spec fn can_pair(one: Train, other: Train) -> Bool {
     and one.is_outbound == other.is_outbound
     and shared_stops(one, other) >= 2
     and minutes_apart(one, other) <= 20 * 2 * shared_stops(one, other)
+}
+
+// A passenger could take either train from some station to another.
+pub spec fn share_a_ride(one: Train, other: Train) -> Bool {
+  any off, to in one.calls {
+    any from in one.calls[..off] {
+      from.stops and to.stops and has_ride(other, from.station, to.station)
+    }
+  }
+}
+
+spec fn has_ride(train: Train, from: Str, to: Str) -> Bool {
+  any off, call in train.calls {
+    call.stops and call.station == to and train.calls[..off].any(it => it.stops and it.station == from)
+  }
 }
 
 pub spec fn shared_stops(one: Train, other: Train) -> Int {

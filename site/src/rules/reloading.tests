@@ -1,9 +1,10 @@
 import ./clock
+import ./drawn { Railway }
 import ./flags { Limits }
 import ./helpers { at, plan_of, railway, running }
 import ./service { Choice, restored }
 import ./sources { Sources }
-import ./train { Train }
+import ./train { Call, Train }
 
 fn protecting(feeder: Str, onward: Str) -> Work {
   Work {
@@ -155,4 +156,39 @@ test "loading the same trains again disturbs no protection or decision" (
   var reloaded = copy work
   carry_over(edit reloaded, plan, plan)
   expect reloaded == work
+}
+
+// Ways to write the same railway and the same trains down differently.
+data Rewriting { is_x_backward: Bool, is_y_backward: Bool, is_y_first: Bool }
+
+fn line_rows(name: Str, places: [(Str, Int)], is_backward: Bool) -> Text {
+  listed = if is_backward { places.reversed().map(it => (it.0, 9 - it.1)) } else { places.list() }
+  listed.map(((station, km)) => "{name},{station},{km}\n").join("")
+}
+
+fn Rewriting.of(self, files: Sources) -> Sources {
+  x = line_rows("X", [("A", 0), ("East", 2), ("Hub", 5), ("B", 9)], @is_x_backward)
+  y = line_rows("Y", [("C", 0), ("Hub", 3), ("West", 4), ("D", 8)], @is_y_backward)
+  Sources { ..files, lines: "line,station,km\n{if @is_y_first { y + x } else { x + y }}" }
+}
+
+// The stops and times of each protected connection's trains, as they run.
+fn protected_trains(work: Work, plan: Plan) -> List<List<Call>?> {
+  trains = plan.with_choices(work.choices).trains()
+  work.limits.protected
+    .flat_map(link => [copy link.feeder, copy link.onward])
+    .map(id => trains.first_where(it => it.id == id)?.stops())
+}
+
+test "writing the same trains down differently disturbs no protection" (
+  drawn: Railway,
+  rewriting: Rewriting,
+) {
+  (from, to) = (drawn.sources().plan(), rewriting.of(drawn.sources()).plan())
+  var work = protecting("", "")
+  work.limits.protected =
+    from.services.map(it => Link { feeder: it.id, alight: "Hub", onward: it.id, board: "Hub" })
+  var loaded = copy work
+  carry_over(edit loaded, from, to)
+  expect protected_trains(loaded, to) == protected_trains(work, from)
 }
