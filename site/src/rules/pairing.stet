@@ -27,7 +27,7 @@ pub fn difference(before: Train, after: Train) -> Int? {
         + 180 * (before.calls.count(it => it.stops) + after.calls.count(it => it.stops) - 2 * both)
   }
 
-  if not before.runs_like(after) { return none }
+  if before.line != after.line { return none }
   var shared = 0, drift = 0
   for at, stop in before.calls {
     invariant shared == before.calls[..at].count(it => is_shared(it, after))
@@ -40,31 +40,59 @@ pub fn difference(before: Train, after: Train) -> Int? {
   }
 
   if shared < 2 or drift > 60 * pairing_window * shared { return none }
+  if not go_the_same_way(before, after) { return none }
   unshared = before.stops().size + after.stops().size - 2 * shared
   drift / shared + 60 * minutes_per_stop * unshared
+}
+
+// `is_outbound` won't do, since revised files may list a line from its other end.
+fn go_the_same_way(one: Train, other: Train) -> Bool {
+  claim result == share_a_ride(one, other)
+
+  // The first of the other train's calls that's one of this train's stops so far.
+  var on = other.calls.size
+  for at, stop in one.calls {
+    invariant every done in one.calls[..at] {
+      every position, it in other.calls {
+        if done.stops and it.stops and it.station == done.station { on <= position }
+      }
+    }
+
+    invariant every done in 0..at { not ends_a_ride(one, done, other) }
+
+    if not stop.stops { continue }
+    off = other.calls.find_last_where(it => it.stops and it.station == stop.station) else continue
+    if on < off { return true }
+    on = min(on, other.calls.find_where(it => it.stops and it.station == stop.station) else off)
+  }
+
+  false
 }
 
 // The rule itself, with its own numbers. Each shared stop has two times, an arrival and a
 // departure.
 pub spec fn can_pair(one: Train, other: Train) -> Bool {
   one.line == other.line
-    and one.is_outbound == other.is_outbound
+    and share_a_ride(one, other)
     and shared_stops(one, other) >= 2
     and minutes_apart(one, other) <= 20 * 2 * shared_stops(one, other)
 }
 
 // A passenger could take either train from some station to another.
 pub spec fn share_a_ride(one: Train, other: Train) -> Bool {
-  any off, to in one.calls {
-    any from in one.calls[..off] {
-      from.stops and to.stops and has_ride(other, from.station, to.station)
-    }
-  }
+  any off in 0..one.calls.size { ends_a_ride(one, off, other) }
+}
+
+spec fn ends_a_ride(one: Train, off: Int, other: Train) -> Bool {
+  to = one.calls.get(off) else return false
+  to.stops and one.calls[..off].any(it => it.stops and has_ride(other, it.station, to.station))
 }
 
 spec fn has_ride(train: Train, from: Str, to: Str) -> Bool {
   any off, call in train.calls {
-    call.stops and call.station == to and train.calls[..off].any(it => it.stops and it.station == from)
+    call.stops
+      and call.station == to
+      and train.calls[..off].any(it => it.stops and it.station == from)
   }
 }
 
