@@ -43,3 +43,31 @@ test "the next train that does get there is named" {
 test "a next train that gets there needs no warning" {
   expect told_at_ash(followed_by("B2 23:45")) == ["{missed} The next train that way is at 23:45."]
 }
+
+// On Blue, a train from Elm is two minutes later, and misses the 07:15 from Hub to Mill and Bay.
+fn told_on_one_line(was: Str, now: Str, later: Str) -> List<Text> {
+  var work = running_only("B1 07:15", "201 07:15")
+  work.sources.lines = "line,station,km\nBlue,Elm,0\nBlue,Hub,5\nBlue,Mill,10\nBlue,Bay,15"
+  work.sources.before.add(on_blue("F", "Elm 07:00, Hub 07:10{was}") + on_blue("L", later))
+  work.sources.after.add(on_blue("F", "Elm 07:02, Hub 07:12{now}") + on_blue("L", later))
+  tab = open_with(work)
+  tab.click("Notices")
+  tab.texts(css(".topic-connections li"))
+}
+
+fn on_blue(number: Str, stops: Str) -> Text {
+  stops.split(',').list().map(it => "{number},Blue,{it.trim().replace(" ", ",,")}\n").join("")
+}
+
+const missed_on_blue = "The 07:12 from Elm doesn't connect with the 07:15 to Bay at Hub."
+
+test "a later train is offered though the feeder now runs through to the same stops" {
+  expect told_on_one_line("", ", Mill 07:17, Bay 07:22", "Hub 07:45, Mill 07:50, Bay 07:55")
+    == ["{missed_on_blue} The next train that way is at 07:45."]
+}
+
+test "a later fast train is named, with the stop that a fast feeder's passengers change for" {
+  expect told_on_one_line(", Bay 07:18", ", Bay 07:20", "Hub 07:45, Bay 07:53") == [
+    "{missed_on_blue} The next train that way is at 07:45, but it doesn't call at Mill. No later one does.",
+  ]
+}
