@@ -1,6 +1,6 @@
 // Finds the connections that either timetable offers, and what the plan does to each.
 import ./clock { Minute }
-import ./fallback { Fallback, is_fallback, leads_elsewhere, named_times }
+import ./fallback { Fallback, is_fallback, leads_elsewhere, missed_train, named_times }
 import ./network { Network }
 import ./offers { are_offers, covers, is_offer, meets }
 import ./plan { Plan }
@@ -228,6 +228,17 @@ fn Index.fallback(self, link: Link, plan: Plan) -> Fallback {
     any train in @trains {
       train.departure_from(link.board) == time
         and Link { ..link, onward: train.id }.holds_in(@trains, @network)
+    }
+  }
+
+  // Nobody is told to wait, or that there's no later train, while one that they could catch leaves.
+  claim every train in @trains {
+    if missed_train(link, @trains, plan) is some(missed)
+        and train.runs_like(missed)
+        and train.id != link.feeder
+        and Link { ..link, onward: train.id }.holds_in(@trains, @network)
+        and train.departure_from(link.board) is some(leaves) {
+      named_times(result).any(time => time <= leaves)
     }
   }
 

@@ -57,7 +57,7 @@ pub spec fn is_fallback(fallback: Fallback, link: Link, trains: [Train], plan: P
 }
 
 // One that doesn't run still says which way its passengers were going.
-spec fn missed_train(link: Link, trains: [Train], plan: Plan) -> Train? {
+pub spec fn missed_train(link: Link, trains: [Train], plan: Plan) -> Train? {
   if trains.first_where(it => it.id == link.onward) is some(train) { return train }
   service = try plan.service(link.onward)
   service.latest()
