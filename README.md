@@ -157,8 +157,8 @@ that a search ends.
 - Passengers change trains only at listed interchanges. A journey may begin or end with one walk.
 - A connection is listed if it's the first train that can be caught in its direction, and leaves
   within 15 minutes of the end of the walk.
-- On the feeder's own line, a train only counts as a connection, or as the next train, if it goes on
-  the same way to a stop that the feeder doesn't make.
+- On the feeder's own line, a train only counts as a connection if it goes on the same way to a stop
+  that the feeder doesn't make. If it's missed, the next train has a warning for those stops too.
 - A notice tells of a broken connection if it held in the old timetable, and is listed or protected.
 - Each direction has one track, which lines share where they have the same two neighboring
   stations. Trains may pass at any station. Where a train doesn't stop, its time is estimated from

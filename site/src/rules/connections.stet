@@ -1,6 +1,8 @@
 // Finds the connections that either timetable offers, and what the plan does to each.
 import ./clock { Minute }
-import ./fallback { Fallback, is_fallback, leads_elsewhere, missed_train, named_times }
+import ./fallback {
+  Fallback, is_fallback, leads_elsewhere, missed_train, named_times, skipped_stop,
+}
 import ./network { Network }
 import ./offers { are_offers, covers, is_offer, meets }
 import ./plan { Plan }
@@ -255,16 +257,17 @@ fn Index.fallback(self, link: Link, plan: Plan) -> Fallback {
   walk = @network.transfer_time(link.alight, link.board) else return :unneeded
   missed = @train(link.onward) else (plan.service(link.onward) else return :unneeded).latest()
   next = @first_leaving(link.board, arrives + walk, train => {
-    train.runs_like(missed) and leads_elsewhere(feeder, train, link.board)
+    train.runs_like(missed) and train.id != feeder.id
   }) else return :stranded
 
-  (_, destination) = plan.billed_departure(link.onward, link.board) else return :train(next.time)
-  if @trains[next.train].arrival_at(destination) is not none { return :train(next.time) }
+  destination = plan.billed_departure(link.onward, link.board)?.1
+  skipped = skipped_stop(@trains[next.train], missed, destination, feeder, link.board)
+    else return :train(next.time)
   later = @first_leaving(link.board, next.time, train => {
-    train.runs_like(missed) and train.arrival_at(destination) is not none
+    train.runs_like(missed) and train.arrival_at(skipped) is not none
   })
 
-  :elsewhere(next.time, destination, later?.time)
+  :elsewhere(next.time, skipped, later?.time)
 }
 
 fn Index.first_leaving(self, station: Str, ready: Int, suits: fn(Train) -> Bool) -> Departure? {

@@ -90,6 +90,28 @@ test "on one line, a later train to the destination counts though the feeder goe
   expect compare(plan, [])[0].fallback == :elsewhere(at("07:30"), "C", at("07:45"))
 }
 
+// X1 runs through B, and now waits at Hub for longer than the change takes.
+fn fallback_on_one_line(later: [Text]) -> Fallback {
+  same = [running("X2", "Hub 07:15, B 07:20, C 07:25")].list()
+    + later.map(calls => running("X {calls}", calls))
+  plan = plan_of(
+    same + [running("X1", "A 07:00, Hub 07:10, (B) 07:14, C 07:18")],
+    same + [running("X9", "A 07:03, Hub 07:13/07:20, (B) 07:24, C 07:28")],
+  )
+
+  compare(plan, [])[0].fallback
+}
+
+test "on one line, the next train has a warning if it skips a stop that they were changing for" {
+  (fast, slow) = ("Hub 07:30, (B) 07:34, C 07:38", "Hub 07:45, B 07:50, C 07:55")
+  expect fallback_on_one_line([slow]) == :train(at("07:45"))
+  expect fallback_on_one_line([fast, slow]) == :elsewhere(at("07:30"), "B", at("07:45"))
+}
+
+test "nobody is told to change to the train that they came on" {
+  expect fallback_on_one_line([]) == :stranded
+}
+
 test "a train back along the same line is no connection, even to a stop that the feeder missed" {
   trains = [
     running("X1", "A 07:00, (B) 07:05, Hub 07:10"),

@@ -5,12 +5,12 @@ import ./train { Train }
 import ./transfer { Link }
 
 // What's left for passengers who miss a connection. None is needed if the feeder doesn't come.
-// The next train goes `elsewhere` if it doesn't call at the missed train's destination, and then
-// `later` is the first that does.
+// The next train goes `elsewhere` if it doesn't call at a stop that they want, and then `later` is
+// the first that does.
 pub type Fallback =
   | unneeded
   | train(Minute)
-  | elsewhere(time: Minute, destination: Text, later: Minute?)
+  | elsewhere(time: Minute, stop: Text, later: Minute?)
   | stranded
 
 // On one line, a change is only of use if it goes on to a stop that the feeder doesn't make.
@@ -21,6 +21,26 @@ pub fn leads_elsewhere(feeder: Train, onward: Train, board: Str) -> Bool {
   here = onward.calls.find_where(call => call.station == board) else return false
   feeder.runs_like(onward)
     and onward.calls[here + 1..].any(call => call.stops and feeder.stop_at(call.station) is none)
+}
+
+// The stop to warn that the next train doesn't make. It's the missed train's destination, or else,
+// on the feeder's own line, one that passengers had to change for.
+pub fn skipped_stop(
+  next: Train,
+  missed: Train,
+  destination: Text?,
+  feeder: Train,
+  board: Str,
+) -> Text? {
+  claim if result is some(stop) { next.arrival_at(stop) is none }
+  claim if destination is some(to) and next.arrival_at(to) is none { result == to }
+
+  if destination is some(to) and next.arrival_at(to) is none { return to }
+  if not feeder.runs_like(missed) { return none }
+  here = try missed.calls.find_where(call => call.station == board)
+  missed.calls[here + 1..].first_where(call => {
+    call.stops and feeder.stop_at(call.station) is none and next.arrival_at(call.station) is none
+  })?.station
 }
 
 pub spec fn named_times(fallback: Fallback) -> [Minute] {
@@ -37,7 +57,7 @@ pub spec fn is_fallback(fallback: Fallback, link: Link, trains: [Train], plan: P
   arrives = feeder.arrival_at(link.alight) else return fallback == :unneeded
   walk = plan.network.transfer_time(link.alight, link.board) else return fallback == :unneeded
   missed = missed_train(link, trains, plan) else return fallback == :unneeded
-  billed = plan.billed_departure(link.onward, link.board)
+  destination = plan.billed_departure(link.onward, link.board)?.1
   match fallback {
     :unneeded => false
     :stranded => every train in trains {
@@ -45,14 +65,12 @@ pub spec fn is_fallback(fallback: Fallback, link: Link, trains: [Train], plan: P
     }
     :train(time) => any train in trains {
       is_next(train, time, trains, feeder, missed, link.board, arrives + walk)
-        and if billed is some((_, to)) { train.arrival_at(to) is not none }
+        and skipped_stop(train, missed, destination, feeder, link.board) is none
     }
-    :elsewhere(time, to, later) => billed?.1 == to
-      and (any train in trains {
-        is_next(train, time, trains, feeder, missed, link.board, arrives + walk)
-          and train.arrival_at(to) is none
-      })
-      and is_first_to(to, later, trains, missed, link.board, time)
+    :elsewhere(time, to, later) => (any train in trains {
+      is_next(train, time, trains, feeder, missed, link.board, arrives + walk)
+        and skipped_stop(train, missed, destination, feeder, link.board) == to
+    }) and is_first_to(to, later, trains, missed, link.board, time)
   }
 }
 
@@ -63,14 +81,10 @@ pub spec fn missed_train(link: Link, trains: [Train], plan: Plan) -> Train? {
   service.latest()
 }
 
-// When a train leaves, if it's of use to the feeder's passengers and they're in time for it.
+// When another train leaves the missed train's way, if the feeder's passengers are in time for it.
 spec fn next_time(train: Train, feeder: Train, missed: Train, board: Str, ready: Int) -> Minute? {
   time = try train.departure_from(board)
-  if time >= ready and train.runs_like(missed) and leads_elsewhere(feeder, train, board) {
-    time
-  } else {
-    none
-  }
+  if time >= ready and train.runs_like(missed) and train.id != feeder.id { time } else { none }
 }
 
 spec fn is_next(

@@ -191,9 +191,9 @@ fn lost_connections(plan: Plan, transfers: [Connection], station: Str) -> List<I
   transfers.filter_map(connection => {
     advice = match connection.fallback {
       :train(time) => "The next train that way is at {marked(time)}."
-      :elsewhere(time, destination, later) => {
+      :elsewhere(time, stop, later) => {
         then = later.map(it => "The next that does is at {marked(it)}.") else "No later one does."
-        "The next train that way is at {marked(time)}, but it doesn't call at {destination}. {then}"
+        "The next train that way is at {marked(time)}, but it doesn't call at {stop}. {then}"
       }
       :stranded => "There is no later train that way."
       :unneeded => return none

@@ -101,8 +101,7 @@ pub fn outcome(connection: Connection) -> Text {
   if connection.fate != :broken { return state }
   match connection.fallback {
     :train(time) => "{state}. Next train {clock.marked(time)}"
-    :elsewhere(time, destination, _) =>
-      "{state}. Next train {clock.marked(time)}, not to {destination}"
+    :elsewhere(time, stop, _) => "{state}. Next train {clock.marked(time)}, not to {stop}"
     :stranded => "{state}. No later train"
     :unneeded => state
   }
