@@ -1,6 +1,7 @@
 import test_tabs { BrowserTab, css, open_tab, role }
 import ./pages { open_with, path, rows, small, timetable }
 import ./rules/export { Kind }
+import ./rules/sources { Source }
 import ./rules/work { Work }
 import ./sample/sample
 
@@ -95,6 +96,21 @@ test "a revised timetable keeps the decisions about trains that it leaves alone"
   tab.click("Load")
   expect tab.texts(css("td .badge")) == ["To review", "Accepted", "Accepted", "Accepted"]
   expect tab.is_visible("1 flag to look at")
+}
+
+test "a decision outlasts a draft that only renumbers its train, and a corrected distance" {
+  set_time_limit(120s)
+  tab = open_with(small)
+  tab.click("07:45 Hub to Bay")
+  tab.click("Leave it out")
+  tab.click("Load timetables")
+  match each(Source.after, Source.lines) {
+    :after => open_file(tab, "New timetable", small.sources.after.replace("204,", "206,"))
+    else => open_file(tab, "Lines", small.sources.lines.replace("Mill,5", "Mill,3"))
+  }
+
+  tab.click("Load")
+  expect tab.texts(css("td .badge")) == ["To review", "Left out", "To review", "To review"]
 }
 
 test "a shorter walk mends the connection" {
