@@ -159,17 +159,36 @@ test "loading the same trains again disturbs no protection or decision" (
 }
 
 // Ways to write the same railway and the same trains down differently.
-data Rewriting { is_x_backward: Bool, is_y_backward: Bool, is_y_first: Bool }
+data Rewriting {
+  is_x_backward: Bool,
+  is_y_backward: Bool,
+  is_y_first: Bool,
+  is_remeasured: Bool,
+  has_new_halt: Bool,
+  is_renumbered: Bool,
+}
 
 fn line_rows(name: Str, places: [(Str, Int)], is_backward: Bool) -> Text {
   listed = if is_backward { places.reversed().map(it => (it.0, 9 - it.1)) } else { places.list() }
   listed.map(((station, km)) => "{name},{station},{km}\n").join("")
 }
 
+fn Rewriting.numbered(self, timetable: Str) -> Text {
+  if @is_renumbered { timetable.trim().replace("\n", "\n9") } else { timetable }
+}
+
 fn Rewriting.of(self, files: Sources) -> Sources {
-  x = line_rows("X", [("A", 0), ("East", 2), ("Hub", 5), ("B", 9)], @is_x_backward)
-  y = line_rows("Y", [("C", 0), ("Hub", 3), ("West", 4), ("D", 8)], @is_y_backward)
-  Sources { ..files, lines: "line,station,km\n{if @is_y_first { y + x } else { x + y }}" }
+  hub = if @is_remeasured { 8 } else { 5 }
+  x = line_rows("X", [("A", 0), ("East", 2), ("Hub", hub), ("B", 9)], @is_x_backward)
+  var on_y: List<(Str, Int)> = [("C", 0), ("Hub", 3), ("West", 4), ("D", 8)]
+  if @has_new_halt { on_y.insert(1, ("Halt", 1)) }
+  y = line_rows("Y", on_y, @is_y_backward)
+  Sources {
+    ..files,
+    before: @numbered(files.before),
+    after: @numbered(files.after),
+    lines: "line,station,km\n{if @is_y_first { y + x } else { x + y }}",
+  }
 }
 
 // The stops and times of each protected connection's trains, as they run.
@@ -191,4 +210,20 @@ test "writing the same trains down differently disturbs no protection" (
   var loaded = copy work
   carry_over(edit loaded, from, to)
   expect protected_trains(loaded, to) == protected_trains(work, from)
+}
+
+// Only its number tells a train from a twin that has the same stops and times.
+test "writing the same trains down differently disturbs no decision, but a renumbered twin's" (
+  drawn: Railway,
+  rewriting: Rewriting,
+) {
+  (from, to) = (drawn.plan(), rewriting.of(drawn.sources()).plan())
+  var work = protecting("", "")
+  for service in from.services { work.choices[service.id] = service.choice else continue }
+  carry_over(edit work, from, to)
+  times = from.services.map(it => (it.before?.stops(), it.after?.stops()))
+  for at, service in to.with_choices(work.choices).services {
+    is_lost = rewriting.is_renumbered and times.count(it => it == times[at]) > 1
+    expect service.choice == if is_lost { none } else { from.services[at].choice }
+  }
 }
