@@ -107,8 +107,9 @@ into a neighbor's place may be taken for that neighbor.
 - Proved: carrying work over on the same railway loses no protection and makes none up. Each ends up
   naming the trains that stand for its own, and no new train that stands for another. It names a
   train that isn't there only if nothing stands for its own, and then it's flagged.
-- Proved: a decision is kept just when its old and new trains have the same stops and times under
-  the same id, and its nudge still fits the day. The minimum spacing is left alone.
+- Proved: a decision is kept just when its old and new trains have the same stops and times as
+  before, whatever their numbers, and its nudge still fits the day. If a twin has those stops and
+  times too, it goes by number. The minimum spacing is left alone.
 - Only tested: that Load carries the work over and saves it, that the match is the closest, and that
   loading the same trains again disturbs nothing.
 

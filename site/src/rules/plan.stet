@@ -262,32 +262,39 @@ pub spec fn allowed_choice(
 pub fn Plan.choices_for(self, next: Plan) -> Map<Text, Choice> {
   claim every id, choice in result {
     any service in @services {
-      service.id == id and service.choice == choice and still_stands(service, next)
+      service.choice == choice
+        and next.services.any(other => other.id == id and still_stands(service, other, self, next))
     }
   }
 
   claim every service in @services {
-    if still_stands(service, next) { result.has(service.id) }
+    every other in next.services {
+      if still_stands(service, other, self, next) { result.has(other.id) }
+    }
   }
 
   var kept = Map<Text, Choice>()
   for service in @services {
     choice = service.choice else continue
-    other = next.service(service.id) else continue
-    is_same =
-      service.before?.calls == other.before?.calls and service.after?.calls == other.after?.calls
-    if is_same and other.allows(choice, next.day_starts) { kept[service.id] = choice }
+    has_twin = @has_twins(service) or next.has_twins(service)
+    for other in next.services {
+      if not other.has_same_times(service) or (has_twin and other.id != service.id) { continue }
+      if other.allows(choice, next.day_starts) { kept[other.id] = choice }
+    }
   }
 
   kept
 }
 
-// The service has a choice that the next plan allows, and both its trains have the same calls
-// there.
-pub spec fn still_stands(service: Service, next: Plan) -> Bool {
+// Whether several services have this one's stops and times, so that only their ids tell them apart.
+fn Plan.has_twins(self, service: Service) -> Bool {
+  @services.count(it => it.has_same_times(service)) > 1
+}
+
+// The other service is this one in the next plan, and allows its choice.
+pub spec fn still_stands(service: Service, other: Service, from: Plan, next: Plan) -> Bool {
   choice = service.choice else return false
-  other = next.service(service.id) else return false
-  service.before?.calls == other.before?.calls
-    and service.after?.calls == other.after?.calls
+  other.has_same_times(service)
+    and (other.id == service.id or not (from.has_twins(service) or next.has_twins(service)))
     and (choice.nudge == 0 or can_run(other, choice, next.day_starts))
 }

@@ -52,6 +52,15 @@ pub fn Service.latest(self) -> read Train {
   @before else panic("a service has a train in one of the timetables")
 }
 
+// Numbers play no part in this, and nor do the estimated times at which a train runs through.
+pub fn Service.has_same_times(self, other: Service) -> Bool {
+  // Comparing the starts is much quicker than comparing the stops, and rules out nearly every
+  // train.
+  @latest().starts() == other.latest().starts()
+    and @before?.stops() == other.before?.stops()
+    and @after?.stops() == other.after?.stops()
+}
+
 // Until the planner decides, the new timetable stands.
 pub fn Service.standing_choice(self) -> Choice {
   claim result == (@choice else Choice { version: :after, nudge: 0 })
