@@ -11,7 +11,8 @@ const most_shown = 8
 pub view FlagList(flags: [Flag]) {
   if not flags.is_empty() {
     <ul class="flags" aria-label="Flags">
-      for at, flag in flags.first_items(most_shown) key at { <FlagCard flag={flag}/> }
+      // With keys of their own, a double press on one card doesn't reach the next as it moves up.
+      for flag in flags.first_items(most_shown) key flag { <FlagCard flag={flag}/> }
     </ul>
     if flags.size > most_shown {
       <p class="muted">

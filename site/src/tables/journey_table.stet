@@ -11,7 +11,8 @@ import ./route { Change, Route, StationOptions }
 
 pub live compared = journeys.compare(desk.plan, desk.work.journeys)
 
-data Row { position: Int, journey: Text, ready: Text, before: Text, now: Text }
+// `listed` is the journey as it's saved.
+data Row { position: Int, listed: Journey, journey: Text, ready: Text, before: Text, now: Text }
 Row is fields.Fields
 
 pub view JourneyTable() {
@@ -26,7 +27,7 @@ pub view JourneyTable() {
   ]
 
   live rows = List.filled_by(@compared.size, at => row_for(at, @compared[at]))
-  live table = data_table.table(@rows, row => "{row.position}", @columns)
+  live table = data_table.table(@rows, row => id_of(row.listed), @columns)
 
   <data_table.Table
     table={@table}
@@ -45,7 +46,7 @@ pub view JourneyTable() {
         "actions" => <IconButton
           label="Remove {row.journey} at {row.ready}"
           icon={icons.trash_2}
-          on.click={remove(row.position)}
+          on.click={remove(row.listed)}
         />
         else => "{@table.cell_text(row, field)}"
       }
@@ -58,6 +59,7 @@ pub view JourneyTable() {
 fn row_for(position: Int, comparison: Comparison) -> Row {
   Row {
     position,
+    listed: desk.work.journeys[position],
     journey: "{comparison.journey.from} to {comparison.journey.to}",
     ready: clock.marked(comparison.journey.time),
     before: wording.time_or_none(comparison.before?.arrives),
@@ -65,8 +67,10 @@ fn row_for(position: Int, comparison: Comparison) -> Row {
   }
 }
 
-fn remove(position: Int) {
-  journey = copy desk.work.journeys[position]
+// With ids of their own, a double press on one row doesn't reach the next as it moves up.
+fn id_of(journey: Journey) -> Text { "{journey.from}\n{journey.to}\n{journey.time}" }
+
+fn remove(journey: Journey) {
   desk.change(it => it.journeys.retain(other => other != journey))
 }
 
