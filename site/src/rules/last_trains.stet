@@ -15,6 +15,9 @@ pub fn last_ways(trains: [Train], network: Network, from: Str) -> Map<Text, Last
   // No trip by train leaves later, or gets to a station that's left out.
   claim finds_all_from(trains, network, from, 0, result)
 
+  // The searches grow with the stations that are reached, and not with the trains in the day.
+  tested claim earliest_arrivals.calls.size <= 80 * (result.size + 1)
+
   reachable = earliest_arrivals(trains, network, Start { station: from, time: 0 })
   times = leaving_times(trains, network, from)
   var found = Map<Text, LastWay>()

@@ -40,3 +40,15 @@ test "the last trains agree with trying every minute" (runs: List<Run>) {
       == times.last_where(it => plain_arrival(trains, "West", to, it) is not none)
   }
 }
+
+// A train from A to B every two minutes, from 05:00 to 24:58.
+fn all_day() -> List<Train> { List.filled_by(600, at => leaving_a("B", 300 + 2 * at)) }
+
+fn leaving_a(to: Str, time: Int) -> Train {
+  running("X{to}{time}", "A {clock.running(time)}, {to} {clock.running(time + 5)}")
+}
+
+// The tested claim of `last_ways` counts the searches.
+test "a station that's only served in the morning doesn't cost a search for each later train" {
+  expect last(all_day() + [leaving_a("C", 390)], "A", "C") == "06:30 to 06:35"
+}
