@@ -5,6 +5,9 @@ import ./search { Way, earliest_arrivals }
 import ./train { Call, Train }
 import ./trip { Ride, Start, gets_to, is_trip }
 
+// In minutes. A shorter stride would seldom pass enough trains to repay its own search.
+const first_stride = 15
+
 // A way with no rides is a walk, which can be made at any time.
 pub data LastWay { leaves: Minute, way: Way }
 
@@ -21,27 +24,60 @@ pub fn last_ways(trains: [Train], network: Network, from: Str) -> Map<Text, Last
   reachable = earliest_arrivals(trains, network, Start { station: from, time: 0 })
   times = leaving_times(trains, network, from)
   var found = Map<Text, LastWay>()
+  var leaves = 2 * day
   proof nothing_leaves_after_the_day(trains, network, from, found)
-  for leaves in reverse 0..2 * day {
+  while leaves > 0 {
     // Going back from the end of the day, the first way that's found to a station is its last.
-    invariant are_real(trains, network, from, leaves, found)
+    invariant 0 <= leaves <= 2 * day and are_real(trains, network, from, leaves, found)
 
     // No later time has been missed.
     invariant finds_all_from(trains, network, from, leaves, found)
 
+    leaves -= 1
     if not times.has(leaves) {
       proof can_wait_a_minute(trains, network, from, leaves, times, found)
       continue
     }
 
+    known = found.size
     add_ways(trains, network, from, leaves, edit found)
     if reachable.all((station, _) => found.has(station)) {
-      proof has_found_all(trains, network, from, leaves, found)
+      proof has_found_all(trains, network, from, 0, leaves, found)
       break
     }
+
+    if found.size == known { leaves = skip_back(trains, network, from, leaves, found) }
   }
 
   found
+}
+
+// Goes back in ever longer strides, for as long as leaving earlier gets nowhere new. Otherwise a
+// station that's only served in the morning would cost a search for every later train.
+fn skip_back(
+  trains: [Train],
+  network: Network,
+  from: Str,
+  leaves: Minute,
+  found: Map<Text, LastWay>,
+) -> Minute {
+  proved require are_real(trains, network, from, leaves, found)
+  proved require finds_all_from(trains, network, from, leaves, found)
+  claim result <= leaves and finds_all_from(trains, network, from, result, found)
+
+  var skipped = leaves, stride = first_stride
+  while skipped >= stride {
+    invariant stride > 0 and skipped <= leaves
+    invariant finds_all_from(trains, network, from, skipped, found)
+
+    ways = earliest_arrivals(trains, network, Start { station: from, time: skipped - stride })
+    if not ways.all((station, _) => found.has(station)) { break }
+    skipped -= stride
+    stride *= 2
+    proof has_found_all(trains, network, from, skipped, leaves, found)
+  }
+
+  skipped
 }
 
 // Adds the stations that can be reached by leaving at this time, but at no later one.
@@ -177,26 +213,29 @@ proof fn can_wait_a_minute(
   }
 }
 
-// A station that can be reached at all can be reached by leaving at the very start of the day.
+// A station that can be reached by leaving after `earliest` can be reached by leaving then.
 proof fn has_found_all(
   trains: [Train],
   network: Network,
   from: Str,
+  earliest: Minute,
   leaves: Minute,
   found: Map<Text, LastWay>,
 ) {
   require every rides: List<Ride>, to: Text, time: Int {
-    if gets_to(trains, network, Start { station: from, time: 0 }, rides, to, time) { found.has(to) }
+    if gets_to(trains, network, Start { station: from, time: earliest }, rides, to, time) {
+      found.has(to)
+    }
   }
 
   require are_real(trains, network, from, leaves, found)
     and finds_all_from(trains, network, from, leaves, found)
-  claim finds_all_from(trains, network, from, 0, found)
+  claim finds_all_from(trains, network, from, earliest, found)
 
-  spec first = Start { station: from, time: 0 }
+  spec first = Start { station: from, time: earliest }
   prove every start: Start, rides: List<Ride>, to: Text, time: Int {
     if start.station == from
-        and start.time >= 0
+        and start.time >= earliest
         and rides.size > 0
         and gets_to(trains, network, start, rides, to, time) {
       gets_to(trains, network, first, rides, to, time)

@@ -52,3 +52,9 @@ fn leaving_a(to: Str, time: Int) -> Train {
 test "a station that's only served in the morning doesn't cost a search for each later train" {
   expect last(all_day() + [leaving_a("C", 390)], "A", "C") == "06:30 to 06:35"
 }
+
+test "striding back passes no last train" {
+  (c, d) = (each(180, 301, 777), each(778, 1483, 1600))
+  found = last_ways(all_day() + [leaving_a("C", c), leaving_a("D", d)], railway, "A")
+  expect ["B", "C", "D"].filter_map(to => found.get(to)?.leaves) == [1498, c, d]
+}
