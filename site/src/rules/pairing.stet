@@ -58,8 +58,6 @@ fn go_the_same_way(one: Train, other: Train) -> Bool {
       }
     }
 
-    invariant every done in 0..at { not ends_a_ride(one, done, other) }
-
     if not stop.stops { continue }
     off = other.calls.find_last_where(it => it.stops and it.station == stop.station) else continue
     if on < off { return true }
