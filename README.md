@@ -13,6 +13,31 @@ experimental, and has only been tried in Chromium.
     stet prove
     stet release        # writes the site to site/dist
 
+## Open questions for the owner
+
+The brief doesn't settle these. Each says what the page does today.
+
+1. **Should a protection cover where its train goes?** If the protected 23:20 to Bay now ends at
+   Mill, the change of trains still holds, so nothing is flagged. Only the tables and notices show it.
+2. **Should a second train in one direction be a connection?** Only the first is listed. If the 23:15
+   ends at Mill, the 23:20 to Bay can't be protected, and withdrawing it breaks no listed transfer.
+   Nor can a change from a slow train to a fast one on the same line be protected.
+3. **Should a notice's advice look further?** It says "There is no later train that way" even if
+   another line has one to the same place. After a change of line, it doesn't warn that the next
+   train skips a stop short of the destination.
+4. **Should the spacing cover more?** It doesn't flag trains that meet head-on on a single track, an
+   express line whose list leaves out the stations that it runs through, or an 02:59 and an 03:00.
+5. **Should a load ask before it moves a protection?** If the protected 07:15 is dropped and an 07:34
+   is added, the protection goes to the 07:34 without a word. Renaming a line flags every protection
+   on it as gone.
+6. **Should the planner be able to correct a pair?** If half-hourly trains all move 18 minutes later,
+   each is paired as 12 minutes earlier, with one withdrawn and one added. At 15 minutes, the order of
+   the files' rows decides.
+7. **Should a last train home have a longest wait?** One that waits 16 hours for its connection
+   counts, so a notice may say "leave by 07:30" for a train after midnight.
+8. **Should Load warn that another tab has loaded files?** A dialog that was already open still has
+   the earlier files, and Load puts them back. Only that tab's Undo then has the other's work.
+
 ## Using it
 
 It opens with an example railway that has three things wrong with it.
@@ -85,9 +110,9 @@ and exported as 24:25.
 
 **Trains are paired by stops and times, and never by number.**
 
-- Proved: two trains can pair just when they share a line, a direction and at least two stops, and
-  are at most 20 minutes apart at those on average. Their closeness is that average, plus three
-  minutes for each stop that only one makes, and renumbering them doesn't change it.
+- Proved: two trains can pair just when they share a line, make at least two stops in the same order,
+  and are at most 20 minutes apart on average at the stops that they share. Their closeness is that
+  average, plus three minutes for each stop that only one makes, and renumbering doesn't change it.
 - Proved: no train has two partners. Two trains that could pair are kept apart only if one of them
   has a partner that's as close.
 - Only tested: that a tie goes to the first in the file, whatever its number.
@@ -111,7 +136,7 @@ into a neighbor's place may be taken for that neighbor.
   before, whatever their numbers, and its nudge still fits the day. If a twin has those stops and
   times too, it goes by number. The minimum spacing is left alone.
 - Only tested: that Load carries the work over and saves it, that the match is the closest, and that
-  loading the same trains again disturbs nothing.
+  loading the same trains again disturbs nothing, even with a line remeasured or listed backward.
 
 **Lines that share no station with those on the page are another railway.** No protected
 connection, journey or decision carries over, and the dialog says so before Load is pressed. The
@@ -133,13 +158,15 @@ example's heading is cleared, but one that she wrote stays. One Undo brings ever
 
 **A notice says so if the next train doesn't call at the missed train's destination,** and then
 names the next that does, or says that no later one does. Only trains on the same line and in the
-same direction count, and only if they leave the full transfer time. The Transfers table and the
-selected train's connections say "Next train 23:45, not to Bay".
+same direction count, and only if they leave the full transfer time. The feeder itself doesn't. The
+Transfers table and the selected train's connections say "Next train 23:45, not to Bay".
 
 - Proved: every train that's offered can be caught with the full transfer time. The next train is
-  the first that counts, and there's said to be none only if none does. It has a warning just when it
-  doesn't call at the destination, and the later train that's named is the first that does.
-- Only tested: which destination a missed train is known by, and the words.
+  the first that counts, and there's said to be none only if none does. It has a warning if it
+  doesn't call at the destination. A warning is always true, and the later train that's named is the
+  first that does call there.
+- Only tested: which destination a missed train is known by, which other stops get a warning on the
+  feeder's own line, and the words.
 
 The chart, the remedies, Undo and saving are only tested. That a train's times are in order is
 checked at run time, wherever it isn't proved. The proofs are about calls that return, and don't show
@@ -172,7 +199,8 @@ that a search ends.
 - If the saved files can't be read, there are no stations or trains to compare. The next files then
   count as the same railway, and protections go by number.
 - The minimum spacing stays as it's set, even for another railway.
-- A file may be up to 1 MB. With 1,000 trains, a nudge took about a quarter of a second.
+- A file may be up to 1 MB. With 1,000 trains, a nudge took about a quarter of a second. With
+  2,000, exporting the notices took 6 to 12 seconds.
 
 ## The code
 
