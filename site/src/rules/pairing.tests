@@ -67,3 +67,10 @@ test "of two that are as close, the first in the file is the partner, whatever i
   after = [running(first, "A 07:05, B 07:15"), running(second, "A 06:55, B 07:05")]
   expect paired_numbers([running("X1", "A 07:00, B 07:10")], after) == ["X1={first}"]
 }
+
+// A crowded line has this many possible pairs. Checking each against every pair that's been chosen
+// would run past the limit on a test's steps.
+test "choosing among many possible pairs takes about a step for each" {
+  possible = List.filled_by(400_000, at => Pair { before: at / 2, after: at, difference: at % 2 })
+  expect closest_first(possible) == possible.filter(it => it.difference == 0)
+}
