@@ -10,7 +10,9 @@ const minutes_per_stop = 3
 // `before` and `after` are positions in the old and the new timetable.
 pub data Pair { before: Int, after: Int, difference: Int }
 
-pub fn Pair.overlaps(self, other: Pair) -> Bool { @before == other.before or @after == other.after }
+pub spec fn Pair.overlaps(self, other: Pair) -> Bool {
+  @before == other.before or @after == other.after
+}
 
 // How unlike two trains are, in seconds. It's none if one can't stand for the other.
 pub fn difference(before: Train, after: Train) -> Int? {
@@ -200,16 +202,23 @@ fn closest_first(possible: [Pair]) -> List<Pair> {
     }
   }
 
-  var chosen = List<Pair>()
+  var chosen = List<Pair>(), befores = Set<Int>(), afters = Set<Int>()
   sorted = possible.sorted_by(it => it.difference)
   for at, pair in sorted {
     invariant every other in chosen { sorted[..at].has(other) }
+    invariant every position: Int {
+      befores.has(position) == chosen.any(it => it.before == position)
+        and afters.has(position) == chosen.any(it => it.after == position)
+    }
 
     invariant every done in sorted[..at] {
       any other in chosen { other.overlaps(done) and other.difference <= done.difference }
     }
 
-    if not chosen.any(other => other.overlaps(pair)) { chosen.push(pair) }
+    if befores.has(pair.before) or afters.has(pair.after) { continue }
+    befores.add(pair.before)
+    afters.add(pair.after)
+    chosen.push(pair)
   }
 
   chosen
