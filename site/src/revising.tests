@@ -1,5 +1,6 @@
 // What a revised timetable does to a protected connection.
-import test_tabs { BrowserTab, css, role }
+import json
+import test_tabs { BrowserTab, css, open_blank_tab, role }
 import ./pages { open_with, rows, running_only, timetable }
 import ./rules/transfer { Link }
 
@@ -94,4 +95,45 @@ test "a protection doesn't pass to a train the other way when its line is listed
   tab.click("Transfers 1 broken")
   expect shielded(tab) == ["07:13 from Ash → 07:15 to Bay"]
   expect tab.is_visible("1 flag to look at")
+}
+
+const cut_short = "23:10 from Ash → 23:15 to Mill no longer calls at Bay."
+const first_draft = "101 23:00, 201 06:00, 203 23:15"
+const shorter_draft = "101 23:00, 201 06:00, 207 23:15 Mill"
+
+test "a protection keeps its destination through every load" {
+  set_time_limit(120s)
+  tab = protecting("23:10 from Ash → 23:15 to Bay", "R1 23:00, B1 06:00", first_draft)
+  revise(tab, shorter_draft)
+  expect tab.texts(css(".flags p")) == [cut_short]
+  tab.reload()
+  expect tab.texts(css(".flags p")) == [cut_short]
+  revise(tab, shorter_draft.replace("207", "209"))
+  expect tab.texts(css(".flags p")) == [cut_short]
+  revise(tab, first_draft)
+  expect tab.is_visible("Every protected connection holds, and no two trains are too close.")
+}
+
+// Opens work that was saved before protections had destinations.
+fn saved_with_no_destination(onward: Str, before: Str, after: Str) -> BrowserTab {
+  link = json.fill(`{"feeder":"old R1","alight":"Hub","onward":?,"board":"Hub"}`, onward)
+  work = json.encode(running_only(before, after))
+  tab = open_blank_tab()
+  tab.store(:local, "work", work.replace(`"protected":[]`, "\"protected\":[{link}]"))
+  tab.visit("/")
+  tab
+}
+
+test "a protection that's already saved gets its old train's destination" {
+  tab = saved_with_no_destination("old B1", "R1 23:00, B1 23:15", "101 23:00, 201 23:15 Mill")
+  expect tab.texts(css(".flags p")) == [cut_short] and tab.is_disabled("Undo")
+}
+
+test "a saved protection of an added train gets its destination before the next load" {
+  set_time_limit(120s)
+  tab = saved_with_no_destination("new 203", "R1 23:00, B1 06:00", first_draft)
+  expect tab.is_visible("Every protected connection holds, and no two trains are too close.")
+  revise(tab, shorter_draft)
+  tab.reload()
+  expect tab.texts(css(".flags p")) == [cut_short]
 }
