@@ -1,6 +1,7 @@
 // What has to be pointed out before a plan is exported.
 import json { Json }
 import ./network { Network }
+import ./plan { Plan }
 import ./spacing { Clash, Spacing, keep_apart }
 import ./train { Train }
 import ./transfer { Link }
@@ -96,5 +97,14 @@ pub proof fn no_flags_means_safe(trains: [Train], network: Network, limits: Limi
   claim every link in limits.protected { link.holds_in(trains, network) }
   claim every j, other in trains {
     every one in trains[..j] { keep_apart(one, other, limits.spacing) }
+  }
+}
+
+// Nor can the passengers of a protected connection be left short of where their old train went.
+pub proof fn no_flags_means_they_arrive(plan: Plan, limits: Limits, link: Link, was: Train) {
+  require limits.protected.has(link) and raised(plan.trains(), plan.network, limits).is_empty()
+  require plan.service(link.onward)?.before == was and was.departure_from(link.board) is not none
+  claim any train in plan.trains() {
+    train.id == link.onward and train.arrival_at(was.terminus().station) is not none
   }
 }
