@@ -17,8 +17,6 @@ experimental, and has only been tried in Chromium.
 
 The brief doesn't settle these. Each says what the page does today.
 
-1. **Should a protection cover where its train goes?** If the protected 23:20 to Bay now ends at
-   Mill, the change of trains still holds, so nothing is flagged. Only the tables and notices show it.
 2. **Should a second train in one direction be a connection?** Only the first is listed. If the 23:15
    ends at Mill, the 23:20 to Bay can't be protected, and withdrawing it breaks no listed transfer.
    Nor can a change from a slow train to a fast one on the same line be protected.
@@ -54,6 +52,7 @@ It opens with an example railway that has three things wrong with it.
    row of colored minutes shows what each nudge would do. Press `?` for the keys.
 3. **Protect** the connections that matter, with the shield beside each. A flag offers a remedy if
    restoring either train, or nudging it by up to ten minutes, clears it without raising another.
+   If the train is cut short, **Protect as far as** makes its present last stop the destination.
 4. **Journeys** and **Last trains** compare the old timetable with the plan as it stands.
 5. **Export** gives posters, the notices as text, the timetable, and the list of pairs.
 
@@ -95,10 +94,23 @@ and exported as 24:25.
 - Only tested: that each file is read as the right timetable, that a click, key or drag saves the
   right choice, and that the page applies the saved choices before it checks or exports.
 
+**A connection has a destination.** It's the last stop of its old onward train if that leaves from
+the interchange, and otherwise its last stop in the plan. If the change can be made but the train
+doesn't go on to call there, the connection is "Cut short". Other stops aren't covered. A protection
+keeps the destination that it had when it was set, and one that was saved with none gets it when
+the page opens.
+
+- Proved: a protection that has no destination is given that one, if its train leaves from the
+  interchange, and following it through a load doesn't change one that it has. A connection that can
+  be made is called cut short just when its train doesn't go on to its destination.
+- Only tested: that the shield and the opening of saved work give a protection its destination, and
+  what **Protect as far as** does.
+
 **A choice that breaks a protected connection or the minimum spacing is flagged before export.**
 
-- Proved: a connection is flagged just when it's protected and doesn't hold, and two trains just
-  when they're too close at either end of a shared stretch, or swap order along it.
+- Proved: a connection is flagged just when it's protected, and either its change can't be made or
+  its train doesn't go on to its destination. Two trains are flagged just when they're too close at
+  either end of a shared stretch, or swap order along it.
 - Proved: the page downloads nothing but documents that got past one check, which passes just when
   every flag of the plan it's given is marked as seen. The file's name begins with `draft-` just
   when there's a flag, and the notices as text then begin by saying so.
@@ -187,6 +199,9 @@ that a search ends.
   within 15 minutes of the end of the walk.
 - On the feeder's own line, a train only counts as a connection if it goes on the same way to a stop
   that the feeder doesn't make. If it's missed, the next train has a warning for those stops too.
+- A saved protection whose added train is left out gets that train's last stop. If its train doesn't
+  pass the interchange at all, it gets its destination from the first files in which it does.
+- The count on the Transfers tab is of broken connections, and leaves out those that are cut short.
 - A notice tells of a broken connection if it held in the old timetable, and is listed or protected.
 - Each direction has one track, which lines share where they have the same two neighboring
   stations. Trains may pass at any station. Where a train doesn't stop, its time is estimated from

@@ -6,15 +6,18 @@ import ./rules/connections
 import ./rules/flags
 import ./rules/network { Network }
 import ./rules/plan { Plan }
+import ./rules/protection { Protection }
 import ./rules/service { Choice, accepted }
 import ./rules/sources { Sources }
 import ./rules/transfer { Link }
 import ./rules/wording
-import ./rules/work { Work }
+import ./rules/work { Work, read_saved }
 import ./sample/sample
 
 // Undo would erase what another tab has done, so that ends the history.
-live saved = storage.slot("work", sample.example(), on.outside_change: @history.clear())
+live saved =
+  storage.slot("work", sample.example(), from_text: read_saved, on.outside_change: @history.clear())
+
 pub var history = undo.History<Work>.new(max_steps: 200)
 
 pub live work = @saved.value
@@ -87,14 +90,23 @@ pub fn accept_the_rest() {
   })
 }
 
-pub fn is_protected(link: Link) -> Bool { @work.limits.protected.has(link) }
+pub fn is_protected(link: Link) -> Bool { @work.limits.protected.any(it => it.link() == link) }
 
 pub fn set_protected(link: Link, is_on: Bool) {
+  added = Protection(link, none).with_destination(@loaded)
   change(it => {
-    if is_on {
-      it.limits.protected.push_unique(link)
-    } else {
-      it.limits.protected.retain(other => other != link)
+    if not is_on {
+      it.limits.protected.retain(other => other.link() != link)
+    } else if it.limits.protected.all(other => other.link() != link) {
+      it.limits.protected.push(added)
+    }
+  })
+}
+
+pub fn protect_as_far_as(link: Link, stop: Str) {
+  change(it => {
+    for edit other in it.limits.protected {
+      if other.link() == link { other.destination = stop }
     }
   })
 }

@@ -1,9 +1,8 @@
 import json
 import test_tabs { css, open_tab }
-import ./pages { open_with, running_only, small }
+import ./pages { open_with, running_only, small, to_bay }
 import ./rules/export { Kind }
 import ./rules/flags { Limits }
-import ./rules/transfer { Link }
 import ./rules/work { Work }
 
 with test_tabs
@@ -78,9 +77,8 @@ test "the example's remedies clear all its flags" {
 
 // The old wait was too long for a connection, so only its protection gets this one listed.
 test "an exported notice says all that the one on the page does" {
-  link = Link { feeder: "old R1", alight: "Hub", onward: "old B1", board: "Hub" }
   work = running_only("R1 07:00, B1 07:30", "101 07:00, 201 07:13")
-  tab = open_with(Work { ..work, limits: Limits { protected: [link] } })
+  tab = open_with(Work { ..work, limits: Limits { protected: [to_bay("old R1", "old B1")] } })
   tab.click("Notices")
   shown = tab.texts(css(".poster li"))
   expect shown.has(

@@ -1,7 +1,6 @@
 import test_tabs { css }
-import ./pages { open_with, pick, small }
+import ./pages { open_with, pick, small, to_bay }
 import ./rules/flags { Limits }
-import ./rules/transfer { Link }
 import ./rules/work { Work }
 
 with test_tabs
@@ -66,8 +65,7 @@ test "a nudge into the train ahead is flagged, by the spacing that's set" {
 }
 
 test "a protected connection whose train is in neither timetable is flagged until it's let go" {
-  link = Link { feeder: "old R1", alight: "Hub", onward: "old B9", board: "Hub" }
-  tab = open_with(Work { ..small, limits: Limits { protected: [link] } })
+  tab = open_with(Work { ..small, limits: Limits { protected: [to_bay("old R1", "old B9")] } })
   expect tab.texts(css(".flags p"))
     == ["07:13 from Ash → Unknown train (old B9) can no longer be made."]
   tab.click("Stop protecting")

@@ -4,6 +4,7 @@ import ./pages { open_with }
 import ./rules/clock
 import ./rules/flags { Limits }
 import ./rules/journeys { Journey }
+import ./rules/protection { Protection }
 import ./rules/sources { Sources }
 import ./rules/transfer { Link }
 import ./rules/work { Work }
@@ -69,7 +70,7 @@ test "a thousand changed trains can be reviewed and exported" with test_tabs {
 test "a protection is followed among a thousand revised trains" with test_tabs {
   set_time_limit(5m)
   link = Link { feeder: "old A0", alight: "Central", onward: "old A402", board: "Central" }
-  tab = open_with(Work { ..large(), limits: Limits { protected: [link] } })
+  tab = open_with(Work { ..large(), limits: Limits { protected: [Protection(link, "Stop 2.14")] } })
   tab.click("Load timetables")
   tab.add_file("revised.csv", "text/csv", timetable("C", _ => 2).bytes)
   tab.drop_files(css(".source"), ["revised.csv"])

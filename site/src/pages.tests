@@ -5,6 +5,7 @@ import ./rules/clock
 import ./rules/flags { Limits }
 import ./rules/helpers { at }
 import ./rules/journeys { Journey }
+import ./rules/protection { Protection }
 import ./rules/sources { Sources }
 import ./rules/transfer { Link }
 import ./rules/work { Work }
@@ -56,13 +57,15 @@ pub const small = Work {
       203,Blue,Bay,00:19,
       """,
   },
-  limits: Limits {
-    protected: [Link { feeder: "old R3", alight: "Hub", onward: "old B3", board: "Hub" }],
-  },
+  limits: Limits { protected: [to_bay("old R3", "old B3")] },
   journeys: [
     Journey { from: "Ash", to: "Bay", time: 415 },
     Journey { from: "Hub", to: "Mill", time: 9 },
   ],
+}
+
+pub fn to_bay(feeder: Str, onward: Str) -> Protection {
+  Protection(Link { feeder, alight: "Hub", onward, board: "Hub" }, "Bay")
 }
 
 pub fn open_with(work: Work) -> BrowserTab {

@@ -29,7 +29,7 @@ pub view StatusBadge(status: Status) {
 pub view FateBadge(fate: Fate) {
   <span
     class="badge"
-    class.danger={fate == :broken}
+    class.danger={fate is :broken | :cut_short}
     class.warning={fate == :stretched}
     class.success={fate == :gained}
   >

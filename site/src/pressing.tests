@@ -1,19 +1,15 @@
 // A row that goes at a press leaves the next row's button under the pointer.
 import json
 import test_tabs { BrowserTab, css }
-import ./pages { open_with, rows, small }
+import ./pages { open_with, rows, small, to_bay }
 import ./rules/flags { Limits }
-import ./rules/transfer { Link }
 import ./rules/work { Work }
 
 with test_tabs
 
 // Three protected connections to trains that are in neither timetable.
 fn with_gone_trains() -> Work {
-  protected = [1, 2, 3].map(it => {
-    Link { feeder: "old R{it}", alight: "Hub", onward: "formerly {it}", board: "Hub" }
-  })
-
+  protected = [1, 2, 3].map(it => to_bay("old R{it}", "formerly {it}"))
   Work { ..small, limits: Limits { protected } }
 }
 
@@ -40,9 +36,7 @@ fn show(tab: BrowserTab, table: Str) {
 test "one Undo takes back a double click on any row's button" {
   set_time_limit(5m)
   var work = with_gone_trains()
-  for onward in ["formerly 4", "old B1"] {
-    work.limits.protected.push(Link { feeder: "old R1", alight: "Hub", onward, board: "Hub" })
-  }
+  for onward in ["formerly 4", "old B1"] { work.limits.protected.push(to_bay("old R1", onward)) }
 
   tab = open_with(work)
   tab.resize(1400, 2400)

@@ -1,8 +1,7 @@
 // What a revised timetable does to a protected connection.
 import json
 import test_tabs { BrowserTab, css, open_blank_tab, role }
-import ./pages { open_with, rows, running_only, timetable }
-import ./rules/transfer { Link }
+import ./pages { open_with, rows, running_only, timetable, to_bay }
 
 with test_tabs
 
@@ -85,7 +84,7 @@ test "a protection doesn't pass to a train the other way when its line is listed
   work.sources.lines = "{red}\nBlue,Elm,0\nBlue,Hub,5\nBlue,Mill,10\nBlue,Bay,15"
   work.sources.before.add(to_elm)
   work.sources.after.add(to_elm)
-  work.limits.protected = [Link { feeder: "old R1", alight: "Hub", onward: "old B1", board: "Hub" }]
+  work.limits.protected = [to_bay("old R1", "old B1")]
   tab = open_with(work)
   tab.click("Load timetables")
   tab.type("New timetable as CSV", timetable("101 07:03, 201 07:15") + to_elm)

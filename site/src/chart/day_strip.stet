@@ -59,8 +59,8 @@ pub view DayStrip() {
 fn time_of(flag: Flag) -> Int? {
   match flag {
     :too_close(clash) => clash.time
-    :broken(link) => {
-      connection = try desk.transfers.first_where(it => it.link == link)
+    :broken(protection) => {
+      connection = try desk.transfers.first_where(it => it.link == protection.link())
       (connection.now else try connection.before).arrives
     }
   }

@@ -35,7 +35,7 @@ fn is_worth_drawing(connection: Connection) -> Bool {
 view Transfer(connection: Connection) {
   (from, to) = ends_of(connection) else return
   (x1, x2) = (viewport.shown.percent(from.time), viewport.shown.percent(to.time))
-  is_broken = connection.fate == :broken
+  is_broken = connection.fate is :broken | :cut_short
 
   <g class="transfer" class.broken={is_broken}>
     <line x1="{x1}%" y1={from.y} x2="{x2}%" y2={to.y}/>

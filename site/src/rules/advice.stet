@@ -35,8 +35,9 @@ fn Surroundings.outcome(self, choice: Choice, plan: Plan, limits: Limits) -> Out
   if not @service.allows(choice, plan.day_starts) { return none }
   train = @service.train_for(choice, plan.day_starts)
   var found = List<Flag>()
-  for link in limits.protected {
-    if link.involves(@service.id) and not @holds(link, train, plan) { found.push(:broken(link)) }
+  for it in limits.protected {
+    if not it.link().involves(@service.id) { continue }
+    if not it.is_kept_in(@trains_of(it.link(), train), plan.network) { found.push(:broken(it)) }
   }
 
   if train is some(running) {
@@ -45,13 +46,15 @@ fn Surroundings.outcome(self, choice: Choice, plan: Plan, limits: Limits) -> Out
     }
   }
 
-  Outcome { choice, flags: found, lost: @links.count(link => not @holds(link, train, plan)) }
+  lost = @links.count(link => not link.holds_in(@trains_of(link, train), plan.network))
+  Outcome { choice, flags: found, lost }
 }
 
-fn Surroundings.holds(self, link: Link, train: Train?, plan: Plan) -> Bool {
-  own = train else return false
-  other = @others.first_where(it => link.involves(it.id)) else return false
-  link.holds_in([own, other], plan.network)
+// A link's two trains, if both would run.
+fn Surroundings.trains_of(self, link: Link, train: Train?) -> List<Train> {
+  own = train else return []
+  other = @others.first_where(it => link.involves(it.id)) else return []
+  [own, other]
 }
 
 // What each nudge of a train would come to, from the earliest to the latest.

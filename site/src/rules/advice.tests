@@ -1,7 +1,9 @@
 import ./helpers { Run, choosing, generated, plan_of, railway, running }
+import ./protection { Protection }
 
 const link = Link { feeder: "X1", alight: "Hub", onward: "Y1", board: "Hub" }
-const limits = Limits { spacing: 3, protected: [link] }
+const to_b = Protection(link, "B")
+const limits = Limits { spacing: 3, protected: [to_b] }
 
 // Y1 now leaves two minutes too soon for X1's passengers.
 fn example(also: [Train]) -> Plan {
@@ -20,7 +22,7 @@ test "the outlook shows the gap between a broken connection and the train behind
 }
 
 test "a remedy moves the changed train as little as it can" {
-  expect remedy(example([]), limits, :broken(link))
+  expect remedy(example([]), limits, :broken(to_b))
     == Remedy { id: "Y1", choice: Choice { version: :after, nudge: 2 } }
 }
 
@@ -30,20 +32,21 @@ test "a remedy moves the other train if the first has no room" {
     [running("X1", "A 07:00, Hub 07:10"), running("Y1", "Hub 07:12, B 07:27")] + crowded,
     [running("X1", "A 07:00, Hub 07:10"), running("Y1", "Hub 07:12, B 07:27")] + crowded,
   )
-  expect remedy(plan, limits, :broken(link))?.id == "X1"
+  expect remedy(plan, limits, :broken(to_b))?.id == "X1"
 }
 
 test "a withdrawn train is restored" {
   feeder = running("X1", "A 07:00, Hub 07:10")
   plan = plan_of([feeder, running("Y1", "Hub 07:15, B 07:30")], [feeder])
-  expect remedy(plan, limits, :broken(link)) == Remedy { id: "Y1", choice: restored }
+  expect remedy(plan, limits, :broken(to_b)) == Remedy { id: "Y1", choice: restored }
 }
 
 fn flags_of(plan: Plan, kept: Limits) -> List<Flag> { flags.raised(plan.trains(), railway, kept) }
 
 test "advice agrees with making the choice" (before: List<Run>, after: List<Run>) {
   plan = plan_of(generated(before.first_items(4)), generated(after.first_items(4)))
-  kept = Limits { protected: connections.offered(plan.old_trains(), railway) }
+  links = connections.offered(plan.old_trains(), railway)
+  kept = Limits { protected: links.map(it => Protection(it, none).with_destination(plan)) }
   raised = flags_of(plan, kept)
   for flag in raised.first_items(2) {
     found = remedy(plan, kept, flag) else continue

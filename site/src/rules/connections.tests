@@ -56,6 +56,21 @@ test "a connection is kept, stretched or broken" {
   expect fates(retimed("A 07:02, Hub 07:12", "Hub 07:15, B 07:30")) == ["X1>Y1 broken"]
 }
 
+test "a connection is cut short if it can be made, but not to its old train's last stop" {
+  feeder = running("X1", "A 07:00, Hub 07:10")
+  (before, now, fate) = each(
+    ("Hub 07:15, B 07:20, C 07:25", "Hub 07:15, B 07:20", "cut_short"),
+    ("Hub 07:13, B 07:18, C 07:23", "Hub 07:15, B 07:20", "cut_short"),
+    ("Hub 07:15, B 07:20, C 07:25", "Hub 07:30, B 07:35", "cut_short"),
+    ("Hub 07:15, B 07:20, C 07:25", "Hub 07:13, B 07:18", "broken"),
+    ("Hub 07:15, B 07:20, C 07:25", "Hub 07:15, (B) 07:20, C 07:25", "kept"),
+    ("B 07:20, C 07:25, D 07:30", "Hub 07:15, B 07:20, C 07:25", "gained"),
+  )
+
+  plan = plan_of([feeder, running("Y1", before)], [feeder, running("Y8", now)])
+  expect fates(plan) == ["X1>Y1 {fate}"]
+}
+
 test "a train that's much later loses one connection and gains the next" {
   expect fates(retimed("A 07:18, Hub 07:28", "Hub 07:15, B 07:30"))
     == ["X1>Y1 broken", "X1>Y2 gained"]
@@ -125,6 +140,7 @@ fn fate_with(old_spare: Int, spare: Int) -> Fate {
   fate_of(
     Timing { arrives: 400, walk: 4, departs: 404 + old_spare },
     Timing { arrives: 400, walk: 4, departs: 404 + spare },
+    is_cut_short: false,
   )
 }
 

@@ -2,19 +2,20 @@
 import json { Json }
 import ./network { Network }
 import ./plan { Plan }
+import ./protection { Protection }
 import ./spacing { Clash, Spacing, keep_apart }
 import ./train { Train }
 import ./transfer { Link }
 
 // What the planner has asked the plan to keep.
-pub data Limits { spacing: Spacing = 3, protected: List<Link> = [] }
+pub data Limits { spacing: Spacing = 3, protected: List<Protection> = [] }
 pub Limits is Json
 
-pub type Flag = broken(Link) | too_close(Clash)
+pub type Flag = broken(Protection) | too_close(Clash)
 
 pub fn Flag.involves(self, id: Str) -> Bool {
   match self {
-    :broken(link) => link.involves(id)
+    :broken(it) => it.link().involves(id)
     :too_close(clash) => clash.involves(id)
   }
 }
@@ -22,7 +23,7 @@ pub fn Flag.involves(self, id: Str) -> Bool {
 // The ids of the two trains.
 pub fn Flag.trains(self) -> List<Text> {
   match self {
-    :broken(link) => [link.feeder, link.onward]
+    :broken(it) => [it.link().feeder, it.link().onward]
     :too_close(clash) => [clash.one, clash.other]
   }
 }
@@ -37,9 +38,11 @@ pub fn Flag.is_like(self, other: Flag) -> Bool {
 }
 
 pub fn raised(trains: [Train], network: Network, limits: Limits) -> List<Flag> {
-  // A connection is flagged just when it's protected and doesn't hold.
-  claim every link: Link {
-    result.has(:broken(link)) == (limits.protected.has(link) and not link.holds_in(trains, network))
+  // A connection is flagged just when it's protected, and doesn't hold or doesn't get there.
+  claim every it: Protection {
+    result.has(:broken(it))
+      == (limits.protected.has(it)
+        and not (it.link().holds_in(trains, network) and gets_there(it, trains)))
   }
 
   // Any two trains that are too close have a flag, and no others do.
@@ -53,9 +56,13 @@ pub fn raised(trains: [Train], network: Network, limits: Limits) -> List<Flag> {
     if flag is :too_close(it) { is_among(it, trains, limits.spacing) }
   }
 
-  broken = limits.protected.filter(link => not link.holds_in(trains, network))
-  broken.map(link => Flag.broken(link))
-    + clashes(trains, limits.spacing).map(it => Flag.too_close(it))
+  broken = limits.protected.filter(it => not it.is_kept_in(trains, network))
+  broken.map(it => Flag.broken(it)) + clashes(trains, limits.spacing).map(it => Flag.too_close(it))
+}
+
+pub spec fn gets_there(it: Protection, trains: [Train]) -> Bool {
+  onward = trains.first_where(train => train.id == it.link().onward) else return false
+  if it.destination is some(to) { onward.reaches(it.link().board, to) is not none }
 }
 
 spec fn is_among(clash: Clash, trains: [Train], minimum: Spacing) -> Bool {
@@ -94,7 +101,10 @@ pub fn clashes_with(trains: [Train], other: Train, minimum: Spacing) -> List<Cla
 // The harm that the flags are there to prevent can't happen without one.
 pub proof fn no_flags_means_safe(trains: [Train], network: Network, limits: Limits) {
   require raised(trains, network, limits).is_empty()
-  claim every link in limits.protected { link.holds_in(trains, network) }
+  claim every it in limits.protected {
+    it.link().holds_in(trains, network) and gets_there(it, trains)
+  }
+
   claim every j, other in trains {
     every one in trains[..j] { keep_apart(one, other, limits.spacing) }
   }
@@ -102,7 +112,8 @@ pub proof fn no_flags_means_safe(trains: [Train], network: Network, limits: Limi
 
 // Nor can the passengers of a protected connection be left short of where their old train went.
 pub proof fn no_flags_means_they_arrive(plan: Plan, limits: Limits, link: Link, was: Train) {
-  require limits.protected.has(link) and raised(plan.trains(), plan.network, limits).is_empty()
+  require limits.protected.has(Protection(link, none).with_destination(plan))
+  require raised(plan.trains(), plan.network, limits).is_empty()
   require plan.service(link.onward)?.before == was and was.departure_from(link.board) is not none
   claim any train in plan.trains() {
     train.id == link.onward and train.arrival_at(was.terminus().station) is not none

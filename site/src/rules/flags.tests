@@ -3,7 +3,8 @@ import ./plan { Plan }
 import ./service { Choice, restored }
 
 const link = Link { feeder: "X1", alight: "Hub", onward: "Y1", board: "Hub" }
-const limits = Limits { spacing: 3, protected: [link] }
+const to_d = Protection(link, "D")
+const limits = Limits { spacing: 3, protected: [to_d] }
 
 // Y1 has been put back five minutes, and a new train has taken its path.
 fn example() -> Plan {
@@ -28,7 +29,7 @@ test "a plan that keeps its limits has no flags" {
 
 test "a nudge that breaks a protected connection is flagged" {
   expect flags_after("X1", Choice { version: :after, nudge: 6 }) == []
-  expect flags_after("X1", Choice { version: :after, nudge: 7 }) == [:broken(link)]
+  expect flags_after("X1", Choice { version: :after, nudge: 7 }) == [:broken(to_d)]
 }
 
 test "restoring a train into another's path is flagged" {
@@ -37,5 +38,18 @@ test "restoring a train into another's path is flagged" {
 }
 
 test "a protected connection is flagged if one of its trains is gone" {
-  expect raised([running("X1", "A 07:00, Hub 07:10")], railway, limits) == [:broken(link)]
+  expect raised([running("X1", "A 07:00, Hub 07:10")], railway, limits) == [:broken(to_d)]
+}
+
+fn is_flagged(onward: Str) -> Bool {
+  raised([running("X1", "A 07:00, Hub 07:10"), running("Y1", onward)], railway, limits) != []
+}
+
+// Only the destination is covered, and the train has to call there after the interchange.
+test is_flagged {
+  "Hub 07:15, (B) 07:20, D 07:30" => false
+  "Hub 07:15, D 07:30, E 07:35"   => false
+  "Hub 07:15, B 07:20"            => true
+  "Hub 07:15, (D) 07:30, E 07:35" => true
+  "D 07:00, Hub 07:15, B 07:20"   => true
 }

@@ -4,8 +4,8 @@ import ./clock { marked }
 import ./connections { Connection }
 import ./journeys
 import ./plan { Plan }
+import ./protection { Protection }
 import ./train { Train }
-import ./transfer { Link }
 import ./wording { listed }
 
 // They're in the order that a notice has them, with those that could leave someone behind first.
@@ -90,7 +90,7 @@ spec fn tells(item: Item, news: News) -> Bool {
 }
 
 // A station where nothing changes has none. A protected connection is told of as any listed one is.
-pub fn for_every_station(plan: Plan, protected: [Link]) -> List<Notice> {
+pub fn for_every_station(plan: Plan, protected: [Protection]) -> List<Notice> {
   claim every station in plan.network.stations() {
     every service in plan.services {
       if news_of(service.before, plan.running(service), station) is some(news) {

@@ -2,6 +2,7 @@ import ./clock
 import ./helpers { at, choosing, plan_of, running }
 import ./network { Line, Place }
 import ./service { Choice, restored }
+import ./transfer { Link }
 
 fn told(plan: Plan, station: Str) -> List<Text> {
   notice = for_station(plan, connections.compare(plan, []), station)
@@ -126,7 +127,7 @@ test "a protected connection that never held isn't said to be lost" {
   trains = [running("X1", "A 07:00, Hub 07:10"), running("Y1", "Hub 07:12, B 07:27")]
   plan = plan_of(trains, trains)
   link = Link { feeder: "X1", alight: "Hub", onward: "Y1", board: "Hub" }
-  transfers = connections.compare(plan, [link])
+  transfers = connections.compare(plan, [Protection(link, "B")])
   expect transfers.map(it => it.fate) == [:broken]
   expect for_station(plan, transfers, each("A", "Hub")).sections == []
 }

@@ -3,6 +3,7 @@ import ./flags { Limits }
 import ./journeys { Journey }
 import ./pairing
 import ./plan { Plan }
+import ./protection { Protection }
 import ./service { Version }
 import ./transfer { Link }
 import ./work { Work }
@@ -32,7 +33,7 @@ pub fn carry_over(edit work: Work, from: Plan, to: Plan) {
   claim if is_shared or stations.is_empty() {
     work.choices == chosen.choices_for(to)
       and if from.services.is_empty() {
-        work.limits.protected == old work.limits.protected
+        work.limits.protected == (old work).limits.protected.map(it => it.with_destination(to))
       } else {
         are_followed(old work.limits.protected, work.limits.protected, chosen, to)
       }
@@ -51,9 +52,14 @@ pub fn carry_over(edit work: Work, from: Plan, to: Plan) {
   decided = from.with_choices(work.choices)
   work.choices = decided.choices_for(to)
 
-  // Saved files that can't be read have no trains to go by, so mending them changes no protection.
-  if from.services.is_empty() or work.limits.protected.is_empty() { return }
-  work.limits.protected = followed(work.limits.protected, decided, to)
+  if work.limits.protected.is_empty() { return }
+
+  // Saved files that can't be read have no trains to go by, so mending them moves no protection.
+  work.limits.protected = if from.services.is_empty() {
+    work.limits.protected.map(it => it.with_destination(to))
+  } else {
+    followed(work.limits.protected, decided, to)
+  }
 }
 
 // The ids of an earlier train, and of the revised train that stands for it.
@@ -86,39 +92,44 @@ spec fn are_alike(it: Successor, from: Plan, to: Plan, version: Version) -> Bool
   }
 }
 
-fn followed(links: [Link], from: Plan, to: Plan) -> List<Link> {
-  claim are_followed(links, result, from, to)
+fn followed(protected: [Protection], from: Plan, to: Plan) -> List<Protection> {
+  claim are_followed(protected, result, from, to)
 
   new_trains = successors(from, to, :after)
 
   // An old train may have been paired afresh, with a new train that stands for another.
   old_trains = successors(from, to, :before)
     .filter(it => new_trains.all(new => new.revised != it.revised or new.earlier == it.earlier))
-  moved = links.map(link => Link {
-    ..link,
-    feeder: follow(link.feeder, from, to, old_trains, new_trains),
-    onward: follow(link.onward, from, to, old_trains, new_trains),
+  moved = protected.map(it => {
+    link = Link {
+      ..it.link(),
+      feeder: follow(it.link().feeder, from, to, old_trains, new_trains),
+      onward: follow(it.link().onward, from, to, old_trains, new_trains),
+    }
+
+    Protection(link, it.destination).with_destination(to)
   })
 
-  prove every at, was in links { is_kept_as(was, moved[at], from, to) }
+  prove every at, was in protected { is_kept_as(was, moved[at], from, to) }
   Set.of(moved).keys()
 }
 
 // No protection is lost or made up, and none is handed to a train that stands for another.
-spec fn are_followed(links: [Link], kept: [Link], from: Plan, to: Plan) -> Bool {
-  (every was in links {
-    any link in kept { is_kept_as(was, link, from, to) }
+spec fn are_followed(protected: [Protection], kept: [Protection], from: Plan, to: Plan) -> Bool {
+  (every was in protected {
+    any now in kept { is_kept_as(was, now, from, to) }
   })
-    and every link in kept {
-      any was in links { is_kept_as(was, link, from, to) }
+    and every now in kept {
+      any was in protected { is_kept_as(was, now, from, to) }
     }
 }
 
-spec fn is_kept_as(was: Link, link: Link, from: Plan, to: Plan) -> Bool {
-  link.alight == was.alight
-    and link.board == was.board
-    and is_own_or_gone(was.feeder, link.feeder, from, to)
-    and is_own_or_gone(was.onward, link.onward, from, to)
+spec fn is_kept_as(was: Protection, now: Protection, from: Plan, to: Plan) -> Bool {
+  now.link().alight == was.link().alight
+    and now.link().board == was.link().board
+    and (was.destination is none or now.destination == was.destination)
+    and is_own_or_gone(was.link().feeder, now.link().feeder, from, to)
+    and is_own_or_gone(was.link().onward, now.link().onward, from, to)
 }
 
 // A train is only said to have gone if nothing stands for it. If its old and new trains have
@@ -169,9 +180,9 @@ fn unused_id(wanted: Str, plan: Plan) -> Text {
 }
 
 // Whatever the planner chooses, a protected connection whose train has gone has a flag.
-pub proof fn gone_is_flagged(plan: Plan, limits: Limits, link: Link) {
-  require limits.protected.has(link) and not link_fits(link, plan)
-  claim flags.raised(plan.trains(), plan.network, limits).has(:broken(link))
+pub proof fn gone_is_flagged(plan: Plan, limits: Limits, gone: Protection) {
+  require limits.protected.has(gone) and not link_fits(gone.link(), plan)
+  claim flags.raised(plan.trains(), plan.network, limits).has(:broken(gone))
 }
 
 fn link_fits(link: Link, plan: Plan) -> Bool {
@@ -185,16 +196,16 @@ fn journey_fits(journey: Journey, plan: Plan) -> Bool {
 
 // Removes the protected connections and the journeys whose trains or stations aren't in the plan.
 pub fn without_leftovers(take work: Work, plan: Plan) -> Work {
-  claim every link: Link {
-    result.limits.protected.has(link)
-      == ((old work).limits.protected.has(link)
-        and plan.services.any(it => it.id == link.feeder)
-        and plan.services.any(it => it.id == link.onward))
+  claim every protection: Protection {
+    result.limits.protected.has(protection)
+      == ((old work).limits.protected.has(protection)
+        and plan.services.any(it => it.id == protection.link().feeder)
+        and plan.services.any(it => it.id == protection.link().onward))
   }
 
   claim result.choices == (old work).choices and result.limits.spacing == (old work).limits.spacing
 
-  work.limits.protected.retain(link => link_fits(link, plan))
+  work.limits.protected.retain(it => link_fits(it.link(), plan))
   work.journeys.retain(journey => journey_fits(journey, plan))
   work
 }

@@ -6,11 +6,15 @@ import ./service { Choice, restored }
 import ./sources { Sources }
 import ./train { Call, Train }
 
+fn at_hub(feeder: Str, onward: Str) -> Protection {
+  Protection(Link { feeder, alight: "Hub", onward, board: "Hub" }, "B")
+}
+
 fn protecting(feeder: Str, onward: Str) -> Work {
   Work {
     title: "",
     sources: Sources { before: "", after: "", lines: "", interchanges: "" },
-    limits: Limits { protected: [Link { feeder, alight: "Hub", onward, board: "Hub" }] },
+    limits: Limits { protected: [at_hub(feeder, onward)] },
   }
 }
 
@@ -19,7 +23,7 @@ fn protected_after_loading(next: [Train]) -> Text {
   var work = protecting("X1", "new Y1")
   first = plan_of(feeder, feeder + [running("Y1", "Hub 07:15, B 07:30")])
   carry_over(edit work, first, plan_of(feeder, feeder.list() + next.list()))
-  work.limits.protected.map(it => "{it.feeder} > {it.onward}").join(", ")
+  work.limits.protected.map(it => "{it.link().feeder} > {it.link().onward}").join(", ")
 }
 
 test "a protected connection follows its train to a new number" {
@@ -45,7 +49,7 @@ fn revised_id(before: Str, after: Str, revised: Str, is_restored: Bool = false) 
   if is_restored { work.choices["Y1"] = restored }
   old_trains = leaving(before)
   carry_over(edit work, plan_of(old_trains, leaving(after)), plan_of(old_trains, leaving(revised)))
-  work.limits.protected[0].onward
+  work.limits.protected[0].link().onward
 }
 
 test "it doesn't pass to a neighbor that its old train is now paired with" {
@@ -70,7 +74,17 @@ test "a train that had gone isn't found again by its number" {
   expect revised_id("Y2 07:27", "Y8 07:27", "Y8 07:27") == "Y1"
   var work = protecting("X1", each("Y1", "formerly Y1"))
   carry_over(edit work, plan_of(leaving("Y2 07:27"), []), plan_of(leaving("Y1 07:27"), []))
-  expect work.limits.protected[0].onward == "formerly Y1"
+  expect work.limits.protected[0].link().onward == "formerly Y1"
+}
+
+test "a protection that couldn't be given a destination gets one from the files that mend it" {
+  feeder = [running("X1", "A 07:00, Hub 07:10")]
+  ending_at_hub = plan_of(feeder, feeder + [running("Y1", "C 07:05, Hub 07:15")])
+  mended = plan_of(feeder, feeder + [running("Y1", "C 07:05, Hub 07:15, B 07:25")])
+  var work = protecting("X1", "new Y1")
+  work.limits.protected[0].destination = none
+  carry_over(edit work, each(ending_at_hub, plan_of([], [])), mended)
+  expect work.limits.protected == [at_hub("X1", "new Y1")]
 }
 
 // A drawn railway has three slots on each of two lines. They're nine minutes apart, so any train
@@ -127,12 +141,12 @@ test "a protection stays with its own trains, or is flagged" (
       var work = protecting(feeder, onward)
       carry_over(edit work, from, to)
       expect work.limits.protected.size == 1
-      link = work.limits.protected[0]
+      link = work.limits.protected[0].link()
       trains = to.with_choices(work.choices).trains()
       own = (second.train("X", x)?.calls, second.train("Y", y)?.calls)
       expect trains.first_where(it => it.id == link.feeder)?.calls == own.0
       expect trains.first_where(it => it.id == link.onward)?.calls == own.1
-      expect flags.raised(trains, railway, work.limits).has(:broken(link))
+      expect flags.raised(trains, railway, work.limits).has(:broken(Protection(link, "B")))
         == (own.0 is none or own.1 is none)
     }
   }
@@ -144,9 +158,8 @@ test "loading the same trains again disturbs no protection or decision" (
 ) {
   plan = plan_of(drafts.0.trains(), drafts.1.trains())
   var work = protecting("", "")
-  work.limits.protected = plan.services.flat_map(feeder => {
-    plan.services.map(it => Link { feeder: feeder.id, alight: "Hub", onward: it.id, board: "Hub" })
-  })
+  work.limits.protected =
+    plan.services.flat_map(feeder => { plan.services.map(it => at_hub(feeder.id, it.id)) })
 
   for at, choice in drawn.first_items(plan.services.size) {
     service = plan.services[at]
@@ -195,7 +208,7 @@ fn Rewriting.of(self, files: Sources) -> Sources {
 fn protected_trains(work: Work, plan: Plan) -> List<List<Call>?> {
   trains = plan.with_choices(work.choices).trains()
   work.limits.protected
-    .flat_map(link => [copy link.feeder, copy link.onward])
+    .flat_map(it => [copy it.link().feeder, copy it.link().onward])
     .map(id => trains.first_where(it => it.id == id)?.stops())
 }
 
@@ -205,8 +218,7 @@ test "writing the same trains down differently disturbs no protection" (
 ) {
   (from, to) = (drawn.sources().plan(), rewriting.of(drawn.sources()).plan())
   var work = protecting("", "")
-  work.limits.protected =
-    from.services.map(it => Link { feeder: it.id, alight: "Hub", onward: it.id, board: "Hub" })
+  work.limits.protected = from.services.map(it => at_hub(it.id, it.id))
   var loaded = copy work
   carry_over(edit loaded, from, to)
   expect protected_trains(loaded, to) == protected_trains(work, from)

@@ -59,6 +59,25 @@ pub fn Train.departure_from(self, station: Str) -> Minute? {
   @calls[..@calls.size - 1].first_where(call => call.stops and call.station == station)?.departs
 }
 
+// The rest of its run, which is empty if it doesn't pass that station.
+pub fn Train.calls_after(self, station: Str) -> [Call] {
+  here = @calls.find_where(call => call.station == station) else return []
+  @calls[here + 1..]
+}
+
+// When it gets to a stop, if it goes on to there from the other station.
+pub fn Train.reaches(self, from: Str, to: Str) -> Minute? {
+  claim (result is not none) == any off, call in @calls {
+    call.stops and call.station == to and @calls[..off].any(it => it.station == from)
+  }
+
+  claim if result is some(time) {
+    any call in @calls[1..] { call.stops and call.station == to and call.arrives == time }
+  }
+
+  @calls_after(from).first_where(call => call.stops and call.station == to)?.arrives
+}
+
 pub fn Train.runs_like(self, other: Train) -> Bool {
   claim result == ((@line, @is_outbound) == (other.line, other.is_outbound))
 

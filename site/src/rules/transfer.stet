@@ -109,6 +109,23 @@ spec fn can_walk_between(feeder: Train, onward: Train, link: Link, network: Netw
   }
 }
 
+// The last stop of the old onward train if that leaves from the interchange, and otherwise of the
+// present one. There's none if that doesn't even pass the interchange.
+pub fn Link.destination(self, before: read Train?, now: read Train?) -> Text? {
+  if before is some(train) and train.departure_from(@board) is not none {
+    return train.terminus().station
+  }
+
+  (try now).calls_after(@board).last()?.station
+}
+
+// The onward train leaves from the interchange, but doesn't go on to call at the destination.
+pub fn Link.is_cut_short(self, onward: read Train?, destination: Text?) -> Bool {
+  train = onward else return false
+  to = destination else return false
+  train.departure_from(@board) is not none and train.reaches(@board, to) is none
+}
+
 pub fn Link.involves(self, id: Str) -> Bool { @feeder == id or @onward == id }
 
 // Where the change is made, as in "Kingsport" or "Harbour Road to Ferry Quay".

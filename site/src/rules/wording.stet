@@ -5,6 +5,7 @@ import ./connections { Connection }
 import ./flags { Flag, Limits }
 import ./journeys { Comparison }
 import ./plan { Plan }
+import ./protection { Protection }
 import ./service { Service }
 import ./train { Train }
 import ./transfer { Link }
@@ -120,19 +121,14 @@ pub fn all_clear(limits: Limits) -> Text {
 
 pub fn headline(flag: Flag) -> Text {
   match flag {
-    :broken(link) => "Protected connection broken: {link.place()}"
+    :broken(it) => "Protected connection broken: {it.link().place()}"
     :too_close(clash) => "Too close: {clash.from} to {clash.to}"
   }
 }
 
 pub fn explanation(flag: Flag, plan: Plan, spacing: Int) -> Text {
   match flag {
-    :broken(link) => {
-      trains = both_trains(plan, link)
-      timing =
-        link.timing_in(plan.trains(), plan.network) else return "{trains} can no longer be made."
-      "{trains} is {-timing.spare()} min short of the {timing.walk} min transfer."
-    }
+    :broken(it) => "{both_trains(plan, it.link())} {listed(faults(it, plan))}."
     :too_close(clash) => {
       trains = "Trains {number(plan, clash.one)} and {number(plan, clash.other)}"
       state = if clash.gap < 0 {
@@ -144,6 +140,23 @@ pub fn explanation(flag: Flag, plan: Plan, spacing: Int) -> Text {
       "{trains} {state} at {clock.marked(clash.time)}. They need {spacing} min."
     }
   }
+}
+
+fn faults(protection: Protection, plan: Plan) -> List<Text> {
+  trains = plan.trains()
+  var found = List<Text>()
+  match protection.link().timing_in(trains, plan.network) {
+    none => found.push("can no longer be made")
+    some(timing) => if not timing.holds() {
+      found.push("is {-timing.spare()} min short of the {timing.walk} min transfer")
+    }
+  }
+
+  if protection.is_cut_short_in(trains) and protection.destination is some(to) {
+    found.push("no longer calls at {to}")
+  }
+
+  found
 }
 
 pub fn number(plan: Plan, id: Str) -> Text { plan.service(id)?.number else id }

@@ -16,3 +16,12 @@ pub data Work {
 }
 
 pub Work is Json
+
+// A protection that was saved with no destination gets one here, before other files can be loaded.
+pub fn read_saved(text: Str) -> Work? {
+  var work = try json.try_decode<Work>(text)
+  if work.limits.protected.all(it => it.destination is not none) { return work }
+  plan = work.sources.plan() catch _ { return work }
+  work.limits.protected = work.limits.protected.map(it => it.with_destination(plan))
+  work
+}

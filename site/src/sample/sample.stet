@@ -3,6 +3,7 @@
 import ../rules/clock
 import ../rules/flags { Limits }
 import ../rules/journeys { Journey }
+import ../rules/protection { Protection }
 import ../rules/sources { Sources }
 import ../rules/transfer { Link }
 import ../rules/work { Work }
@@ -46,10 +47,10 @@ pub fn example() -> Work {
     },
     limits: Limits {
       protected: [
-        link("1V05", "Kingsport", "1C05", "Kingsport"),
-        link("1C24", "Harbour Road", "1F24", "Ferry Quay"),
-        link("1C37", "Harbour Road", "1F37", "Ferry Quay"),
-        link("2C40", "Kingsport", "2V38", "Kingsport"),
+        protected("1V05", "Kingsport", "1C05", "Kingsport", "Westhaven"),
+        protected("1C24", "Harbour Road", "1F24", "Ferry Quay", "Thornwood"),
+        protected("1C37", "Harbour Road", "1F37", "Ferry Quay", "Thornwood"),
+        protected("2C40", "Kingsport", "2V38", "Kingsport", "Highmoor"),
       ],
     },
     journeys: [
@@ -64,8 +65,8 @@ pub fn example() -> Work {
   }
 }
 
-fn link(feeder: Str, alight: Str, onward: Str, board: Str) -> Link {
-  Link { feeder: "old {feeder}", alight, onward: "old {onward}", board }
+fn protected(feeder: Str, alight: Str, onward: Str, board: Str, to: Str) -> Protection {
+  Protection(Link { feeder: "old {feeder}", alight, onward: "old {onward}", board }, to)
 }
 
 fn journey(from: Str, to: Str, time: Str) -> Journey {

@@ -15,5 +15,5 @@ test "the example's old timetable keeps its limits, and the new one doesn't" {
   expect flags.raised(plan.old_trains(), plan.network, work.limits) == []
   expect flags.raised(plan.trains(), plan.network, work.limits).size == 3
   offered = connections.offered(plan.old_trains(), plan.network)
-  expect work.limits.protected.all(link => offered.has(link))
+  expect work.limits.protected.all(it => offered.has(it.link()))
 }

@@ -2,6 +2,7 @@ import icons { Icon }
 import ../desk
 import ../rules/advice { Remedy }
 import ../rules/flags { Flag }
+import ../rules/transfer { Link }
 import ../rules/wording
 import ../selection
 
@@ -35,6 +36,10 @@ view FlagCard(flag: Flag) {
         </button>
       }
 
+      if flag is :broken(protection) and protection.is_cut_short_in(desk.trains) {
+        <ProtectAsFar link={protection.link()}/>
+      }
+
       <span class="shows">
         for id in @trains if id != selection.id {
           <button class="link" on.click={selection.show(id)}>
@@ -44,13 +49,21 @@ view FlagCard(flag: Flag) {
       </span>
 
       // With a train that's in neither timetable, the only way to clear the flag is to let it go.
-      if flag is :broken(link) and @trains.size < 2 {
-        <button class="small remedy" on.click={desk.set_protected(link, false)}>
+      if flag is :broken(protection) and @trains.size < 2 {
+        <button class="small remedy" on.click={desk.set_protected(protection.link(), false)}>
           "Stop protecting"
         </button>
       }
     </div>
   </li>
+}
+
+view ProtectAsFar(link: Link) {
+  (_, last_stop) = desk.plan.billed_departure(link.onward, link.board) else return
+
+  <button class="small remedy" on.click={desk.protect_as_far_as(link, last_stop)}>
+    "Protect as far as {last_stop}"
+  </button>
 }
 
 // The train is shown too, so that the planner sees what was done.

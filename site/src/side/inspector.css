@@ -30,7 +30,7 @@ h2 { margin: 0; font-size: 1.15rem }
   font-size: 0.92rem;
 }
 
-.connections .fate-broken { --tone: var(--destructive) }
+.connections :is(.fate-broken, .fate-cut_short) { --tone: var(--destructive) }
 .connections .fate-stretched { --tone: var(--warning) }
 .connections small { display: block; color: var(--muted-foreground) }
 .connections b { color: var(--tone); font-weight: 600 }

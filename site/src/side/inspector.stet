@@ -105,7 +105,11 @@ view Connections(id: Str) {
         <li class="fate-{connection.fate.name}">
           <div>
             <span>{wording.both_trains(desk.plan, connection.link)}</span>
-            <small>"{connection.link.place()} · " <b>{wording.outcome(connection)}</b></small>
+            <small>
+              "{connection.link.place()} · "
+              <b>{wording.outcome(connection)}</b>
+              if connection.fate == :cut_short { <b>" · {connection.fate.label}"</b> }
+            </small>
           </div>
           <ProtectButton link={connection.link}/>
         </li>

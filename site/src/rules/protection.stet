@@ -1,0 +1,51 @@
+// A connection that the planner has asked the plan to keep.
+import format { Flat }
+import json { Json }
+import ./network { Network }
+import ./plan { Plan }
+import ./train { Train }
+import ./transfer { Link }
+
+// Work that was saved with bare links reads as protections with no destination.
+pub data Protection { flat_link: Flat<Link>, destination: Text? }
+pub Protection is Json
+
+pub fn Protection.new(link: Link, destination: Text?) -> Protection {
+  Protection { flat_link: Flat(link), destination }
+}
+
+pub fn Protection.link(self) -> read Link { @flat_link.value }
+
+// Gives it its connection's destination, unless it has one. It's only left with none if no choice
+// would let the change be made.
+pub fn Protection.with_destination(self, plan: Plan) -> Protection {
+  claim result.link() == @link()
+  claim if @destination is not none { result.destination == @destination }
+
+  // It's the old train's last stop if that leaves from there, and otherwise the last in the plan.
+  spec before = plan.service(@link().onward)?.before
+  claim every now in plan.trains() {
+    if @destination is none
+        and now.id == @link().onward
+        and now.departure_from(@link().board) is not none {
+      result.destination
+        == if before is some(was) and was.departure_from(@link().board) is not none {
+          was.terminus().station
+        } else {
+          now.terminus().station
+        }
+    }
+  }
+
+  onward = plan.service(@link().onward)
+  Protection(@link(), @destination else @link().destination(onward?.before, onward?.after))
+}
+
+// The change can be made, and its train goes on to the destination.
+pub fn Protection.is_kept_in(self, trains: [Train], network: Network) -> Bool {
+  @link().holds_in(trains, network) and not @is_cut_short_in(trains)
+}
+
+pub fn Protection.is_cut_short_in(self, trains: [Train]) -> Bool {
+  @link().is_cut_short(trains.first_where(it => it.id == @link().onward), @destination)
+}
