@@ -1,6 +1,8 @@
 // What passengers are told to do when a connection breaks.
 import test_tabs { BrowserTab, css }
 import ./pages { open_with, rows, running_only }
+import ./rules/sources { Sources }
+import ./rules/work { Work }
 
 with test_tabs
 
@@ -69,5 +71,52 @@ test "a later train is offered though the feeder now runs through to the same st
 test "a later fast train is named, with the stop that a fast feeder's passengers change for" {
   expect told_on_one_line(", Bay 07:18", ", Bay 07:20", "Hub 07:45, Bay 07:53") == [
     "{missed_on_blue} The next train that way is at 07:45, but it doesn't call at Mill. No later one does.",
+  ]
+}
+
+fn listed_departures(tab: BrowserTab) -> List<Text> {
+  tab.texts(css("table[aria-label='Transfers'] td:nth-child(3)")).sorted()
+}
+
+test "a second train that goes further is listed, and can be protected" {
+  set_time_limit(120s)
+  trains = "R1 23:00, B1 23:15 Mill, B2 23:20, B3 23:25"
+  tab = open_with(running_only(trains, trains))
+  tab.click("Transfers")
+  tab.click("Show all that are kept")
+  expect listed_departures(tab) == ["23:15 to Mill", "23:20 to Bay"]
+  tab.click("Protect 23:10 from Ash → 23:20 to Bay")
+  tab.click("23:20 to Bay")
+  tab.click("−8 min: 1 flag")
+  tab.click("Close")
+  expect tab.texts(css(".flags p"))
+    == ["23:10 from Ash → 23:12 to Bay is 2 min short of the 4 min transfer."]
+  expect listed_departures(tab) == ["23:12 to Bay", "23:15 to Mill", "23:25 to Bay"]
+  expect told_at_ash(tab) == [
+    "The 23:00 to Hub doesn't connect with the 23:12 to Bay at Hub. The next train that way is at 23:15, but it doesn't call at Bay. The next that does is at 23:25.",
+  ]
+}
+
+test "those who miss the fast train that passes theirs are told to stay on board" {
+  set_time_limit(120s)
+  slow = "train,line,station,arrives,departs\nS,Blue,Ash,,07:00\nS,Blue,Hub,07:05,07:13\n{on_blue("S", "Mill 07:19, Bay 07:25")}"
+  tab = open_with(Work {
+    title: "Weekdays",
+    sources: Sources {
+      lines: "line,station,km\nBlue,Ash,0\nBlue,Hub,5\nBlue,Mill,10\nBlue,Bay,15",
+      interchanges: "from,to,minutes\nHub,Hub,2",
+      before: slow + on_blue("F", "Hub 07:08, Bay 07:16"),
+      after: slow + on_blue("F", "Hub 07:06, Bay 07:14"),
+    },
+  })
+
+  tab.click(css("[role=tab]", text: "Transfers"))
+  expect rows(tab, "Transfers") == [
+    "Hub | 07:05 from Ash | 07:06 to Bay | 2 min | 1 min to spare | 1 min short. Stay on board | Broken | ",
+  ]
+
+  expect tab.is_visible("Nothing is flagged")
+  expect told_at_ash(tab) == [
+    "The 07:00 to Bay doesn't connect with the 07:06 to Bay at Hub. Stay on your train, which reaches Bay at 07:25.",
   ]
 }
