@@ -1,4 +1,4 @@
-import ./helpers { at, choosing, plan_of, railway, running }
+import ./helpers { Visit, at, choosing, plan_of, railway, running, visiting }
 import ./service { restored }
 
 fn pairs_offered(trains: [Train]) -> List<Text> {
@@ -40,6 +40,29 @@ test "on one line, only a train to other stops is a connection" {
   ]
 
   expect pairs_offered(trains) == ["X1>X3"]
+}
+
+// Whether someone on the feeder would have a reason to wait for this train, of those to be caught.
+fn is_waited_for(train: Visit, feeder: Visit, caught: [Visit]) -> Bool {
+  if train.line() == feeder.line() and train.way() != feeder.way() { return false }
+  var rivals = caught.filter(it => it.way() == train.way() and it.departure() < train.departure())
+  if train.line() == feeder.line() { rivals.push(feeder) }
+  train.later_stops().any((stop, time) => {
+    not rivals.any(it => it.later_stops().get(stop) is some(theirs) and theirs <= time)
+  })
+}
+
+test "the trains that people would wait for are listed, and no others" (drawn: List<Visit>) {
+  visits = drawn.first_items(12)
+  var expected = List<Text>()
+  for from, feeder in visits {
+    caught = visits.filter(it => 4 <= it.departure() - feeder.arrival() <= 4 + 15)
+    for to, train in visits {
+      if caught.has(train) and is_waited_for(train, feeder, caught) { expected.push("{from}>{to}") }
+    }
+  }
+
+  expect pairs_offered(visiting(visits)).sorted() == expected.sorted()
 }
 
 fn retimed(feeder: Str, onward: Str) -> Plan {

@@ -61,6 +61,50 @@ pub fn generated(runs: [Run]) -> List<Train> {
   })
 }
 
+pub type Lateness = Int where 0 <= it <= 20
+pub type Span = Int where 1 <= it <= 9
+
+// A train that gets to Hub so many minutes after 23:50, waits, and goes on to any of the next three
+// stations. Lines X and Y both run through F, E, A, Hub, B, C and D.
+pub data Visit {
+  is_on_y: Bool,
+  is_inbound: Bool,
+  arrives: Lateness,
+  wait: Span,
+  pace: Span,
+  skips: (Bool, Bool, Bool),
+}
+
+pub fn Visit.line(self) -> Str { if @is_on_y { "Y" } else { "X" } }
+pub fn Visit.way(self) -> (Bool, Bool) { (@is_on_y, @is_inbound) }
+pub fn Visit.arrival(self) -> Int { 1430 + @arrives }
+pub fn Visit.departure(self) -> Int { @arrival() + @wait }
+
+// When it gets to each of its stops after Hub.
+pub fn Visit.later_stops(self) -> Map<Text, Int> {
+  var stops = Map<Text, Int>()
+  for step, is_skipped in [@skips.0, @skips.1, @skips.2] {
+    station = (if @is_inbound { ["A", "E", "F"] } else { ["B", "C", "D"] })[step]
+    if not is_skipped { stops[station] = @departure() + (step + 1) * @pace }
+  }
+
+  stops
+}
+
+// Each train's id is its position.
+pub fn visiting(visits: [Visit]) -> List<Train> {
+  List.filled_by(visits.size, number => {
+    it = visits[number]
+    origin = if it.is_inbound { "B" } else { "A" }
+    calls = [
+      Call { station: origin, arrives: it.arrival() - 5, departs: it.arrival() - 5 },
+      Call { station: "Hub", arrives: it.arrival(), departs: it.departure() },
+    ].list() + it.later_stops().map((station, time) => Call { station, arrives: time, departs: time })
+
+    Train { id: "{number}", number: "{number}", line: it.line(), is_outbound: not it.is_inbound, calls }
+  })
+}
+
 // A slow model of the earliest arrival on `railway`, which tries every trip.
 pub fn plain_arrival(
   trains: [Train],
