@@ -17,9 +17,6 @@ experimental, and has only been tried in Chromium.
 
 The brief doesn't settle these. Each says what the page does today.
 
-2. **Should a second train in one direction be a connection?** Only the first is listed. If the 23:15
-   ends at Mill, the 23:20 to Bay can't be protected, and withdrawing it breaks no listed transfer.
-   Nor can a change from a slow train to a fast one on the same line be protected.
 3. **Should a notice's advice look further?** It says "There is no later train that way" even if
    another line has one to the same place. After a change of line, it doesn't warn that the next
    train skips a stop short of the destination.
@@ -64,15 +61,16 @@ It opens with an example railway that has three things wrong with it.
   interchange's walking time after the first arrives. It does hold then, given that a train stops
   just once at a station. An interchange that's read has one walking time.
 - Proved: the list of connections has the protected ones, those that the old timetable or the plan
-  offers, and no others. Each one that's offered leaves 0 to 15 minutes after the walk, and the first
-  such train in each direction is never left out. Its times are its own trains', and it's called
-  broken just when it doesn't hold in the plan.
+  offers, and no others. A train is offered just when it leaves 0 to 15 minutes after the walk, and
+  reaches some later stop sooner than every such train that leaves before it on its line and in its
+  direction. On the feeder's own line, it also has to go the feeder's way, and reach that stop sooner
+  than the feeder. A connection's times are its own trains', and it's called broken just when it
+  doesn't hold in the plan.
 - Proved: each earliest arrival that's compared, old or planned, is that of a trip which allows the
   whole walking time at each change, and no such trip arrives sooner. The same goes for last trains,
   where no such trip leaves later. No way is given only if there's none.
-- Only tested: that a train which doubles back is refused, which changes within one line count, and
-  that only the first train is listed. So are the labels Kept, New and Longer wait, a journey's legs,
-  whether it's called better or worse, and what the tables draw.
+- Only tested: that a train which doubles back is refused. So are the labels Kept, New and Longer
+  wait, a journey's legs, whether it's called better or worse, and what the tables draw.
 
 **Trains after midnight stay with their service day.** The day starts at 03:00 unless that's
 changed. A train that sets off before then belongs to the evening before, and is shown as 00:25⁺¹
@@ -195,10 +193,9 @@ that a search ends.
 - A restored train keeps its new number. A withdrawn one that's restored keeps its old number, with
   an R added if that's taken.
 - Passengers change trains only at listed interchanges. A journey may begin or end with one walk.
-- A connection is listed if it's the first train that can be caught in its direction, and leaves
-  within 15 minutes of the end of the walk.
-- On the feeder's own line, a train only counts as a connection if it goes on the same way to a stop
-  that the feeder doesn't make. If it's missed, the next train has a warning for those stops too.
+- Of two trains that leave in the same minute, neither keeps the other off the list of connections.
+- If a train on the feeder's own line is missed, the next train also has a warning for any of its
+  stops that the feeder doesn't make.
 - A saved protection whose added train is left out gets that train's last stop. If its train doesn't
   pass the interchange at all, it gets its destination from the first files in which it does.
 - The count on the Transfers tab is of broken connections, and leaves out those that are cut short.

@@ -1,13 +1,13 @@
 // Finds the connections that either timetable offers, and what the plan does to each.
 import ./clock { Minute }
-import ./fallback {
-  Fallback, is_fallback, leads_elsewhere, missed_train, named_times, skipped_stop,
-}
+import ./fallback { Fallback, is_fallback, missed_train, named_times, skipped_stop }
 import ./network { Network }
-import ./offers { are_offers, covers, is_offer, meets }
+import ./offers {
+  are_offers, beats, beats_earlier_trains, beats_staying_on, covers, is_offer, is_wanted, meets,
+}
 import ./plan { Plan }
 import ./protection { Protection }
-import ./train { Train }
+import ./train { Call, Train }
 import ./transfer { Link, Timing }
 
 // A train that leaves longer than this after the walk isn't thought of as a connection.
@@ -88,7 +88,7 @@ spec fn misses_destination(link: Link, plan: Plan, protected: [Protection]) -> B
     and onward?.reaches(link.board, to) is none
 }
 
-// The first train that can be caught in each direction, from each train at each interchange.
+// The trains that people would change to, from each train at each interchange.
 pub fn offered(trains: [Train], network: Network) -> List<Link> {
   proved require trains.all_distinct(it => it.id)
   claim are_offers(result, trains, network)
@@ -215,41 +215,68 @@ fn Index.offered_at(self, alight: Str, board: Str, walk: Int) -> List<Link> {
 
 fn Index.onward_trains(self, feeder: Train, alight: Str, board: Str, walk: Int) -> List<Departure> {
   claim every it in result {
-    @trains.get(it.train) is some(onward) and meets(feeder, onward, alight, board, walk) == it.time
+    @trains.get(it.train) is some(onward)
+      and is_wanted(feeder, onward, @trains, alight, board, walk)
   }
 
-  claim every onward in @trains {
-    if meets(feeder, onward, alight, board, walk) is some(departs) {
-      any it in result { @trains[it.train].runs_like(onward) and it.time <= departs }
+  claim every at, onward in @trains {
+    if is_wanted(feeder, onward, @trains, alight, board, walk) {
+      onward.departure_from(board) is some(time) and result.has(Departure { time, train: at })
     }
   }
 
-  // There's one in each direction.
-  claim result.all_distinct(it => (@trains[it.train].line, @trains[it.train].is_outbound))
+  caught = @caught(feeder, alight, board, walk)
+  var wanted = List<Departure>()
+  for at, it in caught {
+    invariant every done in caught[..at] {
+      if is_wanted(feeder, @trains[done.train], @trains, alight, board, walk) { wanted.has(done) }
+    }
+
+    onward = @trains[it.train]
+    prove every stop: Call {
+      @is_first_at(stop, it, caught, board)
+        == beats_earlier_trains(stop, feeder, onward, @trains, alight, board, walk)
+    }
+
+    is_of_use = onward.calls_after(board).any(stop => {
+      stop.stops
+        and beats_staying_on(stop, feeder, onward)
+        and @is_first_at(stop, it, caught, board)
+    })
+
+    prove is_of_use == is_wanted(feeder, onward, @trains, alight, board, walk)
+    if is_of_use { wanted.push(it) }
+  }
+
+  wanted
+}
+
+fn Index.caught(self, feeder: Train, alight: Str, board: Str, walk: Int) -> [Departure] {
+  claim every it in result {
+    @trains.get(it.train) is some(train) and meets(feeder, train, alight, board, walk) == it.time
+  }
+
+  claim every at, train in @trains {
+    if meets(feeder, train, alight, board, walk) is some(time) {
+      result.has(Departure { time, train: at })
+    }
+  }
 
   ready = (feeder.arrival_at(alight) else return []) + walk
   leaving = @leaving(board, ready)
-  var taken = List<Departure>()
-  for at, departure in leaving {
-    invariant every it in taken {
-      leaving[..at].has(it) and meets(feeder, @trains[it.train], alight, board, walk) == it.time
-    }
+  leaving[..leaving.partition_point(it => it.time <= ready + longest_wait)]
+}
 
-    invariant every done in leaving[..at] {
-      if leads_elsewhere(feeder, @trains[done.train], board) {
-        any it in taken {
-          @trains[it.train].runs_like(@trains[done.train]) and it.time <= done.time
-        }
-      }
-    }
+// Whether a train gets to one of its stops ahead of the others that leave before it and go its way.
+fn Index.is_first_at(self, stop: Call, own: Departure, others: [Departure], board: Str) -> Bool {
+  proved require 0 <= own.train < @trains.size and others.all(it => 0 <= it.train < @trains.size)
+  claim never panics
 
-    if departure.time > ready + longest_wait { break }
-    onward = @trains[departure.train]
-    if taken.any(it => @trains[it.train].runs_like(onward)) { continue }
-    if leads_elsewhere(feeder, onward, board) { taken.push(departure) }
-  }
-
-  taken
+  others.all(it => {
+    it.time >= own.time
+      or not @trains[it.train].runs_like(@trains[own.train])
+      or beats(stop, @trains[it.train].reaches(board, stop.station))
+  })
 }
 
 fn Index.fallback(self, link: Link, plan: Plan) -> Fallback {

@@ -31,7 +31,7 @@ test "a walk can be made either way" {
   expect pairs_offered(trains) == ["X1>Y1", "Y1>X1"]
 }
 
-test "on one line, only a train to other stops is a connection" {
+test "on one line, a train that only follows the feeder to its stops is no connection" {
   trains = [
     running("X1", "A 07:00, Hub 07:10, (B) 07:14, C 07:18"),
     running("X2", "Hub 07:14, (B) 07:18, C 07:22"),
@@ -40,6 +40,20 @@ test "on one line, only a train to other stops is a connection" {
   ]
 
   expect pairs_offered(trains) == ["X1>X3"]
+}
+
+test "a later train has to get somewhere sooner, but one that leaves at the same time needn't" {
+  trains = [
+    running("X1", "A 07:00, Hub 07:10"),
+    running("Y0", "Hub 07:13, B 07:15, C 07:17"),
+    running("Y1", "Hub 07:15, B 07:25, C 07:35"),
+    running("Y2", "Hub 07:15, B 07:26"),
+    running("Y3", "Hub 07:20, (B) 07:24, C 07:35"),
+    running("Y4", "Hub 07:29, (B) 07:31, C 07:34"),
+    running("Y5", "Hub 07:30, (B) 07:31, C 07:32, D 07:40"),
+  ]
+
+  expect pairs_offered(trains) == ["X1>Y1", "X1>Y2", "X1>Y4"]
 }
 
 // Whether someone on the feeder would have a reason to wait for this train, of those to be caught.

@@ -13,16 +13,6 @@ pub type Fallback =
   | elsewhere(time: Minute, stop: Text, later: Minute?)
   | stranded
 
-// On one line, a change is only of use if it goes on to a stop that the feeder doesn't make.
-pub fn leads_elsewhere(feeder: Train, onward: Train, board: Str) -> Bool {
-  claim result or feeder.line == onward.line
-
-  if feeder.line != onward.line { return true }
-  here = onward.calls.find_where(call => call.station == board) else return false
-  feeder.runs_like(onward)
-    and onward.calls[here + 1..].any(call => call.stops and feeder.stop_at(call.station) is none)
-}
-
 // The stop to warn that the next train doesn't make. It's the missed train's destination, or else,
 // on the feeder's own line, one that passengers had to change for.
 pub fn skipped_stop(
