@@ -166,7 +166,13 @@ example's heading is cleared, but one that she wrote stays. One Undo brings ever
   connections are told where, and that nothing untrue is said. Tests draw railways and choices, and
   check that the exported sentences turn each station's old departures into the exported ones.
 
-**A notice says so if the next train doesn't call at the missed train's destination,** and then
+**Passengers are told to stay on board if their own train goes on to all the missed train's later
+stops.** That's the whole advice, with the time at which it reaches the missed train's destination.
+
+- Proved: that's the advice just then, and the time is the feeder's own.
+- Only tested: which stops a train that no longer leaves from there is known by, and the words.
+
+**Otherwise a notice says so if the next train doesn't call at the missed train's destination,** and then
 names the next that does, or says that no later one does. Only trains on the same line and in the
 same direction count, and only if they leave the full transfer time. The feeder itself doesn't. The
 Transfers table and the selected train's connections say "Next train 23:45, not to Bay".

@@ -63,9 +63,9 @@ fn on_blue(number: Str, stops: Str) -> Text {
 
 const missed_on_blue = "The 07:12 from Elm doesn't connect with the 07:15 to Bay at Hub."
 
-test "a later train is offered though the feeder now runs through to the same stops" {
+test "nobody is sent for a later train if the feeder now runs through to the same stops" {
   expect told_on_one_line("", ", Mill 07:17, Bay 07:22", "Hub 07:45, Mill 07:50, Bay 07:55")
-    == ["{missed_on_blue} The next train that way is at 07:45."]
+    == ["{missed_on_blue} Stay on your train, which reaches Bay at 07:22."]
 }
 
 test "a later fast train is named, with the stop that a fast feeder's passengers change for" {
@@ -110,7 +110,7 @@ test "those who miss the fast train that passes theirs are told to stay on board
     },
   })
 
-  tab.click(css("[role=tab]", text: "Transfers"))
+  tab.click("Transfers 1 broken")
   expect rows(tab, "Transfers") == [
     "Hub | 07:05 from Ash | 07:06 to Bay | 2 min | 1 min to spare | 1 min short. Stay on board | Broken | ",
   ]

@@ -1,6 +1,6 @@
 // Finds the connections that either timetable offers, and what the plan does to each.
 import ./clock { Minute }
-import ./fallback { Fallback, is_fallback, missed_train, named_times, skipped_stop }
+import ./fallback { Fallback, is_fallback, missed_train, named_times, skipped_stop, staying_on }
 import ./network { Network }
 import ./offers {
   are_offers, beats, beats_earlier_trains, beats_staying_on, covers, is_offer, is_wanted, meets,
@@ -298,7 +298,7 @@ fn Index.fallback(self, link: Link, plan: Plan) -> Fallback {
         and train.id != link.feeder
         and Link { ..link, onward: train.id }.holds_in(@trains, @network)
         and train.departure_from(link.board) is some(leaves) {
-      named_times(result).any(time => time <= leaves)
+      result is :stay(_, _) or named_times(result).any(time => time <= leaves)
     }
   }
 
@@ -314,11 +314,13 @@ fn Index.fallback(self, link: Link, plan: Plan) -> Fallback {
   arrives = feeder.arrival_at(link.alight) else return :unneeded
   walk = @network.transfer_time(link.alight, link.board) else return :unneeded
   missed = @train(link.onward) else (plan.service(link.onward) else return :unneeded).latest()
+  billed = plan.billed_train(link.onward, link.board)
+  if staying_on(feeder, billed, link) is some((to, time)) { return :stay(to, time) }
+  destination = billed?.terminus().station
   next = @first_leaving(link.board, arrives + walk, train => {
     train.runs_like(missed) and train.id != feeder.id
   }) else return :stranded
 
-  destination = plan.billed_departure(link.onward, link.board)?.1
   skipped = skipped_stop(@trains[next.train], missed, destination, feeder, link.board)
     else return :train(next.time)
   later = @first_leaving(link.board, next.time, train => {

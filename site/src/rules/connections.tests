@@ -164,6 +164,22 @@ test "nobody is told to change to the train that they came on" {
   expect fallback_on_one_line([]) == :stranded
 }
 
+// Y1, from Hub to B and C, is withdrawn, or now ends at Hub.
+test "a feeder on any line is stayed on, but only if it goes on to all the missed train's stops" {
+  (calls, expected): (Str, Fallback) = each(
+    ("A 07:00, Hub 07:10, B 07:22, C 07:28, D 07:35", :stay("C", at("07:28"))),
+    ("A 07:00, Hub 07:10, (B) 07:22, C 07:28", :stranded),
+    ("B 07:00, Hub 07:10, C 07:28", :stranded),
+    ("A 07:00, Hub 07:10, D 07:20", :stranded),
+  )
+
+  feeder = running("X1", calls)
+  missed = running("Y1", "E 07:05, Hub 07:15, B 07:20, (F) 07:22, C 07:25")
+  var after: List<Train> = [feeder]
+  if each(false, true) { after.push(running("Y8", "E 07:05, Hub 07:15")) }
+  expect compare(plan_of([feeder, missed], after), []).map(it => copy it.fallback) == [expected]
+}
+
 test "a train back along the same line is no connection, even to a stop that the feeder missed" {
   trains = [
     running("X1", "A 07:00, (B) 07:05, Hub 07:10"),

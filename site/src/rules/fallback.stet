@@ -9,9 +9,29 @@ import ./transfer { Link }
 // the first that does.
 pub type Fallback =
   | unneeded
+  | stay(stop: Text, arrives: Minute)
   | train(Minute)
   | elsewhere(time: Minute, stop: Text, later: Minute?)
   | stranded
+
+// The missed train's destination and when the feeder gets there, if the feeder goes on to every
+// stop that the missed train has still to make.
+pub fn staying_on(feeder: Train, missed: read Train?, link: Link) -> (Text, Minute)? {
+  claim (result is not none) == (missed is some(train)
+    and feeder.reaches(link.alight, train.terminus().station) is not none
+    and every call in train.calls_after(link.board) {
+      if call.stops { feeder.reaches(link.alight, call.station) is not none }
+    })
+  claim if result is some((to, arrives)) {
+    to == missed?.terminus().station and arrives == feeder.reaches(link.alight, to)
+  }
+
+  train = try missed
+  is_bypassed = train.calls_after(link.board).any(call => call.stops and feeder.reaches(link.alight, call.station) is none)
+  if is_bypassed { return none }
+  to = train.terminus().station
+  (to, try feeder.reaches(link.alight, to))
+}
 
 // The stop to warn that the next train doesn't make. It's the missed train's destination, or else,
 // on the feeder's own line, one that passengers had to change for.
@@ -37,7 +57,7 @@ pub spec fn named_times(fallback: Fallback) -> [Minute] {
   match fallback {
     :train(time) | :elsewhere(time, _, none) => [time]
     :elsewhere(time, _, some(later)) => [time, later]
-    :unneeded | :stranded => []
+    :unneeded | :stay(_, _) | :stranded => []
   }
 }
 
@@ -47,9 +67,11 @@ pub spec fn is_fallback(fallback: Fallback, link: Link, trains: [Train], plan: P
   arrives = feeder.arrival_at(link.alight) else return fallback == :unneeded
   walk = plan.network.transfer_time(link.alight, link.board) else return fallback == :unneeded
   missed = missed_train(link, trains, plan) else return fallback == :unneeded
-  destination = plan.billed_departure(link.onward, link.board)?.1
+  billed = plan.billed_train(link.onward, link.board)
+  if staying_on(feeder, billed, link) is some((to, time)) { return fallback == :stay(to, time) }
+  destination = billed?.terminus().station
   match fallback {
-    :unneeded => false
+    :unneeded | :stay(_, _) => false
     :stranded => every train in trains {
       next_time(train, feeder, missed, link.board, arrives + walk) is none
     }

@@ -75,7 +75,10 @@ pub data Visit {
   skips: (Bool, Bool, Bool),
 }
 
-pub fn Visit.line(self) -> Str { if @is_on_y { "Y" } else { "X" } }
+pub fn Visit.line(self) -> Str {
+  if @is_on_y { "Y" } else { "X" }
+}
+
 pub fn Visit.way(self) -> (Bool, Bool) { (@is_on_y, @is_inbound) }
 pub fn Visit.arrival(self) -> Int { 1430 + @arrives }
 pub fn Visit.departure(self) -> Int { @arrival() + @wait }
@@ -99,9 +102,16 @@ pub fn visiting(visits: [Visit]) -> List<Train> {
     calls = [
       Call { station: origin, arrives: it.arrival() - 5, departs: it.arrival() - 5 },
       Call { station: "Hub", arrives: it.arrival(), departs: it.departure() },
-    ].list() + it.later_stops().map((station, time) => Call { station, arrives: time, departs: time })
+    ].list()
+      + it.later_stops().map((station, time) => Call { station, arrives: time, departs: time })
 
-    Train { id: "{number}", number: "{number}", line: it.line(), is_outbound: not it.is_inbound, calls }
+    Train {
+      id: "{number}",
+      number: "{number}",
+      line: it.line(),
+      is_outbound: not it.is_inbound,
+      calls,
+    }
   })
 }
 

@@ -190,6 +190,7 @@ fn lost_connections(plan: Plan, transfers: [Connection], station: Str) -> List<I
   trains = plan.trains()
   transfers.filter_map(connection => {
     advice = match connection.fallback {
+      :stay(stop, time) => "Stay on your train, which reaches {stop} at {marked(time)}."
       :train(time) => "The next train that way is at {marked(time)}."
       :elsewhere(time, stop, later) => {
         then = later.map(it => "The next that does is at {marked(it)}.") else "No later one does."

@@ -115,8 +115,15 @@ test "the advice is true of the destination that the sentence gives" (
       + [now].filter_map(it => on_y("Y1", try it, at("23:15"))),
   )
 
+  // A 23:16 is lost too, if it took people from Hub to a stop that the 23:15 didn't.
+  also_lost = later.count(it => {
+    it.wait == 0
+      and it.pattern != :not_hub
+      and it.pattern.stops.split(' ').list().any(stop => not was.stops.contains(stop))
+  })
+
   sentences = told(plan, "A").filter(it => it.starts_with("connections"))
-  expect was == :not_hub or sentences.size == 1
+  expect sentences.size == also_lost + if was == :not_hub { 0 } else { 1 }
   for sentence in sentences {
     (first, some(advice)) = sentence.cut_text(" at Hub. ") else panic("it has two parts")
     expect advice == plain_advice(later, first[first.size - 1..])

@@ -197,14 +197,15 @@ pub fn Plan.versions(self, id: Str) -> List<Train> {
   [running, service.before, service.after].filter_map(train => copy train)
 }
 
-// When and where to a train is said to leave from a station, even if it no longer does.
-pub fn Plan.billed_departure(self, id: Str, station: Str) -> (Minute, Text)? {
-  for train in @versions(id) {
-    time = train.departure_from(station) else continue
-    return (time, train.terminus().station)
-  }
+// A train as passengers at a station know it, even if it no longer leaves from there.
+pub fn Plan.billed_train(self, id: Str, station: Str) -> Train? {
+  @versions(id).first_where(train => train.departure_from(station) is not none)
+}
 
-  none
+// When and where to it's said to leave.
+pub fn Plan.billed_departure(self, id: Str, station: Str) -> (Minute, Text)? {
+  train = try @billed_train(id, station)
+  (try train.departure_from(station), train.terminus().station)
 }
 
 // The trains that run if the plan is exported as it stands.

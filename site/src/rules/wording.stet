@@ -101,6 +101,7 @@ pub fn outcome(connection: Connection) -> Text {
   state = connection.now.map(timing => spare_time(timing.spare())) else "No longer runs"
   if connection.fate != :broken { return state }
   match connection.fallback {
+    :stay(_, _) => "{state}. Stay on board"
     :train(time) => "{state}. Next train {clock.marked(time)}"
     :elsewhere(time, stop, _) => "{state}. Next train {clock.marked(time)}, not to {stop}"
     :stranded => "{state}. No later train"
