@@ -1,6 +1,8 @@
 // What passengers are told to do when a connection breaks.
 import test_tabs { BrowserTab, css }
 import ./pages { open_with, rows, running_only }
+import ./rules/clock
+import ./rules/helpers { at }
 import ./rules/sources { Sources }
 import ./rules/work { Work }
 
@@ -119,4 +121,46 @@ test "those who miss the fast train that passes theirs are told to stay on board
   expect told_at_ash(tab) == [
     "The 07:00 to Bay doesn't connect with the 07:06 to Bay at Hub. Stay on your train, which reaches Bay at 07:25.",
   ]
+}
+
+// As `followed_by`, with a Green train from Hub to Bay too.
+fn with_green(leaves: Str, more_on_blue: Str = "") -> BrowserTab {
+  var work = running_only("R1 23:00, B1 23:15{more_on_blue}", "101 23:03, 201 23:15{more_on_blue}")
+  for step, station in ["Hub", "Oak", "Bay"] {
+    row = "G1,Green,{station},,{clock.face(at(leaves) + 6 * step)}\n"
+    work.sources.lines.add("\nGreen,{station},{6 * step}")
+    work.sources.before.add(row)
+    work.sources.after.add(row)
+  }
+
+  open_with(work)
+}
+
+fn broken_outcomes(tab: BrowserTab) -> List<Text> {
+  tab.click(css("[role=tab]", showing: "Transfers"))
+  tab.texts(css("tr:has(.badge.danger) td:nth-child(6)"))
+}
+
+test "another line's train to the same place is offered when there's no later one that way" {
+  tab = with_green("23:25")
+  expect told_at_ash(tab) == ["{missed} The next train to Bay is at 23:25 (Green)."]
+  expect broken_outcomes(tab) == ["2 min short. Next train 23:25 (Green)"]
+}
+
+test "another line's train isn't offered without the full transfer time" {
+  (leaves, advice) = each(
+    ("23:16", "There is no later train that way."),
+    ("23:17", "The next train to Bay is at 23:17 (Green)."),
+  )
+
+  expect told_at_ash(with_green(leaves))[0] == "{missed} {advice}"
+}
+
+test "another line's train is named when the next that way ends short" {
+  tab = with_green("23:25", more_on_blue: ", B2 23:45 Mill")
+  expect told_at_ash(tab) == [
+    "{missed} The next train that way is at 23:45, but it doesn't call at Bay. The next train to Bay is at 23:25 (Green).",
+  ]
+
+  expect broken_outcomes(tab) == ["2 min short. Next train 23:45, not to Bay"]
 }
