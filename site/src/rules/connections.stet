@@ -1,6 +1,8 @@
 // Finds the connections that either timetable offers, and what the plan does to each.
 import ./clock { Minute }
-import ./fallback { Fallback, is_fallback, missed_train, named_times, skipped_stop, staying_on }
+import ./fallback {
+  Fallback, denied_stop, is_fallback, missed_train, named_times, skipped_stop, staying_on,
+}
 import ./network { Network }
 import ./offers {
   are_offers, beats, beats_earlier_trains, beats_staying_on, covers, is_offer, is_wanted, meets,
@@ -299,6 +301,15 @@ fn Index.fallback(self, link: Link, plan: Plan) -> Fallback {
         and Link { ..link, onward: train.id }.holds_in(@trains, @network)
         and train.departure_from(link.board) is some(leaves) {
       result is :stay(_, _) or named_times(result).any(time => time <= leaves)
+    }
+  }
+
+  // Nobody is told that there's no later train to a stop while any line has one to change to.
+  claim every train in @trains {
+    if denied_stop(result, link, plan) is some(to)
+        and train.id != link.feeder
+        and Link { ..link, onward: train.id }.holds_in(@trains, @network) {
+      train.reaches(link.board, to) is none
     }
   }
 

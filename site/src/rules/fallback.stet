@@ -17,17 +17,20 @@ pub type Fallback =
 // The missed train's destination and when the feeder gets there, if the feeder goes on to every
 // stop that the missed train has still to make.
 pub fn staying_on(feeder: Train, missed: read Train?, link: Link) -> (Text, Minute)? {
-  claim (result is not none) == (missed is some(train)
-    and feeder.reaches(link.alight, train.terminus().station) is not none
-    and every call in train.calls_after(link.board) {
-      if call.stops { feeder.reaches(link.alight, call.station) is not none }
-    })
+  claim (result is not none)
+    == (missed is some(train)
+      and feeder.reaches(link.alight, train.terminus().station) is not none
+      and every call in train.calls_after(link.board) {
+        if call.stops { feeder.reaches(link.alight, call.station) is not none }
+      })
+
   claim if result is some((to, arrives)) {
     to == missed?.terminus().station and arrives == feeder.reaches(link.alight, to)
   }
 
   train = try missed
-  is_bypassed = train.calls_after(link.board).any(call => call.stops and feeder.reaches(link.alight, call.station) is none)
+  is_bypassed = train.calls_after(link.board)
+    .any(call => call.stops and feeder.reaches(link.alight, call.station) is none)
   if is_bypassed { return none }
   to = train.terminus().station
   (to, try feeder.reaches(link.alight, to))
@@ -58,6 +61,15 @@ pub spec fn named_times(fallback: Fallback) -> [Minute] {
     :train(time) | :elsewhere(time, _, none) => [time]
     :elsewhere(time, _, some(later)) => [time, later]
     :unneeded | :stay(_, _) | :stranded => []
+  }
+}
+
+// The stop that there's said to be no later train to.
+pub spec fn denied_stop(fallback: Fallback, link: Link, plan: Plan) -> Text? {
+  match fallback {
+    :stranded => plan.billed_departure(link.onward, link.board)?.1
+    :elsewhere(_, stop, none) => stop
+    else => none
   }
 }
 

@@ -34,7 +34,14 @@ pub spec fn meets(feeder: Train, onward: Train, alight: Str, board: Str, walk: I
 
 // It meets the feeder, and gets to some stop sooner than any that does so before it and goes its
 // way. On the feeder's own line it has to go on the same way, and beat the feeder there too.
-pub spec fn is_wanted(feeder: Train, onward: Train, trains: [Train], alight: Str, board: Str, walk: Int) -> Bool {
+pub spec fn is_wanted(
+  feeder: Train,
+  onward: Train,
+  trains: [Train],
+  alight: Str,
+  board: Str,
+  walk: Int,
+) -> Bool {
   opaque
 
   meets(feeder, onward, alight, board, walk) is not none and any stop in onward.calls_after(board) {
@@ -45,21 +52,32 @@ pub spec fn is_wanted(feeder: Train, onward: Train, trains: [Train], alight: Str
 }
 
 pub fn beats_staying_on(stop: Call, feeder: Train, onward: Train) -> Bool {
-  claim result == if feeder.line == onward.line {
-    feeder.is_outbound == onward.is_outbound
-      and if feeder.stop_at(stop.station) is some(own) { stop.arrives < own.arrives }
-  }
+  claim result
+    == if feeder.line == onward.line {
+      feeder.is_outbound == onward.is_outbound
+        and if feeder.stop_at(stop.station) is some(own) { stop.arrives < own.arrives }
+    }
 
   if feeder.line != onward.line { return true }
   feeder.runs_like(onward) and beats(stop, feeder.stop_at(stop.station)?.arrives)
 }
 
-pub spec fn beats_earlier_trains(stop: Call, feeder: Train, onward: Train, trains: [Train], alight: Str, board: Str, walk: Int) -> Bool {
+pub spec fn beats_earlier_trains(
+  stop: Call,
+  feeder: Train,
+  onward: Train,
+  trains: [Train],
+  alight: Str,
+  board: Str,
+  walk: Int,
+) -> Bool {
   opaque
 
   departs = onward.departure_from(board) else return false
   every other in trains {
-    if other.runs_like(onward) and meets(feeder, other, alight, board, walk) is some(time) and time < departs {
+    if other.runs_like(onward)
+        and meets(feeder, other, alight, board, walk) is some(time)
+        and time < departs {
       beats(stop, other.reaches(board, stop.station))
     }
   }
