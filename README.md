@@ -17,8 +17,7 @@ experimental, and has only been tried in Chromium.
 
 The brief doesn't settle these. Each says what the page does today.
 
-3. **Should a notice's advice look further?** It says "There is no later train that way" even if
-   another line has one to the same place. After a change of line, it doesn't warn that the next
+3. **Should a notice's advice look further?** After a change of line, it doesn't warn that the next
    train skips a stop short of the destination.
 4. **Should the spacing cover more?** It doesn't flag trains that meet head-on on a single track, an
    express line whose list leaves out the stations that it runs through, or an 02:59 and an 03:00.
@@ -172,17 +171,25 @@ stops.** That's the whole advice, with the time at which it reaches the missed t
 - Proved: that's the advice just then, and the time is the feeder's own.
 - Only tested: which stops a train that no longer leaves from there is known by, and the words.
 
-**Otherwise a notice says so if the next train doesn't call at the missed train's destination,** and then
-names the next that does, or says that no later one does. Only trains on the same line and in the
-same direction count, and only if they leave the full transfer time. The feeder itself doesn't. The
-Transfers table and the selected train's connections say "Next train 23:45, not to Bay".
+**Otherwise a notice says so if the next train doesn't call at the missed train's destination,** and
+then names the next that does. Trains on the same line and in the same direction count, if they
+leave the full transfer time, and the feeder itself is never the next train. The Transfers table and
+the selected train's connections say "Next train 23:45, not to Bay".
 
-- Proved: every train that's offered can be caught with the full transfer time. The next train is
-  the first that counts, and there's said to be none only if none does. It has a warning if it
-  doesn't call at the destination. A warning is always true, and the later train that's named is the
-  first that does call there.
+- Proved: every train that's offered, on any line, can be caught with the full transfer time. The
+  next train is the first that counts. It has a warning if it doesn't call at the destination. A
+  warning is always true, and the later train that's named is the first that does call there.
 - Only tested: which destination a missed train is known by, which other stops get a warning on the
   feeder's own line, and the words.
+
+**A notice never says that there's no later train while one to that stop can be caught there.** If
+the missed train's line has none, it names the first of another line, as in "The next train to Bay
+is at 23:25 (Green)."
+
+- Proved: there's said to be none only if no train but the feeder can be caught at that station and
+  goes on to that stop. Another line's train is named only if the missed train's line has none, and
+  is the first to leave, with its own time and line.
+- Only tested: the words.
 
 The chart, the remedies, Undo and saving are only tested. That a train's times are in order is
 checked at run time, wherever it isn't proved. The proofs are about calls that return, and don't show

@@ -1,7 +1,8 @@
 // Finds the connections that either timetable offers, and what the plan does to each.
 import ./clock { Minute }
 import ./fallback {
-  Fallback, denied_stop, is_fallback, missed_train, named_times, skipped_stop, staying_on,
+  Alternative, Fallback, Later, denied_stop, is_alternative, is_fallback, missed_train, named_times,
+  skipped_stop, staying_on,
 }
 import ./network { Network }
 import ./offers {
@@ -330,7 +331,10 @@ fn Index.fallback(self, link: Link, plan: Plan) -> Fallback {
   destination = billed?.terminus().station
   next = @first_leaving(link.board, arrives + walk, train => {
     train.runs_like(missed) and train.id != feeder.id
-  }) else return :stranded
+  }) else {
+    found = @alternative(destination else return :stranded, feeder, link.board, arrives + walk)
+    return :other_line(found else return :stranded)
+  }
 
   skipped = skipped_stop(@trains[next.train], missed, destination, feeder, link.board)
     else return :train(next.time)
@@ -338,7 +342,21 @@ fn Index.fallback(self, link: Link, plan: Plan) -> Fallback {
     train.runs_like(missed) and train.arrival_at(skipped) is not none
   })
 
-  :elsewhere(next.time, skipped, later?.time)
+  if later is some(it) { return :elsewhere(next.time, skipped, :same_line(it.time)) }
+  found = @alternative(skipped, feeder, link.board, arrives + walk)
+  :elsewhere(next.time, skipped, found.map(it => Later.other_line(it)))
+}
+
+// This is only asked once the missed train's line has no train left, so it finds another line's.
+fn Index.alternative(self, stop: Str, feeder: Train, board: Str, ready: Int) -> Alternative? {
+  claim is_alternative(result, stop, @trains, feeder, board, ready)
+
+  first = try @first_leaving(
+    board,
+    ready,
+    train => train.id != feeder.id and train.reaches(board, stop) is not none,
+  )
+  Alternative { time: first.time, line: @trains[first.train].line, stop }
 }
 
 fn Index.first_leaving(self, station: Str, ready: Int, suits: fn(Train) -> Bool) -> Departure? {

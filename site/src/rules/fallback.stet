@@ -11,8 +11,14 @@ pub type Fallback =
   | unneeded
   | stay(stop: Text, arrives: Minute)
   | train(Minute)
-  | elsewhere(time: Minute, stop: Text, later: Minute?)
+  | elsewhere(time: Minute, stop: Text, later: Later?)
+  | other_line(Alternative)
   | stranded
+
+pub type Later = same_line(Minute) | other_line(Alternative)
+
+// Another line's train, to a stop that the missed train's line has no more trains to.
+pub data Alternative { time: Minute, line: Text, stop: Text }
 
 // The missed train's destination and when the feeder gets there, if the feeder goes on to every
 // stop that the missed train has still to make.
@@ -59,7 +65,9 @@ pub fn skipped_stop(
 pub spec fn named_times(fallback: Fallback) -> [Minute] {
   match fallback {
     :train(time) | :elsewhere(time, _, none) => [time]
-    :elsewhere(time, _, some(later)) => [time, later]
+    :elsewhere(time, _, some(:same_line(later))) => [time, later]
+    :elsewhere(time, _, some(:other_line(it))) => [time, it.time]
+    :other_line(it) => [it.time]
     :unneeded | :stay(_, _) | :stranded => []
   }
 }
@@ -84,9 +92,13 @@ pub spec fn is_fallback(fallback: Fallback, link: Link, trains: [Train], plan: P
   destination = billed?.terminus().station
   match fallback {
     :unneeded | :stay(_, _) => false
-    :stranded => every train in trains {
-      next_time(train, feeder, missed, link.board, arrives + walk) is none
-    }
+    :stranded => is_last(missed, trains, feeder, link.board, arrives + walk)
+      and if destination is some(to) {
+        is_alternative(none, to, trains, feeder, link.board, arrives + walk)
+      }
+    :other_line(it) => is_last(missed, trains, feeder, link.board, arrives + walk)
+      and destination is some(to)
+      and is_alternative(it, to, trains, feeder, link.board, arrives + walk)
     :train(time) => any train in trains {
       is_next(train, time, trains, feeder, missed, link.board, arrives + walk)
         and skipped_stop(train, missed, destination, feeder, link.board) is none
@@ -94,7 +106,14 @@ pub spec fn is_fallback(fallback: Fallback, link: Link, trains: [Train], plan: P
     :elsewhere(time, to, later) => (any train in trains {
       is_next(train, time, trains, feeder, missed, link.board, arrives + walk)
         and skipped_stop(train, missed, destination, feeder, link.board) == to
-    }) and is_first_to(to, later, trains, missed, link.board, time)
+    })
+      and match later {
+        some(:same_line(first)) => is_first_to(to, first, trains, missed, link.board, time)
+        some(:other_line(it)) => is_first_to(to, none, trains, missed, link.board, time)
+          and is_alternative(it, to, trains, feeder, link.board, arrives + walk)
+        none => is_first_to(to, none, trains, missed, link.board, time)
+          and is_alternative(none, to, trains, feeder, link.board, arrives + walk)
+      }
   }
 }
 
@@ -109,6 +128,10 @@ pub spec fn missed_train(link: Link, trains: [Train], plan: Plan) -> Train? {
 spec fn next_time(train: Train, feeder: Train, missed: Train, board: Str, ready: Int) -> Minute? {
   time = try train.departure_from(board)
   if time >= ready and train.runs_like(missed) and train.id != feeder.id { time } else { none }
+}
+
+spec fn is_last(missed: Train, trains: [Train], feeder: Train, board: Str, ready: Int) -> Bool {
+  every train in trains { next_time(train, feeder, missed, board, ready) is none }
 }
 
 spec fn is_next(
@@ -146,5 +169,36 @@ spec fn is_first_to(
   (first is none or any train in trains { time_to(to, train, missed, board, from) == first })
     and every train in trains {
       if time_to(to, train, missed, board, from) is some(time) { first is some(it) and it <= time }
+    }
+}
+
+// When a train of any line leaves for `to`, if the feeder's passengers can change to it.
+spec fn time_by_any_line(to: Str, train: Train, feeder: Train, board: Str, ready: Int) -> Minute? {
+  time = try train.departure_from(board)
+  if time >= ready and train.id != feeder.id and train.reaches(board, to) is not none {
+    time
+  } else {
+    none
+  }
+}
+
+// It's the first such train, and is none only if there's none.
+pub spec fn is_alternative(
+  found: Alternative?,
+  to: Str,
+  trains: [Train],
+  feeder: Train,
+  board: Str,
+  ready: Int,
+) -> Bool {
+  (if found is some(it) {
+    it.stop == to and any train in trains {
+      train.line == it.line and time_by_any_line(to, train, feeder, board, ready) == it.time
+    }
+  })
+    and every train in trains {
+      if time_by_any_line(to, train, feeder, board, ready) is some(time) {
+        found is some(it) and it.time <= time
+      }
     }
 }

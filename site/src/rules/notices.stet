@@ -2,6 +2,7 @@
 // names them by time and destination.
 import ./clock { marked }
 import ./connections { Connection }
+import ./fallback { Alternative }
 import ./journeys
 import ./plan { Plan }
 import ./protection { Protection }
@@ -193,9 +194,15 @@ fn lost_connections(plan: Plan, transfers: [Connection], station: Str) -> List<I
       :stay(stop, time) => "Stay on your train, which reaches {stop} at {marked(time)}."
       :train(time) => "The next train that way is at {marked(time)}."
       :elsewhere(time, stop, later) => {
-        then = later.map(it => "The next that does is at {marked(it)}.") else "No later one does."
+        then = match later {
+          some(:same_line(leaves)) => "The next that does is at {marked(leaves)}."
+          some(:other_line(it)) => by_other_line(it)
+          none => "No later one does."
+        }
+
         "The next train that way is at {marked(time)}, but it doesn't call at {stop}. {then}"
       }
+      :other_line(it) => by_other_line(it)
       :stranded => "There is no later train that way."
       :unneeded => return none
     }
@@ -215,6 +222,10 @@ fn lost_connections(plan: Plan, transfers: [Connection], station: Str) -> List<I
       sentence: "The {first} doesn't connect with the {onward} at {link.board}. {advice}",
     }
   })
+}
+
+fn by_other_line(it: Alternative) -> Text {
+  "The next train to {it.stop} is at {marked(it.time)} ({it.line})."
 }
 
 // The train's name at a station, if it goes on from there to the interchange.

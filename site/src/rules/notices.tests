@@ -58,7 +58,7 @@ test "a lost last connection is told to those who would be stranded" {
   expect for_every_station(plan, []).map(it => copy it.station) == ["A", "Hub", "B"]
 }
 
-// The stops that a drawn train on Y makes. It runs through any that are between them.
+// The stops that a drawn train makes. It runs through any that are between them.
 table Pattern  | stops: Str {
   all_stations | "Hub B C D"
   to_b         | "Hub B"
@@ -75,7 +75,9 @@ data Later { pattern: Pattern, wait: Wait }
 
 fn Later.time(self) -> Int { at("23:16") + @wait }
 
-fn on_y(number: Str, pattern: Pattern, time: Int) -> Train {
+fn Later.is_caught(self) -> Bool { @pattern.stops.contains("Hub") and @time() >= at("23:17") }
+
+fn from_hub(number: Str, pattern: Pattern, time: Int) -> Train {
   var calls = List<Text>()
   for step, station in ["Hub", "B", "C", "D"] {
     name = if pattern.stops.contains(station) { Text(station) } else { "({station})" }
@@ -87,13 +89,18 @@ fn on_y(number: Str, pattern: Pattern, time: Int) -> Train {
 }
 
 // A plain model of the advice to someone who is ready to leave Hub at 23:17.
-fn plain_advice(trains: [Later], destination: Str) -> Text {
-  caught = trains.filter(it => it.pattern.stops.contains("Hub") and it.time() >= at("23:17"))
-  next = caught.map(it => it.time()).min() else return "There is no later train that way."
-  useful = caught.filter(it => it.pattern.stops.contains(destination)).map(it => it.time()).min()
+fn plain_advice(trains: [Later], others: [Later], other_line: Str, destination: Str) -> Text {
+  instead = first_calling_at(destination, others)
+    .map(it => "The next train to {destination} is at {marked(it)} ({other_line}).")
+  next = first_calling_at("Hub", trains) else return instead else "There is no later train that way."
+  useful = first_calling_at(destination, trains)
   if useful == next { return "The next train that way is at {marked(next)}." }
-  then = useful.map(it => "The next that does is at {marked(it)}.") else "No later one does."
+  then = useful.map(it => "The next that does is at {marked(it)}.") else instead else "No later one does."
   "The next train that way is at {marked(next)}, but it doesn't call at {destination}. {then}"
+}
+
+fn first_calling_at(stop: Str, trains: [Later]) -> Int? {
+  trains.filter(it => it.is_caught() and it.pattern.stops.contains(stop)).map(it => it.time()).min()
 }
 
 // The 23:15 may change its stops or be withdrawn, so its destination is read from the sentence.
@@ -101,18 +108,19 @@ test "the advice is true of the destination that the sentence gives" (
   was: Pattern,
   now: Pattern?,
   drawn: List<Later>,
+  on_z: Later,
 ) {
   later = Map.of(drawn, it => (it.time(), it)).values()
-  same = later.map(it => on_y("Y{it.time()}", it.pattern, it.time())) + [
-    running("Y2", "Hub 23:18, B 23:20, C 23:22, D 23:24", is_outbound: false),
-    running("Z1", "Hub 23:48, B 23:50, C 23:52, D 23:54"),
+  same = later.map(it => from_hub("Y{it.time()}", it.pattern, it.time())) + [
+    running("Y2", "D 23:12, C 23:14, B 23:16, Hub 23:18, E 23:20", is_outbound: false),
+    from_hub("Z1", on_z.pattern, on_z.time()),
   ]
 
   plan = plan_of(
-    same + [running("X1", "A 23:00, Hub 23:10"), on_y("Y1", was, at("23:15"))],
+    same + [running("X1", "A 23:00, Hub 23:10"), from_hub("Y1", was, at("23:15"))],
     same
       + [running("X1", "A 23:03, Hub 23:13")]
-      + [now].filter_map(it => on_y("Y1", try it, at("23:15"))),
+      + [now].filter_map(it => from_hub("Y1", try it, at("23:15"))),
   )
 
   // A 23:16 is lost too, if it took people from Hub to a stop that the 23:15 didn't.
@@ -122,11 +130,19 @@ test "the advice is true of the destination that the sentence gives" (
       and it.pattern.stops.split(' ').list().any(stop => not was.stops.contains(stop))
   })
 
-  sentences = told(plan, "A").filter(it => it.starts_with("connections"))
+  var sentences = told(plan, "A").filter(it => it.starts_with("connections"))
+
+  // So is a 23:16 on Z, and for its passengers Y is the other line.
+  if on_z.wait == 0 and on_z.pattern != :not_hub {
+    to = on_z.pattern.stops[on_z.pattern.stops.size - 1..]
+    ending = "23:16 to {to} at Hub. {plain_advice([], later, "Y", to)}"
+    _ = sentences.remove(sentences.find_where(it => it.ends_with(ending)) else panic("it's told"))
+  }
+
   expect sentences.size == also_lost + if was == :not_hub { 0 } else { 1 }
   for sentence in sentences {
     (first, some(advice)) = sentence.cut_text(" at Hub. ") else panic("it has two parts")
-    expect advice == plain_advice(later, first[first.size - 1..])
+    expect advice == plain_advice(later, [on_z], "Z", first[first.size - 1..])
   }
 }
 

@@ -104,6 +104,7 @@ pub fn outcome(connection: Connection) -> Text {
     :stay(_, _) => "{state}. Stay on board"
     :train(time) => "{state}. Next train {clock.marked(time)}"
     :elsewhere(time, stop, _) => "{state}. Next train {clock.marked(time)}, not to {stop}"
+    :other_line(it) => "{state}. Next train {clock.marked(it.time)} ({it.line})"
     :stranded => "{state}. No later train"
     :unneeded => state
   }
