@@ -1,5 +1,5 @@
 import test_tabs { css }
-import ./pages { open_with, rows, small }
+import ./pages { open_with, rows, running_only, small }
 import ./rules/sources { Sources }
 import ./rules/work { Work }
 
@@ -17,6 +17,14 @@ test "the trains that have changed are listed with their partners" {
   tab.click("Show unchanged trains")
   expect rows(tab, "Trains")[1]
     == "07:15 Hub to Bay | Blue | B1 | 201 | Same stops and times | No change"
+}
+
+test "half-hourly trains that all move 15 minutes later are later, in any order of the files" {
+  set_time_limit(120s)
+  before = each("B1 07:00, B2 07:30, B3 08:00", "B1 08:00, B2 07:30, B3 07:00")
+  after = each("201 07:15, 202 07:45, 203 08:15", "201 07:45, 202 08:15, 203 07:15")
+  tab = open_with(running_only(before, after))
+  expect rows(tab, "Trains").map(it => it.contains("| 15 min later |")) == [true, true, true]
 }
 
 test "accepting the rest leaves earlier decisions, and flags, as they are" {
