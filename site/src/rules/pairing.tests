@@ -1,3 +1,4 @@
+import ./clock
 import ./helpers { Run, generated, running }
 
 fn paired_numbers(before: [Train], after: [Train]) -> List<Text> {
@@ -66,6 +67,23 @@ test "of two that are as close, the first in the file is the partner, whatever i
   (first, second) = each(("X1", "X2"), ("X2", "X1"))
   after = [running(first, "A 07:05, B 07:15"), running(second, "A 06:55, B 07:05")]
   expect paired_numbers([running("X1", "A 07:00, B 07:10")], after) == ["X1={first}"]
+}
+
+type Slot = Int where 0 <= it <= 12
+
+// A train in each slot, in the order given. The slots are five minutes apart, so ties are common.
+fn in_slots(slots: [Slot]) -> List<Train> {
+  Set.of(slots).keys().map(slot => {
+    running("X{slot}", "A {clock.running(1410 + 5 * slot)}, B {clock.running(1420 + 5 * slot)}")
+  })
+}
+
+test "trains pair as they would if both files were in order of time" (
+  before: List<Slot>,
+  after: List<Slot>,
+) {
+  expect paired_numbers(in_slots(before), in_slots(after))
+    == paired_numbers(in_slots(before.sorted()), in_slots(after.sorted()))
 }
 
 // A crowded line has this many possible pairs. Checking each against every pair that's been chosen
