@@ -123,8 +123,9 @@ the page opens.
   and are at most 20 minutes apart on average at the stops that they share. Their closeness is that
   average, plus three minutes for each stop that only one makes, and renumbering doesn't change it.
 - Proved: no train has two partners. Two trains that could pair are kept apart only if one of them
-  has a partner that's as close.
-- Only tested: that a tie goes to the first in the file, whatever its number.
+  has a partner that's as close. Of equally close pairs, the one whose old train sets off first is
+  taken first, and then the one whose new train does.
+- Only tested: that what's still tied goes to the first in the file, whatever its number.
 
 **After a load, a protection stays with its own two trains, or is flagged.** A train in the revised
 files stands for one train of the earlier files at most: the closest by stops and times, as when old

@@ -92,10 +92,13 @@ fn from_hub(number: Str, pattern: Pattern, time: Int) -> Train {
 fn plain_advice(trains: [Later], others: [Later], other_line: Str, destination: Str) -> Text {
   instead = first_calling_at(destination, others)
     .map(it => "The next train to {destination} is at {marked(it)} ({other_line}).")
-  next = first_calling_at("Hub", trains) else return instead else "There is no later train that way."
+  next =
+    first_calling_at("Hub", trains) else return instead else "There is no later train that way."
   useful = first_calling_at(destination, trains)
   if useful == next { return "The next train that way is at {marked(next)}." }
-  then = useful.map(it => "The next that does is at {marked(it)}.") else instead else "No later one does."
+  then = useful.map(it => "The next that does is at {marked(it)}.")
+    else instead
+    else "No later one does."
   "The next train that way is at {marked(next)}, but it doesn't call at {destination}. {then}"
 }
 

@@ -7,8 +7,18 @@ pub const pairing_window = 20
 // A stop that only one of the two trains makes weighs as much as this many minutes.
 const minutes_per_stop = 3
 
-// `before` and `after` are positions in the old and the new timetable.
-pub data Pair { before: Int, after: Int, difference: Int }
+// `before` and `after` are positions in the old and the new timetable, and `starts` says when those
+// two trains set off.
+pub data Pair { before: Int, after: Int, difference: Int, starts: (Int, Int) }
+
+// Of equally close pairs, the one whose old train sets off first is taken first, and then the new.
+fn Pair.rank(self) -> (Int, Int, Int) { (@difference, @starts.0, @starts.1) }
+
+pub spec fn Pair.is_as_good_as(self, other: Pair) -> Bool {
+  if @difference != other.difference { return @difference < other.difference }
+  if @starts.0 != other.starts.0 { return @starts.0 < other.starts.0 }
+  @starts.1 <= other.starts.1
+}
 
 pub spec fn Pair.overlaps(self, other: Pair) -> Bool {
   @before == other.before or @after == other.after
@@ -140,12 +150,10 @@ pub fn pairs(before: [Train], after: [Train]) -> List<Pair> {
     every j, other in result { i == j or not one.overlaps(other) }
   }
 
-  // Two trains that could be a pair are only kept apart if one of them has as close a partner.
+  // Two trains that could be a pair are only kept apart if one of them is in as good a pair.
   claim every pair: Pair {
     if is_possible(before, after, pair) {
-      any chosen in result {
-        chosen.overlaps(pair) and chosen.difference <= pair.difference
-      }
+      any chosen in result { chosen.overlaps(pair) and chosen.is_as_good_as(pair) }
     }
   }
 
@@ -162,6 +170,7 @@ spec fn is_possible(before: [Train], after: [Train], pair: Pair) -> Bool {
   0 <= pair.before < before.size
     and 0 <= pair.after < after.size
     and difference(before[pair.before], after[pair.after]) == pair.difference
+    and pair.starts == (before[pair.before].starts(), after[pair.after].starts())
 }
 
 fn possible_pairs(before: [Train], after: [Train]) -> List<Pair> {
@@ -182,7 +191,12 @@ fn possible_pairs(before: [Train], after: [Train]) -> List<Pair> {
       }
 
       if difference(one, other) is some(seconds) {
-        found.push(Pair { before: i, after: j, difference: seconds })
+        found.push(Pair {
+          before: i,
+          after: j,
+          difference: seconds,
+          starts: (one.starts(), other.starts()),
+        })
       }
     }
   }
@@ -197,13 +211,11 @@ fn closest_first(possible: [Pair]) -> List<Pair> {
   }
 
   claim every pair in possible {
-    any chosen in result {
-      chosen.overlaps(pair) and chosen.difference <= pair.difference
-    }
+    any chosen in result { chosen.overlaps(pair) and chosen.is_as_good_as(pair) }
   }
 
   var chosen = List<Pair>(), befores = Set<Int>(), afters = Set<Int>()
-  sorted = possible.sorted_by(it => it.difference)
+  sorted = possible.sorted_by(it => it.rank())
   for at, pair in sorted {
     invariant every other in chosen { sorted[..at].has(other) }
     invariant every position: Int {
@@ -212,7 +224,7 @@ fn closest_first(possible: [Pair]) -> List<Pair> {
     }
 
     invariant every done in sorted[..at] {
-      any other in chosen { other.overlaps(done) and other.difference <= done.difference }
+      any other in chosen { other.overlaps(done) and other.is_as_good_as(done) }
     }
 
     if befores.has(pair.before) or afters.has(pair.after) { continue }

@@ -63,10 +63,20 @@ fn renumbered(trains: [Train], shift: Int) -> List<Train> {
   })
 }
 
-test "of two that are as close, the first in the file is the partner, whatever its number" {
+test "of two that are as close, the first to set off is the partner, whatever its number" {
   (first, second) = each(("X1", "X2"), ("X2", "X1"))
-  after = [running(first, "A 07:05, B 07:15"), running(second, "A 06:55, B 07:05")]
-  expect paired_numbers([running("X1", "A 07:00, B 07:10")], after) == ["X1={first}"]
+  both = [running(second, "A 07:05, B 07:15"), running(first, "A 06:55, B 07:05")]
+  between = [running("X1", "A 07:00, B 07:10")]
+  expect paired_numbers(between, both) == ["X1={first}"]
+  expect paired_numbers(both, between) == ["{first}=X1"]
+}
+
+test "if they set off together too, the first in the file is the partner, whatever its number" {
+  (first, second) = each(("X1", "X2"), ("X2", "X1"))
+  both = [running(first, "A 07:00, B 07:12"), running(second, "A 07:00, B 07:08")]
+  between = [running("X1", "A 07:00, B 07:10")]
+  expect paired_numbers(between, both) == ["X1={first}"]
+  expect paired_numbers(both, between) == ["{first}=X1"]
 }
 
 type Slot = Int where 0 <= it <= 12
@@ -89,6 +99,12 @@ test "trains pair as they would if both files were in order of time" (
 // A crowded line has this many possible pairs. Checking each against every pair that's been chosen
 // would run past the limit on a test's steps.
 test "choosing among many possible pairs takes about a step for each" {
-  possible = List.filled_by(400_000, at => Pair { before: at / 2, after: at, difference: at % 2 })
+  possible = List.filled_by(400_000, at => Pair {
+    before: at / 2,
+    after: at,
+    difference: at % 2,
+    starts: (0, 0),
+  })
+
   expect closest_first(possible) == possible.filter(it => it.difference == 0)
 }
