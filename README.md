@@ -13,24 +13,25 @@ experimental, and has only been tried in Chromium.
     stet prove
     stet release        # writes the site to site/dist
 
-## Open questions for the owner
+## Limits
 
-The brief doesn't settle these. Each says what the page does today.
-
-3. **Should a notice's advice look further?** After a change of line, it doesn't warn that the next
-   train skips a stop short of the destination.
-4. **Should the spacing cover more?** It doesn't flag trains that meet head-on on a single track, an
-   express line whose list leaves out the stations that it runs through, or an 02:59 and an 03:00.
-5. **Should a load ask before it moves a protection?** If the protected 07:15 is dropped and an 07:34
-   is added, the protection goes to the 07:34 without a word. Renaming a line flags every protection
-   on it as gone.
-6. **Should the planner be able to correct a pair?** If half-hourly trains all move 18 minutes later,
-   each is paired as 12 minutes earlier, with one withdrawn and one added. At 15 minutes, the order of
-   the files' rows decides.
-7. **Should a last train home have a longest wait?** One that waits 16 hours for its connection
-   counts, so a notice may say "leave by 07:30" for a train after midnight.
-8. **Should Load warn that another tab has loaded files?** A dialog that was already open still has
-   the earlier files, and Load puts them back. Only that tab's Undo then has the other's work.
+- **A protection covers only its destination,** and no other stop.
+- **After a change of line, a notice doesn't warn** that the next train skips a stop short of the
+  destination.
+- **Spacing is only checked against an express line if that lists the stations it runs through.**
+  Trains that meet head-on on a single track aren't flagged, and nor are an 02:59 and an 03:00.
+- **A load doesn't ask before it moves a protection.** If the protected 07:15 is dropped and an 07:34
+  is added, the protection goes to the 07:34 without a word. Renaming a line flags every protection
+  on it as gone.
+- **A pair can't be corrected by hand.** If half-hourly trains all move 18 minutes later, each is
+  paired as 12 minutes earlier, with one withdrawn and one added.
+- **Pairs aren't saved.** In work from a version that settled ties by the files' order, a decision
+  or protection stays with its old train, whose partner may now be another. If it was about an added
+  train that now has a partner, the decision lapses, and the protection is flagged as gone.
+- **A last train home has no longest wait.** One that waits 16 hours for its connection counts, so
+  a notice may say "leave by 07:30" for a train after midnight.
+- **Load doesn't warn that another tab has loaded files.** A dialog that was already open still has
+  the earlier files, and Load puts them back. Only that tab's Undo then has the other's work.
 
 ## Using it
 
@@ -214,6 +215,9 @@ that a search ends.
   pass the interchange at all, it gets its destination from the first files in which it does.
 - The count on the Transfers tab is of broken connections, and leaves out those that are cut short.
 - A notice tells of a broken connection if it held in the old timetable, and is listed or protected.
+  One that's only cut short is told as a change to its train, where that train leaves.
+- Advice goes by the destination that the notice gives the missed train, so for one that's also cut
+  short, it's about that train's present last stop.
 - Each direction has one track, which lines share where they have the same two neighboring
   stations. Trains may pass at any station. Where a train doesn't stop, its time is estimated from
   the distance, to the nearest minute.
