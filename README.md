@@ -191,7 +191,7 @@ is at 23:25 (Green)."
 - Proved: there's said to be none only if no train but the feeder can be caught at that station and
   goes on to that stop. Another line's train is named only if the missed train's line has none, and
   is the first to leave, with its own time and line.
-- Only tested: the words.
+- Only tested: which stop is in question, and the words.
 
 The chart, the remedies, Undo and saving are only tested. That a train's times are in order is
 checked at run time, wherever it isn't proved. The proofs are about calls that return, and don't show
