@@ -56,8 +56,7 @@ pub fn skipped_stop(
 
   if destination is some(to) and next.arrival_at(to) is none { return to }
   if not feeder.runs_like(missed) { return none }
-  here = try missed.calls.find_where(call => call.station == board)
-  missed.calls[here + 1..].first_where(call => {
+  missed.calls_after(board).first_where(call => {
     call.stops and feeder.stop_at(call.station) is none and next.arrival_at(call.station) is none
   })?.station
 }
