@@ -56,9 +56,10 @@ pub fn skipped_stop(
 
   if destination is some(to) and next.arrival_at(to) is none { return to }
   if not feeder.runs_like(missed) { return none }
-  missed.calls_after(board).first_where(call => {
-    call.stops and feeder.stop_at(call.station) is none and next.arrival_at(call.station) is none
-  })?.station
+  missed.calls_after(board)
+    .first_where(call => {
+      call.stops and feeder.stop_at(call.station) is none and next.arrival_at(call.station) is none
+    })?.station
 }
 
 pub spec fn named_times(fallback: Fallback) -> [Minute] {
