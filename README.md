@@ -53,6 +53,17 @@ It opens with an example railway that has three things wrong with it.
 4. **Journeys** and **Last trains** compare the old timetable with the plan as it stands.
 5. **Export** gives posters, the notices as text, the timetable, and the list of pairs.
 
+Trains, connections and sentences that repeat at one interval are a **series**.
+
+- **Trains** and **Transfers** have a row for each series, until **Group series** is unticked. The row
+  is shown if any member would be, and is named by the new times, or else the old. A cell says
+  "Mixed" if the members differ other than in time, and Result gives the worst. The shield protects
+  every member, or unprotects them if all are protected.
+- A selected train offers **This train**, **This and later** and **All 35**. Buttons, keys, dragging
+  and the colored minutes then go for all the trains that are highlighted.
+- Flags for one series of connections share a card if they differ only in time. Its remedy restores
+  all their feeders or all their onward trains, or nudges them together by up to ten minutes.
+
 ## The rules
 
 **A connection counts only when the full transfer time is available.** Exactly that time is enough.
@@ -192,6 +203,20 @@ is at 23:25 (Green)."
   goes on to that stop. Another line's train is named only if the missed train's line has none, and
   is the first to leave, with its own time and line.
 - Only tested: which stop is in question, and the words.
+
+**A series is three or more things that are alike, at one interval of 1 to 120 minutes.** Things are
+alike if moving all of one's times by the same minutes gives the other. Trains share a line, and one
+move fits both timetables, whatever their numbers and decisions. Listed connections change at the
+same stations, and one move fits both trains. The earliest thing that's left takes the shortest
+interval at which two more follow it, and its series goes on until one is missing.
+
+**Written out again, a notice's series give exactly its single sentences.** A series of sentences
+under one heading is told as its first, and "The same applies every 30 minutes, up to and including
+the 23:00." Last trains home have no series.
+
+**Acting on a series does what acting on each member would, as one Undo step, or changes nothing.**
+A nudge moves each train from where it stands, and passes over any that doesn't run. If one can't go
+that far, none moves. Decisions and protections still belong to single trains.
 
 The chart, the remedies, Undo and saving are only tested. That a train's times are in order is
 checked at run time, wherever it isn't proved. The proofs are about calls that return, and don't show
