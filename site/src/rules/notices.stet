@@ -2,8 +2,9 @@
 // names them by time and destination.
 import ./clock { marked }
 import ./connections { Connection }
-import ./fallback { Alternative }
+import ./fallback { Alternative, Fallback }
 import ./journeys
+import ./phrase { Phrase, words }
 import ./plan { Plan }
 import ./protection { Protection }
 import ./train { Train }
@@ -26,7 +27,7 @@ pub data Notice { key station: Text, sections: List<Section> }
 
 pub const footnote = "⁺¹ After midnight, in the night that follows the day's service."
 
-data Item { topic: Topic, sentence: Text }
+data Item { topic: Topic, sentence: Phrase }
 
 pub fn for_station(plan: Plan, transfers: [Connection], station: Str) -> Notice {
   claim result.station == station
@@ -46,7 +47,7 @@ pub fn for_station(plan: Plan, transfers: [Connection], station: Str) -> Notice 
 
 fn by_topic(items: [Item]) -> List<Section> {
   claim every item in items {
-    result.any(it => it.topic == item.topic and it.sentences.has(item.sentence))
+    result.any(it => it.topic == item.topic and it.sentences.has(phrase.text(item.sentence)))
   }
 
   sections = Topic.all.map(topic => Section { topic, sentences: sentences_on(topic, items) })
@@ -54,9 +55,11 @@ fn by_topic(items: [Item]) -> List<Section> {
 }
 
 fn sentences_on(topic: Topic, items: [Item]) -> List<Text> {
-  claim every item in items { item.topic != topic or result.has(item.sentence) }
+  claim every item in items {
+    item.topic != topic or result.has(phrase.text(item.sentence))
+  }
 
-  items.filter(it => it.topic == topic).map(it => copy it.sentence)
+  items.filter(it => it.topic == topic).map(it => phrase.text(it.sentence))
 }
 
 spec data News { topic: Topic, opening: Text }
@@ -87,7 +90,7 @@ spec fn has_news(notice: Notice, news: News) -> Bool {
 }
 
 spec fn tells(item: Item, news: News) -> Bool {
-  item.topic == news.topic and item.sentence.starts_with(news.opening)
+  item.topic == news.topic and phrase.text(item.sentence).starts_with(news.opening)
 }
 
 // A station where nothing changes has none. A protected connection is told of as any listed one is.
@@ -122,7 +125,7 @@ fn departure(train: Train, station: Str) -> Departure? {
   Departure { time, calls, to: train.terminus().station, arrives: train.terminus().arrives }
 }
 
-fn Departure.name(self) -> Text { "{marked(@time)} to {@to}" }
+fn Departure.name(self) -> Phrase { phrase.time(@time) + words(" to {@to}") }
 
 fn departures(plan: Plan, station: Str) -> List<Item> {
   claim every service in plan.services {
@@ -150,17 +153,17 @@ fn timed_item(before: Train?, running: Train?, station: Str) -> (Int, Item)? {
 fn changed_departure(before: Departure?, after: Departure?, is_running: Bool) -> Item? {
   was = before else {
     new = try after
-    return Item { topic: :added, sentence: "{new.name()}, calling at {listed(new.calls)}." }
+    return Item { topic: :added, sentence: new.name() + words(", calling at {listed(new.calls)}.") }
   }
 
   now = after else {
     fate = if is_running { "no longer picks up here" } else { "is withdrawn" }
-    return Item { topic: :withdrawn, sentence: "The {was.name()} {fate}." }
+    return Item { topic: :withdrawn, sentence: words("The ") + was.name() + words(" {fate}.") }
   }
 
   changes = changes_on_the_way(was, now)
   if changes.is_empty() and now.time == was.time { return none }
-  moved: List<Text> = if now.time == was.time { [] } else { ["now leaves at {marked(now.time)}"] }
+  moved: List<Phrase> = if now.time == was.time { [] } else { [ending_at("now leaves", now.time)] }
   topic: Topic = if now.time < was.time {
     :earlier
   } else if now.time > was.time {
@@ -169,17 +172,20 @@ fn changed_departure(before: Departure?, after: Departure?, is_running: Bool) ->
     :altered
   }
 
-  Item { topic, sentence: "The {was.name()} {listed(moved + changes)}." }
+  news = phrase.listed(moved + changes)
+  Item { topic, sentence: words("The ") + was.name() + words(" ") + news + words(".") }
 }
 
-fn changes_on_the_way(was: Departure, now: Departure) -> List<Text> {
+fn ending_at(said: Str, time: Int) -> Phrase { words("{said} at ") + phrase.time(time) }
+
+fn changes_on_the_way(was: Departure, now: Departure) -> List<Phrase> {
   dropped = was.calls.filter(station => not now.calls.has(station))
   added = now.calls.filter(station => not was.calls.has(station))
-  var changes = List<Text>()
-  if not dropped.is_empty() { changes.push("no longer calls at {listed(dropped)}") }
-  if not added.is_empty() { changes.push("also calls at {listed(added)}") }
+  var changes = List<Phrase>()
+  if not dropped.is_empty() { changes.push(words("no longer calls at {listed(dropped)}")) }
+  if not added.is_empty() { changes.push(words("also calls at {listed(added)}")) }
   if now.to == was.to and now.arrives - now.time != was.arrives - was.time {
-    changes.push("gets to {now.to} at {marked(now.arrives)}")
+    changes.push(ending_at("gets to {now.to}", now.arrives))
   }
 
   changes
@@ -190,23 +196,7 @@ fn changes_on_the_way(was: Departure, now: Departure) -> List<Text> {
 fn lost_connections(plan: Plan, transfers: [Connection], station: Str) -> List<Item> {
   trains = plan.trains()
   transfers.filter_map(connection => {
-    advice = match connection.fallback {
-      :stay(stop, time) => "Stay on your train, which reaches {stop} at {marked(time)}."
-      :train(time) => "The next train that way is at {marked(time)}."
-      :elsewhere(time, stop, later) => {
-        then = match later {
-          some(:same_line(leaves)) => "The next that does is at {marked(leaves)}."
-          some(:other_line(it)) => by_other_line(it)
-          none => "No later one does."
-        }
-
-        "The next train that way is at {marked(time)}, but it doesn't call at {stop}. {then}"
-      }
-      :other_line(it) => by_other_line(it)
-      :stranded => "There is no later train that way."
-      :unneeded => return none
-    }
-
+    advice = try advice_for(connection.fallback)
     if not (try connection.before).holds() { return none }
     link = connection.link
     feeder = try trains.first_where(train => train.id == link.feeder)
@@ -216,20 +206,45 @@ fn lost_connections(plan: Plan, transfers: [Connection], station: Str) -> List<I
       try boarded(feeder, station, link.alight)
     }
 
-    onward = wording.departure(plan, link)
-    Item {
-      topic: :connections,
-      sentence: "The {first} doesn't connect with the {onward} at {link.board}. {advice}",
-    }
+    sentence = words("The ")
+      + first
+      + words(" doesn't connect with the ")
+      + wording.departure(plan, link)
+      + words(" at {link.board}. ")
+      + advice
+      + words(".")
+    Item { topic: :connections, sentence }
   })
 }
 
-fn by_other_line(it: Alternative) -> Text {
-  "The next train to {it.stop} is at {marked(it.time)} ({it.line})."
+// It's left without its last full stop.
+fn advice_for(fallback: Fallback) -> Phrase? {
+  match fallback {
+    :stay(stop, time) => ending_at("Stay on your train, which reaches {stop}", time)
+    :train(time) => ending_at("The next train that way is", time)
+    :elsewhere(time, stop, later) => {
+      then = match later {
+        some(:same_line(leaves)) => ending_at("The next that does is", leaves)
+        some(:other_line(it)) => by_other_line(it)
+        none => words("No later one does")
+      }
+
+      ending_at("The next train that way is", time)
+        + words(", but it doesn't call at {stop}. ")
+        + then
+    }
+    :other_line(it) => by_other_line(it)
+    :stranded => words("There is no later train that way")
+    :unneeded => none
+  }
+}
+
+fn by_other_line(it: Alternative) -> Phrase {
+  ending_at("The next train to {it.stop} is", it.time) + words(" ({it.line})")
 }
 
 // The train's name at a station, if it goes on from there to the interchange.
-fn boarded(train: Train, station: Str, interchange: Str) -> Text? {
+fn boarded(train: Train, station: Str, interchange: Str) -> Phrase? {
   leaving = try departure(train, station)
   if leaving.calls.has(interchange) { leaving.name() } else { none }
 }
@@ -246,7 +261,7 @@ fn last_trains(plan: Plan, station: Str) -> List<Item> {
       else => "You can no longer get to {places} by train."
     }
 
-    items.push(Item { topic: :last_trains, sentence })
+    items.push(Item { topic: :last_trains, sentence: words(sentence) })
   }
 
   items

@@ -4,6 +4,7 @@ import ./clock
 import ./connections { Connection }
 import ./flags { Flag, Limits }
 import ./journeys { Comparison }
+import ./phrase { Phrase, words }
 import ./plan { Plan }
 import ./protection { Protection }
 import ./service { Service }
@@ -72,24 +73,24 @@ pub fn numbers(service: Service) -> Text {
 }
 
 // A link's feeder, as in "07:48 from Highmoor".
-pub fn arrival(plan: Plan, link: Link) -> Text {
+pub fn arrival(plan: Plan, link: Link) -> Phrase {
   for train in plan.versions(link.feeder) {
     time = train.arrival_at(link.alight) else continue
-    return "{clock.marked(time)} from {train.origin().station}"
+    return phrase.time(time) + words(" from {train.origin().station}")
   }
 
-  "Unknown train ({link.feeder})"
+  words("Unknown train ({link.feeder})")
 }
 
 // A link's onward train, as in "07:50 to Westhaven".
-pub fn departure(plan: Plan, link: Link) -> Text {
-  (time, destination) =
-    plan.billed_departure(link.onward, link.board) else return "Unknown train ({link.onward})"
-  "{clock.marked(time)} to {destination}"
+pub fn departure(plan: Plan, link: Link) -> Phrase {
+  (time, destination) = plan.billed_departure(link.onward, link.board)
+    else return words("Unknown train ({link.onward})")
+  phrase.time(time) + words(" to {destination}")
 }
 
 pub fn both_trains(plan: Plan, link: Link) -> Text {
-  "{arrival(plan, link)} → {departure(plan, link)}"
+  phrase.text(arrival(plan, link) + words(" → ") + departure(plan, link))
 }
 
 pub fn spare_time(spare: Int) -> Text {

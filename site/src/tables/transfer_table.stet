@@ -4,6 +4,7 @@ import extra/data_table { DataTable }
 import ../desk
 import ../parts { FateBadge, ProtectButton }
 import ../rules/connections { Connection, Fate }
+import ../rules/phrase
 import ../rules/transfer { Link }
 import ../rules/wording
 import ../selection
@@ -74,8 +75,8 @@ fn row_for(connection: Connection) -> Row {
   Row {
     link,
     place: link.place(),
-    arrives: wording.arrival(desk.plan, link),
-    departs: wording.departure(desk.plan, link),
+    arrives: phrase.text(wording.arrival(desk.plan, link)),
+    departs: phrase.text(wording.departure(desk.plan, link)),
     walk: desk.plan.network.transfer_time(link.alight, link.board).map(it => "{it} min") else "—",
     before: connection.before.map(timing => wording.spare_time(timing.spare())) else "—",
     now: wording.outcome(connection),
