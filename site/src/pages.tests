@@ -122,3 +122,36 @@ pub fn running_only(before: Str, after: Str) -> Work {
     sources: Sources { ..small.sources, before: timetable(before), after: timetable(after) },
   }
 }
+
+// Departures at one interval, for `timetable`. They're numbered from the prefix and 00.
+pub fn repeating(prefix: Str, first: Str, last: Str, interval: Int = 30) -> Text {
+  count = (at(last) - at(first)) / interval + 1
+  List.filled_by(count, step => "{prefix}{step.zero_pad(2)} {clock.face(at(first) + step * interval)}")
+    .join(", ")
+}
+
+// Red and Blue each run 35 times. Red is now two minutes later, which breaks every connection.
+pub fn half_hourly() -> Work {
+  running_only(
+    "{repeating("R", "06:00", "23:00")}, {repeating("B", "06:15", "23:15")}",
+    "{repeating("1", "06:02", "23:02")}, {repeating("2", "06:15", "23:15")}",
+  )
+}
+
+// Red runs every hour from 23:00 to 05:00, across the start of the day, and is two minutes later.
+pub fn through_the_night() -> Work {
+  running_only(
+    repeating("R", "23:00", "29:00", interval: 60),
+    repeating("1", "23:02", "29:02", interval: 60),
+  )
+}
+
+// Three Blue trains are withdrawn.
+pub fn without_blue() -> Work { running_only("R1 06:00, B1 07:15, B2 07:45, B3 08:15", "101 06:00") }
+
+// A station's notice, apart from its last trains.
+pub fn notice(tab: BrowserTab, station: Str) -> List<Text> {
+  tab.click("Notices")
+  tab.type("Notice for", station)
+  tab.texts(css(".poster section:not(.topic-last_trains) li"))
+}

@@ -49,6 +49,19 @@ pub data Decision { version: Version, nudge: Shift }
 // The decisions are about the plan's services, in order.
 pub data Railway { trains: List<Drawn>, decisions: List<Decision?> }
 
+pub type Interval = Int where 1 <= it <= 6
+
+// Two trains that each run four times, so that there are series until a decision breaks them up.
+pub data Regular { one: Drawn, other: Drawn, interval: Interval, decisions: List<Decision?> }
+
+pub fn Regular.railway(self) -> Railway {
+  trains = [@one, @other].flat_map(it => {
+    List.filled_by(4, step => Drawn { ..it, start: it.start % 7 + step * @interval })
+  })
+
+  Railway { trains, decisions: @decisions.first_items(2).list() }
+}
+
 // A row of a timetable file.
 pub data Stop { train: Text, line: Text, station: Text, arrives: Int, departs: Int }
 
@@ -155,4 +168,32 @@ pub fn posted(plan: Plan) -> List<Posted> {
   }
 
   found
+}
+
+// Each series as the sentences that a passenger would take it to stand for.
+pub fn written_out(entries: [Posted]) -> List<Posted> {
+  entries.flat_map(entry => {
+    (first, some(rest)) =
+      entry.sentence.cut_text(" The same applies every ") else return [copy entry]
+    interval = rest.cut(' ').0.to_int() else panic("it's a number")
+    length = times_in(rest)[0] - times_in(first)[0]
+    expect length >= 2 * interval and length % interval == 0
+    List.filled_by(length / interval + 1, step => Posted {
+      ..entry,
+      sentence: later(first, step * interval),
+    })
+  })
+}
+
+fn times_in(sentence: Str) -> List<Int> {
+  sentence.replace(",", "").replace(".", "").split(' ').list().filter_map(minutes)
+}
+
+fn later(sentence: Str, by_minutes: Int) -> Text {
+  words = sentence.split(' ').list().map(word => {
+    time = times_in(word).first() else return Text(word)
+    word.replace(clock.marked(time), clock.marked(time + by_minutes))
+  })
+
+  words.join(" ")
 }

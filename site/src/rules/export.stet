@@ -88,7 +88,7 @@ fn plain_notices(all: [Notice], heading: Str, title: Str) -> Text {
     text.add("\n{notice.station}\n{"=".repeat(notice.station.char_count())}\n")
     for section in notice.sections {
       text.add("\n{section.topic.heading}\n")
-      for sentence in section.sentences { text.add("- {sentence}\n") }
+      for entry in section.entries { text.add("- {entry.text()}\n") }
     }
   }
 
@@ -107,7 +107,7 @@ fn poster(notice: Notice, heading: Str, title: Str) -> Html {
   var parts = List<Html>()
   for section in notice.sections {
     var items = List<Html>()
-    for sentence in section.sentences { items.push("<li>{sentence}</li>") }
+    for entry in section.entries { items.push("<li>{entry.text()}</li>") }
     parts.push("<h2>{section.topic.heading}</h2><ul>{items}</ul>")
   }
 

@@ -2,6 +2,7 @@
 // names them by time and destination.
 import ./clock { marked }
 import ./connections { Connection }
+import ./entry { Entry, written_out }
 import ./fallback { Alternative, Fallback }
 import ./journeys
 import ./phrase { Phrase, words }
@@ -21,7 +22,7 @@ pub table Topic | heading: Str {
   connections   | "Connections that no longer work"
 }
 
-pub data Section { key topic: Topic, sentences: List<Text> }
+pub data Section { key topic: Topic, entries: List<Entry> }
 
 pub data Notice { key station: Text, sections: List<Section> }
 
@@ -47,19 +48,24 @@ pub fn for_station(plan: Plan, transfers: [Connection], station: Str) -> Notice 
 
 fn by_topic(items: [Item]) -> List<Section> {
   claim every item in items {
-    result.any(it => it.topic == item.topic and it.sentences.has(phrase.text(item.sentence)))
+    result.any(it => it.topic == item.topic and it.entries.flat_map(written_out).has(item.sentence))
   }
 
-  sections = Topic.all.map(topic => Section { topic, sentences: sentences_on(topic, items) })
-  sections.filter(it => not it.sentences.is_empty())
+  // Written out again, a heading's entries give its own sentences, and no others.
+  claim result.all_distinct(it => it.topic)
+  claim every section in result {
+    is_permutation(section.entries.flat_map(written_out), sentences_on(section.topic, items))
+  }
+
+  sections =
+    Topic.all.map(topic => Section { topic, entries: entry.gather(sentences_on(topic, items)) })
+  sections.filter(it => not it.entries.is_empty())
 }
 
-fn sentences_on(topic: Topic, items: [Item]) -> List<Text> {
-  claim every item in items {
-    item.topic != topic or result.has(phrase.text(item.sentence))
-  }
+fn sentences_on(topic: Topic, items: [Item]) -> List<Phrase> {
+  claim every item in items { item.topic != topic or result.has(item.sentence) }
 
-  items.filter(it => it.topic == topic).map(it => phrase.text(it.sentence))
+  items.filter(it => it.topic == topic).map(it => copy it.sentence)
 }
 
 spec data News { topic: Topic, opening: Text }
@@ -85,7 +91,8 @@ spec fn news_of(before: Train?, now: Train?, station: Str) -> News? {
 
 spec fn has_news(notice: Notice, news: News) -> Bool {
   any section in notice.sections {
-    section.topic == news.topic and section.sentences.any(it => it.starts_with(news.opening))
+    section.topic == news.topic
+      and section.entries.flat_map(written_out).any(it => phrase.text(it).starts_with(news.opening))
   }
 }
 
@@ -109,7 +116,7 @@ pub fn for_every_station(plan: Plan, protected: [Protection]) -> List<Notice> {
 }
 
 pub fn Notice.needs_footnote(self) -> Bool {
-  @sections.any(section => section.sentences.any(it => it.contains("⁺¹")))
+  @sections.any(section => section.entries.any(it => it.text().contains("⁺¹")))
 }
 
 // A train as it's seen from one platform. `calls` are the stops that it has still to make.
@@ -249,6 +256,7 @@ fn boarded(train: Train, station: Str, interchange: Str) -> Phrase? {
   if leaving.calls.has(interchange) { leaving.name() } else { none }
 }
 
+// These are plain words, with no times to move, so they never make a series.
 fn last_trains(plan: Plan, station: Str) -> List<Item> {
   changed =
     journeys.last_trains_from(plan, station).filter(it => it.before?.leaves != it.now?.leaves)

@@ -1,4 +1,5 @@
 import ./clock
+import ./drawn { Regular, every_station, posted }
 import ./helpers { at, choosing, plan_of, running }
 import ./network { Line, Place }
 import ./service { Choice, restored }
@@ -6,7 +7,9 @@ import ./transfer { Link }
 
 fn told(plan: Plan, station: Str) -> List<Text> {
   notice = for_station(plan, connections.compare(plan, []), station)
-  notice.sections.flat_map(section => section.sentences.map(it => "{section.topic.name}: {it}"))
+  notice.sections.flat_map(
+    section => section.entries.map(it => "{section.topic.name}: {it.text()}")
+  )
 }
 
 fn changed_to(calls: Str) -> Plan {
@@ -156,4 +159,19 @@ test "a protected connection that never held isn't said to be lost" {
   transfers = connections.compare(plan, [Protection(link, "B")])
   expect transfers.map(it => it.fate) == [:broken]
   expect for_station(plan, transfers, each("A", "Hub")).sections == []
+}
+
+test "an exported notice's series give exactly its single sentences" (regular: Regular) {
+  plan = regular.railway().plan()
+  (transfers, exported) = (connections.compare(plan, []), drawn.written_out(posted(plan)))
+  for station in every_station {
+    single = departures(plan, station)
+      + lost_connections(plan, transfers, station)
+      + last_trains(plan, station)
+    expect exported
+        .filter(it => it.station == station)
+        .map(it => "{it.heading}: {it.sentence}")
+        .sorted()
+      == single.map(it => "{it.topic.heading}: {phrase.text(it.sentence)}").sorted()
+  }
 }

@@ -1,7 +1,9 @@
 // Reads the exported notices as a passenger would, and holds them against the old timetable's file
 // and the exported one. Nothing here knows which trains were paired.
 import ./clock { marked }
-import ./drawn { Posted, Railway, Stop, every_station, exported_stops, minutes, posted }
+import ./drawn {
+  Posted, Railway, Regular, Stop, every_station, exported_stops, minutes, posted, written_out,
+}
 import ./helpers { plain_arrival, plain_walk }
 import ./plan { Plan }
 import ./train { Train }
@@ -94,18 +96,22 @@ const last_trains = "Last trains home"
 const lost_connections = "Connections that no longer work"
 
 test "every changed departure is told, truly and in order, and no other is" (drawn: Railway) {
+  expect_departures(drawn)
+}
+
+fn expect_departures(drawn: Railway) {
   plan = drawn.plan()
   (before, after, all) = (drawn.stops(:before), exported_stops(plan), posted(plan))
   withdrawn =
     plan.services.filter(it => plan.running(it) is none).filter_map(it => it.before?.number)
   for station in every_station {
-    told = all
-      .filter(
-        it => it.station == station and it.heading != last_trains and it.heading != lost_connections
-      )
-      .map(understood)
+    entries = all.filter(it => {
+      it.station == station and it.heading != last_trains and it.heading != lost_connections
+    })
+
+    told = written_out(entries).map(understood)
     expect explains(told, board(before, station, withdrawn: withdrawn), board(after, station))
-    for _, section in told.group_by(it => copy it.heading) {
+    for _, section in entries.map(understood).group_by(it => copy it.heading) {
       times = section.map(it => minutes(it.after("is")[0]) else 0)
       expect times == times.sorted()
     }
@@ -152,10 +158,14 @@ test "every change to a last way home is told, and no other is" (drawn: Railway,
   }
 }
 
-// Which connections are broken is proved, so this starts from those.
 test "a lost connection is told at the interchange, and wherever its feeder picks up before it" (
   drawn: Railway,
 ) {
+  expect_lost_connections(drawn)
+}
+
+// Which connections are broken is proved, so this starts from those.
+fn expect_lost_connections(drawn: Railway) {
   plan = drawn.plan()
   var expected = List<Text>()
   for lost in connections.compare(plan, []) {
@@ -183,6 +193,11 @@ test "a lost connection is told at the interchange, and wherever its feeder pick
     }
   }
 
-  told = posted(plan).filter(it => it.heading == lost_connections)
+  told = written_out(posted(plan)).filter(it => it.heading == lost_connections)
   expect told.map(it => "{it.station}: {it.sentence.cut('.').0}").sorted() == expected.sorted()
+}
+
+test "series, written out again, tell of every change and of no other" (drawn: Regular) {
+  expect_departures(drawn.railway())
+  expect_lost_connections(drawn.railway())
 }

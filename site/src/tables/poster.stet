@@ -28,7 +28,7 @@ pub view Poster() {
         <section class="topic-{section.topic.name}">
           <h3><Icon name={icon_for(section.topic)}/>{section.topic.heading}</h3>
           <ul>
-            for at, sentence in section.sentences key at { <li>{sentence}</li> }
+            for at, entry in section.entries key at { <li>{entry.text()}</li> }
           </ul>
         </section>
       }
