@@ -24,6 +24,7 @@ test "half-hourly trains that all move 15 minutes later are later, in any order 
   before = each("B1 07:00, B2 07:30, B3 08:00", "B1 08:00, B2 07:30, B3 07:00")
   after = each("201 07:15, 202 07:45, 203 08:15", "201 07:45, 202 08:15, 203 07:15")
   tab = open_with(running_only(before, after))
+  tab.click("Group series")
   expect rows(tab, "Trains").map(it => it.contains("| 15 min later |")) == [true, true, true]
 }
 

@@ -2,6 +2,7 @@
 import storage
 import extra/undo
 import widgets/toasts
+import ./rules/alike
 import ./rules/connections
 import ./rules/flags
 import ./rules/network { Network }
@@ -25,6 +26,9 @@ pub live work = @saved.value
 // These are kept apart so that the files are only read again when they change.
 live files = @work.sources
 pub live loaded = read_plan(@files)
+
+// The plan has its services in the same places, so these are positions in either.
+pub live train_series = alike.trains(@loaded.services)
 
 // A choice for a train that's still being dragged. It shows everywhere, but isn't saved.
 pub var trial: (Text, Choice)? = none

@@ -126,7 +126,11 @@ pub fn running_only(before: Str, after: Str) -> Work {
 // Departures at one interval, for `timetable`. They're numbered from the prefix and 00.
 pub fn repeating(prefix: Str, first: Str, last: Str, interval: Int = 30) -> Text {
   count = (at(last) - at(first)) / interval + 1
-  List.filled_by(count, step => "{prefix}{step.zero_pad(2)} {clock.face(at(first) + step * interval)}")
+  List
+    .filled_by(
+      count,
+      step => "{prefix}{step.zero_pad(2)} {clock.face(at(first) + step * interval)}",
+    )
     .join(", ")
 }
 
@@ -147,11 +151,18 @@ pub fn through_the_night() -> Work {
 }
 
 // Three Blue trains are withdrawn.
-pub fn without_blue() -> Work { running_only("R1 06:00, B1 07:15, B2 07:45, B3 08:15", "101 06:00") }
+pub fn without_blue() -> Work {
+  running_only("R1 06:00, B1 07:15, B2 07:45, B3 08:15", "101 06:00")
+}
 
 // A station's notice, apart from its last trains.
 pub fn notice(tab: BrowserTab, station: Str) -> List<Text> {
   tab.click("Notices")
   tab.type("Notice for", station)
   tab.texts(css(".poster section:not(.topic-last_trains) li"))
+}
+
+// The first cell of each row of Trains.
+pub fn train_names(tab: BrowserTab) -> List<Text> {
+  tab.texts(css("table[aria-label='Trains'] tbody td:first-child"))
 }

@@ -7,6 +7,7 @@ import ./journeys { Comparison }
 import ./phrase { Phrase, words }
 import ./plan { Plan }
 import ./protection { Protection }
+import ./series { Series }
 import ./service { Service }
 import ./train { Train }
 import ./transfer { Link }
@@ -70,6 +71,12 @@ proof fn join_starts_with_first(names: [Text]) {
 // The old number and the new, as in "1V05 → 4010".
 pub fn numbers(service: Service) -> Text {
   [service.before, service.after].filter_map(train => train?.number).join(" → ")
+}
+
+// A series by its first member, which is at `time`, as in "06:02 Ash to Hub, every 30 min until
+// 23:02".
+pub fn repeating(first: Str, time: Int, series: Series) -> Text {
+  "{first}, every {series.interval} min until {clock.marked(time + series.length())}"
 }
 
 // A link's feeder, as in "07:48 from Highmoor".

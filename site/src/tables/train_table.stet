@@ -3,27 +3,32 @@ import fields
 import extra/data_table { DataTable }
 import ../desk
 import ../parts { LineName, StatusBadge }
+import ../rules/series { Series }
 import ../rules/service { Service, Status }
 import ../rules/wording
 import ../selection
+import ./grouped { Count, GroupBox, mixed, shared }
 
+// A train, or a series of them, which has no status if theirs differ.
 data Row {
-  id: Text,
+  ids: List<Text>,
   train: Text,
   line: Text,
   old_number: Text,
   new_number: Text,
   change: Text,
-  status: Status,
+  status: Status?,
+  found_by: Text = "",
 }
 
 Row is fields.Fields
 
 pub view TrainTable() {
   var shows_all = false
+  var is_grouped = true
 
   live columns = [
-    data_table.column("train", "Train", sortable: false),
+    data_table.column("train", "Train", sortable: false, also_shows: ["found_by"]),
     data_table.column("line", "Line", filter: true),
     data_table.column("old_number", "Old no."),
     data_table.column("new_number", "New no."),
@@ -31,8 +36,13 @@ pub view TrainTable() {
     data_table.column("status", "Decision", searchable: false),
   ]
 
-  live services = desk.plan.services.filter(it => @shows_all or it.status() != :settled)
-  live table = data_table.table(@services.map(row_for), row => row.id, @columns)
+  fn is_listed(service: Service) -> Bool { @shows_all or service.status() != :settled }
+
+  live groups = if @is_grouped { desk.train_series } else { series.singles(desk.plan.services.size) }
+  live shown = @groups.filter(it => it.members.any(at => is_listed(desk.plan.services[at]))).map(series_row)
+  live search = grouped.search(desk.plan.services.filter(is_listed), row_for, row => row.ids[0], @columns)
+  live rows = @shown.map(row => Row { ..row, found_by: @search.found_by(row.ids) })
+  live table = data_table.table(@rows, row => row.ids[0], @columns, @search.query, on.query: @search.set(value))
 
   <DataTable
     table={@table}
@@ -42,6 +52,7 @@ pub view TrainTable() {
   >
     view filters() {
       <label><input type="checkbox" checked={edit @shows_all}/>"Show unchanged trains"</label>
+      <GroupBox is_on={edit @is_grouped}/>
     }
 
     view buttons() {
@@ -52,30 +63,54 @@ pub view TrainTable() {
 
     view cell(row, field) {
       match field {
-        "train" => <button
-          class="link"
-          aria-current={selection.id == row.id}
-          on.click={selection.show(row.id)}
-        >
-          {row.train}
-        </button>
+        "train" => <Name row={row}/>
         "line" => <LineName line={row.line}/>
-        "status" => <StatusBadge status={row.status}/>
+        "status" => if row.status is some(status) {
+          <StatusBadge status={status}/>
+        } else {
+          <span class="badge">{mixed}</span>
+        }
         else => "{@table.cell_text(row, field)}"
       }
     }
   </DataTable>
 }
 
+view Name(row: Row) {
+  <button
+    class="link"
+    aria-current={row.ids.any(id => id == selection.id)}
+    on.click={selection.show(row.ids[0])}
+  >
+    {row.train}
+  </button>
+  <Count count={row.ids.size} noun="trains"/>
+}
+
 fn row_for(service: Service) -> Row {
   running = desk.loaded.running(service)
   Row {
-    id: service.id,
+    ids: [service.id],
     train: (running else service.latest()).title(),
     line: service.latest().line,
     old_number: service.before?.number else "—",
     new_number: running?.number else service.after?.number else "—",
     change: wording.difference(service.before, running),
     status: service.status(),
+  }
+}
+
+fn series_row(series: Series) -> Row {
+  members = series.among(desk.plan.services).map(row_for)
+  if members.size == 1 { return members[0] }
+  first = desk.loaded.services[series.members[0]].latest()
+  Row {
+    ids: members.flat_map(it => copy it.ids),
+    train: wording.repeating(first.title(), first.origin().departs, series),
+    line: first.line,
+    old_number: shared(members, it => copy it.old_number) else mixed,
+    new_number: shared(members, it => copy it.new_number) else mixed,
+    change: shared(members, it => copy it.change) else mixed,
+    status: shared(members, it => it.status) else none,
   }
 }

@@ -1,0 +1,76 @@
+// The tables, with a row for each series.
+import test_tabs { css }
+import ./pages { half_hourly, open_with, pick, rows, running_only, through_the_night, train_names }
+
+with test_tabs
+
+const all_red = "06:02 Ash to Hub, every 30 min until 23:02 35 trains"
+
+test "a series of trains is one row, until the box is unticked" {
+  set_time_limit(120s)
+  tab = open_with(half_hourly())
+  expect tab.is_checked("Group series") and tab.is_visible("Trains 35 to review")
+  expect rows(tab, "Trains") == ["{all_red} | Red | Mixed | Mixed | 2 min later | To review"]
+  tab.click("Show unchanged trains")
+  expect train_names(tab) == [all_red, "06:15 Hub to Bay, every 30 min until 23:15 35 trains"]
+  tab.click("Show unchanged trains")
+  tab.click("Group series")
+  expect tab.is_visible("1–25 of 35")
+  expect rows(tab, "Trains")[1] == "06:32 Ash to Hub | Red | R01 | 101 | 2 min later | To review"
+}
+
+test "a series is named by its new times, or else its old, and is shown if one train would be" {
+  set_time_limit(120s)
+  red = "R1 07:00, R2 07:30, R3 08:00"
+  tab = open_with(running_only("{red}, B1 07:15, B2 07:45, B3 08:15", red))
+  withdrawn =
+    "07:15 Hub to Bay, every 30 min until 08:15 3 trains | Blue | Mixed | — | Withdrawn | To review"
+  expect rows(tab, "Trains") == [withdrawn]
+  pick(tab, "R1")
+  tab.click("A minute later")
+  expect rows(tab, "Trains") == [
+    "07:00 Ash to Hub, every 30 min until 08:00 3 trains | Red | Mixed | Mixed | Mixed | Mixed",
+    withdrawn,
+  ]
+}
+
+test "a search finds a series if it would find one of its trains" {
+  set_time_limit(120s)
+  tab = open_with(half_hourly())
+  for (words, is_found) in [
+    ("12:02", true), ("12:03", false), ("R12 112", true), ("R12 113", false),
+  ] {
+    tab.type("Search", words)
+    test_tabs.wait(1s)
+    expect train_names(tab).has(all_red) == is_found
+  }
+}
+
+test "series that interleave are found in any order of the files" {
+  set_time_limit(120s)
+  tab = open_with(
+    running_only(
+      each(
+        "R1 06:00, R2 06:20, R3 07:00, R4 07:20, R5 08:00, R6 08:20, R7 09:00, R8 11:00",
+        "R1 11:00, R2 08:20, R3 09:00, R4 07:20, R5 08:00, R6 06:20, R7 07:00, R8 06:00",
+      ),
+      each(
+        "11 06:01, 12 06:21, 13 07:01, 14 07:21, 15 08:01, 16 08:21, 17 09:01, 18 11:01",
+        "11 08:21, 12 07:01, 13 11:01, 14 06:21, 15 09:01, 16 06:01, 17 08:01, 18 07:21",
+      ),
+    )
+  )
+
+  expect train_names(tab) == [
+    "06:01 Ash to Hub, every 60 min until 09:01 4 trains",
+    "06:21 Ash to Hub, every 60 min until 08:21 3 trains",
+    "11:01 Ash to Hub",
+  ]
+}
+
+test "a series of trains passes midnight, but stays in its day" {
+  expect train_names(open_with(through_the_night())) == [
+    "03:02 Ash to Hub, every 60 min until 05:02 3 trains",
+    "23:02 Ash to Hub, every 60 min until 02:02⁺¹ 4 trains",
+  ]
+}

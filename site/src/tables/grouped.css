@@ -1,0 +1,1 @@
+.members { white-space: nowrap }
