@@ -7,7 +7,7 @@ import ./rules/connections
 import ./rules/flags
 import ./rules/network { Network }
 import ./rules/plan { Plan }
-import ./rules/protection { Protection }
+import ./rules/protection
 import ./rules/service { Choice, accepted }
 import ./rules/sources { Sources }
 import ./rules/transfer { Link }
@@ -38,6 +38,9 @@ pub live trains = @plan.trains()
 pub live to_review = @plan.services.count(it => it.status() == :to_review)
 pub live raised = flags.raised(@trains, @plan.network, @work.limits)
 pub live transfers = connections.compare(@plan, @work.limits.protected)
+pub live transfer_series = alike.connections(@loaded.services, @transfers.map(it => copy it.link))
+
+live protected_links = Set.of(@work.limits.protected.map(it => copy it.link()))
 
 // Files are checked before they're saved, so they only fail here if something else wrote them.
 fn read_plan(files: Sources) -> Plan {
@@ -94,15 +97,15 @@ pub fn accept_the_rest() {
   })
 }
 
-pub fn is_protected(link: Link) -> Bool { @work.limits.protected.any(it => it.link() == link) }
+pub fn is_protected(link: Link) -> Bool { @protected_links.has(link) }
 
-pub fn set_protected(link: Link, is_on: Bool) {
-  added = Protection(link, none).with_destination(@loaded)
+pub fn set_protected(links: [Link], is_on: Bool) {
+  timetables = @loaded
   change(it => {
-    if not is_on {
-      it.limits.protected.retain(other => other.link() != link)
-    } else if it.limits.protected.all(other => other.link() != link) {
-      it.limits.protected.push(added)
+    if is_on {
+      protection.add(edit it.limits.protected, links, timetables)
+    } else {
+      it.limits.protected.retain(other => not links.has(other.link()))
     }
   })
 }

@@ -1,6 +1,10 @@
 // The tables, with a row for each series.
-import test_tabs { css }
-import ./pages { half_hourly, open_with, pick, rows, running_only, through_the_night, train_names }
+import test_tabs { BrowserTab, css }
+import ./pages {
+  half_hourly, open_with, pick, rows, running_only, through_the_night, to_bay, train_names,
+}
+import ./rules/protection { Protection }
+import ./rules/work { read_saved }
 
 with test_tabs
 
@@ -73,4 +77,73 @@ test "a series of trains passes midnight, but stays in its day" {
     "03:02 Ash to Hub, every 60 min until 05:02 3 trains",
     "23:02 Ash to Hub, every 60 min until 02:02⁺¹ 4 trains",
   ]
+}
+
+const all_feeders = "06:12 from Ash, every 30 min until 23:12"
+
+test "a series of connections is one row, until the box is unticked" {
+  set_time_limit(120s)
+  tab = open_with(half_hourly())
+  tab.click("Transfers 35 broken")
+
+  // The last has no later train.
+  expect rows(tab, "Transfers") == [
+    "Hub | {all_feeders} 35 connections | 06:15 to Bay | 4 min | 1 min to spare | Mixed | Broken | ",
+  ]
+
+  tab.click("Group series")
+  expect tab.is_visible("1–25 of 35")
+}
+
+const blue = "B1 07:15, B2 07:45, B3 08:15"
+const three = "07:12 from Ash, every 30 min until 08:12"
+
+test "cells that differ only in time are the first's, and Result gives the worst" {
+  set_time_limit(120s)
+  tab = open_with(
+    running_only(
+      "R1 07:00, R2 07:30, R3 08:00, {blue}, B4 08:45",
+      "11 07:02, 12 07:32, 13 08:02, {blue}, B4 08:45",
+    )
+  )
+
+  tab.click("Transfers 3 broken")
+  row = "Hub | {three} 3 connections | 07:15 to Bay | 4 min | 1 min to spare"
+  expect rows(tab, "Transfers") == ["{row} | 1 min short. Next train 07:45 | Broken | "]
+  pick(tab, "11")
+  tab.click("Restore old")
+  expect rows(tab, "Transfers") == ["{row} | Mixed | Broken (2 of 3) | "]
+  expect tab.is_visible("Transfers 2 broken")
+  tab.click("Show all that are kept")
+  for (words, is_found) in [("07:42", true), ("07:10 kept", true), ("07:42 kept", false)] {
+    tab.type("Search", words)
+    test_tabs.wait(1s)
+    expect tab.is_visible(three) == is_found
+  }
+}
+
+fn protections(tab: BrowserTab) -> List<Protection> {
+  read_saved(tab.stored(:local, "work") else "")?.limits.protected else panic("it's saved")
+}
+
+test "a series' shield protects those that aren't, and unprotects them once all are" {
+  set_time_limit(120s)
+  var work =
+    running_only("R1 07:00, R2 07:30, R3 08:00, {blue}", "11 07:02, 12 07:32, 13 08:02, {blue}")
+
+  to_mill = Protection(to_bay("old R2", "old B2").link(), "Mill")
+  work.limits.protected = [to_mill]
+  tab = open_with(work)
+  tab.click("Transfers 3 broken")
+  shield = "Protect {three} → 07:15 to Bay"
+  expect tab.attribute(shield, "aria-pressed") == "mixed"
+  tab.click(shield)
+  all: List<Protection> = [to_mill, to_bay("old R1", "old B1"), to_bay("old R3", "old B3")]
+  expect protections(tab) == all and tab.attribute(shield, "aria-pressed") == "true"
+  tab.click(shield)
+  expect protections(tab) == [] and tab.attribute(shield, "aria-pressed") == "false"
+  tab.click("Undo")
+  expect protections(tab) == all
+  tab.click("Undo")
+  expect protections(tab) == [to_mill] and tab.is_disabled("Undo")
 }

@@ -13,3 +13,4 @@
 
 .protect { color: var(--muted-foreground); flex: none }
 .protect[aria-pressed="true"] { background: var(--primary); color: var(--primary-foreground) }
+.protect[aria-pressed="mixed"] { color: var(--primary); box-shadow: inset 0 0 0 1.5px var(--primary) }

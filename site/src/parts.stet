@@ -4,7 +4,6 @@ import ./desk
 import ./rules/connections { Fate }
 import ./rules/service { Status }
 import ./rules/transfer { Link }
-import ./rules/wording
 
 pub view IconButton(label: Str, icon: icons.Drawing, ...button) {
   <button type="button" class="ghost icon small" aria-label={label} data-tip={label} ...>
@@ -26,27 +25,49 @@ pub view StatusBadge(status: Status) {
   </span>
 }
 
-pub view FateBadge(fate: Fate) {
+pub view FateBadge(fate: Fate, label: Str) {
   <span
     class="badge"
     class.danger={fate is :broken | :cut_short}
     class.warning={fate == :stretched}
     class.success={fate == :gained}
   >
-    {fate.label}
+    {label}
   </span>
 }
 
-pub view ProtectButton(link: Link) {
-  live is_on = desk.is_protected(link)
+// The shield of one connection, or of a series.
+pub view ProtectButton(links: [Link], name: Str) {
+  live count = links.count(desk.is_protected)
+  live is_on = @count == links.size
+  live is_partly_on = 0 < @count < links.size
+  live tip = if @is_on {
+    "Protected. Press to stop"
+  } else if @is_partly_on {
+    "{@count} of {links.size} are protected. Press to protect all"
+  } else if links.size > 1 {
+    "Protect these {links.size} connections"
+  } else {
+    "Protect this connection"
+  }
 
   <button
     class="ghost icon small protect"
-    aria-label="Protect {wording.both_trains(desk.plan, link)}"
-    aria-pressed={@is_on}
-    data-tip={if @is_on { "Protected. Press to stop" } else { "Protect this connection" }}
-    on.click={desk.set_protected(link, not @is_on)}
+    aria-label="Protect {name}"
+    aria-pressed={if @is_on { "true" } else if @is_partly_on { "mixed" } else { "false" }}
+    data-tip={@tip}
+    on.click={desk.set_protected(links, not @is_on)}
   >
-    <Icon name={if @is_on { icons.shield_check } else { icons.shield }}/>
+    <Icon
+      name={
+        if @is_on {
+          icons.shield_check
+        } else if @is_partly_on {
+          icons.shield_half
+        } else {
+          icons.shield
+        }
+      }
+    />
   </button>
 }

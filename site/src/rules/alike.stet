@@ -1,7 +1,8 @@
-// Which trains are alike, and so can make a series.
+// Which trains and connections are alike, and so can make a series.
 import ./series { Series }
 import ./service { Service }
 import ./train { Train, is_moved }
+import ./transfer { Link }
 
 // The members are positions among the services. Their numbers and choices play no part.
 pub fn trains(services: [Service]) -> List<Series> {
@@ -13,6 +14,34 @@ pub fn trains(services: [Service]) -> List<Series> {
   }
 
   series.find(services.map(pattern), services.map(start))
+}
+
+// The members are positions among the links. One whose train is in neither timetable stands alone.
+pub fn connections(services: [Service], links: [Link]) -> List<Series> {
+  claim is_permutation(result.flat_map(it => it.members), range_list(0, links.size))
+  claim every it in result {
+    every step, at in it.members {
+      step == 0 or is_repeated_link(links[at], links[it.members[0]], step * it.interval, services)
+    }
+  }
+
+  kinds = kinds_of(services)
+  changes = links.map(link => change(link, kinds))
+  series.find(changes.map(it => it?.1), changes.map(it => it?.0 else 0))
+}
+
+// It changes at the same stations, and one move fits both trains.
+spec fn is_repeated_link(link: Link, first: Link, minutes: Int, services: [Service]) -> Bool {
+  link.alight == first.alight
+    and link.board == first.board
+    and is_repeated_id(link.feeder, first.feeder, minutes, services)
+    and is_repeated_id(link.onward, first.onward, minutes, services)
+}
+
+spec fn is_repeated_id(id: Text, first: Text, minutes: Int, services: [Service]) -> Bool {
+  any service in services {
+    service.id == id and services.any(it => it.id == first and is_repeat(service, it, minutes))
+  }
 }
 
 // One move fits both timetables.
@@ -51,4 +80,37 @@ fn run(train: Train, from: Int) -> Run {
   })
 
   Run { line: train.line, is_outbound: train.is_outbound, calls }
+}
+
+// There are far more connections than trains, so each train's pattern is given a number, which is
+// quicker to compare.
+data Kind { pattern: Int, start: Int }
+
+fn kinds_of(services: [Service]) -> Map<Text, Kind> {
+  var numbers = Map<Pattern, Int>(), kinds = Map<Text, Kind>()
+  for at, service in services {
+    kinds[service.id] = Kind {
+      pattern: numbers.get_or_insert(pattern(service), at),
+      start: start(service),
+    }
+  }
+
+  kinds
+}
+
+// A connection's pattern. `gap` is from the feeder's start to the onward train's.
+data Change { alight: Text, board: Text, feeder: Int, onward: Int, gap: Int }
+
+// It comes after the time at which the feeder starts.
+fn change(link: Link, kinds: Map<Text, Kind>) -> (Int, Change)? {
+  (feeder, onward) = (try kinds.get(link.feeder), try kinds.get(link.onward))
+  found = Change {
+    alight: link.alight,
+    board: link.board,
+    feeder: feeder.pattern,
+    onward: onward.pattern,
+    gap: onward.start - feeder.start,
+  }
+
+  (feeder.start, found)
 }

@@ -33,3 +33,27 @@ test "a decision doesn't take a train out of its series" {
   expect trains(choosing(plan, "X8", restored).services)
     == [Series { interval: 60, members: [0, 1, 2] }]
 }
+
+fn link(feeder: Str, onward: Str, board: Str = "Hub") -> Link {
+  Link { feeder, alight: "Hub", onward, board }
+}
+
+test "connections are alike if they change at the same stations, and one move fits both trains" {
+  both = hourly("X", [7, 8, 9], 10) + hourly("Y", [7, 8, 9, 10], 30) + hourly("Z", [9], 30)
+  services = plan_of(both, both).services
+  two: List<Link> = [link("X8", "Y8"), link("X7", "Y7")]
+  expect connections(services, two + [link("X9", "Y9")])
+    == [Series { interval: 60, members: [1, 0, 2] }]
+  odd = each(
+    link("X9", "Y10"),
+    link("X9", "Z9"),
+    link("X9", "Y9", board: "East"),
+    link("X9", "Gone"),
+  )
+  expect connections(services, two + [odd]).size == 3
+}
+
+test "connections to trains that have gone stand alone" {
+  both = hourly("X", [7, 8, 9], 10)
+  expect connections(plan_of(both, both).services, both.map(it => link(it.id, "Gone"))).size == 3
+}

@@ -10,14 +10,17 @@ pub fn gather(sentences: [Phrase]) -> List<Entry> {
   // Written out again, they give these sentences, with none missing and none extra.
   claim is_permutation(result.flat_map(written_out), sentences)
 
-  times = sentences.map(it => phrase.first_time(it))
-  patterns = sentences.map(it => phrase.moved(it, -phrase.first_time(it)))
+  times = sentences.map(it => time_of(it))
+  patterns = sentences.map(it => phrase.moved(it, -time_of(it)))
   series.find(patterns, times).map(it => Entry {
     first: sentences[it.members[0]],
     interval: it.interval,
     count: it.members.size,
   })
 }
+
+// Sentences that have no times all count as being at one time, so none follows another.
+fn time_of(sentence: Phrase) -> Int { phrase.first_time(sentence) else 0 }
 
 pub spec fn written_out(entry: Entry) -> [Phrase] {
   range_list(0, entry.count).map(step => phrase.moved(entry.first, step * entry.interval))
@@ -27,6 +30,6 @@ pub fn Entry.text(self) -> Text {
   sentence = phrase.text(@first)
   if @count == 1 { return sentence }
   interval = @interval.with_noun("minute", "minutes")
-  last = clock.marked(phrase.first_time(@first) + (@count - 1) * @interval)
+  last = clock.marked(time_of(@first) + (@count - 1) * @interval)
   "{sentence} The same applies every {interval}, up to and including the {last}."
 }

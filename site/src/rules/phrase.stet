@@ -33,11 +33,13 @@ pub fn listed(clauses: [Phrase]) -> Phrase {
   all
 }
 
-// It's 0 for one that has no times.
-pub fn first_time(phrase: [Part]) -> Int {
-  if phrase.first_where(it => it is :time(_)) is some(:time(minute)) { minute } else { 0 }
+pub fn first_time(phrase: [Part]) -> Int? {
+  if phrase.first_where(it => it is :time(_)) is some(:time(minute)) { minute } else { none }
 }
 
 pub fn moved(phrase: [Part], minutes: Int) -> Phrase {
   phrase.map(it => if it is :time(minute) { Part.time(minute + minutes) } else { copy it })
 }
+
+// It's the same for two phrases that differ only in time.
+pub fn without_times(phrase: [Part]) -> Phrase { phrase.filter(it => it is :words(_)) }

@@ -49,3 +49,19 @@ pub fn Protection.is_kept_in(self, trains: [Train], network: Network) -> Bool {
 pub fn Protection.is_cut_short_in(self, trains: [Train]) -> Bool {
   @link().is_cut_short(trains.first_where(it => it.id == @link().onward), @destination)
 }
+
+// Protects each link with its own destination, unless it's protected already.
+pub fn add(edit protected: List<Protection>, links: [Link], plan: Plan) {
+  claim protected.starts_with(old protected)
+  claim every link in links { protected.any(it => it.link() == link) }
+  claim every added in protected[(old protected).size..] {
+    links.has(added.link())
+      and (old protected).all(it => it.link() != added.link())
+      and added == Protection(added.link(), none).with_destination(plan)
+  }
+
+  for link in links {
+    if protected.any(it => it.link() == link) { continue }
+    protected.push(Protection(link, none).with_destination(plan))
+  }
+}

@@ -75,8 +75,9 @@ pub fn numbers(service: Service) -> Text {
 
 // A series by its first member, which is at `time`, as in "06:02 Ash to Hub, every 30 min until
 // 23:02".
-pub fn repeating(first: Str, time: Int, series: Series) -> Text {
-  "{first}, every {series.interval} min until {clock.marked(time + series.length())}"
+pub fn repeating(first: Str, time: Int?, series: Series) -> Text {
+  until = time.map(it => " until {clock.marked(it + series.length())}") else ""
+  "{first}, every {series.interval} min{until}"
 }
 
 // A link's feeder, as in "07:48 from Highmoor".
@@ -105,16 +106,17 @@ pub fn spare_time(spare: Int) -> Text {
 }
 
 // What a connection comes to for its passengers.
-pub fn outcome(connection: Connection) -> Text {
+pub fn outcome(connection: Connection) -> Phrase {
   state = connection.now.map(timing => spare_time(timing.spare())) else "No longer runs"
-  if connection.fate != :broken { return state }
+  if connection.fate != :broken { return words(state) }
+  next = words("{state}. Next train ")
   match connection.fallback {
-    :stay(_, _) => "{state}. Stay on board"
-    :train(time) => "{state}. Next train {clock.marked(time)}"
-    :elsewhere(time, stop, _) => "{state}. Next train {clock.marked(time)}, not to {stop}"
-    :other_line(it) => "{state}. Next train {clock.marked(it.time)} ({it.line})"
-    :stranded => "{state}. No later train"
-    :unneeded => state
+    :stay(_, _) => words("{state}. Stay on board")
+    :train(time) => next + phrase.time(time)
+    :elsewhere(time, stop, _) => next + phrase.time(time) + words(", not to {stop}")
+    :other_line(it) => next + phrase.time(it.time) + words(" ({it.line})")
+    :stranded => words("{state}. No later train")
+    :unneeded => words(state)
   }
 }
 

@@ -50,7 +50,7 @@ view FlagCard(flag: Flag) {
 
       // With a train that's in neither timetable, the only way to clear the flag is to let it go.
       if flag is :broken(protection) and @trains.size < 2 {
-        <button class="small remedy" on.click={desk.set_protected(protection.link(), false)}>
+        <button class="small remedy" on.click={desk.set_protected([protection.link()], false)}>
           "Stop protecting"
         </button>
       }

@@ -2,6 +2,7 @@
 import icons { Icon }
 import ../desk
 import ../parts { LineName, ProtectButton, StatusBadge }
+import ../rules/phrase
 import ../rules/service { Service, accepted, restored }
 import ../rules/wording
 import ../selection
@@ -102,16 +103,17 @@ view Connections(id: Str) {
     <h3>"Connections"</h3>
     <ul class="connections">
       for connection in @own key connection.link {
+        name = wording.both_trains(desk.plan, connection.link)
         <li class="fate-{connection.fate.name}">
           <div>
-            <span>{wording.both_trains(desk.plan, connection.link)}</span>
+            <span>{name}</span>
             <small>
               "{connection.link.place()} · "
-              <b>{wording.outcome(connection)}</b>
+              <b>{phrase.text(wording.outcome(connection))}</b>
               if connection.fate == :cut_short { <b>" · {connection.fate.label}"</b> }
             </small>
           </div>
-          <ProtectButton link={connection.link}/>
+          <ProtectButton links={[connection.link]} name={name}/>
         </li>
       }
     </ul>

@@ -38,11 +38,24 @@ pub view TrainTable() {
 
   fn is_listed(service: Service) -> Bool { @shows_all or service.status() != :settled }
 
-  live groups = if @is_grouped { desk.train_series } else { series.singles(desk.plan.services.size) }
-  live shown = @groups.filter(it => it.members.any(at => is_listed(desk.plan.services[at]))).map(series_row)
-  live search = grouped.search(desk.plan.services.filter(is_listed), row_for, row => row.ids[0], @columns)
+  live groups = if @is_grouped {
+    desk.train_series
+  } else {
+    series.singles(desk.plan.services.size)
+  }
+
+  live shown =
+    @groups.filter(it => it.members.any(at => is_listed(desk.plan.services[at]))).map(series_row)
+  live search =
+    grouped.search(desk.plan.services.filter(is_listed), row_for, row => row.ids[0], @columns)
   live rows = @shown.map(row => Row { ..row, found_by: @search.found_by(row.ids) })
-  live table = data_table.table(@rows, row => row.ids[0], @columns, @search.query, on.query: @search.set(value))
+  live table = data_table.table(
+    @rows,
+    row => row.ids[0],
+    @columns,
+    @search.query,
+    on.query: @search.set(value),
+  )
 
   <DataTable
     table={@table}
@@ -79,6 +92,7 @@ pub view TrainTable() {
 view Name(row: Row) {
   <button
     class="link"
+    class.series={row.ids.size > 1}
     aria-current={row.ids.any(id => id == selection.id)}
     on.click={selection.show(row.ids[0])}
   >
