@@ -8,8 +8,9 @@ import ./rules/flags
 import ./rules/network { Network }
 import ./rules/plan { Plan }
 import ./rules/protection
-import ./rules/service { Choice, accepted }
+import ./rules/service { accepted }
 import ./rules/sources { Sources }
+import ./rules/together { Choices }
 import ./rules/transfer { Link }
 import ./rules/wording
 import ./rules/work { Work, read_saved }
@@ -30,8 +31,8 @@ pub live loaded = read_plan(@files)
 // The plan has its services in the same places, so these are positions in either.
 pub live train_series = alike.trains(@loaded.services)
 
-// A choice for a train that's still being dragged. It shows everywhere, but isn't saved.
-pub var trial: (Text, Choice)? = none
+// The choices for trains that are still being dragged. They show everywhere, but aren't saved.
+pub var trial: Choices = Map()
 
 pub live plan = @loaded.with_choices(with_trial(@work.choices, @trial))
 pub live trains = @plan.trains()
@@ -47,12 +48,12 @@ fn read_plan(files: Sources) -> Plan {
   files.plan() catch _ { Plan(Network { lines: [], interchanges: [] }, 0, [], []) }
 }
 
-fn with_trial(take choices: Map<Text, Choice>, trial: (Text, Choice)?) -> Map<Text, Choice> {
-  if trial is some((id, choice)) { choices[id] = choice }
+fn with_trial(take choices: Choices, trial: Choices) -> Choices {
+  for id, choice in trial { choices[id] = choice }
   choices
 }
 
-pub fn try_out(next: (Text, Choice)?) { @trial = next }
+pub fn try_out(next: Choices) { @trial = next }
 
 // Which of the six colors a line is drawn in.
 pub fn hue(line: Str) -> Int {
@@ -80,11 +81,9 @@ pub fn redo_step() {
   if @history.redo(edit later) { @saved.set(later) }
 }
 
-pub fn choose(id: Str, choice: Choice) {
-  service = @loaded.service(id) else return
-  if not service.allows(choice, @loaded.day_starts) { return }
-  before = @raised
-  change(it => it.choices[id] = choice)
+pub fn choose(choices: Choices) {
+  (before, timetables) = (@raised, @loaded)
+  change(it => together.record(edit it.choices, choices, timetables))
   if @raised.first_where(flag => not before.any(it => it.is_like(flag))) is some(flag) {
     toasts.show("Flagged. {wording.headline(flag)}", kind: :warning)
   }

@@ -2,12 +2,16 @@
 import ./chart/viewport
 import ./desk
 import ./rules/service { Choice, Service }
+import ./rules/together { Choices }
 import ./rules/train { Train }
 
 pub var id: Text? = none
 
 pub live service: Service? = if @id is some(id) { desk.plan.service(id) } else { none }
 pub live running: Train? = desk.trains.first_where(train => train.id == @id)
+
+// The trains that a decision is for.
+pub live covered = [@service].filter_map(it => copy it)
 
 pub fn set(next: Text?) { @id = next }
 
@@ -26,13 +30,9 @@ pub fn show_next_to_review() {
   show(next.id)
 }
 
-pub fn choose(choice: Choice) { desk.choose(@id else return, choice) }
+pub fn choose(choice: Choice) { desk.choose(together.chosen(@covered, choice)) }
 
-// The choice that would move the selected train, if it can go that far.
-pub fn nudged(minutes: Int) -> Choice? {
-  selected = try @service
-  choice = try selected.nudged_by(minutes)
-  if selected.train_for(choice, desk.loaded.day_starts) is none { none } else { choice }
-}
+// The choices that would move the trains, if they can all go that far.
+pub fn nudged(minutes: Int) -> Choices? { together.nudged(@covered, minutes, desk.loaded.day_starts) }
 
-pub fn nudge(minutes: Int) { choose(nudged(minutes) else return) }
+pub fn nudge(minutes: Int) { desk.choose(nudged(minutes) else return) }

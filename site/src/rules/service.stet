@@ -68,6 +68,13 @@ pub fn Service.standing_choice(self) -> Choice {
   @choice else accepted
 }
 
+// It doesn't if it's withdrawn or left out.
+pub fn Service.runs(self) -> Bool {
+  claim result == (chosen_train(self, @standing_choice()) is not none)
+
+  @version(@standing_choice().version) is not none
+}
+
 // The train that would run with this choice. It's none for one that isn't in the chosen timetable,
 // and for a nudge that would take it off its service day.
 pub fn Service.train_for(self, choice: Choice, day_starts: Minute) -> Train? {

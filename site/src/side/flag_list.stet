@@ -68,6 +68,6 @@ view ProtectAsFar(link: Link) {
 
 // The train is shown too, so that the planner sees what was done.
 fn apply(remedy: Remedy) {
-  desk.choose(remedy.id, remedy.choice)
+  desk.choose(Map.of([remedy], it => (copy it.id, it.choice)))
   selection.show(remedy.id)
 }
