@@ -1,8 +1,12 @@
-// Tries choices for a train without making them, to show which are safe and to mend flags.
+// Tries choices for trains without making them, to show which are safe and to mend flags.
 import ./connections
 import ./flags { Flag, Limits }
+import ./network { Network }
 import ./plan { Plan }
+import ./protection { Protection }
 import ./service { Choice, Service, accepted, restored }
+import ./spacing { Clash, Spacing }
+import ./together { Choices }
 import ./train { Train }
 import ./transfer { Link }
 
@@ -14,74 +18,110 @@ pub const reach = 10
 const cost_of_connection = 5
 const cost_of_disturbance = 3
 
-// `lost` counts the train's connections in the old timetable that wouldn't hold.
-pub data Outcome { choice: Choice, flags: List<Flag>, lost: Int }
+// `lost` counts the trains' connections in the old timetable that wouldn't hold.
+pub data Outcome { nudge: Int, choices: Choices, flags: List<Flag>, lost: Int }
 
 pub data Remedy { id: Text, choice: Choice }
 
-// All that one train's choices can affect.
-data Surroundings { service: Service, others: List<Train>, links: List<Link> }
+// All that the choices for some trains can affect. `others` are the rest of those that run, and
+// `positions` finds one by its id.
+data Surroundings {
+  others: List<Train>,
+  positions: Map<Text, Int>,
+  protected: List<Protection>,
+  links: List<Link>,
+}
 
-fn surroundings(plan: Plan, service: Service) -> Surroundings {
+fn surroundings(plan: Plan, limits: Limits, services: [Service]) -> Surroundings {
+  ids = Set.of(services.map(it => copy it.id))
+  others = plan.trains().filter(train => not ids.has(train.id))
   Surroundings {
-    service,
-    others: plan.trains().filter(train => train.id != service.id),
-    links: connections.offered(plan.old_trains(), plan.network)
-      .filter(it => it.involves(service.id)),
+    positions: Map.of_pairs(List.filled_by(others.size, at => (copy others[at].id, at))),
+    others,
+    protected: limits.protected.filter(it => involves_any(it.link(), ids)),
+    links: connections.offered(plan.old_trains(), plan.network).filter(it => involves_any(it, ids)),
   }
 }
 
-fn Surroundings.outcome(self, choice: Choice, plan: Plan, limits: Limits) -> Outcome? {
-  if not @service.allows(choice, plan.day_starts) { return none }
-  train = @service.train_for(choice, plan.day_starts)
-  var found = List<Flag>()
-  for it in limits.protected {
-    if not it.link().involves(@service.id) { continue }
-    if not it.is_kept_in(@trains_of(it.link(), train), plan.network) { found.push(:broken(it)) }
+fn involves_any(link: Link, ids: Set<Text>) -> Bool { ids.has(link.feeder) or ids.has(link.onward) }
+
+// Those of the trains that would run with these choices, by id.
+fn trains_with(plan: Plan, services: [Service], choices: Choices) -> Map<Text, Train> {
+  trains = services.filter_map(it => {
+    it.train_for(choices.get(it.id) else it.standing_choice(), plan.day_starts)
+  })
+
+  Map.of(trains, it => (copy it.id, copy it))
+}
+
+fn Surroundings.train(self, id: Str, own: Map<Text, Train>) -> read Train? {
+  if own.get(id) is some(train) { return train }
+  @others.get(try @positions.get(id))
+}
+
+fn Surroundings.holds(self, link: Link, own: Map<Text, Train>, network: Network) -> Bool {
+  feeder = @train(link.feeder, own) else return false
+  onward = @train(link.onward, own) else return false
+  link.timing(feeder, onward, network)?.holds() else false
+}
+
+fn Surroundings.lost(self, own: Map<Text, Train>, network: Network) -> Int {
+  @links.count(link => not @holds(link, own, network))
+}
+
+fn Surroundings.broken(self, own: Map<Text, Train>, network: Network) -> List<Flag> {
+  broken = @protected.filter(it => {
+    not @holds(it.link(), own, network)
+      or it.link().is_cut_short(@train(it.link().onward, own), it.destination)
+  })
+
+  broken.map(it => Flag.broken(it))
+}
+
+// The trains may be too close to each other, as well as to the rest.
+fn Surroundings.clashes(self, own: Map<Text, Train>, minimum: Spacing) -> List<Flag> {
+  trains = own.values()
+  var found = List<Clash>()
+  for at, train in trains {
+    found.append(flags.clashes_with(@others, train, minimum))
+    found.append(flags.clashes_with(trains[..at], train, minimum))
   }
 
-  if train is some(running) {
-    for clash in flags.clashes_with(@others, running, limits.spacing) {
-      found.push(:too_close(clash))
-    }
-  }
-
-  lost = @links.count(link => not link.holds_in(@trains_of(link, train), plan.network))
-  Outcome { choice, flags: found, lost }
+  found.map(it => Flag.too_close(it))
 }
 
-// A link's two trains, if both would run.
-fn Surroundings.trains_of(self, link: Link, train: Train?) -> List<Train> {
-  own = train else return []
-  other = @others.first_where(it => link.involves(it.id)) else return []
-  [own, other]
+// What would come of each nudge of the `lead` train, from the earliest to the latest, if all of the
+// trains that run moved with it.
+pub fn outlook(plan: Plan, limits: Limits, services: [Service], lead: Service) -> List<Outcome> {
+  moving = services.filter(it => it.runs())
+  around = surroundings(plan, limits, moving)
+  within_reach().filter_map(nudge => {
+    choices = try together.nudged(moving, nudge - lead.standing_choice().nudge, plan.day_starts)
+    own = trains_with(plan, moving, choices)
+    found = around.broken(own, plan.network) + around.clashes(own, limits.spacing)
+    Outcome { nudge, choices, flags: found, lost: around.lost(own, plan.network) }
+  })
 }
 
-// What each nudge of a train would come to, from the earliest to the latest.
-pub fn outlook(plan: Plan, limits: Limits, service: Service) -> List<Outcome> {
-  around = surroundings(plan, service)
-  nudges(service).filter_map(choice => around.outcome(choice, plan, limits))
-}
-
-fn nudges(service: Service) -> List<Choice> {
-  List.filled_by(2 * reach + 1, at => Choice { ..service.standing_choice(), nudge: at - reach })
-}
+fn within_reach() -> List<Int> { List.filled_by(2 * reach + 1, at => at - reach) }
 
 // The least disturbing choice for either train that clears a flag and raises no new one.
 pub fn remedy(plan: Plan, limits: Limits, flag: Flag) -> Remedy? {
   var found = List<(Int, Remedy)>()
   for id in flag.trains() {
     service = plan.service(id) else continue
-    around = surroundings(plan, service)
-    now = around.outcome(service.standing_choice(), plan, limits) else continue
-    for choice in [restored, accepted].list() + nudges(service) {
-      then = around.outcome(choice, plan, limits) else continue
-      train = service.train_for(choice, plan.day_starts) else continue
-      is_safe =
-        then.flags.all(it => not it.is_like(flag) and now.flags.any(known => known.is_like(it)))
-      if not is_safe { continue }
-      cost = disturbance(service, train) + cost_of_connection * (then.lost - now.lost)
-      found.push((cost, Remedy { id, choice }))
+    services = [copy service]
+    around = surroundings(plan, limits, services)
+    now = trains_with(plan, services, Map())
+    known = around.broken(now, plan.network) + around.clashes(now, limits.spacing)
+    nudges = within_reach().map(nudge => Choice { ..service.standing_choice(), nudge })
+    for choice in [restored, accepted].list() + nudges {
+      own = trains_with(plan, services, together.chosen(services, choice))
+      train = own.get(id) else continue
+      left = around.broken(own, plan.network) + around.clashes(own, limits.spacing)
+      if not left.all(it => not it.is_like(flag) and known.any(was => was.is_like(it))) { continue }
+      lost = around.lost(own, plan.network) - around.lost(now, plan.network)
+      found.push((disturbance(service, train) + cost_of_connection * lost, Remedy { id, choice }))
     }
   }
 

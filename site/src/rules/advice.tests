@@ -17,8 +17,8 @@ fn example(also: [Train]) -> Plan {
 test "the outlook shows the gap between a broken connection and the train behind" {
   plan = example([running("Y2", "Hub 07:20, B 07:35")])
   service = plan.service("Y1") else panic("it's in the plan")
-  safe = outlook(plan, limits, service).filter(it => it.flags.is_empty())
-  expect safe.map(it => it.choice.nudge) == [2, 3, 4, 5]
+  safe = outlook(plan, limits, [service], service).filter(it => it.flags.is_empty())
+  expect safe.map(it => it.nudge) == [2, 3, 4, 5]
 }
 
 test "a remedy moves the changed train as little as it can" {
@@ -55,9 +55,16 @@ test "advice agrees with making the choice" (before: List<Run>, after: List<Run>
     }
   }
 
-  service = plan.services.first() else return
-  for outcome in outlook(plan, kept, service) {
-    real = flags_of(choosing(plan, service.id, outcome.choice), kept)
-    expect outcome.flags.size == real.count(it => it.involves(service.id))
+  running_ones = plan.services.filter(it => it.runs())
+  lead = running_ones.first() else return
+  for count in [1, 3] {
+    moving = running_ones.first_items(count)
+    for outcome in outlook(plan, kept, moving, lead) {
+      real = flags_of(plan.with_choices(outcome.choices), kept)
+      expect outcome.flags.size == real.count(flag => moving.any(it => flag.involves(it.id)))
+      trains = plan.with_choices(outcome.choices).trains()
+      own = links.filter(change => moving.any(it => change.involves(it.id)))
+      expect outcome.lost == own.count(it => not it.holds_in(trains, railway))
+    }
   }
 }

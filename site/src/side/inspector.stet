@@ -28,7 +28,7 @@ pub view Inspector(service: Service) {
     if service.change() != :unchanged { <Decision service={service}/> }
     if selection.running is not none {
       <Nudge service={service}/>
-      <Outlook service={service}/>
+      <Outlook lead={service}/>
     }
 
     <FlagList flags={desk.raised.filter(flag => flag.involves(service.id))}/>

@@ -1,25 +1,28 @@
-// A row of minutes, each colored by what nudging the train there would do.
+// A row of minutes, each colored by what nudging a train there would do. The others that are
+// covered move with it.
 import ../desk
 import ../rules/advice { Outcome }
 import ../rules/clock
 import ../rules/service { Service }
 import ../selection
 
-pub view Outlook(service: Service) {
+pub view Outlook(lead: Service) {
+  live outcomes = advice.outlook(desk.plan, desk.work.limits, selection.covered, lead)
+
   <div class="outlook">
     <div class="minutes" role="group" aria-label="Nudges">
-      for outcome in advice.outlook(desk.plan, desk.work.limits, service) key outcome.choice.nudge {
-        nudge = outcome.choice.nudge
+      for outcome in @outcomes key outcome.nudge {
+        nudge = outcome.nudge
         <button
           class="plain"
           class.flagged={not outcome.flags.is_empty()}
           class.lossy={outcome.lost > 0}
           aria-label={describe(outcome)}
-          aria-pressed={outcome.choice == service.standing_choice()}
+          aria-pressed={nudge == lead.standing_choice().nudge}
           data-tip={describe(outcome)}
           style.grid-column="{nudge + advice.reach + 1}"
           tabindex="-1"
-          on.click={selection.choose(outcome.choice)}
+          on.click={desk.choose(outcome.choices)}
         >
           if nudge % 5 == 0 { <span>{clock.signed(nudge).replace(" min", "")}</span> }
         </button>
@@ -42,5 +45,5 @@ fn describe(outcome: Outcome) -> Text {
     "clear"
   }
 
-  "{clock.signed(outcome.choice.nudge)}: {effect}"
+  "{clock.signed(outcome.nudge)}: {effect}"
 }
