@@ -59,6 +59,10 @@ pub view Help() {
         "Click a train to accept or restore it, or drag it sideways to nudge it. The new timetable "
         "stands wherever you haven't decided. A time marked ⁺¹ is after midnight, on the same service day."
       </p>
+      <p>
+        "Trains that repeat at one interval are a series. Select one to act on it alone, on it and "
+        "the later ones, or on them all."
+      </p>
       <shortcuts.Sheet commands={@commands}/>
       <footer><button on.click={@is_helping = false}>"Done"</button></footer>
     </dialog.Dialog>

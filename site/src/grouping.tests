@@ -4,7 +4,6 @@ import ./pages {
   half_hourly, open_with, pick, rows, running_only, through_the_night, to_bay, train_names,
 }
 import ./rules/protection { Protection }
-import ./rules/work { read_saved }
 
 with test_tabs
 
@@ -122,9 +121,7 @@ test "cells that differ only in time are the first's, and Result gives the worst
   }
 }
 
-fn protections(tab: BrowserTab) -> List<Protection> {
-  read_saved(tab.stored(:local, "work") else "")?.limits.protected else panic("it's saved")
-}
+fn protections(tab: BrowserTab) -> List<Protection> { pages.saved_work(tab).limits.protected }
 
 test "a series' shield protects those that aren't, and unprotects them once all are" {
   set_time_limit(120s)

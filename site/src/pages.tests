@@ -8,7 +8,7 @@ import ./rules/journeys { Journey }
 import ./rules/protection { Protection }
 import ./rules/sources { Sources }
 import ./rules/transfer { Link }
-import ./rules/work { Work }
+import ./rules/work { Work, read_saved }
 
 // A railway that's small enough to work out by hand. Changing at Hub takes four minutes.
 //
@@ -165,4 +165,14 @@ pub fn notice(tab: BrowserTab, station: Str) -> List<Text> {
 // The first cell of each row of Trains.
 pub fn train_names(tab: BrowserTab) -> List<Text> {
   tab.texts(css("table[aria-label='Trains'] tbody td:first-child"))
+}
+
+// The half-hourly trains, with all 35 connections protected.
+pub fn half_hourly_protected() -> Work {
+  protected = List.filled_by(35, it => to_bay("old R{it.zero_pad(2)}", "old B{it.zero_pad(2)}"))
+  Work { ..half_hourly(), limits: Limits { protected } }
+}
+
+pub fn saved_work(tab: BrowserTab) -> Work {
+  read_saved(tab.stored(:local, "work") else "") else panic("the work is saved")
 }

@@ -1,4 +1,4 @@
-// Dragging a train along the chart. Nothing is saved until it's let go.
+// Dragging a train along the chart, with the others that the selection covers if it's among them. Nothing is saved until it's let go.
 import ../desk
 import ../rules/service { Service }
 import ../rules/together
@@ -15,7 +15,8 @@ pub live is_holding = @grip is not none
 
 pub fn pick_up(id: Str, x: F64) {
   service = desk.plan.service(id) else return
-  if service.runs() { @grip = Grip { id, services: [service], x } }
+  services: List<Service> = if selection.covers(id) { selection.covered } else { [service] }
+  if service.runs() { @grip = Grip { id, services, x } }
 }
 
 pub fn move_to(x: F64, width: F64) {
@@ -23,7 +24,7 @@ pub fn move_to(x: F64, width: F64) {
   wanted = span.whole_minutes((x - held.x) / width * viewport.shown.minutes)
   minutes = together.furthest_move(held.services, wanted, desk.loaded.day_starts)
   choices = together.nudged(held.services, minutes, desk.loaded.day_starts) else return
-  selection.set(held.id)
+  if not selection.covers(held.id) { selection.set(held.id) }
   desk.try_out(if minutes == 0 { Map() } else { choices })
 }
 

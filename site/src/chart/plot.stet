@@ -18,9 +18,9 @@ pub view Plot() {
     @pointers.press(event)
     if @pointers.count() != 1 { return drag.cancel() }
 
-    // A finger is too broad to miss every train, so it only drags the one that's selected.
+    // A finger is too broad to miss every train, so it only drags one that's highlighted.
     id = @pressed else return
-    if not event.touch or selection.id == id { drag.pick_up(id, event.x) }
+    if not event.touch or selection.covers(id) { drag.pick_up(id, event.x) }
   }
 
   fn move(event: PointerEvent) {
@@ -124,7 +124,7 @@ view Paths(service: Service, on.press) {
 
   <g
     class="service line-{desk.hue(service.latest().line)}"
-    class.selected={selection.id == service.id}
+    class.selected={selection.covers(service.id)}
     data-train={service.number}
     on.pointerdown={if event.button == 0 { on.press() }}
   >

@@ -5,6 +5,9 @@ header { display: flex; flex-wrap: wrap; align-items: center; gap: 8px; margin-b
 h2 { margin: 0; font-size: 1.15rem }
 .proposal { margin: -6px 0 0 }
 
+.scopes { display: flex }
+.scopes button { flex: 1 1 auto }
+
 .decision { display: grid; grid-template-columns: 1fr 1fr; gap: 8px }
 
 .decision [aria-pressed="true"] {

@@ -5,7 +5,7 @@ import ../parts { LineName, ProtectButton, StatusBadge }
 import ../rules/phrase
 import ../rules/service { Service, accepted, restored }
 import ../rules/wording
-import ../selection
+import ../selection { Scope }
 import ./flag_list { FlagList }
 import ./outlook { Outlook }
 import ./stop_table { StopTable }
@@ -25,13 +25,14 @@ pub view Inspector(service: Service) {
       <span class="muted">"New timetable: "</span>
       {wording.difference(service.before, service.after)}
     </p>
+    if selection.members.size > 1 { <Scopes/> }
     if service.change() != :unchanged { <Decision service={service}/> }
-    if selection.running is not none {
-      <Nudge service={service}/>
-      <Outlook lead={service}/>
+    if selection.lead is some(lead) {
+      <Nudge lead={lead}/>
+      <Outlook lead={lead}/>
     }
 
-    <FlagList flags={desk.raised.filter(flag => flag.involves(service.id))}/>
+    <FlagList flags={desk.raised.filter(flag => flag.trains().any(id => selection.covers(id)))}/>
     <Connections id={service.id}/>
     <h3>"Times"</h3>
     <StopTable before={service.before} now={selection.running}/>
@@ -52,22 +53,38 @@ view Steps(service: Service) {
   </div>
 }
 
+view Scopes() {
+  <div class="segmented scopes" role="group" aria-label="Trains to act on">
+    for scope in Scope.all {
+      <button aria-pressed={selection.scope == scope} on.click={selection.set_scope(scope)}>
+        match scope {
+          :alone => "This train"
+          :and_later => "This and later"
+          :whole => "All {selection.members.size}"
+        }
+      </button>
+    }
+  </div>
+}
+
 view Decision(service: Service) {
   <div class="decision">
-    <button aria-pressed={service.choice == accepted} on.click={selection.choose(accepted)}>
+    <button aria-pressed={selection.covered.all(it => it.choice == accepted)} on.click={selection.choose(accepted)}>
       <Icon name={icons.check}/>
       if service.after is none { "Accept withdrawal" } else { "Accept new" }
     </button>
-    <button aria-pressed={service.choice == restored} on.click={selection.choose(restored)}>
+    <button aria-pressed={selection.covered.all(it => it.choice == restored)} on.click={selection.choose(restored)}>
       <Icon name={icons.history}/>
-      if service.before is none { "Leave it out" } else { "Restore old" }
+      if service.before is none { "Leave {if selection.covered.size > 1 { "them" } else { "it" }} out" } else { "Restore old" }
     </button>
   </div>
 }
 
-view Nudge(service: Service) {
-  live choice = service.standing_choice()
-  live times = if @choice.version == :before { "old" } else { "new" }
+view Nudge(lead: Service) {
+  live choice = lead.standing_choice()
+  live moving = selection.covered.filter(it => it.runs())
+  live whose = if @moving.size > 1 { "their" } else { "its" }
+  live times = "{@whose} {if @choice.version == :before { "old" } else { "new" }} times"
 
   <div class="nudge">
     <button
@@ -79,10 +96,12 @@ view Nudge(service: Service) {
       <Icon name={icons.minus}/>
     </button>
     <output>
-      if @choice.nudge == 0 {
-        "At its {@times} times"
+      if @moving.any(it => it.standing_choice() != @choice) {
+        "Each from where it stands"
+      } else if @choice.nudge == 0 {
+        "At {@times}"
       } else {
-        "{wording.moved(@choice.nudge)} than its {@times} times"
+        "{wording.moved(@choice.nudge)} than {@times}"
       }
     </output>
     <button

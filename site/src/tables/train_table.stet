@@ -93,8 +93,12 @@ view Name(row: Row) {
   <button
     class="link"
     class.series={row.ids.size > 1}
+    class.row-link={row.ids.size > 1}
     aria-current={row.ids.any(id => id == selection.id)}
-    on.click={selection.show(row.ids[0])}
+    on.click={
+      selection.show(row.ids[0])
+      if row.ids.size > 1 { selection.set_scope(:whole) }
+    }
   >
     {row.train}
   </button>
