@@ -39,7 +39,8 @@ pub live trains = @plan.trains()
 pub live to_review = @plan.services.count(it => it.status() == :to_review)
 pub live raised = flags.raised(@trains, @plan.network, @work.limits)
 pub live transfers = connections.compare(@plan, @work.limits.protected)
-pub live transfer_series = alike.connections(@loaded.services, @transfers.map(it => copy it.link))
+pub live links = @transfers.map(it => copy it.link)
+pub live transfer_series = alike.connections(@loaded.services, @links)
 
 live protected_links = Set.of(@work.limits.protected.map(it => copy it.link()))
 
@@ -98,21 +99,21 @@ pub fn accept_the_rest() {
 
 pub fn is_protected(link: Link) -> Bool { @protected_links.has(link) }
 
-pub fn set_protected(links: [Link], is_on: Bool) {
+pub fn set_protected(chosen: [Link], is_on: Bool) {
   timetables = @loaded
   change(it => {
     if is_on {
-      protection.add(edit it.limits.protected, links, timetables)
+      protection.add(edit it.limits.protected, chosen, timetables)
     } else {
-      it.limits.protected.retain(other => not links.has(other.link()))
+      it.limits.protected.retain(other => not chosen.has(other.link()))
     }
   })
 }
 
-pub fn protect_as_far_as(link: Link, stop: Str) {
+pub fn protect_as_far_as(chosen: [Link], stop: Str) {
   change(it => {
     for edit other in it.limits.protected {
-      if other.link() == link { other.destination = stop }
+      if chosen.has(other.link()) { other.destination = stop }
     }
   })
 }

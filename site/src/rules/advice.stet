@@ -21,8 +21,6 @@ const cost_of_disturbance = 3
 // `lost` counts the trains' connections in the old timetable that wouldn't hold.
 pub data Outcome { nudge: Int, choices: Choices, flags: List<Flag>, lost: Int }
 
-pub data Remedy { id: Text, choice: Choice }
-
 // All that the choices for some trains can affect. `others` are the rest of those that run, and
 // `positions` finds one by its id.
 data Surroundings {
@@ -105,27 +103,52 @@ pub fn outlook(plan: Plan, limits: Limits, services: [Service], lead: Service) -
 
 fn within_reach() -> List<Int> { List.filled_by(2 * reach + 1, at => at - reach) }
 
-// The least disturbing choice for either train that clears a flag and raises no new one.
-pub fn remedy(plan: Plan, limits: Limits, flag: Flag) -> Remedy? {
-  var found = List<(Int, Remedy)>()
-  for id in flag.trains() {
-    service = plan.service(id) else continue
-    services = [copy service]
-    around = surroundings(plan, limits, services)
-    now = trains_with(plan, services, Map())
-    known = around.broken(now, plan.network) + around.clashes(now, limits.spacing)
-    nudges = within_reach().map(nudge => Choice { ..service.standing_choice(), nudge })
-    for choice in [restored, accepted].list() + nudges {
-      own = trains_with(plan, services, together.chosen(services, choice))
-      train = own.get(id) else continue
-      left = around.broken(own, plan.network) + around.clashes(own, limits.spacing)
-      if not left.all(it => not it.is_like(flag) and known.any(was => was.is_like(it))) { continue }
-      lost = around.lost(own, plan.network) - around.lost(now, plan.network)
-      found.push((disturbance(service, train) + cost_of_connection * lost, Remedy { id, choice }))
-    }
-  }
+// The least disturbing choices that clear a whole card and raise no new flag. They're for the first
+// train of each of its flags, or for the second of each.
+pub fn remedy(plan: Plan, limits: Limits, card: [Flag]) -> Choices? {
+  found = [0, 1].filter_map(side => {
+    ids = Set.of(card.map(flag => copy flag.trains()[side]))
+    remedy_by(plan.services.filter(it => ids.has(it.id)), plan, limits, card)
+  })
 
   found.min_by(it => it.0)?.1
+}
+
+// The best that can be done with these trains, and its cost.
+fn remedy_by(services: [Service], plan: Plan, limits: Limits, card: [Flag]) -> (Int, Choices)? {
+  if services.is_empty() { return none }
+  around = surroundings(plan, limits, services)
+  now = trains_with(plan, services, Map())
+  known = around.broken(now, plan.network) + around.clashes(now, limits.spacing)
+  bearable = known.filter(it => not card.any(flag => flag.is_like(it)))
+  lost = around.lost(now, plan.network)
+  found = candidates(services, plan).filter_map(choices => {
+    own = trains_with(plan, services, choices)
+    is_safe = own.size == services.size
+      and are_among(around.broken(own, plan.network), bearable)
+      and are_among(around.clashes(own, limits.spacing), bearable)
+    if not is_safe { return none }
+    cost = services.sum(it => disturbance(it, own[it.id]))
+    (cost + cost_of_connection * (around.lost(own, plan.network) - lost), copy choices)
+  })
+
+  found.min_by(it => it.0)
+}
+
+fn are_among(raised: [Flag], known: [Flag]) -> Bool {
+  raised.all(flag => known.any(it => it.is_like(flag)))
+}
+
+// One train is tried at each minute of its outlook. Several may each stand at another nudge, so
+// they move from there.
+fn candidates(services: [Service], plan: Plan) -> List<Choices> {
+  if services is [only] {
+    nudges = within_reach().map(nudge => Choice { ..only.standing_choice(), nudge })
+    return ([restored, accepted].list() + nudges).map(it => together.chosen(services, it))
+  }
+
+  nudges = within_reach().filter_map(it => together.nudged(services, it, plan.day_starts))
+  [together.chosen(services, restored)].list() + nudges
 }
 
 fn disturbance(service: Service, train: Train) -> Int {

@@ -1,4 +1,4 @@
-import ./helpers { Run, choosing, generated, plan_of, railway, running }
+import ./helpers { Run, generated, plan_of, railway, running }
 import ./protection { Protection }
 
 const link = Link { feeder: "X1", alight: "Hub", onward: "Y1", board: "Hub" }
@@ -22,8 +22,8 @@ test "the outlook shows the gap between a broken connection and the train behind
 }
 
 test "a remedy moves the changed train as little as it can" {
-  expect remedy(example([]), limits, :broken(to_b))
-    == Remedy { id: "Y1", choice: Choice { version: :after, nudge: 2 } }
+  expect remedy(example([]), limits, [:broken(to_b)])?.into_list()
+    == [("Y1", Choice { version: :after, nudge: 2 })]
 }
 
 test "a remedy moves the other train if the first has no room" {
@@ -32,13 +32,13 @@ test "a remedy moves the other train if the first has no room" {
     [running("X1", "A 07:00, Hub 07:10"), running("Y1", "Hub 07:12, B 07:27")] + crowded,
     [running("X1", "A 07:00, Hub 07:10"), running("Y1", "Hub 07:12, B 07:27")] + crowded,
   )
-  expect remedy(plan, limits, :broken(to_b))?.id == "X1"
+  expect remedy(plan, limits, [:broken(to_b)])?.keys() == ["X1"]
 }
 
 test "a withdrawn train is restored" {
   feeder = running("X1", "A 07:00, Hub 07:10")
   plan = plan_of([feeder, running("Y1", "Hub 07:15, B 07:30")], [feeder])
-  expect remedy(plan, limits, :broken(to_b)) == Remedy { id: "Y1", choice: restored }
+  expect remedy(plan, limits, [:broken(to_b)])?.into_list() == [("Y1", restored)]
 }
 
 fn flags_of(plan: Plan, kept: Limits) -> List<Flag> { flags.raised(plan.trains(), railway, kept) }
@@ -49,8 +49,8 @@ test "advice agrees with making the choice" (before: List<Run>, after: List<Run>
   kept = Limits { protected: links.map(it => Protection(it, none).with_destination(plan)) }
   raised = flags_of(plan, kept)
   for flag in raised.first_items(2) {
-    found = remedy(plan, kept, flag) else continue
-    for left in flags_of(choosing(plan, found.id, found.choice), kept) {
+    found = remedy(plan, kept, [flag]) else continue
+    for left in flags_of(plan.with_choices(found), kept) {
       expect not left.is_like(flag) and raised.any(it => it.is_like(left))
     }
   }

@@ -1,5 +1,4 @@
 // How the page puts things into words for the planner.
-import ./advice { Remedy }
 import ./clock
 import ./connections { Connection }
 import ./flags { Flag, Limits }
@@ -8,7 +7,8 @@ import ./phrase { Phrase, words }
 import ./plan { Plan }
 import ./protection { Protection }
 import ./series { Series }
-import ./service { Service }
+import ./service { Choice, Service }
+import ./together { Choices }
 import ./train { Train }
 import ./transfer { Link }
 
@@ -97,8 +97,10 @@ pub fn departure(plan: Plan, link: Link) -> Phrase {
   phrase.time(time) + words(" to {destination}")
 }
 
-pub fn both_trains(plan: Plan, link: Link) -> Text {
-  phrase.text(arrival(plan, link) + words(" → ") + departure(plan, link))
+pub fn both_trains(plan: Plan, link: Link) -> Text { phrase.text(from_and_to(plan, link)) }
+
+fn from_and_to(plan: Plan, link: Link) -> Phrase {
+  arrival(plan, link) + words(" → ") + departure(plan, link)
 }
 
 pub fn spare_time(spare: Int) -> Text {
@@ -140,7 +142,7 @@ pub fn headline(flag: Flag) -> Text {
 
 pub fn explanation(flag: Flag, plan: Plan, spacing: Int) -> Text {
   match flag {
-    :broken(it) => "{both_trains(plan, it.link())} {listed(faults(it, plan))}."
+    :broken(it) => phrase.text(breach(it, plan))
     :too_close(clash) => {
       trains = "Trains {number(plan, clash.one)} and {number(plan, clash.other)}"
       state = if clash.gap < 0 {
@@ -154,8 +156,20 @@ pub fn explanation(flag: Flag, plan: Plan, spacing: Int) -> Text {
   }
 }
 
+// What's wrong with a protected connection.
+pub fn breach(protection: Protection, plan: Plan) -> Phrase {
+  from_and_to(plan, protection.link()) + words(" {listed(faults(protection, plan))}.")
+}
+
+// What a card says after its first flag, if it has more.
+pub fn others_on(card: [Flag], plan: Plan) -> Text? {
+  if card.size < 2 { return none }
+  :broken(last) = card[card.size - 1] else panic("only connections share a card")
+  "The same goes for {card.size - 1} more, up to the {phrase.text(arrival(plan, last.link()))}."
+}
+
 fn faults(protection: Protection, plan: Plan) -> List<Text> {
-  trains = plan.trains()
+  trains = Flag.broken(protection).trains().filter_map(id => plan.running(try plan.service(id)))
   var found = List<Text>()
   match protection.link().timing_in(trains, plan.network) {
     none => found.push("can no longer be made")
@@ -173,15 +187,22 @@ fn faults(protection: Protection, plan: Plan) -> List<Text> {
 
 pub fn number(plan: Plan, id: Str) -> Text { plan.service(id)?.number else id }
 
-// What a remedy would do, as in "Move 4075 by +2 min".
-pub fn remedy(plan: Plan, found: Remedy) -> Text {
-  service = plan.service(found.id) else panic("a remedy is for a train in the plan")
-  standing = service.standing_choice()
-  if found.choice.version == standing.version {
-    return "Move {service.number} by {clock.signed(found.choice.nudge - standing.nudge)}"
+// What a remedy would do, as in "Move 4075 by +2 min" or "Restore 35 Red trains".
+pub fn remedy(plan: Plan, choices: Choices) -> Text {
+  services = plan.services.filter(it => choices.has(it.id))
+  first = services.first() else panic("a remedy is for trains in the plan")
+  trains = if services.size == 1 { first.number } else { "{services.size} {first.latest().line} trains" }
+  moves = services.map(it => move(it.standing_choice(), choices[it.id]))
+  if moves[0] is some(minutes) and moves.all(it => it == minutes) {
+    return "Move {trains} by {clock.signed(minutes)}"
   }
 
-  "{if found.choice.version == :before { "Restore" } else { "Accept" }} {service.number}"
+  "{if choices[first.id].version == :before { "Restore" } else { "Accept" }} {trains}"
+}
+
+// It's none if the train changes timetables.
+fn move(from: Choice, to: Choice) -> Int? {
+  if from.version == to.version { to.nudge - from.nudge } else { none }
 }
 
 pub fn time_or_none(time: Int?) -> Text { time.map(clock.marked) else "None" }

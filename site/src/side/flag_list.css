@@ -8,6 +8,8 @@ li {
   font-size: 0.92rem;
 }
 
+header { display: flex; align-items: start; justify-content: space-between; gap: 8px }
+.count { flex: none; padding: 0 7px; border-radius: 9px; background: #b3202f; color: white; font-size: 0.78rem }
 strong { display: flex; align-items: center; gap: 6px; color: var(--destructive) }
 p { margin: 1px 0 6px; text-wrap: wrap }
 .buttons { display: flex; flex-wrap: wrap; align-items: center; gap: 4px 10px }

@@ -1,7 +1,9 @@
 import icons { Icon }
 import ../desk
-import ../rules/advice { Remedy }
+import ../rules/advice
+import ../rules/cards
 import ../rules/flags { Flag }
+import ../rules/together { Choices }
 import ../rules/transfer { Link }
 import ../rules/wording
 import ../selection
@@ -10,34 +12,46 @@ import ../selection
 const most_shown = 8
 
 pub view FlagList(flags: [Flag]) {
+  live all_cards = cards.gather(flags, desk.plan, desk.links, desk.transfer_series)
+
   if not flags.is_empty() {
+    shown = @all_cards.first_items(most_shown)
     <ul class="flags" aria-label="Flags">
       // With keys of their own, a double press on one card doesn't reach the next as it moves up.
-      for flag in flags.first_items(most_shown) key flag { <FlagCard flag={flag}/> }
+      for card in shown key card[0] { <FlagCard card={card}/> }
     </ul>
-    if flags.size > most_shown {
+    if @all_cards.size > most_shown {
       <p class="muted">
-        "The other {flags.size - most_shown} move up as these are cleared. Export lists them all."
+        "The other {flags.size - shown.sum(it => it.size)} move up as these are cleared. "
+        "Export lists them all."
       </p>
     }
   }
 }
 
-view FlagCard(flag: Flag) {
-  live trains = flag.trains().filter(id => desk.plan.service(id) is not none)
+view FlagCard(card: List<Flag>) {
+  live flag = card[0]
+  live trains = @flag.trains().filter(id => desk.plan.service(id) is not none)
+  live links = card.filter_map(it => if it is :broken(protection) { copy protection.link() } else { none })
 
   <li>
-    <strong><Icon name={icons.circle_alert}/>{wording.headline(flag)}</strong>
-    <p>{wording.explanation(flag, desk.plan, desk.work.limits.spacing)}</p>
+    <header>
+      <strong><Icon name={icons.circle_alert}/>{wording.headline(@flag)}</strong>
+      if card.size > 1 { <span class="count">"{card.size} flags"</span> }
+    </header>
+    <p>
+      {wording.explanation(@flag, desk.plan, desk.work.limits.spacing)}
+      if wording.others_on(card, desk.plan) is some(others) { " {others}" }
+    </p>
     <div class="buttons">
-      if advice.remedy(desk.plan, desk.work.limits, flag) is some(remedy) {
+      if advice.remedy(desk.plan, desk.work.limits, card) is some(remedy) {
         <button class="small remedy" on.click={apply(remedy)}>
           {wording.remedy(desk.plan, remedy)}
         </button>
       }
 
-      if flag is :broken(protection) and protection.is_cut_short_in(desk.trains) {
-        <ProtectAsFar link={protection.link()}/>
+      if @flag is :broken(protection) and protection.is_cut_short_in(desk.trains) {
+        <ProtectAsFar links={@links}/>
       }
 
       <span class="shows">
@@ -49,8 +63,8 @@ view FlagCard(flag: Flag) {
       </span>
 
       // With a train that's in neither timetable, the only way to clear the flag is to let it go.
-      if flag is :broken(protection) and @trains.size < 2 {
-        <button class="small remedy" on.click={desk.set_protected([protection.link()], false)}>
+      if @flag is :broken(_) and @trains.size < 2 {
+        <button class="small remedy" on.click={desk.set_protected(@links, false)}>
           "Stop protecting"
         </button>
       }
@@ -58,16 +72,19 @@ view FlagCard(flag: Flag) {
   </li>
 }
 
-view ProtectAsFar(link: Link) {
-  (_, last_stop) = desk.plan.billed_departure(link.onward, link.board) else return
+// The flags on a card all name the same last stop.
+view ProtectAsFar(links: [Link]) {
+  (_, last_stop) = desk.plan.billed_departure(links[0].onward, links[0].board) else return
 
-  <button class="small remedy" on.click={desk.protect_as_far_as(link, last_stop)}>
+  <button class="small remedy" on.click={desk.protect_as_far_as(links, last_stop)}>
     "Protect as far as {last_stop}"
   </button>
 }
 
-// The train is shown too, so that the planner sees what was done.
-fn apply(remedy: Remedy) {
-  desk.choose(Map.of([remedy], it => (copy it.id, it.choice)))
-  selection.show(remedy.id)
+// The first train is shown too, with its series if that's all been moved, so that the planner sees
+// what was done.
+fn apply(remedy: Choices) {
+  desk.choose(remedy)
+  selection.show(remedy.key_at(0))
+  if remedy.size > 1 and selection.members.all(it => remedy.has(it.id)) { selection.set_scope(:whole) }
 }
