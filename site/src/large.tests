@@ -77,3 +77,14 @@ test "a protection is followed among a thousand revised trains" with test_tabs {
   tab.click("Load")
   expect tab.is_visible("Every protected connection holds, and no two trains are too close.")
 }
+
+test "a hundred connections among a thousand trains are protected, and mended, at once"
+    with test_tabs {
+  set_time_limit(5m)
+  tab = open_with(large())
+  tab.click(css("[role=tab]", showing: "Transfers"))
+  tab.click("Protect 05:25 from Stop 1.0, every 12 min until 01:13⁺¹ → 05:28 to Stop 3.14")
+  expect tab.texts(css(".flags .count")) == ["100 flags"]
+  tab.click(css(".remedy"))
+  expect tab.count(css(".export .count")) == 0 and tab.is_visible("Trains 900 to review")
+}

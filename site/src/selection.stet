@@ -16,8 +16,9 @@ pub live running: Train? = desk.trains.first_where(train => train.id == @id)
 
 // The selected train's series, which has only that train if it stands alone.
 pub live members: List<Service> = desk.train_series
-  .first_where(it => it.members.any(at => desk.loaded.services[at].id == @id))
-  ?.among(desk.plan.services) else []
+    .first_where(it => it.members.any(at => desk.loaded.services[at].id == @id))
+    ?.among(desk.plan.services)
+  else []
 
 pub live covered: List<Service> = match @scope {
   :alone => @members.filter(it => it.id == @id)
@@ -28,8 +29,11 @@ pub live covered: List<Service> = match @scope {
 live covered_ids = Set.of(@covered.map(it => copy it.id))
 
 // The train whose nudge is shown. That's the selected one, unless it doesn't run.
-pub live lead: Service? =
-  if @running is not none { @service } else { @covered.first_where(it => it.runs()) }
+pub live lead: Service? = if @running is not none {
+  @service
+} else {
+  @covered.first_where(it => it.runs())
+}
 
 pub fn covers(train: Str) -> Bool { @covered_ids.has(train) }
 
@@ -58,6 +62,8 @@ pub fn show_next_to_review() {
 pub fn choose(choice: Choice) { desk.choose(together.chosen(@covered, choice)) }
 
 // The choices that would move the trains, if they can all go that far.
-pub fn nudged(minutes: Int) -> Choices? { together.nudged(@covered, minutes, desk.loaded.day_starts) }
+pub fn nudged(minutes: Int) -> Choices? {
+  together.nudged(@covered, minutes, desk.loaded.day_starts)
+}
 
 pub fn nudge(minutes: Int) { desk.choose(nudged(minutes) else return) }

@@ -1,4 +1,5 @@
-// Dragging a train along the chart, with the others that the selection covers if it's among them. Nothing is saved until it's let go.
+// Dragging a train along the chart, with the others that the selection covers if it's among them.
+// Nothing is saved until it's let go.
 import ../desk
 import ../rules/service { Service }
 import ../rules/together

@@ -124,15 +124,18 @@ fn remedy_by(services: [Service], plan: Plan, limits: Limits, card: [Flag]) -> (
   lost = around.lost(now, plan.network)
   found = candidates(services, plan).filter_map(choices => {
     own = trains_with(plan, services, choices)
-    is_safe = own.size == services.size
-      and are_among(around.broken(own, plan.network), bearable)
-      and are_among(around.clashes(own, limits.spacing), bearable)
-    if not is_safe { return none }
+    if own.size < services.size or not are_among(around.broken(own, plan.network), bearable) {
+      return none
+    }
+
     cost = services.sum(it => disturbance(it, own[it.id]))
     (cost + cost_of_connection * (around.lost(own, plan.network) - lost), copy choices)
   })
 
-  found.min_by(it => it.0)
+  // The spacing takes much the longest to check, so that stops at the first that will do.
+  found.sorted_by(it => it.0).first_where(((_, choices)) => {
+    are_among(around.clashes(trains_with(plan, services, choices), limits.spacing), bearable)
+  })
 }
 
 fn are_among(raised: [Flag], known: [Flag]) -> Bool {

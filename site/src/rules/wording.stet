@@ -191,7 +191,12 @@ pub fn number(plan: Plan, id: Str) -> Text { plan.service(id)?.number else id }
 pub fn remedy(plan: Plan, choices: Choices) -> Text {
   services = plan.services.filter(it => choices.has(it.id))
   first = services.first() else panic("a remedy is for trains in the plan")
-  trains = if services.size == 1 { first.number } else { "{services.size} {first.latest().line} trains" }
+  trains = if services.size == 1 {
+    first.number
+  } else {
+    "{services.size} {first.latest().line} trains"
+  }
+
   moves = services.map(it => move(it.standing_choice(), choices[it.id]))
   if moves[0] is some(minutes) and moves.all(it => it == minutes) {
     return "Move {trains} by {clock.signed(minutes)}"

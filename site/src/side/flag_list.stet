@@ -32,7 +32,8 @@ pub view FlagList(flags: [Flag]) {
 view FlagCard(card: List<Flag>) {
   live flag = card[0]
   live trains = @flag.trains().filter(id => desk.plan.service(id) is not none)
-  live links = card.filter_map(it => if it is :broken(protection) { copy protection.link() } else { none })
+  live links =
+    card.filter_map(it => if it is :broken(protection) { copy protection.link() } else { none })
 
   <li>
     <header>
@@ -86,5 +87,7 @@ view ProtectAsFar(links: [Link]) {
 fn apply(remedy: Choices) {
   desk.choose(remedy)
   selection.show(remedy.key_at(0))
-  if remedy.size > 1 and selection.members.all(it => remedy.has(it.id)) { selection.set_scope(:whole) }
+  if remedy.size > 1 and selection.members.all(it => remedy.has(it.id)) {
+    selection.set_scope(:whole)
+  }
 }

@@ -69,13 +69,23 @@ view Scopes() {
 
 view Decision(service: Service) {
   <div class="decision">
-    <button aria-pressed={selection.covered.all(it => it.choice == accepted)} on.click={selection.choose(accepted)}>
+    <button
+      aria-pressed={selection.covered.all(it => it.choice == accepted)}
+      on.click={selection.choose(accepted)}
+    >
       <Icon name={icons.check}/>
       if service.after is none { "Accept withdrawal" } else { "Accept new" }
     </button>
-    <button aria-pressed={selection.covered.all(it => it.choice == restored)} on.click={selection.choose(restored)}>
+    <button
+      aria-pressed={selection.covered.all(it => it.choice == restored)}
+      on.click={selection.choose(restored)}
+    >
       <Icon name={icons.history}/>
-      if service.before is none { "Leave {if selection.covered.size > 1 { "them" } else { "it" }} out" } else { "Restore old" }
+      if service.before is none {
+        "Leave {if selection.covered.size > 1 { "them" } else { "it" }} out"
+      } else {
+        "Restore old"
+      }
     </button>
   </div>
 }

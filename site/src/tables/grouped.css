@@ -1,1 +1,1 @@
-.members { white-space: nowrap }
+.members { display: block; white-space: nowrap }
