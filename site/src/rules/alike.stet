@@ -27,6 +27,16 @@ pub fn connections(services: [Service], links: [Link]) -> List<Series> {
 
   kinds = kinds_of(services)
   changes = links.map(link => change(link, kinds))
+  prove every id, kind in kinds {
+    every other_id, other in kinds {
+      if kind.pattern == other.pattern {
+        is_repeated_id(id, other_id, kind.start - other.start, services)
+      }
+    }
+  } by {
+    same_kind(id, kind, other_id, other, services)
+  }
+
   series.find(changes.map(it => it?.1), changes.map(it => it?.0 else 0))
 }
 
@@ -39,6 +49,8 @@ spec fn is_repeated_link(link: Link, first: Link, minutes: Int, services: [Servi
 }
 
 spec fn is_repeated_id(id: Text, first: Text, minutes: Int, services: [Service]) -> Bool {
+  opaque
+
   any service in services {
     service.id == id and services.any(it => it.id == first and is_repeat(service, it, minutes))
   }
@@ -82,20 +94,39 @@ fn run(train: Train, from: Int) -> Run {
   Run { line: train.line, is_outbound: train.is_outbound, calls }
 }
 
-// There are far more connections than trains, so each train's pattern is given a number, which is
-// quicker to compare.
+// There are far more connections than trains, so each train's pattern is known by the position of
+// the first that has it, which is quicker to compare.
 data Kind { pattern: Int, start: Int }
 
 fn kinds_of(services: [Service]) -> Map<Text, Kind> {
+  claim every id, kind in result { is_kind_of(kind, id, services) }
+
+  patterns = services.map(pattern)
   var numbers = Map<Pattern, Int>(), kinds = Map<Text, Kind>()
   for at, service in services {
-    kinds[service.id] = Kind {
-      pattern: numbers.get_or_insert(pattern(service), at),
-      start: start(service),
-    }
+    invariant every known, first in numbers { 0 <= first < at and patterns[first] == known }
+    invariant every id, kind in kinds { is_kind_of(kind, id, services) }
+
+    first = copy numbers.get_or_insert(patterns[at], at)
+    prove patterns[first] == patterns[at]
+    prove is_repeat(service, services[first], start(service) - start(services[first]))
+    kinds[service.id] = Kind { pattern: first, start: start(service) }
   }
 
   kinds
+}
+
+spec fn is_kind_of(kind: Kind, id: Text, services: [Service]) -> Bool {
+  opaque
+
+  first = services.get(kind.pattern) else return false
+  services.any(it => it.id == id and is_repeat(it, first, kind.start - start(first)))
+}
+
+proof fn same_kind(id: Text, kind: Kind, other_id: Text, other: Kind, services: [Service]) {
+  require is_kind_of(kind, id, services) and is_kind_of(other, other_id, services)
+  require kind.pattern == other.pattern
+  claim is_repeated_id(id, other_id, kind.start - other.start, services)
 }
 
 // A connection's pattern. `gap` is from the feeder's start to the onward train's.

@@ -2,10 +2,10 @@
 // names them by time and destination.
 import ./clock { marked }
 import ./connections { Connection }
-import ./entry { Entry, written_out }
+import ./entry { Entry }
 import ./fallback { Alternative, Fallback }
 import ./journeys
-import ./phrase { Phrase, words }
+import ./phrase { Phrase, spelled, words }
 import ./plan { Plan }
 import ./protection { Protection }
 import ./train { Train }
@@ -48,13 +48,18 @@ pub fn for_station(plan: Plan, transfers: [Connection], station: Str) -> Notice 
 
 fn by_topic(items: [Item]) -> List<Section> {
   claim every item in items {
-    result.any(it => it.topic == item.topic and it.entries.flat_map(written_out).has(item.sentence))
+    result.any(
+      it => it.topic == item.topic and it.entries.flat_map(own => own.sentences).has(item.sentence)
+    )
   }
 
   // Written out again, a heading's entries give its own sentences, and no others.
   claim result.all_distinct(it => it.topic)
   claim every section in result {
-    is_permutation(section.entries.flat_map(written_out), sentences_on(section.topic, items))
+    is_permutation(
+      section.entries.flat_map(own => own.sentences),
+      sentences_on(section.topic, items),
+    )
   }
 
   sections =
@@ -92,12 +97,14 @@ spec fn news_of(before: Train?, now: Train?, station: Str) -> News? {
 spec fn has_news(notice: Notice, news: News) -> Bool {
   any section in notice.sections {
     section.topic == news.topic
-      and section.entries.flat_map(written_out).any(it => phrase.text(it).starts_with(news.opening))
+      and section.entries
+        .flat_map(own => own.sentences)
+        .any(it => spelled(it).starts_with(news.opening.bytes))
   }
 }
 
 spec fn tells(item: Item, news: News) -> Bool {
-  item.topic == news.topic and phrase.text(item.sentence).starts_with(news.opening)
+  item.topic == news.topic and spelled(item.sentence).starts_with(news.opening.bytes)
 }
 
 // A station where nothing changes has none. A protected connection is told of as any listed one is.
@@ -132,7 +139,11 @@ fn departure(train: Train, station: Str) -> Departure? {
   Departure { time, calls, to: train.terminus().station, arrives: train.terminus().arrives }
 }
 
-fn Departure.name(self) -> Phrase { phrase.time(@time) + words(" to {@to}") }
+fn Departure.name(self) -> Phrase {
+  claim spelled(result) == "{marked(@time)} to {@to}".bytes
+
+  phrase.time(@time) + words(" to {@to}")
+}
 
 fn departures(plan: Plan, station: Str) -> List<Item> {
   claim every service in plan.services {
@@ -158,6 +169,23 @@ fn timed_item(before: Train?, running: Train?, station: Str) -> (Int, Item)? {
 }
 
 fn changed_departure(before: Departure?, after: Departure?, is_running: Bool) -> Item? {
+  claim if before is none and after is some(new) {
+    result is some(it)
+      and tells(it, News { topic: :added, opening: "{marked(new.time)} to {new.to}, calling at " })
+  }
+
+  claim if before is some(was) and after is none {
+    result is some(it)
+      and tells(it, News { topic: :withdrawn, opening: "The {marked(was.time)} to {was.to} " })
+  }
+
+  claim if before is some(was) and after is some(now) and was.time != now.time {
+    result is some(it) and tells(it, News {
+      topic: if now.time < was.time { :earlier } else { :later },
+      opening: "The {marked(was.time)} to {was.to} now leaves at {marked(now.time)}",
+    })
+  }
+
   was = before else {
     new = try after
     return Item { topic: :added, sentence: new.name() + words(", calling at {listed(new.calls)}.") }
@@ -183,7 +211,11 @@ fn changed_departure(before: Departure?, after: Departure?, is_running: Bool) ->
   Item { topic, sentence: words("The ") + was.name() + words(" ") + news + words(".") }
 }
 
-fn ending_at(said: Str, time: Int) -> Phrase { words("{said} at ") + phrase.time(time) }
+fn ending_at(said: Str, time: Int) -> Phrase {
+  claim spelled(result) == "{said} at {marked(time)}".bytes
+
+  words("{said} at ") + phrase.time(time)
+}
 
 fn changes_on_the_way(was: Departure, now: Departure) -> List<Phrase> {
   dropped = was.calls.filter(station => not now.calls.has(station))

@@ -5,10 +5,27 @@ import ./clock
 pub type Part = words(Text) | time(Int)
 pub type Phrase = List<Part>
 
-pub fn words(said: Str) -> Phrase { [:words(said)] }
-pub fn time(minute: Int) -> Phrase { [:time(minute)] }
+pub fn words(said: Str) -> Phrase {
+  claim spelled(result) == said.bytes
 
-pub fn text(phrase: [Part]) -> Text { phrase.map(it => it.text()).join("") }
+  [:words(said)]
+}
+
+pub fn time(minute: Int) -> Phrase {
+  claim spelled(result) == clock.marked(minute).bytes
+
+  [:time(minute)]
+}
+
+pub fn text(phrase: [Part]) -> Text {
+  claim result.bytes == spelled(phrase)
+
+  var all = ""
+  for part in phrase { all.add(part.text()) }
+  all
+}
+
+pub spec fn spelled(phrase: [Part]) -> [u8] { phrase.flat_map(it => it.text().bytes) }
 
 fn Part.text(self) -> Text {
   match self {
@@ -19,7 +36,7 @@ fn Part.text(self) -> Text {
 
 // As in "A, B and C".
 pub fn listed(clauses: [Phrase]) -> Phrase {
-  claim if clauses.first() is some(first) { result.starts_with(first) }
+  claim if clauses.first() is some(first) { spelled(result).starts_with(spelled(first)) }
 
   var all: Phrase = []
   for at, clause in clauses {
@@ -38,7 +55,19 @@ pub fn first_time(phrase: [Part]) -> Int? {
 }
 
 pub fn moved(phrase: [Part], minutes: Int) -> Phrase {
+  claim is_moved(result, phrase, minutes)
+
   phrase.map(it => if it is :time(minute) { Part.time(minute + minutes) } else { copy it })
+}
+
+// It has the same words, and each of its times is so many minutes later.
+pub spec fn is_moved(phrase: [Part], from: [Part], minutes: Int) -> Bool {
+  phrase.size == from.size and every at, part in phrase {
+    match from[at] {
+      :words(_) => part == from[at]
+      :time(was) => part is :time(now) and now == was + minutes
+    }
+  }
 }
 
 // It's the same for two phrases that differ only in time.

@@ -2,6 +2,7 @@
 import ./clock { Minute }
 import ./plan { Plan, allowed_choice }
 import ./service { Choice, Service, can_run }
+import ./train { is_moved }
 
 // They're by train id.
 pub type Choices = Map<Text, Choice>
@@ -78,4 +79,32 @@ pub fn record(edit saved: Choices, made: Choices, plan: Plan) {
   }
 
   for id, choice in made { saved[id] = choice }
+}
+
+// A nudge never leaves one of its trains behind, drops or brings back a train, or disturbs another.
+// `next` is what `record` makes of the saved choices.
+pub proof fn move_as_one(
+  loaded: Plan,
+  saved: Choices,
+  covered: [Service],
+  minutes: Int,
+  made: Choices,
+  next: Choices,
+  at: Int,
+) {
+  require 0 <= at < loaded.services.size
+  require covered.all(it => loaded.with_choices(saved).services.has(it))
+  require nudged(covered, minutes, loaded.day_starts) == made
+  require every id: Text { next.get(id) == (made.get(id) else saved.get(id)) }
+
+  spec was = loaded.with_choices(saved).services[at]
+  spec now = loaded.with_choices(next).services[at]
+  claim if covered.has(was) and loaded.running(was) is some(train) {
+    loaded.running(now) is some(moved) and is_moved(moved, train, minutes)
+  } else {
+    now == was
+  }
+
+  prove every service in covered { service.id != was.id or service == was }
+  prove made.has(was.id) == (covered.has(was) and loaded.running(was) is not none)
 }
