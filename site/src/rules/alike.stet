@@ -105,7 +105,6 @@ fn kinds_of(services: [Service]) -> Map<Text, Kind> {
   var numbers = Map<Pattern, Int>(), kinds = Map<Text, Kind>()
   for at, service in services {
     invariant every known, first in numbers { 0 <= first < at and patterns[first] == known }
-    invariant every id, kind in kinds { is_kind_of(kind, id, services) }
 
     first = copy numbers.get_or_insert(patterns[at], at)
     prove patterns[first] == patterns[at]

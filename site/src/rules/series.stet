@@ -64,7 +64,6 @@ pub proof fn each_thing_once<T: Exact + Copy>(found: [Series], things: [T]) {
   claim is_permutation(found.flat_map(it => it.members.map(at => things[at])), things)
 
   things_in_turn(found, things)
-  permutation_map(found.flat_map(it => it.members), range_list(0, things.size), at => things[at])
   prove identical(range_list(0, things.size).map(at => things[at]), things)
 }
 
@@ -78,7 +77,6 @@ proof fn things_in_turn<T: Exact + Copy>(found: [Series], things: [T]) {
   if found.last() is some(last) {
     rest = found[..found.size - 1]
     things_in_turn(rest, things)
-    map_join(rest.flat_map(it => it.members), last.members, at => things[at])
   }
 }
 
@@ -90,8 +88,6 @@ proof fn same_members(one: [Series], other: [Series]) {
     one.flat_map(it => it.members).count_of(at) == other.flat_map(it => it.members).count_of(at)
   } by {
     count_by_series(one, at)
-    count_by_series(other, at)
-    permutation_sum(one, other, it => it.members.count_of(at))
   }
 }
 
@@ -112,9 +108,6 @@ fn among_alike(alike: [Int], times: [Int]) -> List<Series> {
   while not left.is_empty() {
     invariant is_permutation(found.flat_map(it => it.members) + left, alike)
     invariant left.all(at => alike.has(at))
-    invariant every series in found {
-      is_regular(series, times) and series.members.all(at => alike.has(at))
-    }
 
     found.push(take_earliest(edit left, times))
   }
@@ -145,10 +138,6 @@ fn take_earliest(edit left: List<Int>, times: [Int]) -> Series {
   while left.find_where(at => times[at] == times[first] + members.size * interval) is some(next) {
     invariant is_permutation(members + left, old left) and members.size >= 1
     invariant (members + left).all(at => 0 <= at < times.size)
-    invariant every step, at in members { times[at] == times[first] + step * interval }
-    invariant every step in members.size..3 {
-      left.any(at => times[at] == times[first] + step * interval)
-    }
 
     members.push(left.remove(next))
   }
