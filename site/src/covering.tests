@@ -181,3 +181,30 @@ test "any highlighted train drags them all as far as the first can go, and anoth
   drag(tab, 435, 5)
   expect nudges(tab) == [30, 2, 2, 5] and tab.texts(css(".inspector h2")) == ["07:20 Hub to Mill"]
 }
+
+test "two tabs build on each other's nudges of a series" {
+  set_time_limit(120s)
+  first = open_with(through_the_night())
+  second = test_tabs.open_tab("/")
+  first.click("03:02 Ash to Hub, every 60 min until 05:02")
+  select(second, "04:02 Ash to Hub")
+  second.click("This and later")
+  first.click("A minute later")
+  second.click("A minute later")
+  first.click("A minute later")
+  expect nudges(second) == [2, 3, 3]
+}
+
+test "a series' row is selected from any cell, and its buttons fit a phone" {
+  set_time_limit(120s)
+  tab = open_with(half_hourly_protected())
+  tab.resize(1400, 900)
+  cell = tab.bounding_box(css("table[aria-label='Trains'] td:nth-child(5)"))
+  tab.point_at(css("html"), cell.x + 20.0, cell.y + cell.height / 2.0)
+  tab.pointer_down()
+  tab.pointer_up()
+  expect scope(tab) == ["All 35"]
+  tab.resize(390, 800)
+  expect not tab.overflows_horizontally(css("html"))
+    and not tab.overflows_horizontally(css("aside"))
+}

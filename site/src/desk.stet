@@ -83,6 +83,7 @@ pub fn redo_step() {
 }
 
 pub fn choose(choices: Choices) {
+  if choices.is_empty() { return }
   (before, timetables) = (@raised, @loaded)
   change(it => together.record(edit it.choices, choices, timetables))
   if @raised.first_where(flag => not before.any(it => it.is_like(flag))) is some(flag) {

@@ -40,3 +40,9 @@ test "clicking and typing at random breaks nothing" {
   tab = open_with(small)
   tab.run_random_steps(120)
 }
+
+test "clicking and typing at random among series breaks nothing" {
+  set_time_limit(5m)
+  tab = open_with(pages.half_hourly_protected())
+  tab.run_random_steps(120)
+}

@@ -32,7 +32,7 @@ pub fn move_to(x: F64, width: F64) {
 pub fn put_down() {
   trial = desk.trial
   cancel()
-  if not trial.is_empty() { desk.choose(trial) }
+  desk.choose(trial)
 }
 
 pub fn cancel() {
