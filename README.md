@@ -171,9 +171,9 @@ example's heading is cleared, but one that she wrote stays. One Undo brings ever
 
 **A station's notice tells of every departure that has changed there,** and of no other.
 
-- Proved: each train that leaves at another time has a sentence under Earlier or Later, which begins
-  with its old time, its destination and its new time. Each that no longer leaves from there, or
-  newly does, has one under its own heading, with its time and destination.
+- Proved: each train that leaves at another time has a sentence under Earlier or Later, alone or in a
+  series, which begins with its old time, its destination and its new time. Each that no longer
+  leaves from there, or newly does, has one under its own heading, with its time and destination.
 - Only tested: the rest of each sentence, changes further along the line, last trains, which lost
   connections are told where, and that nothing untrue is said. Tests draw railways and choices, and
   check that the exported sentences turn each station's old departures into the exported ones.
@@ -210,15 +210,33 @@ move fits both timetables, whatever their numbers and decisions. Listed connecti
 same stations, and one move fits both trains. The earliest thing that's left takes the shortest
 interval at which two more follow it, and its series goes on until one is missing.
 
+- Proved: each train and each connection stands alone or is in one series, once. A series has at
+  least three members, which are alike and follow each other at its interval.
+- Only tested: that no series is missed or ends too soon, and that its interval is the shortest,
+  which a plain model checks. So is what the tables draw and find.
+
 **Written out again, a notice's series give exactly its single sentences.** A series of sentences
 under one heading is told as its first, and "The same applies every 30 minutes, up to and including
 the 23:00." Last trains home have no series.
+
+- Proved: a heading's entries stand for each of its sentences once, and for no other. Each sentence
+  of an entry is its first, with every time moved by one more interval.
+- Only tested: the words that give the interval and the last time. Tests draw regular railways, write
+  the exported series out again, and compare them with the single sentences and with the timetables.
 
 **Acting on a series does what acting on each member would, as one Undo step, or changes nothing.**
 A nudge moves each train from where it stands, and passes over any that doesn't run. If one can't go
 that far, none moves. Decisions and protections still belong to single trains.
 
-The chart, the remedies, Undo and saving are only tested. That a train's times are in order is
+- Proved: accepting or restoring gives each of the trains that choice. A nudge is refused just when
+  one that runs can't go that far. Otherwise each that runs moves by the same minutes, and no other
+  train changes. The choices are all saved, or none is.
+- Proved: protecting several connections leaves the earlier protections as they were, and adds one
+  for each of the rest, with its own destination.
+- Only tested: which trains are covered, where a drag stops, unprotecting, and that each is one Undo
+  step.
+
+The chart, the flags' cards, the remedies, Undo and saving are only tested. That a train's times are in order is
 checked at run time, wherever it isn't proved. The proofs are about calls that return, and don't show
 that a search ends.
 
@@ -246,6 +264,15 @@ that a search ends.
 - Each direction has one track, which lines share where they have the same two neighboring
   stations. Trains may pass at any station. Where a train doesn't stop, its time is estimated from
   the distance, to the nearest minute.
+- "1 min short" and "2 min short" differ other than in time, so they make a cell "Mixed", and their
+  flags have separate cards. Cells that differ only in a time of day show the first member's.
+- From worst to best, the results are Broken, Cut short, Longer wait, New and Kept.
+- A series of connections is named by its feeders. One whose train is in neither timetable stands
+  alone.
+- Beside a selected train, a card has only the flags of the trains that are covered. A shared card's
+  remedy never accepts trains, as a single flag's may. If it changes a whole series, that's selected.
+- The colored minutes count the selected train's nudge, or if that doesn't run, the first covered
+  train's that does. Any highlighted train that runs can be dragged, and takes the rest with it.
 - Flags don't forbid an export. They make it a draft.
 - After other files are loaded, a decision is kept only if its train's times are the same in both.
 - Each timetable is matched with its own earlier version. A protection follows whichever of its old
@@ -255,19 +282,22 @@ that a search ends.
   count as the same railway, and protections go by number.
 - The minimum spacing stays as it's set, even for another railway.
 - A file may be up to 1 MB. With 1,000 trains, a nudge took about a quarter of a second. With
-  2,000, exporting the notices took 6 to 12 seconds.
+  2,000, exporting the notices took 6 to 12 seconds, and nudging a series of 100 took under half a
+  second. A change took about a second while eight cards of 100 flags were showing.
 
 ## The code
 
 site/src/rules has the rules, with no vars or views. There trip.stet, offers.stet and fallback.stet
-say what the searches are proved against, and drawn.tests draws railways for the tests. desk.stet and
-selection.stet have the state, and chart/, side/, tables/ and dialogs/ have the views. The page
-tests are in site/src.
+say what the searches are proved against, and drawn.tests draws railways for the tests. series.stet
+finds series, for alike.stet's trains and connections and entry.stet's sentences, and together.stet
+decides for several trains. desk.stet and selection.stet have the state, and chart/, side/, tables/
+and dialogs/ have the views. The page tests are in site/src.
 
 It uses Stet's look, data_table, code_view, gestures, undo, uploads, icons, dialog, tabs, toasts,
 tooltips and shortcuts. It leaves out these:
 
 - extra/zoomable scales both ways, and the chart zooms only in time, so it uses extra/gestures.
 - extra/panes would split the window's height between a chart and tables that each need most of it.
+- data_table's GroupedTable keeps a group's rows under a heading, where a series is one row.
 - widgets/combobox isn't needed for a few lines' stations, which fit a plain select.
 - widgets/range_slider couldn't show the changes and flags that the strip of the whole day does.

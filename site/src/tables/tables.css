@@ -6,7 +6,7 @@
 }
 
 .tables :global(td .link) { text-decoration: none; white-space: nowrap; font-weight: 500 }
-.tables :global(td .link.series) { white-space: normal; text-align: start }
+.tables :global(td .link.series) { color: var(--primary-text); white-space: normal; text-align: start }
 .tables :global(td) { white-space: normal }
 .tables :global(td .link:hover) { text-decoration: underline }
 .tables :global(tr:has([aria-current="true"])) { --row-background: var(--selected) }
