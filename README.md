@@ -52,6 +52,8 @@ It opens with an example railway that has three things wrong with it.
    If the train is cut short, **Protect as far as** makes its present last stop the destination.
 4. **Journeys** and **Last trains** compare the old timetable with the plan as it stands.
 5. **Export** gives posters, the notices as text, the timetable, and the list of pairs.
+6. **Notices** shows one station's notice. **Copy as text** and **Download poster** send just that
+   one, unless nothing changes there. If the plan has flags, they show those first, as Export does.
 
 Trains, connections and sentences that repeat at one interval are a **series**.
 
@@ -178,6 +180,14 @@ example's heading is cleared, but one that she wrote stays. One Undo brings ever
   connections are told where, and that nothing untrue is said. Tests draw railways and choices, and
   check that the exported sentences turn each station's old departures into the exported ones.
 
+**A notice that's sent by itself has exactly the entries that its station has on screen and among
+all the notices,** in the same order, and none of another station's. It's what Export would write if
+no other station had a notice, so it has the footnote about ⁺¹ only if it needs that itself. Its
+poster is named as in `notice-Hub.html`, with one hyphen for each run of characters other than
+letters and digits, and none at either end. Letters of any alphabet keep their case and accents.
+
+**Copying or downloading a notice changes nothing in her work,** and adds no Undo step.
+
 **Passengers are told to stay on board if their own train goes on to all the missed train's later
 stops.** That's the whole advice, with the time at which it reaches the missed train's destination.
 
@@ -274,6 +284,10 @@ that a search ends.
 - The colored minutes count the selected train's nudge, or if that doesn't run, the first covered
   train's that does. Any highlighted train that runs can be dragged, and takes the rest with it.
 - Flags don't forbid an export. They make it a draft.
+- Copying or downloading one notice is an export too. So each time, she has to have seen all the
+  plan's flags, even those at other stations. It's then headed "Draft timetable change", and its
+  poster is named as in `draft-notice-Hub.html`.
+- The poster of a station whose name has no letter or digit is `notice.html`.
 - After other files are loaded, a decision is kept only if its train's times are the same in both.
 - Each timetable is matched with its own earlier version. A protection follows whichever of its old
   and new train was running, or else the other, but never to a new train that stands for another.
