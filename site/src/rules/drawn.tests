@@ -129,9 +129,9 @@ pub fn Railway.plan(self) -> Plan {
   loaded.with_choices(choices)
 }
 
-pub fn exported(kind: Kind, plan: Plan) -> Text {
+pub fn exported(kind: Kind, plan: Plan, only: Str? = none) -> Text {
   seen = flags.raised(plan.trains(), plan.network, Limits {})
-  export.document(kind, plan, Limits {}, "Weekdays", seen)?.contents else panic("they've been seen")
+  export.document(kind, plan, Limits {}, "Weekdays", seen, only: only)?.contents else panic("they've been seen")
 }
 
 // Takes "23:50", "24:05" or "00:05⁺¹".
@@ -155,9 +155,9 @@ pub fn exported_stops(plan: Plan) -> List<Stop> {
 // A sentence of the exported notices, with the station and the heading that it's under.
 pub data Posted { station: Text, heading: Text, sentence: Text }
 
-pub fn posted(plan: Plan) -> List<Posted> {
+pub fn posted(plan: Plan, only: Str? = none) -> List<Posted> {
   var found = List<Posted>(), station = "", heading = ""
-  for line in exported(:text, plan).lines() {
+  for line in exported(:text, plan, only: only).lines() {
     if line.strip_prefix("- ") is some(sentence) {
       found.push(Posted { station, heading, sentence })
     } else if line.starts_with("=") {

@@ -1,6 +1,7 @@
 // The files that leave the page. None is written until the planner has seen every flag.
 import csv
 import markup
+import unicode
 import ./flags { Flag, Limits }
 import ./notices { Notice }
 import ./plan { Plan }
@@ -22,18 +23,26 @@ const poster_style: Html = embed "poster_style.html"
 
 // `seen` has the flags that the planner has been shown, and has chosen to go ahead with. They're
 // worked out afresh here, so an answer that she gave about an earlier plan won't do.
-pub fn document(kind: Kind, plan: Plan, limits: Limits, title: Str, seen: [Flag]) -> Document? {
+// With `only`, the posters or the text have just that station's notice.
+pub fn document(
+  kind: Kind,
+  plan: Plan,
+  limits: Limits,
+  title: Str,
+  seen: [Flag],
+  only: Str? = none,
+) -> Document? {
   spec flagged = flags.raised(plan.trains(), plan.network, limits)
   claim (result is not none) == every flag in flagged { seen.has(flag) }
 
   // It's a draft just when there's a flag, and is written from the plan that was checked.
   claim if result is some(it) {
     if flagged.is_empty() {
-      it.name == kind.file_name
-        and it.contents == contents(kind, plan, limits, "Timetable change", title)
+      it.name == file_name(kind, only)
+        and it.contents == contents(kind, plan, limits, "Timetable change", title, only)
     } else {
-      it.name == "draft-{kind.file_name}"
-        and it.contents == contents(kind, plan, limits, "Draft timetable change", title)
+      it.name == "draft-{file_name(kind, only)}"
+        and it.contents == contents(kind, plan, limits, "Draft timetable change", title, only)
     }
   }
 
@@ -41,18 +50,42 @@ pub fn document(kind: Kind, plan: Plan, limits: Limits, title: Str, seen: [Flag]
   if not raised.all(flag => seen.has(flag)) { return none }
   if raised.is_empty() {
     Document {
-      name: kind.file_name,
-      contents: contents(kind, plan, limits, "Timetable change", title),
+      name: file_name(kind, only),
+      contents: contents(kind, plan, limits, "Timetable change", title, only),
     }
   } else {
     Document {
-      name: "draft-{kind.file_name}",
-      contents: contents(kind, plan, limits, "Draft timetable change", title),
+      name: "draft-{file_name(kind, only)}",
+      contents: contents(kind, plan, limits, "Draft timetable change", title, only),
     }
   }
 }
 
-fn contents(kind: Kind, plan: Plan, limits: Limits, heading: Str, title: Str) -> Text {
+// One station's text is only ever copied, so it needs no name of its own.
+fn file_name(kind: Kind, only: Str?) -> Text {
+  claim if only is none { result == kind.file_name }
+  claim not result.starts_with("draft-")
+
+  (:posters, some(station)) = (kind, only) else return kind.file_name
+  "notice{hyphenated(station)}.html"
+}
+
+// Each run of letters and digits, with a hyphen before it.
+fn hyphenated(name: Str) -> Text {
+  var text = "", is_in_word = false
+  for character in name.chars {
+    // An accent may be a character of its own, which goes or stays with the one before it.
+    is_mark = unicode.mark_category(character) is not none
+    is_kept = if is_mark { is_in_word } else { unicode.is_word_char(character) }
+    if is_kept and not is_in_word { text.add("-") }
+    if is_kept { text.push_char(character) }
+    is_in_word = is_kept
+  }
+
+  text
+}
+
+fn contents(kind: Kind, plan: Plan, limits: Limits, heading: Str, title: Str, only: Str?) -> Text {
   claim if kind == :timetable {
     result
       == "\u{feff}{sheet.text(timetable_file.columns, timetable_file.rows_for(by_departure(plan)))}"
@@ -61,11 +94,16 @@ fn contents(kind: Kind, plan: Plan, limits: Limits, heading: Str, title: Str) ->
   claim if kind == :text { result.starts_with(heading) }
 
   match kind {
-    :posters => posters(notices.for_every_station(plan, limits.protected), heading, title).text()
-    :text => plain_notices(notices.for_every_station(plan, limits.protected), heading, title)
+    :posters => posters(wanted_notices(plan, limits, only), heading, title).text()
+    :text => plain_notices(wanted_notices(plan, limits, only), heading, title)
     :timetable => for_spreadsheet(timetable_file.write(by_departure(plan)))
     :pairs => for_spreadsheet(pairs(plan))
   }
+}
+
+fn wanted_notices(plan: Plan, limits: Limits, only: Str?) -> List<Notice> {
+  station = only else return notices.for_every_station(plan, limits.protected)
+  notices.for_only(plan, limits.protected, station)
 }
 
 fn by_departure(plan: Plan) -> List<Train> {

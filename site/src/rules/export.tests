@@ -1,4 +1,4 @@
-import ./drawn { Posted, Railway, Stop, exported, exported_stops, posted }
+import ./drawn { Posted, Railway, Regular, Stop, every_station, exported, exported_stops, posted }
 import ./helpers { choosing, plan_of, railway, running }
 import ./network { Line, Place }
 import ./service { Choice }
@@ -105,4 +105,53 @@ test "posters for a flagged plan say that they're a draft" {
       .contains("<header><p>Draft timetable change</p>")
     == true
   expect not written(:posters).contains("Draft")
+}
+
+test "one station's notice waits for every flag of the plan, and is then a draft" {
+  kind = each(Kind.posters, Kind.text)
+  seen = flags.raised(example().trains(), railway, Limits {})
+  expect document(kind, example(), Limits {}, "", [], only: "<A>") is none
+  draft = document(kind, example(), Limits {}, "", seen, only: "<A>") else panic("they're seen")
+  expect draft.contents.contains("Draft timetable change")
+  if kind == :posters { expect draft.name == "draft-notice-A.html" }
+}
+
+test "a poster is named by its station's letters and digits" {
+  (station, name) = each(
+    ("Hub", "notice-Hub.html"),
+    ("St. Zoë's & Mill/Road (2)", "notice-St-Zoë-s-Mill-Road-2.html"),
+    ("--a_b - c--", "notice-a-b-c.html"),
+    ("../../Top", "notice-Top.html"),
+    ("Zoe\u{308}", "notice-Zoe\u{308}.html"),
+    ("Київ-Пасажирський", "notice-Київ-Пасажирський.html"),
+    ("東京・٣", "notice-東京-٣.html"),
+    ("नई दिल्ली", "notice-नई-दिल्ली.html"),
+    ("Airport ✈\u{fe0f}", "notice-Airport.html"),
+    ("(?)", "notice.html"),
+  )
+
+  expect file_name(:posters, station) == name
+}
+
+// Cuts each station's part out of the whole files, as the planner used to by hand.
+fn expect_parts_of_the_whole(plan: Plan) {
+  all = posted(plan)
+  (top, some(rest)) = exported(:posters, plan).cut_text("<article>") else return
+  articles = rest.replace("</html>", "").split_text("<article>")
+  for station in every_station {
+    own = all.filter(it => it.station == station)
+    expect posted(plan, only: station) == own
+    expect exported(:text, plan, only: station).contains(notices.footnote)
+      == own.any(it => it.sentence.contains("⁺¹"))
+    article = articles.first_where(it => it.contains("<h1>{station}</h1>")) else continue
+    expect exported(:posters, plan, only: station) == "{top}<article>{article}</html>"
+  }
+}
+
+test "a notice by itself is its station's part of all the notices" (drawn: Railway) {
+  expect_parts_of_the_whole(drawn.plan())
+}
+
+test "a notice by itself has its station's series" (drawn: Regular) {
+  expect_parts_of_the_whole(drawn.railway().plan())
 }

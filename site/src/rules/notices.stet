@@ -122,6 +122,13 @@ pub fn for_every_station(plan: Plan, protected: [Protection]) -> List<Notice> {
   notices.filter(it => not it.sections.is_empty())
 }
 
+// What `for_every_station` would give if no other station had a notice. It doesn't work the others
+// out, since that takes seconds on a large railway.
+pub fn for_only(plan: Plan, protected: [Protection], station: Str) -> List<Notice> {
+  notice = for_station(plan, connections.compare(plan, protected), station)
+  if notice.sections.is_empty() { [] } else { [notice] }
+}
+
 pub fn Notice.needs_footnote(self) -> Bool {
   @sections.any(section => section.entries.any(it => it.text().contains("⁺¹")))
 }
