@@ -8,27 +8,11 @@ import ../rules/flags { Flag }
 import ../rules/wording
 
 pub view ExportDialog(on.close) {
-  // The flags themselves are kept, so that the box clears if another tab raises a new one.
   var seen = List<Flag>()
-
-  live has_seen_all = desk.raised.all(flag => @seen.has(flag))
 
   <dialog.Dialog aria-label="Export" class="exporting" on.close={on.close()}>
     <h2>"Export"</h2>
-    if desk.raised.is_empty() {
-      <p class="alert success">{wording.all_clear(desk.work.limits)}</p>
-    } else {
-      <Flags/>
-      <label>
-        <input
-          type="checkbox"
-          checked={@has_seen_all}
-          on.change={@seen = if checked { desk.raised } else { [] }}
-        />
-        "I've seen the flags. Export this as a draft"
-      </label>
-    }
-
+    <LastLook seen={edit @seen}/>
     if desk.to_review > 0 {
       <p class="muted">
         "Not yet reviewed: {desk.to_review.with_noun("changed train", "changed trains")}. "
@@ -40,7 +24,7 @@ pub view ExportDialog(on.close) {
       for kind in Kind.all {
         <button
           aria-label={kind.label}
-          disabled={not @has_seen_all}
+          disabled={not has_seen_all(@seen)}
           on.click={download(kind, @seen)}
         >
           <Icon name={icons.download}/>
@@ -51,6 +35,25 @@ pub view ExportDialog(on.close) {
     <footer><button on.click={on.close()}>"Back to the plan"</button></footer>
   </dialog.Dialog>
 }
+
+// The flags themselves are kept, so that the box clears if another tab raises a new one.
+pub view LastLook(edit seen: List<Flag>) {
+  if desk.raised.is_empty() {
+    <p class="alert success">{wording.all_clear(desk.work.limits)}</p>
+  } else {
+    <Flags/>
+    <label>
+      <input
+        type="checkbox"
+        checked={has_seen_all(@seen)}
+        on.change={@seen = if checked { desk.raised } else { [] }}
+      />
+      "I've seen the flags. Export this as a draft"
+    </label>
+  }
+}
+
+pub fn has_seen_all(seen: [Flag]) -> Bool { desk.raised.all(flag => seen.has(flag)) }
 
 view Flags() {
   <div class="flagged">

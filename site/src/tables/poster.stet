@@ -1,6 +1,7 @@
 // One station's notice, as passengers will see it.
 import icons { Icon }
 import ../desk
+import ../dialogs/sending { SendButtons }
 import ../rules/notices { Topic }
 import ./route { StationOptions }
 
@@ -11,10 +12,13 @@ live station = desk.loaded.network.station_or_hub(@chosen)
 pub view Poster() {
   live notice = notices.for_station(desk.plan, desk.transfers, @station)
 
-  <label class="beside">
-    "Notice for"
-    <select value={@station} on.change={@chosen = value}><StationOptions/></select>
-  </label>
+  <div class="row">
+    <label class="beside">
+      "Notice for"
+      <select value={@station} on.change={@chosen = value}><StationOptions/></select>
+    </label>
+    <SendButtons notice={@notice}/>
+  </div>
   <article class="poster light">
     <header>
       <p>"Timetable change"</p>

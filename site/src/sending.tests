@@ -1,0 +1,127 @@
+// One station's notice, sent by itself.
+import json
+import test_tabs { BrowserTab, css }
+import ./pages { half_hourly, open_with, pick, running_only, saved_work, small }
+import ./rules/flags { Limits }
+import ./rules/notices { footnote }
+import ./rules/sources { Sources }
+import ./rules/work { Work }
+
+with test_tabs
+
+const agreement = "I've seen the flags. Export this as a draft"
+
+const hub_entries: List<Text> = [
+  "For Mill and Bay, leave by 00:01⁺¹ instead of 23:58.",
+  "The 23:58 to Bay now leaves at 00:01⁺¹.",
+]
+
+// Ash's notice needs no footnote, Hub's and Mill's do, and nothing changes at Bay.
+fn two_trains() -> Work { running_only("R1 07:00, B1 23:58", "101 07:02, 201 00:01") }
+
+fn with_ash_as(name: Str) -> Work {
+  sources = two_trains().sources
+  Work {
+    ..two_trains(),
+    sources: Sources {
+      ..sources,
+      lines: sources.lines.replace("Ash", name),
+      before: sources.before.replace("Ash", name),
+      after: sources.after.replace("Ash", name),
+    },
+  }
+}
+
+fn open_at(work: Work, station: Str) -> BrowserTab {
+  tab = open_with(work)
+  tab.click("Notices")
+  tab.type("Notice for", station)
+  tab
+}
+
+// The texts of the latest download's elements that have this tag, as a browser shows them.
+fn downloaded(tab: BrowserTab, tag: Str) -> List<Text> {
+  page = tab.downloads().last()?.text() else panic("there's a download")
+  page.split_text("<{tag}>")[1..]
+    .map(it => it.cut('<').0.replace("&#39;", "'").replace("&amp;", "&"))
+}
+
+test "a station's poster is downloaded alone, and Export still has them all" {
+  tab = open_at(two_trains(), "Hub")
+  tab.click("Download poster")
+  expect tab.downloads().map(it => copy it.name) == ["notice-Hub.html"]
+  expect downloaded(tab, "h1") == ["Hub"] and downloaded(tab, "footer") == [footnote]
+  expect downloaded(tab, "li") == hub_entries and tab.texts(css(".poster li")) == hub_entries
+  expect tab.is_disabled("Undo") and saved_work(tab) == two_trains()
+  tab.click("Export")
+  tab.click("Station posters")
+  expect tab.downloads()[1].name == "notices.html"
+  expect downloaded(tab, "h1") == ["Ash", "Hub", "Mill"]
+}
+
+fn enabled(tab: BrowserTab) -> List<Bool> { ["Download poster"].map(it => tab.is_enabled(it)) }
+
+test "nothing can be sent for a station where nothing changes" {
+  tab = open_at(two_trains(), "Bay")
+  expect enabled(tab) == [false]
+  tab.type("Notice for", "Ash")
+  expect enabled(tab) == [true]
+  pick(tab, "101")
+  tab.click("Restore old")
+  expect enabled(tab) == [false]
+  tab.click("Undo")
+  expect enabled(tab) == [true]
+}
+
+test "a station's series is sent as one entry" {
+  entries: List<Text> = [
+    "The 06:12 from Ash doesn't connect with the 06:15 to Bay at Hub. The next train that way is at 06:45. The same applies every 30 minutes, up to and including the 22:42.",
+    "The 23:12 from Ash doesn't connect with the 23:15 to Bay at Hub. There is no later train that way.",
+  ]
+
+  tab = open_at(half_hourly(), "Hub")
+  tab.click("Download poster")
+  expect downloaded(tab, "li") == entries
+}
+
+test "a station's name is only changed in the file's name" {
+  tab = open_at(with_ash_as("St. Zoë's & Mill/Road (2)"), "St. Zoë's & Mill/Road (2)")
+  tab.click("Download poster")
+  expect tab.downloads()[0].name == "notice-St-Zoë-s-Mill-Road-2.html"
+  expect downloaded(tab, "h1") == ["St. Zoë's & Mill/Road (2)"]
+  expect tab.downloads()[0].text().contains("<meta charset='utf-8'>")
+}
+
+const go_ahead = css("dialog .primary")
+
+test "a flagged plan's poster is only downloaded as a draft, once the flags have been seen" {
+  tab = open_at(small, "Mill")
+  tab.click("Download poster")
+  expect tab.has_text(css("dialog li"), "Protected connection broken: Hub.")
+  expect tab.is_disabled(go_ahead) and tab.downloads().is_empty()
+  tab.click(agreement)
+  tab.click(go_ahead)
+  expect tab.downloads().map(it => copy it.name) == ["draft-notice-Mill.html"]
+  expect downloaded(tab, "p") == ["Draft timetable change", "Weekdays"]
+  expect tab.count(css("dialog")) == 0 and tab.is_disabled("Undo") and saved_work(tab) == small
+  tab.click("Download poster")
+  expect tab.is_disabled(go_ahead)
+  tab.click("Back to the plan")
+  expect tab.downloads().size == 1
+}
+
+test "another tab can raise a flag, or take the notice away, while the flags are showing" {
+  tab = open_at(small, "Mill")
+  tab.click("Download poster")
+  tab.click(agreement)
+  tab.store(:local, "work", json.encode(Work {
+    ..small,
+    limits: Limits { ..small.limits, spacing: 28 },
+  }))
+
+  expect tab.is_visible("This plan has 3 flags") and tab.is_disabled(go_ahead)
+  tab.click(agreement)
+  expect tab.is_enabled(go_ahead)
+  tab.store(:local, "work", json.encode(running_only("B1 07:15", "201 07:15")))
+  expect tab.is_disabled(go_ahead)
+}
