@@ -7,6 +7,7 @@ import ./commands
 import ./desk
 import ./dialogs/exporting { ExportDialog }
 import ./dialogs/loading { LoadingDialog }
+import ./dialogs/sending { BrowserCopier, Copier }
 import ./parts { IconButton }
 import ./rules/export
 import ./selection
@@ -14,9 +15,16 @@ import ./side/inspector { Inspector }
 import ./side/overview { Overview }
 import ./tables/tables { Tables }
 
+with Copier = BrowserCopier {}
+
 // Every download is a document that got past the check of the flags.
 claim never uses Files.download except [exporting.save]
 claim before exporting.save(saved) { export.document returned some(saved) }
+
+// So is all that's copied.
+claim never uses Clipboard.write except [sending.put_on_clipboard]
+claim never uses Copier.write except [sending.put_on_clipboard]
+claim before sending.put_on_clipboard(copied) { export.document returned some(copied) }
 
 view Page() {
   <div class="app" on.keydown={commands.press(event)}>

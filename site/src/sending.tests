@@ -1,6 +1,7 @@
 // One station's notice, sent by itself.
 import json
 import test_tabs { BrowserTab, css }
+import ./dialogs/sending { Copier }
 import ./pages { half_hourly, open_with, pick, running_only, saved_work, small }
 import ./rules/flags { Limits }
 import ./rules/notices { footnote }
@@ -46,6 +47,69 @@ fn downloaded(tab: BrowserTab, tag: Str) -> List<Text> {
     .map(it => it.cut('<').0.replace("&#39;", "'").replace("&amp;", "&"))
 }
 
+// Presses Copy as text, and gives the entries that are then on the clipboard.
+fn copy_entries(tab: BrowserTab) -> List<Text> {
+  tab.click("Copy as text")
+  (tab.copied() else "").lines().filter_map(it => it.strip_prefix("- ").map(entry => Text(entry)))
+}
+
+test "a station's notice is copied alone, without the footnote that others need" {
+  tab = open_at(two_trains(), "Ash")
+  tab.click("Copy as text")
+  expect tab.is_visible("Copied the notice for Ash.")
+  expect tab.copied() == """
+    Timetable change
+    Weekdays
+
+    Ash
+    ===
+
+    Last trains home
+    - For Hub, Mill and Bay, leave by 07:02 instead of 07:00.
+
+    Trains that leave later
+    - The 07:00 to Hub now leaves at 07:02.
+
+    """
+
+  tab.type("Notice for", "Hub")
+  expect copy_entries(tab) == hub_entries
+  expect tab.copied()?.ends_with("\n\n{footnote}\n") == true
+  expect tab.is_visible("Copied the notice for Hub.") and tab.downloads().is_empty()
+  expect tab.is_disabled("Undo") and saved_work(tab) == two_trains()
+}
+
+test "a copy has the latest nudge, and one Undo takes back just the nudge" {
+  tab = open_at(two_trains(), "Ash")
+  tab.click("Copy as text")
+  pick(tab, "101")
+  tab.click("A minute later")
+  expect copy_entries(tab) == [
+    "For Hub, Mill and Bay, leave by 07:03 instead of 07:00.",
+    "The 07:00 to Hub now leaves at 07:03.",
+  ]
+
+  copied = tab.copied()
+  tab.click("Undo")
+  expect saved_work(tab) == two_trains() and tab.is_disabled("Undo") and tab.copied() == copied
+  tab.click("Copy as text")
+  tab.click("Download poster")
+  expect tab.is_enabled("Redo")
+}
+
+type Refusing {}
+
+Refusing is Copier {
+  fn write(self, _text: Str) -> Copier.write { :refused }
+}
+
+test "the page says so if the browser refuses to copy" with Copier = Refusing {} {
+  tab = open_at(two_trains(), "Ash")
+  tab.click("Copy as text")
+  expect tab.is_visible("The notice couldn't be copied.")
+  expect not tab.is_visible("Copied the notice for Ash.")
+}
+
 test "a station's poster is downloaded alone, and Export still has them all" {
   tab = open_at(two_trains(), "Hub")
   tab.click("Download poster")
@@ -59,18 +123,20 @@ test "a station's poster is downloaded alone, and Export still has them all" {
   expect downloaded(tab, "h1") == ["Ash", "Hub", "Mill"]
 }
 
-fn enabled(tab: BrowserTab) -> List<Bool> { ["Download poster"].map(it => tab.is_enabled(it)) }
+fn enabled(tab: BrowserTab) -> List<Bool> {
+  ["Copy as text", "Download poster"].map(it => tab.is_enabled(it))
+}
 
 test "nothing can be sent for a station where nothing changes" {
   tab = open_at(two_trains(), "Bay")
-  expect enabled(tab) == [false]
+  expect enabled(tab) == [false, false]
   tab.type("Notice for", "Ash")
-  expect enabled(tab) == [true]
+  expect enabled(tab) == [true, true]
   pick(tab, "101")
   tab.click("Restore old")
-  expect enabled(tab) == [false]
+  expect enabled(tab) == [false, false]
   tab.click("Undo")
-  expect enabled(tab) == [true]
+  expect enabled(tab) == [true, true]
 }
 
 test "a station's series is sent as one entry" {
@@ -80,6 +146,7 @@ test "a station's series is sent as one entry" {
   ]
 
   tab = open_at(half_hourly(), "Hub")
+  expect copy_entries(tab) == entries
   tab.click("Download poster")
   expect downloaded(tab, "li") == entries
 }
@@ -90,6 +157,8 @@ test "a station's name is only changed in the file's name" {
   expect tab.downloads()[0].name == "notice-St-Zoë-s-Mill-Road-2.html"
   expect downloaded(tab, "h1") == ["St. Zoë's & Mill/Road (2)"]
   expect tab.downloads()[0].text().contains("<meta charset='utf-8'>")
+  tab.click("Copy as text")
+  expect tab.copied()?.contains("\nSt. Zoë's & Mill/Road (2)\n{"=".repeat(25)}\n") == true
 }
 
 const go_ahead = css("dialog .primary")
@@ -108,6 +177,16 @@ test "a flagged plan's poster is only downloaded as a draft, once the flags have
   expect tab.is_disabled(go_ahead)
   tab.click("Back to the plan")
   expect tab.downloads().size == 1
+}
+
+test "a flagged plan's notice is only copied as a draft, once the flags have been seen" {
+  tab = open_at(small, "Mill")
+  tab.click("Copy as text")
+  expect tab.is_disabled(go_ahead) and tab.copied() is none
+  tab.click(agreement)
+  tab.click(go_ahead)
+  expect tab.copied()?.starts_with("Draft timetable change\nWeekdays\n\nMill\n") == true
+  expect tab.is_visible("Copied the notice for Mill.") and tab.downloads().is_empty()
 }
 
 test "another tab can raise a flag, or take the notice away, while the flags are showing" {

@@ -1,14 +1,16 @@
 // The buttons that send one station's notice. That's an export too, so any flags are shown first.
 import icons { Icon }
 import widgets/dialog
+import widgets/toasts
 import ../desk
-import ../rules/export
+import ../rules/export { Document, Kind }
 import ../rules/flags { Flag }
 import ../rules/notices { Notice }
 import ./exporting { LastLook, has_seen_all }
 
-table Way | label: Str        | icon: icons.Drawing {
-  poster  | "Download poster" | icons.download
+table Way | label: Str | icon: icons.Drawing | kind: Kind {
+  text | "Copy as text" | icons.clipboard_copy | :text
+  poster  | "Download poster" | icons.download | :posters
 }
 
 pub view SendButtons(notice: Notice) {
@@ -48,9 +50,32 @@ view SendDialog(way: Way, notice: Notice, on.close) {
   </dialog.Dialog>
 }
 
-fn send(way: Way, station: Str, seen: [Flag]) {
-  document = export.document(:posters, desk.plan, desk.work.limits, desk.work.title, seen, only: station) else return
+action send(way: Way, station: Text, seen: List<Flag>) {
+  overlap if running
+
+  work = desk.work
+  document = export.document(way.kind, desk.plan, work.limits, work.title, seen, only: station) else return
   match way {
     :poster => exporting.save(document)
+    :text => if await put_on_clipboard(document) {
+      toasts.show("Copied the notice for {station}.", kind: :success)
+    } else {
+      toasts.show("The notice couldn't be copied.", kind: :error)
+    }
+  }
+}
+
+pub fn put_on_clipboard(document: Document) -> Bool {
+  await Copier.write(document.contents) is :copied
+}
+
+// The clipboard is behind a port so that a test can have it refuse.
+pub port Copier { write(text: Str) within forever -> copied | refused }
+
+pub data BrowserCopier {}
+
+pub BrowserCopier is Copier {
+  fn write(self, text: Str) -> Copier.write {
+    if await Clipboard.write(text) { :copied } else { :refused }
   }
 }
