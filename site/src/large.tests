@@ -88,3 +88,15 @@ test "a hundred connections among a thousand trains are protected, and mended, a
   tab.click(css(".remedy"))
   expect tab.count(css(".export .count")) == 0 and tab.is_visible("Trains 900 to review")
 }
+
+test "the busiest station's notice is sent by itself from among a thousand trains" with test_tabs {
+  set_time_limit(5m)
+  tab = open_with(large())
+  tab.click("Notices")
+  tab.click("Copy as text")
+  expect tab.is_visible("Copied the notice for Central.")
+  entries = (tab.copied() else "").lines().filter(it => it.starts_with("- "))
+  expect entries.map(it => Text(it[2..])) == tab.texts(css(".poster li"))
+  tab.click("Download poster")
+  expect tab.downloads()[0].text().split_text("<li>").size == entries.size + 1
+}

@@ -204,3 +204,33 @@ test "another tab can raise a flag, or take the notice away, while the flags are
   tab.store(:local, "work", json.encode(running_only("B1 07:15", "201 07:15")))
   expect tab.is_disabled(go_ahead)
 }
+
+test "both buttons are reached by keyboard, and so is the way past the flags" {
+  tab = open_at(small, "Mill")
+  tab.focus("Notice for")
+  for label in ["Copy as text", "Download poster"] {
+    tab.press("tab")
+    expect tab.is_focused(label)
+    tab.press("enter")
+    for key in ["tab", "space", "tab", "tab", "enter"] { tab.press(key) }
+    expect tab.is_focused(label)
+  }
+
+  expect tab.copied()?.contains("\nMill\n") == true and downloaded(tab, "h1") == ["Mill"]
+}
+
+test "the buttons and the flags fit a phone, beside a long name" {
+  name = "Ashington-under-the-Hill International Airport Parkway"
+  tab = open_at(with_ash_as(name), name)
+  tab.resize(320, 700)
+  expect not tab.overflows_horizontally(css("html"))
+  for label in ["Copy as text", "Download poster"] {
+    box = tab.bounding_box(label)
+    expect box.x >= 0.0 and box.x + box.width <= 320.0
+  }
+
+  pages.load(tab, small)
+  tab.click("Notices")
+  tab.click("Download poster")
+  expect not tab.overflows_horizontally(css("dialog"))
+}

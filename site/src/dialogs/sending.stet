@@ -8,9 +8,9 @@ import ../rules/flags { Flag }
 import ../rules/notices { Notice }
 import ./exporting { LastLook, has_seen_all }
 
-table Way | label: Str | icon: icons.Drawing | kind: Kind {
-  text | "Copy as text" | icons.clipboard_copy | :text
-  poster  | "Download poster" | icons.download | :posters
+table Way | label: Str        | icon: icons.Drawing  | kind: Kind {
+  text    | "Copy as text"    | icons.clipboard_copy | :text
+  poster  | "Download poster" | icons.download       | :posters
 }
 
 pub view SendButtons(notice: Notice) {
@@ -25,7 +25,9 @@ pub view SendButtons(notice: Notice) {
     </button>
   }
 
-  if @asked is some(way) { <SendDialog way={way} notice={notice} on.close={@asked = none}/> }
+  if @asked is some(way) {
+    <SendDialog way={way} notice={notice} on.close={@asked = none}/>
+  }
 }
 
 view SendDialog(way: Way, notice: Notice, on.close) {
@@ -54,7 +56,8 @@ action send(way: Way, station: Text, seen: List<Flag>) {
   overlap if running
 
   work = desk.work
-  document = export.document(way.kind, desk.plan, work.limits, work.title, seen, only: station) else return
+  document =
+    export.document(way.kind, desk.plan, work.limits, work.title, seen, only: station) else return
   match way {
     :poster => exporting.save(document)
     :text => if await put_on_clipboard(document) {
@@ -70,7 +73,9 @@ pub fn put_on_clipboard(document: Document) -> Bool {
 }
 
 // The clipboard is behind a port so that a test can have it refuse.
-pub port Copier { write(text: Str) within forever -> copied | refused }
+pub port Copier {
+  write(text: Str) within forever -> copied | refused
+}
 
 pub data BrowserCopier {}
 

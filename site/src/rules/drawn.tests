@@ -131,7 +131,8 @@ pub fn Railway.plan(self) -> Plan {
 
 pub fn exported(kind: Kind, plan: Plan, only: Str? = none) -> Text {
   seen = flags.raised(plan.trains(), plan.network, Limits {})
-  export.document(kind, plan, Limits {}, "Weekdays", seen, only: only)?.contents else panic("they've been seen")
+  export.document(kind, plan, Limits {}, "Weekdays", seen, only: only)?.contents
+    else panic("they've been seen")
 }
 
 // Takes "23:50", "24:05" or "00:05⁺¹".
