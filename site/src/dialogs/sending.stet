@@ -55,6 +55,10 @@ view SendDialog(way: Way, notice: Notice, on.close) {
 action send(way: Way, station: Text, seen: List<Flag>) {
   overlap if running
 
+  // Her work is neither saved nor given an Undo step.
+  claim never uses Storage
+  claim desk.change never called
+
   work = desk.work
   document =
     export.document(way.kind, desk.plan, work.limits, work.title, seen, only: station) else return

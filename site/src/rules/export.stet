@@ -93,6 +93,13 @@ fn contents(kind: Kind, plan: Plan, limits: Limits, heading: Str, title: Str, on
 
   claim if kind == :text { result.starts_with(heading) }
 
+  // A notice by itself is written just as all of them are.
+  claim if only is some(station) {
+    own = notices.for_only(plan, limits.protected, station)
+    (kind != :text or result == plain_notices(own, heading, title))
+      and (kind != :posters or result == posters(own, heading, title).text())
+  }
+
   match kind {
     :posters => posters(wanted_notices(plan, limits, only), heading, title).text()
     :text => plain_notices(wanted_notices(plan, limits, only), heading, title)

@@ -125,6 +125,17 @@ pub fn for_every_station(plan: Plan, protected: [Protection]) -> List<Notice> {
 // What `for_every_station` would give if no other station had a notice. It doesn't work the others
 // out, since that takes seconds on a large railway.
 pub fn for_only(plan: Plan, protected: [Protection], station: Str) -> List<Notice> {
+  // It's the notice that the station has on screen, and never another's.
+  spec shown = for_station(plan, connections.compare(plan, protected), station)
+  claim result.size == if shown.sections.is_empty() { 0 } else { 1 }
+  claim every it in result { it == shown and it.station == station }
+
+  // That's also the one that it has among all the notices.
+  claim if for_every_station(plan, protected) returns all {
+    (every it in all { it.station != station or result.has(it) })
+      and (not plan.network.stations().has(station) or every it in result { all.has(it) })
+  }
+
   notice = for_station(plan, connections.compare(plan, protected), station)
   if notice.sections.is_empty() { [] } else { [notice] }
 }
