@@ -122,12 +122,12 @@ the page opens.
 - Proved: a connection is flagged just when it's protected, and either its change can't be made or
   its train doesn't go on to its destination. Two trains are flagged just when they're too close at
   either end of a shared stretch, or swap order along it.
-- Proved: the page downloads nothing but documents that got past one check, which passes just when
-  every flag of the plan it's given is marked as seen. The file's name begins with `draft-` just
-  when there's a flag, and the notices as text then begin by saying so.
+- Proved: the page downloads and copies nothing but documents that got past one check, which passes
+  just when every flag of the plan it's given is marked as seen. The file's name begins with `draft-`
+  just when there's a flag, and the notices as text then begin by saying so.
 - Proved: the contents are made from the plan that was checked. The timetable has a row for each
   stop of each train that was checked, with its number, line and times, and no other row.
-- Only tested: that the dialog shows the flags, waits for her tick and hands over the page's plan.
+- Only tested: that each dialog shows the flags, waits for her tick and hands over the page's plan.
   So are the order of the rows, turning them into CSV, and the rest of what the other three files say.
   Tests draw railways and choices, and read all four files back.
 
@@ -186,7 +186,17 @@ no other station had a notice, so it has the footnote about ⁺¹ only if it nee
 poster is named as in `notice-Hub.html`, with one hyphen for each run of characters other than
 letters and digits, and none at either end. Letters of any alphabet keep their case and accents.
 
+- Proved: the text or poster for one station is written from that station's notice alone, by the
+  code that writes all the notices. It's the same notice as the station has among them all.
+- Only tested: that the screen and the buttons go for the same station and plan, writing the entries
+  out, the footnote, the file's name, and what the page says after a copy. Tests draw railways and
+  choices, and compare each station's text and poster with its part of the whole files.
+
 **Copying or downloading a notice changes nothing in her work,** and adds no Undo step.
+
+- Proved: the code that copies or downloads it never touches the saved work, and never calls what
+  records an Undo step.
+- Only tested: that the buttons and their dialog do nothing more, and that Redo is kept.
 
 **Passengers are told to stay on board if their own train goes on to all the missed train's later
 stops.** That's the whole advice, with the time at which it reaches the missed train's destination.
@@ -297,7 +307,8 @@ that a search ends.
 - The minimum spacing stays as it's set, even for another railway.
 - A file may be up to 1 MB. With 1,000 trains, a nudge took about a quarter of a second. With
   2,000, exporting the notices took 6 to 12 seconds, and nudging a series of 100 took under half a
-  second. A change took about a second while eight cards of 100 flags were showing.
+  second. Sending one notice took about half a second. A change took about a second while eight cards
+  of 100 flags were showing.
 
 ## The code
 
