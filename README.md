@@ -68,20 +68,25 @@ Trains, connections and sentences that repeat at one interval are a **series**.
 
 ## The rules
 
+The *plan* is the new timetable with her choices applied. In a connection, passengers change from the
+*feeder* to the *onward* train.
+
 **A connection counts only when the full transfer time is available.** Exactly that time is enough.
 
 - Proved: a connection holds only if both trains stop, and the second leaves at least an
   interchange's walking time after the first arrives. It does hold then, given that a train stops
   just once at a station. An interchange that's read has one walking time.
 - Proved: the list of connections has the protected ones, those that the old timetable or the plan
-  offers, and no others. A train is offered just when it leaves 0 to 15 minutes after the walk, and
-  reaches some later stop sooner than every such train that leaves before it on its line and in its
-  direction. On the feeder's own line, it also has to go the feeder's way, and reach that stop sooner
-  than the feeder. A connection's times are its own trains', and it's called broken just when it
-  doesn't hold in the plan.
+  offers, and no others. Each has its own trains' times, and is called broken just when it doesn't
+  hold in the plan.
+- Proved: an onward train is offered just when it leaves 0 to 15 minutes after the walk, and is worth
+  waiting for. That means it gets to some stop sooner than any that could be caught before it on its
+  line and in its direction. On the feeder's own line, it also has to go the feeder's way, and get
+  to that stop before the feeder.
 - Proved: each earliest arrival that's compared, old or planned, is that of a trip which allows the
   whole walking time at each change, and no such trip arrives sooner. The same goes for last trains,
-  where no such trip leaves later. No way is given only if there's none.
+  where no such trip leaves later. A journey is called impossible only if there's no such trip. Last
+  trains leave out any station that's one walk away, however long the walk.
 - Only tested: that a train which doubles back is refused. So are the labels Kept, New and Longer
   wait, a journey's legs, whether it's called better or worse, and what the tables draw.
 
@@ -127,6 +132,8 @@ the page opens.
   just when there's a flag, and the notices as text then begin by saying so.
 - Proved: the contents are made from the plan that was checked. The timetable has a row for each
   stop of each train that was checked, with its number, line and times, and no other row.
+- Only tested: the estimated times at which a train runs through a station, which the spacing goes
+  by, and what a flag says, including its time.
 - Only tested: that each dialog shows the flags, waits for her tick and hands over the page's plan.
   So are the order of the rows, turning them into CSV, and the rest of what the other three files say.
   Tests draw railways and choices, and read all four files back.
@@ -151,16 +158,22 @@ added within 20 minutes of it, that counts as a move, and the protection goes wi
 moves further counts as gone, unless it's still the partner of the same old train. One that moves
 into a neighbor's place may be taken for that neighbor.
 
+Trains are matched by their times in the files, without her nudges. So loading an exported timetable
+can move a protection to a neighboring train, with no flag. And a protected train counts as gone if a
+new start of the day puts it at the day's other end.
+
 - Proved: each timetable is matched with its own earlier version, one to one. Only trains that could
   pair are matched, and no two that could are both left over.
 - Proved: carrying work over on the same railway loses no protection and makes none up. Each ends up
   naming the trains that stand for its own, and no new train that stands for another. It names a
   train that isn't there only if nothing stands for its own, and then it's flagged.
 - Proved: a decision is kept just when its old and new trains have the same stops and times as
-  before, whatever their numbers, and its nudge still fits the day. If a twin has those stops and
-  times too, it goes by number. The minimum spacing is left alone.
-- Only tested: that Load carries the work over and saves it, that the match is the closest, and that
-  loading the same trains again disturbs nothing, even with a line remeasured or listed backward.
+  before, whatever their numbers, and its nudge still fits the day. If another train, its twin, has
+  those stops and times too, the decision goes by number. The minimum spacing is left alone.
+- Only tested: that Load carries the work over and saves it, that the match is the closest, and
+  telling whether a decision's stops and times are the same, or have a twin.
+- Only tested: that loading the same trains with the same start of the day disturbs nothing, even
+  with a line remeasured or listed backward.
 
 **Lines that share no station with those on the page are another railway.** No protected
 connection, journey or decision carries over, and the dialog says so before Load is pressed. The
@@ -217,7 +230,7 @@ the selected train's connections say "Next train 23:45, not to Bay".
 
 **A notice never says that there's no later train while one to that stop can be caught there.** If
 the missed train's line has none, it names the first of another line, as in "The next train to Bay
-is at 23:25 (Green)."
+is at 23:25 (Green)." The passengers' own train doesn't count, even if it goes on to that stop.
 
 - Proved: there's said to be none only if no train but the feeder can be caught at that station and
   goes on to that stop. Another line's train is named only if the missed train's line has none, and
