@@ -74,3 +74,74 @@ These follow the rules as they're written, but could hurt someone. I saw each of
     03:00 all export as final. So does a protected train that now skips Mill.
   - A notice offers a next train that skips Mill, or says "leave by 07:30 instead of 23:55".
   - Half-hourly trains that are all 18 minutes later are posted as leaving earlier.
+
+## 2027-01-09, at 500965b
+
+A second look at the same code, in Chromium, where the first review didn't go: the chart by mouse and
+finger, remedies, trains that are split or joined, and printing. I didn't try the four bugs above
+again. The railway is the one above, unless another is given.
+
+On over 60 random railways with series, all 178 remedies that I pressed cleared their cards' worth of
+flags, all 360 colored minutes foretold the number of flags, and Undo and Redo were exact. Nothing
+panicked in 57 loads of revised files, many with stations renamed. With 2,274 trains in files of
+nearly 900 KB, the slowest step took 3 seconds. I also tried full storage, editing a CRLF file in
+the dialog, odd numbers in the files, a filter left over from another railway, and typing in a list
+of stations while a train is selected. Those found nothing.
+
+### Bugs, worst first
+
+**5. When a through train is split in two, or two are joined, the notices say that a connection which
+still works is broken, and that a departure which hasn't changed has gone.**
+
+- Input: Red runs Ash (km 0) to Hub (10), and Blue runs Oak (0), Hub (10), Bay (20). Changing at Hub
+  takes 4 minutes. Both timetables have Red 07:00, which reaches Hub at 07:10. Old B1 leaves Oak at
+  07:00, stands at Hub from 07:10 to 07:15, and reaches Bay at 07:25. The new timetable splits it:
+  201 runs Oak 07:00 to Hub 07:10, and 202 runs Hub 07:15 to Bay 07:25. Export the notices.
+- Right: nothing at Ash, and nothing at Hub about the 07:15 or Red's connection with it. A Blue train
+  still leaves Hub at 07:15 and reaches Bay at 07:25, with 1 min to spare for Red's passengers.
+  README.md says that a notice tells of every departure that has changed there, "and of no other",
+  and that nothing untrue is said.
+- Seen, in a final export with no flag: Ash is told "The 07:00 to Hub doesn't connect with the 07:15
+  to Bay at Hub. The next train that way is at 07:15." Hub is told the same of the 07:10 from Ash, and
+  both "The 07:15 to Bay no longer picks up here" and, under New trains, "07:15 to Bay, calling at
+  Bay." Swap the two timetables, and Hub's poster says "The 07:15 to Bay is withdrawn."
+- Also seen: Transfers lists 07:10 from Ash → 07:15 to Bay twice, as Broken and as New. Protecting the
+  first gives a flag that it "can no longer be made", with no remedy.
+
+**6. Dragging the selected train can nudge another train in its place.**
+
+- Input: in the example, press "Show 5012" on the Too close card. Take hold of the highlighted line,
+  dead center, between Harbour Road and Westhaven, and drag it 3 minutes to the left.
+- Right: 5012 moves. README.md says "drag it to nudge it", and "Any highlighted train that runs can
+  be dragged".
+- Seen: 5014 is selected instead, moved by −3 and saved. 5012 stays where it was.
+- It can cover a train's whole length. With new Blue 201 at 07:09 and 202 at 07:10, every point that
+  I tried along 201's line picks 202, at the opening zoom in a window 1,400 pixels wide. After two
+  presses of Zoom out, it also happens to trains 3 minutes apart, which have no flag. With "All 4"
+  chosen, the other train moves and the series doesn't. On a phone, the chart pans instead.
+- A train that doesn't run gets in the way too. Nudge the 07:10 by +10, into the place of a withdrawn
+  07:20. Clicking its line then selects the withdrawn train, and dragging it only pans the chart.
+
+**7. For a train that's already nudged, a remedy can be missing, or move it much too far.**
+
+- Input: old Blue 07:00 and 07:30 become 201 at 07:02 and 202 at 07:32. Nudge 201 by +14 and 202 by
+  −14, so that they're 2 min apart.
+- Right: a move of one minute, which clears it. README.md says that a remedy restores a train or nudges
+  it "by up to ten minutes", and that a nudge moves a train from where it stands.
+- Seen: "Move 201 by −14 min", which takes back her whole nudge.
+- Input: both timetables have Red 03:00 and Blue 03:03. Nudge Blue by +11, protect the connection,
+  and nudge Blue by −1.
+- Right: "Move 201 by +1 min". Pressing "A minute later" does clear the flag, and raises no other.
+- Seen: the flag offers no remedy.
+
+### For the owner to decide
+
+- **Should she be able to keep two days' work?** README.md says to load Saturday's timetables
+  separately. I loaded a Saturday whose trains run two hours later, and then the weekday's files again.
+  The weekday's decision was gone, and its protection stayed "Unknown train". The dialog does count
+  the decisions first, but the work can't be saved to a file, and Undo ends when the page is reloaded.
+- **Should a poster's second sheet name its station?** Export promises "A page for each station", but
+  the example's 14 posters print on 16 sheets of A4. Kingsport's is 358 mm long, and has the station's
+  name and the word Draft only at its top.
+- **Should a notice tell of a later arrival short of the last stop?** The 07:00 from Hub now reaches
+  Mill at 07:20 in place of 07:05, and Bay at 07:30 as before. Hub gets no notice at all.
