@@ -1,7 +1,7 @@
 // What a revised timetable does to a protected connection.
 import json
 import test_tabs { BrowserTab, css, open_blank_tab, role }
-import ./pages { open_with, rows, running_only, timetable, to_bay }
+import ./pages { open_with, pick, rows, running_only, saved_work, timetable, to_bay }
 
 with test_tabs
 
@@ -135,4 +135,72 @@ test "a saved protection of an added train gets its destination before the next 
   revise(tab, shorter_draft)
   tab.reload()
   expect tab.texts(css(".flags p")) == [cut_short]
+}
+
+const three_blue = "101 07:00, 201 07:10, 202 07:20, 203 07:30"
+
+// Nudges all three Blue trains, and protects the connection to the one that then leaves at `time`.
+fn nudged_earlier(minutes: Int, time: Str) -> BrowserTab {
+  tab = open_with(running_only("R1 07:00, B1 07:10, B2 07:20, B3 07:30", three_blue))
+  pick(tab, "201")
+  tab.click("All 3")
+  for _ in 0..minutes { tab.press("[") }
+  tab.click("Close")
+  tab.click(css("[role=tab]", showing: "Transfers"))
+  tab.click("Show all that are kept")
+  tab.click("Protect 07:10 from Ash → {time} to Bay")
+  tab
+}
+
+fn exported_timetable(tab: BrowserTab) -> Text {
+  tab.click("Export")
+  tab.click("Timetable")
+  tab.click("Back to the plan")
+  tab.downloads().last()?.text() else panic("it was downloaded")
+}
+
+fn load_own_export(tab: BrowserTab) {
+  tab.add_file("timetable.csv", "text/csv", exported_timetable(tab).bytes)
+  tab.click("Load timetables")
+  tab.drop_files(css(".source"), ["timetable.csv"])
+  tab.click("Load")
+}
+
+// The number and time of each Blue train that runs.
+fn leaving_hub(tab: BrowserTab) -> List<Text> {
+  rows = exported_timetable(tab).lines().filter(it => it.contains(",Blue,Hub,"))
+  rows.map(it => "{it.cut(',').0} {it[it.size - 5..]}")
+}
+
+test "loading her own export leaves a protection on its train" {
+  set_time_limit(120s)
+  tab = nudged_earlier(6, "07:14")
+  load_own_export(tab)
+  expect shielded(tab) == ["07:10 from Ash → 07:14 to Bay"] and tab.is_visible("Nothing is flagged")
+  pick(tab, "202")
+  tab.click("A minute earlier")
+  tab.click("Close")
+  expect tab.texts(css(".flags p"))
+    == ["07:10 from Ash → 07:13 to Bay is 1 min short of the 4 min transfer."]
+}
+
+test "trains that were nudged into each other's places aren't nudged again, or put back" {
+  set_time_limit(120s)
+  tab = nudged_earlier(10, "07:20")
+  is_export = each(true, false)
+  if is_export { load_own_export(tab) } else { revise(tab, three_blue) }
+  expect leaving_hub(tab) == ["201 07:00", "202 07:10", "203 07:20"]
+  expect shielded(tab) == ["07:10 from Ash → 07:20 to Bay"] and tab.is_visible("Nothing is flagged")
+  expect saved_work(tab).choices.values().map(it => it.nudge)
+    == if is_export { [] } else { [-10, -10, -10] }
+}
+
+test "a train that was restored and nudged runs once after her own export is loaded" {
+  set_time_limit(120s)
+  tab = open_with(running_only("R1 07:00, B1 07:20", "101 07:00"))
+  pick(tab, "B1")
+  tab.click("Restore old")
+  for _ in 0..25 { tab.press("]") }
+  load_own_export(tab)
+  expect tab.is_visible("Nothing is flagged") and leaving_hub(tab) == ["B1 07:45"]
 }
