@@ -1,5 +1,5 @@
 import ./clock
-import ./drawn { Railway }
+import ./drawn { Railway, Regular, exported }
 import ./flags { Limits }
 import ./helpers { at, plan_of, railway, running }
 import ./service { Choice, restored }
@@ -238,4 +238,58 @@ test "writing the same trains down differently disturbs no decision, but a renum
     is_lost = rewriting.is_renumbered and times.count(it => it == times[at]) > 1
     expect service.choice == if is_lost { none } else { from.services[at].choice }
   }
+}
+
+// A train as the exported timetable has it.
+fn as_written(train: Train) -> (Text, Text, List<Call>) {
+  (train.number, train.line, train.stops())
+}
+
+// Protects every train, whether it runs or not, and loads the plan's own trains as `to`.
+fn expect_same_plan(from: Plan, to: Plan) {
+  var work = protecting("", "")
+  for service in from.services { work.choices[service.id] = service.choice else continue }
+
+  // The destination says which train each protection was for.
+  work.limits.protected = from.services.map(it => Protection(at_hub(it.id, it.id).link(), it.id))
+  carry_over(edit work, from, to)
+  (was, now) = (from.trains(), to.with_choices(work.choices).trains())
+  expect now.map(as_written).sorted_by(it => copy it.0)
+    == was.map(as_written).sorted_by(it => copy it.0)
+  expect work.limits.protected.size == from.services.size
+  for protection in work.limits.protected {
+    own = was.first_where(it => it.id == protection.destination).map(as_written)
+    for id in [protection.link().feeder, protection.link().onward] {
+      expect now.first_where(it => it.id == id).map(as_written) == own
+    }
+  }
+}
+
+fn expect_same_after_export(drawn: Railway) {
+  plan = drawn.plan()
+  expect_same_plan(plan, Sources { ..drawn.sources(), after: exported(:timetable, plan) }.plan())
+}
+
+test "loading the export leaves the same trains running, each with its own protections" (
+  drawn: Railway,
+  regular: Regular,
+) {
+  expect_same_after_export(drawn)
+  expect_same_after_export(regular.railway())
+}
+
+type Slots = Int where -2 <= it <= 2
+
+test "that's so even if trains are nudged right into each other's places" (
+  drafts: (Draft, Draft),
+  drawn: List<(Version, Slots)>,
+) {
+  loaded = plan_of(drafts.0.trains(), drafts.1.trains())
+  var choices = Map<Text, Choice>()
+  for at, (version, slots) in drawn.first_items(loaded.services.size) {
+    choices[loaded.services[at].id] = Choice { version, nudge: 9 * slots }
+  }
+
+  plan = loaded.with_choices(choices)
+  expect_same_plan(plan, plan_of(drafts.0.trains(), plan.trains()))
 }
