@@ -23,6 +23,8 @@ experimental, and has only been tried in Chromium.
 - **A load doesn't ask before it moves a protection.** If the protected 07:15 is dropped and an 07:34
   is added, the protection goes to the 07:34 without a word. Renaming a line flags every protection
   on it as gone.
+- **Changing the start of the day loses the trains that it puts at the day's other end.** Their
+  protections are flagged as gone, and their decisions lapse. Only Undo brings them back.
 - **A pair can't be corrected by hand.** If half-hourly trains all move 18 minutes later, each is
   paired as 12 minutes earlier, with one withdrawn and one added.
 - **Pairs aren't saved.** In work from a version that settled ties by the files' order, a decision
@@ -149,31 +151,42 @@ the page opens.
 - Only tested: that what's still tied goes to the first in the file, whatever its number.
 
 **After a load, a protection stays with its own two trains, or is flagged.** A train in the revised
-files stands for one train of the earlier files at most: the closest by stops and times, as when old
-and new trains are paired. A protected train that nothing stands for has gone, and its connection is
-flagged until she presses **Stop protecting**, even if a later draft brings the train back.
+files stands for one train of the earlier files at most. If it's a new train with the number, line,
+stops and times of a train in the plan, it stands for that one. The rest take the closest by stops
+and times in the files, without her nudges, as when old and new trains are paired. A protected train
+that nothing stands for has gone, and its connection is flagged until she presses **Stop
+protecting**, even if a later draft brings the train back.
 
 The files can't always tell a moved train from a replaced one. If a train is dropped and another is
 added within 20 minutes of it, that counts as a move, and the protection goes with it. A train that
 moves further counts as gone, unless it's still the partner of the same old train. One that moves
 into a neighbor's place may be taken for that neighbor.
 
-Trains are matched by their times in the files, without her nudges. So loading an exported timetable
-can move a protection to a neighboring train, with no flag. And a protected train counts as gone if a
-new start of the day puts it at the day's other end.
-
-- Proved: each timetable is matched with its own earlier version, one to one. Only trains that could
-  pair are matched, and no two that could are both left over.
+- Proved: each timetable is matched with its own earlier version, one to one. A new train that's just
+  as one in the plan is matched with it. Otherwise only trains that could pair are matched, and no two
+  that could are both left over.
 - Proved: carrying work over on the same railway loses no protection and makes none up. Each ends up
   naming the trains that stand for its own, and no new train that stands for another. It names a
   train that isn't there only if nothing stands for its own, and then it's flagged.
 - Proved: a decision is kept just when its old and new trains have the same stops and times as
   before, whatever their numbers, and its nudge still fits the day. If another train, its twin, has
-  those stops and times too, the decision goes by number. The minimum spacing is left alone.
+  those stops and times too, the decision goes by number. The exception is in the next rule. The
+  minimum spacing is left alone.
 - Only tested: that Load carries the work over and saves it, that the match is the closest, and
   telling whether a decision's stops and times are the same, or have a twin.
 - Only tested: that loading the same trains with the same start of the day disturbs nothing, even
   with a line remeasured or listed backward.
+
+**Loading the exported timetable as the new one leaves the same trains running at the same times,**
+and moves no protection to another train. A train's nudge or restoring is then in the file, so it
+isn't applied again, and the dialog doesn't count it among the decisions to make again. Old and new
+trains are paired afresh, so a train that was nudged is usually one to review.
+
+- Proved: if the files have a train just as it runs, its protections go to that train. Its decision
+  goes to no other train, and it gets no other's. It keeps its own only if its old and new times are
+  both as they were, so that the decision moves nothing.
+- Only tested: telling that the files have a train just as it runs, the dialog's count, and the rule
+  as a whole. Tests draw railways and choices, load the export, and compare every train and protection.
 
 **Lines that share no station with those on the page are another railway.** No protected
 connection, journey or decision carries over, and the dialog says so before Load is pressed. The
@@ -312,9 +325,10 @@ that a search ends.
   poster is named as in `draft-notice-Hub.html`.
 - The poster of a station whose name has no letter or digit is `notice.html`.
 - After other files are loaded, a decision is kept only if its train's times are the same in both.
-- Each timetable is matched with its own earlier version. A protection follows whichever of its old
-  and new train was running, or else the other, but never to a new train that stands for another.
-  If only the old train is left, it shows as withdrawn, and is flagged until it's restored.
+- Each timetable is matched with its own earlier version. Unless the files have its train just as it
+  runs, a protection follows whichever of its old and new train was running, or else the other, but
+  never to a new train that stands for another. If only the old train is left, it shows as withdrawn,
+  and is flagged until it's restored.
 - If the saved files can't be read, there are no stations or trains to compare. The next files then
   count as the same railway, and protections go by number.
 - The minimum spacing stays as it's set, even for another railway.

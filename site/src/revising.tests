@@ -204,3 +204,15 @@ test "a train that was restored and nudged runs once after her own export is loa
   load_own_export(tab)
   expect tab.is_visible("Nothing is flagged") and leaving_hub(tab) == ["B1 07:45"]
 }
+
+test "a decision that's in the file isn't said to need making again" {
+  set_time_limit(120s)
+  tab = nudged_earlier(6, "07:14")
+  tab.click("Load timetables")
+  tab.type("New timetable as CSV", timetable("101 07:00, 201 07:04, 202 07:14, 203 07:24"))
+
+  // The 07:04 is left with no partner, since the 07:14 is closer to the old 07:10.
+  expect tab.is_visible("4 old and 4 new trains, making 3 pairs.")
+  tab.type("New timetable as CSV", timetable("101 07:00, 201 07:04, 202 07:20, 203 07:25"))
+  expect tab.has_text(css("dialog"), " 1 decision will have to be made again.")
+}

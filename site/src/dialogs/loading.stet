@@ -133,7 +133,8 @@ fn drops_heading(title: Str, plan: Plan) -> Bool {
 view Summary(title: Str, files: Sources, plan: Plan, edit drops_leftovers: Bool) {
   live kept = loaded_work("", files, plan)
   live tidied = reloading.without_leftovers(@kept, plan)
-  live undecided = desk.work.choices.size - @kept.choices.size
+  live in_files = reloading.choices_in_files(desk.plan, plan, @kept.choices)
+  live undecided = desk.work.choices.size - @kept.choices.size - @in_files
   live links = @kept.limits.protected.size - @tidied.limits.protected.size
   live journeys = @kept.journeys.size - @tidied.journeys.size
 

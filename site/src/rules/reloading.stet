@@ -4,7 +4,8 @@ import ./journeys { Journey }
 import ./pairing
 import ./plan { Plan }
 import ./protection { Protection }
-import ./service { Version }
+import ./service { Choice, Service, Version, accepted }
+import ./train { Train }
 import ./transfer { Link }
 import ./work { Work }
 
@@ -65,11 +66,47 @@ pub fn carry_over(edit work: Work, from: Plan, to: Plan) {
 // The ids of an earlier train, and of the revised train that stands for it.
 data Successor { earlier: Text, revised: Text }
 
-// Revised files may give a train's number to another, so their trains are paired with the earlier
-// ones just as old and new trains are.
+// The plan's trains that the revised new timetable has just as they run.
+fn written_trains(from: Plan, to: Plan) -> List<Successor> {
+  claim every pair: Successor { result.has(pair) == is_written(pair, from, to) }
+  claim result.all_distinct(it => it.earlier) and result.all_distinct(it => it.revised)
+
+  from.services.filter_map(it => Successor {
+    earlier: it.id,
+    revised: try written_id(it, from, to),
+  })
+}
+
+fn written_id(service: Service, from: Plan, to: Plan) -> Text? {
+  to.services.first_where(it => from.is_written_as(service, it))?.id
+}
+
+spec fn is_written(it: Successor, from: Plan, to: Plan) -> Bool {
+  any one in from.services {
+    one.id == it.earlier
+      and any other in to.services { other.id == it.revised and from.is_written_as(one, other) }
+  }
+}
+
+// How many nudges and restorings aren't among the choices that are kept, but are in the files.
+pub fn choices_in_files(from: Plan, to: Plan, kept: Map<Text, Choice>) -> Int {
+  from.services.count(it => {
+    it.standing_choice() != accepted and written_id(it, from, to) is some(id) and not kept.has(id)
+  })
+}
+
+// Revised files may give a train's number to another. So unless a train is written there as it
+// runs, their trains are paired with the earlier ones just as old and new trains are.
 fn successors(from: Plan, to: Plan, version: Version) -> List<Successor> {
-  // Each names a train of that timetable in both plans, and the two are alike.
-  claim every it in result { are_alike(it, from, to, version) }
+  // Each names a train and its copy in the new timetable, or else two that are alike.
+  claim every it in result {
+    (version == :after and is_written(it, from, to)) or are_alike(it, from, to, version)
+  }
+
+  claim every pair: Successor {
+    if version == :after and is_written(pair, from, to) { result.has(pair) }
+  }
+
   claim result.all_distinct(it => it.earlier) and result.all_distinct(it => it.revised)
 
   // Two trains that are alike aren't both left over.
@@ -79,16 +116,34 @@ fn successors(from: Plan, to: Plan, version: Version) -> List<Successor> {
     }
   }
 
-  (earlier, revised) = (from.timetable(version), to.timetable(version))
+  written = if version == :after { written_trains(from, to) } else { [] }
+  earlier = from.timetable(version).filter(train => written.all(it => it.earlier != train.id))
+  revised = to.timetable(version).filter(train => written.all(it => it.revised != train.id))
+  written + paired(earlier, revised)
+}
+
+fn paired(earlier: [Train], revised: [Train]) -> List<Successor> {
+  proved require earlier.all_distinct(it => it.id) and revised.all_distinct(it => it.id)
+  claim result.all_distinct(it => it.earlier) and result.all_distinct(it => it.revised)
+  claim every it in result { can_pair(it, earlier, revised) }
+  claim every pair: Successor {
+    if can_pair(pair, earlier, revised) {
+      result.any(it => it.earlier == pair.earlier or it.revised == pair.revised)
+    }
+  }
+
   pairing.pairs(earlier, revised)
     .map(pair => Successor { earlier: earlier[pair.before].id, revised: revised[pair.after].id })
 }
 
 spec fn are_alike(it: Successor, from: Plan, to: Plan, version: Version) -> Bool {
-  any one in from.timetable(version) {
-    one.id == it.earlier and any other in to.timetable(version) {
-      other.id == it.revised and pairing.can_pair(one, other)
-    }
+  can_pair(it, from.timetable(version), to.timetable(version))
+}
+
+spec fn can_pair(it: Successor, earlier: [Train], revised: [Train]) -> Bool {
+  any one in earlier {
+    one.id == it.earlier
+      and any other in revised { other.id == it.revised and pairing.can_pair(one, other) }
   }
 }
 
@@ -132,12 +187,16 @@ spec fn is_kept_as(was: Protection, now: Protection, from: Plan, to: Plan) -> Bo
     and is_own_or_gone(was.link().onward, now.link().onward, from, to)
 }
 
-// A train is only said to have gone if nothing stands for it. If its old and new trains have
-// parted, it's the one that was running.
+// A train is only said to have gone if nothing stands for it. If the files have it as it runs,
+// it's that train. Otherwise, if its old and new trains have parted, it's the one that was running.
 spec fn is_own_or_gone(earlier: Text, revised: Text, from: Plan, to: Plan) -> Bool {
   opaque
 
   was = from.service(earlier) else return to.service(revised) is none
+  if to.services.first_where(it => from.is_written_as(was, it)) is some(own) {
+    return revised == own.id
+  }
+
   (by_old, by_new) = (by_old_train(earlier, from, to), by_new_train(earlier, from, to))
   if by_old is none and by_new is none { return to.service(revised) is none }
   is_by_old = by_new is none or (by_old is not none and was.choice?.version == :before)
@@ -164,6 +223,7 @@ fn follow(id: Str, from: Plan, to: Plan, old_trains: [Successor], new_trains: [S
   claim is_own_or_gone(id, result, from, to)
 
   service = from.service(id) else return unused_id(id, to)
+  if written_id(service, from, to) is some(own) { return own }
   by_old = old_trains.first_where(it => it.earlier == id)
   by_new = new_trains.first_where(it => it.earlier == id)
   is_restored = service.standing_choice().version == :before

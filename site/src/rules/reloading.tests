@@ -293,3 +293,30 @@ test "that's so even if trains are nudged right into each other's places" (
   plan = loaded.with_choices(choices)
   expect_same_plan(plan, plan_of(drafts.0.trains(), plan.trains()))
 }
+
+// Y7 is nudged from 07:10 to 07:16, and Y8 leaves at 07:17.
+test "only a train with the same number, line, stops and times stands for one as it runs" {
+  (written, expected) = each(
+    (running("Y7", "Hub 07:16, B 07:26"), "new Y7"),
+    (running("Y7", "Hub 07:16, (C) 07:20, B 07:26"), "new Y7"),
+    (running("Y9", "Hub 07:16, B 07:26"), "formerly Y7"),
+    (running("Y7", "Hub 07:16, B 07:27"), "formerly Y7"),
+    (running("Y7", "Hub 07:16, C 07:20, B 07:26"), "formerly Y7"),
+    (Train { ..running("Y7", "Hub 07:16, B 07:26"), line: "Z" }, "formerly Y7"),
+  )
+
+  var work = protecting("X1", "new Y7")
+  work.choices["new Y7"] = Choice { version: :after, nudge: 6 }
+  carry_over(edit work, plan_of([], leaving("Y7 07:10, Y8 07:17")), plan_of([], [written]))
+  expect work.limits.protected[0].link().onward == expected
+}
+
+test "a train's nudge that's in the file isn't given to another at its former time" {
+  var work = protecting("new Y7", "new Y8")
+  for id in ["new Y7", "new Y8"] { work.choices[id] = Choice { version: :after, nudge: 10 } }
+  (first, revised) = (leaving("Y7 07:10, Y8 07:40"), leaving("Y6 07:10, Y7 07:20, Y9 07:40"))
+  carry_over(edit work, plan_of([], first), plan_of([], revised))
+
+  // Y8 isn't written as it runs, so it's found by its time, and keeps its nudge.
+  expect work.limits.protected == [at_hub("new Y7", "new Y9")] and work.choices.keys() == ["new Y9"]
+}
