@@ -33,11 +33,18 @@ pub table Stopping | marks: Str {
 pub type Start = Int where 0 <= it <= 24
 pub type Shift = Int where -6 <= it <= 6
 
+pub type Wait = Int where 0 <= it <= 4
+
+// A train waits at its second or third stop, where one of the timetables makes two trains of it.
+pub data Cut { is_at_third: Bool, wait: Wait, is_second_half_slower: Bool }
+
 pub type Revision =
   | renumbered
   | moved(Shift)
   | slowed(Shift)
   | restopped(Stopping, Shift)
+  | split(Cut)
+  | joined(Cut)
   | withdrawn
   | added
 
@@ -79,6 +86,31 @@ fn Drawn.stops(self, number: Str, stopping: Stopping, shift: Int, pace: Int) -> 
   stops
 }
 
+fn Cut.of(self, take stops: List<Stop>, is_in_two: Bool) -> List<Stop> {
+  if stops.size < 3 { return stops }
+  at = if @is_at_third { stops.size - 2 } else { 1 }
+  var second = stops[at..].map(it => Stop {
+    ..it,
+    arrives: it.arrives + @wait,
+    departs: it.departs + @wait,
+  })
+
+  if not is_in_two {
+    second[0].arrives -= @wait
+    return stops[..at].list() + second
+  }
+
+  stops[at].departs = stops[at].arrives
+  second[0].arrives = second[0].departs
+  if @is_second_half_slower {
+    edit last = second[second.size - 1]
+    last.arrives += 1
+    last.departs += 1
+  }
+
+  stops[..at + 1].list() + second.map(it => Stop { ..it, train: "{it.train}b" })
+}
+
 // Both timetables use the same numbers, for different trains.
 pub fn Railway.stops(self, version: Version) -> List<Stop> {
   var stops = List<Stop>()
@@ -89,6 +121,8 @@ pub fn Railway.stops(self, version: Version) -> List<Stop> {
       (:after, :moved(shift)) => it.stops(number, it.stopping, shift, 4)
       (:after, :slowed(shift)) => it.stops(number, it.stopping, shift, 5)
       (:after, :restopped(stopping, shift)) => it.stops(number, stopping, shift, 4)
+      (_, :split(cut)) => cut.of(it.stops(number, it.stopping, 0, 4), version == :after)
+      (_, :joined(cut)) => cut.of(it.stops(number, it.stopping, 0, 4), version == :before)
       else => it.stops(number, it.stopping, 0, 4)
     })
   }

@@ -2,7 +2,8 @@
 // and the exported one. Nothing here knows which trains were paired.
 import ./clock { marked }
 import ./drawn {
-  Posted, Railway, Regular, Stop, every_station, exported_stops, minutes, posted, written_out,
+  Cut, Decision, Drawn, Posted, Railway, Regular, Revision, Start, Stop, every_station,
+  exported_stops, minutes, posted, written_out,
 }
 import ./helpers { plain_arrival, plain_walk }
 import ./plan { Plan }
@@ -111,6 +112,13 @@ fn expect_departures(drawn: Railway) {
 
     told = written_out(entries).map(understood)
     expect explains(told, board(before, station, withdrawn: withdrawn), board(after, station))
+
+    // No train is both gone and new. On this railway, a station and a destination give the line.
+    gone = told.filter(it => it.heading == "Trains that no longer leave from here")
+    for new in told.filter(it => it.heading == "New trains") {
+      expect gone.all(it => it.after("is") != new.after("is"))
+    }
+
     for _, section in entries.map(understood).group_by(it => copy it.heading) {
       times = section.map(it => minutes(it.after("is")[0]) else 0)
       expect times == times.sorted()
@@ -167,6 +175,7 @@ test "a lost connection is told at the interchange, and wherever its feeder pick
 // Which connections are broken is proved, so this starts from those.
 fn expect_lost_connections(drawn: Railway) {
   plan = drawn.plan()
+  exported = exported_stops(plan).group_by(it => copy it.train)
   var expected = List<Text>()
   for lost in connections.compare(plan, []) {
     if lost.fate != :broken or (lost.before?.spare() else -1) < 0 { continue }
@@ -181,6 +190,16 @@ fn expect_lost_connections(drawn: Railway) {
     }) else panic("it did connect")
 
     leaves = onward.departure_from(link.board) else panic("it was found by that")
+
+    // Nobody misses a train if they're on one of that name, or are in time for one.
+    ready = feeder[off].arrives + (plain_walk(link.alight, link.board) else panic("it's listed"))
+    own = plan.service(link.feeder)?.number
+    has_namesake = exported.any((number, stops) => {
+      (leaves >= ready or number == own) and board(stops, link.board)
+        .any(it => { it.time == leaves and it.to() == onward.terminus().station })
+    })
+
+    if has_namesake { continue }
     missed =
       "doesn't connect with the {marked(leaves)} to {onward.terminus().station} at {link.board}"
     expected.push(
@@ -200,4 +219,21 @@ fn expect_lost_connections(drawn: Railway) {
 test "series, written out again, tell of every change and of no other" (drawn: Regular) {
   expect_departures(drawn.railway())
   expect_lost_connections(drawn.railway())
+}
+
+// Few drawn railways have a feeder just in time for such a train, so this one always has.
+test "a train that's split or joined is told of truly, and so are its connections" (
+  cut: Cut,
+  is_joined: Bool,
+  feeder_start: Start,
+  decisions: List<Decision?>,
+) {
+  revision: Revision = if is_joined { :joined(cut) } else { :split(cut) }
+  trains = [
+    Drawn { route: :x_out, stopping: :everywhere, start: 5, revision },
+    Drawn { route: :y_out, stopping: :everywhere, start: feeder_start % 12, revision: :renumbered },
+  ]
+
+  expect_departures(Railway { trains, decisions })
+  expect_lost_connections(Railway { trains, decisions })
 }
