@@ -18,6 +18,9 @@ experimental, and has only been tried in Chromium.
 - **A protection covers only its destination,** and no other stop.
 - **After a change of line, a notice doesn't warn** that the next train skips a stop short of the
   destination.
+- **A train that's retimed is told of as itself,** even if it takes the time of one that's withdrawn.
+  And if a feeder is split, a connection that's lost isn't told unless its partner is the half that
+  reaches the interchange.
 - **Spacing is only checked against an express line if that lists the stations it runs through.**
   Trains that meet head-on on a single track aren't flagged, and nor are an 02:59 and an 03:00.
 - **A load doesn't ask before it moves a protection.** If the protected 07:15 is dropped and an 07:34
@@ -197,14 +200,22 @@ example's heading is cleared, but one that she wrote stays. One Undo brings ever
   that name a train which isn't there.
 - Only tested: the dialog and its box, which journeys that removes, and the heading and Undo.
 
-**A station's notice tells of every departure that has changed there,** and of no other.
+**A station's notice tells of every departure that has changed for passengers there,** and of no
+other. They know a train by its time and destination. So if one no longer leaves the station, and
+another of its line newly does, at that minute and for that destination, the two are *namesakes*. The
+notice treats them as one train, and tells only of changes further along the line. Nor does it say
+that passengers miss a train if one of that line, time and destination can be caught, or is their
+own. Pairs, Transfers and protections still go by the train.
 
 - Proved: each train that leaves at another time has a sentence under Earlier or Later, alone or in a
   series, which begins with its old time, its destination and its new time. Each that no longer
-  leaves from there, or newly does, has one under its own heading, with its time and destination.
-- Only tested: the rest of each sentence, changes further along the line, last trains, which lost
-  connections are told where, and that nothing untrue is said. Tests draw railways and choices, and
-  check that the exported sentences turn each station's old departures into the exported ones.
+  leaves from there, or newly does, has one under its own heading, with its time and destination,
+  unless it has a namesake. Namesakes are joined before the sentences are written, until no two are
+  left.
+- Only tested: what's said of namesakes, the rest of each sentence, changes further along the line,
+  last trains, which lost connections are told where, and that nothing untrue is said. Tests draw
+  railways and choices, with trains that are split and joined, and check that the exported sentences
+  turn each station's old departures into the exported ones.
 
 **A notice that's sent by itself has exactly the entries that its station has on screen and among
 all the notices,** in the same order, and none of another station's. It's what Export would write if
@@ -305,6 +316,8 @@ that a search ends.
 - The count on the Transfers tab is of broken connections, and leaves out those that are cut short.
 - A notice tells of a broken connection if it held in the old timetable, and is listed or protected.
   One that's only cut short is told as a change to its train, where that train leaves.
+- One train takes the place of just one namesake. Among several, two with the same later stops and
+  arrival go together first.
 - Advice goes by the destination that the notice gives the missed train, so for one that's also cut
   short, it's about that train's present last stop.
 - Each direction has one track, which lines share where they have the same two neighboring

@@ -89,11 +89,8 @@ fn Drawn.stops(self, number: Str, stopping: Stopping, shift: Int, pace: Int) -> 
 fn Cut.of(self, take stops: List<Stop>, is_in_two: Bool) -> List<Stop> {
   if stops.size < 3 { return stops }
   at = if @is_at_third { stops.size - 2 } else { 1 }
-  var second = stops[at..].map(it => Stop {
-    ..it,
-    arrives: it.arrives + @wait,
-    departs: it.departs + @wait,
-  })
+  var second =
+    stops[at..].map(it => Stop { ..it, arrives: it.arrives + @wait, departs: it.departs + @wait })
 
   if not is_in_two {
     second[0].arrives -= @wait

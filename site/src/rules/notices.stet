@@ -8,7 +8,9 @@ import ./journeys
 import ./phrase { Phrase, spelled, words }
 import ./plan { Plan }
 import ./protection { Protection }
+import ./service { Service }
 import ./train { Train }
+import ./transfer { Link }
 import ./wording { listed }
 
 // They're in the order that a notice has them, with those that could leave someone behind first.
@@ -35,9 +37,7 @@ pub fn for_station(plan: Plan, transfers: [Connection], station: Str) -> Notice 
 
   // A train that leaves from here at another time, or no longer does, or newly does, is told of.
   claim every service in plan.services {
-    if news_of(service.before, plan.running(service), station) is some(news) {
-      has_news(result, news)
-    }
+    if news_for(service, plan, station) is some(news) { has_news(result, news) }
   }
 
   items = departures(plan, station)
@@ -75,6 +75,26 @@ fn sentences_on(topic: Topic, items: [Item]) -> List<Phrase> {
 
 spec data News { topic: Topic, opening: Text }
 
+// A train that takes another's place isn't news as such, and nor is the one that it replaces.
+spec fn news_for(service: Service, plan: Plan, station: Str) -> News? {
+  is_one_of_two = any other in plan.services {
+    takes_place_of(service, other, plan, station) or takes_place_of(other, service, plan, station)
+  }
+
+  if is_one_of_two { none } else { news_of(service.before, plan.running(service), station) }
+}
+
+// One newly leaves the station and the other no longer does, with one line, time and destination.
+spec fn takes_place_of(new: Service, gone: Service, plan: Plan, station: Str) -> Bool {
+  (some(was), some(now)) = (gone.before, plan.running(new)) else return false
+  plan.running(gone)?.departure_from(station) is none
+    and new.before?.departure_from(station) is none
+    and was.departure_from(station) is not none
+    and was.departure_from(station) == now.departure_from(station)
+    and was.line == now.line
+    and was.terminus().station == now.terminus().station
+}
+
 // The heading that a change to a departure belongs under, and how its sentence begins.
 spec fn news_of(before: Train?, now: Train?, station: Str) -> News? {
   (was, is_now) = (before?.departure_from(station), now?.departure_from(station))
@@ -111,7 +131,7 @@ spec fn tells(item: Item, news: News) -> Bool {
 pub fn for_every_station(plan: Plan, protected: [Protection]) -> List<Notice> {
   claim every station in plan.network.stations() {
     every service in plan.services {
-      if news_of(service.before, plan.running(service), station) is some(news) {
+      if news_for(service, plan, station) is some(news) {
         result.any(it => it.station == station and has_news(it, news))
       }
     }
@@ -145,16 +165,17 @@ pub fn Notice.needs_footnote(self) -> Bool {
 }
 
 // A train as it's seen from one platform. `calls` are the stops that it has still to make.
-data Departure { time: Int, calls: List<Text>, to: Text, arrives: Int }
+data Departure { line: Text, time: Int, calls: List<Text>, to: Text, arrives: Int }
 
 fn departure(train: Train, station: Str) -> Departure? {
   claim result?.time == train.departure_from(station).map(it => Int(it))
-  claim if result is some(it) { it.to == train.terminus().station }
+  claim if result is some(it) { it.line == train.line and it.to == train.terminus().station }
 
   time = try train.departure_from(station)
   names = train.stop_names()
   calls = names[(try names.find(station)) + 1..]
-  Departure { time, calls, to: train.terminus().station, arrives: train.terminus().arrives }
+  last = train.terminus()
+  Departure { line: train.line, time, calls, to: last.station, arrives: last.arrives }
 }
 
 fn Departure.name(self) -> Phrase {
@@ -165,25 +186,116 @@ fn Departure.name(self) -> Phrase {
 
 fn departures(plan: Plan, station: Str) -> List<Item> {
   claim every service in plan.services {
-    if news_of(service.before, plan.running(service), station) is some(news) {
-      result.any(it => tells(it, news))
+    if news_for(service, plan, station) is some(news) { result.any(it => tells(it, news)) }
+  }
+
+  board = plan.services.filter_map(it => listing(it.before, plan.running(it), station))
+  prove every service in plan.services {
+    every other in board {
+      if news_for(service, plan, station) is not none
+          and listing(service.before, plan.running(service), station) is some(own) {
+        not own.replaces(other) and not other.replaces(own)
+      }
     }
   }
 
-  found = plan.services.filter_map(it => timed_item(it.before, plan.running(it), station))
+  joined = with_namesakes_joined(board)
+  prove every service in plan.services {
+    if news_for(service, plan, station) is not none {
+      listing(service.before, plan.running(service), station) is some(own) and joined.has(own)
+    }
+  }
+
+  found = joined.filter_map(timed_item)
+  prove every service in plan.services {
+    if news_for(service, plan, station) is some(news) { found.any(it => tells(it.1, news)) }
+  }
+
   found.sorted_by(it => it.0).map(it => copy it.1)
 }
 
-// What there is to tell of one train, with the time to list it by.
-fn timed_item(before: Train?, running: Train?, station: Str) -> (Int, Item)? {
+// How one train used to leave a station, and how it does now.
+data Listing { was: Departure?, now: Departure?, is_running: Bool }
+
+fn listing(before: Train?, running: Train?, station: Str) -> Listing? {
+  claim if result is some(it) {
+    is_seen_as(before, it.was, station) and is_seen_as(running, it.now, station)
+  }
+
   claim if news_of(before, running, station) is some(news) {
-    result is some((_, item)) and tells(item, news)
+    result is some(it) and timed_item(it) is some((_, item)) and tells(item, news)
   }
 
   was = if before is some(train) { departure(train, station) } else { none }
   now = if running is some(train) { departure(train, station) } else { none }
-  item = try changed_departure(was, now, is_running: running is not none)
-  (was?.time else now?.time else 0, item)
+  if was is none and now is none { return none }
+  Listing { was, now, is_running: running is not none }
+}
+
+spec fn is_seen_as(train: Train?, seen: Departure?, station: Str) -> Bool {
+  it = seen else return train?.departure_from(station) is none
+  train is some(own)
+    and own.departure_from(station) == it.time
+    and (own.line, own.terminus().station) == (it.line, it.to)
+}
+
+// It newly leaves, and is a namesake of one that no longer does. That is, it has the line, time and
+// destination by which passengers know that one.
+fn Listing.replaces(self, gone: Listing) -> Bool {
+  @was is none
+    and gone.now is none
+    and (@now, gone.was) is (some(now), some(was))
+    and now.time == was.time
+    and now.to == was.to
+    and now.line == was.line
+}
+
+// Makes one train of one that no longer leaves and a namesake that newly does, as happens where a
+// through train is split or two are joined.
+fn with_namesakes_joined(board: [Listing]) -> List<Listing> {
+  claim every it in board {
+    result.has(it) or board.any(other => it.replaces(other) or other.replaces(it))
+  }
+
+  // No train is left to be told of as both gone and new.
+  claim every gone in result { not result.any(it => it.replaces(gone)) }
+
+  // Among several of one name, those that haven't changed at all go together.
+  join(join(board, must_be_same: true), must_be_same: false)
+}
+
+fn join(board: [Listing], must_be_same: Bool) -> List<Listing> {
+  claim only_joins(result, board)
+  claim must_be_same or every gone in result { not result.any(it => it.replaces(gone)) }
+
+  var joined = board.list()
+  for at in 0..board.size {
+    invariant only_joins(joined, board)
+    invariant must_be_same or every gone in joined[..at] { not joined.any(it => it.replaces(gone)) }
+
+    new = joined.find_where(it => {
+      it.replaces(joined[at]) and (not must_be_same or it.now == joined[at].was)
+    }) else continue
+
+    joined[at].now = joined[new].now.take()
+  }
+
+  joined
+}
+
+// Each listing is as it was, unless it's one of two namesakes, and now has both departures or none.
+spec fn only_joins(joined: [Listing], board: [Listing]) -> Bool {
+  joined.size == board.size and every at, it in board {
+    joined[at] == it
+      or ((joined[at].was is none) == (joined[at].now is none)
+        and board.any(other => it.replaces(other) or other.replaces(it)))
+  }
+}
+
+// What there is to tell of one train, with the time to list it by.
+fn timed_item(it: Listing) -> (Int, Item)? {
+  item = try changed_departure(it.was, it.now, is_running: it.is_running)
+  (it.was?.time else it.now?.time else 0, item)
 }
 
 fn changed_departure(before: Departure?, after: Departure?, is_running: Bool) -> Item? {
@@ -263,6 +375,7 @@ fn lost_connections(plan: Plan, transfers: [Connection], station: Str) -> List<I
       try boarded(feeder, station, link.alight)
     }
 
+    if has_namesake(link, plan, trains) { return none }
     sentence = words("The ")
       + first
       + words(" doesn't connect with the ")
@@ -271,6 +384,19 @@ fn lost_connections(plan: Plan, transfers: [Connection], station: Str) -> List<I
       + advice
       + words(".")
     Item { topic: :connections, sentence }
+  })
+}
+
+// Whether the feeder's passengers are on a train that they'd take for the missed one, or can catch
+// one.
+fn has_namesake(link: Link, plan: Plan, trains: [Train]) -> Bool {
+  missed = plan.billed_train(link.onward, link.board) else return false
+  (time, to) = (missed.departure_from(link.board), missed.terminus().station)
+  trains.any(it => {
+    it.line == missed.line
+      and it.terminus().station == to
+      and it.departure_from(link.board) == time
+      and (it.id == link.feeder or Link { ..link, onward: it.id }.holds_in(trains, plan.network))
   })
 }
 

@@ -175,3 +175,36 @@ test "an exported notice's series give exactly its single sentences" (regular: R
       == single.map(it => "{it.topic.heading}: {phrase.text(it.sentence)}").sorted()
   }
 }
+
+const to_hub = "E 06:40, F 06:50, A 07:00, Hub 07:10"
+const gone = "withdrawn: The 07:15 to C no longer picks up here."
+
+// The through train is paired with its first half, which has more of its stops.
+fn split_at_hub(others: [Train], added: [Train]) -> Plan {
+  through = running("X1", "{to_hub}/07:15, B 07:20, C 07:25")
+  plan_of(others.list() + [through], [running("X7", to_hub)].list() + added.list())
+}
+
+test "a train takes another's place only on its line, at its minute and for its destination" {
+  (second_half, expected) = each(
+    (running("X8", "Hub 07:15, B 07:20, C 07:25"), ""),
+    (running("X8", "Hub 07:15, C 07:25"), "altered: The 07:15 to C no longer calls at B."),
+    (running("Y8", "Hub 07:15, C 07:25"), "{gone} added: 07:15 to C, calling at C."),
+    (running("X8", "Hub 07:16, C 07:25"), "{gone} added: 07:16 to C, calling at C."),
+    (running("X8", "Hub 07:15, B 07:20"), "{gone} added: 07:15 to B, calling at B."),
+  )
+
+  expect told(split_at_hub([], [second_half]), "Hub").join(" ") == expected
+}
+
+test "one train takes the place of one other, and sooner of one that's just like it" {
+  (fast, slow) = (running("X8", "Hub 07:15, C 07:22"), running("X9", "Hub 07:15, B 07:20, C 07:25"))
+  expect told(split_at_hub([], [fast, slow]), "Hub") == ["added: 07:15 to C, calling at C."]
+}
+
+test "a connection is told as lost unless a train of that line and name can be caught" {
+  (number, leaves) = each(("X8", "07:15"), ("Z8", "07:15"), ("X8", "07:16"))
+  feeder = running("Y1", "D 07:01, Hub 07:11")
+  plan = split_at_hub([feeder], [feeder, running(number, "Hub {leaves}, B 07:20, C 07:25")])
+  expect told(plan, "D").size == if (number, leaves) == ("X8", "07:15") { 0 } else { 1 }
+}

@@ -15,6 +15,11 @@ data Leaving { time: Int, calls: List<Text>, arrives: Int, is_withdrawn: Bool }
 
 fn Leaving.to(self) -> Str { @calls[@calls.size - 1] }
 
+// Passengers can't see which train it is, so one that's withdrawn may go on as another.
+fn Leaving.looks_like(self, other: Leaving) -> Bool {
+  Leaving { ..self, is_withdrawn: other.is_withdrawn } == other
+}
+
 fn board(stops: [Stop], station: Str, withdrawn: [Text] = []) -> List<Leaving> {
   stops.group_by(it => copy it.train).filter_map((number, own) => {
     here = try own[..own.size - 1].find_where(it => it.station == station)
@@ -58,7 +63,7 @@ fn Told.is_true_of(self, was: Leaving, now: Leaving) -> Bool {
   // Unless they're told otherwise, passengers expect the ride to take as long as it did.
   is_new_arrival = now.to() == was.to() and now.arrives != was.arrives + now.time - was.time
   @names(was)
-    and was != now
+    and not was.looks_like(now)
     and @heading == heading
     and @after("leaves") == (if now.time == was.time { [] } else { [marked(now.time)] })
     and @after("longer") == was.calls.filter(it => not now.calls.has(it))
@@ -72,7 +77,7 @@ fn without(all: [Leaving], at: Int) -> List<Leaving> { all[..at].list() + all[at
 // each reading is tried.
 fn explains(told: [Told], was: [Leaving], now: [Leaving]) -> Bool {
   first = told.first() else return was.size == now.size
-    and was.all(one => was.count(it => it == one) == now.count(it => it == one))
+    and was.all(one => was.count(it => it.looks_like(one)) == now.count(it => it.looks_like(one)))
 
   (olds, news) = (List.filled_by(was.size, at => at), List.filled_by(now.size, at => at))
   match first.heading {
