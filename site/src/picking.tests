@@ -1,5 +1,5 @@
 // Which train a click or a drag takes where several lines are close together.
-import test_tabs { BrowserTab, css, open_blank_tab }
+import test_tabs { BrowserTab, css, in_row, open_blank_tab }
 import ./pages { open_with, path, pick, running_only, saved_work }
 import ./rules/helpers { at }
 import ./rules/service { Choice }
@@ -101,4 +101,45 @@ test "in the example, 5012 is dragged from beside 5014" {
   drag_from(tab, middle(tab, "5012", stretch: last_stretch), -3)
   expect nudges(tab).map(it => it.1) == [-3]
   expect path(tab, "5012") != before and path(tab, "5014") == neighbor
+}
+
+// A series a minute apart, with a short train just after it, a withdrawn one on its first train's
+// line, and the old line of a moved one on its second's.
+fn open_crowded(zooms_out: Int) -> BrowserTab {
+  series = "B1 07:10, B2 07:11, B3 07:12, B4 07:13 Mill, B9 14:00"
+  tab = open_wide(running_only("{series}, B5 07:11, B6 07:10", "{series}, B6 07:25"))
+  for _ in 0..zooms_out { tab.click("Zoom out") }
+  tab.click("Show unchanged trains")
+  tab.click("Group series")
+  tab
+}
+
+const crowd: List<Text> = ["B1", "B2", "B3", "B4"]
+
+test "wherever a highlighted train is taken hold of, just the highlighted trains move" {
+  set_time_limit(5m)
+  (zooms_out, by_finger) = each((0, false), (2, true))
+  tab = open_crowded(zooms_out)
+  for number in crowd {
+    for is_series in if number == "B4" { [false].list() } else { [false, true].list() } {
+      tab.click(in_row(number, css(".link")))
+      if is_series { tab.click("All 3") }
+      highlighted = if is_series { crowd[..3].list() } else { [copy number].list() }
+      (x, y) = middle(tab, number)
+      for aside in [-4.0, 0.0, 4.0] {
+        drag_from(tab, (x + aside, y), 20, by_finger: by_finger)
+        expect nudges(tab).sorted() == highlighted.map(it => ("old {it}", 20))
+        tab.click("Undo")
+      }
+    }
+  }
+}
+
+test "a click on a running train's line selects it, whatever was selected before" {
+  set_time_limit(120s)
+  tab = open_crowded(each(0, 2))
+  for number in crowd + crowd.reversed() {
+    click_at(tab, middle(tab, number))
+    expect selected(tab) == ["{number} → {number}"]
+  }
 }
