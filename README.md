@@ -293,9 +293,20 @@ that far, none moves. Decisions and protections still belong to single trains.
 - Only tested: which trains are covered, where a drag stops, unprotecting, and that each is one Undo
   step.
 
-The chart, the flags' cards, the remedies, Undo and saving are only tested. That a train's times are in order is
-checked at run time, wherever it isn't proved. The proofs are about calls that return, and don't show
-that a search ends.
+**Dragging a highlighted train moves only highlighted trains.** A drag by mouse or finger that starts
+close enough to pick a highlighted train that runs moves it, with any others that are highlighted,
+whatever else is drawn there. Otherwise a click, or a drag by mouse, takes the nearest line. Where
+lines coincide, it takes a train that runs.
+
+- Proved: of the lines that were found within reach, a drag takes a highlighted train's solid line if
+  there is one. Otherwise it takes what a click does, which is the nearest to within half a pixel. A
+  dashed line is only taken if it's nearer than every solid one.
+- Only tested: finding those lines and their distances, and that the drag then moves just the
+  highlighted trains.
+
+The rest of the chart, the flags' cards, the remedies, Undo and saving are only tested. That a train's
+times are in order is checked at run time, wherever it isn't proved. The proofs are about calls that
+return, and don't show that a search ends.
 
 ## Where the brief was silent
 
@@ -332,6 +343,8 @@ that a search ends.
   remedy never accepts trains, as a single flag's may. If it changes a whole series, that's selected.
 - The colored minutes count the selected train's nudge, or if that doesn't run, the first covered
   train's that does. Any highlighted train that runs can be dragged, and takes the rest with it.
+- A train's dashed old line can be clicked or dragged too, but isn't highlighted, so it never takes a
+  drag from a solid line that's as near.
 - Flags don't forbid an export. They make it a draft.
 - Copying or downloading one notice is an export too. So each time, she has to have seen all the
   plan's flags, even those at other stations. It's then headed "Draft timetable change", and its

@@ -143,3 +143,29 @@ test "a click on a running train's line selects it, whatever was selected before
     expect selected(tab) == ["{number} → {number}"]
   }
 }
+
+test "the train that a click would take is the one that glows" {
+  set_time_limit(120s)
+  tab = open_wide(a_minute_apart())
+  for number in ["201", "202"] {
+    (x, y) = middle(tab, number)
+    tab.point_at(plot, x, y)
+    expect tab.attribute(css(".pointed"), "data-train") == number
+    expect tab.count(css(".trains > title")) == 1
+  }
+}
+
+test "a train's old line still picks it, and a drag that's clear of every line moves the chart" {
+  set_time_limit(120s)
+  tab = open_wide(running_only("B1 07:10, B9 14:00", "201 07:20, 209 14:00"))
+  (x, y) = middle(tab, "201", kind: "former")
+
+  // The line is dashed, and only a dash takes a press.
+  for step in 0..7 {
+    if selected(tab).is_empty() { click_at(tab, (x + 1.1 * F64(step), y + F64(step))) }
+  }
+
+  expect selected(tab) == ["B1 → 201"]
+  drag_from(tab, (x + 30.0, y), -10)
+  expect nudges(tab) == [] and tab.texts(css(".hours")) == ["07:00 to 09:20"]
+}

@@ -26,7 +26,7 @@ pub live covered: List<Service> = match @scope {
   :whole => @members
 }
 
-live covered_ids = Set.of(@covered.map(it => copy it.id))
+pub live covered_ids = Set.of(@covered.map(it => copy it.id))
 
 // The train whose nudge is shown. That's the selected one, unless it doesn't run.
 pub live lead: Service? = if @running is not none {

@@ -76,14 +76,19 @@ pub fn Layout.y(self, line: Str, station: Str) -> Int {
   level.y
 }
 
-// A train's path, for an SVG polyline. It's flat while the train waits at a station.
-pub fn Layout.points(self, train: Train) -> Text {
-  var points = List<Text>()
+// A train's path, in minutes across and pixels down. It's flat while the train waits at a station.
+pub fn Layout.corners(self, train: Train) -> List<(Int, Int)> {
+  var corners = List<(Int, Int)>()
   for stop in train.stops() {
     y = @y(train.line, stop.station)
-    points.push("{stop.arrives},{y}")
-    if stop.departs != stop.arrives { points.push("{stop.departs},{y}") }
+    corners.push((stop.arrives, y))
+    if stop.departs != stop.arrives { corners.push((stop.departs, y)) }
   }
 
-  points.join(" ")
+  corners
+}
+
+// The same, for an SVG polyline.
+pub fn Layout.points(self, train: Train) -> Text {
+  @corners(train).map(((time, y)) => "{time},{y}").join(" ")
 }

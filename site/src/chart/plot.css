@@ -24,7 +24,7 @@ polyline {
 .service { cursor: pointer }
 .plot.dragging, .service.selected { cursor: ew-resize }
 .grip { stroke-width: 13; stroke-opacity: 0; pointer-events: stroke }
-.service:hover .grip { stroke-opacity: 0.14 }
+.trains:hover .pointed:not(.selected) .grip { stroke-opacity: 0.14 }
 .service.selected .grip { stroke-opacity: 0.22 }
 .selected .running { stroke-width: 3.4; opacity: 1 }
 

@@ -8,22 +8,32 @@ import ../rules/train { Train }
 import ../selection
 import ./drag
 import ./marks { Marks }
+import ./picking { Near }
 import ./viewport
 
 pub view Plot() {
   var pointers = gestures.Pointers.new()
+
+  // The trains that a click would take, where the pointer went down and where it's hovering.
   var pressed: Text? = none
+  var pointed: Text? = none
 
   fn press(event: PointerEvent) {
     @pointers.press(event)
     if @pointers.count() != 1 { return drag.cancel() }
 
+    // The browser has said if the press is on a train, but it gives the one that's drawn on top.
+    on_top = @pressed else return
+    near = lines_near(event)
+    @pressed = picking.nearest(near) else on_top
+    id = picking.to_drag(near, selection.covered_ids) else on_top
+
     // A finger is too broad to miss every train, so it only drags one that's highlighted.
-    id = @pressed else return
     if not event.touch or selection.covers(id) { drag.pick_up(id, event.x) }
   }
 
   fn move(event: PointerEvent) {
+    if @pointers.count() == 0 { @pointed = picking.nearest(lines_near(event)) }
     motion = @pointers.move(event) else return
     if drag.is_holding {
       drag.move_to(event.x, event.width)
@@ -58,11 +68,22 @@ pub view Plot() {
   >
     <Grid/>
     <svg
+      class="trains"
       viewBox="{viewport.shown.from} 0 {viewport.shown.minutes} {viewport.layout.height}"
       preserveAspectRatio="none"
     >
-      for service in desk.plan.services if is_in_sight(service) {
-        <Paths service={service} on.press={@pressed = service.id}/>
+      if @pointed is some(id) and desk.plan.service(id) is some(service) {
+        <title>
+          "{service.number} · {(desk.plan.running(service) else service.latest()).title()}"
+        </title>
+      }
+
+      for service in desk.plan.services if viewport.shown.touches(service) {
+        <Paths
+          service={service}
+          is_pointed={service.id == @pointed}
+          on.press={@pressed = service.id}
+        />
       }
     </svg>
     <Marks/>
@@ -78,11 +99,8 @@ fn turn_wheel(event: PointerEvent) {
   viewport.follow(motion, event.width)
 }
 
-fn is_in_sight(service: Service) -> Bool {
-  reach = (service.standing_choice().nudge).abs()
-  [service.before, service.after].any(version => {
-    version is some(train) and viewport.shown.overlaps(train.starts() - reach, train.ends() + reach)
-  })
+fn lines_near(event: PointerEvent) -> List<Near> {
+  picking.lines_near(desk.plan, viewport.layout, viewport.shown, event.width, event.x, event.y)
 }
 
 view Grid() {
@@ -119,16 +137,16 @@ view Grid() {
 }
 
 // The train that runs, over a ghost of each version that doesn't.
-view Paths(service: Service, on.press) {
+view Paths(service: Service, is_pointed: Bool, on.press) {
   live running = desk.loaded.running(service)
 
   <g
     class="service line-{desk.hue(service.latest().line)}"
     class.selected={selection.covers(service.id)}
+    class.pointed={is_pointed}
     data-train={service.number}
     on.pointerdown={if event.button == 0 { on.press() }}
   >
-    <title>"{service.number} · {(@running else service.latest()).title()}"</title>
     <polyline class="grip" points={viewport.layout.points(@running else service.latest())}/>
     for points in ghosts(service, @running) { <polyline class="former" points={points}/> }
     if @running is some(train) {

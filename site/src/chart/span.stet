@@ -1,6 +1,6 @@
 // The part of the day that the chart shows.
 import ../rules/plan { Plan }
-import ../rules/service { longest_nudge }
+import ../rules/service { Service, longest_nudge }
 import ../rules/train { Train }
 
 pub const shortest = 30.0
@@ -39,6 +39,14 @@ pub fn Span.overlaps(self, first: Int, last: Int) -> Bool {
 }
 
 pub fn Span.shows(self, train: Train) -> Bool { @overlaps(train.starts(), train.ends()) }
+
+// Whether any of a service's lines may be in it.
+pub fn Span.touches(self, service: Service) -> Bool {
+  reach = (service.standing_choice().nudge).abs()
+  [service.before, service.after].any(version => {
+    version is some(train) and @overlaps(train.starts() - reach, train.ends() + reach)
+  })
+}
 
 // Round times, with no more than `most` of them across the span.
 pub fn Span.ticks(self, most: Int) -> List<Int> {
