@@ -1,4 +1,4 @@
-// A connection whose train no longer gets to its destination.
+// A train that's cut short, and a connection that then no longer gets to its destination.
 import test_tabs { BrowserTab, css }
 import ./pages { open_with, pick, rows, running_only }
 
@@ -58,4 +58,32 @@ test "one flag says that a connection is both cut short and short of time" {
   expect tab.texts(css(".flags p"))
     == ["23:12 from Ash → 23:15 to Mill is 1 min short of the 4 min transfer."]
   expect not tab.is_visible("Protect as far as Mill")
+}
+
+const standing_at_mill = "Hub,,07:00 Mill,07:05,07:13 Bay,07:18,"
+
+fn blue(number: Str, stops: Str) -> Text {
+  rows = stops.split(' ').list().map(stop => "{number},Blue,{stop}\n")
+  "train,line,station,arrives,departs\n{rows.join("")}"
+}
+
+test "a train that's cut short or extended is only said to be retimed if it is" {
+  set_time_limit(120s)
+  (before, after, change) = each(
+    (standing_at_mill, "Hub,,07:00 Mill,07:05,", "No longer calls at Bay"),
+    ("Hub,,07:00 Mill,07:05,", standing_at_mill, "Also calls at Bay"),
+    (standing_at_mill, "Mill,,07:13 Bay,07:18,", "No longer calls at Hub"),
+    (standing_at_mill, "Hub,,07:02 Mill,07:07,", "No longer calls at Bay. 2 min later"),
+  )
+
+  var work = running_only("B1 07:00", "201 07:00")
+  work.sources.before = blue("B1", before)
+  work.sources.after = blue("201", after)
+  tab = open_with(work)
+  expect tab.texts(css("table[aria-label='Trains'] td:nth-child(5)")) == [change]
+  pick(tab, "201")
+  expect tab.texts(css(".proposal")) == ["New timetable: {change}"]
+  tab.click("Export")
+  tab.click("Train pairs")
+  expect tab.downloads()[0].text().ends_with(",{change},To review\n")
 }
