@@ -153,6 +153,10 @@ the page opens.
   taken first, and then the one whose new train does.
 - Only tested: that what's still tied goes to the first in the file, whatever its number.
 
+**A pair's change in time goes by the stops that both trains make.** Where only one ends at a stop,
+just their arrivals there are compared, and where only one starts, just their departures. That's for
+the words, which are only tested, and plays no part in pairing.
+
 **After a load, a protection stays with its own two trains, or is flagged.** A train in the revised
 files stands for one train of the earlier files at most. If it's a new train with the number, line,
 stops and times of a train in the plan, it stands for that one. The rest take the closest by stops

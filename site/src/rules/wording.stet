@@ -26,11 +26,15 @@ pub fn difference(before: Train?, now: Train?) -> Text {
   if parts.is_empty() { "Same stops and times" } else { parts.join(". ") }
 }
 
+// A train has no arrival where it starts, and no departure where it ends.
 fn retiming(before: Train, now: Train) -> Text? {
   var moves = List<Int>()
-  for stop in before.stops() {
-    other = now.stop_at(stop.station) else continue
-    moves.extend([other.arrives - stop.arrives, other.departs - stop.departs])
+  for station in before.stop_names() {
+    arrivals = (before.arrival_at(station), now.arrival_at(station))
+    departures = (before.departure_from(station), now.departure_from(station))
+    for times in [arrivals, departures] {
+      if times is (some(was), some(time)) { moves.push(time - was) }
+    }
   }
 
   (least, most) = (try moves.min(), try moves.max())
