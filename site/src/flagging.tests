@@ -1,5 +1,5 @@
 import test_tabs { css }
-import ./pages { open_with, pick, small, to_bay }
+import ./pages { open_with, pick, running_only, small, to_bay }
 import ./rules/flags { Limits }
 import ./rules/work { Work }
 
@@ -89,4 +89,22 @@ test "the row of minutes says what each nudge would do, and makes it" {
   tab.click("−2 min: clear")
   expect tab.texts(css(".inspector h2")) == ["07:01 Ash to Hub"]
     and tab.count(css(".flags li")) == 0
+}
+
+test "a spacing flag gives the time at which the trains are closer, and its sign stays midway" {
+  (leaves, arrives, said) = each(
+    ("07:10", "07:21", "are 1 min apart at 07:20"),
+    ("07:01", "07:30", "are 1 min apart at 07:00"),
+    ("07:02", "07:22", "are 2 min apart at 07:00"),
+    ("07:10", "07:15", "pass each other on one track at 07:00"),
+  )
+
+  var work = running_only("R1 06:00, R2 10:00", "101 06:00, 102 10:00")
+  work.sources.after.add("201,Blue,Hub,,07:00\n201,Blue,Mill,07:20,\n")
+  work.sources.after.add("202,Blue,Hub,,{leaves}\n202,Blue,Mill,{arrives},\n")
+  tab = open_with(work)
+  expect tab.texts(css(".flags p")) == ["Trains 201 and 202 {said}. They need 3 min."]
+
+  // Train 201 is halfway to Mill at 07:10, which is 20 of the chart's 140 minutes in.
+  expect tab.attribute(css(".marks .alarm"), "x") == "{2000.0 / 140.0}%"
 }
