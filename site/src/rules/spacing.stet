@@ -27,10 +27,41 @@ spec fn keep_apart_on(one: Train, i: Int, other: Train, j: Int, spacing: Int) ->
     or (b_from.departs + spacing <= a_from.departs and b_to.arrives + spacing <= a_to.arrives)
 }
 
+// Unless they pass, one train is at an end of the stretch at that time, and the other is there the
+// gap later. They're no closer at its other end, and if they're as close, it's the start.
+spec fn is_true_on(it: Clash, one: Train, i: Int, other: Train, j: Int) -> Bool {
+  require 1 <= i < one.calls.size and 1 <= j < other.calls.size
+
+  (a_from, a_to) = (one.calls[i - 1], one.calls[i])
+  (b_from, b_to) = (other.calls[j - 1], other.calls[j])
+  do_pass = (a_from.departs < b_from.departs and b_to.arrives < a_to.arrives)
+    or (b_from.departs < a_from.departs and a_to.arrives < b_to.arrives)
+  (a_from.station, a_to.station) == (it.from, it.to)
+    and (b_from.station, b_to.station) == (it.from, it.to)
+    and if do_pass {
+      it.gap < 0 and it.time == a_from.departs
+    } else if (a_to.arrives - b_to.arrives).abs() < (a_from.departs - b_from.departs).abs() {
+      are_then(it, a_to.arrives, b_to.arrives)
+    } else {
+      are_then(it, a_from.departs, b_from.departs)
+    }
+}
+
+spec fn are_then(it: Clash, one: Int, other: Int) -> Bool {
+  it.time == min(one, other) and it.time + it.gap == max(one, other)
+}
+
 pub fn clash(one: Train, other: Train, spacing: Spacing) -> Clash? {
   claim (result is none) == keep_apart(one, other, spacing)
   claim if result is some(it) {
     it.one == one.id and it.other == other.id and it.gap < spacing
+  }
+
+  // A flag's time and gap are true of a stretch that it names.
+  claim if result is some(it) {
+    any i in 1..one.calls.size {
+      any j in 1..other.calls.size { is_true_on(it, one, i, other, j) }
+    }
   }
 
   if one.ends() + spacing <= other.starts() or other.ends() + spacing <= one.starts() {
