@@ -137,8 +137,10 @@ the page opens.
   just when there's a flag, and the notices as text then begin by saying so.
 - Proved: the contents are made from the plan that was checked. The timetable has a row for each
   stop of each train that was checked, with its number, line and times, and no other row.
+- Proved: unless the trains pass each other, a spacing flag has their gap at the end of its stretch
+  where they're closer, and the earlier train's time there. If both ends are alike, that's the start.
 - Only tested: the estimated times at which a train runs through a station, which the spacing goes
-  by, and what a flag says, including its time.
+  by, that a flag is for the stretch where two trains come closest, and putting a flag into words.
 - Only tested: that each dialog shows the flags, waits for her tick and hands over the page's plan.
   So are the order of the rows, turning them into CSV, and the rest of what the other three files say.
   Tests draw railways and choices, and read all four files back.

@@ -62,9 +62,10 @@ fn ends_of(connection: Connection) -> (Point, Point)? {
 
 fn middle_of(clash: Clash) -> Point? {
   train = try desk.trains.first_where(it => it.id == clash.one)
+  departs = (try train.calls.first_where(call => call.station == clash.from)).departs
   arrives = (try train.calls.first_where(call => call.station == clash.to)).arrives
   (from, to) = (viewport.layout.y(train.line, clash.from), viewport.layout.y(train.line, clash.to))
-  Point { time: (clash.time + arrives) / 2, y: (from + to) / 2 }
+  Point { time: (departs + arrives) / 2, y: (from + to) / 2 }
 }
 
 view Alarm(x: F64, y: Int) {

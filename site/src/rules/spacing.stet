@@ -6,6 +6,7 @@ import ./train { Train }
 pub type Spacing = Int where 1 <= it <= 30, "The spacing is from 1 to 30 minutes."
 
 // Where two trains come closest. The gap is negative if one would pass the other between stations.
+// The time is the earlier train's where they're closer, or if they pass, when `one` sets off.
 pub data Clash { one: Text, other: Text, from: Text, to: Text, time: Minute, gap: Int }
 
 // The rule itself. Whichever train is ahead on a stretch of track, the other sets off at least
@@ -95,14 +96,15 @@ fn gap_on(one: Train, i: Int, other: Train, j: Int) -> Clash? {
   at_start = other.calls[j - 1].departs - from.departs
   at_end = other.calls[j].arrives - to.arrives
   gap = max(min(at_start, at_end), min(-at_start, -at_end))
-  Clash {
-    one: one.id,
-    other: other.id,
-    from: from.station,
-    to: to.station,
-    time: from.departs,
-    gap,
+  time = if gap < 0 {
+    from.departs
+  } else if at_end.abs() < at_start.abs() {
+    min(to.arrives, other.calls[j].arrives)
+  } else {
+    min(from.departs, other.calls[j - 1].departs)
   }
+
+  Clash { one: one.id, other: other.id, from: from.station, to: to.station, time, gap }
 }
 
 pub fn Clash.involves(self, id: Str) -> Bool { @one == id or @other == id }
