@@ -18,9 +18,18 @@ experimental, and has only been tried in Chromium.
 - **A protection covers only its destination,** and no other stop.
 - **After a change of line, a notice doesn't warn** that the next train skips a stop short of the
   destination.
+- **"There is no later train that way" doesn't count the passengers' own,** even if it goes on to the
+  missed train's destination by other stops.
+- **A notice only tells of a new arrival time at an unchanged last stop.** It says nothing of a slower
+  run to a stop on the way, or to a new last stop.
+- **A long poster's second sheet** has neither the station's name nor the word Draft.
 - **A train that's retimed is told of as itself,** even if it takes the time of one that's withdrawn.
   And if a feeder is split, a connection that's lost isn't told unless its partner is the half that
   reaches the interchange.
+- **A wait of over 15 minutes after the walk isn't a connection,** so losing one isn't shown as broken,
+  and it can't be protected.
+- **A remedy for a train that's already nudged may be missing, or move it much too far,** since it
+  only tries nudges within ten minutes of the train's times in the file.
 - **Spacing is only checked against an express line if that lists the stations it runs through.**
   Trains that meet head-on on a single track aren't flagged, and nor are an 02:59 and an 03:00.
 - **A load doesn't ask before it moves a protection.** If the protected 07:15 is dropped and an 07:34
@@ -30,11 +39,16 @@ experimental, and has only been tried in Chromium.
   protections are flagged as gone, and their decisions lapse. Only Undo brings them back.
 - **A pair can't be corrected by hand.** If half-hourly trains all move 18 minutes later, each is
   paired as 12 minutes earlier, with one withdrawn and one added.
+- **Trains don't pair across the start of the day.** An 02:58 that becomes the 03:01 is told as one
+  withdrawn and one new.
 - **Pairs aren't saved.** In work from a version that settled ties by the files' order, a decision
   or protection stays with its old train, whose partner may now be another. If it was about an added
   train that now has a partner, the decision lapses, and the protection is flagged as gone.
 - **A last train home has no longest wait.** One that waits 16 hours for its connection counts, so
   a notice may say "leave by 07:30" for a train after midnight.
+- **Last trains leave out a station that's one walk away,** however long the walk.
+- **Only one day's work is kept.** Loading Saturday's timetables can lose the weekday's decisions and
+  protections. Work can't be saved to a file, and Undo ends when the page is reloaded.
 - **Load doesn't warn that another tab has loaded files.** A dialog that was already open still has
   the earlier files, and Load puts them back. Only that tab's Undo then has the other's work.
 
@@ -53,8 +67,10 @@ It opens with an example railway that has three things wrong with it.
 2. **Click a train** to accept its new times or restore its old ones, or **drag it** to nudge it. A
    row of colored minutes shows what each nudge would do. Press `?` for the keys.
 3. **Protect** the connections that matter, with the shield beside each. A flag offers a remedy if
-   restoring either train, or nudging it by up to ten minutes, clears it without raising another.
-   If the train is cut short, **Protect as far as** makes its present last stop the destination.
+   one choice for either train clears it without raising another. It tries restoring, accepting, and
+   each nudge from −10 to +10 minutes, counted from the train's old or new times, whichever it's on,
+   and not from where it stands. If the train is cut short, **Protect as far as** makes its present
+   last stop the destination.
 4. **Journeys** and **Last trains** compare the old timetable with the plan as it stands.
 5. **Export** gives posters, the notices as text, the timetable, and the list of pairs.
 6. **Notices** shows one station's notice. **Copy as text** and **Download poster** send just that
@@ -69,7 +85,8 @@ Trains, connections and sentences that repeat at one interval are a **series**.
 - A selected train offers **This train**, **This and later** and **All 35**. Buttons, keys, dragging
   and the colored minutes then go for all the trains that are highlighted.
 - Flags for one series of connections share a card if they differ only in time. Its remedy restores
-  all their feeders or all their onward trains, or nudges them together by up to ten minutes.
+  all their feeders or all their onward trains, or nudges them together by up to ten minutes from where
+  they stand.
 
 ## The rules
 
