@@ -1,10 +1,11 @@
 // A railway far larger than the example, in which every train has changed.
 import test_tabs { css }
-import ./pages { open_with }
+import ./pages { open_with, saved_work }
 import ./rules/clock
 import ./rules/flags { Limits }
 import ./rules/journeys { Journey }
 import ./rules/protection { Protection }
+import ./rules/service { Choice }
 import ./rules/sources { Sources }
 import ./rules/transfer { Link }
 import ./rules/work { Work }
@@ -99,4 +100,31 @@ test "the busiest station's notice is sent by itself from among a thousand train
   expect entries.map(it => Text(it[2..])) == tab.texts(css(".poster li"))
   tab.click("Download poster")
   expect tab.downloads()[0].text().split_text("<li>").size == entries.size + 1
+}
+
+test "a hundred nudged trains among a thousand run as they did once the export is loaded"
+    with test_tabs {
+  set_time_limit(5m)
+  link = Link { feeder: "old A0", alight: "Central", onward: "old A404", board: "Central" }
+  var work = Work { ..large(), limits: Limits { protected: [Protection(link, "Stop 2.14")] } }
+
+  // Each takes the place of the one before it.
+  for step in 0..100 {
+    work.choices["old A{400 + 2 * step}"] = Choice { version: :after, nudge: -12 }
+  }
+
+  tab = open_with(work)
+  tab.click("Export")
+  tab.click("Timetable")
+  tab.click("Back to the plan")
+  tab.add_file("timetable.csv", "text/csv", tab.downloads()[0].text().bytes)
+  tab.click("Load timetables")
+  tab.drop_files(css(".source"), ["timetable.csv"])
+  tab.click("Load")
+  tab.click("Export")
+  tab.click("Timetable")
+  expect tab.downloads()[1].text().lines().sorted() == tab.downloads()[0].text().lines().sorted()
+
+  // The protected train is now paired with the old one whose place it took.
+  expect saved_work(tab).limits.protected.map(it => copy it.link().onward) == ["old A402"]
 }
