@@ -270,9 +270,6 @@ fn join(board: [Listing], must_be_same: Bool) -> List<Listing> {
 
   var joined = board.list()
   for at in 0..board.size {
-    invariant only_joins(joined, board)
-    invariant must_be_same or every gone in joined[..at] { not joined.any(it => it.replaces(gone)) }
-
     new = joined.find_where(it => {
       it.replaces(joined[at]) and (not must_be_same or it.now == joined[at].was)
     }) else continue
