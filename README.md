@@ -210,7 +210,7 @@ trains are paired afresh, so a train that was nudged is usually one to review.
 
 - Proved: if the files have a train just as it runs, its protections go to that train. Its decision
   goes to no other train, and it gets no other's. It keeps its own only if its old and new times are
-  both as they were, so that the decision moves nothing.
+  both as they were.
 - Only tested: telling that the files have a train just as it runs, the dialog's count, and the rule
   as a whole. Tests draw railways and choices, load the export, and compare every train and protection.
 
@@ -392,7 +392,8 @@ site/src/rules has the rules, with no vars or views. There trip.stet, offers.ste
 say what the searches are proved against, and drawn.tests draws railways for the tests. series.stet
 finds series, for alike.stet's trains and connections and entry.stet's sentences, and together.stet
 decides for several trains. desk.stet and selection.stet have the state, and chart/, side/, tables/
-and dialogs/ have the views. The page tests are in site/src.
+and dialogs/ have the views. chart/picking.stet says which train a press is for. The page tests are
+in site/src.
 
 It uses Stet's look, data_table, code_view, gestures, undo, uploads, icons, dialog, tabs, toasts,
 tooltips and shortcuts. It leaves out these:

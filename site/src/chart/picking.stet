@@ -71,7 +71,8 @@ fn distance_to(corners: [(F64, F64)]) -> F64 {
 pub fn nearest(near: [Near]) -> Text? {
   claim (result is none) == near.is_empty()
 
-  // No line is nearer by more than half a pixel, and none of a running train is as near as a ghost.
+  // No line is nearer by more than half a pixel. Of lines that are as near, a solid one is taken
+  // first, and that of a train which doesn't run last.
   claim if result is some(id) {
     any taken in near {
       taken.id == id and every other in near {

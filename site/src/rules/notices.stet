@@ -190,6 +190,8 @@ fn departures(plan: Plan, station: Str) -> List<Item> {
   }
 
   board = plan.services.filter_map(it => listing(it.before, plan.running(it), station))
+
+  // A train with news has no namesake, so the joining leaves it alone, and it gets its sentence.
   prove every service in plan.services {
     every other in board {
       if news_for(service, plan, station) is not none
