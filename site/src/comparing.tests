@@ -1,5 +1,7 @@
 import test_tabs { css }
 import ./pages { open_with, rows, running_only, small }
+import ./rules/helpers { at }
+import ./rules/journeys { Journey }
 import ./rules/sources { Sources }
 import ./rules/work { Work }
 
@@ -55,6 +57,18 @@ test "transfers that break or are gained are listed" {
   expect rows(tab, "Transfers")[0].ends_with("1 min to spare | 1 min to spare | Kept | ")
 }
 
+test "a longer wait is listed, but isn't on the feeder's notices" {
+  tab = open_with(running_only("R1 07:00, B1 07:15", "101 07:00, 201 07:30"))
+  tab.click("Transfers")
+  expect rows(tab, "Transfers") == [
+    "Hub | 07:10 from Ash | 07:30 to Bay | 4 min | 1 min to spare | 16 min to spare | Longer wait | ",
+  ]
+
+  tab.click("Notices")
+  tab.type("Notice for", "Ash")
+  expect tab.is_visible("No departures change at this station.")
+}
+
 test "a timetable that only renumbers its trains has nothing to review" {
   renumbered = small.sources.before.replace("\nR", "\n1").replace("\nB", "\n2")
   tab = open_with(Work { ..small, sources: Sources { ..small.sources, after: renumbered } })
@@ -74,6 +88,16 @@ test "earliest arrivals are compared, and follow the planner's choices" {
   tab.click("Restore old")
   expect rows(tab, "Journeys")[0]
     == "Ash to Bay | 06:55 | 07:26 | 07:26 | Same | 07:00 Ash 07:15 Hub | "
+}
+
+test "a journey may be a whole hour later, or newly possible" {
+  journeys = ["Hub", "Ash"].map(from => Journey { from, to: "Bay", time: at("07:00") })
+  tab = open_with(Work { ..running_only("B1 07:15", "101 07:00, 201 08:15"), journeys })
+  tab.click("Journeys 1 worse")
+  expect rows(tab, "Journeys") == [
+    "Hub to Bay | 07:00 | 07:25 | 08:25 | 1 h later | 08:15 Hub | ",
+    "Ash to Bay | 07:00 | None | 08:25 | Now possible | 07:00 Ash 08:15 Hub | ",
+  ]
 }
 
 test "a journey is added once it makes sense, and only once" {

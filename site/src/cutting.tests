@@ -60,6 +60,17 @@ test "one flag says that a connection is both cut short and short of time" {
   expect not tab.is_visible("Protect as far as Mill")
 }
 
+test "every colored minute is flagged until the connection is protected as far as it goes" {
+  set_time_limit(120s)
+  tab = open_with(running_only("R1 07:00, B1 07:15", "101 07:00, 201 07:15 Mill"))
+  pick(tab, "201")
+  tab.click("Protect 07:10 from Ash → 07:15 to Mill")
+  expect tab.count(css(".minutes button")) == 21 and tab.count(css(".minutes .flagged")) == 21
+  tab.click("Protect as far as Mill")
+  expect tab.count(css(".minutes .flagged")) == 9 and tab.is_visible("−1 min: clear")
+  for minutes in 2..=10 { expect tab.is_visible("−{minutes} min: 1 flag") }
+}
+
 const standing_at_mill = "Hub,,07:00 Mill,07:05,07:13 Bay,07:18,"
 
 fn blue(number: Str, stops: Str) -> Text {

@@ -1,6 +1,6 @@
 import json
 import test_tabs { css, open_tab }
-import ./pages { open_with, running_only, small, to_bay }
+import ./pages { open_with, rows, running_only, small, to_bay }
 import ./rules/export { Kind }
 import ./rules/flags { Limits }
 import ./rules/work { Work }
@@ -89,4 +89,34 @@ test "an exported notice says all that the one on the page does" {
   tab.click(agreement)
   tab.click("Notices as text")
   expect shown.filter(it => not tab.downloads()[0].text().contains("- {it}\n")) == []
+}
+
+test "the list of pairs has the cells that Trains shows" {
+  set_time_limit(120s)
+  tab = open_with(running_only("R1 07:00, B1 08:00, 201 09:00", "101 07:02, 201 10:00"))
+  for (train, button) in [
+    ("07:02 Ash to Hub", "A minute later"),
+    ("09:00 Hub to Bay", "Restore old"),
+    ("10:00 Hub to Bay", "Leave it out"),
+  ] {
+    tab.click(train)
+    tab.click(button)
+  }
+
+  expect rows(tab, "Trains") == [
+    "07:03 Ash to Hub | Red | R1 | 101 | 3 min later | Nudged",
+    "08:00 Hub to Bay | Blue | B1 | — | Withdrawn | To review",
+    "09:00 Hub to Bay | Blue | 201 | 201R | Same stops and times | Restored",
+    "10:00 Hub to Bay | Blue | — | 201 | Doesn't run | Left out",
+  ]
+
+  tab.click("Export")
+  tab.click("Train pairs")
+  expect tab.downloads()[0].text().lines() == [
+    "old number,new number,line,train,change,decision",
+    "R1,101,Red,07:03 Ash to Hub,3 min later,Nudged",
+    "B1,,Blue,08:00 Hub to Bay,Withdrawn,To review",
+    "201,201R,Blue,09:00 Hub to Bay,Same stops and times,Restored",
+    ",201,Blue,10:00 Hub to Bay,Doesn't run,Left out",
+  ]
 }

@@ -1,6 +1,8 @@
 import test_tabs { css }
-import ./pages { open_with, pick, running_only, small, to_bay }
+import ./pages { open_with, pick, rows, running_only, small, to_bay }
 import ./rules/flags { Limits }
+import ./rules/helpers { at }
+import ./rules/journeys { Journey }
 import ./rules/work { Work }
 
 with test_tabs
@@ -107,4 +109,39 @@ test "a spacing flag gives the time at which the trains are closer, and its sign
 
   // Train 201 is halfway to Mill at 07:10, which is 20 of the chart's 140 minutes in.
   expect tab.attribute(css(".marks .alarm"), "x") == "{2000.0 / 140.0}%"
+}
+
+test "a remedy may accept a train, and is undone and redone from the keyboard" {
+  set_time_limit(120s)
+  tab = open_with(running_only("R1 07:00, B1 07:12", "101 07:00, 201 07:15"))
+  pick(tab, "201")
+  tab.click("Protect 07:10 from Ash → 07:15 to Bay")
+  tab.click("Restore old")
+  flag = "07:10 from Ash → 07:12 to Bay is 2 min short of the 4 min transfer."
+  expect tab.texts(css(".flags p")) == [flag] and tab.texts(css(".remedy")) == ["Accept 201"]
+  tab.click("Accept 201")
+  expect tab.texts(css(".flags p")) == []
+  tab.press("ctrl+z")
+  expect tab.texts(css(".flags p")) == [flag]
+  tab.press("ctrl+shift+z")
+  expect tab.texts(css(".flags p")) == []
+}
+
+test "a walk between two stations is flagged by both names, and is a journey by itself" {
+  set_time_limit(120s)
+  var work = running_only("R1 07:00", "101 07:00")
+  work.sources.lines = "line,station,km\nRed,Ash,0\nRed,Hub,10\nBlue,Quay,0\nBlue,Bay,10"
+  work.sources.interchanges = "from,to,minutes\nHub,Quay,6"
+  work.sources.before.add("B1,Blue,Quay,,07:16\nB1,Blue,Bay,07:26,\n")
+  work.sources.after.add("201,Blue,Quay,,07:15\n201,Blue,Bay,07:25,\n")
+  work.journeys = [Journey { from: "Hub", to: "Quay", time: at("07:00") }]
+  tab = open_with(work)
+  tab.click("Transfers 1 broken")
+  tab.click("Protect 07:10 from Ash → 07:15 to Bay")
+  expect tab.texts(css(".flags strong")) == ["Protected connection broken: Hub to Quay"]
+  expect tab.texts(css(".flags p"))
+    == ["07:10 from Ash → 07:15 to Bay is 1 min short of the 6 min transfer."]
+  expect tab.texts(css(".remedy")) == ["Restore 201"]
+  tab.click("Journeys")
+  expect rows(tab, "Journeys") == ["Hub to Quay | 07:00 | 07:06 | 07:06 | Same | On foot | "]
 }

@@ -1,5 +1,5 @@
 import test_tabs { BrowserTab, css, open_tab, role }
-import ./pages { open_with, path, rows, small, timetable }
+import ./pages { open_with, path, rows, running_only, small, timetable }
 import ./rules/export { Kind }
 import ./rules/sources { Source }
 import ./rules/work { Work }
@@ -133,6 +133,47 @@ test "files that can't be used are explained, and aren't discarded without askin
   tab.click("Cancel")
   tab.click("Discard them")
   expect tab.count(css("dialog")) == 0 and tab.is_disabled("Undo") and rows(tab, "Trains").size == 4
+}
+
+test "a file of over 1 MB is refused, and the text that was there stays" {
+  set_time_limit(120s)
+  tab = open_with(small)
+  tab.click("Load timetables")
+  open_file(tab, "New timetable", "x".repeat(1_000_001))
+  expect tab.is_visible("That file is over 1 MB. Try fewer lines.")
+  expect tab.value("New timetable as CSV") == small.sources.after
+}
+
+test "a row that leaves out a name is pointed out" {
+  set_time_limit(120s)
+  (after, lines) = (small.sources.after, small.sources.lines)
+  (source, text, mistake) = each(
+    ("New timetable", after.replace("101,Red,Ash", ",Red,Ash"), "This stop's train has no number."),
+    ("Lines", lines.replace("Red,Ash", "Red,"), "This station has no name."),
+    ("Lines", lines.replace("Red,Ash", ",Ash"), "This station's line has no name."),
+  )
+
+  tab = open_with(small)
+  tab.click("Load timetables")
+  open_file(tab, source, text)
+  expect tab.is_visible("{source}, line 2: {mistake}")
+}
+
+test "an earlier start of the day brings a night train to its beginning" {
+  set_time_limit(120s)
+  tab = open_with(running_only("B1 02:30, B2 07:00", "201 02:32, 202 07:02"))
+  expect rows(tab, "Trains") == [
+    "07:02 Hub to Bay | Blue | B2 | 202 | 2 min later | To review",
+    "02:32⁺¹ Hub to Bay | Blue | B1 | 201 | 2 min later | To review",
+  ]
+
+  tab.click("Load timetables")
+  tab.type("The service day starts at", "02:00")
+  tab.click("Load")
+  expect rows(tab, "Trains") == [
+    "02:32 Hub to Bay | Blue | B1 | 201 | 2 min later | To review",
+    "07:02 Hub to Bay | Blue | B2 | 202 | 2 min later | To review",
+  ]
 }
 
 test "the example can be brought back" {
