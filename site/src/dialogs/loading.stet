@@ -48,7 +48,7 @@ pub view LoadingDialog(on.close) {
 
   fn load() {
     :ready(plan) = @reading else return
-    kept = loaded_work(@title, @files, plan)
+    kept = carried(@title, @files, plan).work
     next = if @drops_leftovers { reloading.without_leftovers(kept, plan) } else { kept }
     desk.change(it => it = copy next)
     selection.set(none)
@@ -118,11 +118,14 @@ fn bad_line(reading: Reading, source: Source) -> Int? {
   if reading is :unreadable(it) and it.source == source { it.mistake.line } else { none }
 }
 
-fn loaded_work(title: Str, files: Sources, plan: Plan) -> Work {
+// The work as it would be with these files, and how many decisions it would have lost.
+data Carried { work: Work, lapsed: Int }
+
+fn carried(title: Str, files: Sources, plan: Plan) -> Carried {
   var work = Work { ..desk.work, title: title.trim(), sources: files }
   if drops_heading(title, plan) { work.title = "" }
-  reloading.carry_over(edit work, desk.loaded, plan)
-  work
+  lapsed = reloading.carry_over(edit work, desk.loaded, plan)
+  Carried { work, lapsed }
 }
 
 fn drops_heading(title: Str, plan: Plan) -> Bool {
@@ -131,12 +134,8 @@ fn drops_heading(title: Str, plan: Plan) -> Bool {
 
 // Says what loading would do, before it's done.
 view Summary(title: Str, files: Sources, plan: Plan, edit drops_leftovers: Bool) {
-  live kept = loaded_work("", files, plan)
-  live tidied = reloading.without_leftovers(@kept, plan)
-  live in_files = reloading.choices_in_files(desk.plan, plan, @kept.choices)
-  live undecided = desk.work.choices.size - @kept.choices.size - @in_files
-  live links = @kept.limits.protected.size - @tidied.limits.protected.size
-  live journeys = @kept.journeys.size - @tidied.journeys.size
+  live next = carried("", files, plan)
+  live leftovers = reloading.leftovers(@next.work, plan)
 
   before = plan.services.count(it => it.before is not none)
   after = plan.services.count(it => it.after is not none)
@@ -148,16 +147,16 @@ view Summary(title: Str, files: Sources, plan: Plan, edit drops_leftovers: Bool)
       " These lines share no station with those on the page, so this is another railway."
       " No protected connection, journey or decision carries over."
       if drops_heading(title, plan) { " The example's heading will be cleared." }
-    } else if @undecided > 0 {
-      " {@undecided.with_noun("decision", "decisions")} will have to be made again."
+    } else if @next.lapsed > 0 {
+      " {@next.lapsed.with_noun("decision", "decisions")} will have to be made again."
     }
   </p>
-  if @links + @journeys > 0 {
+  if @leftovers.protections + @leftovers.journeys > 0 {
     <label>
       <input type="checkbox" checked={edit @drops_leftovers}/>
       "Remove what doesn't fit these files: "
-      "{@links.with_noun("protected connection", "protected connections")} and "
-      "{@journeys.with_noun("journey", "journeys")}"
+      "{@leftovers.protections.with_noun("protected connection", "protected connections")} and "
+      "{@leftovers.journeys.with_noun("journey", "journeys")}"
     </label>
   }
 }

@@ -257,61 +257,3 @@ pub spec fn allowed_choice(
   choice = try choices.get(service.id)
   if choice.nudge == 0 or can_run(service, choice, day_starts) { choice } else { none }
 }
-
-// Whether a service of other files has a new train with the number, line, stops and times of the
-// train that runs for this one, as it has in an export. It then stands for this one, and no other.
-pub fn Plan.is_written_as(self, service: Service, other: Service) -> Bool {
-  if service.number != other.number { return false }
-  (some(running), some(written)) = (@running(service), other.after) else return false
-  written.line == running.line and written.stops() == running.stops()
-}
-
-// The choices that still mean the same in a plan made from other files. One that was made about
-// different times has to be made again, unless those files have its train as it runs.
-pub fn Plan.choices_for(self, next: Plan) -> Map<Text, Choice> {
-  claim every id, choice in result {
-    any service in @services {
-      service.choice == choice
-        and next.services.any(other => other.id == id and still_stands(service, other, self, next))
-    }
-  }
-
-  claim every service in @services {
-    every other in next.services {
-      if still_stands(service, other, self, next) { result.has(other.id) }
-    }
-  }
-
-  var kept = Map<Text, Choice>()
-  for service in @services {
-    choice = service.choice else continue
-    has_twin = @has_twins(service) or next.has_twins(service)
-    for other in next.services {
-      if not other.has_same_times(service) or (has_twin and other.id != service.id) { continue }
-      if @services.any(it => it.id != service.id and @is_written_as(it, other)) { continue }
-      if next.services.any(it => it.id != other.id and @is_written_as(service, it)) { continue }
-      if other.allows(choice, next.day_starts) { kept[other.id] = choice }
-    }
-  }
-
-  kept
-}
-
-// Whether several services have this one's stops and times, so that only their ids tell them apart.
-fn Plan.has_twins(self, service: Service) -> Bool {
-  @services.count(it => it.has_same_times(service)) > 1
-}
-
-// The other service is this one in the next plan, and allows its choice.
-pub spec fn still_stands(service: Service, other: Service, from: Plan, next: Plan) -> Bool {
-  choice = service.choice else return false
-  other.has_same_times(service)
-    and (other.id == service.id or not (from.has_twins(service) or next.has_twins(service)))
-    and (every it in from.services {
-      if from.is_written_as(it, other) { it.id == service.id }
-    })
-    and (every it in next.services {
-      if from.is_written_as(service, it) { it.id == other.id }
-    })
-    and (choice.nudge == 0 or can_run(other, choice, next.day_starts))
-}

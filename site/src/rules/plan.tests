@@ -61,14 +61,6 @@ test "a drag stops at the start of the day, or at the longest nudge" {
     == [-1, -1, 7, 30]
 }
 
-test "a choice outlasts new files only if its trains have the same times" {
-  before = [running("X1", "A 07:00, B 07:10"), running("X2", "A 08:00, B 08:10")]
-  first = plan_of(before, [running("X5", "A 07:02, B 07:12"), running("X6", "A 08:02, B 08:12")])
-  second = plan_of(before, [running("X8", "A 07:02, B 07:12"), running("X9", "A 08:04, B 08:14")])
-  decided = first.with_choices(Map.of(["X1", "X2"], id => (Text(id), accepted)))
-  expect decided.choices_for(second).keys() == ["X1"]
-}
-
 fn starting_at(starts: [u8]) -> List<Train> {
   List.filled_by(starts.size, at => {
     start = 300 + Int(starts[at])

@@ -1,11 +1,12 @@
-// What becomes of the planner's work when she loads other files.
+// What becomes of the planner's work when she loads other files. successors.stet says which
+// revised train stands for which.
 import ./flags { Limits }
 import ./journeys { Journey }
-import ./pairing
 import ./plan { Plan }
 import ./protection { Protection }
-import ./service { Choice, Service, Version, accepted }
-import ./train { Train }
+import ./service { Choice, Service, accepted, can_run }
+import ./successors { Successors }
+import ./successors_spec { is_successor_for_decision }
 import ./transfer { Link }
 import ./work { Work }
 
@@ -16,9 +17,9 @@ pub fn is_another_railway(from: Plan, to: Plan) -> Bool {
   not earlier.is_empty() and not earlier.any(station => loaded.has(station))
 }
 
-// Moves the choices and the protected connections from one plan to the next, unless that's another
-// railway's.
-pub fn carry_over(edit work: Work, from: Plan, to: Plan) {
+// Moves the decisions and the protections from one plan to the next, unless that's another
+// railway's. Returns how many decisions have to be made again.
+pub fn carry_over(edit work: Work, from: Plan, to: Plan) -> ignorable Int {
   spec stations = from.network.stations()
   spec is_shared = any station in stations { to.network.stations().has(station) }
 
@@ -29,14 +30,19 @@ pub fn carry_over(edit work: Work, from: Plan, to: Plan) {
     work.limits.protected.is_empty() and work.journeys.is_empty() and work.choices.is_empty()
   }
 
-  // On the same railway, the protections are followed, and the decisions that still stand are kept.
+  // On the same railway, the protections are kept, and so are the decisions that still stand.
   spec chosen = from.with_choices(old work.choices)
   claim if is_shared or stations.is_empty() {
-    work.choices == chosen.choices_for(to)
+    are_kept_decisions(work.choices, chosen, to)
       and if from.services.is_empty() {
         work.limits.protected == (old work).limits.protected.map(it => it.with_destination(to))
       } else {
-        are_followed(old work.limits.protected, work.limits.protected, chosen, to)
+        are_kept_protections(
+          old work.limits.protected,
+          work.limits.protected,
+          Successors(chosen, to).for_protections(),
+          to,
+        )
       }
   }
 
@@ -44,191 +50,131 @@ pub fn carry_over(edit work: Work, from: Plan, to: Plan) {
   claim work.sources == old work.sources and work.title == old work.title
 
   if is_another_railway(from, to) {
+    lapsed = work.choices.size
     work.choices.clear()
     work.limits.protected.clear()
     work.journeys.clear()
-    return
+    return lapsed
   }
 
   decided = from.with_choices(work.choices)
-  work.choices = decided.choices_for(to)
-
-  if work.limits.protected.is_empty() { return }
+  successors = Successors(decided, to)
 
   // Saved files that can't be read have no trains to go by, so mending them moves no protection.
   work.limits.protected = if from.services.is_empty() {
     work.limits.protected.map(it => it.with_destination(to))
   } else {
-    followed(work.limits.protected, decided, to)
-  }
-}
-
-// The ids of an earlier train, and of the revised train that stands for it.
-data Successor { earlier: Text, revised: Text }
-
-// The plan's trains that the revised new timetable has just as they run.
-fn written_trains(from: Plan, to: Plan) -> List<Successor> {
-  claim every pair: Successor { result.has(pair) == is_written(pair, from, to) }
-  claim result.all_distinct(it => it.earlier) and result.all_distinct(it => it.revised)
-
-  from.services.filter_map(it => Successor {
-    earlier: it.id,
-    revised: try written_id(it, from, to),
-  })
-}
-
-fn written_id(service: Service, from: Plan, to: Plan) -> Text? {
-  to.services.first_where(it => from.is_written_as(service, it))?.id
-}
-
-spec fn is_written(it: Successor, from: Plan, to: Plan) -> Bool {
-  any one in from.services {
-    one.id == it.earlier
-      and any other in to.services { other.id == it.revised and from.is_written_as(one, other) }
-  }
-}
-
-// How many nudges and restorings aren't among the choices that are kept, but are in the files.
-pub fn choices_in_files(from: Plan, to: Plan, kept: Map<Text, Choice>) -> Int {
-  from.services.count(it => {
-    it.standing_choice() != accepted and written_id(it, from, to) is some(id) and not kept.has(id)
-  })
-}
-
-// Revised files may give a train's number to another. So unless a train is written there as it
-// runs, their trains are paired with the earlier ones just as old and new trains are.
-fn successors(from: Plan, to: Plan, version: Version) -> List<Successor> {
-  // Each names a train and its copy in the new timetable, or else two that are alike.
-  claim every it in result {
-    (version == :after and is_written(it, from, to)) or are_alike(it, from, to, version)
+    carry_protections(work.limits.protected, successors)
   }
 
-  claim every pair: Successor {
-    if version == :after and is_written(pair, from, to) { result.has(pair) }
-  }
+  // A saved decision that doesn't fit even the earlier plan has to be made again too.
+  unused = work.choices.count((id, _) => decided.service(id)?.choice is none)
+  decisions = carry_decisions(successors)
+  work.choices = decisions.kept
+  decisions.lapsed + unused
+}
 
-  claim result.all_distinct(it => it.earlier) and result.all_distinct(it => it.revised)
+// `lapsed` counts the decisions that have to be made again.
+data Decisions { kept: Map<Text, Choice> = Map(), lapsed: Int = 0 }
 
-  // Two trains that are alike aren't both left over.
-  claim every pair: Successor {
-    if are_alike(pair, from, to, version) {
-      result.any(it => it.earlier == pair.earlier or it.revised == pair.revised)
+fn carry_decisions(successors: Successors) -> Decisions {
+  claim are_kept_decisions(result.kept, successors.from, successors.to)
+
+  var decisions = Decisions {}
+  for service in successors.from.services {
+    choice = service.choice else continue
+    if successors.for_decision(service) is some(it)
+        and it.allows(choice, successors.to.day_starts) {
+      decisions.kept[it.id] = choice
+      continue
     }
+
+    // A copy already has its train's nudge or restoring, so that needn't be made again.
+    is_in_files = choice != accepted and successors.has_copy(service.id)
+    if not is_in_files { decisions.lapsed += 1 }
   }
 
-  written = if version == :after { written_trains(from, to) } else { [] }
-  earlier = from.timetable(version).filter(train => written.all(it => it.earlier != train.id))
-  revised = to.timetable(version).filter(train => written.all(it => it.revised != train.id))
-  written + paired(earlier, revised)
+  decisions
 }
 
-fn paired(earlier: [Train], revised: [Train]) -> List<Successor> {
-  proved require earlier.all_distinct(it => it.id) and revised.all_distinct(it => it.id)
-  claim result.all_distinct(it => it.earlier) and result.all_distinct(it => it.revised)
-  claim every it in result { can_pair(it, earlier, revised) }
-  claim every pair: Successor {
-    if can_pair(pair, earlier, revised) {
-      result.any(it => it.earlier == pair.earlier or it.revised == pair.revised)
+// Those that still stand are kept, and no others are.
+spec fn are_kept_decisions(kept: Map<Text, Choice>, from: Plan, to: Plan) -> Bool {
+  (every id, choice in kept {
+    any service in from.services {
+      service.choice == choice
+        and to.services.any(other => other.id == id and still_stands(service, other, from, to))
     }
-  }
-
-  pairing.pairs(earlier, revised)
-    .map(pair => Successor { earlier: earlier[pair.before].id, revised: revised[pair.after].id })
+  })
+    and every service in from.services {
+      every other in to.services {
+        if still_stands(service, other, from, to) { kept.has(other.id) }
+      }
+    }
 }
 
-spec fn are_alike(it: Successor, from: Plan, to: Plan, version: Version) -> Bool {
-  can_pair(it, from.timetable(version), to.timetable(version))
+// The other service stands for this one, and allows its choice.
+spec fn still_stands(service: Service, other: Service, from: Plan, to: Plan) -> Bool {
+  choice = service.choice else return false
+  is_successor_for_decision(other, service, from, to)
+    and (choice.nudge == 0 or can_run(other, choice, to.day_starts))
 }
 
-spec fn can_pair(it: Successor, earlier: [Train], revised: [Train]) -> Bool {
-  any one in earlier {
-    one.id == it.earlier
-      and any other in revised { other.id == it.revised and pairing.can_pair(one, other) }
-  }
-}
+fn carry_protections(protected: [Protection], successors: Successors) -> List<Protection> {
+  claim are_kept_protections(protected, result, successors.for_protections(), successors.to)
 
-fn followed(protected: [Protection], from: Plan, to: Plan) -> List<Protection> {
-  claim are_followed(protected, result, from, to)
-
-  new_trains = successors(from, to, :after)
-
-  // An old train may have been paired afresh, with a new train that stands for another.
-  old_trains = successors(from, to, :before)
-    .filter(it => new_trains.all(new => new.revised != it.revised or new.earlier == it.earlier))
+  // Matching the trains takes a while.
+  if protected.is_empty() { return [] }
+  ids = successors.for_protections()
   moved = protected.map(it => {
     link = Link {
       ..it.link(),
-      feeder: follow(it.link().feeder, from, to, old_trains, new_trains),
-      onward: follow(it.link().onward, from, to, old_trains, new_trains),
+      feeder: ids.get(it.link().feeder) else gone_id(it.link().feeder, successors),
+      onward: ids.get(it.link().onward) else gone_id(it.link().onward, successors),
     }
 
-    Protection(link, it.destination).with_destination(to)
+    Protection(link, it.destination).with_destination(successors.to)
   })
 
-  prove every at, was in protected { is_kept_as(was, moved[at], from, to) }
+  prove every at, was in protected { is_kept_as(was, moved[at], ids, successors.to) }
   Set.of(moved).keys()
 }
 
-// No protection is lost or made up, and none is handed to a train that stands for another.
-spec fn are_followed(protected: [Protection], kept: [Protection], from: Plan, to: Plan) -> Bool {
+// No protection is lost or made up, and none is handed to a train that stands for another. `ids`
+// says which stands for which.
+spec fn are_kept_protections(
+  protected: [Protection],
+  kept: [Protection],
+  ids: Map<Text, Text>,
+  to: Plan,
+) -> Bool {
   (every was in protected {
-    any now in kept { is_kept_as(was, now, from, to) }
+    any now in kept { is_kept_as(was, now, ids, to) }
   })
     and every now in kept {
-      any was in protected { is_kept_as(was, now, from, to) }
+      any was in protected { is_kept_as(was, now, ids, to) }
     }
 }
 
-spec fn is_kept_as(was: Protection, now: Protection, from: Plan, to: Plan) -> Bool {
+spec fn is_kept_as(was: Protection, now: Protection, ids: Map<Text, Text>, to: Plan) -> Bool {
   now.link().alight == was.link().alight
     and now.link().board == was.link().board
     and (was.destination is none or now.destination == was.destination)
-    and is_own_or_gone(was.link().feeder, now.link().feeder, from, to)
-    and is_own_or_gone(was.link().onward, now.link().onward, from, to)
+    and is_own_or_gone(was.link().feeder, now.link().feeder, ids, to)
+    and is_own_or_gone(was.link().onward, now.link().onward, ids, to)
 }
 
-// A train is only said to have gone if nothing stands for it. If the files have it as it runs,
-// it's that train. Otherwise, if its old and new trains have parted, it's the one that was running.
-spec fn is_own_or_gone(earlier: Text, revised: Text, from: Plan, to: Plan) -> Bool {
-  opaque
-
-  was = from.service(earlier) else return to.service(revised) is none
-  if to.services.first_where(it => from.is_written_as(was, it)) is some(own) {
-    return revised == own.id
-  }
-
-  (by_old, by_new) = (by_old_train(earlier, from, to), by_new_train(earlier, from, to))
-  if by_old is none and by_new is none { return to.service(revised) is none }
-  is_by_old = by_new is none or (by_old is not none and was.choice?.version == :before)
-  to.service(revised) is not none and revised == if is_by_old { by_old } else { by_new }
+// A train is only said to have gone if nothing stands for it.
+spec fn is_own_or_gone(earlier: Text, revised: Text, ids: Map<Text, Text>, to: Plan) -> Bool {
+  own = ids.get(earlier) else return to.service(revised) is none
+  revised == own and to.service(revised) is not none
 }
 
-spec fn by_new_train(earlier: Text, from: Plan, to: Plan) -> Text? {
-  successors(from, to, :after).first_where(it => it.earlier == earlier)?.revised
-}
+// A train that has gone gets an id that no train has, so that its connection is flagged.
+fn gone_id(id: Str, successors: Successors) -> Text {
+  claim successors.to.service(result) is none
 
-// It's none if the old train is now paired with a new train that stands for another.
-spec fn by_old_train(earlier: Text, from: Plan, to: Plan) -> Text? {
-  own = try successors(from, to, :before).first_where(it => it.earlier == earlier)
-  is_taken = successors(from, to, :after).any(it => it.revised == own.revised and it != own)
-  if is_taken { none } else { own.revised }
-}
-
-// If a service's old and new trains have parted, this follows the one that was running. If nothing
-// stands for either, it gives an id that no train has, so that the connection is flagged.
-fn follow(id: Str, from: Plan, to: Plan, old_trains: [Successor], new_trains: [Successor]) -> Text {
-  proved require new_trains == successors(from, to, :after)
-  proved require old_trains.first_where(it => it.earlier == id)?.revised
-    == by_old_train(id, from, to)
-  claim is_own_or_gone(id, result, from, to)
-
-  service = from.service(id) else return unused_id(id, to)
-  if written_id(service, from, to) is some(own) { return own }
-  by_old = old_trains.first_where(it => it.earlier == id)
-  by_new = new_trains.first_where(it => it.earlier == id)
-  is_restored = service.standing_choice().version == :before
-  found = if is_restored { by_old else by_new } else { by_new else by_old }
-  found?.revised else unused_id("formerly {service.before?.number else service.number}", to)
+  service = successors.from.service(id) else return unused_id(id, successors.to)
+  unused_id("formerly {service.before?.number else service.number}", successors.to)
 }
 
 fn unused_id(wanted: Str, plan: Plan) -> Text {
@@ -254,7 +200,16 @@ fn journey_fits(journey: Journey, plan: Plan) -> Bool {
   stations.has(journey.from) and stations.has(journey.to)
 }
 
-// Removes the protected connections and the journeys whose trains or stations aren't in the plan.
+// How many protected connections and journeys name trains or stations that aren't in the plan.
+pub data Leftovers { protections: Int, journeys: Int }
+
+pub fn leftovers(work: Work, plan: Plan) -> Leftovers {
+  Leftovers {
+    protections: work.limits.protected.count(it => not link_fits(it.link(), plan)),
+    journeys: work.journeys.count(it => not journey_fits(it, plan)),
+  }
+}
+
 pub fn without_leftovers(take work: Work, plan: Plan) -> Work {
   claim every protection: Protection {
     result.limits.protected.has(protection)

@@ -2,7 +2,7 @@ import ./clock
 import ./drawn { Railway, Regular, exported }
 import ./flags { Limits }
 import ./helpers { at, plan_of, railway, running }
-import ./service { Choice, restored }
+import ./service { Choice, Version, accepted, restored }
 import ./sources { Sources }
 import ./train { Call, Train }
 
@@ -85,6 +85,31 @@ test "a protection that couldn't be given a destination gets one from the files 
   work.limits.protected[0].destination = none
   carry_over(edit work, each(ending_at_hub, plan_of([], [])), mended)
   expect work.limits.protected == [at_hub("X1", "new Y1")]
+}
+
+test "a choice outlasts new files only if its trains have the same times" {
+  before = [running("X1", "A 07:00, B 07:10"), running("X2", "A 08:00, B 08:10")]
+  first = plan_of(before, [running("X5", "A 07:02, B 07:12"), running("X6", "A 08:02, B 08:12")])
+  second = plan_of(before, [running("X8", "A 07:02, B 07:12"), running("X9", "A 08:04, B 08:14")])
+  var work = protecting("X1", "X2")
+  work.choices = Map.of(["X1", "X2"], id => (Text(id), accepted))
+  expect carry_over(edit work, first, second) == 1 and work.choices.keys() == ["X1"]
+}
+
+// The revised files have the 07:12, as they would if it had been nudged from 07:10.
+test "a decision has to be made again unless it's kept, or is a nudge that's in the files" {
+  (id, choice, after, lapsed) = each(
+    ("Y1", Choice { version: :after, nudge: 2 }, "Y7 07:10", 0),
+    ("Y1", Choice { version: :after, nudge: 3 }, "Y7 07:10", 1),
+    ("Y1", accepted, "Y7 07:12", 1),
+    ("no such train", accepted, "Y7 07:12", 1),
+  )
+
+  var work = protecting("X1", "Y1")
+  work.choices[id] = choice
+  from = plan_of(leaving("Y1 07:05"), leaving(after))
+  expect carry_over(edit work, from, plan_of(leaving("Y1 07:06"), leaving("Y7 07:12"))) == lapsed
+  expect work.choices.is_empty()
 }
 
 // A drawn railway has three slots on each of two lines. They're nine minutes apart, so any train
@@ -241,7 +266,7 @@ test "writing the same trains down differently disturbs no decision, but a renum
 }
 
 // A train as the exported timetable has it.
-fn as_written(train: Train) -> (Text, Text, List<Call>) {
+fn as_exported(train: Train) -> (Text, Text, List<Call>) {
   (train.number, train.line, train.stops())
 }
 
@@ -254,13 +279,13 @@ fn expect_same_plan(from: Plan, to: Plan) {
   work.limits.protected = from.services.map(it => Protection(at_hub(it.id, it.id).link(), it.id))
   carry_over(edit work, from, to)
   (was, now) = (from.trains(), to.with_choices(work.choices).trains())
-  expect now.map(as_written).sorted_by(it => copy it.0)
-    == was.map(as_written).sorted_by(it => copy it.0)
+  expect now.map(as_exported).sorted_by(it => copy it.0)
+    == was.map(as_exported).sorted_by(it => copy it.0)
   expect work.limits.protected.size == from.services.size
   for protection in work.limits.protected {
-    own = was.first_where(it => it.id == protection.destination).map(as_written)
+    own = was.first_where(it => it.id == protection.destination).map(as_exported)
     for id in [protection.link().feeder, protection.link().onward] {
-      expect now.first_where(it => it.id == id).map(as_written) == own
+      expect now.first_where(it => it.id == id).map(as_exported) == own
     }
   }
 }
@@ -296,7 +321,7 @@ test "that's so even if trains are nudged right into each other's places" (
 
 // Y7 is nudged from 07:10 to 07:16, and Y8 leaves at 07:17.
 test "only a train with the same number, line, stops and times stands for one as it runs" {
-  (written, expected) = each(
+  (revised, expected) = each(
     (running("Y7", "Hub 07:16, B 07:26"), "new Y7"),
     (running("Y7", "Hub 07:16, (C) 07:20, B 07:26"), "new Y7"),
     (running("Y9", "Hub 07:16, B 07:26"), "formerly Y7"),
@@ -307,7 +332,7 @@ test "only a train with the same number, line, stops and times stands for one as
 
   var work = protecting("X1", "new Y7")
   work.choices["new Y7"] = Choice { version: :after, nudge: 6 }
-  carry_over(edit work, plan_of([], leaving("Y7 07:10, Y8 07:17")), plan_of([], [written]))
+  carry_over(edit work, plan_of([], leaving("Y7 07:10, Y8 07:17")), plan_of([], [revised]))
   expect work.limits.protected[0].link().onward == expected
 }
 
@@ -317,6 +342,6 @@ test "a train's nudge that's in the file isn't given to another at its former ti
   (first, revised) = (leaving("Y7 07:10, Y8 07:40"), leaving("Y6 07:10, Y7 07:20, Y9 07:40"))
   carry_over(edit work, plan_of([], first), plan_of([], revised))
 
-  // Y8 isn't written as it runs, so it's found by its time, and keeps its nudge.
+  // Y8 has no copy, so it's found by its time, and keeps its nudge.
   expect work.limits.protected == [at_hub("new Y7", "new Y9")] and work.choices.keys() == ["new Y9"]
 }
