@@ -4,7 +4,7 @@ import test_tabs { BrowserTab, css }
 import ./dialogs/sending { Copier }
 import ./pages { half_hourly, open_with, pick, running_only, saved_work, small }
 import ./rules/flags { Limits }
-import ./rules/notices { footnote }
+import ./rules/notices/notices { footnote }
 import ./rules/sources { Sources }
 import ./rules/work { Work }
 

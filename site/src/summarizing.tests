@@ -1,7 +1,7 @@
 // Notices that tell a series of sentences as its first.
 import test_tabs { css }
 import ./pages { half_hourly, notice, open_with, through_the_night, without_blue }
-import ./rules/notices { footnote }
+import ./rules/notices/notices { footnote }
 
 with test_tabs
 

@@ -5,7 +5,7 @@ import widgets/toasts
 import ../desk
 import ../rules/export { Document, Kind }
 import ../rules/flags { Flag }
-import ../rules/notices { Notice }
+import ../rules/notices/notices { Notice }
 import ./exporting { LastLook, has_seen_all }
 
 table Way | label: Str        | icon: icons.Drawing  | kind: Kind {

@@ -3,7 +3,7 @@ import csv
 import markup
 import unicode
 import ./flags { Flag, Limits }
-import ./notices { Notice }
+import ./notices/notices { Notice }
 import ./plan { Plan }
 import ./sheet
 import ./timetable_file

@@ -17,6 +17,13 @@ pub fn time(minute: Int) -> Phrase {
   [:time(minute)]
 }
 
+// As in "now leaves at 07:05".
+pub fn ending_at(said: Str, minute: Int) -> Phrase {
+  claim spelled(result) == "{said} at {clock.marked(minute)}".bytes
+
+  words("{said} at ") + time(minute)
+}
+
 pub fn text(phrase: [Part]) -> Text {
   claim result.bytes == spelled(phrase)
 

@@ -2,7 +2,8 @@
 import icons { Icon }
 import ../desk
 import ../dialogs/sending { SendButtons }
-import ../rules/notices { Topic }
+import ../rules/notices/notices
+import ../rules/notices/topic { Topic }
 import ./route { StationOptions }
 
 var chosen = ""

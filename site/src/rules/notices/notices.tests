@@ -1,9 +1,10 @@
-import ./clock
-import ./drawn { Regular, every_station, posted }
-import ./helpers { at, choosing, plan_of, running }
-import ./network { Line, Place }
-import ./service { Choice, restored }
-import ./transfer { Link }
+import ../clock { marked }
+import ../drawn { Regular, every_station, posted }
+import ../helpers { at, choosing, plan_of, running }
+import ../network { Line, Place }
+import ../service { Choice, restored }
+import ../train { Train }
+import ../transfer { Link }
 
 fn told(plan: Plan, station: Str) -> List<Text> {
   notice = for_station(plan, connections.compare(plan, []), station)
@@ -165,9 +166,9 @@ test "an exported notice's series give exactly its single sentences" (regular: R
   plan = regular.railway().plan()
   (transfers, exported) = (connections.compare(plan, []), drawn.written_out(posted(plan)))
   for station in every_station {
-    single = departures(plan, station)
-      + lost_connections(plan, transfers, station)
-      + last_trains(plan, station)
+    single = changed_departures.items(plan, station)
+      + lost_connections.items(plan, transfers, station)
+      + last_ways_home.items(plan, station)
     expect exported
         .filter(it => it.station == station)
         .map(it => "{it.heading}: {it.sentence}")
