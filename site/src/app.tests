@@ -1,5 +1,6 @@
 import test_tabs { css, open_blank_tab, open_tab }
-import ./pages { open_with, path, small }
+import ./pages { load, open_with, small }
+import ./pointing { path }
 
 with test_tabs
 
@@ -33,7 +34,7 @@ test "every part of the page fits a phone" {
   set_time_limit(120s)
   tab = open_blank_tab()
   tab.resize(390, 800)
-  pages.load(tab, small)
+  load(tab, small)
   for position in 1..=5 {
     tab.click(css("[role=tab]:nth-child({position})"))
     expect not tab.overflows_horizontally(css("html"))

@@ -1,5 +1,6 @@
 import test_tabs { css, open_tab }
-import ./pages { open_with, path, pick, rows, small }
+import ./pages { open_with, rows, small }
+import ./pointing { path, pick }
 import ./rules/service { Choice }
 
 with test_tabs

@@ -1,10 +1,10 @@
 // Decisions that cover several trains of a series.
 import test_tabs { BrowserTab, css }
 import ./pages {
-  half_hourly, half_hourly_protected, notice, open_with, path, pick, repeating, rows, running_only,
-  saved_work, through_the_night, timetable, train_names, without_blue,
+  half_hourly, half_hourly_protected, notice, nudges, open_with, repeating, rows, running_only,
+  saved_work, small, through_the_night, timetable, train_names, without_blue,
 }
-import ./rules/helpers { at }
+import ./pointing { drag, middle, path, pick }
 import ./rules/service { Choice, accepted, restored }
 
 with test_tabs
@@ -19,8 +19,6 @@ fn select(tab: BrowserTab, name: Str) {
 }
 
 fn scope(tab: BrowserTab) -> List<Text> { tab.texts(css(".scopes [aria-pressed=true]")) }
-
-fn nudges(tab: BrowserTab) -> List<Int> { saved_work(tab).choices.values().map(it => it.nudge) }
 
 test "a train is selected alone, and a series' row selects all, which the chart highlights" {
   set_time_limit(120s)
@@ -39,7 +37,7 @@ test "a train is selected alone, and a series' row selects all, which the chart 
 }
 
 test "a train that stands alone has no others to cover" {
-  tab = open_with(pages.small)
+  tab = open_with(small)
   pick(tab, "101")
   expect tab.count(css(".scopes")) == 0
 }
@@ -53,7 +51,8 @@ test "keys and buttons decide for them all, nudges included, as one step for Und
   tab.press("r")
   expect saved_work(tab).choices.values() == List.filled(35, restored)
   tab.press("]")
-  expect nudges(tab) == List.filled(35, 1) and tab.is_visible("1 min later than their old times")
+  expect nudges(tab).values() == List.filled(35, 1)
+    and tab.is_visible("1 min later than their old times")
   tab.click("Accept new")
   expect saved_work(tab).choices.values() == List.filled(35, accepted)
   for _ in 0..3 { tab.click("Undo") }
@@ -66,7 +65,8 @@ test "the later trains are nudged, and then all of them from where they stand" {
   select(tab, "12:02 Ash to Hub")
   tab.click("This and later")
   tab.click("A minute earlier")
-  expect nudges(tab) == List.filled(23, -1) and tab.texts(css(".export .count")) == ["12 flags"]
+  expect nudges(tab).values() == List.filled(23, -1)
+    and tab.texts(css(".export .count")) == ["12 flags"]
   expect rows(tab, "Trains") == ["{all_red} 35 trains | Red | Mixed | Mixed | Mixed | Mixed"]
   tab.click("Transfers 12 broken")
   expect tab.texts(css("td .badge")) == ["Broken (12 of 35)"]
@@ -99,7 +99,7 @@ test "a load that drops one train leaves the others their nudges, in two series"
   )
   tab.drop_files(css(".source"), ["draft.csv"])
   tab.click("Load")
-  expect nudges(tab) == List.filled(34, -1) and tab.is_visible("1 flag to look at")
+  expect nudges(tab).values() == List.filled(34, -1) and tab.is_visible("1 flag to look at")
   expect train_names(tab) == [
     "06:02 Ash to Hub, every 30 min until 11:32 12 trains",
     "12:00 Ash to Hub",
@@ -113,7 +113,7 @@ test "none moves if the first would leave before the day starts" {
   select(tab, "04:02 Ash to Hub")
   tab.click("All 3")
   for _ in 0..3 { tab.press("[") }
-  expect nudges(tab) == [-2, -2, -2] and tab.is_disabled("A minute earlier")
+  expect nudges(tab).values() == [-2, -2, -2] and tab.is_disabled("A minute earlier")
   expect tab.is_visible("−2 min: clear") and not tab.is_visible("−3 min: clear")
 }
 
@@ -141,17 +141,6 @@ test "a nudge passes over trains that don't run, even the selected one" {
 
 const close_together = "B1 07:00, B2 07:05, B3 07:10, B4 07:15 Mill"
 
-// Drags a Blue train from just short of Mill. The chart shows all of these trains.
-fn drag(tab: BrowserTab, from: Int, minutes: Int) {
-  (first, some(last)) = tab.texts(css(".hours"))[0].cut_text(" to ") else panic("it's a span")
-  (start, end) = (at(first), at(last))
-  minute = tab.bounding_box(css(".plot")).width / F64(end - start)
-  tab.point_at(css(".plot"), minute * F64(from + 4 - start), 174.0)
-  tab.pointer_down()
-  tab.point_at(css(".plot"), minute * F64(from + 4 + minutes - start), 174.0)
-  tab.pointer_up()
-}
-
 test "the colored minutes and a drag move them together" {
   set_time_limit(120s)
   tab = open_with(running_only(close_together, close_together))
@@ -159,14 +148,14 @@ test "the colored minutes and a drag move them together" {
   expect tab.is_visible("−3 min: 1 flag")
   tab.click("All 3")
   expect ["−3 min: clear", "+2 min: clear", "+3 min: 1 flag"].all(it => tab.is_visible(it))
-  drag(tab, 425, 3)
-  expect nudges(tab) == [3, 3, 3] and scope(tab) == ["All 3"]
+  drag(tab, middle(tab, "B2"), 3)
+  expect nudges(tab).values() == [3, 3, 3] and scope(tab) == ["All 3"]
   expect tab.texts(css(".flags p"))
     == ["Trains B3 and B4 are 2 min apart at 07:13. They need 3 min."]
   tab.click("−3 min: clear")
-  expect nudges(tab) == [-3, -3, -3] and path(tab, "B4") == "435,150 440,180"
+  expect nudges(tab).values() == [-3, -3, -3] and path(tab, "B4") == "435,150 440,180"
   for _ in 0..2 { tab.click("Undo") }
-  expect nudges(tab) == [] and tab.is_disabled("Undo")
+  expect nudges(tab).values() == [] and tab.is_disabled("Undo")
 }
 
 test "any highlighted train drags them all as far as the first can go, and another goes alone" {
@@ -176,10 +165,12 @@ test "any highlighted train drags them all as far as the first can go, and anoth
   tab = open_with(work)
   pick(tab, "B2")
   tab.click("All 3")
-  drag(tab, 420, 4)
-  expect nudges(tab) == [30, 2, 2] and tab.texts(css(".inspector h2")) == ["07:07 Hub to Bay"]
-  drag(tab, 435, 5)
-  expect nudges(tab) == [30, 2, 2, 5] and tab.texts(css(".inspector h2")) == ["07:20 Hub to Mill"]
+  drag(tab, middle(tab, "B1"), 4)
+  expect nudges(tab).values() == [30, 2, 2]
+    and tab.texts(css(".inspector h2")) == ["07:07 Hub to Bay"]
+  drag(tab, middle(tab, "B4"), 5)
+  expect nudges(tab).values() == [30, 2, 2, 5]
+    and tab.texts(css(".inspector h2")) == ["07:20 Hub to Mill"]
 }
 
 test "two tabs build on each other's nudges of a series" {
@@ -192,7 +183,7 @@ test "two tabs build on each other's nudges of a series" {
   first.click("A minute later")
   second.click("A minute later")
   first.click("A minute later")
-  expect nudges(second) == [2, 3, 3]
+  expect nudges(second).values() == [2, 3, 3]
 }
 
 test "a series' row is selected from any cell, and its buttons fit a phone" {

@@ -1,6 +1,7 @@
 // A train that's cut short, and a connection that then no longer gets to its destination.
 import test_tabs { BrowserTab, css }
-import ./pages { open_with, pick, rows, running_only }
+import ./pages { open_with, rows, running_only, small }
+import ./pointing { pick }
 
 with test_tabs
 

@@ -1,26 +1,18 @@
 import test_tabs { BrowserTab, css, open_blank_tab }
-import ./pages { open_with, path, pick, small }
+import ./pages { load, open_with, small }
+import ./pointing { drag, middle, move_to, path, pick, point, press_at }
 
 with test_tabs
 
-const plot = css(".plot")
-
-// The chart opens on the 140 minutes from 06:50.
-fn across(tab: BrowserTab, time: Int) -> F64 {
-  tab.bounding_box(plot).width * F64(time - 410) / 140.0
-}
-
-// Train 101 is halfway along its line at 07:08.
-fn drag_101_to(tab: BrowserTab, time: Int) {
-  tab.point_at(plot, across(tab, 428), 86.0)
-  tab.pointer_down()
-  tab.point_at(plot, across(tab, 440), 90.0)
-  tab.point_at(plot, across(tab, time), 90.0)
+// Train 101 is halfway along its line at 07:08. It's taken by way of 07:20, and isn't let go.
+fn drag_101_to(tab: BrowserTab, time: Str) {
+  press_at(tab, point(tab, "07:08", 86.0))
+  for stop in ["07:20", time] { move_to(tab, point(tab, stop, 90.0)) }
 }
 
 test "a drag shows its effect on the way, and is one step for Undo" {
   tab = open_with(small)
-  drag_101_to(tab, 426)
+  drag_101_to(tab, "07:06")
   expect tab.texts(css(".connections b")) == ["0 min to spare"] and tab.is_disabled("Undo")
   tab.pointer_up()
   expect path(tab, "101") == "421,56 431,116"
@@ -30,9 +22,9 @@ test "a drag shows its effect on the way, and is one step for Undo" {
 
 test "a drag that comes back, or that Escape ends, decides nothing" {
   tab = open_with(small)
-  drag_101_to(tab, 428)
+  drag_101_to(tab, "07:08")
   tab.pointer_up()
-  drag_101_to(tab, 433)
+  drag_101_to(tab, "07:13")
   expect path(tab, "101") == "428,56 438,116"
   tab.press("r")
   tab.press("escape")
@@ -43,7 +35,7 @@ test "a drag that comes back, or that Escape ends, decides nothing" {
 
 test "a drag that raises a flag says so when it's let go" {
   tab = open_with(small)
-  drag_101_to(tab, 454)
+  drag_101_to(tab, "07:34")
   tab.pointer_up()
   expect tab.has_text(css(".toast"), "Flagged. Too close: Ash to Hub")
 }
@@ -52,15 +44,13 @@ test "a finger moves the chart, unless it's on the selected train" {
   set_time_limit(120s)
   tab = open_blank_tab()
   tab.add_touch_screen()
-  pages.load(tab, small)
-  tab.finger_down(plot, across(tab, 428), 86.0)
-  tab.finger_move(plot, across(tab, 418), 86.0)
-  tab.finger_up()
+  load(tab, small)
+  drag(tab, middle(tab, "101"), -10, by_finger: true)
   expect tab.texts(css(".hours")) == ["07:00 to 09:20"] and tab.is_disabled("Undo")
   tab.reload()
   pick(tab, "101")
-  tab.finger_down(plot, across(tab, 428), 86.0)
-  tab.finger_move(plot, across(tab, 433), 86.0)
+  press_at(tab, point(tab, "07:08", 86.0), by_finger: true)
+  move_to(tab, point(tab, "07:13", 86.0), by_finger: true)
   expect path(tab, "101") == "428,56 438,116"
   tab.cancel_touch()
   expect path(tab, "101") == "423,56 433,116" and tab.is_disabled("Undo")

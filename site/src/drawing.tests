@@ -1,6 +1,7 @@
 // Reads the chart's labels and signs back, and compares them with places worked out by hand.
 import test_tabs { css }
-import ./pages { open_with, path, pick, small }
+import ./pages { open_with, small }
+import ./pointing { path, pick }
 
 with test_tabs
 

@@ -1,5 +1,6 @@
 import test_tabs { css }
-import ./pages { open_with, pick, rows, running_only, small, to_bay }
+import ./pages { open_with, rows, running_only, small, to_bay }
+import ./pointing { pick }
 import ./rules/flags { Limits }
 import ./rules/helpers { at }
 import ./rules/journeys { Journey }

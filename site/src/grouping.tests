@@ -1,8 +1,9 @@
 // The tables, with a row for each series.
 import test_tabs { BrowserTab, css }
 import ./pages {
-  half_hourly, open_with, pick, rows, running_only, through_the_night, to_bay, train_names,
+  half_hourly, open_with, rows, running_only, saved_work, through_the_night, to_bay, train_names,
 }
+import ./pointing { pick }
 import ./rules/protection { Protection }
 
 with test_tabs
@@ -121,7 +122,7 @@ test "cells that differ only in time are the first's, and Result gives the worst
   }
 }
 
-fn protections(tab: BrowserTab) -> List<Protection> { pages.saved_work(tab).limits.protected }
+fn protections(tab: BrowserTab) -> List<Protection> { saved_work(tab).limits.protected }
 
 test "a series' shield protects those that aren't, and unprotects them once all are" {
   set_time_limit(120s)

@@ -1,5 +1,6 @@
 import test_tabs { BrowserTab, css, open_tab, role }
-import ./pages { open_with, path, rows, running_only, small, timetable }
+import ./pages { open_with, rows, running_only, small, timetable }
+import ./pointing { path }
 import ./rules/export { Kind }
 import ./rules/sources { Source }
 import ./rules/work { Work }

@@ -1,5 +1,6 @@
 import test_tabs { css }
-import ./pages { open_with, path, pick, small }
+import ./pages { half_hourly_protected, open_with, small }
+import ./pointing { path, pick }
 import ./rules/sources { Sources }
 import ./rules/work { Work }
 
@@ -43,6 +44,6 @@ test "clicking and typing at random breaks nothing" {
 
 test "clicking and typing at random among series breaks nothing" {
   set_time_limit(5m)
-  tab = open_with(pages.half_hourly_protected())
+  tab = open_with(half_hourly_protected())
   tab.run_random_steps(120)
 }

@@ -79,14 +79,6 @@ pub fn load(tab: BrowserTab, work: Work) {
   tab.visit("/")
 }
 
-// A train's path on the chart, as minutes of the day and pixels down.
-pub fn path(tab: BrowserTab, number: Str, kind: Str = "running") -> Text? {
-  tab.attribute(css("[data-train='{number}'] .{kind}"), "points")
-}
-
-// Clicks a train on the chart.
-pub fn pick(tab: BrowserTab, number: Str) { tab.click(css("[data-train='{number}']")) }
-
 // The rows of a table, with a bar between their cells.
 pub fn rows(tab: BrowserTab, label: Str) -> List<Text> {
   table = "table[aria-label='{label}']"
@@ -175,4 +167,9 @@ pub fn half_hourly_protected() -> Work {
 
 pub fn saved_work(tab: BrowserTab) -> Work {
   read_saved(tab.stored(:local, "work") else "") else panic("the work is saved")
+}
+
+// The saved nudge of each train that has a decision, by its id.
+pub fn nudges(tab: BrowserTab) -> Map<Text, Int> {
+  Map.of_pairs(saved_work(tab).choices.map((id, choice) => (copy id, Int(choice.nudge))))
 }

@@ -1,62 +1,19 @@
 // Which train a click or a drag takes where several lines are close together.
 import test_tabs { BrowserTab, css, in_row, open_blank_tab }
-import ./pages { open_with, path, pick, running_only, saved_work }
-import ./rules/helpers { at }
+import ./pages { load, nudges, running_only }
+import ./pointing { Point, click_at, drag, middle, move_to, path }
 import ./rules/service { Choice }
 import ./rules/work { Work }
 import ./sample/sample
 
 with test_tabs
 
-const plot = css(".plot")
-
 fn open_wide(work: Work) -> BrowserTab {
   tab = open_blank_tab()
   tab.add_touch_screen()
   tab.resize(1400, 1000)
-  pages.load(tab, work)
+  load(tab, work)
   tab
-}
-
-// How many pixels a minute takes, and the time at the chart's left edge.
-fn scale(tab: BrowserTab) -> (F64, F64) {
-  box = tab.attribute(css(".plot > svg[viewBox]"), "viewBox") else panic("it has one")
-  numbers = box.split(' ').list().filter_map(it => it.to_float())
-  (tab.bounding_box(plot).width / numbers[2], numbers[0])
-}
-
-// The middle of a line's first stretch, or of a later one, in pixels.
-fn middle(tab: BrowserTab, number: Str, kind: Str = "running", stretch: Int = 0) -> (F64, F64) {
-  points = path(tab, number, kind: kind) else panic("it's drawn")
-  values = points.replace(",", " ").split(' ').list().filter_map(it => it.to_float())
-  ends = values[2 * stretch..]
-  (minute, start) = scale(tab)
-  (((ends[0] + ends[2]) / 2.0 - start) * minute, (ends[1] + ends[3]) / 2.0)
-}
-
-fn click_at(tab: BrowserTab, point: (F64, F64)) {
-  tab.point_at(plot, point.0, point.1)
-  tab.pointer_down()
-  tab.pointer_up()
-}
-
-fn drag_from(tab: BrowserTab, point: (F64, F64), minutes: Int, by_finger: Bool = false) {
-  (x, y) = point
-  to = x + F64(minutes) * scale(tab).0
-  if by_finger {
-    tab.finger_down(plot, x, y)
-    tab.finger_move(plot, to, y)
-    tab.finger_up()
-  } else {
-    tab.point_at(plot, x, y)
-    tab.pointer_down()
-    tab.point_at(plot, to, y)
-    tab.pointer_up()
-  }
-}
-
-fn nudges(tab: BrowserTab) -> List<(Text, Int)> {
-  saved_work(tab).choices.map((id, choice) => (copy id, Int(choice.nudge)))
 }
 
 fn selected(tab: BrowserTab) -> List<Text> { tab.texts(css(".inspector .numbers")) }
@@ -67,18 +24,19 @@ test "the highlighted train is dragged, and its neighbor can still be clicked" {
   set_time_limit(120s)
   tab = open_wide(a_minute_apart())
   tab.click("Show 201")
-  drag_from(tab, middle(tab, "201"), -3, by_finger: each(false, true))
-  expect nudges(tab) == [("old B1", -3)] and tab.texts(css(".inspector h2")) == ["07:06 Hub to Bay"]
+  drag(tab, middle(tab, "201"), -3, by_finger: each(false, true))
+  expect nudges(tab).into_list() == [("old B1", -3)]
+    and tab.texts(css(".inspector h2")) == ["07:06 Hub to Bay"]
   tab.click("Undo")
   click_at(tab, middle(tab, "202"))
-  expect selected(tab) == ["B2 → 202"] and nudges(tab) == []
+  expect selected(tab) == ["B2 → 202"] and nudges(tab).is_empty()
 }
 
 test "with nothing selected, a mouse drags the nearest train" {
   set_time_limit(120s)
   tab = open_wide(a_minute_apart())
-  drag_from(tab, middle(tab, "201"), -3)
-  expect nudges(tab) == [("old B1", -3)]
+  drag(tab, middle(tab, "201"), -3)
+  expect nudges(tab).into_list() == [("old B1", -3)]
 }
 
 test "a train is picked in place of a withdrawn one whose line it's on" {
@@ -88,7 +46,7 @@ test "a train is picked in place of a withdrawn one whose line it's on" {
   tab = open_wide(work)
   click_at(tab, middle(tab, "201"))
   expect selected(tab) == ["B1 → 201"]
-  drag_from(tab, middle(tab, "201"), 3)
+  drag(tab, middle(tab, "201"), 3)
   expect tab.texts(css(".inspector h2")) == ["07:23 Hub to Bay"]
 }
 
@@ -98,8 +56,8 @@ test "in the example, 5012 is dragged from beside 5014" {
   tab.click("Show 5012")
   (before, neighbor) = (path(tab, "5012"), path(tab, "5014"))
   last_stretch = (before else "").split(' ').list().size - 2
-  drag_from(tab, middle(tab, "5012", stretch: last_stretch), -3)
-  expect nudges(tab).map(it => it.1) == [-3]
+  drag(tab, middle(tab, "5012", stretch: last_stretch), -3)
+  expect nudges(tab).values() == [-3]
   expect path(tab, "5012") != before and path(tab, "5014") == neighbor
 }
 
@@ -125,10 +83,10 @@ test "wherever a highlighted train is taken hold of, just the highlighted trains
       tab.click(in_row(number, css(".link")))
       if is_series { tab.click("All 3") }
       highlighted = if is_series { crowd[..3].list() } else { [copy number].list() }
-      (x, y) = middle(tab, number)
+      Point { x, y } = middle(tab, number)
       for aside in [-4.0, 0.0, 4.0] {
-        drag_from(tab, (x + aside, y), 20, by_finger: by_finger)
-        expect nudges(tab).sorted() == highlighted.map(it => ("old {it}", 20))
+        drag(tab, Point { x: x + aside, y }, 20, by_finger: by_finger)
+        expect nudges(tab).into_list().sorted() == highlighted.map(it => ("old {it}", 20))
         tab.click("Undo")
       }
     }
@@ -148,8 +106,7 @@ test "the train that a click would take is the one that glows" {
   set_time_limit(120s)
   tab = open_wide(a_minute_apart())
   for number in ["201", "202"] {
-    (x, y) = middle(tab, number)
-    tab.point_at(plot, x, y)
+    move_to(tab, middle(tab, number))
     expect tab.attribute(css(".pointed"), "data-train") == number
     expect tab.count(css(".trains > title")) == 1
   }
@@ -158,14 +115,16 @@ test "the train that a click would take is the one that glows" {
 test "a train's old line still picks it, and a drag that's clear of every line moves the chart" {
   set_time_limit(120s)
   tab = open_wide(running_only("B1 07:10, B9 14:00", "201 07:20, 209 14:00"))
-  (x, y) = middle(tab, "201", kind: "former")
+  Point { x, y } = middle(tab, "201", kind: "former")
 
   // The line is dashed, and only a dash takes a press.
   for step in 0..7 {
-    if selected(tab).is_empty() { click_at(tab, (x + 1.1 * F64(step), y + F64(step))) }
+    if selected(tab).is_empty() {
+      click_at(tab, Point { x: x + 1.1 * F64(step), y: y + F64(step) })
+    }
   }
 
   expect selected(tab) == ["B1 → 201"]
-  drag_from(tab, (x + 30.0, y), -10)
-  expect nudges(tab) == [] and tab.texts(css(".hours")) == ["07:00 to 09:20"]
+  drag(tab, Point { x: x + 30.0, y }, -10)
+  expect nudges(tab).is_empty() and tab.texts(css(".hours")) == ["07:00 to 09:20"]
 }

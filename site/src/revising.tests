@@ -1,7 +1,8 @@
 // What a revised timetable does to a protected connection.
 import json
 import test_tabs { BrowserTab, css, open_blank_tab, role }
-import ./pages { open_with, pick, rows, running_only, saved_work, timetable, to_bay }
+import ./pages { open_with, rows, running_only, saved_work, timetable, to_bay }
+import ./pointing { pick }
 
 with test_tabs
 

@@ -2,7 +2,8 @@
 import json
 import test_tabs { BrowserTab, css }
 import ./dialogs/sending { Copier }
-import ./pages { half_hourly, open_with, pick, running_only, saved_work, small }
+import ./pages { half_hourly, load, open_with, running_only, saved_work, small }
+import ./pointing { pick }
 import ./rules/flags { Limits }
 import ./rules/notices/notices { footnote }
 import ./rules/sources { Sources }
@@ -229,7 +230,7 @@ test "the buttons and the flags fit a phone, beside a long name" {
     expect box.x >= 0.0 and box.x + box.width <= 320.0
   }
 
-  pages.load(tab, small)
+  load(tab, small)
   tab.click("Notices")
   tab.click("Download poster")
   expect not tab.overflows_horizontally(css("dialog"))

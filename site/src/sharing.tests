@@ -1,6 +1,7 @@
 // Flags that share a card.
 import test_tabs { BrowserTab, css }
-import ./pages { half_hourly, open_with, pick, repeating, running_only, saved_work, to_bay }
+import ./pages { half_hourly, open_with, repeating, running_only, saved_work, to_bay }
+import ./pointing { pick }
 import ./rules/flags { Limits }
 import ./rules/work { Work }
 

@@ -1,6 +1,7 @@
 // What passengers are told when a through train is split in two, or two trains are joined.
 import test_tabs { BrowserTab, css }
-import ./pages { open_with, pick, rows, running_only }
+import ./pages { open_with, rows, running_only }
+import ./pointing { pick }
 
 with test_tabs
 

@@ -1,6 +1,7 @@
 // Notices that tell a series of sentences as its first.
 import test_tabs { css }
 import ./pages { half_hourly, notice, open_with, through_the_night, without_blue }
+import ./pointing { pick }
 import ./rules/notices/notices { footnote }
 
 with test_tabs
@@ -46,7 +47,7 @@ test "a train that's restored alone breaks up its series of sentences" {
     "The 07:15 to Bay is withdrawn. The same applies every 30 minutes, up to and including the 08:15.",
   ]
 
-  pages.pick(tab, "B2")
+  pick(tab, "B2")
   tab.click("Restore old")
   expect notice(tab, "Hub") == ["The 07:15 to Bay is withdrawn.", "The 08:15 to Bay is withdrawn."]
 }
