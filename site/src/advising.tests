@@ -1,6 +1,7 @@
 // What passengers are told to do when a connection breaks.
 import test_tabs { BrowserTab, css }
-import ./pages { open_with, rows, running_only }
+import ./pages { open_with, rows }
+import ./railways { column_names, small_railway, train }
 import ./rules/clock
 import ./rules/helpers { at }
 import ./rules/sources { Sources }
@@ -12,7 +13,7 @@ const missed = "The 23:03 to Hub doesn't connect with the 23:15 to Bay at Hub."
 
 // The 23:00 from Ash now leaves at 23:03, and misses the 23:15 to Bay.
 fn followed_by(later: Str) -> BrowserTab {
-  open_with(running_only("R1 23:00, B1 23:15, {later}", "101 23:03, 201 23:15, {later}"))
+  open_with(small_railway("R1 23:00, B1 23:15, {later}", "101 23:03, 201 23:15, {later}"))
 }
 
 fn told_at_ash(tab: BrowserTab) -> List<Text> {
@@ -50,17 +51,17 @@ test "a next train that gets there needs no warning" {
 
 // On Blue, a train from Elm is two minutes later, and misses the 07:15 from Hub to Mill and Bay.
 fn told_on_one_line(was: Str, now: Str, later: Str) -> List<Text> {
-  var work = running_only("B1 07:15", "201 07:15")
+  var work = small_railway("B1 07:15", "201 07:15")
   work.sources.lines = "line,station,km\nBlue,Elm,0\nBlue,Hub,5\nBlue,Mill,10\nBlue,Bay,15"
-  work.sources.before.add(on_blue("F", "Elm 07:00, Hub 07:10{was}") + on_blue("L", later))
-  work.sources.after.add(on_blue("F", "Elm 07:02, Hub 07:12{now}") + on_blue("L", later))
+  work.sources.before.add(
+    train("F", "Blue", "Elm 07:00, Hub 07:10{was}") + train("L", "Blue", later)
+  )
+  work.sources.after.add(
+    train("F", "Blue", "Elm 07:02, Hub 07:12{now}") + train("L", "Blue", later)
+  )
   tab = open_with(work)
   tab.click("Notices")
   tab.texts(css(".topic-connections li"))
-}
-
-fn on_blue(number: Str, stops: Str) -> Text {
-  stops.split(',').list().map(it => "{number},Blue,{it.trim().replace(" ", ",,")}\n").join("")
 }
 
 const missed_on_blue = "The 07:12 from Elm doesn't connect with the 07:15 to Bay at Hub."
@@ -83,7 +84,7 @@ fn listed_departures(tab: BrowserTab) -> List<Text> {
 test "a second train that goes further is listed, and can be protected" {
   set_time_limit(120s)
   trains = "R1 23:00, B1 23:15 Mill, B2 23:20, B3 23:25"
-  tab = open_with(running_only(trains, trains))
+  tab = open_with(small_railway(trains, trains))
   tab.click("Transfers")
   tab.click("Show all that are kept")
   expect listed_departures(tab) == ["23:15 to Mill", "23:20 to Bay"]
@@ -101,14 +102,14 @@ test "a second train that goes further is listed, and can be protected" {
 
 test "those who miss the fast train that passes theirs are told to stay on board" {
   set_time_limit(120s)
-  slow = "train,line,station,arrives,departs\nS,Blue,Ash,,07:00\nS,Blue,Hub,07:05,07:13\n{on_blue("S", "Mill 07:19, Bay 07:25")}"
+  slow = column_names + train("S", "Blue", "Ash 07:00, Hub 07:05/07:13, Mill 07:19, Bay 07:25")
   tab = open_with(Work {
     title: "Weekdays",
     sources: Sources {
       lines: "line,station,km\nBlue,Ash,0\nBlue,Hub,5\nBlue,Mill,10\nBlue,Bay,15",
       interchanges: "from,to,minutes\nHub,Hub,2",
-      before: slow + on_blue("F", "Hub 07:08, Bay 07:16"),
-      after: slow + on_blue("F", "Hub 07:06, Bay 07:14"),
+      before: slow + train("F", "Blue", "Hub 07:08, Bay 07:16"),
+      after: slow + train("F", "Blue", "Hub 07:06, Bay 07:14"),
     },
   })
 
@@ -125,14 +126,12 @@ test "those who miss the fast train that passes theirs are told to stay on board
 
 // As `followed_by`, with a Green train from Hub to Bay too.
 fn with_green(leaves: Str, more_on_blue: Str = "") -> BrowserTab {
-  var work = running_only("R1 23:00, B1 23:15{more_on_blue}", "101 23:03, 201 23:15{more_on_blue}")
-  for step, station in ["Hub", "Oak", "Bay"] {
-    row = "G1,Green,{station},,{clock.face(at(leaves) + 6 * step)}\n"
-    work.sources.lines.add("\nGreen,{station},{6 * step}")
-    work.sources.before.add(row)
-    work.sources.after.add(row)
-  }
-
+  var work = small_railway("R1 23:00, B1 23:15{more_on_blue}", "101 23:03, 201 23:15{more_on_blue}")
+  times = [0, 6, 12].map(minutes => clock.face(at(leaves) + minutes))
+  green = train("G1", "Green", "Hub {times[0]}, Oak {times[1]}, Bay {times[2]}")
+  work.sources.lines.add("\nGreen,Hub,0\nGreen,Oak,6\nGreen,Bay,12")
+  work.sources.before.add(green)
+  work.sources.after.add(green)
   open_with(work)
 }
 

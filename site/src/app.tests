@@ -1,6 +1,7 @@
 import test_tabs { css, open_blank_tab, open_tab }
-import ./pages { load, open_with, small }
+import ./pages { load, open_with }
 import ./pointing { path }
+import ./railways { small }
 
 with test_tabs
 

@@ -1,6 +1,7 @@
 import test_tabs { css, open_tab }
-import ./pages { open_with, rows, small }
+import ./pages { open_with, rows }
 import ./pointing { path, pick }
+import ./railways { small }
 import ./rules/service { Choice }
 
 with test_tabs

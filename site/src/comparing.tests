@@ -1,5 +1,6 @@
 import test_tabs { css }
-import ./pages { open_with, rows, running_only, small }
+import ./pages { open_with, rows }
+import ./railways { small, small_railway }
 import ./rules/helpers { at }
 import ./rules/journeys { Journey }
 import ./rules/sources { Sources }
@@ -25,7 +26,7 @@ test "half-hourly trains that all move 15 minutes later are later, in any order 
   set_time_limit(120s)
   before = each("B1 07:00, B2 07:30, B3 08:00", "B1 08:00, B2 07:30, B3 07:00")
   after = each("201 07:15, 202 07:45, 203 08:15", "201 07:45, 202 08:15, 203 07:15")
-  tab = open_with(running_only(before, after))
+  tab = open_with(small_railway(before, after))
   tab.click("Group series")
   expect rows(tab, "Trains").map(it => it.contains("| 15 min later |")) == [true, true, true]
 }
@@ -58,7 +59,7 @@ test "transfers that break or are gained are listed" {
 }
 
 test "a longer wait is listed, but isn't on the feeder's notices" {
-  tab = open_with(running_only("R1 07:00, B1 07:15", "101 07:00, 201 07:30"))
+  tab = open_with(small_railway("R1 07:00, B1 07:15", "101 07:00, 201 07:30"))
   tab.click("Transfers")
   expect rows(tab, "Transfers") == [
     "Hub | 07:10 from Ash | 07:30 to Bay | 4 min | 1 min to spare | 16 min to spare | Longer wait | ",
@@ -92,7 +93,7 @@ test "earliest arrivals are compared, and follow the planner's choices" {
 
 test "a journey may be a whole hour later, or newly possible" {
   journeys = ["Hub", "Ash"].map(from => Journey { from, to: "Bay", time: at("07:00") })
-  tab = open_with(Work { ..running_only("B1 07:15", "101 07:00, 201 08:15"), journeys })
+  tab = open_with(Work { ..small_railway("B1 07:15", "101 07:00, 201 08:15"), journeys })
   tab.click("Journeys 1 worse")
   expect rows(tab, "Journeys") == [
     "Hub to Bay | 07:00 | 07:25 | 08:25 | 1 h later | 08:15 Hub | ",

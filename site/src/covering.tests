@@ -1,10 +1,11 @@
 // Decisions that cover several trains of a series.
 import test_tabs { BrowserTab, css }
-import ./pages {
-  half_hourly, half_hourly_protected, notice, nudges, open_with, repeating, rows, running_only,
-  saved_work, small, through_the_night, timetable, train_names, without_blue,
-}
+import ./pages { notice, nudges, open_with, rows, saved_work, train_names }
 import ./pointing { drag, middle, path, pick }
+import ./railways {
+  half_hourly, half_hourly_protected, repeating, small, small_railway, through_the_night, timetable,
+  without_blue,
+}
 import ./rules/service { Choice, accepted, restored }
 
 with test_tabs
@@ -143,7 +144,7 @@ const close_together = "B1 07:00, B2 07:05, B3 07:10, B4 07:15 Mill"
 
 test "the colored minutes and a drag move them together" {
   set_time_limit(120s)
-  tab = open_with(running_only(close_together, close_together))
+  tab = open_with(small_railway(close_together, close_together))
   pick(tab, "B2")
   expect tab.is_visible("−3 min: 1 flag")
   tab.click("All 3")
@@ -160,7 +161,7 @@ test "the colored minutes and a drag move them together" {
 
 test "any highlighted train drags them all as far as the first can go, and another goes alone" {
   set_time_limit(120s)
-  var work = running_only(close_together, close_together)
+  var work = small_railway(close_together, close_together)
   work.choices["old B3"] = Choice { version: :after, nudge: 28 }
   tab = open_with(work)
   pick(tab, "B2")

@@ -1,7 +1,8 @@
 // A train that's cut short, and a connection that then no longer gets to its destination.
 import test_tabs { BrowserTab, css }
-import ./pages { open_with, rows, running_only, small }
+import ./pages { open_with, rows }
 import ./pointing { pick }
+import ./railways { column_names, small, small_railway, train }
 
 with test_tabs
 
@@ -9,7 +10,7 @@ const to_mill = "Hub | 23:10 from Ash | 23:15 to Mill | 4 min | 1 min to spare |
 
 // The last train to Bay now ends at Mill.
 fn protecting_the_last_train() -> BrowserTab {
-  tab = open_with(running_only("R1 23:00, B1 23:15", "101 23:00, 201 23:15 Mill"))
+  tab = open_with(small_railway("R1 23:00, B1 23:15", "101 23:00, 201 23:15 Mill"))
   tab.click("Transfers")
   expect rows(tab, "Transfers") == ["{to_mill} | Cut short | "]
   expect tab.is_visible("Nothing is flagged")
@@ -63,7 +64,7 @@ test "one flag says that a connection is both cut short and short of time" {
 
 test "every colored minute is flagged until the connection is protected as far as it goes" {
   set_time_limit(120s)
-  tab = open_with(running_only("R1 07:00, B1 07:15", "101 07:00, 201 07:15 Mill"))
+  tab = open_with(small_railway("R1 07:00, B1 07:15", "101 07:00, 201 07:15 Mill"))
   pick(tab, "201")
   tab.click("Protect 07:10 from Ash → 07:15 to Mill")
   expect tab.count(css(".minutes button")) == 21 and tab.count(css(".minutes .flagged")) == 21
@@ -72,25 +73,20 @@ test "every colored minute is flagged until the connection is protected as far a
   for minutes in 2..=10 { expect tab.is_visible("−{minutes} min: 1 flag") }
 }
 
-const standing_at_mill = "Hub,,07:00 Mill,07:05,07:13 Bay,07:18,"
-
-fn blue(number: Str, stops: Str) -> Text {
-  rows = stops.split(' ').list().map(stop => "{number},Blue,{stop}\n")
-  "train,line,station,arrives,departs\n{rows.join("")}"
-}
+const standing_at_mill = "Hub 07:00, Mill 07:05/07:13, Bay 07:18"
 
 test "a train that's cut short or extended is only said to be retimed if it is" {
   set_time_limit(120s)
   (before, after, change) = each(
-    (standing_at_mill, "Hub,,07:00 Mill,07:05,", "No longer calls at Bay"),
-    ("Hub,,07:00 Mill,07:05,", standing_at_mill, "Also calls at Bay"),
-    (standing_at_mill, "Mill,,07:13 Bay,07:18,", "No longer calls at Hub"),
-    (standing_at_mill, "Hub,,07:02 Mill,07:07,", "No longer calls at Bay. 2 min later"),
+    (standing_at_mill, "Hub 07:00, Mill 07:05", "No longer calls at Bay"),
+    ("Hub 07:00, Mill 07:05", standing_at_mill, "Also calls at Bay"),
+    (standing_at_mill, "Mill 07:13, Bay 07:18", "No longer calls at Hub"),
+    (standing_at_mill, "Hub 07:02, Mill 07:07", "No longer calls at Bay. 2 min later"),
   )
 
-  var work = running_only("B1 07:00", "201 07:00")
-  work.sources.before = blue("B1", before)
-  work.sources.after = blue("201", after)
+  var work = small_railway("B1 07:00", "201 07:00")
+  work.sources.before = column_names + train("B1", "Blue", before)
+  work.sources.after = column_names + train("201", "Blue", after)
   tab = open_with(work)
   expect tab.texts(css("table[aria-label='Trains'] td:nth-child(5)")) == [change]
   pick(tab, "201")

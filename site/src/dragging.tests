@@ -1,6 +1,7 @@
 import test_tabs { BrowserTab, css, open_blank_tab }
-import ./pages { load, open_with, small }
+import ./pages { load, open_with }
 import ./pointing { drag, middle, move_to, path, pick, point, press_at }
+import ./railways { small }
 
 with test_tabs
 

@@ -1,7 +1,8 @@
 // Reads the chart's labels and signs back, and compares them with places worked out by hand.
 import test_tabs { css }
-import ./pages { open_with, small }
+import ./pages { open_with }
 import ./pointing { path, pick }
+import ./railways { small }
 
 with test_tabs
 

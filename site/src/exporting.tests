@@ -1,6 +1,7 @@
 import json
 import test_tabs { css, open_tab }
-import ./pages { open_with, rows, running_only, small, to_bay }
+import ./pages { open_with, rows }
+import ./railways { small, small_railway, to_bay }
 import ./rules/export { Kind }
 import ./rules/flags { Limits }
 import ./rules/work { Work }
@@ -77,7 +78,7 @@ test "the example's remedies clear all its flags" {
 
 // The old wait was too long for a connection, so only its protection gets this one listed.
 test "an exported notice says all that the one on the page does" {
-  work = running_only("R1 07:00, B1 07:30", "101 07:00, 201 07:13")
+  work = small_railway("R1 07:00, B1 07:30", "101 07:00, 201 07:13")
   tab = open_with(Work { ..work, limits: Limits { protected: [to_bay("old R1", "old B1")] } })
   tab.click("Notices")
   shown = tab.texts(css(".poster li"))
@@ -93,13 +94,13 @@ test "an exported notice says all that the one on the page does" {
 
 test "the list of pairs has the cells that Trains shows" {
   set_time_limit(120s)
-  tab = open_with(running_only("R1 07:00, B1 08:00, 201 09:00", "101 07:02, 201 10:00"))
-  for (train, button) in [
+  tab = open_with(small_railway("R1 07:00, B1 08:00, 201 09:00", "101 07:02, 201 10:00"))
+  for (name, button) in [
     ("07:02 Ash to Hub", "A minute later"),
     ("09:00 Hub to Bay", "Restore old"),
     ("10:00 Hub to Bay", "Leave it out"),
   ] {
-    tab.click(train)
+    tab.click(name)
     tab.click(button)
   }
 

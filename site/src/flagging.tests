@@ -1,6 +1,7 @@
 import test_tabs { css }
-import ./pages { open_with, rows, running_only, small, to_bay }
+import ./pages { open_with, rows }
 import ./pointing { pick }
+import ./railways { small, small_railway, to_bay, train }
 import ./rules/flags { Limits }
 import ./rules/helpers { at }
 import ./rules/journeys { Journey }
@@ -102,9 +103,9 @@ test "a spacing flag gives the time at which the trains are closer, and its sign
     ("07:10", "07:15", "pass each other on one track at 07:00"),
   )
 
-  var work = running_only("R1 06:00, R2 10:00", "101 06:00, 102 10:00")
-  work.sources.after.add("201,Blue,Hub,,07:00\n201,Blue,Mill,07:20,\n")
-  work.sources.after.add("202,Blue,Hub,,{leaves}\n202,Blue,Mill,{arrives},\n")
+  var work = small_railway("R1 06:00, R2 10:00", "101 06:00, 102 10:00")
+  work.sources.after.add(train("201", "Blue", "Hub 07:00, Mill 07:20"))
+  work.sources.after.add(train("202", "Blue", "Hub {leaves}, Mill {arrives}"))
   tab = open_with(work)
   expect tab.texts(css(".flags p")) == ["Trains 201 and 202 {said}. They need 3 min."]
 
@@ -114,7 +115,7 @@ test "a spacing flag gives the time at which the trains are closer, and its sign
 
 test "a remedy may accept a train, and is undone and redone from the keyboard" {
   set_time_limit(120s)
-  tab = open_with(running_only("R1 07:00, B1 07:12", "101 07:00, 201 07:15"))
+  tab = open_with(small_railway("R1 07:00, B1 07:12", "101 07:00, 201 07:15"))
   pick(tab, "201")
   tab.click("Protect 07:10 from Ash → 07:15 to Bay")
   tab.click("Restore old")
@@ -130,11 +131,11 @@ test "a remedy may accept a train, and is undone and redone from the keyboard" {
 
 test "a walk between two stations is flagged by both names, and is a journey by itself" {
   set_time_limit(120s)
-  var work = running_only("R1 07:00", "101 07:00")
+  var work = small_railway("R1 07:00", "101 07:00")
   work.sources.lines = "line,station,km\nRed,Ash,0\nRed,Hub,10\nBlue,Quay,0\nBlue,Bay,10"
   work.sources.interchanges = "from,to,minutes\nHub,Quay,6"
-  work.sources.before.add("B1,Blue,Quay,,07:16\nB1,Blue,Bay,07:26,\n")
-  work.sources.after.add("201,Blue,Quay,,07:15\n201,Blue,Bay,07:25,\n")
+  work.sources.before.add(train("B1", "Blue", "Quay 07:16, Bay 07:26"))
+  work.sources.after.add(train("201", "Blue", "Quay 07:15, Bay 07:25"))
   work.journeys = [Journey { from: "Hub", to: "Quay", time: at("07:00") }]
   tab = open_with(work)
   tab.click("Transfers 1 broken")

@@ -1,9 +1,8 @@
 // The tables, with a row for each series.
 import test_tabs { BrowserTab, css }
-import ./pages {
-  half_hourly, open_with, rows, running_only, saved_work, through_the_night, to_bay, train_names,
-}
+import ./pages { open_with, rows, saved_work, train_names }
 import ./pointing { pick }
+import ./railways { half_hourly, small_railway, through_the_night, to_bay }
 import ./rules/protection { Protection }
 
 with test_tabs
@@ -26,7 +25,7 @@ test "a series of trains is one row, until the box is unticked" {
 test "a series is named by its new times, or else its old, and is shown if one train would be" {
   set_time_limit(120s)
   red = "R1 07:00, R2 07:30, R3 08:00"
-  tab = open_with(running_only("{red}, B1 07:15, B2 07:45, B3 08:15", red))
+  tab = open_with(small_railway("{red}, B1 07:15, B2 07:45, B3 08:15", red))
   withdrawn =
     "07:15 Hub to Bay, every 30 min until 08:15 3 trains | Blue | Mixed | — | Withdrawn | To review"
   expect rows(tab, "Trains") == [withdrawn]
@@ -53,7 +52,7 @@ test "a search finds a series if it would find one of its trains" {
 test "series that interleave are found in any order of the files" {
   set_time_limit(120s)
   tab = open_with(
-    running_only(
+    small_railway(
       each(
         "R1 06:00, R2 06:20, R3 07:00, R4 07:20, R5 08:00, R6 08:20, R7 09:00, R8 11:00",
         "R1 11:00, R2 08:20, R3 09:00, R4 07:20, R5 08:00, R6 06:20, R7 07:00, R8 06:00",
@@ -101,7 +100,7 @@ const three = "07:12 from Ash, every 30 min until 08:12"
 test "cells that differ only in time are the first's, and Result gives the worst" {
   set_time_limit(120s)
   tab = open_with(
-    running_only(
+    small_railway(
       "R1 07:00, R2 07:30, R3 08:00, {blue}, B4 08:45",
       "11 07:02, 12 07:32, 13 08:02, {blue}, B4 08:45",
     )
@@ -127,7 +126,7 @@ fn protections(tab: BrowserTab) -> List<Protection> { saved_work(tab).limits.pro
 test "a series' shield protects those that aren't, and unprotects them once all are" {
   set_time_limit(120s)
   var work =
-    running_only("R1 07:00, R2 07:30, R3 08:00, {blue}", "11 07:02, 12 07:32, 13 08:02, {blue}")
+    small_railway("R1 07:00, R2 07:30, R3 08:00, {blue}", "11 07:02, 12 07:32, 13 08:02, {blue}")
 
   to_mill = Protection(to_bay("old R2", "old B2").link(), "Mill")
   work.limits.protected = [to_mill]

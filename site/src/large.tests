@@ -1,6 +1,7 @@
 // A railway far larger than the example, in which every train has changed.
 import test_tabs { css }
 import ./pages { open_with, saved_work }
+import ./railways { column_names, train }
 import ./rules/clock
 import ./rules/flags { Limits }
 import ./rules/journeys { Journey }
@@ -29,14 +30,16 @@ fn lines() -> Text {
 
 // A hundred trains each way on each line, twelve minutes apart.
 fn timetable(prefix: Str, delay: fn(Int) -> Int) -> Text {
-  var text = "train,line,station,arrives,departs\n"
+  var text = Text(column_names)
   for number in 0..line_count * 200 {
     (line, is_outbound) = (number / 200, number % 2 == 0)
     starts = 300 + number % 200 / 2 * 12 + line * 2 + delay(line)
-    for step in 0..stop_count {
+    stops = List.filled_by(stop_count, step => {
       name = station(line, if is_outbound { step } else { stop_count - 1 - step })
-      text.add("{prefix}{number},Line {line},{name},,{clock.face(starts + step * 3)}\n")
-    }
+      "{name} {clock.face(starts + step * 3)}"
+    })
+
+    text.add(train("{prefix}{number}", "Line {line}", stops.join(", ")))
   }
 
   text

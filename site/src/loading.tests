@@ -1,6 +1,7 @@
 import test_tabs { BrowserTab, css, open_tab, role }
-import ./pages { open_with, rows, running_only, small, timetable }
+import ./pages { open_with, rows }
 import ./pointing { path }
+import ./railways { small, small_railway, timetable }
 import ./rules/export { Kind }
 import ./rules/sources { Source }
 import ./rules/work { Work }
@@ -162,7 +163,7 @@ test "a row that leaves out a name is pointed out" {
 
 test "an earlier start of the day brings a night train to its beginning" {
   set_time_limit(120s)
-  tab = open_with(running_only("B1 02:30, B2 07:00", "201 02:32, 202 07:02"))
+  tab = open_with(small_railway("B1 02:30, B2 07:00", "201 02:32, 202 07:02"))
   expect rows(tab, "Trains") == [
     "07:02 Hub to Bay | Blue | B2 | 202 | 2 min later | To review",
     "02:32⁺¹ Hub to Bay | Blue | B1 | 201 | 2 min later | To review",

@@ -1,6 +1,7 @@
 import test_tabs { css }
-import ./pages { half_hourly_protected, open_with, small }
+import ./pages { open_with }
 import ./pointing { path, pick }
+import ./railways { half_hourly_protected, small }
 import ./rules/sources { Sources }
 import ./rules/work { Work }
 

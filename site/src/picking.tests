@@ -1,7 +1,8 @@
 // Which train a click or a drag takes where several lines are close together.
 import test_tabs { BrowserTab, css, in_row, open_blank_tab }
-import ./pages { load, nudges, running_only }
+import ./pages { load, nudges }
 import ./pointing { Point, click_at, drag, middle, move_to, path }
+import ./railways { small_railway }
 import ./rules/service { Choice }
 import ./rules/work { Work }
 import ./sample/sample
@@ -18,7 +19,7 @@ fn open_wide(work: Work) -> BrowserTab {
 
 fn selected(tab: BrowserTab) -> List<Text> { tab.texts(css(".inspector .numbers")) }
 
-fn a_minute_apart() -> Work { running_only("B1 07:09, B2 07:10", "201 07:09, 202 07:10") }
+fn a_minute_apart() -> Work { small_railway("B1 07:09, B2 07:10", "201 07:09, 202 07:10") }
 
 test "the highlighted train is dragged, and its neighbor can still be clicked" {
   set_time_limit(120s)
@@ -41,7 +42,7 @@ test "with nothing selected, a mouse drags the nearest train" {
 
 test "a train is picked in place of a withdrawn one whose line it's on" {
   set_time_limit(120s)
-  var work = running_only("B1 07:10, B2 07:20", "201 07:10")
+  var work = small_railway("B1 07:10, B2 07:20", "201 07:10")
   work.choices["old B1"] = Choice { version: :after, nudge: 10 }
   tab = open_wide(work)
   click_at(tab, middle(tab, "201"))
@@ -65,7 +66,7 @@ test "in the example, 5012 is dragged from beside 5014" {
 // line, and the old line of a moved one on its second's.
 fn open_crowded(zooms_out: Int) -> BrowserTab {
   series = "B1 07:10, B2 07:11, B3 07:12, B4 07:13 Mill, B9 14:00"
-  tab = open_wide(running_only("{series}, B5 07:11, B6 07:10", "{series}, B6 07:25"))
+  tab = open_wide(small_railway("{series}, B5 07:11, B6 07:10", "{series}, B6 07:25"))
   for _ in 0..zooms_out { tab.click("Zoom out") }
   tab.click("Show unchanged trains")
   tab.click("Group series")
@@ -114,7 +115,7 @@ test "the train that a click would take is the one that glows" {
 
 test "a train's old line still picks it, and a drag that's clear of every line moves the chart" {
   set_time_limit(120s)
-  tab = open_wide(running_only("B1 07:10, B9 14:00", "201 07:20, 209 14:00"))
+  tab = open_wide(small_railway("B1 07:10, B9 14:00", "201 07:20, 209 14:00"))
   Point { x, y } = middle(tab, "201", kind: "former")
 
   // The line is dashed, and only a dash takes a press.

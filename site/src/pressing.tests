@@ -1,7 +1,8 @@
 // A row that goes at a press leaves the next row's button under the pointer.
 import json
 import test_tabs { BrowserTab, css }
-import ./pages { open_with, rows, small, to_bay }
+import ./pages { open_with, rows }
+import ./railways { small, to_bay }
 import ./rules/flags { Limits }
 import ./rules/work { Work }
 

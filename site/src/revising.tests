@@ -1,8 +1,9 @@
 // What a revised timetable does to a protected connection.
 import json
 import test_tabs { BrowserTab, css, open_blank_tab, role }
-import ./pages { open_with, rows, running_only, saved_work, timetable, to_bay }
+import ./pages { open_with, rows, saved_work }
 import ./pointing { pick }
+import ./railways { small_railway, timetable, to_bay, train }
 
 with test_tabs
 
@@ -10,7 +11,7 @@ const old_trains = "R1 07:00, B1 06:57, B2 07:27"
 const new_trains = "101 07:00, 201 06:57, 205 07:27"
 
 fn protecting(connection: Str, before: Str, after: Str) -> BrowserTab {
-  tab = open_with(running_only(before, after))
+  tab = open_with(small_railway(before, after))
   tab.click(css("[role=tab]", text: "Transfers"))
   tab.click("Show all that are kept")
   tab.click("Protect {connection}")
@@ -80,8 +81,8 @@ test "a protected train that goes from both timetables is flagged" {
 test "a protection doesn't pass to a train the other way when its line is listed backward" {
   set_time_limit(120s)
   red = "line,station,km\nRed,Ash,0\nRed,Hub,10"
-  to_elm = "B2,Blue,Bay,,07:12\nB2,Blue,Hub,,07:22\nB2,Blue,Elm,,07:27\n"
-  var work = running_only("R1 07:00, B1 07:15", "101 07:00, 201 07:15")
+  to_elm = train("B2", "Blue", "Bay 07:12, Hub 07:22, Elm 07:27")
+  var work = small_railway("R1 07:00, B1 07:15", "101 07:00, 201 07:15")
   work.sources.lines = "{red}\nBlue,Elm,0\nBlue,Hub,5\nBlue,Mill,10\nBlue,Bay,15"
   work.sources.before.add(to_elm)
   work.sources.after.add(to_elm)
@@ -117,7 +118,7 @@ test "a protection keeps its destination through every load" {
 // Opens work that was saved before protections had destinations.
 fn saved_with_no_destination(onward: Str, before: Str, after: Str) -> BrowserTab {
   link = json.fill(`{"feeder":"old R1","alight":"Hub","onward":?,"board":"Hub"}`, onward)
-  work = json.encode(running_only(before, after))
+  work = json.encode(small_railway(before, after))
   tab = open_blank_tab()
   tab.store(:local, "work", work.replace(`"protected":[]`, "\"protected\":[{link}]"))
   tab.visit("/")
@@ -142,7 +143,7 @@ const three_blue = "101 07:00, 201 07:10, 202 07:20, 203 07:30"
 
 // Nudges all three Blue trains, and protects the connection to the one that then leaves at `time`.
 fn nudged_earlier(minutes: Int, time: Str) -> BrowserTab {
-  tab = open_with(running_only("R1 07:00, B1 07:10, B2 07:20, B3 07:30", three_blue))
+  tab = open_with(small_railway("R1 07:00, B1 07:10, B2 07:20, B3 07:30", three_blue))
   pick(tab, "201")
   tab.click("All 3")
   for _ in 0..minutes { tab.press("[") }
@@ -198,7 +199,7 @@ test "trains that were nudged into each other's places aren't nudged again, or p
 
 test "a train that was restored and nudged runs once after her own export is loaded" {
   set_time_limit(120s)
-  tab = open_with(running_only("R1 07:00, B1 07:20", "101 07:00"))
+  tab = open_with(small_railway("R1 07:00, B1 07:20", "101 07:00"))
   pick(tab, "B1")
   tab.click("Restore old")
   for _ in 0..25 { tab.press("]") }

@@ -2,8 +2,9 @@
 import json
 import test_tabs { BrowserTab, css }
 import ./dialogs/sending { Copier }
-import ./pages { half_hourly, load, open_with, running_only, saved_work, small }
+import ./pages { load, open_with, saved_work }
 import ./pointing { pick }
+import ./railways { half_hourly, small, small_railway }
 import ./rules/flags { Limits }
 import ./rules/notices/notices { footnote }
 import ./rules/sources { Sources }
@@ -19,7 +20,7 @@ const hub_entries: List<Text> = [
 ]
 
 // Ash's notice needs no footnote, Hub's and Mill's do, and nothing changes at Bay.
-fn two_trains() -> Work { running_only("R1 07:00, B1 23:58", "101 07:02, 201 00:01") }
+fn two_trains() -> Work { small_railway("R1 07:00, B1 23:58", "101 07:02, 201 00:01") }
 
 fn with_ash_as(name: Str) -> Work {
   sources = two_trains().sources
@@ -202,7 +203,7 @@ test "another tab can raise a flag, or take the notice away, while the flags are
   expect tab.is_visible("This plan has 3 flags") and tab.is_disabled(go_ahead)
   tab.click(agreement)
   expect tab.is_enabled(go_ahead)
-  tab.store(:local, "work", json.encode(running_only("B1 07:15", "201 07:15")))
+  tab.store(:local, "work", json.encode(small_railway("B1 07:15", "201 07:15")))
   expect tab.is_disabled(go_ahead)
 }
 

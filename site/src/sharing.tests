@@ -1,7 +1,8 @@
 // Flags that share a card.
 import test_tabs { BrowserTab, css }
-import ./pages { half_hourly, open_with, repeating, running_only, saved_work, to_bay }
+import ./pages { open_with, saved_work }
 import ./pointing { pick }
+import ./railways { half_hourly, repeating, small_railway, to_bay }
 import ./rules/flags { Limits }
 import ./rules/work { Work }
 
@@ -35,7 +36,7 @@ const red = "R1 07:00, R2 07:30, R3 08:00"
 // Both timetables have the trains in `also`.
 fn protecting_three(after: Str, also: Str = "B9 12:00") -> BrowserTab {
   protected = [1, 2, 3].map(it => to_bay("old R{it}", "old B{it}"))
-  work = running_only("{red}, B1 07:15, B2 07:45, B3 08:15, {also}", "{after}, {also}")
+  work = small_railway("{red}, B1 07:15, B2 07:45, B3 08:15, {also}", "{after}, {also}")
   open_with(Work { ..work, limits: Limits { protected } })
 }
 
@@ -75,7 +76,7 @@ test "a card has no remedy if each would put one of its trains too close to anot
 test "the flags on cards that aren't shown are counted" {
   set_time_limit(120s)
   crowded = repeating("B", "09:00", "09:18", interval: 2)
-  tab = open_with(running_only(crowded, crowded))
+  tab = open_with(small_railway(crowded, crowded))
   expect tab.count(css(".flags li")) == 8
   expect tab.is_visible("The other 1 move up as these are cleared. Export lists them all.")
 }

@@ -1,18 +1,19 @@
 // What passengers are told when a through train is split in two, or two trains are joined.
 import test_tabs { BrowserTab, css }
-import ./pages { open_with, rows, running_only }
+import ./pages { open_with, rows }
 import ./pointing { pick }
+import ./railways { small_railway, train }
 
 with test_tabs
 
-const through = "B1,Blue,Oak,,07:00\nB1,Blue,Hub,07:10,07:15\nB1,Blue,Bay,07:25,\n"
+const through = train("B1", "Blue", "Oak 07:00, Hub 07:10/07:15, Bay 07:25")
 
 const halves =
-  "201,Blue,Oak,,07:00\n201,Blue,Hub,07:10,\n202,Blue,Hub,,07:15\n202,Blue,Bay,07:25,\n"
+  train("201", "Blue", "Oak 07:00, Hub 07:10") + train("202", "Blue", "Hub 07:15, Bay 07:25")
 
 // Red reaches Hub at 07:10 in both timetables.
 fn with_blue(before: Str, after: Str) -> BrowserTab {
-  var work = running_only("R1 07:00", "101 07:00")
+  var work = small_railway("R1 07:00", "101 07:00")
   work.sources.lines =
     "line,station,km\nRed,Ash,0\nRed,Hub,10\nBlue,Oak,0\nBlue,Hub,10\nBlue,Bay,20"
   work.sources.before.add(before)

@@ -1,7 +1,8 @@
 // Notices that tell a series of sentences as its first.
 import test_tabs { css }
-import ./pages { half_hourly, notice, open_with, through_the_night, without_blue }
+import ./pages { notice, open_with }
 import ./pointing { pick }
+import ./railways { half_hourly, through_the_night, without_blue }
 import ./rules/notices/notices { footnote }
 
 with test_tabs
