@@ -1,8 +1,9 @@
 // What passengers are told to do when a connection breaks.
 import test_tabs { BrowserTab, css }
-import ./pages { open_with, rows }
+import ./pages { download, notice, open_with, rows }
 import ./railways { column_names, small_railway, train }
 import ./rules/clock
+import ./rules/export { Kind }
 import ./rules/helpers { at }
 import ./rules/sources { Sources }
 import ./rules/work { Work }
@@ -16,11 +17,7 @@ fn followed_by(later: Str) -> BrowserTab {
   open_with(small_railway("R1 23:00, B1 23:15, {later}", "101 23:03, 201 23:15, {later}"))
 }
 
-fn told_at_ash(tab: BrowserTab) -> List<Text> {
-  tab.click("Notices")
-  tab.type("Notice for", "Ash")
-  tab.texts(css(".topic-connections li"))
-}
+fn told_at_ash(tab: BrowserTab) -> List<Text> { notice(tab, "Ash", topics: [:connections]) }
 
 test "a next train that ends short is said to, wherever it's offered" {
   set_time_limit(120s)
@@ -32,10 +29,7 @@ test "a next train that ends short is said to, wherever it's offered" {
     "Hub | 23:13 from Ash | 23:15 to Bay | 4 min | 1 min to spare | 2 min short. Next train 23:45, not to Bay | Broken | ",
   ]
 
-  tab.click("Export")
-  tab.click("Station posters")
-  tab.click("Notices as text")
-  files = tab.downloads().map(it => it.text().replace("&#39;", "'"))
+  files = [Kind.posters, Kind.text].map(it => download(tab, it).text().replace("&#39;", "'"))
   expect files.map(it => it.contains("{missed} {advice}")) == [true, true]
 }
 
@@ -59,9 +53,7 @@ fn told_on_one_line(was: Str, now: Str, later: Str) -> List<Text> {
   work.sources.after.add(
     train("F", "Blue", "Elm 07:02, Hub 07:12{now}") + train("L", "Blue", later)
   )
-  tab = open_with(work)
-  tab.click("Notices")
-  tab.texts(css(".topic-connections li"))
+  notice(open_with(work), "Hub", topics: [:connections])
 }
 
 const missed_on_blue = "The 07:12 from Elm doesn't connect with the 07:15 to Bay at Hub."

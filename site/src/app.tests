@@ -1,5 +1,5 @@
 import test_tabs { css, open_blank_tab, open_tab }
-import ./pages { load, open_with }
+import ./pages { open_in, open_with }
 import ./pointing { path }
 import ./railways { small }
 
@@ -35,7 +35,7 @@ test "every part of the page fits a phone" {
   set_time_limit(120s)
   tab = open_blank_tab()
   tab.resize(390, 800)
-  load(tab, small)
+  open_in(tab, small)
   for position in 1..=5 {
     tab.click(css("[role=tab]:nth-child({position})"))
     expect not tab.overflows_horizontally(css("html"))

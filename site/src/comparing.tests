@@ -1,5 +1,5 @@
 import test_tabs { css }
-import ./pages { open_with, rows }
+import ./pages { notice, open_with, rows, show_notice }
 import ./railways { small, small_railway }
 import ./rules/helpers { at }
 import ./rules/journeys { Journey }
@@ -65,8 +65,7 @@ test "a longer wait is listed, but isn't on the feeder's notices" {
     "Hub | 07:10 from Ash | 07:30 to Bay | 4 min | 1 min to spare | 16 min to spare | Longer wait | ",
   ]
 
-  tab.click("Notices")
-  tab.type("Notice for", "Ash")
+  show_notice(tab, "Ash")
   expect tab.is_visible("No departures change at this station.")
 }
 
@@ -137,15 +136,13 @@ test "the last trains home are compared from any station" {
 
 test "a station's notice follows the plan, and is a draft while there's a flag" {
   tab = open_with(small)
-  tab.click("Notices")
-  tab.type("Notice for", "Mill")
-  expect tab.is_visible("Draft")
-  expect tab.texts(css(".poster li")) == [
+  expect notice(tab, "Mill") == [
     "The 00:16⁺¹ to Bay now leaves at 00:14⁺¹.",
     "For Bay, leave by 00:14⁺¹ instead of 00:16⁺¹.",
     "The 08:36 to Bay is withdrawn.",
   ]
 
+  expect tab.is_visible("Draft")
   tab.click("Show 203")
   tab.click("Restore old")
   expect tab.texts(css(".poster li")) == ["The 08:36 to Bay is withdrawn."]

@@ -1,6 +1,9 @@
 // Decisions that cover several trains of a series.
 import test_tabs { BrowserTab, css }
-import ./pages { notice, nudges, open_with, rows, saved_work, train_names }
+import ./pages {
+  download, load_new_timetable, not_last_trains, notice, nudges, open_with, rows, saved_work,
+  show_notice, train_names,
+}
 import ./pointing { drag, middle, path, pick }
 import ./railways {
   half_hourly, half_hourly_protected, repeating, small, small_railway, through_the_night, timetable,
@@ -71,7 +74,7 @@ test "the later trains are nudged, and then all of them from where they stand" {
   expect rows(tab, "Trains") == ["{all_red} 35 trains | Red | Mixed | Mixed | Mixed | Mixed"]
   tab.click("Transfers 12 broken")
   expect tab.texts(css("td .badge")) == ["Broken (12 of 35)"]
-  _ = notice(tab, "Ash")
+  show_notice(tab, "Ash")
   every_half_hour = "The same applies every 30 minutes, up to and including the"
   expect tab.texts(css(".topic-later li")) == [
     "The 06:00 to Hub now leaves at 06:02. {every_half_hour} 11:30.",
@@ -92,14 +95,7 @@ test "a load that drops one train leaves the others their nudges, in two series"
   tab.click(all_red)
   tab.click("A minute earlier")
   red = "{repeating("17", "06:02", "11:32")}, {repeating("18", "12:32", "23:02")}"
-  tab.click("Load timetables")
-  tab.add_file(
-    "draft.csv",
-    "text/csv",
-    timetable("{red}, {repeating("29", "06:15", "23:15")}").bytes,
-  )
-  tab.drop_files(css(".source"), ["draft.csv"])
-  tab.click("Load")
+  load_new_timetable(tab, timetable("{red}, {repeating("29", "06:15", "23:15")}"))
   expect nudges(tab).values() == List.filled(34, -1) and tab.is_visible("1 flag to look at")
   expect train_names(tab) == [
     "06:02 Ash to Hub, every 30 min until 11:32 12 trains",
@@ -127,7 +123,7 @@ test "a nudge passes over trains that don't run, even the selected one" {
   tab.click("All 3")
   tab.click("A minute later")
   expect saved_work(tab).choices.keys() == ["old B2"]
-  expect notice(tab, "Hub") == [
+  expect notice(tab, "Hub", topics: not_last_trains) == [
     "The 07:15 to Bay is withdrawn.",
     "The 08:15 to Bay is withdrawn.",
     "The 07:45 to Bay now leaves at 07:46.",
@@ -135,9 +131,7 @@ test "a nudge passes over trains that don't run, even the selected one" {
 
   tab.click("Restore old")
   expect saved_work(tab).choices.values() == List.filled(3, restored)
-  tab.click("Export")
-  tab.click("Notices as text")
-  expect tab.downloads()[0].text().ends_with("\nNo departures change at any station.\n")
+  expect download(tab, :text).text().ends_with("\nNo departures change at any station.\n")
 }
 
 const close_together = "B1 07:00, B2 07:05, B3 07:10, B4 07:15 Mill"

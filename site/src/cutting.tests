@@ -1,6 +1,6 @@
 // A train that's cut short, and a connection that then no longer gets to its destination.
 import test_tabs { BrowserTab, css }
-import ./pages { open_with, rows }
+import ./pages { download, open_with, rows }
 import ./pointing { pick }
 import ./railways { column_names, small, small_railway, train }
 
@@ -24,11 +24,7 @@ test "a protected train that's cut short is flagged until it's restored" {
   expect rows(tab, "Transfers") == ["{to_mill} | Cut short | "]
   expect tab.texts(css(".flags p")) == ["23:10 from Ash → 23:15 to Mill no longer calls at Bay."]
   expect tab.count(css(".marks .alarm")) == 1 and tab.count(css(".marks .shield")) == 0
-  tab.click("Export")
-  tab.click("I've seen the flags. Export this as a draft")
-  tab.click("Timetable")
-  expect tab.downloads()[0].name == "draft-timetable.csv"
-  tab.click("Back to the plan")
+  expect download(tab, :timetable, agrees_to_flags: true).name == "draft-timetable.csv"
   tab.click("Restore 201")
   tab.click("Close")
   expect tab.is_visible("Nothing is flagged")
@@ -91,7 +87,5 @@ test "a train that's cut short or extended is only said to be retimed if it is" 
   expect tab.texts(css("table[aria-label='Trains'] td:nth-child(5)")) == [change]
   pick(tab, "201")
   expect tab.texts(css(".proposal")) == ["New timetable: {change}"]
-  tab.click("Export")
-  tab.click("Train pairs")
-  expect tab.downloads()[0].text().ends_with(",{change},To review\n")
+  expect download(tab, :pairs).text().ends_with(",{change},To review\n")
 }

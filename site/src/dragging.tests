@@ -1,5 +1,5 @@
 import test_tabs { BrowserTab, css, open_blank_tab }
-import ./pages { load, open_with }
+import ./pages { open_in, open_with }
 import ./pointing { drag, middle, move_to, path, pick, point, press_at }
 import ./railways { small }
 
@@ -45,7 +45,7 @@ test "a finger moves the chart, unless it's on the selected train" {
   set_time_limit(120s)
   tab = open_blank_tab()
   tab.add_touch_screen()
-  load(tab, small)
+  open_in(tab, small)
   drag(tab, middle(tab, "101"), -10, by_finger: true)
   expect tab.texts(css(".hours")) == ["07:00 to 09:20"] and tab.is_disabled("Undo")
   tab.reload()

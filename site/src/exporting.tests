@@ -1,14 +1,12 @@
 import json
 import test_tabs { css, open_tab }
-import ./pages { open_with, rows }
+import ./pages { agreement, download, notice, open_with, rows }
 import ./railways { small, small_railway, to_bay }
 import ./rules/export { Kind }
 import ./rules/flags { Limits }
 import ./rules/work { Work }
 
 with test_tabs
-
-const agreement = "I've seen the flags. Export this as a draft"
 
 test "a flagged plan is only exported as a draft, once its flags have been seen" {
   tab = open_with(small)
@@ -44,11 +42,9 @@ test "the exported timetable has the planner's choices, with the night's trains 
   tab = open_with(small)
   tab.click("Move 203 by +1 min")
   for key in ["n", "r", "n", "r", "n", "r"] { tab.press(key) }
-  tab.click("Export")
-  tab.click("Timetable")
-  expect tab.downloads()[0].name == "timetable.csv"
-  departures = tab.downloads()[0]
-    .text()
+  file = download(tab, :timetable)
+  expect file.name == "timetable.csv"
+  departures = file.text()
     .replace("\"", "")
     .lines()
     .filter(it => it.contains("Ash") or it.contains("Blue,Hub"))
@@ -70,26 +66,21 @@ test "the example's remedies clear all its flags" {
     tab.click("Close")
   }
 
-  tab.click("Export")
-  tab.click("Station posters")
-  expect tab.downloads()[0].name == "notices.html"
-    and tab.downloads()[0].text().contains("<h1>Kingsport</h1>")
+  file = download(tab, :posters)
+  expect file.name == "notices.html" and file.text().contains("<h1>Kingsport</h1>")
 }
 
 // The old wait was too long for a connection, so only its protection gets this one listed.
 test "an exported notice says all that the one on the page does" {
   work = small_railway("R1 07:00, B1 07:30", "101 07:00, 201 07:13")
   tab = open_with(Work { ..work, limits: Limits { protected: [to_bay("old R1", "old B1")] } })
-  tab.click("Notices")
-  shown = tab.texts(css(".poster li"))
+  shown = notice(tab, "Hub")
   expect shown.has(
     "The 07:10 from Ash doesn't connect with the 07:13 to Bay at Hub. There is no later train that way."
   )
 
-  tab.click("Export")
-  tab.click(agreement)
-  tab.click("Notices as text")
-  expect shown.filter(it => not tab.downloads()[0].text().contains("- {it}\n")) == []
+  exported = download(tab, :text, agrees_to_flags: true).text()
+  expect shown.filter(it => not exported.contains("- {it}\n")) == []
 }
 
 test "the list of pairs has the cells that Trains shows" {
@@ -111,9 +102,7 @@ test "the list of pairs has the cells that Trains shows" {
     "10:00 Hub to Bay | Blue | — | 201 | Doesn't run | Left out",
   ]
 
-  tab.click("Export")
-  tab.click("Train pairs")
-  expect tab.downloads()[0].text().lines() == [
+  expect download(tab, :pairs).text().lines() == [
     "old number,new number,line,train,change,decision",
     "R1,101,Red,07:03 Ash to Hub,3 min later,Nudged",
     "B1,,Blue,08:00 Hub to Bay,Withdrawn,To review",

@@ -1,6 +1,6 @@
 // A railway far larger than the example, in which every train has changed.
 import test_tabs { css }
-import ./pages { open_with, saved_work }
+import ./pages { download, load_new_timetable, open_with, saved_work }
 import ./railways { column_names, train }
 import ./rules/clock
 import ./rules/flags { Limits }
@@ -65,20 +65,15 @@ test "a thousand changed trains can be reviewed and exported" with test_tabs {
   tab.click("Review 1,000 changed trains")
   for _ in 0..10 { tab.click("A minute later") }
   expect tab.texts(css(".inspector .flags strong")) == ["Too close: Stop 0.0 to Stop 0.1"]
-  tab.click("Export")
-  tab.click("I've seen the flags. Export this as a draft")
-  tab.click("Notices as text")
-  expect tab.downloads()[0].text().contains("The 05:00 to Stop 0.14 now leaves at 05:11.")
+  notices = download(tab, :text, agrees_to_flags: true).text()
+  expect notices.contains("The 05:00 to Stop 0.14 now leaves at 05:11.")
 }
 
 test "a protection is followed among a thousand revised trains" with test_tabs {
   set_time_limit(5m)
   link = Link { feeder: "old A0", alight: "Central", onward: "old A402", board: "Central" }
   tab = open_with(Work { ..large(), limits: Limits { protected: [Protection(link, "Stop 2.14")] } })
-  tab.click("Load timetables")
-  tab.add_file("revised.csv", "text/csv", timetable("C", _ => 2).bytes)
-  tab.drop_files(css(".source"), ["revised.csv"])
-  tab.click("Load")
+  load_new_timetable(tab, timetable("C", _ => 2))
   expect tab.is_visible("Every protected connection holds, and no two trains are too close.")
 }
 
@@ -117,16 +112,9 @@ test "a hundred nudged trains among a thousand run as they did once the export i
   }
 
   tab = open_with(work)
-  tab.click("Export")
-  tab.click("Timetable")
-  tab.click("Back to the plan")
-  tab.add_file("timetable.csv", "text/csv", tab.downloads()[0].text().bytes)
-  tab.click("Load timetables")
-  tab.drop_files(css(".source"), ["timetable.csv"])
-  tab.click("Load")
-  tab.click("Export")
-  tab.click("Timetable")
-  expect tab.downloads()[1].text().lines().sorted() == tab.downloads()[0].text().lines().sorted()
+  exported = download(tab, :timetable).text()
+  load_new_timetable(tab, exported)
+  expect download(tab, :timetable).text().lines().sorted() == exported.lines().sorted()
 
   // The protected train is now paired with the old one whose place it took.
   expect saved_work(tab).limits.protected.map(it => copy it.link().onward) == ["old A402"]

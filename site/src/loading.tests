@@ -1,5 +1,5 @@
-import test_tabs { BrowserTab, css, open_tab, role }
-import ./pages { open_with, rows }
+import test_tabs { css, open_tab }
+import ./pages { drop_file, open_with, rows }
 import ./pointing { path }
 import ./railways { small, small_railway, timetable }
 import ./rules/export { Kind }
@@ -11,12 +11,6 @@ with test_tabs
 
 const another_railway = "These lines share no station with those on the page, so this is another railway. No protected connection, journey or decision carries over."
 
-fn open_file(tab: BrowserTab, source: Str, text: Str) {
-  tab.click(role(:tab, source))
-  tab.add_file("{source}.csv", "text/csv", text.bytes)
-  tab.drop_files(css(".source"), ["{source}.csv"])
-}
-
 // Only Hub keeps its name.
 fn renamed(file: Str) -> Text {
   file.replace("Ash", "Elm").replace("Mill", "Forge").replace("Bay", "Cove")
@@ -26,12 +20,12 @@ test "a planner loads her own railway in place of the example" {
   set_time_limit(120s)
   tab = open_tab("/")
   tab.click("Load timetables")
-  open_file(tab, "Lines", small.sources.lines)
+  drop_file(tab, :lines, small.sources.lines)
   expect tab.is_visible("Interchanges, line 2: “Kingsport” isn't on any line.")
     and tab.is_disabled("Load")
-  open_file(tab, "Interchanges", small.sources.interchanges)
-  open_file(tab, "Old timetable", small.sources.before)
-  open_file(tab, "New timetable", small.sources.after)
+  drop_file(tab, :interchanges, small.sources.interchanges)
+  drop_file(tab, :before, small.sources.before)
+  drop_file(tab, :after, small.sources.after)
   summary = "6 old and 6 new trains, making 5 pairs. {another_railway}"
   expect tab.is_visible("{summary} The example's heading will be cleared.")
   expect tab.count(css("dialog [type=checkbox]")) == 0
@@ -48,10 +42,10 @@ test "another railway starts with nothing of the example's" {
   set_time_limit(120s)
   tab = open_tab("/")
   tab.click("Load timetables")
-  open_file(tab, "Lines", small.sources.lines)
-  open_file(tab, "Interchanges", small.sources.interchanges)
-  open_file(tab, "Old timetable", timetable("R1 07:00, B1 06:57, B2 07:27"))
-  open_file(tab, "New timetable", timetable("101 07:00, 201 06:57, 205 07:27"))
+  drop_file(tab, :lines, small.sources.lines)
+  drop_file(tab, :interchanges, small.sources.interchanges)
+  drop_file(tab, :before, timetable("R1 07:00, B1 06:57, B2 07:27"))
+  drop_file(tab, :after, timetable("101 07:00, 201 06:57, 205 07:27"))
   tab.click("Load")
   expect tab.is_visible("No connection is protected yet, and no two trains are too close.")
   tab.click("Journeys")
@@ -72,9 +66,9 @@ test "with one station shared, what doesn't fit stays unless she removes it" {
   set_time_limit(120s)
   tab = open_with(Work { ..small, title: sample.title })
   tab.click("Load timetables")
-  open_file(tab, "Lines", renamed(small.sources.lines))
-  open_file(tab, "Old timetable", renamed(small.sources.before))
-  open_file(tab, "New timetable", renamed(small.sources.after))
+  drop_file(tab, :lines, renamed(small.sources.lines))
+  drop_file(tab, :before, renamed(small.sources.before))
+  drop_file(tab, :after, renamed(small.sources.after))
   expect tab.is_visible("6 old and 6 new trains, making 5 pairs.")
   removes = each(false, true)
   if removes {
@@ -107,8 +101,8 @@ test "a decision outlasts a draft that only renumbers its train, and a corrected
   tab.click("Leave it out")
   tab.click("Load timetables")
   match each(Source.after, Source.lines) {
-    :after => open_file(tab, "New timetable", small.sources.after.replace("204,", "206,"))
-    else => open_file(tab, "Lines", small.sources.lines.replace("Mill,5", "Mill,3"))
+    :after => drop_file(tab, :after, small.sources.after.replace("204,", "206,"))
+    else => drop_file(tab, :lines, small.sources.lines.replace("Mill,5", "Mill,3"))
   }
 
   tab.click("Load")
@@ -118,7 +112,7 @@ test "a decision outlasts a draft that only renumbers its train, and a corrected
 test "a shorter walk mends the connection" {
   tab = open_with(small)
   tab.click("Load timetables")
-  open_file(tab, "Interchanges", "from,to,minutes\nHub,Hub,3")
+  drop_file(tab, :interchanges, "from,to,minutes\nHub,Hub,3")
   tab.click("Load")
   expect tab.is_visible("Nothing is flagged") and tab.is_visible("Transfers 1 broken")
 }
@@ -127,8 +121,7 @@ test "files that can't be used are explained, and aren't discarded without askin
   set_time_limit(120s)
   tab = open_with(small)
   tab.click("Load timetables")
-  tab.add_file("latin.csv", "text/csv", [0x41, 0xe9, 0x42])
-  tab.drop_files(css(".source"), ["latin.csv"])
+  drop_file(tab, :after, [0x41, 0xe9, 0x42])
   expect tab.has_text(css("dialog"), "That file isn't UTF-8 text.")
   tab.type("New timetable as CSV", small.sources.after.replace("07:13", "7.13"))
   expect tab.is_visible("New timetable, line 3: “7.13” isn't a time, such as 07:05 or 24:25.")
@@ -141,7 +134,7 @@ test "a file of over 1 MB is refused, and the text that was there stays" {
   set_time_limit(120s)
   tab = open_with(small)
   tab.click("Load timetables")
-  open_file(tab, "New timetable", "x".repeat(1_000_001))
+  drop_file(tab, :after, "x".repeat(1_000_001))
   expect tab.is_visible("That file is over 1 MB. Try fewer lines.")
   expect tab.value("New timetable as CSV") == small.sources.after
 }
@@ -150,15 +143,15 @@ test "a row that leaves out a name is pointed out" {
   set_time_limit(120s)
   (after, lines) = (small.sources.after, small.sources.lines)
   (source, text, mistake) = each(
-    ("New timetable", after.replace("101,Red,Ash", ",Red,Ash"), "This stop's train has no number."),
-    ("Lines", lines.replace("Red,Ash", "Red,"), "This station has no name."),
-    ("Lines", lines.replace("Red,Ash", ",Ash"), "This station's line has no name."),
+    (Source.after, after.replace("101,Red,Ash", ",Red,Ash"), "This stop's train has no number."),
+    (Source.lines, lines.replace("Red,Ash", "Red,"), "This station has no name."),
+    (Source.lines, lines.replace("Red,Ash", ",Ash"), "This station's line has no name."),
   )
 
   tab = open_with(small)
   tab.click("Load timetables")
-  open_file(tab, source, text)
-  expect tab.is_visible("{source}, line 2: {mistake}")
+  drop_file(tab, source, text)
+  expect tab.is_visible("{source.label}, line 2: {mistake}")
 }
 
 test "an earlier start of the day brings a night train to its beginning" {

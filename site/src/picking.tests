@@ -1,6 +1,6 @@
 // Which train a click or a drag takes where several lines are close together.
 import test_tabs { BrowserTab, css, in_row, open_blank_tab }
-import ./pages { load, nudges }
+import ./pages { nudges, open_in }
 import ./pointing { Point, click_at, drag, middle, move_to, path }
 import ./railways { small_railway }
 import ./rules/service { Choice }
@@ -13,7 +13,7 @@ fn open_wide(work: Work) -> BrowserTab {
   tab = open_blank_tab()
   tab.add_touch_screen()
   tab.resize(1400, 1000)
-  load(tab, work)
+  open_in(tab, work)
   tab
 }
 

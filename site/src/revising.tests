@@ -1,7 +1,7 @@
 // What a revised timetable does to a protected connection.
 import json
 import test_tabs { BrowserTab, css, open_blank_tab, role }
-import ./pages { open_with, rows, saved_work }
+import ./pages { download, load_new_timetable, open_with, rows, saved_work }
 import ./pointing { pick }
 import ./railways { small_railway, timetable, to_bay, train }
 
@@ -40,11 +40,7 @@ test "a protected train that's dropped is flagged, even if another is given its 
   revise(tab, each(new_trains, "101 07:00, 201 06:57, 203 07:27"))
   expect shielded(tab) == ["07:10 from Ash → Unknown train (formerly 203)"]
   expect tab.is_visible("1 flag to look at")
-  tab.click("Export")
-  tab.click("I've seen the flags. Export this as a draft")
-  tab.click("Timetable")
-  expect tab.downloads()[0].name == "draft-timetable.csv"
-  tab.click("Back to the plan")
+  expect download(tab, :timetable, agrees_to_flags: true).name == "draft-timetable.csv"
   tab.click("Stop protecting")
   expect tab.is_visible("Nothing is flagged") and shielded(tab) == []
 }
@@ -154,23 +150,11 @@ fn nudged_earlier(minutes: Int, time: Str) -> BrowserTab {
   tab
 }
 
-fn exported_timetable(tab: BrowserTab) -> Text {
-  tab.click("Export")
-  tab.click("Timetable")
-  tab.click("Back to the plan")
-  tab.downloads().last()?.text() else panic("it was downloaded")
-}
-
-fn load_own_export(tab: BrowserTab) {
-  tab.add_file("timetable.csv", "text/csv", exported_timetable(tab).bytes)
-  tab.click("Load timetables")
-  tab.drop_files(css(".source"), ["timetable.csv"])
-  tab.click("Load")
-}
+fn load_own_export(tab: BrowserTab) { load_new_timetable(tab, download(tab, :timetable).text()) }
 
 // The number and time of each Blue train that runs.
 fn leaving_hub(tab: BrowserTab) -> List<Text> {
-  rows = exported_timetable(tab).lines().filter(it => it.contains(",Blue,Hub,"))
+  rows = download(tab, :timetable).text().lines().filter(it => it.contains(",Blue,Hub,"))
   rows.map(it => "{it.cut(',').0} {it[it.size - 5..]}")
 }
 

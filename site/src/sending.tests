@@ -2,7 +2,7 @@
 import json
 import test_tabs { BrowserTab, css }
 import ./dialogs/sending { Copier }
-import ./pages { load, open_with, saved_work }
+import ./pages { agreement, download, open_in, open_with, saved_work, show_notice }
 import ./pointing { pick }
 import ./railways { half_hourly, small, small_railway }
 import ./rules/flags { Limits }
@@ -11,8 +11,6 @@ import ./rules/sources { Sources }
 import ./rules/work { Work }
 
 with test_tabs
-
-const agreement = "I've seen the flags. Export this as a draft"
 
 const hub_entries: List<Text> = [
   "For Mill and Bay, leave by 00:01⁺¹ instead of 23:58.",
@@ -37,8 +35,7 @@ fn with_ash_as(name: Str) -> Work {
 
 fn open_at(work: Work, station: Str) -> BrowserTab {
   tab = open_with(work)
-  tab.click("Notices")
-  tab.type("Notice for", station)
+  show_notice(tab, station)
   tab
 }
 
@@ -119,9 +116,7 @@ test "a station's poster is downloaded alone, and Export still has them all" {
   expect downloaded(tab, "h1") == ["Hub"] and downloaded(tab, "footer") == [footnote]
   expect downloaded(tab, "li") == hub_entries and tab.texts(css(".poster li")) == hub_entries
   expect tab.is_disabled("Undo") and saved_work(tab) == two_trains()
-  tab.click("Export")
-  tab.click("Station posters")
-  expect tab.downloads()[1].name == "notices.html"
+  expect download(tab, :posters).name == "notices.html"
   expect downloaded(tab, "h1") == ["Ash", "Hub", "Mill"]
 }
 
@@ -231,7 +226,7 @@ test "the buttons and the flags fit a phone, beside a long name" {
     expect box.x >= 0.0 and box.x + box.width <= 320.0
   }
 
-  load(tab, small)
+  open_in(tab, small)
   tab.click("Notices")
   tab.click("Download poster")
   expect not tab.overflows_horizontally(css("dialog"))

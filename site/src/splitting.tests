@@ -1,6 +1,6 @@
 // What passengers are told when a through train is split in two, or two trains are joined.
-import test_tabs { BrowserTab, css }
-import ./pages { open_with, rows }
+import test_tabs { BrowserTab }
+import ./pages { notice, open_with, rows }
 import ./pointing { pick }
 import ./railways { small_railway, train }
 
@@ -22,11 +22,9 @@ fn with_blue(before: Str, after: Str) -> BrowserTab {
 }
 
 fn every_notice(tab: BrowserTab) -> List<Text> {
-  tab.click("Notices")
-  ["Ash", "Hub", "Oak", "Bay"].flat_map(station => {
-    tab.type("Notice for", station)
-    tab.texts(css(".poster li")).map(it => "{station}: {it}")
-  })
+  ["Ash", "Hub", "Oak", "Bay"].flat_map(
+    station => notice(tab, station).map(it => "{station}: {it}")
+  )
 }
 
 test "a split is only told before it, and Transfers still goes by the train" {
