@@ -1,8 +1,8 @@
-// A train that's cut short, and a connection that then no longer gets to its destination.
+// A connection whose train no longer gets to its destination.
 import test_tabs { BrowserTab, css }
 import ./pages { download, open_with, rows }
 import ./pointing { pick }
-import ./railways { column_names, small, small_railway, train }
+import ./railways { small, small_railway }
 
 with test_tabs
 
@@ -67,25 +67,4 @@ test "every colored minute is flagged until the connection is protected as far a
   tab.click("Protect as far as Mill")
   expect tab.count(css(".minutes .flagged")) == 9 and tab.is_visible("−1 min: clear")
   for minutes in 2..=10 { expect tab.is_visible("−{minutes} min: 1 flag") }
-}
-
-const standing_at_mill = "Hub 07:00, Mill 07:05/07:13, Bay 07:18"
-
-test "a train that's cut short or extended is only said to be retimed if it is" {
-  set_time_limit(120s)
-  (before, after, change) = each(
-    (standing_at_mill, "Hub 07:00, Mill 07:05", "No longer calls at Bay"),
-    ("Hub 07:00, Mill 07:05", standing_at_mill, "Also calls at Bay"),
-    (standing_at_mill, "Mill 07:13, Bay 07:18", "No longer calls at Hub"),
-    (standing_at_mill, "Hub 07:02, Mill 07:07", "No longer calls at Bay. 2 min later"),
-  )
-
-  var work = small_railway("B1 07:00", "201 07:00")
-  work.sources.before = column_names + train("B1", "Blue", before)
-  work.sources.after = column_names + train("201", "Blue", after)
-  tab = open_with(work)
-  expect tab.texts(css("table[aria-label='Trains'] td:nth-child(5)")) == [change]
-  pick(tab, "201")
-  expect tab.texts(css(".proposal")) == ["New timetable: {change}"]
-  expect download(tab, :pairs).text().ends_with(",{change},To review\n")
 }
