@@ -1,8 +1,14 @@
 // Decisions that cover several trains of a series.
 import test_tabs { BrowserTab, css }
-import ./pages { download, load_new_timetable, not_last_trains, notice, nudges, open_with, rows, saved_work, show_notice, train_names }
+import ./pages {
+  download, load_new_timetable, not_last_trains, notice, nudges, open_with, rows, saved_work,
+  show_notice, train_names,
+}
 import ./pointing { drag, middle, path, pick }
-import ./railways { half_hourly, half_hourly_protected, repeating, small, small_railway, through_the_night, timetable, without_blue }
+import ./railways {
+  half_hourly, half_hourly_protected, repeating, small, small_railway, through_the_night, timetable,
+  without_blue,
+}
 import ./rules/service { Choice, accepted, restored }
 
 with test_tabs

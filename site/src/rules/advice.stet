@@ -1,7 +1,7 @@
 // Tries choices for trains without making them, to show which are safe and to mend flags.
-import ./connections
 import ./flags { Flag, Limits }
 import ./network { Network }
+import ./offers
 import ./plan { Plan }
 import ./protection { Protection }
 import ./service { Choice, Service, accepted, restored }
@@ -37,7 +37,7 @@ fn surroundings(plan: Plan, limits: Limits, services: [Service]) -> Surroundings
     positions: Map.of_pairs(List.filled_by(others.size, at => (copy others[at].id, at))),
     others,
     protected: limits.protected.filter(it => involves_any(it.link(), ids)),
-    links: connections.offered(plan.old_trains(), plan.network).filter(it => involves_any(it, ids)),
+    links: offers.among(plan.old_trains(), plan.network).filter(it => involves_any(it, ids)),
   }
 }
 

@@ -45,7 +45,7 @@ fn flags_of(plan: Plan, kept: Limits) -> List<Flag> { flags.raised(plan.trains()
 
 test "advice agrees with making the choice" (before: List<Run>, after: List<Run>) {
   plan = plan_of(generated(before.first_items(4)), generated(after.first_items(4)))
-  links = connections.offered(plan.old_trains(), railway)
+  links = offers.among(plan.old_trains(), railway)
   kept = Limits { protected: links.map(it => Protection(it, none).with_destination(plan)) }
   raised = flags_of(plan, kept)
   for flag in raised.first_items(2) {

@@ -1,10 +1,12 @@
-// What passengers who miss a connection should be told. The search for it is proved against this.
+// Finds what's left for passengers who miss a connection.
 import ./clock { Minute }
+import ./fallback_spec { denied_stop, is_alternative, is_fallback, missed_train, named_times }
+import ./index { Index }
 import ./plan { Plan }
 import ./train { Train }
 import ./transfer { Link }
 
-// What's left for passengers who miss a connection. None is needed if the feeder doesn't come.
+// None is needed if the feeder doesn't come.
 // The next train goes `elsewhere` if it doesn't call at a stop that they want, and then `later` is
 // the first that does.
 pub type Fallback =
@@ -19,6 +21,84 @@ pub type Later = same_line(Minute) | other_line(Alternative)
 
 // Another line's train, to a stop that the missed train's line has no more trains to.
 pub data Alternative { time: Minute, line: Text, stop: Text }
+
+pub fn find(index: Index, link: Link, plan: Plan) -> Fallback {
+  proved require index.network == plan.network
+  claim is_fallback(result, link, index.trains, plan)
+
+  // Nobody is sent for a train that has gone before they could have walked to it.
+  claim every time in named_times(result) {
+    any train in index.trains {
+      train.departure_from(link.board) == time
+        and Link { ..link, onward: train.id }.holds_in(index.trains, index.network)
+    }
+  }
+
+  // Nobody is told to wait, or that there's no later train, while one that they could catch leaves.
+  claim every train in index.trains {
+    if missed_train(link, index.trains, plan) is some(missed)
+        and train.runs_like(missed)
+        and train.id != link.feeder
+        and Link { ..link, onward: train.id }.holds_in(index.trains, index.network)
+        and train.departure_from(link.board) is some(leaves) {
+      result is :stay(_, _) or named_times(result).any(time => time <= leaves)
+    }
+  }
+
+  // Nobody is told that there's no later train to a stop while any line has one to change to.
+  claim every train in index.trains {
+    if denied_stop(result, link, plan) is some(to)
+        and train.id != link.feeder
+        and Link { ..link, onward: train.id }.holds_in(index.trains, index.network) {
+      train.reaches(link.board, to) is none
+    }
+  }
+
+  // A train is only offered with no warning if it calls at the missed train's destination.
+  claim if result is :train(time)
+      and plan.billed_departure(link.onward, link.board) is some((_, to)) {
+    any train in index.trains {
+      train.departure_from(link.board) == time and train.arrival_at(to) is not none
+    }
+  }
+
+  feeder = index.train(link.feeder) else return :unneeded
+  arrives = feeder.arrival_at(link.alight) else return :unneeded
+  walk = index.network.transfer_time(link.alight, link.board) else return :unneeded
+  missed = index.train(link.onward) else (plan.service(link.onward) else return :unneeded).latest()
+  billed = plan.billed_train(link.onward, link.board)
+  if staying_on(feeder, billed, link) is some((to, time)) { return :stay(to, time) }
+  destination = billed?.terminus().station
+  next = index.first_leaving(link.board, arrives + walk, train => {
+    train.runs_like(missed) and train.id != feeder.id
+  }) else {
+    found =
+      alternative(index, destination else return :stranded, feeder, link.board, arrives + walk)
+    return :other_line(found else return :stranded)
+  }
+
+  skipped = skipped_stop(index.trains[next.train], missed, destination, feeder, link.board)
+    else return :train(next.time)
+  later = index.first_leaving(link.board, next.time, train => {
+    train.runs_like(missed) and train.arrival_at(skipped) is not none
+  })
+
+  if later is some(it) { return :elsewhere(next.time, skipped, :same_line(it.time)) }
+  found = alternative(index, skipped, feeder, link.board, arrives + walk)
+  :elsewhere(next.time, skipped, found.map(it => Later.other_line(it)))
+}
+
+// This is only asked once the missed train's line has no train left, so it finds another line's.
+fn alternative(index: Index, stop: Str, feeder: Train, board: Str, ready: Int) -> Alternative? {
+  claim is_alternative(result, stop, index.trains, feeder, board, ready)
+
+  first = try index.first_leaving(
+    board,
+    ready,
+    train => train.id != feeder.id and train.reaches(board, stop) is not none,
+  )
+  Alternative { time: first.time, line: index.trains[first.train].line, stop }
+}
 
 // The missed train's destination and when the feeder gets there, if the feeder goes on to every
 // stop that the missed train has still to make.
@@ -60,145 +140,4 @@ pub fn skipped_stop(
     .first_where(call => {
       call.stops and feeder.stop_at(call.station) is none and next.arrival_at(call.station) is none
     })?.station
-}
-
-pub spec fn named_times(fallback: Fallback) -> [Minute] {
-  match fallback {
-    :train(time) | :elsewhere(time, _, none) => [time]
-    :elsewhere(time, _, some(:same_line(later))) => [time, later]
-    :elsewhere(time, _, some(:other_line(it))) => [time, it.time]
-    :other_line(it) => [it.time]
-    :unneeded | :stay(_, _) | :stranded => []
-  }
-}
-
-// The stop that there's said to be no later train to.
-pub spec fn denied_stop(fallback: Fallback, link: Link, plan: Plan) -> Text? {
-  match fallback {
-    :stranded => plan.billed_departure(link.onward, link.board)?.1
-    :elsewhere(_, stop, none) => stop
-    else => none
-  }
-}
-
-// What passengers who miss a link should be told, among these trains.
-pub spec fn is_fallback(fallback: Fallback, link: Link, trains: [Train], plan: Plan) -> Bool {
-  feeder = trains.first_where(it => it.id == link.feeder) else return fallback == :unneeded
-  arrives = feeder.arrival_at(link.alight) else return fallback == :unneeded
-  walk = plan.network.transfer_time(link.alight, link.board) else return fallback == :unneeded
-  missed = missed_train(link, trains, plan) else return fallback == :unneeded
-  billed = plan.billed_train(link.onward, link.board)
-  if staying_on(feeder, billed, link) is some((to, time)) { return fallback == :stay(to, time) }
-  destination = billed?.terminus().station
-  match fallback {
-    :unneeded | :stay(_, _) => false
-    :stranded => is_last(missed, trains, feeder, link.board, arrives + walk)
-      and if destination is some(to) {
-        is_alternative(none, to, trains, feeder, link.board, arrives + walk)
-      }
-    :other_line(it) => is_last(missed, trains, feeder, link.board, arrives + walk)
-      and destination is some(to)
-      and is_alternative(it, to, trains, feeder, link.board, arrives + walk)
-    :train(time) => any train in trains {
-      is_next(train, time, trains, feeder, missed, link.board, arrives + walk)
-        and skipped_stop(train, missed, destination, feeder, link.board) is none
-    }
-    :elsewhere(time, to, later) => (any train in trains {
-      is_next(train, time, trains, feeder, missed, link.board, arrives + walk)
-        and skipped_stop(train, missed, destination, feeder, link.board) == to
-    })
-      and match later {
-        some(:same_line(first)) => is_first_to(to, first, trains, missed, link.board, time)
-        some(:other_line(it)) => is_first_to(to, none, trains, missed, link.board, time)
-          and is_alternative(it, to, trains, feeder, link.board, arrives + walk)
-        none => is_first_to(to, none, trains, missed, link.board, time)
-          and is_alternative(none, to, trains, feeder, link.board, arrives + walk)
-      }
-  }
-}
-
-// One that doesn't run still says which way its passengers were going.
-pub spec fn missed_train(link: Link, trains: [Train], plan: Plan) -> Train? {
-  if trains.first_where(it => it.id == link.onward) is some(train) { return train }
-  service = try plan.service(link.onward)
-  service.latest()
-}
-
-// When another train leaves the missed train's way, if the feeder's passengers are in time for it.
-spec fn next_time(train: Train, feeder: Train, missed: Train, board: Str, ready: Int) -> Minute? {
-  time = try train.departure_from(board)
-  if time >= ready and train.runs_like(missed) and train.id != feeder.id { time } else { none }
-}
-
-spec fn is_last(missed: Train, trains: [Train], feeder: Train, board: Str, ready: Int) -> Bool {
-  every train in trains { next_time(train, feeder, missed, board, ready) is none }
-}
-
-spec fn is_next(
-  train: Train,
-  time: Minute,
-  trains: [Train],
-  feeder: Train,
-  missed: Train,
-  board: Str,
-  ready: Int,
-) -> Bool {
-  next_time(train, feeder, missed, board, ready) == time and every other in trains {
-    (next_time(other, feeder, missed, board, ready) else time) >= time
-  }
-}
-
-// When a train leaves, if that's no sooner than `from` and it goes the missed train's way to `to`.
-spec fn time_to(to: Str, train: Train, missed: Train, board: Str, from: Minute) -> Minute? {
-  time = try train.departure_from(board)
-  if time >= from and train.runs_like(missed) and train.arrival_at(to) is not none {
-    time
-  } else {
-    none
-  }
-}
-
-spec fn is_first_to(
-  to: Str,
-  first: Minute?,
-  trains: [Train],
-  missed: Train,
-  board: Str,
-  from: Minute,
-) -> Bool {
-  (first is none or any train in trains { time_to(to, train, missed, board, from) == first })
-    and every train in trains {
-      if time_to(to, train, missed, board, from) is some(time) { first is some(it) and it <= time }
-    }
-}
-
-// When a train of any line leaves for `to`, if the feeder's passengers can change to it.
-spec fn time_by_any_line(to: Str, train: Train, feeder: Train, board: Str, ready: Int) -> Minute? {
-  time = try train.departure_from(board)
-  if time >= ready and train.id != feeder.id and train.reaches(board, to) is not none {
-    time
-  } else {
-    none
-  }
-}
-
-// It's the first such train, and is none only if there's none.
-pub spec fn is_alternative(
-  found: Alternative?,
-  to: Str,
-  trains: [Train],
-  feeder: Train,
-  board: Str,
-  ready: Int,
-) -> Bool {
-  (if found is some(it) {
-    it.stop == to and any train in trains {
-      train.line == it.line and time_by_any_line(to, train, feeder, board, ready) == it.time
-    }
-  })
-    and every train in trains {
-      if time_by_any_line(to, train, feeder, board, ready) is some(time) {
-        found is some(it) and it.time <= time
-      }
-    }
 }

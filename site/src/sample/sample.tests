@@ -1,5 +1,5 @@
-import ../rules/connections
 import ../rules/flags
+import ../rules/offers
 import ../rules/service { Change }
 
 test "the example's trains pair up as they were changed" {
@@ -14,6 +14,6 @@ test "the example's old timetable keeps its limits, and the new one doesn't" {
   plan = work.sources.plan()
   expect flags.raised(plan.old_trains(), plan.network, work.limits) == []
   expect flags.raised(plan.trains(), plan.network, work.limits).size == 3
-  offered = connections.offered(plan.old_trains(), plan.network)
+  offered = offers.among(plan.old_trains(), plan.network)
   expect work.limits.protected.all(it => offered.has(it.link()))
 }
