@@ -1,10 +1,10 @@
-import ./advice
 import ./alike
 import ./clock
 import ./connections
 import ./flags { Limits }
 import ./helpers { plan_of, railway, running }
 import ./protection { Protection }
+import ./remedies
 import ./service { Choice, Version, restored }
 import ./together { Choices }
 import ./train { Train }
@@ -121,7 +121,7 @@ test "a shared card has a remedy just when one clears it and raises no new flag"
         .all(left => not card.has(left) and raised.any(it => it.is_like(left)))
     })
 
-    match advice.remedy(plan, limits(), card) {
+    match remedies.remedy(plan, limits(), card) {
       some(found) => expect safe.has(found)
       none => expect safe == []
     }

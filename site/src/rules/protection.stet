@@ -41,9 +41,21 @@ pub fn Protection.with_destination(self, plan: Plan) -> Protection {
   Protection(@link(), @destination else @link().destination(onward?.before, onward?.after))
 }
 
-// The change can be made, and its train goes on to the destination.
+// The change can be made, and its train goes on to the destination. Flags and remedies both go by
+// this.
+pub fn Protection.is_kept_by(
+  self,
+  feeder: read Train?,
+  onward: read Train?,
+  network: Network,
+) -> Bool {
+  @link().holds_between(feeder, onward, network) and not @link().is_cut_short(onward, @destination)
+}
+
 pub fn Protection.is_kept_in(self, trains: [Train], network: Network) -> Bool {
-  @link().holds_in(trains, network) and not @is_cut_short_in(trains)
+  feeder: read Train? = trains.first_where(it => it.id == @link().feeder)
+  onward: read Train? = trains.first_where(it => it.id == @link().onward)
+  @is_kept_by(feeder, onward, network)
 }
 
 pub fn Protection.is_cut_short_in(self, trains: [Train]) -> Bool {

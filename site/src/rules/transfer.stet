@@ -60,7 +60,19 @@ pub fn Link.holds_in(self, trains: [Train], network: Network) -> Bool {
   // A connection that can be made isn't said to fail.
   claim if surely_connects(self, trains, network) { result }
 
-  @timing_in(trains, network)?.holds() else false
+  feeder: read Train? = trains.first_where(train => train.id == @feeder)
+  onward: read Train? = trains.first_where(train => train.id == @onward)
+  @holds_between(feeder, onward, network)
+}
+
+// The same, once its trains have been looked up. One that doesn't run is none.
+pub fn Link.holds_between(
+  self,
+  feeder: read Train?,
+  onward: read Train?,
+  network: Network,
+) -> Bool {
+  @timing(feeder else return false, onward else return false, network)?.holds() else false
 }
 
 // Both trains run, and there's time to change between them.

@@ -1,8 +1,8 @@
 import icons { Icon }
 import ../desk
-import ../rules/advice
 import ../rules/cards
 import ../rules/flags { Flag }
+import ../rules/remedies
 import ../rules/together { Choices }
 import ../rules/transfer { Link }
 import ../rules/wording
@@ -45,7 +45,7 @@ view FlagCard(card: List<Flag>) {
       if wording.others_on(card, desk.plan) is some(others) { " {others}" }
     </p>
     <div class="buttons">
-      if advice.remedy(desk.plan, desk.work.limits, card) is some(remedy) {
+      if remedies.remedy(desk.plan, desk.work.limits, card) is some(remedy) {
         <button class="small remedy" on.click={apply(remedy)}>
           {wording.remedy(desk.plan, remedy)}
         </button>

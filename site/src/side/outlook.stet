@@ -1,13 +1,13 @@
 // A row of minutes, each colored by what nudging a train there would do. The others that are
 // covered move with it.
 import ../desk
-import ../rules/advice { Outcome }
 import ../rules/clock
+import ../rules/remedies { Outcome }
 import ../rules/service { Service }
 import ../selection
 
 pub view Outlook(lead: Service) {
-  live outcomes = advice.outlook(desk.plan, desk.work.limits, selection.covered, lead)
+  live outcomes = remedies.outlook(desk.plan, desk.work.limits, selection.covered, lead)
 
   <div class="outlook">
     <div class="minutes" role="group" aria-label="Nudges">
@@ -20,7 +20,7 @@ pub view Outlook(lead: Service) {
           aria-label={describe(outcome)}
           aria-pressed={nudge == lead.standing_choice().nudge}
           data-tip={describe(outcome)}
-          style.grid-column="{nudge + advice.reach + 1}"
+          style.grid-column="{nudge + remedies.minutes_tried + 1}"
           tabindex="-1"
           on.click={desk.choose(outcome.choices)}
         >

@@ -43,7 +43,7 @@ test "a withdrawn train is restored" {
 
 fn flags_of(plan: Plan, kept: Limits) -> List<Flag> { flags.raised(plan.trains(), railway, kept) }
 
-test "advice agrees with making the choice" (before: List<Run>, after: List<Run>) {
+test "remedies and the outlook agree with making the choice" (before: List<Run>, after: List<Run>) {
   plan = plan_of(generated(before.first_items(4)), generated(after.first_items(4)))
   links = offers.among(plan.old_trains(), railway)
   kept = Limits { protected: links.map(it => Protection(it, none).with_destination(plan)) }

@@ -4,14 +4,15 @@ import ./network { Network }
 import ./offers
 import ./plan { Plan }
 import ./protection { Protection }
+import ./roster { Roster }
 import ./service { Choice, Service, accepted, restored }
 import ./spacing { Clash, Spacing }
 import ./together { Choices }
 import ./train { Train }
 import ./transfer { Link }
 
-// How many minutes each way are tried.
-pub const reach = 10
+// The nudges that are tried go this far each way.
+pub const minutes_tried = 10
 
 // A remedy would sooner move a train this many more minutes than lose a connection, or than move
 // a train that hasn't changed.
@@ -21,20 +22,26 @@ const cost_of_disturbance = 3
 // `lost` counts the trains' connections in the old timetable that wouldn't hold.
 pub data Outcome { nudge: Int, choices: Choices, flags: List<Flag>, lost: Int }
 
-// All that the choices for some trains can affect. `others` are the rest of those that run, and
-// `positions` finds one by its id.
-data Surroundings {
-  others: List<Train>,
-  positions: Map<Text, Int>,
-  protected: List<Protection>,
-  links: List<Link>,
+// All that the choices for some trains can affect. `others` are the rest of those that run.
+data Surroundings { others: Roster, protected: List<Protection>, links: List<Link> }
+
+fn ids_of(services: [Service]) -> Set<Text> { Set.of(services.map(it => copy it.id)) }
+
+fn other_trains(plan: Plan, services: [Service]) -> List<Train> {
+  claim result.all_distinct(it => it.id)
+
+  ids = ids_of(services)
+  plan.trains().filter(train => not ids.has(train.id))
 }
 
-fn surroundings(plan: Plan, limits: Limits, services: [Service]) -> Surroundings {
-  ids = Set.of(services.map(it => copy it.id))
-  others = plan.trains().filter(train => not ids.has(train.id))
+fn surroundings(
+  plan: Plan,
+  limits: Limits,
+  services: [Service],
+  take others: Roster,
+) -> Surroundings {
+  ids = ids_of(services)
   Surroundings {
-    positions: Map.of_pairs(List.filled_by(others.size, at => (copy others[at].id, at))),
     others,
     protected: limits.protected.filter(it => involves_any(it.link(), ids)),
     links: offers.among(plan.old_trains(), plan.network).filter(it => involves_any(it, ids)),
@@ -54,23 +61,16 @@ fn trains_with(plan: Plan, services: [Service], choices: Choices) -> Map<Text, T
 
 fn Surroundings.train(self, id: Str, own: Map<Text, Train>) -> read Train? {
   if own.get(id) is some(train) { return train }
-  @others.get(try @positions.get(id))
-}
-
-fn Surroundings.holds(self, link: Link, own: Map<Text, Train>, network: Network) -> Bool {
-  feeder = @train(link.feeder, own) else return false
-  onward = @train(link.onward, own) else return false
-  link.timing(feeder, onward, network)?.holds() else false
+  @others.train(id)
 }
 
 fn Surroundings.lost(self, own: Map<Text, Train>, network: Network) -> Int {
-  @links.count(link => not @holds(link, own, network))
+  @links.count(it => not it.holds_between(@train(it.feeder, own), @train(it.onward, own), network))
 }
 
 fn Surroundings.broken(self, own: Map<Text, Train>, network: Network) -> List<Flag> {
   broken = @protected.filter(it => {
-    not @holds(it.link(), own, network)
-      or it.link().is_cut_short(@train(it.link().onward, own), it.destination)
+    not it.is_kept_by(@train(it.link().feeder, own), @train(it.link().onward, own), network)
   })
 
   broken.map(it => Flag.broken(it))
@@ -81,7 +81,7 @@ fn Surroundings.clashes(self, own: Map<Text, Train>, minimum: Spacing) -> List<F
   trains = own.values()
   var found = List<Clash>()
   for at, train in trains {
-    found.append(flags.clashes_with(@others, train, minimum))
+    found.append(flags.clashes_with(@others.trains, train, minimum))
     found.append(flags.clashes_with(trains[..at], train, minimum))
   }
 
@@ -92,8 +92,9 @@ fn Surroundings.clashes(self, own: Map<Text, Train>, minimum: Spacing) -> List<F
 // trains that run moved with it.
 pub fn outlook(plan: Plan, limits: Limits, services: [Service], lead: Service) -> List<Outcome> {
   moving = services.filter(it => it.runs())
-  around = surroundings(plan, limits, moving)
-  within_reach().filter_map(nudge => {
+  others = other_trains(plan, moving)
+  around = surroundings(plan, limits, moving, Roster(others))
+  nudges_tried().filter_map(nudge => {
     choices = try together.nudged(moving, nudge - lead.standing_choice().nudge, plan.day_starts)
     own = trains_with(plan, moving, choices)
     found = around.broken(own, plan.network) + around.clashes(own, limits.spacing)
@@ -101,7 +102,9 @@ pub fn outlook(plan: Plan, limits: Limits, services: [Service], lead: Service) -
   })
 }
 
-fn within_reach() -> List<Int> { List.filled_by(2 * reach + 1, at => at - reach) }
+fn nudges_tried() -> List<Int> {
+  List.filled_by(2 * minutes_tried + 1, at => at - minutes_tried)
+}
 
 // The least disturbing choices that clear a whole card and raise no new flag. They're for the first
 // train of each of its flags, or for the second of each.
@@ -117,7 +120,8 @@ pub fn remedy(plan: Plan, limits: Limits, card: [Flag]) -> Choices? {
 // The best that can be done with these trains, and its cost.
 fn remedy_by(services: [Service], plan: Plan, limits: Limits, card: [Flag]) -> (Int, Choices)? {
   if services.is_empty() { return none }
-  around = surroundings(plan, limits, services)
+  others = other_trains(plan, services)
+  around = surroundings(plan, limits, services, Roster(others))
   now = trains_with(plan, services, Map())
   known = around.broken(now, plan.network) + around.clashes(now, limits.spacing)
   bearable = known.filter(it => not card.any(flag => flag.is_like(it)))
@@ -146,11 +150,11 @@ fn are_among(raised: [Flag], known: [Flag]) -> Bool {
 // they move from there.
 fn candidates(services: [Service], plan: Plan) -> List<Choices> {
   if services is [only] {
-    nudges = within_reach().map(nudge => Choice { ..only.standing_choice(), nudge })
+    nudges = nudges_tried().map(nudge => Choice { ..only.standing_choice(), nudge })
     return ([restored, accepted].list() + nudges).map(it => together.chosen(services, it))
   }
 
-  nudges = within_reach().filter_map(it => together.nudged(services, it, plan.day_starts))
+  nudges = nudges_tried().filter_map(it => together.nudged(services, it, plan.day_starts))
   [together.chosen(services, restored)].list() + nudges
 }
 
