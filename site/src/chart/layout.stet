@@ -1,12 +1,14 @@
 // Where things go on the chart. Across is minutes of the service day, and down is pixels. Each line
 // has a band of its own, in which stations are spaced by distance.
 import ../rules/network { Line, Network }
+import ../rules/service { Service, Version }
 import ../rules/train { Train }
 
-const axis_height = 22
+pub const axis_height = 22
 const heading_height = 34
 const margin = 12
 const label_height = 13
+const screen_height = 700
 
 // A station's name is left out if it would run into the one above.
 pub data Level { key station: Text, y: Int, is_named: Bool, is_interchange: Bool }
@@ -65,7 +67,7 @@ fn band_height(line: Line, length: Int, room: Int) -> Int {
 
 // Where the times are written. A chart that's too tall for a screen has them over every line.
 pub fn Layout.axes(self) -> List<Int> {
-  repeats = if @height > 700 { @bands[1..].map(band => band.top - 12) } else { [] }
+  repeats = if @height > screen_height { @bands[1..].map(band => band.top - 12) } else { [] }
   [axis_height - 8] + repeats
 }
 
@@ -76,9 +78,12 @@ pub fn Layout.y(self, line: Str, station: Str) -> Int {
   level.y
 }
 
-// A train's path, in minutes across and pixels down. It's flat while the train waits at a station.
-pub fn Layout.corners(self, train: Train) -> List<(Int, Int)> {
-  var corners = List<(Int, Int)>()
+// A train's path, in minutes across and pixels down.
+pub type Corners = List<(Int, Int)>
+
+// It's flat while the train waits at a station.
+pub fn Layout.corners(self, train: Train) -> Corners {
+  var corners = Corners()
   for stop in train.stops() {
     y = @y(train.line, stop.station)
     corners.push((stop.arrives, y))
@@ -88,7 +93,19 @@ pub fn Layout.corners(self, train: Train) -> List<(Int, Int)> {
   corners
 }
 
-// The same, for an SVG polyline.
-pub fn Layout.points(self, train: Train) -> Text {
-  @corners(train).map(((time, y)) => "{time},{y}").join(" ")
+// What's drawn for a service. That's a solid line for the train that runs, and a dashed one for
+// each version that doesn't.
+pub data Lines { solid: Corners?, dashed: List<Corners> }
+
+pub fn Layout.lines(self, service: Service, running: Train?) -> Lines {
+  var dashed = List<Corners>()
+  for version in Version.all {
+    train = service.version(version) else continue
+    if train.stops() != running?.stops() { dashed.push_unique(@corners(train)) }
+  }
+
+  Lines { solid: running.map(it => @corners(it)), dashed }
 }
+
+// A path as an SVG polyline has it.
+pub fn points(corners: [(Int, Int)]) -> Text { corners.map(((time, y)) => "{time},{y}").join(" ") }

@@ -4,7 +4,7 @@ import ./layout { Layout }
 import ./span { Span }
 
 // How many pixels from a line still count as on it. That's half the width of `.grip`.
-const reach = 6.5
+const grip_radius = 6.5
 
 // A line is a train that runs, another version of one that does, or a train that doesn't. Lines
 // that coincide may differ by a rounding, so the latter two count as a little further off.
@@ -14,7 +14,7 @@ pub table Stroke | handicap: Int {
   idle           | 50
 }
 
-// A line within reach of the pointer. The distance is in hundredths of a pixel.
+// A line that the pointer counts as being on. The distance is in hundredths of a pixel.
 pub data Near { id: Text, stroke: Stroke, distance: Int }
 
 // The pointer is at `x` and `y` on a chart that's `width` pixels wide.
@@ -27,25 +27,26 @@ pub fn lines_near(
   y: F64,
 ) -> List<Near> {
   minute = width / shown.minutes
-  around = Span { from: shown.from + (x - reach) / minute, minutes: 2.0 * reach / minute }
+  around = Span {
+    from: shown.from + (x - grip_radius) / minute,
+    minutes: 2.0 * grip_radius / minute,
+  }
+
   var near = List<Near>()
   for service in plan.services {
     if not around.touches(service) { continue }
-    ghost: Stroke = if service.runs() { :former } else { :idle }
-    lines = [
-      (plan.running(service), Stroke.running),
-      (service.before, ghost),
-      (service.after, ghost),
-    ]
-    for (version, stroke) in lines {
-      corners = layout.corners(version else continue)
-        .map(((time, level)) => ((F64(time) - shown.from) * minute - x, F64(level) - y))
+    lines = layout.lines(service, plan.running(service))
+    dashed: Stroke = if service.runs() { :former } else { :idle }
+    var strokes = lines.dashed.map(it => (dashed, copy it))
+    if lines.solid is some(it) { strokes.push((:running, it)) }
+    for (stroke, path) in strokes {
+      corners = path.map(((time, level)) => ((F64(time) - shown.from) * minute - x, F64(level) - y))
       distance = distance_to(corners)
-      if distance > reach { continue }
+      if distance > grip_radius { continue }
       near.push(Near {
         id: service.id,
         stroke,
-        distance: (100.0 * distance).to_int() else panic("it's within reach"),
+        distance: (100.0 * distance).to_int() else panic("it's only a few pixels"),
       })
     }
   }

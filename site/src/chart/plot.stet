@@ -1,5 +1,6 @@
 // The part of the chart that has the trains. They're drawn in minutes, inside an <svg> that's
 // stretched to fit. Text and dots mustn't be stretched, so those are placed by percentages.
+import browser
 import extra/gestures
 import ../desk
 import ../rules/clock
@@ -7,6 +8,7 @@ import ../rules/service { Service }
 import ../rules/train { Train }
 import ../selection
 import ./drag
+import ./layout { axis_height, points }
 import ./marks { Marks }
 import ./picking { Near }
 import ./viewport
@@ -22,8 +24,8 @@ pub view Plot() {
     @pointers.press(event)
     if @pointers.count() != 1 { return drag.cancel() }
 
-    // The browser has said if the press is on a train, but it gives the one that's drawn on top.
-    on_top = @pressed else return
+    // The browser says if the press is on a train, but it gives the one that's drawn on top.
+    on_top = train_on_top(event) else return
     near = lines_near(event)
     @pressed = picking.nearest(near) else on_top
     id = picking.to_drag(near, selection.covered_ids) else on_top
@@ -79,11 +81,7 @@ pub view Plot() {
       }
 
       for service in desk.plan.services if viewport.shown.touches(service) {
-        <Paths
-          service={service}
-          is_pointed={service.id == @pointed}
-          on.press={@pressed = service.id}
-        />
+        <Paths service={service} is_pointed={service.id == @pointed}/>
       }
     </svg>
     <Marks/>
@@ -99,6 +97,12 @@ fn turn_wheel(event: PointerEvent) {
   viewport.follow(motion, event.width)
 }
 
+// The id of the train whose line the browser gave a press to.
+fn train_on_top(event: PointerEvent) -> Text? {
+  if event.button != 0 { return none }
+  browser.event_of(event.handle)?.target_element?.closest(".service")?.get_attribute("data-id")
+}
+
 fn lines_near(event: PointerEvent) -> List<Near> {
   picking.lines_near(desk.plan, viewport.layout, viewport.shown, event.width, event.x, event.y)
 }
@@ -107,8 +111,8 @@ view Grid() {
   live midnight = max(viewport.shown.percent(clock.day), 0.0)
 
   if @midnight < 100.0 {
-    <rect class="night" x="{@midnight}%" y="22" width="100%" height="100%"/>
-    <text class="night-label" x="{@midnight}%" dx="8" y="38">
+    <rect class="night" x="{@midnight}%" y={axis_height} width="100%" height="100%"/>
+    <text class="night-label" x="{@midnight}%" dx="8" y={axis_height + 16}>
       "After midnight, same service day"
     </text>
   }
@@ -127,7 +131,7 @@ view Grid() {
 
   for time in viewport.shown.ticks(if viewport.is_narrow { 5 } else { 14 }) {
     x = viewport.shown.percent(time)
-    <line class="tick" class.hour={time % 60 == 0} x1="{x}%" x2="{x}%" y1="22" y2="100%"/>
+    <line class="tick" class.hour={time % 60 == 0} x1="{x}%" x2="{x}%" y1={axis_height} y2="100%"/>
     if 2.0 < x < 98.0 {
       for y in viewport.layout.axes() {
         <text class="time" class.hour={time % 60 == 0} x="{x}%" y={y}>{clock.face(time)}</text>
@@ -136,25 +140,24 @@ view Grid() {
   }
 }
 
-// The train that runs, over a ghost of each version that doesn't.
-view Paths(service: Service, is_pointed: Bool, on.press) {
-  live running = desk.loaded.running(service)
+// A service's lines, over a broad one that's there to be pressed.
+view Paths(service: Service, is_pointed: Bool) {
+  live lines = viewport.layout.lines(service, desk.loaded.running(service))
 
   <g
     class="service line-{desk.hue(service.latest().line)}"
     class.selected={selection.covers(service.id)}
     class.pointed={is_pointed}
     data-train={service.number}
-    on.pointerdown={if event.button == 0 { on.press() }}
+    data-id={service.id}
   >
-    <polyline class="grip" points={viewport.layout.points(@running else service.latest())}/>
-    for points in ghosts(service, @running) { <polyline class="former" points={points}/> }
-    if @running is some(train) {
-      <polyline
-        class="running"
-        class.changed={service.status() != :settled}
-        points={viewport.layout.points(train)}
-      />
+    <polyline
+      class="grip"
+      points={points(@lines.solid else viewport.layout.corners(service.latest()))}
+    />
+    for path in @lines.dashed.map(points) { <polyline class="former" points={path}/> }
+    if @lines.solid is some(path) {
+      <polyline class="running" class.changed={service.status() != :settled} points={points(path)}/>
     }
   </g>
 }
@@ -171,14 +174,4 @@ view StopTimes(train: Train) {
       </text>
     }
   </g>
-}
-
-fn ghosts(service: Service, running: Train?) -> List<Text> {
-  var paths = List<Text>()
-  for version in [service.before, service.after] {
-    train = version else continue
-    if train.stops() != running?.stops() { paths.push_unique(viewport.layout.points(train)) }
-  }
-
-  paths
 }

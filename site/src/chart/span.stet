@@ -1,7 +1,6 @@
 // The part of the day that the chart shows.
 import ../rules/plan { Plan }
 import ../rules/service { Service, longest_nudge }
-import ../rules/train { Train }
 
 pub const shortest = 30.0
 
@@ -38,13 +37,11 @@ pub fn Span.overlaps(self, first: Int, last: Int) -> Bool {
   F64(first) <= @to() and F64(last) >= @from
 }
 
-pub fn Span.shows(self, train: Train) -> Bool { @overlaps(train.starts(), train.ends()) }
-
 // Whether any of a service's lines may be in it.
 pub fn Span.touches(self, service: Service) -> Bool {
-  reach = (service.standing_choice().nudge).abs()
+  nudge = service.standing_choice().nudge.abs()
   [service.before, service.after].any(version => {
-    version is some(train) and @overlaps(train.starts() - reach, train.ends() + reach)
+    version is some(train) and @overlaps(train.starts() - nudge, train.ends() + nudge)
   })
 }
 

@@ -6,9 +6,11 @@ import ./layout { Layout }
 import ./span { Span }
 
 // A phone has room for fewer minutes, and for fewer labels.
-pub var is_narrow = Window.size().0 < 700
+fn is_window_narrow() -> Bool { Window.size().0 < 700 }
 
-var wanted = Span { from: 410.0, minutes: if Window.size().0 < 700 { 70.0 } else { 140.0 } }
+pub var is_narrow = is_window_narrow()
+
+var wanted = Span { from: 410.0, minutes: if is_window_narrow() { 70.0 } else { 140.0 } }
 
 pub live layout = Layout(desk.loaded.network)
 pub live day = span.whole_day(desk.loaded)
@@ -17,7 +19,7 @@ pub live shown = @wanted.within(@day)
 task follow_window {
   loop {
     await Window.wait_for(["resize"])
-    @is_narrow = Window.size().0 < 700
+    @is_narrow = is_window_narrow()
   }
 }
 
