@@ -8,9 +8,9 @@ import ./rules/flags
 import ./rules/network { Network }
 import ./rules/plan { Plan }
 import ./rules/protection
-import ./rules/service { accepted }
+import ./rules/service { Choices, accepted }
 import ./rules/sources { Sources }
-import ./rules/together { Choices }
+import ./rules/together
 import ./rules/transfer { Link }
 import ./rules/wording
 import ./rules/work { Work, read_saved }

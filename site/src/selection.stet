@@ -1,8 +1,8 @@
 // The train that the planner is looking at, and what she can do to it and to its series.
 import ./chart/viewport
 import ./desk
-import ./rules/service { Choice, Service }
-import ./rules/together { Choices }
+import ./rules/service { Choice, Choices, Service }
+import ./rules/together
 import ./rules/train { Train }
 
 // Which trains of the selected one's series a decision is for.

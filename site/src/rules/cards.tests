@@ -5,8 +5,7 @@ import ./flags { Limits }
 import ./helpers { plan_of, railway, running }
 import ./protection { Protection }
 import ./remedies
-import ./service { Choice, Version, restored }
-import ./together { Choices }
+import ./service { Choice, Choices, Version, restored }
 import ./train { Train }
 
 type Shift = Int where -4 <= it <= 4

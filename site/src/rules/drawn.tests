@@ -4,7 +4,7 @@ import ./clock
 import ./export { Kind }
 import ./flags { Limits }
 import ./plan { Plan }
-import ./service { Choice, Version }
+import ./service { Choice, Choices, Version }
 import ./sources { Sources }
 
 // The interchanges are those of `helpers.railway`.
@@ -151,7 +151,7 @@ pub fn Railway.sources(self) -> Sources {
 
 pub fn Railway.plan(self) -> Plan {
   loaded = @sources().plan() catch _ { panic("the drawn files can be read") }
-  var choices = Map<Text, Choice>()
+  var choices = Choices()
   for at, decision in @decisions.first_items(loaded.services.size) {
     Decision { version, nudge } = decision else continue
     choices[loaded.services[at].id] = Choice { version, nudge }

@@ -1,14 +1,13 @@
 // The files that leave the page. None is written until the planner has seen every flag.
-import csv
 import markup
 import unicode
 import ./flags { Flag, Limits }
 import ./notices/notices { Notice }
+import ./pair_row { PairRow }
 import ./plan { Plan }
 import ./sheet
 import ./timetable_file
 import ./train { Train }
-import ./wording
 
 pub table Kind | label: Str        | about: Str                                | file_name: Str {
   posters      | "Station posters" | "A page for each station, ready to print" | "notices.html"
@@ -48,16 +47,11 @@ pub fn document(
 
   raised = flags.raised(plan.trains(), plan.network, limits)
   if not raised.all(flag => seen.has(flag)) { return none }
-  if raised.is_empty() {
-    Document {
-      name: file_name(kind, only),
-      contents: contents(kind, plan, limits, "Timetable change", title, only),
-    }
-  } else {
-    Document {
-      name: "draft-{file_name(kind, only)}",
-      contents: contents(kind, plan, limits, "Draft timetable change", title, only),
-    }
+  name = file_name(kind, only)
+  heading = if raised.is_empty() { "Timetable change" } else { "Draft timetable change" }
+  Document {
+    name: if raised.is_empty() { name } else { "draft-{name}" },
+    contents: contents(kind, plan, limits, heading, title, only),
   }
 }
 
@@ -161,19 +155,17 @@ fn poster(notice: Notice, heading: Str, title: Str) -> Html {
 }
 
 fn pairs(plan: Plan) -> Text {
-  var out = csv.Writer.for_people(',', line_ending: :lf)
-  out.write_row(["old number", "new number", "line", "train", "change", "decision"])
-  for service in plan.services {
-    running = plan.running(service)
-    out.write_row([
-      service.before?.number else "",
-      running?.number else service.after?.number else "",
-      service.latest().line,
-      (running else service.latest()).title(),
-      wording.difference(service.before, running),
-      service.status().label,
-    ])
-  }
+  rows = plan.services.map(service => {
+    it = PairRow(service, plan)
+    [
+      it.old_number else "",
+      it.new_number else "",
+      it.line,
+      it.train,
+      it.change,
+      it.status.label,
+    ].list()
+  })
 
-  out.take_text()
+  sheet.text(["old number", "new number", "line", "train", "change", "decision"], rows)
 }

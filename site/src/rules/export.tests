@@ -1,3 +1,4 @@
+import csv
 import ./drawn { Posted, Railway, Regular, Stop, every_station, exported, exported_stops, posted }
 import ./helpers { choosing, plan_of, railway, running }
 import ./network { Line, Place }

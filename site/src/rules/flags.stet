@@ -13,13 +13,6 @@ pub Limits is Json
 
 pub type Flag = broken(Protection) | too_close(Clash)
 
-pub fn Flag.involves(self, id: Str) -> Bool {
-  match self {
-    :broken(it) => it.link().involves(id)
-    :too_close(clash) => clash.involves(id)
-  }
-}
-
 // The ids of the two trains.
 pub fn Flag.trains(self) -> List<Text> {
   match self {

@@ -2,7 +2,7 @@
 import ./clock { Minute }
 import ./network { Network }
 import ./pairing { Pair }
-import ./service { Choice, Service, Version, can_run, chosen_train, is_run_as }
+import ./service { Choice, Choices, Service, Version, can_run, chosen_train, is_run_as }
 import ./train { Train, is_timetable }
 
 // The services are in order of departure.
@@ -229,7 +229,7 @@ pub fn Plan.trains(self) -> List<Train> {
 }
 
 // A choice that isn't allowed leaves its service undecided.
-pub fn Plan.with_choices(self, choices: Map<Text, Choice>) -> Plan {
+pub fn Plan.with_choices(self, choices: Choices) -> Plan {
   claim result.network == @network and result.day_starts == @day_starts
   claim result.services.size == @services.size
 
@@ -249,11 +249,7 @@ pub fn Plan.with_choices(self, choices: Map<Text, Choice>) -> Plan {
   plan
 }
 
-pub spec fn allowed_choice(
-  service: Service,
-  choices: Map<Text, Choice>,
-  day_starts: Int,
-) -> Choice? {
+pub spec fn allowed_choice(service: Service, choices: Choices, day_starts: Int) -> Choice? {
   choice = try choices.get(service.id)
   if choice.nudge == 0 or can_run(service, choice, day_starts) { choice } else { none }
 }

@@ -4,7 +4,7 @@ import ./flags { Limits }
 import ./journeys { Journey }
 import ./plan { Plan }
 import ./protection { Protection }
-import ./service { Choice, Service, accepted, can_run }
+import ./service { Choices, Service, accepted, can_run }
 import ./successors { Successors }
 import ./successors_spec { is_successor_for_decision }
 import ./transfer { Link }
@@ -75,7 +75,7 @@ pub fn carry_over(edit work: Work, from: Plan, to: Plan) -> ignorable Int {
 }
 
 // `lapsed` counts the decisions that have to be made again.
-data Decisions { kept: Map<Text, Choice> = Map(), lapsed: Int = 0 }
+data Decisions { kept: Choices = Map(), lapsed: Int = 0 }
 
 fn carry_decisions(successors: Successors) -> Decisions {
   claim are_kept_decisions(result.kept, successors.from, successors.to)
@@ -98,7 +98,7 @@ fn carry_decisions(successors: Successors) -> Decisions {
 }
 
 // Those that still stand are kept, and no others are.
-spec fn are_kept_decisions(kept: Map<Text, Choice>, from: Plan, to: Plan) -> Bool {
+spec fn are_kept_decisions(kept: Choices, from: Plan, to: Plan) -> Bool {
   (every id, choice in kept {
     any service in from.services {
       service.choice == choice

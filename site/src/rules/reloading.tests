@@ -2,7 +2,7 @@ import ./clock
 import ./drawn { Railway, Regular, exported }
 import ./flags { Limits }
 import ./helpers { at, plan_of, railway, running }
-import ./service { Choice, Version, accepted, restored }
+import ./service { Choice, Choices, Version, accepted, restored }
 import ./sources { Sources }
 import ./train { Call, Train }
 
@@ -310,7 +310,7 @@ test "that's so even if trains are nudged right into each other's places" (
   drawn: List<(Version, Slots)>,
 ) {
   loaded = plan_of(drafts.0.trains(), drafts.1.trains())
-  var choices = Map<Text, Choice>()
+  var choices = Choices()
   for at, (version, slots) in drawn.first_items(loaded.services.size) {
     choices[loaded.services[at].id] = Choice { version, nudge: 9 * slots }
   }

@@ -5,9 +5,9 @@ import ./offers
 import ./plan { Plan }
 import ./protection { Protection }
 import ./roster { Roster }
-import ./service { Choice, Service, accepted, restored }
+import ./service { Choice, Choices, Service, accepted, restored }
 import ./spacing { Clash, Spacing }
-import ./together { Choices }
+import ./together
 import ./train { Train }
 import ./transfer { Link }
 

@@ -61,7 +61,7 @@ test "remedies and the outlook agree with making the choice" (before: List<Run>,
     moving = running_ones.first_items(count)
     for outcome in outlook(plan, kept, moving, lead) {
       real = flags_of(plan.with_choices(outcome.choices), kept)
-      expect outcome.flags.size == real.count(flag => moving.any(it => flag.involves(it.id)))
+      expect outcome.flags.size == real.count(flag => moving.any(it => flag.trains().has(it.id)))
       trains = plan.with_choices(outcome.choices).trains()
       own = links.filter(change => moving.any(it => change.involves(it.id)))
       expect outcome.lost == own.count(it => not it.holds_in(trains, railway))

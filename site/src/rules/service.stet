@@ -13,6 +13,9 @@ pub type Version = before | after
 pub data Choice { version: Version, nudge: Nudge = 0 }
 pub Choice is Json
 
+// They're by train id.
+pub type Choices = Map<Text, Choice>
+
 pub const accepted = Choice { version: :after }
 pub const restored = Choice { version: :before }
 

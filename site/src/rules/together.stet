@@ -1,11 +1,8 @@
 // Deciding about several trains at once. Each still gets a choice of its own.
 import ./clock { Minute }
 import ./plan { Plan, allowed_choice }
-import ./service { Choice, Service, can_run }
+import ./service { Choice, Choices, Service, can_run }
 import ./train { is_moved }
-
-// They're by train id.
-pub type Choices = Map<Text, Choice>
 
 // Accepting or restoring takes the place of whatever each had.
 pub fn chosen(services: [Service], choice: Choice) -> Choices {
@@ -28,7 +25,7 @@ pub fn nudged(services: [Service], minutes: Int, day_starts: Minute) -> Choices?
       }
   }
 
-  var choices = Map<Text, Choice>()
+  var choices = Choices()
   for service in services {
     if not service.runs() { continue }
     choice = try service.nudged_by(minutes)

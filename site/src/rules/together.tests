@@ -1,6 +1,6 @@
 import ./clock
 import ./helpers { plan_of, running }
-import ./service { Nudge, accepted, restored }
+import ./service { Choices, Nudge, accepted, restored }
 import ./train { Train }
 
 fn leaving(number: Str, time: Int) -> Train {

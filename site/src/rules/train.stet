@@ -30,6 +30,16 @@ pub fn Train.stops(self) -> List<Call> { @calls.filter(call => call.stops) }
 
 pub fn Train.stop_names(self) -> List<Text> { @stops().map(call => copy call.station) }
 
+// The stations that a train no longer calls at, and those that it newly does.
+pub data StopChanges { dropped: List<Text>, added: List<Text> }
+
+pub fn StopChanges.new(before: [Text], now: [Text]) -> StopChanges {
+  StopChanges {
+    dropped: before.filter(it => not now.has(it)),
+    added: now.filter(it => not before.has(it)),
+  }
+}
+
 pub fn Train.stop_at(self, station: Str) -> read Call? {
   @calls.first_where(call => call.stops and call.station == station)
 }

@@ -7,18 +7,15 @@ import ./phrase { Phrase, words }
 import ./plan { Plan }
 import ./protection { Protection }
 import ./series { Series }
-import ./service { Choice, Service }
-import ./together { Choices }
-import ./train { Train }
+import ./service { Choice, Choices, Service }
+import ./train { StopChanges, Train }
 import ./transfer { Link }
 
 // How a train differs from the old one, as in "3 min later".
 pub fn difference(before: Train?, now: Train?) -> Text {
   was = before else return if now is none { "Doesn't run" } else { "Added" }
   train = now else return "Withdrawn"
-  (old_stops, stops) = (was.stop_names(), train.stop_names())
-  dropped = old_stops.filter(station => not stops.has(station))
-  added = stops.filter(station => not old_stops.has(station))
+  StopChanges { dropped, added } = StopChanges(was.stop_names(), train.stop_names())
   var parts = List<Text>()
   if not dropped.is_empty() { parts.push("No longer calls at {listed(dropped)}") }
   if not added.is_empty() { parts.push("Also calls at {listed(added)}") }

@@ -3,14 +3,14 @@
 import json { Json }
 import ./flags { Limits }
 import ./journeys { Journey }
-import ./service { Choice }
+import ./service { Choices }
 import ./sources { Sources }
 
-// `title` heads the passenger notices, and `choices` are by train id.
+// `title` heads the passenger notices.
 pub data Work {
   title: Text,
   sources: Sources,
-  choices: Map<Text, Choice> = Map(),
+  choices: Choices = Map(),
   limits: Limits = Limits {},
   journeys: List<Journey> = [],
 }

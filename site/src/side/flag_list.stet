@@ -3,7 +3,7 @@ import ../desk
 import ../rules/cards
 import ../rules/flags { Flag }
 import ../rules/remedies
-import ../rules/together { Choices }
+import ../rules/service { Choices }
 import ../rules/transfer { Link }
 import ../rules/wording
 import ../selection

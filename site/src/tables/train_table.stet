@@ -3,6 +3,7 @@ import fields
 import extra/data_table { DataTable }
 import ../desk
 import ../parts { LineName, StatusBadge }
+import ../rules/pair_row { PairRow }
 import ../rules/series { Series }
 import ../rules/service { Service, Status }
 import ../rules/wording
@@ -106,15 +107,15 @@ view Name(row: Row) {
 }
 
 fn row_for(service: Service) -> Row {
-  running = desk.loaded.running(service)
+  it = PairRow(service, desk.loaded)
   Row {
     ids: [service.id],
-    train: (running else service.latest()).title(),
-    line: service.latest().line,
-    old_number: service.before?.number else "—",
-    new_number: running?.number else service.after?.number else "—",
-    change: wording.difference(service.before, running),
-    status: service.status(),
+    train: it.train,
+    line: it.line,
+    old_number: it.old_number else "—",
+    new_number: it.new_number else "—",
+    change: it.change,
+    status: it.status,
   }
 }
 

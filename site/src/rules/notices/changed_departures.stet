@@ -3,6 +3,7 @@ import ../clock { marked }
 import ../phrase { Phrase, ending_at, words }
 import ../plan { Plan }
 import ../service { Service }
+import ../train { StopChanges }
 import ../wording { listed }
 import ./departure { Departure }
 import ./news_spec { News, news_for, news_of, tells }
@@ -177,9 +178,7 @@ fn difference(was: Departure, now: Departure) -> Item? {
 }
 
 fn changes_on_the_way(was: Departure, now: Departure) -> List<Phrase> {
-  (old_stops, stops) = (was.later_stops(), now.later_stops())
-  dropped = old_stops.filter(station => not stops.has(station))
-  added = stops.filter(station => not old_stops.has(station))
+  StopChanges { dropped, added } = StopChanges(was.later_stops(), now.later_stops())
   var changes = List<Phrase>()
   if not dropped.is_empty() { changes.push(words("no longer calls at {listed(dropped)}")) }
   if not added.is_empty() { changes.push(words("also calls at {listed(added)}")) }
