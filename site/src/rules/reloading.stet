@@ -57,6 +57,8 @@ pub fn carry_over(edit work: Work, from: Plan, to: Plan) -> ignorable Int {
     return lapsed
   }
 
+  // Looking for copies takes a while, and the dialog asks at every keystroke.
+  if work.choices.is_empty() and work.limits.protected.is_empty() { return 0 }
   decided = from.with_choices(work.choices)
   successors = Successors(decided, to)
 
